@@ -1,0 +1,78 @@
+// All that the geneticist has entered about one gel. Everything else is worked out from this.
+import ./frame
+import ./lane { Lane, Outline }
+
+// How far apart two sizes may be and still count as the same, in thousandths of the smaller.
+pub type Tolerance = Int where 5 <= it <= 100
+
+pub type Scoring { pub readonly lanes: List<Lane> = [], pub tolerance: Tolerance = 30 }
+  // The lanes go from left to right and never overlap, so no band is in two of them.
+  claim every later in 0..@lanes.size {
+    every earlier in 0..later { @lanes[earlier].outline.right <= @lanes[later].outline.left }
+  }
+
+pub fn Scoring.new() -> Scoring { Scoring {} }
+
+pub fn Scoring.lane_at(self, x: Int) -> Size? { @lanes.find_where(lane => lane.outline.has(x)) }
+
+// Returns the new lane's position, or none if it would overlap another.
+pub fn Scoring.add_lane(edit self, take lane: Lane) -> ignorable Size? {
+  spec is_free = every other in old @lanes {
+    other.outline.right <= old lane.outline.left or old lane.outline.right <= other.outline.left
+  }
+
+  claim (result is not none) == is_free
+  claim if result is some(at) { @lanes[at] == old lane } else { identical(self, old self) }
+
+  at = @lanes.find_where(other => other.outline.right > lane.outline.left) else @lanes.size
+  if at < @lanes.size and @lanes[at].outline.left < lane.outline.right { return none }
+  @lanes.insert(at, lane)
+  at
+}
+
+pub fn Scoring.remove_lane(edit self, at: Size) { _ = @lanes.remove(at) }
+
+// The left and right limits of the space that a lane can move in.
+pub fn Scoring.room_for(self, at: Size) -> (Int, Int) {
+  left = if at == 0 { 0 } else { @lanes[at - 1].outline.right }
+  right = if at + 1 == @lanes.size { frame.width } else { @lanes[at + 1].outline.left }
+  (left, right)
+}
+
+// The left and right limits of the empty space round a point that's in no lane.
+pub fn Scoring.gap_around(self, x: Int) -> (Int, Int) {
+  left = @lanes.last_where(lane => lane.outline.right <= x)?.outline.right else 0
+  right = @lanes.first_where(lane => lane.outline.left >= x)?.outline.left else frame.width
+  (left, right)
+}
+
+// Makes any change to a lane. If that would take it over a neighbor, it keeps its old outline.
+pub fn Scoring.change_lane(edit self, at: Size, change: fn(edit Lane)) {
+  require at < @lanes.size
+
+  (left, right) = @room_for(at)
+  var lane = copy @lanes[at]
+  change(edit lane)
+  if lane.outline.left < left or lane.outline.right > right { lane.outline = @lanes[at].outline }
+  @lanes[at] = lane
+}
+
+// The part of a lane's outline that's being dragged.
+pub type Grip = left_edge | right_edge | whole
+
+// Moves an edge or the whole outline sideways, as far as its neighbors and its width allow.
+pub fn Scoring.shift_lane(edit self, at: Size, grip: Grip, distance: Int) {
+  (least, most) = @room_for(at)
+  Outline { left, right } = @lanes[at].outline
+  (new_left, new_right) = match grip {
+    :left_edge => ((left + distance).clamp(least, right - lane.narrowest), Int(right))
+    :right_edge => (Int(left), (right + distance).clamp(left + lane.narrowest, most))
+    :whole => {
+      step = distance.clamp(least - left, most - right)
+      (left + step, right + step)
+    }
+  }
+
+  outline = Outline.of(new_left, new_right) else panic("it was kept within its room")
+  @change_lane(at, moved => moved.outline = outline)
+}
