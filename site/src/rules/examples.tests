@@ -15,3 +15,13 @@ pub fn scoring_of(lanes: [Lane]) -> Scoring {
   for added in lanes { _ = made.add_lane(added) else panic("the lanes overlap") }
   made
 }
+
+// A mass ladder whose sizes 2000, 1200, 800, 400, 200 and 100 are at the depths 100, 200 … 600,
+// plus `lead`.
+pub fn ladder_at(middle: Int, lead: Int = 0) -> Lane {
+  lane_at(
+    middle,
+    [100, 200, 300, 400, 500, 600].map(depth => depth + lead),
+    role: :reference(:mass),
+  )
+}

@@ -1,0 +1,74 @@
+import ./examples { ladder_at, lane_at }
+import ./reference
+
+fn calibrated(lanes: [Lane]) -> Calibration {
+  Calibration.of(lanes) else panic("there's a usable reference")
+}
+
+fn top_depth(calibration: Calibration, x: Int) -> Int { calibration.scale_at(x).top().depth }
+
+test "between two references, a tilt is followed in a straight line" {
+  calibration = calibrated([ladder_at(100), ladder_at(500, lead: 40)])
+  expect [100, 200, 300, 500].map(x => top_depth(calibration, x)) == [100, 110, 120, 140]
+  expect calibration.scale_at(200).size_at(410) == 400
+}
+
+test "through three references, a smile is followed in a curve" {
+  calibration = calibrated([ladder_at(100), ladder_at(500, lead: 40), ladder_at(900)])
+
+  // The parabola is 140 - 40 * ((x - 500) / 400)^2.
+  expect [300, 500, 700, 800].map(x => top_depth(calibration, x)) == [130, 140, 130, 118]
+}
+
+test "outside the references, the nearest one is used as it is" {
+  calibration = calibrated([ladder_at(100), ladder_at(500, lead: 40)])
+  expect top_depth(calibration, 20) == 100 and top_depth(calibration, 900) == 140
+  expect [99, 100, 500, 501].map(x => calibration.surrounds(x)) == [false, true, true, false]
+}
+
+test "a reference that failed, or that has a mark too many or too few, is left out" {
+  var failed = ladder_at(200), short = ladder_at(300), long = ladder_at(400)
+  failed.is_failed = true
+  short.remove_mark(0)
+  long.add_mark(lane.Mark { depth: 50 })
+  expect reference.standing(short) == :miscounted(5, 6)
+  expect Calibration.of([failed, short, long]) is none
+  expect calibrated([ladder_at(100), failed, short, long]).reference_count() == 1
+}
+
+test "an uncertain rung is dropped from every reference, and the others keep their sizes" {
+  var doubtful = ladder_at(500)
+  doubtful.set_uncertain(0, true)
+  calibration = calibrated([ladder_at(100), doubtful])
+  expect calibration.sizes == [1200, 800, 400, 200, 100]
+  expect calibration.scale_at(100).size_at(150) is none
+  expect calibration.scale_at(500).size_at(300) == 800
+}
+
+test "different ladders are used for the sizes that they share" {
+  marker = lane_at(500, [100, 150, 250, 310, 370, 440, 540], role: :reference(:pcr_marker))
+  hundreds = lane_at(900, List.filled_by(11, i => 150 + 40 * i), role: :reference(:hundreds))
+  expect calibrated([marker, hundreds]).sizes == [1500, 1000, 500, 300]
+  expect Calibration.of([ladder_at(100), marker]) is none
+}
+
+type Gap = Int where 1 <= it <= 120
+
+test "however wild the references, every lane has a scale, and theirs are their own" (
+  ladders: [[Gap; 7]; 5],
+  x: Across,
+) {
+  var lanes = List<Lane>(), middle = 0
+  for gaps in ladders {
+    middle += 20 + gaps[6]
+    depths = List.filled_by(6, i => gaps[..=i].sum(gap => Int(gap)))
+    lanes.push(lane_at(middle, depths, role: :reference(:mass)))
+  }
+
+  calibration = calibrated(lanes)
+  expect calibration.scale_at(x).rungs.size == 6
+  for one in lanes {
+    own = calibration.scale_at(one.outline.middle())
+    expect own.rungs.map(rung => rung.depth) == one.marks.map(mark => mark.depth)
+  }
+}
