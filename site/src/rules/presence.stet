@@ -1,0 +1,140 @@
+// The presence table, which says whether each plant has a band in each size group.
+import ./groups { Group, Groups }
+import ./sample { Band, Sample }
+import ./scoring { Tolerance }
+
+pub table Doubt  | explanation: Str {
+  failed_lane    | "the lane failed"
+  unscored_lane  | "the lane has no clear band in the reference range"
+  uncertain_band | "the band is uncertain"
+  close_band     | "a band outside this group is too close to rule out"
+}
+
+pub type Call = present | absent | missing(Doubt)
+
+pub fn Call.symbol(self) -> Str {
+  match self {
+    :present => "1"
+    :absent => "0"
+    :missing(_) => "?"
+  }
+}
+
+fn is_clear_in(band: Band, group: Group) -> Bool {
+  not band.mark.is_uncertain and band.reading is :sized(size) and group.has(size)
+}
+
+fn is_near(band: Band, group: Group, tolerance: Tolerance) -> Bool {
+  band.reading.closest_size() is some(size) and group.is_near(size, tolerance)
+}
+
+// Absence is the strongest thing to say, since it's what tells two plants apart. So it takes a lane
+// that worked, and that has no mark of any kind near the group.
+fn call(sample: Sample, group: Group, tolerance: Tolerance) -> Call {
+  if sample.is_failed { return :missing(:failed_lane) }
+  if sample.bands.any(band => is_clear_in(band, group)) { return :present }
+  if sample.bands.any(band => band.mark.is_uncertain and is_near(band, group, tolerance)) {
+    return :missing(:uncertain_band)
+  }
+
+  if not sample.is_scored() { return :missing(:unscored_lane) }
+  if sample.bands.any(band => is_near(band, group, tolerance)) { return :missing(:close_band) }
+  :absent
+}
+
+// `calls` has one for each group.
+pub data Row { sample: Sample, calls: List<Call> }
+
+pub type Table { pub readonly groups: Groups, pub readonly rows: List<Row> }
+  claim every row in @rows { row.calls.size == @groups.list.size }
+
+  // A failed lane is missing data throughout.
+  claim every row in @rows {
+    every call in row.calls { not row.sample.is_failed or call is :missing(_) }
+  }
+
+  // A plant is never called absent from a group where it has a band, however uncertain that is.
+  claim every row in @rows {
+    every i, group in @groups.list {
+      every band in row.sample.bands {
+        if band.reading is :sized(size) and group.low <= size <= group.high {
+          row.calls[i] != :absent
+        }
+      }
+    }
+  }
+
+  // A plant is present just where its lane worked and has a clear band in the group.
+  claim every row in @rows {
+    every i, group in @groups.list {
+      (row.calls[i] == :present)
+        == (not row.sample.is_failed and any band in row.sample.bands {
+          not band.mark.is_uncertain
+            and band.reading is :sized(size)
+            and group.low <= size <= group.high
+        })
+    }
+  }
+
+pub fn Table.of(samples: [Sample], tolerance: Tolerance) -> Table {
+  claim result.rows.map(row => row.sample) == samples
+
+  // No band that has a size is left out of the groups.
+  claim every sample in samples {
+    every band in sample.bands {
+      band.reading is not :sized(_) or result.group_of(band) is not none
+    }
+  }
+
+  // A plant is absent just where a lane that worked, and was scored, has nothing near the group.
+  claim every row in result.rows {
+    every i, group in result.groups.list {
+      (row.calls[i] == :absent)
+        == (not row.sample.is_failed
+          and row.sample.is_scored()
+          and not row.sample.bands.any(band => is_near(band, group, tolerance)))
+    }
+  }
+
+  sizes = samples.flat_map(sample => sample.bands.filter_map(band => band.reading.size()))
+  groups = Groups.of(sizes, tolerance)
+  rows = samples.map(sample => Row {
+    sample,
+    calls: groups.list.map(group => call(sample, group, tolerance)),
+  })
+
+  Table { groups, rows }
+}
+
+// The position of the group that a band belongs to. One with no size belongs to none.
+pub fn Table.group_of(self, band: Band) -> Size? {
+  // No other group has the band's size, so it belongs to at most one.
+  claim every i, group in @groups.list {
+    (result == i) == (band.reading is :sized(size) and group.low <= size <= group.high)
+  }
+
+  claim if band.reading is not :sized(_) { result is none }
+
+  @groups.find(try band.reading.size())
+}
+
+pub fn Table.row_for(self, lane: Int) -> read Row? {
+  @rows.first_where(row => row.sample.lane == lane)
+}
+
+// The boundary between two groups may fall between like bands, and that mustn't look like a
+// difference between plants. A plant with a band like any size in a group is never absent from it.
+pub proof fn like_bands_never_differ(samples: [Sample], tolerance: Tolerance) {
+  spec table = Table.of(samples, tolerance)
+  claim every row in table.rows {
+    every i, group in table.groups.list {
+      every band in row.sample.bands {
+        every size in group.low..=group.high {
+          if band.reading is :sized(own) and groups.are_alike(own, size, tolerance) {
+            row.calls[i] != :absent
+          }
+        }
+      }
+    }
+  }
+}

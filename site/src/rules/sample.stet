@@ -1,0 +1,83 @@
+// A plant's lane, with each of its marks measured against the references.
+import ./calibration { Calibration }
+import ./frame { Depth }
+import ./lane { Lane, Mark }
+import ./scale { BasePairs, Scale }
+
+// `above` and `below` hold the end of the reference range that a band is beyond.
+pub type Reading = sized(BasePairs) | above(BasePairs) | below(BasePairs) | unmeasured
+
+pub fn Reading.size(self) -> BasePairs? {
+  :sized(size) = self else return none
+  size
+}
+
+// Of the sizes in the reference range, the closest that the band could be to.
+pub fn Reading.closest_size(self) -> BasePairs? {
+  match self {
+    :sized(size) | :above(size) | :below(size) => size
+    :unmeasured => none
+  }
+}
+
+fn measure(depth: Depth, scale: Scale) -> Reading {
+  if scale.size_at(depth) is some(size) { return :sized(size) }
+  if depth < scale.top().depth { :above(scale.top().size) } else { :below(scale.bottom().size) }
+}
+
+pub data Band { mark: Mark, reading: Reading }
+
+pub fn Band.is_clear_and_sized(self) -> Bool { not @mark.is_uncertain and @reading is :sized(_) }
+
+// `lane` is its position among all the outlined lanes, and `bands` are in the order of its marks.
+pub data Sample { lane: Size, name: Text, is_failed: Bool, bands: List<Band> }
+
+pub fn Sample.of(at: Size, lane: Lane, scale: Scale?) -> Sample {
+  claim result.lane == at and result.is_failed == lane.is_failed
+  claim result.bands.size == lane.marks.size
+  claim every i, band in result.bands { band.mark == lane.marks[i] }
+
+  // A band has a size just when its lane worked and it lies within the reference range.
+  claim every band in result.bands {
+    (band.reading is :sized(_))
+      == (not lane.is_failed
+        and scale is some(known)
+        and known.top().depth <= band.mark.depth <= known.bottom().depth)
+  }
+
+  bands = lane.marks.map(mark => Band {
+    mark,
+    reading: if scale is some(known) and not lane.is_failed {
+      measure(mark.depth, known)
+    } else {
+      :unmeasured
+    },
+  })
+
+  Sample { lane: at, name: display_name(at, lane), is_failed: lane.is_failed, bands }
+}
+
+// With no clear band in range, there's nothing to show that the lane worked, or has been looked at.
+pub fn Sample.is_scored(self) -> Bool { @bands.any(band => band.is_clear_and_sized()) }
+
+pub fn display_name(at: Size, lane: Lane) -> Text {
+  if lane.name.is_blank() { "Lane {at + 1}" } else { lane.name.trim() }
+}
+
+pub fn samples_in(lanes: [Lane], calibration: Calibration?) -> List<Sample> {
+  // Every plant's lane is here, even a failed one, and no reference lane is.
+  claim every at, lane in lanes { lane.role is not :plant or result.any(it => it.lane == at) }
+  claim every sample in result {
+    sample.lane < lanes.size
+      and lanes[sample.lane].role is :plant
+      and sample.is_failed == lanes[sample.lane].is_failed
+  }
+
+  var samples = List<Sample>()
+  for at, lane in lanes {
+    if lane.role is not :plant { continue }
+    samples.push(Sample.of(at, lane, calibration.map(it => it.scale_at(lane.outline.middle()))))
+  }
+
+  samples
+}
