@@ -1,5 +1,8 @@
 // Small scorings for the rules' tests to share.
+import ./calibration { Calibration }
 import ./lane { Lane, Mark, Outline, Role }
+import ./presence { Table }
+import ./sample { samples_in }
 import ./scoring { Scoring }
 
 // A lane that's 20 pixels wide, with a clear band at each of `depths`.
@@ -24,4 +27,10 @@ pub fn ladder_at(middle: Int, lead: Int = 0) -> Lane {
     [100, 200, 300, 400, 500, 600].map(depth => depth + lead),
     role: :reference(:mass),
   )
+}
+
+// The plants are measured against one mass ladder, where a depth of 300 is 800 bp and 400 is 400.
+pub fn table_of(plants: [Lane]) -> Table {
+  lanes = scoring_of([ladder_at(20)] + plants).lanes
+  Table.of(samples_in(lanes, Calibration.of(lanes)), 30)
 }

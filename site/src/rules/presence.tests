@@ -1,13 +1,5 @@
-import ./calibration { Calibration }
-import ./examples { ladder_at, lane_at, scoring_of }
-import ./lane { Lane }
+import ./examples { lane_at, table_of }
 import ./sample { samples_in }
-
-// The plants are measured against one mass ladder, where a depth of 300 is 800 bp and 400 is 400.
-fn table_of(plants: [Lane]) -> Table {
-  lanes = scoring_of([ladder_at(20)] + plants).lanes
-  Table.of(samples_in(lanes, Calibration.of(lanes)), 30)
-}
 
 fn symbols(table: Table) -> List<Text> {
   table.rows.map(row => row.calls.map(it => Text(it.symbol())).join(""))
