@@ -1,0 +1,78 @@
+import ../rules/calibration { Calibration }
+import ../rules/lane { Mark }
+import ../rules/pairs
+import ../rules/presence { Table }
+import ../rules/sample { samples_in }
+import ./gel { GelId, Quality }
+
+// Scores a gel as a careful person would: with the page's help, and failing the lanes that failed.
+fn scored(gel: Gel) -> Scoring {
+  var scoring = Scoring()
+  outline_wells(edit scoring, gel)
+  find_all_bands(edit scoring, Photo.of(gel))
+  label_references(edit scoring, gel)
+  for at, well in gel.wells {
+    has_failed = well.load is :plant(plant) and plant.condition != :sound
+    scoring.change_lane(at, it => it.is_failed = has_failed)
+  }
+
+  scoring
+}
+
+fn table_for(scoring: Scoring) -> Table {
+  Table.of(samples_in(scoring.lanes, Calibration.of(scoring.lanes)), scoring.tolerance)
+}
+
+test "the whole method agrees with what was really loaded" {
+  set_time_limit(120s)
+  gel = Gel(GelId {
+    number: each(1..=15),
+    quality: each(Quality.tidy, Quality.typical, Quality.rough),
+  })
+
+  table = table_for(scored(gel))
+  for row in table.rows {
+    if row.sample.is_failed { continue }
+    fragments = gel.fragments_in(gel.wells[row.sample.lane]).sorted_by(it => -it.size)
+    expect row.sample.bands.size == fragments.size
+    for i, band in row.sample.bands {
+      expect band.mark.is_uncertain == (fragments[i].brightness < 0.2)
+      match band.reading.size() {
+        some(size) => expect (F64(size) / fragments[i].size - 1.0).abs() < 0.03
+        none => expect not 150.0 < fragments[i].size < 1500.0
+      }
+    }
+
+    expect not row.calls.has(:missing(:close_band))
+  }
+
+  listed = pairs.indistinguishable(table).map(pair => {
+    (table.rows[pair.first].sample.name, table.rows[pair.second].sample.name)
+  })
+
+  expect gel.true_duplicates().all(duplicate => listed.has(duplicate))
+}
+
+test "helping twice adds nothing, and what was done by hand is kept" {
+  gel = Gel(GelId { number: 1, quality: :typical })
+  var scoring = Scoring()
+  scoring.add_lane(Lane(Outline { left: 100, right: 170 }, name: "Mine"))
+  scoring.change_lane(0, it => it.add_mark(Mark { depth: 300 }))
+  outline_wells(edit scoring, gel)
+  find_all_bands(edit scoring, Photo.of(gel))
+  expect scoring.lanes.size == 20 and scoring.lanes[2].outline == Outline { left: 170, right: 212 }
+  expect scoring.lanes[1].name == "Mine" and scoring.lanes[1].marks == [Mark { depth: 300 }]
+
+  once = copy scoring
+  outline_wells(edit scoring, gel)
+  scoring.change_lane(0, it => find_bands(edit it, Photo.of(gel)))
+  expect scoring == once
+}
+
+test "a click near a band lands on it, and one far from any stays where it is" {
+  gel = Gel(GelId { number: 1, quality: :typical })
+  trace = Trace.of(Photo.of(gel), Outline { left: 52, right: 100 })
+  depth = gel.depth_of(500.0, 76.0).to_int_clamped(0, 700)
+  expect (trace.mark_at(depth + 5).depth - depth).abs() <= 1
+  expect trace.mark_at(depth + 18).depth == depth + 18
+}

@@ -1,0 +1,64 @@
+// A lane's trace is its brightness at each depth, where the bands stand out as peaks.
+import ../rules/frame { Depth, height, width }
+import ../rules/lane { Mark, Outline }
+import ./gel { well_depth }
+import ./photo { Photo }
+
+// How far a peak has to rise above its surroundings to be noticed, and to be beyond doubt.
+const least_rise = 6.0
+const clear_rise = 42.0
+
+// Two marks that are this close are on the same band.
+pub const band_reach = 6
+
+pub type Trace { pub readonly brightness: List<F64> }
+
+// Only the middle of the lane is read, since a band's ends drag behind.
+pub fn Trace.of(photo: Photo, outline: Outline) -> Trace {
+  margin = (outline.right - outline.left) / 5
+  rows = List.filled_by(height, y => {
+    trimmed_mean(
+      photo.pixels[y * width + outline.left + margin..y * width + outline.right - margin]
+    )
+  })
+
+  Trace {
+    brightness: List.filled_by(height, y => {
+      (rows[max(y - 1, 0)] + 2.0 * rows[y] + rows[min(y + 1, height - 1)]) / 4.0
+    }),
+  }
+}
+
+// Leaves out the brighter half, so that a speck of dust doesn't make a peak, and the darkest
+// quarter, which may be beside the band.
+fn trimmed_mean(pixels: [u8]) -> F64 {
+  middle = pixels.sorted()[pixels.size / 4..=pixels.size / 2]
+  F64(middle.sum(pixel => Int(pixel))) / F64(middle.size)
+}
+
+// How far a depth rises above the dips on both sides, or 0 if it isn't the top of a peak.
+fn Trace.rise_at(self, depth: Int) -> F64 {
+  level = @brightness[depth]
+  if @brightness[depth - band_reach..depth].any(other => other >= level) { return 0.0 }
+  if @brightness[depth..=depth + band_reach].any(other => other > level) { return 0.0 }
+  dip_above = @brightness[depth - 2 * band_reach..depth].min() else level
+  dip_below = @brightness[depth..=depth + 2 * band_reach].min() else level
+  level - max(dip_above, dip_below)
+}
+
+// A mark for each peak below the wells. The faint ones are uncertain.
+pub fn Trace.bands(self) -> List<Mark> {
+  var found = List<Mark>()
+  for depth in well_depth + 2 * band_reach..height - 2 * band_reach {
+    rise = @rise_at(depth)
+    if rise >= least_rise { found.push(Mark { depth, is_uncertain: rise < clear_rise }) }
+  }
+
+  found
+}
+
+// The mark to make for a click. It goes on the band that was meant, if there's one close by.
+pub fn Trace.mark_at(self, depth: Depth) -> Mark {
+  close = @bands().filter(band => (band.depth - depth).abs() <= band_reach)
+  close.min_by(band => (band.depth - depth).abs()) else Mark { depth }
+}
