@@ -1,15 +1,29 @@
-import ./gel/gel { Gel, GelId }
-import ./gel/photo { Photo }
-import ./gel/tint { Tint }
-import ./rules/frame
-import ./views/picture { Picture }
-
-live gel = Gel(GelId { number: 1, quality: :typical })
-live photo = Photo.of(@gel)
+import widgets/tooltips
+import ./state/notebook
+import ./state/pointer
+import ./views/stage { Stage }
+import ./views/toolbar { Toolbar }
 
 view Page() {
-  <main>
-    <h1>"Gel Band Scorer"</h1>
-    <Picture id="photo" pixels={@photo.pixels} width={frame.width} tint={Tint {}}/>
-  </main>
+  <div class="page" on.keydown.escape={pointer.cancel()}>
+    <header class="masthead">
+      <h1>"Gel Band Scorer"</h1>
+      <p class="subject">
+        <i>{notebook.gel.species.latin}</i>
+        <span>
+          "{notebook.gel.species.common} · gel {notebook.gel.id.number}, {notebook.gel.id.quality.name} run"
+        </span>
+      </p>
+    </header>
+    <main>
+      <div class="bench dark">
+        <section class="lightbox" aria-label="Gel">
+          <Toolbar/>
+          <Stage/>
+          <p class="hint">{pointer.tool.hint}</p>
+        </section>
+      </div>
+    </main>
+    <tooltips.Tooltips/>
+  </div>
 }

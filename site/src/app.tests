@@ -1,8 +1,9 @@
-import test_tabs { css, open_tab }
+import test_tabs { open_tab }
+import ./driving { glow_at }
 
 with test_tabs
 
-test "the photograph glows at the lower wall of a well" {
+test "the photograph glows where the first ladder has its 500 bp band" {
   tab = open_tab("/")
-  expect tab.color_at(css("#photo"), 76.0, 76.0).g > tab.color_at(css("#photo"), 76.0, 100.0).g
+  expect glow_at(tab, 76, 341) > 200 and glow_at(tab, 76, 360) < 60
 }

@@ -1,4 +1,5 @@
 // One outlined lane, and the bands that are marked in it.
+import json { Json }
 import ./frame { Across, Depth }
 import ./ladder { Ladder }
 
@@ -32,6 +33,8 @@ pub type Lane {
   claim every lower in 0..@marks.size {
     every upper in 0..lower { @marks[upper].depth < @marks[lower].depth }
   }
+
+pub Lane is Json
 
 pub fn Lane.new(outline: Outline, name: Str = "", role: Role = :plant) -> Lane {
   Lane { outline, name, role }

@@ -1,4 +1,5 @@
 // All that the geneticist has entered about one gel. Everything else is worked out from this.
+import json { Json }
 import ./frame
 import ./lane { Lane, Outline }
 
@@ -10,6 +11,8 @@ pub type Scoring { pub readonly lanes: List<Lane> = [], pub tolerance: Tolerance
   claim every later in 0..@lanes.size {
     every earlier in 0..later { @lanes[earlier].outline.right <= @lanes[later].outline.left }
   }
+
+pub Scoring is Json
 
 pub fn Scoring.new() -> Scoring { Scoring {} }
 

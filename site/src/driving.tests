@@ -1,0 +1,37 @@
+// Steps and questions for the page tests to share. Points are in the photograph's pixels.
+import test_tabs { BrowserTab, css }
+import ./rules/frame
+
+pub fn point_at(tab: BrowserTab, x: Int, y: Int) {
+  tab.point_at(css("#overlay"), F64(x), F64(y) + 0.5)
+}
+
+pub fn click_gel(tab: BrowserTab, x: Int, y: Int) {
+  point_at(tab, x, y)
+  tab.pointer_down()
+  tab.pointer_up()
+}
+
+// Leaves the button held.
+pub fn begin_drag(tab: BrowserTab, from: (Int, Int), to: (Int, Int)) {
+  point_at(tab, from.0, from.1)
+  tab.pointer_down()
+  point_at(tab, to.0, to.1)
+}
+
+pub fn drag_gel(tab: BrowserTab, from: (Int, Int), to: (Int, Int)) {
+  begin_drag(tab, from, to)
+  tab.pointer_up()
+}
+
+pub fn number_in(tab: BrowserTab, selector: Str, attribute: Str) -> F64 {
+  tab.attribute(css(selector), attribute)?.to_float() else panic("it has no such number")
+}
+
+pub fn lane_names(tab: BrowserTab) -> List<Text> { tab.texts(css(".lane-name")) }
+
+// How green the canvas is at a point of the photograph.
+pub fn glow_at(tab: BrowserTab, x: Int, y: Int) -> Int {
+  scale = tab.bounding_box(css("#photo")).width / F64(frame.width)
+  tab.color_at(css("#photo"), (F64(x) + 0.5) * scale, (F64(y) + 0.5) * scale).g
+}

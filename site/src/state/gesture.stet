@@ -1,0 +1,52 @@
+// What pressing and dragging on the gel does to the scoring. Nothing here knows about the page.
+import ../gel/assist
+import ../gel/gel { Gel }
+import ../rules/lane { Outline }
+import ../rules/scoring { Grip }
+import ./editor { Selection, Work }
+
+pub data Point { x: Int, y: Int }
+
+// How close a press has to be to the edge of a lane to take hold of it.
+const edge_reach = 5
+
+pub type Drag = new_lane | lane(at: Size, grip: Grip)
+
+// `base` is the work as it was just after the press.
+pub data Gesture { drag: Drag, start: Point, base: Work }
+
+pub fn Gesture.on_lanes(work: Work, start: Point) -> Gesture {
+  at = work.scoring.lane_at(start.x) else return Gesture { drag: :new_lane, start, base: work }
+  outline = work.scoring.lanes[at].outline
+  grip: Grip = if start.x - outline.left <= edge_reach {
+    :left_edge
+  } else if outline.right - start.x <= edge_reach {
+    :right_edge
+  } else {
+    :whole
+  }
+
+  Gesture { drag: :lane(at, grip), start, base: Work { ..work, selection: Selection { lane: at } } }
+}
+
+// The work that's left if the gesture ends at this point.
+pub fn Gesture.ending_at(self, end: Point, gel: Gel) -> Work {
+  var work = copy @base
+  match @drag {
+    :new_lane => outline_lane(edit work, @start.x, end.x, gel)
+    :lane(at, grip) => work.scoring.shift_lane(at, grip, end.x - @start.x)
+  }
+
+  work
+}
+
+// A drag that's too short to be a lane's width counts as a click, which outlines the well there.
+fn outline_lane(edit work: Work, from: Int, to: Int, gel: Gel) {
+  (least, most) = work.scoring.gap_around(from)
+  added = match Outline.of(max(min(from, to), least), min(max(from, to), most)) {
+    some(outline) => assist.new_lane(gel, outline)
+    none => assist.lane_to_fit(work.scoring, gel, gel.well_at(from)?.x else from) else return
+  }
+
+  if work.scoring.add_lane(added) is some(at) { work.selection = Selection { lane: at } }
+}

@@ -1,0 +1,66 @@
+// Follows the pointer over the gel, and turns its presses and drags into changes.
+import ../rules/frame
+import ./editor
+import ./gesture { Gesture, Point }
+import ./notebook
+
+pub table Tool | label: Str | hint: Str {
+  lanes        | "Lanes"    | "Drag across a lane to outline it, or click its well. Drag an outline or its edges to adjust it."
+  pan          | "Pan"      | "Drag to look around once you've zoomed in. Nothing on the gel is changed."
+}
+
+pub var tool = Tool.lanes
+
+// A hand shakes a little during a click, so a drag begins only after this many screen pixels.
+const slack = 3.0
+
+data Held { gesture: Gesture, press: PointerEvent, is_dragging: Bool = false }
+
+var held: Held? = none
+
+pub fn choose(tool: Tool) {
+  cancel()
+  @tool = tool
+}
+
+fn point_of(event: PointerEvent) -> Point {
+  Point {
+    x: (event.x * F64(frame.width) / event.width).round().to_int_clamped(0, frame.width),
+    y: (event.y * F64(frame.height) / event.height).to_int_clamped(0, frame.height),
+  }
+}
+
+pub fn press(event: PointerEvent) {
+  if @tool == :pan { return }
+
+  // The frame round the gel would take the press for the start of a pan.
+  event.stop_propagation()
+
+  // A second finger or another button means that something else was intended.
+  if editor.draft is not none or event.button != 0 { return cancel() }
+  point = point_of(event)
+  gesture = Gesture.on_lanes(editor.settled, point)
+  editor.preview(gesture.ending_at(point, notebook.gel))
+  @held = Held { gesture, press: event }
+}
+
+// Any other change, such as Undo, drops the draft, and that ends the gesture.
+pub fn move(event: PointerEvent) {
+  if edit @held is some(held) and editor.draft is not none and event.id == held.press.id {
+    distance = (event.client_x - held.press.client_x).hypot(event.client_y - held.press.client_y)
+    if distance > slack { held.is_dragging = true }
+    if held.is_dragging {
+      editor.preview(held.gesture.ending_at(point_of(event), notebook.gel))
+    }
+  }
+}
+
+pub fn release() {
+  @held = none
+  if editor.draft is some(work) { editor.commit(work) }
+}
+
+pub fn cancel() {
+  @held = none
+  editor.preview(none)
+}

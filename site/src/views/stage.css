@@ -1,0 +1,24 @@
+.gel {
+  --ink: #d9efe6;
+  --lane: #8fd3c4;
+  --chosen: #ffffff;
+  position: relative;
+  width: 100%;
+  user-select: none;
+}
+
+.gel :global(canvas), svg { display: block; width: 100%; }
+svg { position: absolute; inset: 0; touch-action: none; }
+text { fill: var(--ink); font-size: 14px; text-anchor: middle; pointer-events: none; }
+
+.outline { fill: transparent; stroke: var(--lane); stroke-opacity: 0.28; }
+.lane:hover .outline { stroke-opacity: 0.7; }
+.lane.selected .outline { stroke: var(--chosen); stroke-opacity: 0.95; stroke-width: 1.5; }
+.edge { stroke: transparent; stroke-width: 6; }
+.lane-number { font-size: 16px; font-weight: 700; }
+.lane-name { opacity: 0.75; }
+.lane.selected .lane-name { opacity: 1; }
+
+.tool-lanes { cursor: crosshair; }
+.tool-lanes .outline { cursor: grab; }
+.tool-lanes .edge { cursor: ew-resize; }

@@ -1,0 +1,69 @@
+import test_tabs { BrowserTab, css, open_tab }
+import ../driving { begin_drag, click_gel, drag_gel, lane_names, number_in }
+
+with test_tabs
+
+fn selected_edges(tab: BrowserTab) -> (F64, F64) {
+  left = number_in(tab, ".lane.selected .outline", "x")
+  (left, left + number_in(tab, ".lane.selected .outline", "width"))
+}
+
+test "a drag outlines a lane in either direction, and it's named from the loading sheet" {
+  tab = open_tab("/")
+  drag_gel(tab, (155, 300), (110, 320))
+  expect selected_edges(tab) == (110.0, 155.0)
+  drag_gel(tab, (55, 300), (140, 300))
+  expect selected_edges(tab) == (55.0, 110.0)
+  expect lane_names(tab) == ["Ladder", "WN122"]
+}
+
+test "a click outlines the well there, and a second click only selects it" {
+  tab = open_tab("/")
+  click_gel(tab, 140, 70)
+  click_gel(tab, 140, 70)
+  expect selected_edges(tab) == (108.0, 156.0) and tab.count(css(".lane")) == 1
+  tab.click("Undo")
+  expect tab.count(css(".lane")) == 0 and tab.is_disabled("Undo")
+}
+
+test "a lane is moved by its middle and resized by its edges, with a step to undo for each" {
+  tab = open_tab("/")
+  click_gel(tab, 132, 70)
+  drag_gel(tab, (132, 300), (152, 300))
+  drag_gel(tab, (174, 300), (204, 300))
+  expect selected_edges(tab) == (128.0, 206.0)
+  tab.click("Undo")
+  expect selected_edges(tab) == (128.0, 176.0)
+  tab.click("Redo")
+  expect selected_edges(tab) == (128.0, 206.0)
+}
+
+test "Escape or an interrupted touch leaves nothing of a drag" {
+  tab = open_tab("/")
+  begin_drag(tab, (110, 300), (155, 300))
+  expect tab.count(css(".lane")) == 1
+  tab.press("escape")
+  tab.pointer_up()
+  tab.finger_down(css("#overlay"), 110.0, 300.0)
+  tab.finger_move(css("#overlay"), 155.0, 300.0)
+  expect tab.count(css(".lane")) == 1
+  tab.cancel_touch()
+  expect tab.count(css(".lane")) == 0 and tab.is_disabled("Undo")
+}
+
+test "panning changes nothing" {
+  tab = open_tab("/")
+  tab.click("Pan")
+  drag_gel(tab, (110, 300), (155, 300))
+  expect tab.count(css(".lane")) == 0
+}
+
+test "work outlasts a reload, and Undo can't erase another tab's" {
+  tab = open_tab("/")
+  click_gel(tab, 76, 70)
+  other = open_tab("/")
+  click_gel(other, 132, 70)
+  expect lane_names(tab) == ["Ladder", "WN122"] and tab.is_disabled("Undo")
+  tab.reload()
+  expect lane_names(tab) == ["Ladder", "WN122"]
+}

@@ -1,0 +1,2 @@
+.toolbar { display: flex; flex-wrap: wrap; align-items: center; gap: 0.25rem 0.75rem; padding: 0.5rem; }
+.history { display: flex; }

@@ -1,0 +1,44 @@
+// The tools above the gel.
+import icons { Icon }
+import ../state/editor
+import ../state/pointer { Tool }
+
+fn icon_for(tool: Tool) -> icons.Drawing {
+  match tool {
+    :lanes => icons.columns_3
+    :pan => icons.hand
+  }
+}
+
+pub view Toolbar() {
+  <div class="toolbar">
+    <div class="segmented" role="group" aria-label="Tool">
+      for tool in Tool.all {
+        <button aria-pressed={pointer.tool == tool} on.click={pointer.choose(tool)}>
+          <Icon name={icon_for(tool)}/>
+          {tool.label}
+        </button>
+      }
+    </div>
+    <div class="history">
+      <button
+        class="ghost icon"
+        aria-label="Undo"
+        data-tip="Undo"
+        disabled={not editor.can_undo}
+        on.click={editor.undo()}
+      >
+        <Icon name={icons.undo_2}/>
+      </button>
+      <button
+        class="ghost icon"
+        aria-label="Redo"
+        data-tip="Redo"
+        disabled={not editor.can_redo}
+        on.click={editor.redo()}
+      >
+        <Icon name={icons.redo_2}/>
+      </button>
+    </div>
+  </div>
+}
