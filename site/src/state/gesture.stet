@@ -1,6 +1,8 @@
 // What pressing and dragging on the gel does to the scoring. Nothing here knows about the page.
 import ../gel/assist
-import ../gel/gel { Gel }
+import ../gel/gel { Gel, well_depth }
+import ../gel/photo { Photo }
+import ../gel/trace { Trace, band_reach }
 import ../rules/lane { Outline }
 import ../rules/scoring { Grip }
 import ./editor { Selection, Work }
@@ -10,7 +12,7 @@ pub data Point { x: Int, y: Int }
 // How close a press has to be to the edge of a lane to take hold of it.
 const edge_reach = 5
 
-pub type Drag = new_lane | lane(at: Size, grip: Grip)
+pub type Drag = new_lane | lane(at: Size, grip: Grip) | mark(lane: Size, at: Size) | nothing
 
 // `base` is the work as it was just after the press.
 pub data Gesture { drag: Drag, start: Point, base: Work }
@@ -29,12 +31,41 @@ pub fn Gesture.on_lanes(work: Work, start: Point) -> Gesture {
   Gesture { drag: :lane(at, grip), start, base: Work { ..work, selection: Selection { lane: at } } }
 }
 
+// The lane under a point, and the mark there if it has one.
+pub fn selection_at(work: Work, point: Point) -> Selection? {
+  lane = try work.scoring.lane_at(point.x)
+  Selection { lane, mark: work.scoring.lanes[lane].mark_near(point.y, band_reach) }
+}
+
+// Takes hold of the mark that's under the press, and makes one first if there's none. No band runs
+// above its well, so a press there only selects the lane.
+pub fn Gesture.on_bands(work: Work, start: Point, photo: Photo) -> Gesture {
+  var base = Work { ..work, selection: selection_at(work, start) }
+  Selection { lane, mark } = copy base.selection else return Gesture { drag: :nothing, start, base }
+  if mark is none and start.y <= well_depth { return Gesture { drag: :nothing, start, base } }
+
+  var at = mark else 0
+  if mark is none {
+    base.scoring.change_lane(lane, it => {
+      aimed = Trace.of(photo, it.outline).mark_at(start.y)
+      at = it.mark_near(aimed.depth, band_reach) else it.add_mark(aimed)
+    })
+  }
+
+  base.selection = Selection { lane, mark: at }
+  Gesture { drag: :mark(lane, at), start, base }
+}
+
 // The work that's left if the gesture ends at this point.
 pub fn Gesture.ending_at(self, end: Point, gel: Gel) -> Work {
   var work = copy @base
   match @drag {
     :new_lane => outline_lane(edit work, @start.x, end.x, gel)
     :lane(at, grip) => work.scoring.shift_lane(at, grip, end.x - @start.x)
+    :mark(lane, at) => work.scoring.change_lane(lane, it => {
+      it.move_mark(at, it.marks[at].depth + end.y - @start.y)
+    })
+    :nothing => {}
   }
 
   work

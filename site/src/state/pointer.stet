@@ -6,7 +6,8 @@ import ./notebook
 
 pub table Tool | label: Str | hint: Str {
   lanes        | "Lanes"    | "Drag across a lane to outline it, or click its well. Drag an outline or its edges to adjust it."
-  pan          | "Pan"      | "Drag to look around once you've zoomed in. Nothing on the gel is changed."
+  bands        | "Bands"    | "Click a band to mark it, or drag a mark to move it. Click a lane's number to select the lane."
+  pan          | "Pan"      | "Click a lane or a mark to select it, and drag to look around once you've zoomed in."
 }
 
 pub var tool = Tool.lanes
@@ -31,17 +32,24 @@ fn point_of(event: PointerEvent) -> Point {
 }
 
 pub fn press(event: PointerEvent) {
-  if @tool == :pan { return }
+  point = point_of(event)
+  if @tool == :pan {
+    return editor.select(gesture.selection_at(editor.settled, point))
+  }
 
   // The frame round the gel would take the press for the start of a pan.
   event.stop_propagation()
 
   // A second finger or another button means that something else was intended.
   if editor.draft is not none or event.button != 0 { return cancel() }
-  point = point_of(event)
-  gesture = Gesture.on_lanes(editor.settled, point)
-  editor.preview(gesture.ending_at(point, notebook.gel))
-  @held = Held { gesture, press: event }
+  begun = if @tool == :lanes {
+    Gesture.on_lanes(editor.settled, point)
+  } else {
+    Gesture.on_bands(editor.settled, point, notebook.photo)
+  }
+
+  editor.preview(begun.ending_at(point, notebook.gel))
+  @held = Held { gesture: begun, press: event }
 }
 
 // Any other change, such as Undo, drops the draft, and that ends the gesture.

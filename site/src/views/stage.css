@@ -1,6 +1,8 @@
 .gel {
   --ink: #d9efe6;
   --lane: #8fd3c4;
+  --clear: #7cc4ff;
+  --uncertain: #ffb84d;
   --chosen: #ffffff;
   position: relative;
   width: 100%;
@@ -22,3 +24,14 @@ text { fill: var(--ink); font-size: 14px; text-anchor: middle; pointer-events: n
 .tool-lanes { cursor: crosshair; }
 .tool-lanes .outline { cursor: grab; }
 .tool-lanes .edge { cursor: ew-resize; }
+.tool-bands .outline { cursor: crosshair; }
+.tool-bands .mark { cursor: ns-resize; }
+
+.mark { color: var(--clear); }
+.mark.uncertain { color: var(--uncertain); }
+.mark path { fill: none; stroke: currentColor; stroke-width: 1.6; stroke-linejoin: round; }
+.mark rect { fill: transparent; }
+.mark.uncertain rect { stroke: currentColor; stroke-dasharray: 2 3; }
+.mark.selected rect { stroke: var(--chosen); stroke-width: 2.2; stroke-dasharray: none; }
+.noted { fill: currentColor; }
+.tool-lanes .mark { pointer-events: none; }

@@ -3,7 +3,7 @@ import extra/zoomable { Zoomable }
 import ../gel/gel { well_depth }
 import ../gel/tint { Tint }
 import ../rules/frame
-import ../rules/lane { Lane }
+import ../rules/lane { Lane, Mark, Outline }
 import ../state/editor
 import ../state/notebook
 import ../state/pointer
@@ -48,7 +48,30 @@ view LaneOutline(at: Size, lane: Lane) {
     for x in [@outline.left + 2, @outline.right - 2] {
       <line class="edge" x1={x} x2={x} y1={lane_top} y2={frame.height}/>
     }
+    for i, mark in lane.marks key i {
+      <Bracket
+        outline={@outline}
+        mark={mark}
+        is_selected={@is_selected and editor.shown.selection?.mark == i}
+      />
+    }
     <text class="lane-number" x={@outline.middle()} y="24">"{at + 1}"</text>
     <text class="lane-name" x={@outline.middle()} y="44">{lane.name}</text>
+  </g>
+}
+
+// A mark is a bracket at each end of its band, which leaves the band itself in plain sight.
+view Bracket(outline: Outline, mark: Mark, is_selected: Bool) {
+  live width = outline.right - outline.left
+
+  <g
+    class="mark"
+    class.uncertain={mark.is_uncertain}
+    class.selected={is_selected}
+    transform="translate({outline.left} {mark.depth})"
+  >
+    <rect y="-6" width={@width} height="13" rx="3"/>
+    <path d="M 6 -4 h -4 v 9 h 4 M {@width - 6} -4 h 4 v 9 h -4"/>
+    if not mark.note.is_blank() { <circle class="noted" cx={@width} cy="-6" r="3.5"/> }
   </g>
 }

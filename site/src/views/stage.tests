@@ -1,4 +1,4 @@
-import test_tabs { BrowserTab, css, open_tab }
+import test_tabs { BrowserTab, css, open_tab, wait }
 import ../driving { begin_drag, click_gel, drag_gel, lane_names, number_in }
 
 with test_tabs
@@ -66,4 +66,58 @@ test "work outlasts a reload, and Undo can't erase another tab's" {
   expect lane_names(tab) == ["Ladder", "WN122"] and tab.is_disabled("Undo")
   tab.reload()
   expect lane_names(tab) == ["Ladder", "WN122"]
+}
+
+fn selected_mark(tab: BrowserTab) -> Text? { tab.attribute(css(".mark.selected"), "transform") }
+
+// The second well's lane has bands at the depths 235 and 279, and a faint one at 500.
+fn ready_to_mark() -> BrowserTab {
+  tab = open_tab("/")
+  click_gel(tab, 132, 70)
+  tab.click("Bands")
+  tab
+}
+
+test "a click marks the band that was meant, however often it's clicked" {
+  tab = ready_to_mark()
+  click_gel(tab, 132, 240)
+  click_gel(tab, 132, 231)
+  expect selected_mark(tab) == "translate(108 235)" and tab.count(css(".mark")) == 1
+  expect tab.count(css(".mark.uncertain")) == 0
+}
+
+test "a faint band starts out uncertain" {
+  tab = ready_to_mark()
+  click_gel(tab, 132, 502)
+  expect tab.count(css(".mark.uncertain")) == 1
+}
+
+test "a click outside the lanes, or above a well, marks nothing" {
+  tab = ready_to_mark()
+  click_gel(tab, 244, 240)
+  expect tab.count(css(".lane.selected")) == 0
+  click_gel(tab, 132, 24)
+  expect tab.count(css(".lane.selected")) == 1 and tab.count(css(".mark")) == 0
+}
+
+test "a mark is dragged as far as its neighbor, and Undo puts it back" {
+  tab = ready_to_mark()
+  click_gel(tab, 132, 150)
+  click_gel(tab, 132, 180)
+  drag_gel(tab, (132, 152), (300, 162))
+  expect selected_mark(tab) == "translate(108 160)"
+  drag_gel(tab, (132, 160), (132, 400))
+  expect selected_mark(tab) == "translate(108 179)"
+  tab.click("Undo")
+  expect selected_mark(tab) == "translate(108 160)"
+}
+
+test "a band is marked in the right place while the gel is zoomed in" {
+  tab = open_tab("/")
+  click_gel(tab, 580, 70)
+  tab.click("Bands")
+  tab.click("Zoom in")
+  wait(1s)
+  click_gel(tab, 580, 450)
+  expect selected_mark(tab) == "translate(556 450)"
 }

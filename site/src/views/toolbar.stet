@@ -6,6 +6,7 @@ import ../state/pointer { Tool }
 fn icon_for(tool: Tool) -> icons.Drawing {
   match tool {
     :lanes => icons.columns_3
+    :bands => icons.highlighter
     :pan => icons.hand
   }
 }
