@@ -7,7 +7,8 @@
   --font-heading: "Iowan Old Style", "Palatino Linotype", Palatino, Georgia, serif;
 }
 
-body { background: light-dark(#f6f4ec, #0d1210); }
+h1, h2, h3, p { margin: 0; }
+html, body { background: light-dark(#f6f4ec, #0d1210); }
 
 .page { max-width: 96rem; margin: 0 auto; padding: 0 1.25rem 3rem; }
 main { display: grid; grid-template-columns: minmax(0, 1fr); gap: 0.75rem; }
@@ -20,6 +21,10 @@ main { display: grid; grid-template-columns: minmax(0, 1fr); gap: 0.75rem; }
 
 /* The bench is a darkroom in either color scheme. */
 .bench {
+  --clear: #7cc4ff;
+  --uncertain: #ffb84d;
+  --reference: #e3a8ff;
+  --failed: #ff8478;
   display: grid;
   grid-template-columns: minmax(0, 1fr) 20rem;
   overflow: hidden;

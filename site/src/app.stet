@@ -1,6 +1,7 @@
 import widgets/tooltips
 import ./state/notebook
 import ./state/pointer
+import ./views/inspector { Inspector }
 import ./views/stage { Stage }
 import ./views/toolbar { Toolbar }
 
@@ -22,6 +23,7 @@ view Page() {
           <Stage/>
           <p class="hint">{pointer.tool.hint}</p>
         </section>
+        <Inspector/>
       </div>
     </main>
     <tooltips.Tooltips/>

@@ -1,8 +1,5 @@
-import ../rules/calibration { Calibration }
+import ../rules/analysis { Analysis }
 import ../rules/lane { Mark }
-import ../rules/pairs
-import ../rules/presence { Table }
-import ../rules/sample { samples_in }
 import ./gel { GelId, Quality }
 
 // Scores a gel as a careful person would: with the page's help, and failing the lanes that failed.
@@ -19,10 +16,6 @@ fn scored(gel: Gel) -> Scoring {
   scoring
 }
 
-fn table_for(scoring: Scoring) -> Table {
-  Table.of(samples_in(scoring.lanes, Calibration.of(scoring.lanes)), scoring.tolerance)
-}
-
 test "the whole method agrees with what was really loaded" {
   set_time_limit(120s)
   gel = Gel(GelId {
@@ -30,7 +23,7 @@ test "the whole method agrees with what was really loaded" {
     quality: each(Quality.tidy, Quality.typical, Quality.rough),
   })
 
-  table = table_for(scored(gel))
+  Analysis { table, pairs, .. } = Analysis.of(scored(gel))
   for row in table.rows {
     if row.sample.is_failed { continue }
     fragments = gel.fragments_in(gel.wells[row.sample.lane]).sorted_by(it => -it.size)
@@ -46,7 +39,7 @@ test "the whole method agrees with what was really loaded" {
     expect not row.calls.has(:missing(:close_band))
   }
 
-  listed = pairs.indistinguishable(table).map(pair => {
+  listed = pairs.map(pair => {
     (table.rows[pair.first].sample.name, table.rows[pair.second].sample.name)
   })
 

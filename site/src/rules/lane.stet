@@ -30,6 +30,7 @@ pub type Lane {
   pub readonly marks: List<Mark> = [],
 }
   // The marks go from the top down, and no band is marked twice.
+  // allow(slow-guard): a lane has room for no more than one mark in each row of the photograph.
   claim every lower in 0..@marks.size {
     every upper in 0..lower { @marks[upper].depth < @marks[lower].depth }
   }

@@ -8,6 +8,7 @@ pub type Tolerance = Int where 5 <= it <= 100
 
 pub type Scoring { pub readonly lanes: List<Lane> = [], pub tolerance: Tolerance = 30 }
   // The lanes go from left to right and never overlap, so no band is in two of them.
+  // allow(slow-guard): no more than a hundred lanes fit across the gel.
   claim every later in 0..@lanes.size {
     every earlier in 0..later { @lanes[earlier].outline.right <= @lanes[later].outline.left }
   }

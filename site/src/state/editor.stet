@@ -1,5 +1,6 @@
 // Every change to the open gel's scoring goes through here, so that it's saved and can be undone.
 import extra/undo
+import ../rules/lane { Lane }
 import ../rules/scoring { Scoring }
 import ./notebook
 
@@ -9,8 +10,17 @@ pub data Selection { lane: Size, mark: Size? = none }
 // The selection is kept with the scoring, since its positions mean nothing in another.
 pub data Work { scoring: Scoring, selection: Selection? = none }
 
+pub fn Work.change_selected(edit self, change: fn(edit Lane)) {
+  if @selection is some(selection) { @scoring.change_lane(selection.lane, change) }
+}
+
 var selection: Selection? = none
 var history = undo.History<Work>.new(200)
+
+pub type Field = name | note
+
+// The field that the latest change was typed in.
+var typing_in: Field? = none
 
 // What a drag would leave if it ended now. It's shown, but isn't saved.
 pub var draft: Work? = none
@@ -23,6 +33,7 @@ pub live can_redo = @history.can_redo()
 
 fn put(work: Work) {
   @draft = none
+  @typing_in = none
   @selection = work.selection
   if work.scoring != notebook.scoring { notebook.save(work.scoring) }
 }
@@ -37,6 +48,15 @@ pub fn change(make_change: fn(edit Work)) {
   var work = copy @settled
   make_change(edit work)
   commit(work)
+}
+
+// A run of typing in one field is a single step to undo.
+pub fn type_into(field: Field, make_change: fn(edit Work)) {
+  var work = copy @settled
+  make_change(edit work)
+  if work == @settled { return }
+  if @typing_in == field { put(work) } else { commit(work) }
+  @typing_in = field
 }
 
 pub fn select(selection: Selection?) { put(Work { ..@settled, selection }) }
@@ -58,6 +78,7 @@ pub fn redo() {
 // For when the scoring has been replaced from outside.
 pub fn forget() {
   @history.clear()
+  @typing_in = none
   @selection = none
   @draft = none
 }

@@ -1,8 +1,6 @@
 .gel {
   --ink: #d9efe6;
   --lane: #8fd3c4;
-  --clear: #7cc4ff;
-  --uncertain: #ffb84d;
   --chosen: #ffffff;
   position: relative;
   width: 100%;
@@ -35,3 +33,9 @@ text { fill: var(--ink); font-size: 14px; text-anchor: middle; pointer-events: n
 .mark.selected rect { stroke: var(--chosen); stroke-width: 2.2; stroke-dasharray: none; }
 .noted { fill: currentColor; }
 .tool-lanes .mark { pointer-events: none; }
+
+.lane.reference { --ink: var(--reference); --lane: var(--reference); --clear: var(--reference); }
+.lane.failed { --ink: var(--failed); --lane: var(--failed); }
+.lane.failed .outline { fill: var(--failed); fill-opacity: 0.12; stroke-dasharray: 6 5; }
+.lane.failed .mark:not(.selected) { opacity: 0.35; }
+.lane.failed .lane-name { text-decoration: line-through; }

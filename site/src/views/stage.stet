@@ -36,7 +36,12 @@ view LaneOutline(at: Size, lane: Lane) {
   live outline = lane.outline
   live is_selected = editor.shown.selection?.lane == at
 
-  <g class="lane" class.selected={@is_selected}>
+  <g
+    class="lane"
+    class.reference={lane.role is :reference(_)}
+    class.failed={lane.is_failed}
+    class.selected={@is_selected}
+  >
     <rect
       class="outline"
       x={@outline.left}

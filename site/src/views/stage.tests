@@ -70,7 +70,7 @@ test "work outlasts a reload, and Undo can't erase another tab's" {
 
 fn selected_mark(tab: BrowserTab) -> Text? { tab.attribute(css(".mark.selected"), "transform") }
 
-// The second well's lane has bands at the depths 235 and 279, and a faint one at 500.
+// The second well's lane has bands at the depths 235 and 280, and a faint one at 500.
 fn ready_to_mark() -> BrowserTab {
   tab = open_tab("/")
   click_gel(tab, 132, 70)

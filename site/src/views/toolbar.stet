@@ -2,6 +2,7 @@
 import icons { Icon }
 import ../state/editor
 import ../state/pointer { Tool }
+import ./icon_button { IconButton }
 
 fn icon_for(tool: Tool) -> icons.Drawing {
   match tool {
@@ -22,24 +23,18 @@ pub view Toolbar() {
       }
     </div>
     <div class="history">
-      <button
-        class="ghost icon"
-        aria-label="Undo"
-        data-tip="Undo"
+      <IconButton
+        label="Undo"
+        icon={icons.undo_2}
         disabled={not editor.can_undo}
         on.click={editor.undo()}
-      >
-        <Icon name={icons.undo_2}/>
-      </button>
-      <button
-        class="ghost icon"
-        aria-label="Redo"
-        data-tip="Redo"
+      />
+      <IconButton
+        label="Redo"
+        icon={icons.redo_2}
         disabled={not editor.can_redo}
         on.click={editor.redo()}
-      >
-        <Icon name={icons.redo_2}/>
-      </button>
+      />
     </div>
   </div>
 }

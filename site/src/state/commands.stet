@@ -1,0 +1,37 @@
+// The changes that a button or a key makes to whatever is selected.
+import ../gel/assist
+import ../rules/lane { Lane, Role }
+import ./editor { Selection }
+import ./notebook
+
+fn change_lane(change: fn(edit Lane)) { editor.change(work => work.change_selected(change)) }
+
+pub fn rename_lane(name: Str) {
+  editor.type_into(:name, work => work.change_selected(lane => lane.name = name))
+}
+
+pub fn set_role(role: Role) { change_lane(lane => lane.role = role) }
+
+pub fn toggle_failed() { change_lane(lane => lane.is_failed = not lane.is_failed) }
+
+// New marks shift the positions of those below, so the lane alone stays selected.
+pub fn find_bands_in_lane() {
+  editor.change(work => {
+    work.change_selected(lane => assist.find_bands(edit lane, notebook.photo))
+    work.selection = work.selection.map(it => Selection { lane: it.lane })
+  })
+}
+
+pub fn remove_lane() {
+  editor.change(work => {
+    if work.selection.take() is some(selection) { work.scoring.remove_lane(selection.lane) }
+  })
+}
+
+// Selects the lane to the left or the right, and goes round at the ends.
+pub fn step_lane(step: Int) {
+  count = editor.settled.scoring.lanes.size
+  if count == 0 { return }
+  from = editor.settled.selection?.lane else if step > 0 { -1 } else { 0 }
+  editor.select(Selection { lane: (from + step).floor_mod(count) })
+}

@@ -1,0 +1,20 @@
+aside {
+  display: flex;
+  flex-direction: column;
+  gap: 0.7rem;
+  padding: 0.75rem 0.9rem;
+  border-inline-start: 1px solid #1d2b2b;
+  background: #101b1d;
+  outline: none;
+}
+
+/* The gel sets the bench's height, so nothing below it moves when the selection changes. */
+@media (min-width: 60.01rem) {
+  aside { contain: size; overflow-y: auto; }
+}
+
+h2 { font-size: 1.15rem; }
+ol { columns: 2; margin: 0; padding: 0; list-style: none; counter-reset: well; }
+li { padding: 0.2rem 0; border-bottom: 1px solid #1d2b2b; counter-increment: well; white-space: nowrap; }
+li::before { content: counter(well); display: inline-block; width: 1.7rem; color: var(--muted-foreground); }
+.ladder { color: var(--reference); }
