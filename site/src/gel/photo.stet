@@ -9,6 +9,14 @@ pub type Photo { pub readonly pixels: List<u8> }
 
 pub fn Photo.at(self, x: Int, y: Int) -> u8 { @pixels[y * width + x] }
 
+// The pixels of a rectangle, a row at a time. Any that are off the gel are black.
+pub fn Photo.crop(self, left: Int, top: Int, across: Size, down: Size) -> List<u8> {
+  List.filled_by(across * down, i => {
+    (x, y) = (left + i % across, top + i / across)
+    if 0 <= x < width and 0 <= y < height { @at(x, y) } else { 0 }
+  })
+}
+
 pub fn Photo.of(gel: Gel) -> Photo {
   var rng = random.stream(gel.id.number, 100 + Int(gel.id.quality))
   var light = background()

@@ -18,7 +18,7 @@ pub fn toggle_failed() { change_lane(lane => lane.is_failed = not lane.is_failed
 pub fn find_bands_in_lane() {
   editor.change(work => {
     work.change_selected(lane => assist.find_bands(edit lane, notebook.photo))
-    work.selection = work.selection.map(it => Selection { lane: it.lane })
+    work.deselect_mark()
   })
 }
 
@@ -34,4 +34,29 @@ pub fn step_lane(step: Int) {
   if count == 0 { return }
   from = editor.settled.selection?.lane else if step > 0 { -1 } else { 0 }
   editor.select(Selection { lane: (from + step).floor_mod(count) })
+}
+
+fn selected_mark() -> Size? { editor.settled.selection?.mark }
+
+pub fn set_uncertain(is_uncertain: Bool) {
+  at = selected_mark() else return
+  change_lane(lane => lane.set_uncertain(at, is_uncertain))
+}
+
+pub fn annotate(note: Str) {
+  at = selected_mark() else return
+  editor.type_into(:note, work => work.change_selected(lane => lane.annotate(at, note)))
+}
+
+pub fn nudge_mark(pixels: Int) {
+  at = selected_mark() else return
+  change_lane(lane => lane.move_mark(at, lane.marks[at].depth + pixels))
+}
+
+pub fn remove_mark() {
+  at = selected_mark() else return
+  editor.change(work => {
+    work.change_selected(lane => lane.remove_mark(at))
+    work.deselect_mark()
+  })
 }

@@ -14,6 +14,10 @@ pub fn Work.change_selected(edit self, change: fn(edit Lane)) {
   if @selection is some(selection) { @scoring.change_lane(selection.lane, change) }
 }
 
+pub fn Work.deselect_mark(edit self) {
+  if edit @selection is some(selection) { selection.mark = none }
+}
+
 var selection: Selection? = none
 var history = undo.History<Work>.new(200)
 

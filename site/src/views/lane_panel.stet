@@ -10,6 +10,7 @@ import ../state/commands
 import ../state/editor { Selection }
 import ../state/findings
 import ../state/notebook
+import ./band_panel { BandPanel }
 import ./icon_button { IconButton }
 
 pub view LanePanel(selection: Selection, lane: Lane) {
@@ -28,6 +29,9 @@ pub view LanePanel(selection: Selection, lane: Lane) {
   }
   <TracePlot lane={lane} selected={selection.mark}/>
   <BandList selection={selection} lane={lane}/>
+  if selection.mark is some(index) and lane.marks.get(index) is some(mark) {
+    <BandPanel at={selection.lane} lane={lane} index={index} mark={mark}/>
+  }
 }
 
 view LaneFields(lane: Lane) {

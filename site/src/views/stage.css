@@ -7,6 +7,16 @@
   user-select: none;
 }
 
+.negative {
+  --ink: #1c2a28;
+  --lane: #23655a;
+  --clear: #0b62c4;
+  --uncertain: #b85c00;
+  --reference: #8a2bbf;
+  --failed: #c42b1c;
+  --chosen: #000000;
+}
+
 .gel :global(canvas), svg { display: block; width: 100%; }
 svg { position: absolute; inset: 0; touch-action: none; }
 text { fill: var(--ink); font-size: 14px; text-anchor: middle; pointer-events: none; }

@@ -1,9 +1,9 @@
 // The gel's photograph, with the scoring drawn over it.
 import extra/zoomable { Zoomable }
 import ../gel/gel { well_depth }
-import ../gel/tint { Tint }
 import ../rules/frame
 import ../rules/lane { Lane, Mark, Outline }
+import ../state/display
 import ../state/editor
 import ../state/notebook
 import ../state/pointer
@@ -13,8 +13,8 @@ const lane_top = well_depth - 20
 
 pub view Stage() {
   <Zoomable label="The gel" most={6.0}>
-    <div class="gel">
-      <Picture id="photo" pixels={notebook.photo.pixels} width={frame.width} tint={Tint {}}/>
+    <div class="gel" class.negative={display.tint.is_negative}>
+      <Picture id="photo" pixels={notebook.photo.pixels} width={frame.width} tint={display.tint}/>
       <svg
         id="overlay"
         class="tool-{pointer.tool.name}"

@@ -1,5 +1,6 @@
 // The tools above the gel.
 import icons { Icon }
+import ../state/display
 import ../state/editor
 import ../state/pointer { Tool }
 import ./icon_button { IconButton }
@@ -36,5 +37,24 @@ pub view Toolbar() {
         on.click={editor.redo()}
       />
     </div>
+    <label class="exposure">
+      <Icon name={icons.sun}/>
+      <input
+        type="range"
+        aria-label="Exposure"
+        data-tip="Exposure"
+        min="-1"
+        max="2.5"
+        step="0.25"
+        value={display.tint.exposure}
+        on.input={display.set_exposure(value)}
+      />
+    </label>
+    <IconButton
+      label="Negative"
+      icon={icons.contrast}
+      aria-pressed={display.tint.is_negative}
+      on.click={display.toggle_negative()}
+    />
   </div>
 }
