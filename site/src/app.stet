@@ -1,6 +1,7 @@
 import widgets/tooltips
 import ./state/notebook
 import ./state/pointer
+import ./views/guide { Guide }
 import ./views/inspector { Inspector }
 import ./views/stage { Stage }
 import ./views/toolbar { Toolbar }
@@ -17,6 +18,7 @@ view Page() {
       </p>
     </header>
     <main>
+      <Guide/>
       <div class="bench dark">
         <section class="lightbox" aria-label="Gel">
           <Toolbar/>

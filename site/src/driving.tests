@@ -1,5 +1,5 @@
 // Steps and questions for the page tests to share. Points are in the photograph's pixels.
-import test_tabs { BrowserTab, css }
+import test_tabs { BrowserTab, css, open_tab }
 import ./rules/frame
 
 pub fn point_at(tab: BrowserTab, x: Int, y: Int) {
@@ -34,4 +34,11 @@ pub fn lane_names(tab: BrowserTab) -> List<Text> { tab.texts(css(".lane-name")) 
 pub fn glow_at(tab: BrowserTab, x: Int, y: Int) -> Int {
   scale = tab.bounding_box(css("#photo")).width / F64(frame.width)
   tab.color_at(css("#photo"), (F64(x) + 0.5) * scale, (F64(y) + 0.5) * scale).g
+}
+
+// The first gel, after the page has outlined its lanes, found its bands and labeled its ladders.
+pub fn open_scored() -> BrowserTab {
+  tab = open_tab("/")
+  for button in ["Outline all", "Find bands", "Label ladders"] { tab.click(button) }
+  tab
 }

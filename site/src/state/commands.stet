@@ -1,7 +1,8 @@
-// The changes that a button or a key makes to whatever is selected.
+// The changes that a button or a key makes. Most are to whatever is selected.
 import ../gel/assist
 import ../rules/lane { Lane, Role }
 import ./editor { Selection }
+import ./findings
 import ./notebook
 
 fn change_lane(change: fn(edit Lane)) { editor.change(work => work.change_selected(change)) }
@@ -59,4 +60,31 @@ pub fn remove_mark() {
     work.change_selected(lane => lane.remove_mark(at))
     work.deselect_mark()
   })
+}
+
+pub fn outline_wells() {
+  editor.change(work => {
+    assist.outline_wells(edit work.scoring, notebook.gel)
+    work.selection = none
+  })
+}
+
+pub fn find_all_bands() {
+  editor.change(work => assist.find_all_bands(edit work.scoring, notebook.photo))
+}
+
+pub fn label_references() {
+  editor.change(work => assist.label_references(edit work.scoring, notebook.gel))
+}
+
+fn reading_order(selection: Selection) -> (Int, Int) {
+  (selection.lane, selection.mark.map(it => Int(it)) else -1)
+}
+
+pub fn select_next_doubt() {
+  first = findings.doubts.first() else return
+  current = editor.settled.selection else return editor.select(first)
+  editor.select(
+    findings.doubts.first_where(it => reading_order(it) > reading_order(current)) else first
+  )
 }

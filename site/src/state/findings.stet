@@ -1,7 +1,40 @@
 // What follows from the scoring that's shown. It keeps up with a drag.
+import ../gel/review
 import ../rules/analysis { Analysis }
-import ./editor
+import ./editor { Selection }
+import ./notebook
 
 pub live analysis = Analysis.of(editor.shown.scoring)
 pub live calibration = @analysis.calibration
 pub live table = @analysis.table
+
+// The position of the group that a lane's mark belongs to.
+pub fn group_of(lane: Size, mark: Size) -> Size? {
+  row = try @table.row_for(lane)
+  @table.group_of(try row.sample.bands.get(mark))
+}
+
+pub live selected_group = match editor.shown.selection {
+  some(Selection { lane, mark: some(mark) }) => group_of(lane, mark)
+  else => none
+}
+
+// There's one for each lane.
+pub live concerns = List.filled_by(editor.lanes.size, at => {
+  review.concern_about(at, editor.lanes[at], @analysis, notebook.gel)
+})
+
+// The doubtful lanes and the uncertain bands, from left to right and from the top down.
+pub live doubts = list_doubts()
+
+fn list_doubts() -> List<Selection> {
+  var found = List<Selection>()
+  for at, lane in editor.lanes {
+    if @concerns[at] is not none { found.push(Selection { lane: at }) }
+    for i, mark in lane.marks {
+      if mark.is_uncertain and not lane.is_failed { found.push(Selection { lane: at, mark: i }) }
+    }
+  }
+
+  found
+}

@@ -35,7 +35,7 @@ pub view BandPanel(at: Size, lane: Lane, index: Size, mark: Mark) {
     <div class="verdict">
       <div class="segmented" role="group" aria-label="Certainty">
         <button aria-pressed={not mark.is_uncertain} on.click={commands.set_uncertain(false)}>
-          "Clear"
+          "Certain"
         </button>
         <button aria-pressed={mark.is_uncertain} on.click={commands.set_uncertain(true)}>
           "Uncertain"

@@ -22,7 +22,7 @@ test "a faint band is annotated and confirmed, and keeps its note" {
   tab.click("193?")
   expect summary(tab) == ["193 bp", "Counts as missing data in the 193 bp group."]
   tab.type("Note", "Seen again on a rerun")
-  tab.click("Clear")
+  tab.click("Certain")
   expect summary(tab) == ["193 bp", "Counts as present in the 193 bp group."]
   tab.click("221")
   expect tab.value("Note") == "" and tab.count(css(".noted")) == 1

@@ -5,7 +5,6 @@ import ../gel/trace { Trace }
 import ../rules/frame
 import ../rules/ladder { Ladder }
 import ../rules/lane { Lane, Role }
-import ../rules/reference
 import ../state/commands
 import ../state/editor { Selection }
 import ../state/findings
@@ -22,10 +21,8 @@ pub view LanePanel(selection: Selection, lane: Lane) {
     <IconButton label="Close" icon={icons.x} on.click={editor.select(none)}/>
   </header>
   <LaneFields key={selection.lane} lane={lane}/>
-  if reference.standing(lane) is :miscounted(marked, expected) {
-    <p class="alert warning">
-      "This ladder has {expected} bands, but the lane has {marked.with_noun("mark", "marks")}. It isn't used until they agree."
-    </p>
+  if findings.concerns.get(selection.lane) is some(some(concern)) {
+    <p class="alert warning">{concern.advice()}</p>
   }
   <TracePlot lane={lane} selected={selection.mark}/>
   <BandList selection={selection} lane={lane}/>

@@ -38,7 +38,8 @@ test "the wrong ladder isn't used, and the page says why" {
   )
   expect band_labels(tab).all(label => label == "No size")
   tab.type("Contains", "A plant")
-  expect tab.count(css("aside .alert")) == 0
+  expect tab.texts(css("aside .alert"))
+    == ["The loading sheet has a ladder here, but it's being scored as a plant."]
 }
 
 test "a typed name is one step to undo, and stays with its own lane" {
@@ -46,7 +47,7 @@ test "a typed name is one step to undo, and stays with its own lane" {
   click_gel(tab, 132, 70)
   tab.type("Name", "By the pond")
   tab.click("Next lane")
-  expect tab.value("Name") == "Ladder" and lane_names(tab) == ["Ladder", "By the pond"]
+  expect tab.value("Name") == "Ladder" and lane_names(tab) == ["Ladder", "By the…"]
   tab.click("Undo")
   expect tab.value("Name") == "WN122"
 }

@@ -2,6 +2,7 @@
   --ink: #d9efe6;
   --lane: #8fd3c4;
   --chosen: #ffffff;
+  --beyond: #00000059;
   position: relative;
   width: 100%;
   user-select: none;
@@ -15,6 +16,7 @@
   --reference: #8a2bbf;
   --failed: #c42b1c;
   --chosen: #000000;
+  --beyond: #0000000f;
 }
 
 .gel :global(canvas), svg { display: block; width: 100%; }
@@ -26,6 +28,7 @@ text { fill: var(--ink); font-size: 14px; text-anchor: middle; pointer-events: n
 .lane.selected .outline { stroke: var(--chosen); stroke-opacity: 0.95; stroke-width: 1.5; }
 .edge { stroke: transparent; stroke-width: 6; }
 .lane-number { font-size: 16px; font-weight: 700; }
+.concern { fill: var(--uncertain); font-size: 18px; font-weight: 800; }
 .lane-name { opacity: 0.75; }
 .lane.selected .lane-name { opacity: 1; }
 
@@ -36,10 +39,12 @@ text { fill: var(--ink); font-size: 14px; text-anchor: middle; pointer-events: n
 .tool-bands .mark { cursor: ns-resize; }
 
 .mark { color: var(--clear); }
+.mark.unsized { color: #84918f; }
 .mark.uncertain { color: var(--uncertain); }
 .mark path { fill: none; stroke: currentColor; stroke-width: 1.6; stroke-linejoin: round; }
 .mark rect { fill: transparent; }
 .mark.uncertain rect { stroke: currentColor; stroke-dasharray: 2 3; }
+.mark.kin rect { stroke: currentColor; stroke-width: 1.5; fill: currentColor; fill-opacity: 0.15; }
 .mark.selected rect { stroke: var(--chosen); stroke-width: 2.2; stroke-dasharray: none; }
 .noted { fill: currentColor; }
 .tool-lanes .mark { pointer-events: none; }

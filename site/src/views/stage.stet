@@ -5,8 +5,10 @@ import ../rules/frame
 import ../rules/lane { Lane, Mark, Outline }
 import ../state/display
 import ../state/editor
+import ../state/findings
 import ../state/notebook
 import ../state/pointer
+import ./contours { Contours }
 import ./picture { Picture }
 
 const lane_top = well_depth - 20
@@ -26,6 +28,7 @@ pub view Stage() {
         on.pointerup={pointer.release()}
         on.pointercancel={pointer.cancel()}
       >
+        if findings.calibration is some(calibration) { <Contours calibration={calibration}/> }
         for at, lane in editor.lanes key at { <LaneOutline at={at} lane={lane}/> }
       </svg>
     </div>
@@ -54,29 +57,40 @@ view LaneOutline(at: Size, lane: Lane) {
       <line class="edge" x1={x} x2={x} y1={lane_top} y2={frame.height}/>
     }
     for i, mark in lane.marks key i {
+      group = findings.group_of(at, i)
       <Bracket
         outline={@outline}
         mark={mark}
-        is_selected={@is_selected and editor.shown.selection?.mark == i}
+        class.selected={@is_selected and editor.shown.selection?.mark == i}
+        class.kin={group is not none and group == findings.selected_group}
+        class.unsized={group is none and lane.role is :plant and findings.calibration is not none}
       />
     }
     <text class="lane-number" x={@outline.middle()} y="24">"{at + 1}"</text>
-    <text class="lane-name" x={@outline.middle()} y="44">{lane.name}</text>
+    if findings.concerns.get(at) is some(some(_)) {
+      <text class="concern" x={@outline.middle() + 16} y="24">"!"</text>
+    }
+    <text class="lane-name" x={@outline.middle()} y="44">{abbreviate(lane.name)}</text>
   </g>
 }
 
 // A mark is a bracket at each end of its band, which leaves the band itself in plain sight.
-view Bracket(outline: Outline, mark: Mark, is_selected: Bool) {
+view Bracket(outline: Outline, mark: Mark, ...g) {
   live width = outline.right - outline.left
 
   <g
     class="mark"
     class.uncertain={mark.is_uncertain}
-    class.selected={is_selected}
     transform="translate({outline.left} {mark.depth})"
+    ...
   >
     <rect y="-6" width={@width} height="13" rx="3"/>
     <path d="M 6 -4 h -4 v 9 h 4 M {@width - 6} -4 h 4 v 9 h -4"/>
     if not mark.note.is_blank() { <circle class="noted" cx={@width} cy="-6" r="3.5"/> }
   </g>
+}
+
+// A longer name would run into the next lane's.
+fn abbreviate(name: Str) -> Text {
+  if name.char_count() <= 7 { name } else { "{name.first_bytes(6)}…" }
 }

@@ -1,0 +1,32 @@
+import ../rules/examples { ladder_at, lane_at, scoring_of }
+import ./gel { GelId }
+
+fn concerns(lanes: [Lane]) -> List<Concern?> {
+  analysis = Analysis.of(scoring_of(lanes))
+  gel = Gel(GelId { number: 1, quality: :tidy })
+  List.filled_by(lanes.size, at => concern_about(at, lanes[at], analysis, gel))
+}
+
+test "each kind of doubtful lane is noticed, and a sound or a failed one isn't" {
+  usual = [200, 300, 400, 500]
+  var failed = lane_at(300, [200])
+  failed.is_failed = true
+  lanes = [
+    ladder_at(76),
+    lane_at(132, usual),
+    lane_at(160, [200, 300]),
+    lane_at(188, [200]),
+    lane_at(244, [650]),
+    failed,
+    lane_at(412, usual),
+    ladder_at(804),
+    lane_at(860, usual),
+    lane_at(1140, usual, role: :reference(:mass)),
+  ]
+
+  expected: List<Concern?> = [
+    none, none, none, :sparse, :empty, none, :unlabeled_ladder, none, :uncorrected,
+    :miscounted(4, 6),
+  ]
+  expect concerns(lanes) == expected
+}

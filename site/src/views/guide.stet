@@ -1,0 +1,82 @@
+// The steps of scoring a gel, each with how far it has got and a button that helps with it.
+import icons { Icon }
+import ../gel/assist
+import ../state/commands
+import ../state/editor
+import ../state/findings
+import ../state/notebook
+import ../state/pointer
+
+table Step   | title: Str         | button: Str {
+  lanes      | "Outline lanes"    | "Outline all"
+  bands      | "Mark bands"       | "Find bands"
+  references | "Label references" | "Label ladders"
+  review     | "Review doubts"    | "Next doubt"
+}
+
+live lanes = editor.lanes
+
+live wells_outlined =
+  notebook.gel.wells.count(well => editor.shown.scoring.lane_at(well.x) is not none)
+
+fn has_work(step: Step) -> Bool {
+  match step {
+    :lanes => @wells_outlined < notebook.gel.wells.size
+    :bands => @lanes.any(lane => assist.needs_marks(lane))
+    :references => @lanes.any(lane => assist.needs_label(lane, notebook.gel))
+    :review => not findings.doubts.is_empty()
+  }
+}
+
+fn progress(step: Step) -> Text {
+  match step {
+    :lanes => "{@wells_outlined} of {notebook.gel.wells.size} wells"
+    :bands => "{@lanes.sum(lane => lane.marks.size)} marked"
+    :references => {
+      calibration = findings.calibration else return "None in use"
+      "{calibration.reference_count()} in use, {calibration.sizes[calibration.sizes.size - 1]}–{calibration.sizes[0]} bp"
+    }
+    :review => {
+      bands = findings.doubts.count(doubt => doubt.mark is not none)
+      "{bands.with_noun("band", "bands")}, {(findings.doubts.size - bands).with_noun("lane", "lanes")}"
+    }
+  }
+}
+
+fn help_with(step: Step) {
+  match step {
+    :lanes => commands.outline_wells()
+    :bands => commands.find_all_bands()
+    :references => commands.label_references()
+    :review => commands.select_next_doubt()
+  }
+
+  // Once there are lanes, a click on the gel is more likely to be meant for a band.
+  if pointer.tool == :lanes and not has_work(:lanes) { pointer.choose(:bands) }
+}
+
+pub view Guide() {
+  live current = Step.all.find_where(step => has_work(step)) else Step.all.size
+
+  <ol aria-label="Steps">
+    for i, step in Step.all key i {
+      <li class.done={i < @current} aria-current={if i == @current { "step" } else { "false" }}>
+        <span class="counter">
+          if i < @current { <Icon name={icons.check} aria-label="Done"/> } else { "{i + 1}" }
+        </span>
+        <div>
+          <strong>{step.title}</strong>
+          <small>{progress(step)}</small>
+        </div>
+        <button
+          class="small"
+          class.primary={i == @current}
+          disabled={not has_work(step)}
+          on.click={help_with(step)}
+        >
+          {step.button}
+        </button>
+      </li>
+    }
+  </ol>
+}

@@ -1,0 +1,50 @@
+import test_tabs { BrowserTab, css, open_tab }
+import ../driving { click_gel, open_scored }
+
+with test_tabs
+
+fn statuses(tab: BrowserTab) -> List<Text> { tab.texts(css("[aria-label=Steps] small")) }
+
+fn current_step(tab: BrowserTab) -> List<Text> { tab.texts(css("[aria-current=step] strong")) }
+
+test "the steps lead from an empty gel to a sized one" {
+  tab = open_tab("/")
+  expect statuses(tab) == ["0 of 20 wells", "0 marked", "None in use", "0 bands, 0 lanes"]
+  expect current_step(tab) == ["Outline lanes"] and tab.is_disabled("Find bands")
+  tab.click("Outline all")
+  expect current_step(tab) == ["Mark bands"]
+  tab.click("Find bands")
+  expect current_step(tab) == ["Label references"]
+  tab.click("Label ladders")
+  expect current_step(tab) == ["Review doubts"]
+
+  // These were counted in the photograph.
+  expect statuses(tab)
+    == ["20 of 20 wells", "174 marked", "4 in use, 100–1500 bp", "10 bands, 1 lane"]
+  expect tab.count(css(".mark")) == 174 and tab.count(css(".mark.uncertain")) == 10
+  tab.click("Undo")
+  expect statuses(tab)[2] == "None in use"
+}
+
+test "Next doubt visits each faint band and doubtful lane, and goes round" {
+  tab = open_scored()
+  var visited = List<Text>()
+  for _ in 0..12 {
+    tab.click("Next doubt")
+    visited.extend(tab.texts(css(".lane.selected .lane-number")))
+  }
+
+  expect visited == ["2", "5", "5", "6", "9", "11", "11", "13", "13", "15", "19", "2"]
+}
+
+test "settling a doubt takes it off the list" {
+  tab = open_scored()
+  click_gel(tab, 1084, 24)
+  expect tab.has_text(css("aside .alert"), "far fewer bands than usual")
+  expect tab.count(css(".lane.selected .concern")) == 1
+  tab.click("This lane failed")
+  expect tab.count(css("aside .alert, .concern")) == 0
+  tab.click("Next doubt")
+  tab.click("Certain")
+  expect statuses(tab)[3] == "9 bands, 0 lanes"
+}
