@@ -34,7 +34,11 @@ main { display: grid; grid-template-columns: minmax(0, 1fr); gap: 0.75rem; }
   color: var(--foreground);
 }
 
-.hint { min-height: 2rem; padding: 0.4rem 0.75rem; color: var(--muted-foreground); font-size: 0.8rem; }
+/* The zoom buttons go beside the hint, where they hide no bands. */
+.lightbox .zoomable { overflow: visible; }
+.lightbox .zoomable-buttons { inset: calc(100% + 0.3rem) 0.5rem auto auto; }
+
+.hint { display: flex; align-items: center; min-height: 2.9rem; padding: 0.3rem 8.5rem 0.3rem 0.75rem; color: var(--muted-foreground); font-size: 0.8rem; }
 
 @media (max-width: 60rem) {
   .page { padding-inline: 0.5rem; }

@@ -3,6 +3,7 @@ import ./state/notebook
 import ./state/pointer
 import ./views/guide { Guide }
 import ./views/inspector { Inspector }
+import ./views/results { Results }
 import ./views/stage { Stage }
 import ./views/toolbar { Toolbar }
 
@@ -19,7 +20,7 @@ view Page() {
     </header>
     <main>
       <Guide/>
-      <div class="bench dark">
+      <div id="bench" class="bench dark">
         <section class="lightbox" aria-label="Gel">
           <Toolbar/>
           <Stage/>
@@ -27,6 +28,7 @@ view Page() {
         </section>
         <Inspector/>
       </div>
+      <Results/>
     </main>
     <tooltips.Tooltips/>
   </div>

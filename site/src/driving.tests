@@ -1,6 +1,8 @@
 // Steps and questions for the page tests to share. Points are in the photograph's pixels.
-import test_tabs { BrowserTab, css, open_tab }
+import json
+import test_tabs { BrowserTab, css, open_blank_tab, open_tab }
 import ./rules/frame
+import ./rules/scoring { Scoring }
 
 pub fn point_at(tab: BrowserTab, x: Int, y: Int) {
   tab.point_at(css("#overlay"), F64(x), F64(y) + 0.5)
@@ -40,5 +42,14 @@ pub fn glow_at(tab: BrowserTab, x: Int, y: Int) -> Int {
 pub fn open_scored() -> BrowserTab {
   tab = open_tab("/")
   for button in ["Outline all", "Find bands", "Label ladders"] { tab.click(button) }
+  tab
+}
+
+// Opens the first gel with this scoring saved for it.
+pub fn open_with(scoring: Scoring) -> BrowserTab {
+  tab = open_blank_tab()
+  sheet = `{"id":{"number":1,"quality":"typical"},"scoring":` + json.encode(scoring) + "}"
+  tab.store(:local, "gel-notebook", `{"sheets":[` + sheet + "]}")
+  tab.visit("/")
   tab
 }

@@ -34,3 +34,20 @@ pub fn table_of(plants: [Lane]) -> Table {
   lanes = scoring_of([ladder_at(20)] + plants).lanes
   Table.of(samples_in(lanes, Calibration.of(lanes)), 30)
 }
+
+// Ash and Birch match, at 800 or 789 bp and at 400, though Birch has a band beyond the range too.
+// Cedar's 400 is uncertain, the plant with no name has 800 and 200, and Elm's lane failed.
+pub fn small_scoring() -> Scoring {
+  var cedar = lane_at(244, [300, 400], name: "Cedar"), elm = lane_at(356, [500], name: "Elm")
+  cedar.set_uncertain(1, true)
+  cedar.annotate(1, "faint, \"maybe\" dust")
+  elm.is_failed = true
+  scoring_of([
+    ladder_at(76),
+    lane_at(132, [300, 400], name: "Ash"),
+    lane_at(188, [302, 400, 650], name: "Birch"),
+    cedar,
+    lane_at(300, [300, 500]),
+    elm,
+  ])
+}

@@ -1,6 +1,7 @@
 // The changes that a button or a key makes. Most are to whatever is selected.
 import ../gel/assist
 import ../rules/lane { Lane, Role }
+import ../rules/scoring { Tolerance }
 import ./editor { Selection }
 import ./findings
 import ./notebook
@@ -87,4 +88,14 @@ pub fn select_next_doubt() {
   editor.select(
     findings.doubts.first_where(it => reading_order(it) > reading_order(current)) else first
   )
+}
+
+pub fn set_tolerance(tolerance: Tolerance) {
+  editor.type_into(:tolerance, work => work.scoring.tolerance = tolerance)
+}
+
+// Selects something from below the gel, and scrolls back up to it.
+pub fn show_on_gel(selection: Selection) {
+  editor.select(selection)
+  Window.scroll_into_view("bench")
 }

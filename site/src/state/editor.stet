@@ -21,7 +21,7 @@ pub fn Work.deselect_mark(edit self) {
 var selection: Selection? = none
 var history = undo.History<Work>.new(200)
 
-pub type Field = name | note
+pub type Field = name | note | tolerance
 
 // The field that the latest change was typed in.
 var typing_in: Field? = none

@@ -1,0 +1,58 @@
+import test_tabs { BrowserTab, css, open_tab }
+import ../driving { click_gel, open_scored, open_with }
+import ../rules/examples { small_scoring }
+
+with test_tabs
+
+fn rows(tab: BrowserTab) -> List<Text> { tab.texts(css("#presence tbody tr")) }
+
+fn headings(tab: BrowserTab) -> Text { tab.texts(css("#presence th")).join(" ") }
+
+test "the table has each plant's calls and totals, and no row for the reference" {
+  tab = open_with(small_scoring())
+  expect headings(tab) == "Plant Lane 794 400 200 Present Missing"
+  expect rows(tab) == [
+    "Ash 2 1 1 0 2 0",
+    "Birch 3 1 1 0 2 0",
+    "Cedar 4 1 ? 0 1 1",
+    "Lane 5 5 1 0 1 2 0",
+    "Elm failed 6 ? ? ? 0 3",
+  ]
+  expect tab.is_visible("5 plants in 3 size groups, named by their sizes in base pairs.")
+}
+
+test "a tighter tolerance splits a group, and Undo joins it again" {
+  tab = open_with(small_scoring())
+  tab.type("Tolerance", "10")
+  expect headings(tab) == "Plant Lane 800 789 400 200 Present Missing"
+  expect rows(tab)[1] == "Birch 3 0 1 1 0 2 0" and tab.is_visible("Group sizes within 1.0%")
+  tab.click("Undo")
+  expect headings(tab) == "Plant Lane 794 400 200 Present Missing"
+    and tab.value("Tolerance") == "30"
+}
+
+test "a cell says why it's missing, and leads to its band even when the table is sorted" {
+  tab = open_with(small_scoring())
+  tab.click("Missing")
+  tab.click("Cedar at 400 bp: missing, because the band is uncertain")
+  expect tab.value("Name") == "Cedar" and tab.value("Note") == "faint, \"maybe\" dust"
+  tab.click("Certain")
+  expect rows(tab).has("Cedar 4 1 1 0 2 0")
+}
+
+test "a smeared lane's gaps count as absences until it's said to have failed" {
+  tab = open_scored()
+  expect rows(tab)[15] == "WN511 19 0 0 0 0 0 0 0 0 0 0 0 0 1 0 0 1 0"
+  click_gel(tab, 1084, 24)
+  tab.click("This lane failed")
+  expect rows(tab)[15] == "WN511 failed 19 ? ? ? ? ? ? ? ? ? ? ? ? ? ? ? 0 15"
+}
+
+test "with nothing to show, the page says what's needed" {
+  tab = open_tab("/")
+  expect tab.has_text(css("#results"), "label a reference lane")
+  click_gel(tab, 76, 70)
+  tab.click("Find in this lane")
+  tab.type("Contains", "100 bp ladder")
+  expect tab.has_text(css("#results"), "Mark some bands in a plant's lane")
+}
