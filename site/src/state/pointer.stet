@@ -1,5 +1,6 @@
 // Follows the pointer over the gel, and turns its presses and drags into changes.
 import ../rules/frame
+import ./display
 import ./editor
 import ./gesture { Gesture, Point }
 import ./notebook
@@ -24,11 +25,12 @@ pub fn choose(tool: Tool) {
   @tool = tool
 }
 
-fn point_of(event: PointerEvent) -> Point {
-  Point {
-    x: (event.x * F64(frame.width) / event.width).round().to_int_clamped(0, frame.width),
-    y: (event.y * F64(frame.height) / event.height).to_int_clamped(0, frame.height),
-  }
+// The point of the photograph that's under the pointer. `column` is where a drag began, since a
+// mark stays in its lane however far the pointer strays.
+fn point_of(event: PointerEvent, column: Int? = none) -> Point {
+  x = (event.x * F64(frame.width) / event.width).round().to_int_clamped(0, frame.width)
+  depth = display.stretch_at(column else x).to_photo(event.y * F64(frame.height) / event.height)
+  Point { x, y: depth.to_int_clamped(0, frame.height) }
 }
 
 pub fn press(event: PointerEvent) {
@@ -57,9 +59,9 @@ pub fn move(event: PointerEvent) {
   if edit @held is some(held) and editor.draft is not none and event.id == held.press.id {
     distance = (event.client_x - held.press.client_x).hypot(event.client_y - held.press.client_y)
     if distance > slack { held.is_dragging = true }
-    if held.is_dragging {
-      editor.preview(held.gesture.ending_at(point_of(event), notebook.gel))
-    }
+    if not held.is_dragging { return }
+    end = point_of(event, column: held.gesture.start.x)
+    editor.preview(held.gesture.ending_at(end, notebook.gel))
   }
 }
 

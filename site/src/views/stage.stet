@@ -6,7 +6,6 @@ import ../rules/lane { Lane, Mark, Outline }
 import ../state/display
 import ../state/editor
 import ../state/findings
-import ../state/notebook
 import ../state/pointer
 import ./contours { Contours }
 import ./picture { Picture }
@@ -16,7 +15,7 @@ const lane_top = well_depth - 20
 pub view Stage() {
   <Zoomable label="The gel" most={6.0}>
     <div class="gel" class.negative={display.tint.is_negative}>
-      <Picture id="photo" pixels={notebook.photo.pixels} width={frame.width} tint={display.tint}/>
+      <Picture id="photo" pixels={display.pixels} width={frame.width} tint={display.tint}/>
       <svg
         id="overlay"
         class="tool-{pointer.tool.name}"
@@ -37,6 +36,7 @@ pub view Stage() {
 
 view LaneOutline(at: Size, lane: Lane) {
   live outline = lane.outline
+  live stretch = display.stretch_at(@outline.middle())
   live is_selected = editor.shown.selection?.lane == at
 
   <g
@@ -61,6 +61,7 @@ view LaneOutline(at: Size, lane: Lane) {
       <Bracket
         outline={@outline}
         mark={mark}
+        y={@stretch.to_screen(F64(mark.depth))}
         class.selected={@is_selected and editor.shown.selection?.mark == i}
         class.kin={group is not none and group == findings.selected_group}
         class.unsized={group is none and lane.role is :plant and findings.calibration is not none}
@@ -75,13 +76,13 @@ view LaneOutline(at: Size, lane: Lane) {
 }
 
 // A mark is a bracket at each end of its band, which leaves the band itself in plain sight.
-view Bracket(outline: Outline, mark: Mark, ...g) {
+view Bracket(outline: Outline, mark: Mark, y: F64, ...g) {
   live width = outline.right - outline.left
 
   <g
     class="mark"
     class.uncertain={mark.is_uncertain}
-    transform="translate({outline.left} {mark.depth})"
+    transform="translate({outline.left} {y.round_to(1)})"
     ...
   >
     <rect y="-6" width={@width} height="13" rx="3"/>

@@ -37,6 +37,16 @@ pub view Toolbar() {
         on.click={editor.redo()}
       />
     </div>
+    <button
+      class="ghost straighten"
+      aria-pressed={display.is_straightened}
+      disabled={not display.can_straighten}
+      data-tip="Redraw the gel as if it had run evenly"
+      on.click={display.toggle_straightened()}
+    >
+      <Icon name={icons.align_justify}/>
+      "Straighten"
+    </button>
     <label class="exposure">
       <Icon name={icons.sun}/>
       <input

@@ -1,0 +1,68 @@
+// Redraws a gel as if it had run evenly, so that bands of one size lie level. This is only for
+// looking at, and sizes are always measured in the photograph itself.
+import ../rules/calibration { Calibration }
+import ../rules/frame { height, width }
+import ./gel { well_depth }
+import ./photo { Photo }
+
+// `amount` goes from 0, which changes nothing, to 1, where every lane runs as the middle one did.
+pub data Warp { calibration: Calibration, amount: F64 = 1.0 }
+
+// How one column is stretched. The depths `in_photo` are drawn at the depths `on_screen`, and
+// those between them move in proportion.
+pub type Stretch { in_photo: List<F64>, on_screen: List<F64> }
+
+pub fn Stretch.none() -> Stretch {
+  Stretch { in_photo: [0.0, F64(height)], on_screen: [0.0, F64(height)] }
+}
+
+pub fn Stretch.to_screen(self, depth: F64) -> F64 { carry(depth, @in_photo, @on_screen) }
+
+pub fn Stretch.to_photo(self, depth: F64) -> F64 { carry(depth, @on_screen, @in_photo) }
+
+fn carry(depth: F64, from: [F64], to: [F64]) -> F64 {
+  next = from.find_where(stop => stop > depth) else return depth
+  if next == 0 { return depth }
+  share = (depth - from[next - 1]) / (from[next] - from[next - 1])
+  to[next - 1] + share * (to[next] - to[next - 1])
+}
+
+pub fn Warp.stretch_at(self, x: Int) -> Stretch {
+  own = @calibration.scale_at(x).rungs.map(rung => F64(rung.depth))
+  even = @calibration.scale_at(width / 2).rungs.map(rung => F64(rung.depth))
+  moved = List.filled_by(own.size, i => own[i] + @amount * (even[i] - own[i]))
+
+  // The wells and the bottom edge stay where they are.
+  top = min(F64(well_depth), min(own[0], moved[0]))
+  Stretch { in_photo: [top] + own + [F64(height)], on_screen: [top] + moved + [F64(height)] }
+}
+
+// For each depth on the screen, the depth in the photograph that's drawn there.
+fn Warp.sources_at(self, x: Int) -> List<F64> {
+  stretch = @stretch_at(x)
+  List.filled_by(height, y => stretch.to_photo(F64(y)))
+}
+
+// Scales have whole pixels, so taking one for every column would put steps in the bands.
+const columns_per_scale = 40
+
+pub fn Warp.redraw(self, photo: Photo) -> List<u8> {
+  var pixels = List.filled(width * height, u8(0))
+  for left in 0..width by columns_per_scale {
+    (before, after) = (@sources_at(left), @sources_at(left + columns_per_scale))
+    for y in 0..height {
+      slope = (after[y] - before[y]) / F64(columns_per_scale)
+      for i in 0..columns_per_scale {
+        pixels[y * width + left + i] = between_rows(photo, left + i, before[y] + slope * F64(i))
+      }
+    }
+  }
+
+  pixels
+}
+
+fn between_rows(photo: Photo, x: Int, depth: F64) -> u8 {
+  row = depth.to_int_clamped(0, height - 2)
+  (upper, lower) = (F64(photo.at(x, row)), F64(photo.at(x, row + 1)))
+  u8((upper + (lower - upper) * (depth - F64(row))).to_int_clamped(0, 255))
+}
