@@ -3,7 +3,7 @@ import ./state/notebook
 import ./state/pointer
 import ./views/guide { Guide }
 import ./views/inspector { Inspector }
-import ./views/results { Results }
+import ./views/results { Results, ResultsLink }
 import ./views/stage { Stage }
 import ./views/toolbar { Toolbar }
 
@@ -17,6 +17,7 @@ view Page() {
           "{notebook.gel.species.common} · gel {notebook.gel.id.number}, {notebook.gel.id.quality.name} run"
         </span>
       </p>
+      <ResultsLink/>
     </header>
     <main>
       <Guide/>

@@ -66,3 +66,35 @@ fn between_rows(photo: Photo, x: Int, depth: F64) -> u8 {
   (upper, lower) = (F64(photo.at(x, row)), F64(photo.at(x, row + 1)))
   u8((upper + (lower - upper) * (depth - F64(row))).to_int_clamped(0, 255))
 }
+
+// The depth on the screen of a size in the reference range, once the gel is fully straightened.
+pub fn Warp.depth_of(self, size: Int) -> Int {
+  scale = @calibration.scale_at(width / 2)
+  var depth = scale.top().depth
+  while scale.size_at(depth) is some(here) and here > size and depth < scale.bottom().depth {
+    depth += 1
+  }
+
+  depth
+}
+
+// A range of depths on the screen.
+pub data Span { start: Int, length: Int }
+
+// A span that has room for these sizes. It's never so short that the bands would be blown up.
+pub fn Warp.span_for(self, largest: Int, smallest: Int) -> Span {
+  (top, bottom) = (@depth_of(largest), @depth_of(smallest))
+  length = (bottom - top + 40).clamp(400, height)
+  Span { start: ((top + bottom - length) / 2).clamp(0, height - length), length }
+}
+
+const strip_breadth = 46
+
+// The pixels of one lane turned on its side, so that each row is `span.length` long.
+pub fn Warp.strip(self, photo: Photo, middle: Int, span: Span) -> List<u8> {
+  sources = @sources_at(middle)
+  List.filled_by(span.length * strip_breadth, i => {
+    x = (middle - strip_breadth / 2 + i / span.length).clamp(0, width - 1)
+    between_rows(photo, x, sources[span.start + i % span.length])
+  })
+}

@@ -7,6 +7,10 @@ import ./notebook
 pub live analysis = Analysis.of(editor.shown.scoring)
 pub live calibration = @analysis.calibration
 pub live table = @analysis.table
+pub live has_results = not @table.groups.list.is_empty()
+
+// The pairs that can't be told apart although there's enough data to compare them.
+pub live duplicates = @analysis.pairs.filter(pair => pair.verdict() != :too_little_data)
 
 // The position of the group that a lane's mark belongs to.
 pub fn group_of(lane: Size, mark: Size) -> Size? {

@@ -43,8 +43,10 @@ test "a cell says why it's missing, and leads to its band even when the table is
 test "a smeared lane's gaps count as absences until it's said to have failed" {
   tab = open_scored()
   expect rows(tab)[15] == "WN511 19 0 0 0 0 0 0 0 0 0 0 0 0 1 0 0 1 0"
-  click_gel(tab, 1084, 24)
+  expect tab.texts(css("#results .alert")) == ["Before you rely on these results, check lane 19."]
+  tab.click("lane 19")
   tab.click("This lane failed")
+  expect tab.count(css("#results .alert")) == 0
   expect rows(tab)[15] == "WN511 failed 19 ? ? ? ? ? ? ? ? ? ? ? ? ? ? ? 0 15"
 }
 

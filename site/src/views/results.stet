@@ -1,12 +1,16 @@
 // What the scoring shows, below the gel.
+import icons { Icon }
 import ../state/commands
+import ../state/comparing
 import ../state/editor
 import ../state/findings
+import ./comparison { Comparison }
+import ./pair_list { PairList }
 import ./presence_table { PresenceTable }
 
 pub view Results() {
   <div id="results">
-    if findings.table.groups.list.is_empty() {
+    if not findings.has_results {
       <section class="waiting">
         <h2>"No results yet"</h2>
         <p class="muted">
@@ -18,6 +22,23 @@ pub view Results() {
         </p>
       </section>
     } else {
+      <section aria-label="Duplicates">
+        <header>
+          <hgroup>
+            <h2>"Plants that can't be told apart"</h2>
+            <p>
+              "In no size group is one of the two present and the other absent. They may be duplicates, or may differ where this gel can't see."
+            </p>
+          </hgroup>
+        </header>
+        <LaneWarning/>
+        <div class="pairs-and-strips">
+          <PairList/>
+          if comparing.pair is some(pair) and findings.calibration is some(calibration) {
+            <Comparison pair={pair} calibration={calibration}/>
+          }
+        </div>
+      </section>
       <section aria-label="Presence">
         <header>
           <hgroup>
@@ -32,6 +53,35 @@ pub view Results() {
       </section>
     }
   </div>
+}
+
+view LaneWarning() {
+  live doubtful = findings.doubts.filter(doubt => doubt.mark is none)
+
+  if not @doubtful.is_empty() {
+    <p class="alert warning">
+      <span>
+        "Before you rely on these results, check "
+        for i, doubt in @doubtful key i {
+          if i > 0 { ", " }
+          <button class="link" on.click={commands.show_on_gel(doubt)}>
+            "lane {doubt.lane + 1}"
+          </button>
+        }
+        "."
+      </span>
+    </p>
+  }
+}
+
+// A link from the top of the page, since the results are out of sight while the gel is scored.
+pub view ResultsLink() {
+  if findings.has_results {
+    <a class="button" href="#results">
+      {findings.duplicates.size.with_noun("possible duplicate", "possible duplicates")}
+      <Icon name={icons.arrow_down}/>
+    </a>
+  }
 }
 
 view ToleranceField() {

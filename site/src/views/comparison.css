@@ -1,0 +1,27 @@
+figure {
+  display: grid;
+  grid-template-columns: minmax(0, 1fr);
+  align-self: start;
+  gap: 0.7rem;
+  margin: 0;
+  padding: 0.8rem;
+  border-radius: 10px;
+  background: #0a1416;
+  color: var(--foreground);
+}
+
+figcaption { display: flex; flex-wrap: wrap; align-items: center; gap: 0.5rem; margin: 0; }
+select { flex: 1 1 8rem; width: auto; max-width: 13rem; }
+p { color: var(--muted-foreground); }
+
+.strips { overflow-x: auto; }
+.strip, svg { display: block; width: 100%; min-width: 34rem; }
+.strip { border-radius: 4px; }
+
+text { fill: currentColor; text-anchor: middle; }
+.symbol { font-size: 13px; font-weight: 700; }
+.size { font-size: 7.5px; }
+.both_present { color: #96eca0; }
+.both_absent { color: #7d8c89; }
+.differ { color: #ff8478; }
+.unknown { color: #ffb84d; }

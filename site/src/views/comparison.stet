@@ -1,0 +1,86 @@
+// Two plants' lanes side by side, straightened and turned so that their wells are on the left.
+import ../gel/warp { Span, Warp }
+import ../rules/calibration { Calibration }
+import ../rules/pairs { Agreement, Pair }
+import ../state/comparing
+import ../state/display
+import ../state/findings
+import ../state/notebook
+import ./pair_list { VerdictBadge }
+import ./picture { Picture }
+
+table symbol(agreement: Agreement) -> Str {
+  :both_present => "="
+  :both_absent  => "·"
+  :differ       => "≠"
+  :unknown      => "?"
+}
+
+fn summary(pair: Pair) -> Text {
+  if pair.compared() == 0 { return "No size group has data for both." }
+  compared = "the {pair.compared().with_noun("size group", "size groups")} with data for both"
+  match pair.count(:differ) {
+    0 => "No difference in {compared}."
+    else => "They differ in {pair.count(:differ)} of {compared}."
+  }
+}
+
+pub view Comparison(pair: Pair, calibration: Calibration) {
+  live warp = Warp { calibration }
+  live groups = findings.table.groups.list
+  live span = @warp.span_for(@groups.first()?.high else 0, @groups.last()?.low else 0)
+
+  <figure class="dark" aria-label="Comparison">
+    <figcaption>
+      <PlantChoice
+        label="Upper plant"
+        row={pair.first}
+        other={pair.second}
+        on.choose={comparing.choose(value, pair.second)}
+      />
+      <PlantChoice
+        label="Lower plant"
+        row={pair.second}
+        other={pair.first}
+        on.choose={comparing.choose(pair.first, value)}
+      />
+      <VerdictBadge verdict={pair.verdict()}/>
+    </figcaption>
+    <div class="strips">
+      <Strip warp={@warp} span={@span} x={comparing.middle_of(pair.first)}/>
+      <svg viewBox="{@span.start} 0 {@span.length} 30" role="img" aria-label={summary(pair)}>
+        for i, agreement in pair.agreements key i {
+          group = @groups.get(i) else continue
+          <g class={agreement.name} transform="translate({@warp.depth_of(group.size())} 0)">
+            <text class="symbol" y="14">{symbol(agreement)}</text>
+            <text class="size" y="25">"{group.size()}"</text>
+          </g>
+        }
+      </svg>
+      <Strip warp={@warp} span={@span} x={comparing.middle_of(pair.second)}/>
+    </div>
+    <p>{summary(pair)}</p>
+  </figure>
+}
+
+view PlantChoice(label: Str, row: Size, other: Size, on.choose: Size) {
+  <select aria-label={label} value={row} on.change={on.choose(value)}>
+    for i, choice in findings.table.rows key i {
+      <option value="{i}" disabled={i == other}>
+        "{choice.sample.name} (lane {choice.sample.lane + 1})"
+      </option>
+    }
+  </select>
+}
+
+view Strip(warp: Warp, span: Span, x: Int) {
+  live pixels = warp.strip(notebook.photo, x, span)
+
+  <Picture
+    class="strip"
+    pixels={@pixels}
+    width={span.length}
+    tint={display.tint}
+    aria-hidden="true"
+  />
+}

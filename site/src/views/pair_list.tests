@@ -1,0 +1,74 @@
+import test_tabs { BrowserTab, css, open_tab }
+import ../driving { click_gel, open_scored, open_with }
+import ../rules/examples { small_scoring }
+
+with test_tabs
+
+fn rows(tab: BrowserTab) -> List<Text> { tab.texts(css("#pairs tbody tr")) }
+
+fn symbols(tab: BrowserTab) -> Text { tab.texts(css(".symbol")).join("") }
+
+fn headline(tab: BrowserTab) -> List<Text> { tab.texts(css("a[href='#results']")) }
+
+test "the pairs are listed by their evidence, and a failed lane's only on request" {
+  tab = open_with(small_scoring())
+  expect rows(tab) == [
+    "Ash and Birch Identical 2 0",
+    "Ash and Cedar Match with gaps 1 1",
+    "Birch and Cedar Match with gaps 1 1",
+  ]
+  expect headline(tab) == ["3 possible duplicates"]
+  tab.click("Show 4 pairs with too little data to compare")
+  expect rows(tab).size == 7 and rows(tab)[6] == "Lane 5 and Elm Too little data 0 3"
+}
+
+test "any two plants can be compared, group by group" {
+  tab = open_with(small_scoring())
+  expect symbols(tab) == "==·"
+  tab.click("Ash and Cedar")
+  expect symbols(tab) == "=?·"
+  expect tab.texts(css("figure p")) == ["No difference in the 2 size groups with data for both."]
+  tab.type("Lower plant", "Lane 5 (lane 5)")
+  expect symbols(tab) == "=≠≠" and tab.texts(css("figure .badge")) == ["Different"]
+  expect tab.texts(css("figure p")) == ["They differ in 2 of the 3 size groups with data for both."]
+  tab.type("Upper plant", "Elm (lane 6)")
+  expect tab.texts(css("figure p")) == ["No size group has data for both."]
+}
+
+test "the comparison keeps its plants when another lane is removed, and survives losing its own" {
+  tab = open_with(small_scoring())
+  tab.click("Birch and Cedar")
+  click_gel(tab, 132, 24)
+  tab.click("Remove lane")
+  expect symbols(tab) == "=?·"
+  for x in [188, 244, 300] {
+    click_gel(tab, x, 24)
+    tab.click("Remove lane")
+  }
+
+  expect tab.is_visible("No results yet") and headline(tab) == []
+}
+
+test "confirming a faint band turns a match with gaps into an identical pair" {
+  tab = open_scored()
+  expect rows(tab).has("WN316 and WN365 Match with gaps 7 1")
+  click_gel(tab, 524, 319)
+  tab.click("Certain")
+  expect rows(tab).has("WN316 and WN365 Identical 8 0")
+}
+
+// How green a strip is, halfway across, under the symbol for one group.
+fn glow_under(tab: BrowserTab, strip: Str, size: Int) -> Int {
+  label = tab.bounding_box(css(".size", text: "{size}"))
+  box = tab.bounding_box(css(strip))
+  tab.color_at(css(strip), label.x + label.width / 2.0 - box.x, box.height / 2.0).g
+}
+
+test "each strip shows its own plant's bands, in line with their groups" {
+  tab = open_scored()
+  tab.type("Upper plant", "WN125 (lane 3)")
+  tab.type("Lower plant", "WN404 (lane 11)")
+  (upper, lower) = (".strip:first-child", ".strip:last-child")
+  expect glow_under(tab, upper, 483) > 180 and glow_under(tab, lower, 483) > 180
+  expect glow_under(tab, upper, 559) > 180 and glow_under(tab, lower, 559) < 70
+}
