@@ -5,6 +5,7 @@ import ../state/comparing
 import ../state/editor
 import ../state/findings
 import ./comparison { Comparison }
+import ./download_button { DownloadButton }
 import ./pair_list { PairList }
 import ./presence_table { PresenceTable }
 
@@ -30,6 +31,7 @@ pub view Results() {
               "In no size group is one of the two present and the other absent. They may be duplicates, or may differ where this gel can't see."
             </p>
           </hgroup>
+          <DownloadButton kind={:pairs}/>
         </header>
         <LaneWarning/>
         <div class="pairs-and-strips">
@@ -48,6 +50,7 @@ pub view Results() {
             </p>
           </hgroup>
           <ToleranceField/>
+          <div class="row"><DownloadButton kind={:presence}/><DownloadButton kind={:bands}/></div>
         </header>
         <PresenceTable/>
       </section>

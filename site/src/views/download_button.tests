@@ -1,0 +1,56 @@
+import csv
+import test_tabs { BrowserTab }
+import ../driving { open_with }
+import ../rules/examples { small_scoring }
+
+with test_tabs
+
+// The name of the file that a button saves, and its rows, with a bar between cells.
+fn exported(tab: BrowserTab, button: Str) -> (Text, List<Text>) {
+  tab.click(button)
+  file = tab.downloads().last() else panic("nothing was saved")
+  (file.name, csv.rows(file.text(), ',').map(row => row.join("|")))
+}
+
+test "the presence table is exported with ? for missing data" {
+  (name, rows) = exported(open_with(small_scoring()), "Export table")
+  expect name == "gel-1-typical-presence.csv"
+  expect rows == [
+    "plant|lane|794 bp|400 bp|200 bp",
+    "Ash|2|1|1|0",
+    "Birch|3|1|1|0",
+    "Cedar|4|1|?|0",
+    "Lane 5|5|1|0|1",
+    "Elm|6|?|?|?",
+  ]
+}
+
+test "every pair is exported, even those that the page tucks away" {
+  (_, rows) = exported(open_with(small_scoring()), "Export pairs")
+  expect rows == [
+    "plant A|lane A|plant B|lane B|evidence|shared bands|groups compared|groups missing",
+    "Ash|2|Birch|3|Identical|2|3|0",
+    "Ash|2|Cedar|4|Match with gaps|1|2|1",
+    "Birch|3|Cedar|4|Match with gaps|1|2|1",
+    "Ash|2|Elm|6|Too little data|0|0|3",
+    "Birch|3|Elm|6|Too little data|0|0|3",
+    "Cedar|4|Elm|6|Too little data|0|0|3",
+    "Lane 5|5|Elm|6|Too little data|0|0|3",
+  ]
+}
+
+test "the bands are exported with their notes, and with no size where they have none" {
+  (_, rows) = exported(open_with(small_scoring()), "Export bands and notes")
+  expect rows.size == 11
+  expect rows[3] == "Birch|3|302|789|794|certain|"
+  expect rows[5] == "Birch|3|650|||certain; beyond the references|"
+  expect rows[7] == `Cedar|4|400|400|400|uncertain|faint, "maybe" dust`
+  expect rows[10] == "Elm|6|500|||failed lane|"
+}
+
+test "a name can't run as a formula in a spreadsheet" {
+  var scoring = small_scoring()
+  scoring.change_lane(1, lane => lane.name = "=SUM(A1)")
+  (_, rows) = exported(open_with(scoring), "Export table")
+  expect rows[1].contains("SUM(A1)") and not rows[1].starts_with("=")
+}
