@@ -13,12 +13,6 @@ html, body { background: light-dark(#f6f4ec, #0d1210); }
 .page { max-width: 96rem; margin: 0 auto; padding: 0 1.25rem 3rem; }
 main { display: grid; grid-template-columns: minmax(0, 1fr); gap: 0.75rem; }
 
-.masthead { display: flex; flex-wrap: wrap; align-items: center; gap: 0.25rem 1.25rem; min-height: 3.5rem; padding: 0.4rem 0; }
-.masthead h1 { font-size: 1.45rem; letter-spacing: -0.01em; }
-.subject { display: flex; flex-wrap: wrap; align-items: baseline; gap: 0 0.6rem; margin-inline-end: auto; }
-.subject i { font-family: var(--font-heading); font-size: 1.1rem; color: var(--primary-text); }
-.subject span { color: var(--muted-foreground); }
-
 /* The bench is a darkroom in either color scheme. */
 .bench {
   --clear: #7cc4ff;

@@ -3,23 +3,16 @@ import ./state/notebook
 import ./state/pointer
 import ./views/guide { Guide }
 import ./views/inspector { Inspector }
-import ./views/results { Results, ResultsLink }
+import ./views/masthead { Masthead }
+import ./views/results { Results }
 import ./views/stage { Stage }
 import ./views/toolbar { Toolbar }
 
 view Page() {
   <div class="page" on.keydown.escape={pointer.cancel()}>
-    <header class="masthead">
-      <h1>"Gel Band Scorer"</h1>
-      <p class="subject">
-        <i>{notebook.gel.species.latin}</i>
-        <span>
-          "{notebook.gel.species.common} · gel {notebook.gel.id.number}, {notebook.gel.id.quality.name} run"
-        </span>
-      </p>
-      <ResultsLink/>
-    </header>
+    <Masthead/>
     <main>
+      <StorageNotice/>
       <Guide/>
       <div id="bench" class="bench dark">
         <section class="lightbox" aria-label="Gel">
@@ -33,4 +26,16 @@ view Page() {
     </main>
     <tooltips.Tooltips/>
   </div>
+}
+
+view StorageNotice() {
+  if notebook.has_save_failed {
+    <p class="alert danger" role="alert">
+      "Your work isn't being saved, because this browser's storage is full or blocked. Export the results before you leave."
+    </p>
+  } else if notebook.is_unreadable {
+    <p class="alert warning" role="alert">
+      "The scoring that was saved in this browser couldn't be read, so the gel is blank."
+    </p>
+  }
 }

@@ -1,10 +1,13 @@
 // The changes that a button or a key makes. Most are to whatever is selected.
 import ../gel/assist
+import ../gel/gel { GelId }
 import ../rules/lane { Lane, Role }
-import ../rules/scoring { Tolerance }
-import ./editor { Selection }
+import ../rules/scoring { Scoring, Tolerance }
+import ./comparing
+import ./editor { Selection, Work }
 import ./findings
 import ./notebook
+import ./pointer
 
 fn change_lane(change: fn(edit Lane)) { editor.change(work => work.change_selected(change)) }
 
@@ -98,4 +101,15 @@ pub fn set_tolerance(tolerance: Tolerance) {
 pub fn show_on_gel(selection: Selection) {
   editor.select(selection)
   Window.scroll_into_view("bench")
+}
+
+pub fn start_over() {
+  editor.commit(Work { scoring: Scoring() })
+  pointer.choose(:lanes)
+}
+
+pub fn open_gel(id: GelId) {
+  notebook.open(id)
+  comparing.forget()
+  pointer.choose(if notebook.scoring.lanes.is_empty() { :lanes } else { :bands })
 }

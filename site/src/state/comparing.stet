@@ -31,3 +31,5 @@ pub live pair = if @chosen is some((a, b))
 
 // `first` and `second` are the positions of two rows.
 pub fn choose(first: Size, second: Size) { @chosen = (middle_of(first), middle_of(second)) }
+
+pub fn forget() { @chosen = none }

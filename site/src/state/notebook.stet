@@ -1,12 +1,12 @@
 // The scoring of each gel, which is saved in the browser.
 import json { Json }
 import storage
-import ../gel/gel { Gel, GelId }
+import ../gel/gel { Gel, GelId, Number }
 import ../gel/photo { Photo }
 import ../rules/scoring { Scoring }
 import ./editor
 
-pub data Sheet { id: GelId, scoring: Scoring }
+data Sheet { id: GelId, scoring: Scoring }
 
 data Notebook {
   last_opened: GelId = GelId { number: 1, quality: :typical },
@@ -16,7 +16,8 @@ data Notebook {
 Notebook is Json
 
 // Undo would otherwise erase what another tab has done.
-live store = storage.slot("gel-notebook", Notebook {}, on.outside_change: editor.forget())
+live store =
+  storage.slot("gel-notebook", Notebook {}, shows_notice: false, on.outside_change: editor.forget())
 
 // Each tab keeps to its own gel.
 var open_id = @store.value.last_opened
@@ -27,10 +28,29 @@ pub live photo = Photo.of(@gel)
 pub live scoring =
   @store.value.sheets.first_where(sheet => sheet.id == @open_id)?.scoring else Scoring()
 
+// The gels that have any scoring, with the latest first.
+pub live started = @store.value.sheets.map(sheet => sheet.id)
+
+pub live is_unreadable = @store.is_unreadable
+pub live has_save_failed = @store.has_failed
+
+// The first number after the open gel's that hasn't been started.
+pub fn unused_number() -> Number {
+  var number = @open_id.number + 1
+  while @started.any(id => id.number == number) { number += 1 }
+  Number.of(number) else 1
+}
+
+pub fn open(id: GelId) {
+  editor.forget()
+  @open_id = id
+  @store.change(notebook => notebook.last_opened = id)
+}
+
 pub fn save(scoring: Scoring) {
   id = @open_id
   @store.change(notebook => {
     notebook.sheets.retain(sheet => sheet.id != id)
-    notebook.sheets.insert(0, Sheet { id, scoring })
+    if scoring != Scoring() { notebook.sheets.insert(0, Sheet { id, scoring }) }
   })
 }

@@ -1,5 +1,6 @@
 // The tools above the gel.
 import icons { Icon }
+import ../state/commands
 import ../state/display
 import ../state/editor
 import ../state/pointer { Tool }
@@ -35,6 +36,12 @@ pub view Toolbar() {
         icon={icons.redo_2}
         disabled={not editor.can_redo}
         on.click={editor.redo()}
+      />
+      <IconButton
+        label="Start over"
+        icon={icons.eraser}
+        disabled={editor.lanes.is_empty()}
+        on.click={commands.start_over()}
       />
     </div>
     <button

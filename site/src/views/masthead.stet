@@ -1,0 +1,25 @@
+// The top of the page, which says which gel is open.
+import icons { Icon }
+import ../state/notebook
+import ./gel_chooser { GelChooser }
+import ./results { ResultsLink }
+
+pub view Masthead() {
+  var is_choosing = false
+  live gel = notebook.gel
+
+  <header>
+    <h1>"Gel Band Scorer"</h1>
+    <p class="subject">
+      <i>{@gel.species.latin}</i>
+      <span>"{@gel.species.common} · gel {@gel.id.number}, {@gel.id.quality.name} run"</span>
+    </p>
+    <div class="row">
+      <ResultsLink/>
+      <button on.click={@is_choosing = true}>
+        <Icon name={icons.flask_conical}/>"Another gel"
+      </button>
+    </div>
+  </header>
+  if @is_choosing { <GelChooser on.close={@is_choosing = false}/> }
+}
