@@ -4,6 +4,8 @@ import ../state/commands
 import ../state/comparing
 import ../state/editor
 import ../state/findings
+import ../state/notebook
+import ./answer_key { AnswerKey }
 import ./comparison { Comparison }
 import ./download_button { DownloadButton }
 import ./pair_list { PairList }
@@ -40,6 +42,7 @@ pub view Results() {
             <Comparison pair={pair} calibration={calibration}/>
           }
         </div>
+        <AnswerKey key={notebook.gel.id}/>
       </section>
       <section aria-label="Presence">
         <header>
