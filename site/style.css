@@ -18,6 +18,7 @@ main { display: grid; grid-template-columns: minmax(0, 1fr); gap: 0.75rem; }
   --clear: #7cc4ff;
   --uncertain: #ffb84d;
   --reference: #e3a8ff;
+  --unsized: #8e9b99;
   --failed: #ff8478;
   display: grid;
   grid-template-columns: minmax(0, 1fr) 20rem;

@@ -3,13 +3,14 @@ import ./state/notebook
 import ./state/pointer
 import ./views/guide { Guide }
 import ./views/inspector { Inspector }
+import ./views/keys
 import ./views/masthead { Masthead }
 import ./views/results { Results }
 import ./views/stage { Stage }
 import ./views/toolbar { Toolbar }
 
 view Page() {
-  <div class="page" on.keydown.escape={pointer.cancel()}>
+  <div class="page" on.keydown={keys.press(event)}>
     <Masthead/>
     <main>
       <StorageNotice/>
@@ -24,6 +25,7 @@ view Page() {
       </div>
       <Results/>
     </main>
+    <keys.ShortcutHelp/>
     <tooltips.Tooltips/>
   </div>
 }

@@ -26,9 +26,9 @@ fn verdict_on(a: Well, b: Well, scoring: Scoring, analysis: Analysis) -> Verdict
 table outcome(are_duplicates: Bool, verdict: Verdict?) -> Outcome? {
   true  | some(:identical) or some(:match_with_gaps) => :found
   false | some(:identical) or some(:match_with_gaps) => :lookalike
-  true  | some(:different)                           => :missed
-  true  | _                                          => :hidden
-  false | _                                          => none
+  true  | some(:different) => :missed
+  true  | _                => :hidden
+  false | _                => none
 }
 
 // An answer for each pair of true duplicates, and for each other pair that looks like one.
@@ -40,7 +40,9 @@ pub fn answers(gel: Gel, scoring: Scoring, analysis: Analysis) -> List<Answer> {
       if a.load is :ladder or b.load is :ladder { continue }
       (first, second) = (a.name(), b.name())
       verdict = verdict_on(a, b, scoring, analysis)
-      if outcome(duplicates.has((first, second)), verdict) is some(it) { found.push(Answer { first, second, outcome: it }) }
+      if outcome(duplicates.has((first, second)), verdict) is some(it) {
+        found.push(Answer { first, second, outcome: it })
+      }
     }
   }
 

@@ -33,12 +33,18 @@ pub fn remove_lane() {
   })
 }
 
-// Selects the lane to the left or the right, and goes round at the ends.
+// Goes round at the ends. From nothing, a step forward is to the first, and a step back to the
+// last.
+fn step_among(count: Size, from: Size?, step: Int) -> Size? {
+  if count == 0 { return none }
+  start = from else if step > 0 { count - 1 } else { 0 }
+  (start + step).floor_mod(count)
+}
+
+// Selects the lane to the left or the right.
 pub fn step_lane(step: Int) {
-  count = editor.settled.scoring.lanes.size
-  if count == 0 { return }
-  from = editor.settled.selection?.lane else if step > 0 { -1 } else { 0 }
-  editor.select(Selection { lane: (from + step).floor_mod(count) })
+  lane = step_among(editor.settled.scoring.lanes.size, editor.settled.selection?.lane, step)
+  editor.select(lane.map(it => Selection { lane: it }))
 }
 
 fn selected_mark() -> Size? { editor.settled.selection?.mark }
@@ -46,6 +52,18 @@ fn selected_mark() -> Size? { editor.settled.selection?.mark }
 pub fn set_uncertain(is_uncertain: Bool) {
   at = selected_mark() else return
   change_lane(lane => lane.set_uncertain(at, is_uncertain))
+}
+
+pub fn toggle_uncertain() {
+  at = selected_mark() else return
+  change_lane(lane => lane.set_uncertain(at, not lane.marks[at].is_uncertain))
+}
+
+// Selects the band above or below in the selected lane.
+pub fn step_mark(step: Int) {
+  selection = editor.settled.selection else return
+  mark = step_among(editor.settled.scoring.lanes[selection.lane].marks.size, selection.mark, step)
+  editor.select(Selection { ..selection, mark })
 }
 
 pub fn annotate(note: Str) {

@@ -15,6 +15,13 @@ aside {
 
 h2 { font-size: 1.15rem; }
 ol { columns: 2; margin: 0; padding: 0; list-style: none; counter-reset: well; }
-li { padding: 0.2rem 0; border-bottom: 1px solid #1d2b2b; counter-increment: well; white-space: nowrap; }
-li::before { content: counter(well); display: inline-block; width: 1.7rem; color: var(--muted-foreground); }
+ol li { padding: 0.2rem 0; border-bottom: 1px solid #1d2b2b; counter-increment: well; white-space: nowrap; }
+ol li::before { content: counter(well); display: inline-block; width: 1.7rem; color: var(--muted-foreground); }
 .ladder { color: var(--reference); }
+
+ul { display: grid; grid-template-columns: 1fr 1fr; gap: 0.3rem 1rem; margin: auto 0 0; padding: 0; list-style: none; }
+ul li { margin: 0; }
+ul li::before { content: "[ ] "; font-weight: 700; }
+.certain { color: var(--clear); }
+.uncertain { color: var(--uncertain); }
+.unsized { color: var(--unsized); }

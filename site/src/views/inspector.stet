@@ -31,4 +31,10 @@ view LoadingSheet() {
   <p class="muted">
     "Smaller fragments travel farther down. Plants with the same pattern of bands may be duplicates, but the gel ran unevenly, so only the ladders can say which bands are the same size."
   </p>
+  <ul aria-label="Kinds of mark">
+    <li class="certain">"Certain band"</li>
+    <li class="uncertain">"Uncertain band"</li>
+    <li class="ladder">"Known size"</li>
+    <li class="unsized">"Out of range"</li>
+  </ul>
 }

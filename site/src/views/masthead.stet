@@ -2,6 +2,8 @@
 import icons { Icon }
 import ../state/notebook
 import ./gel_chooser { GelChooser }
+import ./icon_button { IconButton }
+import ./keys
 import ./results { ResultsLink }
 
 pub view Masthead() {
@@ -19,6 +21,12 @@ pub view Masthead() {
       <button on.click={@is_choosing = true}>
         <Icon name={icons.flask_conical}/>"Another gel"
       </button>
+      <IconButton
+        label="Shortcuts"
+        icon={icons.keyboard}
+        class="wide-only"
+        on.click={keys.show_help()}
+      />
     </div>
   </header>
   if @is_choosing { <GelChooser on.close={@is_choosing = false}/> }

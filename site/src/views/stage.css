@@ -39,7 +39,7 @@ text { fill: var(--ink); font-size: 14px; text-anchor: middle; pointer-events: n
 .tool-bands .mark { cursor: ns-resize; }
 
 .mark { color: var(--clear); }
-.mark.unsized { color: #84918f; }
+.mark.unsized { color: var(--unsized); }
 .mark.uncertain { color: var(--uncertain); }
 .mark path { fill: none; stroke: currentColor; stroke-width: 1.6; stroke-linejoin: round; }
 .mark rect { fill: transparent; }

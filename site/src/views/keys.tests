@@ -1,0 +1,51 @@
+import test_tabs { BrowserTab, css, role }
+import ../driving { begin_drag, open_with }
+import ../rules/examples { small_scoring }
+
+with test_tabs
+
+fn selected(tab: BrowserTab) -> List<Text> { tab.texts(css("aside :is(h2, h3)")) }
+
+fn press_all(tab: BrowserTab, keys: [Str]) {
+  for key in keys { tab.press(key) }
+}
+
+test "a gel is reviewed from the keyboard" {
+  tab = open_with(small_scoring())
+  press_all(tab, ["]", "]", "j", "j"])
+  expect selected(tab) == ["Lane 2", "400 bp"]
+  press_all(tab, ["u", "k", "shift+j", "shift+j", "shift+k"])
+  expect tab.texts(css(".band")) == ["794", "400?"]
+  press_all(tab, ["delete", "backspace"])
+  expect tab.texts(css(".band")) == ["400?"]
+  press_all(tab, ["ctrl+z", "[", "[", "f"])
+  expect selected(tab) == ["Lane 6"] and not tab.is_checked("This lane failed")
+  tab.press("escape")
+  expect selected(tab) == ["Loading sheet"]
+}
+
+test "letters that are typed in a note aren't shortcuts" {
+  tab = open_with(small_scoring())
+  tab.click("Ash at 400 bp: present")
+  tab.type("Note", "fun")
+  tab.press("backspace")
+  expect tab.value("Note") == "fu" and tab.texts(css(".band")) == ["800", "400"]
+}
+
+test "a key during a drag only cancels it, and doesn't act on what was selected before" {
+  tab = open_with(small_scoring())
+  tab.click("Ash at 400 bp: present")
+  tab.press("b")
+  begin_drag(tab, (188, 400), (188, 450))
+  tab.press("delete")
+  tab.pointer_up()
+  expect tab.count(css(".mark")) == 16 and tab.is_disabled("Undo")
+}
+
+test "the shortcuts are listed" {
+  tab = open_with(small_scoring())
+  tab.press("?")
+  expect tab.has_text(role(:dialog), "Uncertain or certain")
+  tab.click("Done")
+  expect tab.count(role(:dialog)) == 0
+}
