@@ -10,7 +10,8 @@
 h1, h2, h3, p { margin: 0; }
 html, body { background: light-dark(#f6f4ec, #0d1210); }
 
-.page { max-width: 96rem; margin: 0 auto; padding: 0 1.25rem 3rem; }
+/* The page is no wider than lets the whole gel fit in the window's height. */
+.page { max-width: clamp(80rem, 162vh, 96rem); margin: 0 auto; padding: 0 1.25rem 3rem; }
 main { display: grid; grid-template-columns: minmax(0, 1fr); gap: 0.75rem; }
 
 /* The bench is a darkroom in either color scheme. */

@@ -14,8 +14,7 @@ figcaption { display: flex; flex-wrap: wrap; align-items: center; gap: 0.5rem; m
 select { flex: 1 1 8rem; width: auto; max-width: 13rem; }
 p { color: var(--muted-foreground); }
 
-.strips { overflow-x: auto; }
-.strip, svg { display: block; width: 100%; min-width: 34rem; }
+.strip, svg { display: block; width: 100%; }
 .strip { border-radius: 4px; }
 
 text { fill: currentColor; text-anchor: middle; }
@@ -25,3 +24,9 @@ text { fill: currentColor; text-anchor: middle; }
 .both_absent { color: #7d8c89; }
 .differ { color: #ff8478; }
 .unknown { color: #ffb84d; }
+
+/* The sizes would be too small to read. */
+@media (max-width: 34rem) {
+  .size { display: none; }
+  .symbol { font-size: 20px; translate: 0 8px; }
+}

@@ -5,9 +5,9 @@ import ../state/commands
 import ../state/notebook
 
 table describe(quality: Quality) -> Str {
-  :tidy    => "Nearly straight, with no failed lanes"
-  :typical => "A smile, some faint bands and a failed lane"
-  :rough   => "A deep smile, many faint bands and two failed lanes"
+  :tidy    => "nearly straight, with no failed lanes"
+  :typical => "curved, with some faint bands and a failed lane"
+  :rough   => "badly curved, with two failed lanes"
 }
 
 pub view GelChooser(on.close) {
@@ -40,14 +40,14 @@ pub view GelChooser(on.close) {
               checked={@quality == choice}
               on.change={@quality = choice}
             />
-            <span>{choice.label} " " <span class="muted">{describe(choice)}</span></span>
+            <span><strong>"{choice.label}: "</strong>{describe(choice)}</span>
           </label>
         }
       </fieldset>
       if not notebook.started.is_empty() {
         <fieldset>
           <legend>"Or go back to one that you've started"</legend>
-          <div class="row started">
+          <div class="row">
             for id in notebook.started key id {
               <button type="button" class="small" on.click={open(id)}>
                 "Gel {id.number}, {id.quality.name}"

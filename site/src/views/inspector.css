@@ -8,8 +8,8 @@ aside {
   outline: none;
 }
 
-/* The gel sets the bench's height, so nothing below it moves when the selection changes. */
-@media (min-width: 60.01rem) {
+/* On a wide screen the gel sets the bench's height, so nothing below it moves when the selection changes. */
+@media (min-width: 78rem) {
   aside { contain: size; overflow-y: auto; }
 }
 

@@ -11,5 +11,5 @@ line.selected { stroke: white; stroke-opacity: 1; stroke-width: 3.5; }
 
 .bands { display: flex; flex-wrap: wrap; gap: 0.25rem; }
 .band { gap: 0; padding-inline: 0.45rem; color: var(--clear); font-variant-numeric: tabular-nums; }
-.band.uncertain { border-style: dashed; color: var(--uncertain); }
-.band[aria-pressed="true"] { border-color: white; }
+.band.uncertain { color: var(--uncertain); }
+.band[aria-pressed="true"] { box-shadow: inset 0 0 0 1.5px white; }

@@ -42,7 +42,6 @@ pub view PairList() {
       id="pairs"
       table={@table}
       label="Pairs"
-      cards={false}
       empty="No two plants with enough data look the same."
     >
       view cell(summary, field) {

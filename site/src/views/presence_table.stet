@@ -23,10 +23,7 @@ pub view PresenceTable() {
   live groups = findings.table.groups.list
 
   // A group's column has its position for a name.
-  live columns = [
-    data_table.column("plant", "Plant", width: 132),
-    data_table.column("lane", "Lane", width: 76),
-  ]
+  live columns = [data_table.column("plant", "Plant"), data_table.column("lane", "Lane", width: 76)]
     + List.filled_by(@groups.size, i => {
       data_table.column(
         "{i}",

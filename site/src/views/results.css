@@ -1,6 +1,8 @@
 #results { display: grid; grid-template-columns: minmax(0, 1fr); gap: 0.75rem; scroll-margin: 0.75rem; }
 
 section {
+  --row-background: var(--card);
+  --background: var(--card);
   display: grid;
   grid-template-columns: minmax(0, 1fr);
   gap: 0.9rem;
@@ -17,7 +19,7 @@ h2 { font-family: var(--font-heading); font-size: 1.35rem; }
 .tolerance { display: flex; align-items: center; gap: 0.6rem; font-weight: 400; font-variant-numeric: tabular-nums; }
 .tolerance input { width: 8rem; }
 
-.pairs-and-strips { display: grid; grid-template-columns: minmax(0, 2fr) minmax(0, 3fr); gap: 1.25rem; }
+.pairs-and-strips { display: grid; align-items: start; grid-template-columns: minmax(0, 2fr) minmax(0, 3fr); gap: 1.25rem; }
 
 section :global(#presence :is(td, th)) { height: auto; padding-block: 0.2rem; }
 section :global(#presence :is(.call-cell, th:not(:has(button)))) { padding-inline: 0.15rem; text-align: center; }

@@ -37,12 +37,14 @@ pub view Results() {
         </header>
         <LaneWarning/>
         <div class="pairs-and-strips">
-          <PairList/>
+          <div class="stack">
+            <PairList/>
+            <AnswerKey key={notebook.gel.id}/>
+          </div>
           if comparing.pair is some(pair) and findings.calibration is some(calibration) {
             <Comparison pair={pair} calibration={calibration}/>
           }
         </div>
-        <AnswerKey key={notebook.gel.id}/>
       </section>
       <section aria-label="Presence">
         <header>
