@@ -1,3 +1,4 @@
+import widgets/toasts
 import widgets/tooltips
 import ./state/notebook
 import ./state/pointer
@@ -26,6 +27,7 @@ view Page() {
       <Results/>
     </main>
     <keys.ShortcutHelp/>
+    <toasts.ToastList/>
     <tooltips.Tooltips/>
   </div>
 }

@@ -1,6 +1,7 @@
 import ../rules/analysis { Analysis }
 import ../rules/lane { Mark }
 import ./gel { GelId, Quality }
+import ./review
 
 // Scores a gel as a careful person would: with the page's help, and failing the lanes that failed.
 fn scored(gel: Gel) -> Scoring {
@@ -23,7 +24,13 @@ test "the whole method agrees with what was really loaded" {
     quality: each(Quality.tidy, Quality.typical, Quality.rough),
   })
 
-  Analysis { table, pairs, .. } = Analysis.of(scored(gel))
+  scoring = scored(gel)
+  analysis = Analysis.of(scoring)
+  for at, lane in scoring.lanes {
+    if lane.role is :reference(_) { expect review.concern_about(at, lane, analysis, gel) is none }
+  }
+
+  table = analysis.table
   for row in table.rows {
     if row.sample.is_failed { continue }
     fragments = gel.fragments_in(gel.wells[row.sample.lane]).sorted_by(it => -it.size)
@@ -39,7 +46,7 @@ test "the whole method agrees with what was really loaded" {
     expect not row.calls.has(:missing(:close_band))
   }
 
-  listed = pairs.map(pair => {
+  listed = analysis.pairs.map(pair => {
     (table.rows[pair.first].sample.name, table.rows[pair.second].sample.name)
   })
 

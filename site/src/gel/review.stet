@@ -1,14 +1,16 @@
 // Finds the lanes and bands that deserve a second look before the results are trusted.
 import ../rules/analysis { Analysis }
 import ../rules/lane { Lane }
-import ../rules/reference
+import ../rules/reference { Reference }
 import ../rules/sample { Sample }
+import ../rules/scale { Rung }
 import ./assist
 import ./gel { Gel }
 
 pub type Concern =
   | unlabeled_ladder
   | miscounted(marked: Int, expected: Int)
+  | misspaced
   | empty
   | sparse
   | uncorrected
@@ -17,7 +19,8 @@ pub fn Concern.advice(self) -> Text {
   match self {
     :unlabeled_ladder => "The loading sheet has a ladder here, but it's being scored as a plant."
     :miscounted(marked, expected) => "This ladder has {expected} bands, but the lane has {marked.with_noun("mark", "marks")}. It isn't used until they agree."
-    :empty => "There's no clear band in the reference range, so this counts as missing data."
+    :misspaced => "These marks aren't spaced as this ladder's bands should be. One may be on the wrong band, which would throw off the sizes."
+    :empty => "There's no certain band in the reference range, so this counts as missing data. Did the lane fail?"
     :sparse => "There are far fewer bands than usual. If the lane failed, say so, or its gaps count as absences."
     :uncorrected => "There's no reference on one side, so uneven running isn't corrected here."
   }
@@ -30,6 +33,7 @@ pub fn concern_about(at: Size, lane: Lane, analysis: Analysis, gel: Gel) -> Conc
     return :miscounted(marked, expected)
   }
 
+  if Reference.of(lane) is some(found) and is_misspaced(found.rungs) { return :misspaced }
   if assist.needs_label(lane, gel) { return :unlabeled_ladder }
   calibration = try analysis.calibration
   row = try analysis.table.row_for(at)
@@ -37,6 +41,20 @@ pub fn concern_about(at: Size, lane: Lane, analysis: Analysis, gel: Gel) -> Conc
   if 2 * sized_count(row.sample) < usual_count(analysis) { return :sparse }
   if not calibration.surrounds(lane.outline.middle()) { return :uncorrected }
   none
+}
+
+// A missed band and a false one leave a ladder with the right number of marks, but the wrong sizes.
+// It shows as a gap that's much wider or narrower than the whole ladder's spacing would suggest.
+fn is_misspaced(rungs: [Rung]) -> Bool {
+  [top, .., bottom] = rungs else return false
+  List
+    .filled_by(rungs.size - 1, i => spacing(rungs[i], rungs[i + 1]) / spacing(top, bottom))
+    .any(ratio => not 0.6 < ratio < 1.6)
+}
+
+// How far apart two rungs are, for each halving of size.
+fn spacing(upper: Rung, lower: Rung) -> F64 {
+  F64(lower.depth - upper.depth) / (F64(upper.size) / F64(lower.size)).log2()
 }
 
 fn sized_count(sample: Sample) -> Int { sample.bands.count(band => band.reading is :sized(_)) }

@@ -30,3 +30,8 @@ test "each kind of doubtful lane is noticed, and a sound or a failed one isn't" 
   ]
   expect concerns(lanes) == expected
 }
+
+test "a ladder with a band missed and a speck marked is noticed" {
+  expect concerns([lane_at(76, [100, 200, 300, 500, 600, 680], role: :reference(:mass))])
+    == [:misspaced]
+}

@@ -5,7 +5,7 @@ import ./scoring { Tolerance }
 
 pub table Doubt  | explanation: Str {
   failed_lane    | "the lane failed"
-  unscored_lane  | "the lane has no clear band in the reference range"
+  unscored_lane  | "the lane has no certain band in the reference range"
   uncertain_band | "the band is uncertain"
   close_band     | "a band outside this group is too close to rule out"
 }

@@ -1,4 +1,5 @@
 // The changes that a button or a key makes. Most are to whatever is selected.
+import widgets/toasts
 import ../gel/assist
 import ../gel/gel { GelId }
 import ../rules/lane { Lane, Role }
@@ -19,9 +20,17 @@ pub fn set_role(role: Role) { change_lane(lane => lane.role = role) }
 
 pub fn toggle_failed() { change_lane(lane => lane.is_failed = not lane.is_failed) }
 
+// A search that finds nothing says so, or its button would seem to be broken.
+fn search(find: fn(edit Work)) {
+  var work = copy editor.settled
+  find(edit work)
+  if work.scoring == editor.settled.scoring { return toasts.show("No more bands were found.") }
+  editor.commit(work)
+}
+
 // New marks shift the positions of those below, so the lane alone stays selected.
 pub fn find_bands_in_lane() {
-  editor.change(work => {
+  search(work => {
     work.change_selected(lane => assist.find_bands(edit lane, notebook.photo))
     work.deselect_mark()
   })
@@ -92,7 +101,7 @@ pub fn outline_wells() {
 }
 
 pub fn find_all_bands() {
-  editor.change(work => assist.find_all_bands(edit work.scoring, notebook.photo))
+  search(work => assist.find_all_bands(edit work.scoring, notebook.photo))
 }
 
 pub fn label_references() {

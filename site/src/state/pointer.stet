@@ -1,4 +1,5 @@
 // Follows the pointer over the gel, and turns its presses and drags into changes.
+import widgets/toasts
 import ../rules/frame
 import ./display
 import ./editor
@@ -44,6 +45,12 @@ pub fn press(event: PointerEvent) {
 
   // A second finger or another button means that something else was intended.
   if editor.draft is not none or event.button != 0 { return cancel() }
+  if @tool == :bands
+      and editor.settled.scoring.lane_at(point.x) is none
+      and notebook.gel.well_at(point.x) is not none {
+    toasts.show("Outline this lane with the Lanes tool before you mark its bands.")
+  }
+
   begun = if @tool == :lanes {
     Gesture.on_lanes(editor.settled, point)
   } else {

@@ -59,3 +59,9 @@ test "a lane that's removed comes back with its marks" {
   tab.click("Undo")
   expect tab.count(css(".mark")) == 11 and tab.is_visible("Lane 1")
 }
+
+test "finding bands a second time adds none, and says so" {
+  tab = with_ladder()
+  tab.click("Find in this lane")
+  expect tab.count(css(".mark")) == 11 and tab.is_visible("No more bands were found.")
+}

@@ -1,5 +1,5 @@
 import test_tabs { BrowserTab, css, open_tab, wait }
-import ../driving { begin_drag, click_gel, drag_gel, lane_names, number_in }
+import ../driving { begin_drag, click_gel, drag_gel, lane_names, number_in, point_at }
 
 with test_tabs
 
@@ -96,6 +96,7 @@ test "a click outside the lanes, or above a well, marks nothing" {
   tab = ready_to_mark()
   click_gel(tab, 244, 240)
   expect tab.count(css(".lane.selected")) == 0
+  expect tab.is_visible("Outline this lane with the Lanes tool before you mark its bands.")
   click_gel(tab, 132, 24)
   expect tab.count(css(".lane.selected")) == 1 and tab.count(css(".mark")) == 0
 }
@@ -120,4 +121,31 @@ test "a band is marked in the right place while the gel is zoomed in" {
   wait(1s)
   click_gel(tab, 580, 450)
   expect selected_mark(tab) == "translate(556 450)"
+}
+
+test "a double click marks one band, and only the Pan tool moves the picture" {
+  tab = ready_to_mark()
+  start = tab.bounding_box(css("#overlay"))
+  point_at(tab, 132, 235)
+  tab.double_click(css("#overlay"))
+  wait(1s)
+  expect tab.count(css(".mark")) == 1 and tab.bounding_box(css("#overlay")) == start
+
+  tab.click("Zoom in")
+  wait(1s)
+  zoomed = tab.bounding_box(css("#overlay"))
+  drag_gel(tab, (550, 370), (650, 370))
+  expect tab.bounding_box(css("#overlay")) == zoomed
+  tab.click("Pan")
+  drag_gel(tab, (550, 370), (650, 370))
+  expect tab.bounding_box(css("#overlay")).x > zoomed.x + 100.0
+}
+
+test "a second finger cancels what the first began" {
+  tab = ready_to_mark()
+  tab.finger_down(css("#overlay"), 132.0, 235.0)
+  tab.finger_down(css("#overlay"), 132.0, 400.0, finger: 2)
+  tab.finger_up()
+  tab.finger_up(finger: 2)
+  expect tab.count(css(".mark")) == 0
 }
