@@ -20,6 +20,11 @@ pub fn Analysis.of(scoring: Scoring) -> Analysis {
     not scoring.lanes[row.sample.lane].is_failed or row.calls.all(call => call is :missing(_))
   }
 
+  // A row has the marks that she made, so those that she doubted are uncertain in the table.
+  claim every row in result.table.rows {
+    row.sample.bands.map(band => band.mark) == scoring.lanes[row.sample.lane].marks
+  }
+
   calibration = Calibration.of(scoring.lanes)
   table = Table.of(samples_in(scoring.lanes, calibration), scoring.tolerance)
   Analysis { calibration, table, pairs: pairs.indistinguishable(table) }

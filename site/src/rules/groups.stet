@@ -18,6 +18,8 @@ pub fn Group.size(self) -> BasePairs { (@low + @high) / 2 }
 
 // Whether a band of this size is in the group, or is like a size that is.
 pub fn Group.is_near(self, size: BasePairs, tolerance: Tolerance) -> Bool {
+  claim result == any member in @low..=@high { are_alike(size, member, tolerance) }
+
   are_alike(size, size.clamp(@low, @high), tolerance)
 }
 

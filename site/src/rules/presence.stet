@@ -13,6 +13,8 @@ pub table Doubt  | explanation: Str {
 pub type Call = present | absent | missing(Doubt)
 
 pub fn Call.symbol(self) -> Str {
+  claim (result == "0") == (self == :absent) and (result == "1") == (self == :present)
+
   match self {
     :present => "1"
     :absent => "0"

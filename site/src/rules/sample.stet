@@ -73,6 +73,14 @@ pub fn samples_in(lanes: [Lane], calibration: Calibration?) -> List<Sample> {
       and sample.is_failed == lanes[sample.lane].is_failed
   }
 
+  // A sample has just its lane's marks, and with no references, none of them has a size.
+  claim every sample in result {
+    sample.bands.size == lanes[sample.lane].marks.size and every i, band in sample.bands {
+      band.mark == lanes[sample.lane].marks[i]
+        and (calibration is not none or band.reading is not :sized(_))
+    }
+  }
+
   var samples = List<Sample>()
   for at, lane in lanes {
     if lane.role is not :plant { continue }

@@ -25,6 +25,12 @@ fn is_scale(rungs: [Rung]) -> Bool {
 // Returns none if there are too few rungs to measure between, or if they're out of order.
 pub fn Scale.of(take rungs: List<Rung>) -> Scale? {
   claim if result is some(scale) { scale.rungs == rungs }
+  claim (result is not none)
+    == (rungs.size >= 2 and every lower in 0..rungs.size {
+      every upper in 0..lower {
+        rungs[upper].depth < rungs[lower].depth and rungs[upper].size > rungs[lower].size
+      }
+    })
 
   if not is_scale(rungs) { return none }
   Scale { rungs }
