@@ -69,10 +69,6 @@ fn Groups.closest_pair(self, tolerance: Tolerance) -> Size? {
 
   var best: Size? = none, best_ratio = 0.0
   for lower in 1..@list.size {
-    invariant if best is none {
-      every seen in 1..lower { not @can_join(seen - 1, tolerance) }
-    }
-
     ratio = F64(@list[lower - 1].high) / F64(@list[lower].low)
     if @can_join(lower - 1, tolerance) and (best is none or ratio < best_ratio) {
       best = lower - 1

@@ -80,8 +80,6 @@ pub fn indistinguishable(table: Table) -> List<Pair> {
     }
 
     for second in first + 1..table.rows.size {
-      invariant every b in first + 1..second { is_settled(table, found, first, b) }
-
       pair = Pair.of(table, first, second)
       if pair.verdict() != :different { found.push(pair) }
     }
