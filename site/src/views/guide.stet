@@ -14,24 +14,27 @@ table Step   | title: Str         | button: Str {
   review     | "Review doubts"    | "Next doubt"
 }
 
-live lanes = editor.lanes
-
 live wells_outlined =
   notebook.gel.wells.count(well => editor.shown.scoring.lane_at(well.x) is not none)
 
 fn has_work(step: Step) -> Bool {
   match step {
     :lanes => @wells_outlined < notebook.gel.wells.size
-    :bands => @lanes.any(lane => assist.needs_marks(lane))
-    :references => @lanes.any(lane => assist.needs_label(lane, notebook.gel))
+    :bands => editor.lanes.any(lane => assist.needs_marks(lane))
+    :references => editor.lanes.any(lane => assist.needs_label(lane, notebook.gel))
     :review => not findings.doubts.is_empty()
   }
+}
+
+// The ladders may all be labeled, and still not be usable.
+fn is_done(step: Step) -> Bool {
+  not has_work(step) and (step != :references or findings.calibration is not none)
 }
 
 fn progress(step: Step) -> Text {
   match step {
     :lanes => "{@wells_outlined} of {notebook.gel.wells.size} wells"
-    :bands => "{@lanes.sum(lane => lane.marks.size)} marked"
+    :bands => "{editor.lanes.sum(lane => lane.marks.size)} marked"
     :references => {
       calibration = findings.calibration else return "None in use"
       "{calibration.reference_count()} in use, {calibration.sizes[calibration.sizes.size - 1]}–{calibration.sizes[0]} bp"
@@ -56,7 +59,7 @@ fn help_with(step: Step) {
 }
 
 pub view Guide() {
-  live current = Step.all.find_where(step => has_work(step)) else Step.all.size
+  live current = Step.all.find_where(step => not is_done(step)) else Step.all.size
 
   <ol aria-label="Steps">
     for i, step in Step.all key i {

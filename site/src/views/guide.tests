@@ -48,3 +48,13 @@ test "settling a doubt takes it off the list" {
   tab.click("Certain")
   expect statuses(tab)[3] == "9 bands, 0 lanes"
 }
+
+test "labeling references isn't done while none of them can be used" {
+  tab = open_scored()
+  for x in [76, 412, 804, 1140] {
+    click_gel(tab, x, 24)
+    tab.click("This lane failed")
+  }
+
+  expect current_step(tab) == ["Label references"] and tab.is_visible("No results yet")
+}
