@@ -60,3 +60,12 @@ test "a band is nudged, and removing it leaves its lane selected" {
   tab.click("Remove band")
   expect tab.texts(css(".band"))[0] == "732" and tab.is_visible("Lane 2") and summary(tab) == []
 }
+
+test "the enlargement has the selected band in its middle" {
+  tab = two_lanes()
+  tab.click("986")
+  loupe = css(".loupe canvas")
+  box = tab.bounding_box(loupe)
+  expect tab.color_at(loupe, box.width / 2.0, box.height / 2.0).g > 180
+  expect tab.color_at(loupe, box.width / 2.0, 2.0).g < 80
+}

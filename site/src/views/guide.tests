@@ -58,3 +58,10 @@ test "labeling references isn't done while none of them can be used" {
 
   expect current_step(tab) == ["Label references"] and tab.is_visible("No results yet")
 }
+
+test "a failed lane's faint bands are no longer doubts" {
+  tab = open_scored()
+  click_gel(tab, 300, 24)
+  tab.click("This lane failed")
+  expect statuses(tab)[3] == "8 bands, 1 lane"
+}

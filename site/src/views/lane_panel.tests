@@ -65,3 +65,14 @@ test "finding bands a second time adds none, and says so" {
   tab.click("Find in this lane")
   expect tab.count(css(".mark")) == 11 and tab.is_visible("No more bands were found.")
 }
+
+test "the trace rises at a band, and is low between bands" {
+  tab = with_ladder()
+  points = tab.attribute(css(".trace polygon"), "points") else panic("it has points")
+
+  // After a corner, there's a point for each depth. The plot is 130 high, and its top is 0.
+  heights = points.split(' ')
+    .list()[1..]
+    .map(point => point.cut(',').1?.to_float() else panic("it's a number"))
+  expect heights[342] < 40.0 and heights[360] > 100.0
+}
