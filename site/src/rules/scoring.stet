@@ -27,6 +27,9 @@ pub fn Scoring.add_lane(edit self, take lane: Lane) -> ignorable Size? {
 
   claim (result is not none) == is_free
   claim if result is some(at) { @lanes[at] == old lane } else { identical(self, old self) }
+  claim if result is some(at) {
+    @lanes.without(at) == old @lanes and @tolerance == old @tolerance
+  }
 
   at = @lanes.find_where(other => other.outline.right > lane.outline.left) else @lanes.size
   if at < @lanes.size and @lanes[at].outline.left < lane.outline.right { return none }
@@ -34,7 +37,11 @@ pub fn Scoring.add_lane(edit self, take lane: Lane) -> ignorable Size? {
   at
 }
 
-pub fn Scoring.remove_lane(edit self, at: Size) { _ = @lanes.remove(at) }
+pub fn Scoring.remove_lane(edit self, at: Size) {
+  claim @lanes == (old @lanes).without(at) and @tolerance == old @tolerance
+
+  _ = @lanes.remove(at)
+}
 
 // The left and right limits of the space that a lane can move in.
 pub fn Scoring.room_for(self, at: Size) -> (Int, Int) {
@@ -53,6 +60,7 @@ pub fn Scoring.gap_around(self, x: Int) -> (Int, Int) {
 // Makes any change to a lane. If that would take it over a neighbor, it keeps its old outline.
 pub fn Scoring.change_lane(edit self, at: Size, change: fn(edit Lane)) {
   require at < @lanes.size
+  claim @lanes == (old @lanes).with_item_at(at, @lanes[at]) and @tolerance == old @tolerance
 
   (left, right) = @room_for(at)
   var lane = copy @lanes[at]
@@ -66,6 +74,13 @@ pub type Grip = left_edge | right_edge | whole
 
 // Moves an edge or the whole outline sideways, as far as its neighbors and its width allow.
 pub fn Scoring.shift_lane(edit self, at: Size, grip: Grip, distance: Int) {
+  require at < @lanes.size
+
+  // Only that lane's outline changes, so its marks stay as they were, and a failed lane stays
+  // failed.
+  claim @lanes == (old @lanes).with_item_at(at, @lanes[at]) and @tolerance == old @tolerance
+  claim lane.differ_only_in_outline(old @lanes[at], @lanes[at])
+
   (least, most) = @room_for(at)
   Outline { left, right } = @lanes[at].outline
   (new_left, new_right) = match grip {

@@ -34,3 +34,14 @@ test "any drags leave the lanes in place in the list" (drags: List<(Bool, Grip, 
 
   expect scoring.lanes.map(it => it.name) == ["a", "b"]
 }
+
+test "a change that would cover a neighbor keeps the old outline, and the rest of the change" {
+  var scoring = scoring_of([lane_at(100, []), lane_at(200, []), lane_at(300, [])])
+  scoring.change_lane(1, it => {
+    it.outline = each(Outline { left: 109, right: 210 }, Outline { left: 190, right: 291 })
+    it.is_failed = true
+  })
+
+  expect edges(scoring) == [(90, 110), (190, 210), (290, 310)]
+  expect scoring.lanes.map(it => it.is_failed) == [false, true, false]
+}
