@@ -3,7 +3,7 @@
 // scale.
 import ./frame { Across, Depth }
 import ./lane { Lane }
-import ./reference { Reference }
+import ./reference { Reference, certain_depth, is_in_use }
 import ./scale { BasePairs, Rung, Scale }
 
 // A reference lane's position, and its depth for each of the calibration's sizes.
@@ -12,22 +12,108 @@ data Anchor { x: Across, depths: List<Depth> }
 // `sizes` are those that are clear in every usable reference lane, from the largest down. They
 // make the reference range, which is so the same for every plant.
 pub type Calibration { pub readonly sizes: List<BasePairs>, anchors: List<Anchor> }
+  claim @sizes.size >= 2 and every lower in 0..@sizes.size {
+    every upper in 0..lower { @sizes[upper] > @sizes[lower] }
+  }
+
+  claim not @anchors.is_empty() and every anchor in @anchors {
+    anchor.depths.size == @sizes.size and every lower in 0..@sizes.size {
+      every upper in 0..lower { anchor.depths[upper] < anchor.depths[lower] }
+    }
+  }
+
+// Whether some reference is in use, and each one that is has a certain mark for this size.
+pub spec fn is_reference_size(lanes: [Lane], size: BasePairs) -> Bool {
+  lanes.any(is_in_use)
+    and every lane in lanes { not is_in_use(lane) or certain_depth(lane, size) is not none }
+}
+
+spec fn is_read_from(anchor: Anchor, lane: Lane, sizes: [BasePairs]) -> Bool {
+  is_in_use(lane)
+    and anchor.x == lane.outline.middle()
+    and anchor.depths.size == sizes.size
+    and every i, size in sizes { certain_depth(lane, size) == anchor.depths[i] }
+}
 
 // Returns none unless the reference lanes have two sizes in common.
 pub fn Calibration.of(lanes: [Lane]) -> Calibration? {
-  references = lanes.filter_map(lane => Reference.of(lane))
-  sizes = (try references.first()).rungs.map(rung => rung.size).filter(size => {
-    references.all(other => other.rungs.any(rung => rung.size == size))
-  })
+  // The reference range is made of just the sizes that are certain in every reference in use.
+  claim if result is some(calibration) {
+    every size: BasePairs {
+      calibration.sizes.has(size) == is_reference_size(lanes, size)
+    }
+  }
 
+  claim if result is none {
+    every a: BasePairs {
+      every b: BasePairs {
+        a == b or not (is_reference_size(lanes, a) and is_reference_size(lanes, b))
+      }
+    }
+  }
+
+  // Every reference in use is measured from, at its own marks, and no other lane is.
+  claim if result is some(calibration) {
+    every lane in lanes {
+      not is_in_use(lane)
+        or any anchor in calibration.anchors { is_read_from(anchor, lane, calibration.sizes) }
+    }
+  }
+
+  claim if result is some(calibration) {
+    every anchor in calibration.anchors {
+      any lane in lanes { is_read_from(anchor, lane, calibration.sizes) }
+    }
+  }
+
+  references = references_in(lanes)
+  sizes = shared_sizes(references)
+  prove every size: BasePairs { sizes.has(size) == is_reference_size(lanes, size) }
   if sizes.size < 2 { return none }
+  Calibration { sizes, anchors: references.map(reference => Anchor.of(reference, sizes)) }
+}
 
-  anchors = references.map(reference => Anchor {
+spec fn is_reading_of(reference: Reference, lane: Lane) -> Bool {
+  is_in_use(lane)
+    and reference.x == lane.outline.middle()
+    and every size: BasePairs { reference.depth_of(size) == certain_depth(lane, size) }
+}
+
+fn references_in(lanes: [Lane]) -> List<Reference> {
+  claim every lane in lanes {
+    not is_in_use(lane) or result.any(it => is_reading_of(it, lane))
+  }
+
+  claim every reference in result { lanes.any(lane => is_reading_of(reference, lane)) }
+
+  lanes.filter_map(lane => Reference.of(lane))
+}
+
+fn shared_sizes(references: [Reference]) -> List<BasePairs> {
+  claim every size: BasePairs {
+    result.has(size)
+      == (not references.is_empty() and references.all(it => it.depth_of(size) is not none))
+  }
+
+  claim every lower in 0..result.size {
+    every upper in 0..lower { result[upper] > result[lower] }
+  }
+
+  first = references.first() else return []
+  first.rungs
+    .map(rung => rung.size)
+    .filter(size => references.all(it => it.depth_of(size) is not none))
+}
+
+fn Anchor.of(reference: Reference, sizes: [BasePairs]) -> Anchor {
+  proved require sizes.all(size => reference.depth_of(size) is not none)
+  claim result.x == reference.x and result.depths.size == sizes.size
+  claim every i, size in sizes { reference.depth_of(size) == result.depths[i] }
+
+  Anchor {
     x: reference.x,
-    depths: reference.rungs.filter(rung => sizes.has(rung.size)).map(rung => rung.depth),
-  })
-
-  Calibration { sizes, anchors }
+    depths: sizes.map(size => reference.depth_of(size) else panic("it has every size")),
+  }
 }
 
 pub fn Calibration.reference_count(self) -> Int { @anchors.size }

@@ -9,6 +9,11 @@ pub table Ladder | label: Str {
 
 // From the top of the gel down.
 pub fn Ladder.sizes(self) -> List<BasePairs> {
+  claim result.size >= 2
+  claim every lower in 0..result.size {
+    every upper in 0..lower { result[upper] > result[lower] }
+  }
+
   match self {
     :hundreds => [1500, 1000, 900, 800, 700, 600, 500, 400, 300, 200, 100]
     :pcr_marker => [2000, 1500, 1000, 750, 500, 300, 150]

@@ -1,14 +1,29 @@
 // Reads the known sizes off a reference lane.
-import ./frame { Across }
+import ./frame { Across, Depth }
 import ./lane { Lane }
-import ./scale { Rung }
+import ./scale { BasePairs, Rung }
 
 // Whether a lane can be used for sizing, and if not, why.
 pub type Standing = not_a_reference | failed | miscounted(marked: Int, expected: Int) | usable
 
+// A reference is used if its lane worked and has one mark for each of its ladder's sizes.
+pub spec fn is_in_use(lane: Lane) -> Bool {
+  lane.role is :reference(ladder) and not lane.is_failed and lane.marks.size == ladder.sizes().size
+}
+
+// The depth of the mark that has the same place in the lane as this size has in its ladder, if that
+// mark is certain.
+pub spec fn certain_depth(lane: Lane, size: BasePairs) -> Depth? {
+  :reference(ladder) = lane.role else return none
+  mark = try lane.marks.get(try ladder.sizes().find(size))
+  if mark.is_uncertain { none } else { mark.depth }
+}
+
 // The marks are matched to the ladder's sizes in order. With one too many or too few, every size
 // after it would be wrong, so the lane is left out.
 pub fn standing(lane: Lane) -> Standing {
+  claim (result == :usable) == is_in_use(lane)
+
   :reference(ladder) = lane.role else return :not_a_reference
   if lane.is_failed { return :failed }
   expected = ladder.sizes().size
@@ -16,7 +31,12 @@ pub fn standing(lane: Lane) -> Standing {
   :usable
 }
 
-pub data Reference { x: Across, rungs: List<Rung> }
+pub type Reference { pub readonly x: Across, pub readonly rungs: List<Rung> }
+  claim every lower in 0..@rungs.size {
+    every upper in 0..lower {
+      @rungs[upper].depth < @rungs[lower].depth and @rungs[upper].size > @rungs[lower].size
+    }
+  }
 
 // An uncertain mark keeps the marks below it in step with the ladder, but isn't measured from.
 pub fn Reference.of(lane: Lane) -> Reference? {
@@ -24,6 +44,14 @@ pub fn Reference.of(lane: Lane) -> Reference? {
   claim if result is some(reference) {
     every rung in reference.rungs {
       lane.marks.any(mark => mark.depth == rung.depth and not mark.is_uncertain)
+    }
+  }
+
+  // The rungs are just the certain marks, each with the size that has its place in the ladder.
+  claim (result is not none) == is_in_use(lane)
+  claim if result is some(reference) {
+    reference.x == lane.outline.middle() and every rung: Rung {
+      reference.rungs.has(rung) == (certain_depth(lane, rung.size) == rung.depth)
     }
   }
 
@@ -36,4 +64,11 @@ pub fn Reference.of(lane: Lane) -> Reference? {
   }
 
   Reference { x: lane.outline.middle(), rungs }
+}
+
+// How far fragments of this size ran, if the reference has a certain mark for it.
+pub fn Reference.depth_of(self, size: BasePairs) -> Depth? {
+  claim every depth: Depth { (result == depth) == @rungs.has(Rung { size, depth }) }
+
+  @rungs.first_where(rung => rung.size == size)?.depth
 }
