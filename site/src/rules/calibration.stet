@@ -5,6 +5,7 @@ import ./frame { Across, Depth }
 import ./lane { Lane }
 import ./reference { Reference, certain_depth, is_in_use }
 import ./scale { BasePairs, Rung, Scale }
+import ./scoring { Scoring }
 
 // A reference lane's position, and its depth for each of the calibration's sizes.
 data Anchor { x: Across, depths: List<Depth> }
@@ -33,6 +34,14 @@ spec fn is_read_from(anchor: Anchor, lane: Lane, sizes: [BasePairs]) -> Bool {
     and anchor.x == lane.outline.middle()
     and anchor.depths.size == sizes.size
     and every i, size in sizes { certain_depth(lane, size) == anchor.depths[i] }
+}
+
+spec fn go_left_to_right(lanes: [Lane]) -> Bool {
+  every later in 0..lanes.size {
+    every earlier in 0..later {
+      lanes[earlier].outline.middle() < lanes[later].outline.middle()
+    }
+  }
 }
 
 // Returns none unless the reference lanes have two sizes in common.
@@ -66,6 +75,15 @@ pub fn Calibration.of(lanes: [Lane]) -> Calibration? {
     }
   }
 
+  // The anchors are in the lanes' order, which `scale_at` relies on to find a lane's neighbors.
+  claim if result is some(calibration) and go_left_to_right(lanes) {
+    every later in 0..calibration.anchors.size {
+      every earlier in 0..later {
+        calibration.anchors[earlier].x < calibration.anchors[later].x
+      }
+    }
+  }
+
   references = references_in(lanes)
   sizes = shared_sizes(references)
   prove every size: BasePairs { sizes.has(size) == is_reference_size(lanes, size) }
@@ -74,6 +92,8 @@ pub fn Calibration.of(lanes: [Lane]) -> Calibration? {
 }
 
 spec fn is_reading_of(reference: Reference, lane: Lane) -> Bool {
+  opaque
+
   is_in_use(lane)
     and reference.x == lane.outline.middle()
     and every size: BasePairs { reference.depth_of(size) == certain_depth(lane, size) }
@@ -85,6 +105,16 @@ fn references_in(lanes: [Lane]) -> List<Reference> {
   }
 
   claim every reference in result { lanes.any(lane => is_reading_of(reference, lane)) }
+  claim if go_left_to_right(lanes) {
+    every later in 0..result.size {
+      every earlier in 0..later { result[earlier].x < result[later].x }
+    }
+  }
+
+  // Without this step, the proof takes a long search.
+  prove every lane in lanes {
+    not is_in_use(lane) or Reference.of(lane) is some(it) and is_reading_of(it, lane)
+  }
 
   lanes.filter_map(lane => Reference.of(lane))
 }
@@ -123,12 +153,47 @@ pub fn Calibration.surrounds(self, x: Int) -> Bool {
   @anchors.any(anchor => anchor.x <= x) and @anchors.any(anchor => anchor.x >= x)
 }
 
+spec fn has_depths(scale: Scale, depths: [Depth]) -> Bool {
+  scale.rungs.size == depths.size and every i, rung in scale.rungs { rung.depth == depths[i] }
+}
+
+// Whether a point is within half a pixel, up or down, of the line through two others.
+spec fn is_on_line(x: Int, depth: Int, left: (Int, Int), right: (Int, Int)) -> Bool {
+  span = right.0 - left.0
+  2 * ((depth - left.1) * span - (right.1 - left.1) * (x - left.0)).abs() <= span
+}
+
 pub fn Calibration.scale_at(self, x: Int) -> Scale {
+  // However wild the references, every lane has a scale, with a rung for each size in the range.
+  claim never panics
+  claim result.rungs.size == @sizes.size
+  claim every i, rung in result.rungs { rung.size == @sizes[i] }
+
+  // To one side of all the references, it's the nearest one's own.
+  claim if @anchors.all(anchor => x <= anchor.x) { has_depths(result, @anchors[0].depths) }
+  claim if @anchors.all(anchor => x > anchor.x) {
+    has_depths(result, @anchors[@anchors.size - 1].depths)
+  }
+
+  // Between the only two, each rung is on the line that joins theirs, to the nearest pixel.
+  claim if @anchors is [a, b] and a.x < x <= b.x {
+    every i, rung in result.rungs {
+      is_on_line(x, rung.depth, (a.x, a.depths[i]), (b.x, b.depths[i]))
+    }
+  }
+
   right = @anchors.find_where(anchor => anchor.x >= x) else @anchors.size
   scale = if right == 0 or right == @anchors.size {
     @scale_with(rung => @anchors[max(right - 1, 0)].depths[rung])
   } else {
     // Curves can cross if the references disagree wildly, but straight lines can't.
+    prove every rung in 0..@sizes.size { 0 <= @straight_depth(rung, right, x) <= frame.height }
+    prove every lower in 0..@sizes.size {
+      every upper in 0..lower {
+        @straight_depth(upper, right, x) < @straight_depth(lower, right, x)
+      }
+    }
+
     @scale_with(rung => @curved_depth(rung, right, x))
       else @scale_with(rung => @straight_depth(rung, right, x))
   }
@@ -138,12 +203,21 @@ pub fn Calibration.scale_at(self, x: Int) -> Scale {
 
 fn Calibration.scale_with(self, depth_of: fn(Int) -> Int) -> Scale? {
   var rungs = List<Rung>()
-  for i, size in @sizes { rungs.push(Rung { size, depth: try Depth.of(depth_of(i)) }) }
+  for i, size in @sizes {
+    invariant rungs.size == i
+      and every k, rung in rungs { rung.size == @sizes[k] and rung.depth == depth_of(k) }
+
+    rungs.push(Rung { size, depth: try Depth.of(depth_of(i)) })
+  }
+
   Scale.of(rungs)
 }
 
 // A rung's depth on the line from the anchor before `right` to that one, to the nearest pixel.
 fn Calibration.straight_depth(self, rung: Int, right: Int, x: Int) -> Int {
+  proved require 0 <= rung < @sizes.size and 0 < right < @anchors.size
+  proved require @anchors[right - 1].x < x <= @anchors[right].x
+
   (a, b) = (@anchors[right - 1], @anchors[right])
   span = b.x - a.x
   (a.depths[rung] * (b.x - x) + b.depths[rung] * (x - a.x) + span / 2) / span
@@ -152,6 +226,9 @@ fn Calibration.straight_depth(self, rung: Int, right: Int, x: Int) -> Int {
 // A gel "smiles" in a curve, which a straight line would cut across. This is the mean of the
 // parabolas that go through the anchors on either side of x and one of their neighbors.
 fn Calibration.curved_depth(self, rung: Int, right: Int, x: Int) -> Int {
+  proved require 0 <= rung < @sizes.size and 0 < right < @anchors.size
+  proved require @anchors[right - 1].x < x <= @anchors[right].x
+
   starts = [right - 2, right - 1].filter(start => start >= 0 and start + 3 <= @anchors.size)
   if starts.is_empty() { return @straight_depth(rung, right, x) }
   total = starts.sum(start => parabola(@anchors[start..start + 3], rung, x))
@@ -160,6 +237,8 @@ fn Calibration.curved_depth(self, rung: Int, right: Int, x: Int) -> Int {
 
 // This is Lagrange's formula for the curve through some points.
 fn parabola(anchors: [Anchor], rung: Int, x: Int) -> F64 {
+  proved require 0 <= x <= frame.width and anchors.all(anchor => 0 <= rung < anchor.depths.size)
+
   anchors.sum(anchor => {
     var term = F64(anchor.depths[rung])
     for other in anchors {
@@ -168,4 +247,19 @@ fn parabola(anchors: [Anchor], rung: Int, x: Int) -> F64 {
 
     term
   })
+}
+
+// A lane to one side of all the references is measured against the nearest one's own marks. So with
+// just one reference, every lane is.
+pub proof fn outer_lanes_use_the_nearest(scoring: Scoring, nearest: Lane, x: Int) {
+  require scoring.lanes.has(nearest) and is_in_use(nearest)
+  require every other in scoring.lanes {
+    not is_in_use(other)
+      or x <= nearest.outline.middle() <= other.outline.middle()
+      or other.outline.middle() <= nearest.outline.middle() < x
+  }
+
+  claim if Calibration.of(scoring.lanes) is some(calibration) {
+    every rung in calibration.scale_at(x).rungs { certain_depth(nearest, rung.size) == rung.depth }
+  }
 }

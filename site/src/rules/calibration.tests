@@ -20,6 +20,33 @@ test "through three references, a smile is followed in a curve" {
   expect [300, 500, 700, 800].map(x => top_depth(calibration, x)) == [130, 140, 130, 118]
 }
 
+test "through four references, each stretch is bent by its own neighbors" {
+  calibration = calibrated([
+    ladder_at(100),
+    ladder_at(400, lead: 48),
+    ladder_at(700, lead: 64),
+    ladder_at(1000),
+  ])
+
+  // Halfway along the three stretches, straight lines would give 124, 156 and 132. The parabola
+  // through the first three references adds 4 to that, and the one through the last three adds 10.
+  for (x, lead) in [(250, 28), (550, 63), (850, 42)] {
+    expect calibration.scale_at(x).rungs.map(rung => rung.depth - lead)
+      == [100, 200, 300, 400, 500, 600]
+  }
+}
+
+test "where the curves would cross or leave the gel, straight lines are used" {
+  // Halfway along, the parabolas would put the second rung above the first, or the last off the
+  // gel.
+  steep = lane_at(120, [100, 190, 300, 400, 500, 600], role: :reference(:mass))
+  calibration = calibrated([ladder_at(100), each(steep, ladder_at(120, lead: 40)), ladder_at(1120)])
+  (near, far) = (calibration.scale_at(120).rungs, calibration.scale_at(1120).rungs)
+  for i, rung in calibration.scale_at(620).rungs {
+    expect 2 * rung.depth == near[i].depth + far[i].depth
+  }
+}
+
 test "outside the references, the nearest one is used as it is" {
   calibration = calibrated([ladder_at(100), ladder_at(500, lead: 40)])
   expect top_depth(calibration, 20) == 100 and top_depth(calibration, 900) == 140

@@ -14,7 +14,11 @@ pub fn Outline.of(left: Int, right: Int) -> Outline? {
   Outline { left: from, right: to }
 }
 
-pub fn Outline.middle(self) -> Across { (@left + @right) / 2 }
+pub fn Outline.middle(self) -> Across {
+  claim 0 <= (@right - result) - (result - @left) <= 1
+
+  (@left + @right) / 2
+}
 
 pub fn Outline.has(self, x: Int) -> Bool { @left <= x <= @right }
 
