@@ -1,14 +1,19 @@
 // All that follows from a scoring: the sizes, the presence table and the pairs.
-import ./calibration { Calibration }
+import ./calibration { Calibration, is_reference_size }
 import ./lane { Lane }
 import ./pairs { Pair }
 import ./presence { Table }
 import ./reference
-import ./sample { samples_in }
+import ./sample { is_measured_in, samples_in }
 import ./scale { BasePairs }
 import ./scoring { Scoring }
 
 pub data Analysis { calibration: Calibration?, table: Table, pairs: List<Pair> }
+
+spec fn is_in_reference_range(lanes: [Lane], size: BasePairs) -> Bool {
+  any larger: BasePairs { larger >= size and is_reference_size(lanes, larger) }
+    and any smaller: BasePairs { smaller <= size and is_reference_size(lanes, smaller) }
+}
 
 pub fn Analysis.of(scoring: Scoring) -> Analysis {
   // Every plant's lane has a row, and if she has said that it failed, the row is all missing data.
@@ -25,13 +30,57 @@ pub fn Analysis.of(scoring: Scoring) -> Analysis {
     row.sample.bands.map(band => band.mark) == scoring.lanes[row.sample.lane].marks
   }
 
+  // No lane has two rows, and a reference has none.
+  claim every later, row in result.table.rows {
+    scoring.lanes[row.sample.lane].role is :plant
+      and every earlier in 0..later { result.table.rows[earlier].sample.lane < row.sample.lane }
+  }
+
+  // Each band is read off its own lane's scale, which comes from this scoring's references.
+  claim result.calibration == Calibration.of(scoring.lanes)
+  claim every row in result.table.rows {
+    row.sample.is_failed == scoring.lanes[row.sample.lane].is_failed
+      and is_measured_in(row.sample, scoring.lanes[row.sample.lane], result.calibration)
+  }
+
+  // So no size is a guess from beyond what the references show.
+  claim every row in result.table.rows {
+    every band in row.sample.bands {
+      if band.reading is :sized(size) { is_in_reference_range(scoring.lanes, size) }
+    }
+  }
+
   calibration = Calibration.of(scoring.lanes)
   table = Table.of(samples_in(scoring.lanes, calibration), scoring.tolerance)
+  prove if calibration is some(known) {
+    is_reference_size(scoring.lanes, known.sizes[0])
+      and is_reference_size(scoring.lanes, known.sizes[known.sizes.size - 1])
+  }
+
+  prove every row in table.rows {
+    every band in row.sample.bands {
+      if band.reading is :sized(size) {
+        calibration is some(known) and known.sizes[known.sizes.size - 1] <= size <= known.sizes[0]
+      }
+    }
+  }
+
   Analysis { calibration, table, pairs: pairs.indistinguishable(table) }
 }
 
 // The size of each mark in a lane: as it's measured in a plant's, and as it's known in a ladder's.
 pub fn Analysis.sizes_in(self, at: Size, lane: Lane) -> List<BasePairs?> {
+  claim if @table.rows.find_where(row => row.sample.lane == at) is some(found) {
+    result.size == @table.rows[found].sample.bands.size
+      and every i, band in @table.rows[found].sample.bands {
+        if band.reading is :sized(size) { result[i] == size } else { result[i] is none }
+      }
+  } else if lane.role is :reference(ladder) and reference.is_in_use(lane) {
+    result.size == lane.marks.size and every i, size in ladder.sizes() { result[i] == size }
+  } else {
+    result.size == lane.marks.size and result.all(size => size is none)
+  }
+
   if @table.row_for(at) is some(row) { return row.sample.bands.map(band => band.reading.size()) }
   if lane.role is :reference(ladder) and reference.standing(lane) == :usable {
     return ladder.sizes().map(size => some(size))

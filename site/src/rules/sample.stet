@@ -20,6 +20,17 @@ pub fn Reading.closest_size(self) -> BasePairs? {
   }
 }
 
+// Whether this is the reading that a depth should have on a scale.
+pub spec fn is_true_reading(reading: Reading, depth: Depth, scale: Scale) -> Bool {
+  (top, bottom) = (scale.rungs[0], scale.rungs[scale.rungs.size - 1])
+  match reading {
+    :sized(size) => top.depth <= depth <= bottom.depth and scale.size_at(depth) == size
+    :above(end) => depth < top.depth and end == top.size
+    :below(end) => depth > bottom.depth and end == bottom.size
+    :unmeasured => false
+  }
+}
+
 fn measure(depth: Depth, scale: Scale) -> Reading {
   if scale.size_at(depth) is some(size) { return :sized(size) }
   if depth < scale.top().depth { :above(scale.top().size) } else { :below(scale.bottom().size) }
@@ -45,6 +56,14 @@ pub fn Sample.of(at: Size, lane: Lane, scale: Scale?) -> Sample {
         and known.top().depth <= band.mark.depth <= known.bottom().depth)
   }
 
+  claim every band in result.bands {
+    if scale is some(known) and not lane.is_failed {
+      is_true_reading(band.reading, band.mark.depth, known)
+    } else {
+      band.reading is :unmeasured
+    }
+  }
+
   bands = lane.marks.map(mark => Band {
     mark,
     reading: if scale is some(known) and not lane.is_failed {
@@ -64,6 +83,17 @@ pub fn display_name(at: Size, lane: Lane) -> Text {
   if lane.name.is_blank() { "Lane {at + 1}" } else { lane.name.trim() }
 }
 
+// Whether each band was read off the scale at the middle of its own lane. A failed lane isn't read.
+pub spec fn is_measured_in(sample: Sample, lane: Lane, calibration: Calibration?) -> Bool {
+  every band in sample.bands {
+    if calibration is some(known) and not lane.is_failed {
+      is_true_reading(band.reading, band.mark.depth, known.scale_at(lane.outline.middle()))
+    } else {
+      band.reading is :unmeasured
+    }
+  }
+}
+
 pub fn samples_in(lanes: [Lane], calibration: Calibration?) -> List<Sample> {
   // Every plant's lane is here, even a failed one, and no reference lane is.
   claim every at, lane in lanes { lane.role is not :plant or result.any(it => it.lane == at) }
@@ -80,6 +110,13 @@ pub fn samples_in(lanes: [Lane], calibration: Calibration?) -> List<Sample> {
         and (calibration is not none or band.reading is not :sized(_))
     }
   }
+
+  // They go from left to right, so no lane is here twice.
+  claim every later in 0..result.size {
+    every earlier in 0..later { result[earlier].lane < result[later].lane }
+  }
+
+  claim every sample in result { is_measured_in(sample, lanes[sample.lane], calibration) }
 
   var samples = List<Sample>()
   for at, lane in lanes {
