@@ -30,6 +30,8 @@ pub fn Analysis.of(scoring: Scoring) -> Analysis {
     row.sample.bands.map(band => band.mark) == scoring.lanes[row.sample.lane].marks
   }
 
+  claim result.table.tolerance == scoring.tolerance
+
   // No lane has two rows, and a reference has none.
   claim every later, row in result.table.rows {
     scoring.lanes[row.sample.lane].role is :plant
