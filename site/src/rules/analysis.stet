@@ -1,14 +1,20 @@
 // All that follows from a scoring: the sizes, the presence table and the pairs.
 import ./calibration { Calibration, is_reference_size }
 import ./lane { Lane }
-import ./pairs { Pair }
+import ./pairs { Pair, are_pairs_of, has_no_repeats }
 import ./presence { Table }
 import ./reference
 import ./sample { is_measured_in, samples_in }
 import ./scale { BasePairs }
 import ./scoring { Scoring }
 
-pub data Analysis { calibration: Calibration?, table: Table, pairs: List<Pair> }
+pub type Analysis {
+  pub readonly calibration: Calibration?,
+  pub readonly table: Table,
+  pub readonly pairs: List<Pair>,
+}
+  // The pairs are those of this table, once each.
+  claim are_pairs_of(@pairs, @table) and has_no_repeats(@pairs)
 
 spec fn is_in_reference_range(lanes: [Lane], size: BasePairs) -> Bool {
   any larger: BasePairs { larger >= size and is_reference_size(lanes, larger) }
