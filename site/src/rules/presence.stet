@@ -32,7 +32,7 @@ spec fn shows_absence(sample: Sample, group: Group, tolerance: Tolerance) -> Boo
 }
 
 // A band that's beyond the range could be as close as that end of it.
-spec fn is_far(band: Band, group: Group, tolerance: Tolerance) -> Bool {
+pub spec fn is_far(band: Band, group: Group, tolerance: Tolerance) -> Bool {
   match band.reading {
     :sized(size) | :above(size) | :below(size) => {
       size * 1000 > group.high * (1000 + tolerance) or size * (1000 + tolerance) < group.low * 1000

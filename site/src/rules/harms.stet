@@ -1,0 +1,163 @@
+// What must never happen to the geneticist, whatever the rules say. Nothing here is run. The
+// `pub proof fn`s are the claims, and the others are steps toward them.
+import ./analysis { Analysis }
+import ./groups { Group, are_alike }
+import ./pairs { Pair }
+import ./presence { Row, Table }
+import ./sample { Band, Reading }
+import ./scale { BasePairs }
+import ./scoring { Scoring, Tolerance }
+
+// Whether a fragment of this size could have given a reading.
+spec fn could_give(size: BasePairs, reading: Reading) -> Bool {
+  match reading {
+    :sized(own) => size == own
+    :above(end) => size >= end
+    :below(end) => size <= end
+    :unmeasured => true
+  }
+}
+
+// Whatever size a marked band may have, certain or not and in the range or not, its plant is never
+// absent from a group that has a size like it.
+pub proof fn no_mark_is_taken_for_absence(scoring: Scoring, size: BasePairs, member: BasePairs) {
+  require are_alike(size, member, scoring.tolerance)
+
+  spec table = Analysis.of(scoring).table
+  claim every row in table.rows {
+    every i, group in table.groups.list {
+      if group.low <= member <= group.high
+          and row.sample.bands.any(band => could_give(size, band.reading)) {
+        row.calls[i] != :absent
+      }
+    }
+  }
+
+  if Analysis.of(scoring).calibration is some(known) {
+    (largest, smallest) = (known.sizes[0], known.sizes[known.sizes.size - 1])
+    prove every row in table.rows {
+      every band in row.sample.bands {
+        match band.reading {
+          :sized(own) => smallest <= own <= largest
+          :above(end) => end == largest
+          :below(end) => end == smallest
+          :unmeasured => row.sample.is_failed
+        }
+      }
+    }
+
+    prove every group in table.groups.list { smallest <= group.low and group.high <= largest }
+  }
+}
+
+// Whether each certain band in one row has a mark of like size, certain or not, in another.
+spec fn is_echoed_in(row: Row, other: Row, tolerance: Tolerance) -> Bool {
+  every band in row.sample.bands {
+    if not band.mark.is_uncertain and band.reading is :sized(size) {
+      other.sample.bands.any(
+        echo => echo.reading is :sized(like) and are_alike(size, like, tolerance)
+      )
+    }
+  }
+}
+
+// Two plants whose bands match are never told apart, wherever the other plants' bands have put the
+// boundaries between groups.
+pub proof fn no_duplicate_is_missed(analysis: Analysis, first: Size, second: Size) {
+  spec table = analysis.table
+
+  require first < second < table.rows.size
+  require is_echoed_in(table.rows[first], table.rows[second], table.tolerance)
+  require is_echoed_in(table.rows[second], table.rows[first], table.tolerance)
+
+  claim analysis.pairs.any(pair => pair.first == first and pair.second == second)
+
+  echo_is_no_absence(table, first, second)
+  echo_is_no_absence(table, second, first)
+}
+
+proof fn echo_is_no_absence(table: Table, one: Size, other: Size) {
+  require one < table.rows.size and other < table.rows.size
+  require is_echoed_in(table.rows[one], table.rows[other], table.tolerance)
+  claim every i in 0..table.groups.list.size {
+    table.rows[one].calls[i] != :present or table.rows[other].calls[i] != :absent
+  }
+}
+
+// A plant whose lane failed is neither ruled out as a duplicate of any other, nor called one.
+pub proof fn no_failed_lane_is_evidence(analysis: Analysis, first: Size, second: Size) {
+  spec rows = analysis.table.rows
+
+  require first < second < rows.size
+  require rows[first].sample.is_failed or rows[second].sample.is_failed
+
+  claim analysis.pairs.any(pair => pair.first == first and pair.second == second)
+  claim every pair in analysis.pairs {
+    if pair.first == first and pair.second == second { pair.verdict() == :too_little_data }
+  }
+}
+
+// Whether a band could be within two tolerances of a size: one across a group, and one beyond it.
+spec fn is_roughly(band: Band, size: BasePairs, tolerance: Tolerance) -> Bool {
+  band.reading is :sized(own) | :above(own) | :below(own)
+    and max(size, own) * 1000 * 1000 <= min(size, own) * (1000 + tolerance) * (1000 + tolerance)
+}
+
+spec fn is_roughly_echoed_in(row: Row, other: Row, tolerance: Tolerance) -> Bool {
+  every band in row.sample.bands {
+    if not band.mark.is_uncertain and band.reading is :sized(size) {
+      other.sample.bands.any(echo => is_roughly(echo, size, tolerance))
+    }
+  }
+}
+
+// A plant that's called a duplicate may be thrown away. So two are never called duplicates if
+// either has a certain band with no mark near it in the other.
+pub proof fn no_distinct_plant_is_called_a_duplicate(analysis: Analysis, pair: Pair) {
+  spec table = analysis.table
+
+  require analysis.pairs.has(pair) and pair.verdict() != :too_little_data
+
+  claim is_roughly_echoed_in(table.rows[pair.first], table.rows[pair.second], table.tolerance)
+  claim is_roughly_echoed_in(table.rows[pair.second], table.rows[pair.first], table.tolerance)
+
+  match_is_a_rough_echo(table, pair.first, pair.second)
+  match_is_a_rough_echo(table, pair.second, pair.first)
+}
+
+proof fn match_is_a_rough_echo(table: Table, one: Size, other: Size) {
+  require one < table.rows.size and other < table.rows.size
+  require table.rows[one].calls.has(:present) and table.rows[other].calls.has(:present)
+  require every i in 0..table.groups.list.size {
+    table.rows[one].calls[i] != :present or table.rows[other].calls[i] != :absent
+  }
+
+  claim is_roughly_echoed_in(table.rows[one], table.rows[other], table.tolerance)
+
+  (row, echoes) = (table.rows[one], table.rows[other].sample.bands)
+  prove not row.sample.is_failed and not table.rows[other].sample.is_failed
+  prove echoes.any(echo => not echo.mark.is_uncertain and echo.reading is :sized(_))
+  prove every band in row.sample.bands {
+    if not band.mark.is_uncertain and band.reading is :sized(size) {
+      echoes.any(echo => is_roughly(echo, size, table.tolerance))
+    }
+  } by {
+    if not band.mark.is_uncertain
+        and band.reading is :sized(size)
+        and table.groups.find(size) is some(at) {
+      prove row.calls[at] == :present
+      prove table.rows[other].calls[at] != :absent
+      prove every echo in echoes {
+        presence.is_far(echo, table.groups.list[at], table.tolerance)
+          or is_roughly(echo, size, table.tolerance)
+      } by {
+        near_is_rough(echo, table.groups.list[at], size, table.tolerance)
+      }
+    }
+  }
+}
+
+proof fn near_is_rough(band: Band, group: Group, size: BasePairs, tolerance: Tolerance) {
+  require group.low <= size <= group.high and are_alike(group.low, group.high, tolerance)
+  claim presence.is_far(band, group, tolerance) or is_roughly(band, size, tolerance)
+}
