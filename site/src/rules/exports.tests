@@ -1,0 +1,150 @@
+// The files are what she keeps, and no claim reaches them. So these tests work each one out from
+// the scoring or from another file, by the rules in README.md, and use none of the rules' code.
+import ./examples { ladder_at, lane_at, scoring_of }
+import ./lane { Mark }
+import ./scoring { Scoring, Tolerance }
+
+// The marks crowd round both ends of the range and one place inside it, so that groups touch.
+table Place | depth: Int {
+  top       | 100
+  middle    | 300
+  bottom    | 600
+}
+
+type Offset = Int where -4 <= it <= 4
+data Spot { place: Place, offset: Offset, is_uncertain: Bool }
+data Plant { spots: List<Spot>, is_failed: Bool }
+type Plants = List<Plant> where it.size <= 6
+
+// It would shift the cells after it, if it weren't quoted.
+const awkward_text = "a, \"b\"\nc"
+
+fn scoring_with(plants: [Plant], tolerance: Tolerance) -> Scoring {
+  var scoring = scoring_of([ladder_at(20)])
+  scoring.tolerance = tolerance
+  for i, plant in plants {
+    var lane = lane_at(100 + 50 * i, [], name: "{awkward_text}{i}")
+    lane.is_failed = plant.is_failed
+    for spot in plant.spots {
+      depth = spot.place.depth + spot.offset
+      lane.add_mark(Mark { depth, is_uncertain: spot.is_uncertain, note: "{awkward_text}{depth}" })
+    }
+
+    scoring.add_lane(lane)
+  }
+
+  scoring
+}
+
+fn cells(file: Str) -> List<List<Text>> { csv.rows(file, ',') }
+
+// The size at a depth, by the ladder that `ladder_at` makes.
+fn model_size(depth: Int) -> Int? {
+  if depth < 100 or depth > 600 { return none }
+  sizes = [2000.0, 1200.0, 800.0, 400.0, 200.0, 100.0]
+  upper = min(depth / 100 - 1, 4)
+  share = F64(depth - 100 * (upper + 1)) / 100.0
+  ((1.0 - share) * sizes[upper].ln() + share * sizes[upper + 1].ln()).exp().round().to_int()
+}
+
+// `low` and `high` are the smallest and largest sizes in the group.
+fn model_call(marks: [Mark], low: Int, high: Int, tolerance: Int) -> Text {
+  certain = marks.filter(mark => not mark.is_uncertain).filter_map(mark => model_size(mark.depth))
+  if certain.any(size => low <= size <= high) { return "1" }
+  if certain.is_empty() { return "?" }
+  for mark in marks {
+    size = model_size(mark.depth) else if mark.depth < 100 { 2000 } else { 100 }
+    for member in low..=high {
+      if (size - member).abs() * 1000 <= min(size, member) * tolerance { return "?" }
+    }
+  }
+
+  "0"
+}
+
+test "the bands' file has each mark as she made it, with a size and a group just if it's in range" (
+  plants: Plants,
+  tolerance: Tolerance,
+) {
+  scoring = scoring_with(plants, tolerance)
+  var rows = cells(bands(Analysis.of(scoring).table))[1..].list()
+  for at, lane in scoring.lanes {
+    if at == 0 { continue }
+    for mark in lane.marks {
+      row = rows.remove(0)
+      size = if lane.is_failed { none } else { model_size(mark.depth) }
+      expect row[..4] == [lane.name, "{at + 1}", "{mark.depth}", size.map(it => "{it}") else ""]
+      expect row[4].is_empty() == (size is none) and row[6] == mark.note
+      certainty = if mark.is_uncertain { "uncertain" } else { "certain" }
+      reach = if size is none { "; beyond the references" } else { "" }
+      expect row[5] == if lane.is_failed { "failed lane" } else { "{certainty}{reach}" }
+    }
+  }
+
+  expect rows.is_empty()
+}
+
+test "the table's file follows from the marks, and from the groups in the bands' file" (
+  plants: Plants,
+  tolerance: Tolerance,
+) {
+  scoring = scoring_with(plants, tolerance)
+  table = Analysis.of(scoring).table
+  var members = Map<Int, List<Int>>()
+  for row in cells(bands(table))[1..] {
+    if row[3].to_int() is some(size) and row[4].to_int() is some(group) {
+      members.get_or_insert(group, []).push(size)
+    }
+  }
+
+  names = members.keys().sorted().reversed()
+  var expected = [["plant", "lane"] + names.map(name => "{name} bp")].list()
+  for at, lane in scoring.lanes {
+    if at == 0 { continue }
+    calls = names.map(name => {
+      sizes = members.get(name)?.sorted() else panic("it's one of the keys")
+      if lane.is_failed {
+        "?"
+      } else {
+        model_call(lane.marks, sizes[0], sizes[sizes.size - 1], tolerance)
+      }
+    })
+
+    expected.push([lane.name, "{at + 1}"] + calls)
+  }
+
+  expect cells(presence(table)) == expected
+}
+
+test "the pairs' file follows from the table's file" (plants: Plants, tolerance: Tolerance) {
+  analysis = Analysis.of(scoring_with(plants, tolerance))
+  rows = cells(presence(analysis.table))[1..].list()
+  var expected = List<List<Text>>()
+  for i, a in rows {
+    for b in rows[i + 1..] {
+      both = List.filled_by(a.size - 2, column => a[column + 2] + b[column + 2])
+      if both.has("10") or both.has("01") { continue }
+      (shared, missing) = (both.count(it => it == "11"), both.count(it => it.has('?')))
+      evidence = if shared == 0 or missing > both.size - missing {
+        "Too little data"
+      } else if missing > 0 {
+        "Match with gaps"
+      } else {
+        "Identical"
+      }
+
+      expected.push([
+        a[0],
+        a[1],
+        b[0],
+        b[1],
+        evidence,
+        "{shared}",
+        "{both.size - missing}",
+        "{missing}",
+      ])
+    }
+  }
+
+  expect cells(pairs(analysis))[1..].sorted() == expected.sorted()
+}
