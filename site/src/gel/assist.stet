@@ -1,5 +1,5 @@
 // Does the routine parts of scoring a gel. None of these replaces what's been done by hand.
-import ../rules/lane { Lane, Outline }
+import ../rules/lane { Lane, Outline, differ_only_in_marks }
 import ../rules/scoring { Scoring }
 import ./gel { Gel, well_width }
 import ./photo { Photo }
@@ -21,12 +21,17 @@ pub fn lane_to_fit(scoring: Scoring, gel: Gel, x: Int) -> Lane? {
 }
 
 pub fn outline_wells(edit scoring: Scoring, gel: Gel) {
+  claim every kept in old scoring.lanes { scoring.lanes.has(kept) }
+
   for well in gel.wells {
     if lane_to_fit(scoring, gel, well.x) is some(lane) { scoring.add_lane(lane) }
   }
 }
 
 pub fn find_bands(edit lane: Lane, photo: Photo) {
+  claim every kept in old lane.marks { lane.marks.has(kept) }
+  claim differ_only_in_marks(old lane, lane)
+
   for band in Trace.of(photo, lane.outline).bands() {
     if lane.mark_near(band.depth, band_reach) is none { lane.add_mark(band) }
   }
@@ -36,6 +41,15 @@ pub fn needs_marks(lane: Lane) -> Bool { lane.marks.is_empty() and not lane.is_f
 
 // A lane that has any marks is left alone, so a band that was removed on purpose doesn't come back.
 pub fn find_all_bands(edit scoring: Scoring, photo: Photo) {
+  claim scoring.lanes.size == old scoring.lanes.size
+  claim every at, was in old scoring.lanes {
+    if was.marks.is_empty() and not was.is_failed {
+      differ_only_in_marks(was, scoring.lanes[at])
+    } else {
+      scoring.lanes[at] == was
+    }
+  }
+
   for at in 0..scoring.lanes.size {
     if needs_marks(scoring.lanes[at]) { scoring.change_lane(at, it => find_bands(edit it, photo)) }
   }
@@ -47,6 +61,13 @@ pub fn needs_label(lane: Lane, gel: Gel) -> Bool {
 }
 
 pub fn label_references(edit scoring: Scoring, gel: Gel) {
+  claim scoring.lanes.size == old scoring.lanes.size
+  claim every at, was in old scoring.lanes {
+    scoring.lanes[at].marks == was.marks
+      and scoring.lanes[at].is_failed == was.is_failed
+      and (was.role is :plant or scoring.lanes[at].role == was.role)
+  }
+
   for at in 0..scoring.lanes.size {
     if needs_label(scoring.lanes[at], gel) {
       scoring.change_lane(at, it => it.role = :reference(gel.ladder))

@@ -42,7 +42,7 @@ pub type Lane {
 pub Lane is Json
 
 // Working on its marks mustn't rename, move or relabel a lane, or change whether it failed.
-spec fn differ_only_in_marks(a: Lane, b: Lane) -> Bool {
+pub spec fn differ_only_in_marks(a: Lane, b: Lane) -> Bool {
   a.outline == b.outline and a.name == b.name and a.role == b.role and a.is_failed == b.is_failed
 }
 

@@ -3,7 +3,7 @@ import ../gel/assist
 import ../gel/gel { Gel, well_depth }
 import ../gel/photo { Photo }
 import ../gel/trace { Trace, band_reach }
-import ../rules/lane { Outline }
+import ../rules/lane { Lane, Outline }
 import ../rules/scoring { Grip }
 import ./editor { Selection, Work }
 
@@ -40,6 +40,13 @@ pub fn selection_at(work: Work, point: Point) -> Selection? {
 // Takes hold of the mark that's under the press, and makes one first if there's none. No band runs
 // above its well, so a press there only selects the lane.
 pub fn Gesture.on_bands(work: Work, start: Point, photo: Photo) -> Gesture {
+  // A press may add a mark, but never changes one that's there, or whether a lane failed.
+  claim result.base.scoring.lanes.size == work.scoring.lanes.size
+  claim every i, was in work.scoring.lanes {
+    result.base.scoring.lanes[i].is_failed == was.is_failed
+      and was.marks.all(kept => result.base.scoring.lanes[i].marks.has(kept))
+  }
+
   var base = Work { ..work, selection: selection_at(work, start) }
   Selection { lane, mark } = copy base.selection else return Gesture { drag: :nothing, start, base }
   if mark is none and start.y <= well_depth { return Gesture { drag: :nothing, start, base } }
@@ -56,8 +63,25 @@ pub fn Gesture.on_bands(work: Work, start: Point, photo: Photo) -> Gesture {
   Gesture { drag: :mark(lane, at), start, base }
 }
 
+spec fn are_judged_alike(a: Lane, b: Lane) -> Bool {
+  a.role == b.role
+    and a.is_failed == b.is_failed
+    and a.marks.size == b.marks.size
+    and every i, mark in a.marks {
+      mark.is_uncertain == b.marks[i].is_uncertain and mark.note == b.marks[i].note
+    }
+}
+
 // The work that's left if the gesture ends at this point.
 pub fn Gesture.ending_at(self, end: Point, gel: Gel) -> Work {
+  // A drag moves things, or adds a lane. It never changes what she made of a lane or its marks.
+  claim if @drag is :new_lane {
+    @base.scoring.lanes.all(kept => result.scoring.lanes.has(kept))
+  } else {
+    result.scoring.lanes.size == @base.scoring.lanes.size
+      and every i, was in @base.scoring.lanes { are_judged_alike(was, result.scoring.lanes[i]) }
+  }
+
   var work = copy @base
   match @drag {
     :new_lane => outline_lane(edit work, @start.x, end.x, gel)
