@@ -1,5 +1,6 @@
 import widgets/toasts
 import widgets/tooltips
+import ./state/editor
 import ./state/notebook
 import ./state/pointer
 import ./views/guide { Guide }
@@ -9,6 +10,15 @@ import ./views/masthead { Masthead }
 import ./views/results { Results }
 import ./views/stage { Stage }
 import ./views/toolbar { Toolbar }
+
+// No control saves a scoring except through the editor, which keeps the history for Undo.
+claim never uses notebook.save except [
+  editor.commit,
+  editor.type_into,
+  editor.select,
+  editor.undo,
+  editor.redo,
+]
 
 view Page() {
   <div class="page" on.keydown={keys.press(event)}>

@@ -35,6 +35,11 @@ pub live lanes = @shown.scoring.lanes
 pub live can_undo = @history.can_undo()
 pub live can_redo = @history.can_redo()
 
+// The selection is always of a lane that's there, and of one of that lane's marks.
+tested claim if @shown.selection is some(chosen) {
+  chosen.lane < @lanes.size and (chosen.mark else -1) < @lanes[chosen.lane].marks.size
+}
+
 fn put(work: Work) {
   @draft = none
   @typing_in = none

@@ -1,0 +1,119 @@
+// No claim says which lane or mark a control acts on. So these read back all that's saved, and
+// expect each step to have changed just what it should.
+import json { Json }
+import test_tabs { BrowserTab, open_tab }
+import ../driving { click_gel, drag_gel, open_with }
+import ../rules/examples { small_scoring }
+import ../rules/lane { Mark, Outline }
+
+with test_tabs
+
+data SavedSheet { scoring: Scoring }
+data Saved { sheets: List<SavedSheet> }
+Saved is Json
+
+// The scoring of each gel, with the latest first.
+fn saved(tab: BrowserTab) -> List<Scoring> {
+  text = tab.stored(:local, "gel-notebook") else panic("nothing is saved")
+  json.decode<Saved>(text).sheets.map(sheet => sheet.scoring)
+}
+
+// Expects the latest step to have made just this change, and adds the result to `past`.
+fn expect_change(tab: BrowserTab, edit past: List<Scoring>, change: fn(edit Scoring)) {
+  var expected = copy past[past.size - 1]
+  change(edit expected)
+  expect expected != past[past.size - 1] and saved(tab) == [expected]
+  past.push(expected)
+}
+
+fn expect_lane_change(tab: BrowserTab, edit past: List<Scoring>, at: Size, change: fn(edit Lane)) {
+  expect_change(tab, edit past, scoring => scoring.change_lane(at, change))
+}
+
+fn expect_undo_and_redo(tab: BrowserTab, past: [Scoring]) {
+  for scoring in reverse past[..past.size - 1] {
+    tab.click("Undo")
+    expect saved(tab) == [scoring]
+  }
+
+  expect tab.is_disabled("Undo")
+  for scoring in past[1..] {
+    tab.click("Redo")
+    expect saved(tab) == [scoring]
+  }
+}
+
+// Cedar is the lane at position 3, and its second mark is uncertain and has a note.
+test "each change to a mark is saved, touches nothing else, and is one step to undo" {
+  set_time_limit(120s)
+  tab = open_with(small_scoring())
+  var past: List<Scoring> = [small_scoring()]
+  tab.click("Bands")
+  drag_gel(tab, (244, 400), (244, 420))
+  expect_lane_change(tab, edit past, 3, it => it.move_mark(1, 420))
+  tab.click("Move up")
+  expect_lane_change(tab, edit past, 3, it => it.move_mark(1, 419))
+  tab.type("Note", "rerun")
+  expect_lane_change(tab, edit past, 3, it => it.annotate(1, "rerun"))
+  click_gel(tab, 244, 110)
+  expect_lane_change(tab, edit past, 3, it => it.add_mark(Mark { depth: 110 }))
+  tab.click("Uncertain")
+  expect_lane_change(tab, edit past, 3, it => it.set_uncertain(0, true))
+  click_gel(tab, 244, 300)
+  tab.type("Note", "bright")
+  expect_lane_change(tab, edit past, 3, it => it.annotate(1, "bright"))
+  tab.click("Remove band")
+  expect_lane_change(tab, edit past, 3, it => it.remove_mark(1))
+  expect_undo_and_redo(tab, past)
+}
+
+// Elm is the lane at position 5, and it failed.
+test "each change to a lane is saved, touches nothing else, and is one step to undo" {
+  set_time_limit(120s)
+  tab = open_with(small_scoring())
+  var past: List<Scoring> = [small_scoring()]
+  drag_gel(tab, (347, 200), (337, 200))
+  expect_lane_change(tab, edit past, 5, it => it.outline = Outline { left: 336, right: 366 })
+  tab.type("Name", "Old elm")
+  expect_lane_change(tab, edit past, 5, it => it.name = "Old elm")
+  tab.type("Contains", "PCR marker")
+  expect_lane_change(tab, edit past, 5, it => it.role = :reference(:pcr_marker))
+  tab.type("Tolerance", "50")
+  expect_change(tab, edit past, it => it.tolerance = 50)
+  click_gel(tab, 244, 200)
+  tab.click("This lane failed")
+  expect_lane_change(tab, edit past, 3, it => it.is_failed = true)
+  tab.click("Previous lane")
+  tab.click("Remove lane")
+  expect_change(tab, edit past, it => it.remove_lane(2))
+  expect_undo_and_redo(tab, past)
+}
+
+test "a drag that another tab overtakes is dropped, and doesn't undo that tab's doubt" {
+  tab = open_with(small_scoring())
+  var past: List<Scoring> = [small_scoring()]
+  other = open_tab("/")
+  tab.click("Bands")
+  driving.begin_drag(tab, (188, 400), (188, 430))
+  other.click("Ash at 400 bp: present")
+  other.click("Uncertain")
+  driving.point_at(tab, 188, 450)
+  tab.pointer_up()
+  expect_lane_change(tab, edit past, 1, it => it.set_uncertain(1, true))
+  expect tab.is_visible("Ash at 400 bp: missing, because the band is uncertain")
+}
+
+test "two tabs that score different gels each keep to their own" {
+  tab = open_with(small_scoring())
+  other = open_tab("/")
+  other.click("Another gel")
+  other.click("Run this gel")
+  other.click("Outline all")
+  second = saved(other)[0]
+  click_gel(tab, 244, 200)
+  tab.click("This lane failed")
+
+  var first = small_scoring()
+  first.change_lane(3, it => it.is_failed = true)
+  expect second.lanes.size == 20 and saved(other) == [first, second]
+}
