@@ -20,3 +20,22 @@ test "every fragment stays on the gel, and smaller ones travel farther" (id: Gel
     expect depths.all(depth => F64(well_depth + 30) < depth < F64(frame.height - 20))
   }
 }
+
+// Saved marks are positions on the picture. If this fails, a saved scoring would be loaded onto a
+// different gel, so give state/notebook.stet a new storage key before you change these numbers.
+test "each gel's bands stay where they were when scorings of it were saved" {
+  totals = Quality.all.map(quality => {
+    var total = 0.0
+    for number in [1, 2, 3, 50, 9999] {
+      gel = Gel(GelId { number, quality })
+      for well in gel.wells {
+        x = F64(well.x)
+        total += x * gel.fragments_in(well).sum(fragment => gel.depth_of(fragment.size, x))
+      }
+    }
+
+    total.to_fixed(0)
+  })
+
+  expect totals == ["190288410", "185337504", "185189209"]
+}

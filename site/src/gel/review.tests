@@ -35,3 +35,9 @@ test "a ladder with a band missed and a speck marked is noticed" {
   expect concerns([lane_at(76, [100, 200, 300, 500, 600, 680], role: :reference(:mass))])
     == [:misspaced]
 }
+
+test "a ladder with one certain mark or none has no spacing to judge" {
+  var doubtful = ladder_at(76)
+  for at in each(0, 1)..6 { doubtful.set_uncertain(at, true) }
+  expect concerns([doubtful]) == [none]
+}

@@ -56,3 +56,11 @@ test "doubting a band or failing a lane never takes a pair off the list" (
     if first == 0 { expect after.any(it => it.0 == first and it.1 == second) }
   }
 }
+
+test "of two matches with gaps, the one with more data comes first" {
+  var vaguer = lane_at(100, [200, 300, 400, 500]), clearer = lane_at(200, [200, 300, 400, 500])
+  for at in [2, 3] { vaguer.set_uncertain(at, true) }
+  clearer.set_uncertain(3, true)
+  expect listed([vaguer, clearer, lane_at(300, [200, 300, 400, 500])])
+    == [(1, 2, :match_with_gaps), (0, 1, :match_with_gaps), (0, 2, :match_with_gaps)]
+}

@@ -51,3 +51,14 @@ test "with no reference, there are no groups" {
   table = Table.of(samples_in([lane_at(100, [300])], none), 30)
   expect symbols(table) == [""]
 }
+
+test "each lane is a plant of its own, even with another's name or a blank one" {
+  table = table_of([
+    lane_at(100, [300], name: "Ash"),
+    lane_at(200, [400], name: " Ash "),
+    lane_at(300, [300], name: "  "),
+  ])
+
+  expect table.rows.map(row => row.sample.name) == ["Ash", "Ash", "Lane 4"]
+  expect symbols(table) == ["10", "01", "10"]
+}

@@ -61,3 +61,21 @@ test "scoring goes on when the browser's storage is full" {
   click_gel(tab, 132, 70)
   expect lane_names(tab) == ["Ladder", "WN122"] and tab.has_text(css(".alert"), "isn't being saved")
 }
+
+test "two runs of one number keep their own scorings, and a started number isn't offered as new" {
+  tab = open_tab("/")
+  click_gel(tab, 132, 70)
+  for number in ["2", "1"] {
+    tab.click("Another gel")
+    tab.type(css("dialog [inputmode]"), number)
+    tab.click("Rough")
+    tab.click("Run this gel")
+    expect lane_names(tab) == []
+    click_gel(tab, 76, 70)
+  }
+
+  tab.click("Another gel")
+  expect tab.value(css("dialog [inputmode]")) == "3"
+  tab.click("Gel 1, typical")
+  expect lane_names(tab) == ["WN122"]
+}

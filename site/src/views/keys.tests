@@ -1,5 +1,5 @@
-import test_tabs { BrowserTab, css, role }
-import ../driving { begin_drag, open_with }
+import test_tabs { BrowserTab, css, open_tab, role }
+import ../driving { begin_drag, click_gel, open_with }
 import ../rules/examples { small_scoring }
 
 with test_tabs
@@ -48,4 +48,22 @@ test "the shortcuts are listed" {
   expect tab.has_text(role(:dialog), "Uncertain or certain")
   tab.click("Done")
   expect tab.count(role(:dialog)) == 0
+}
+
+test "U doubts a band and confirms it again" {
+  tab = open_with(small_scoring())
+  tab.click("Ash at 400 bp: present")
+  tab.press("u")
+  expect tab.texts(css(".band")) == ["800", "400?"]
+  tab.press("u")
+  expect tab.texts(css(".band")) == ["800", "400"]
+}
+
+test "with nothing to act on, the keys change nothing" {
+  blank = open_tab("/")
+  press_all(blank, ["]", "[", "j", "n", "u", "f", "shift+j", "delete", "ctrl+z"])
+  expect selected(blank) == ["Loading sheet"] and blank.is_disabled("Undo")
+  click_gel(blank, 132, 70)
+  press_all(blank, ["j", "k", "u", "shift+k", "delete"])
+  expect selected(blank) == ["Lane 1"] and blank.count(css(".mark")) == 0
 }

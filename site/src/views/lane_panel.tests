@@ -76,3 +76,16 @@ test "the trace rises at a band, and is low between bands" {
     .map(point => point.cut(',').1?.to_float() else panic("it's a number"))
   expect heights[342] < 40.0 and heights[360] > 100.0
 }
+
+// A selection is a position in a list, so a stale one would send her next change somewhere else.
+test "adding marks above the selected one, or lanes before its lane, lets go of it" {
+  tab = open_tab("/")
+  click_gel(tab, 132, 70)
+  tab.click("Bands")
+  click_gel(tab, 132, 500)
+  expect tab.count(css(".mark.selected")) == 1
+  tab.click("Find in this lane")
+  expect tab.count(css(".mark.selected")) == 0 and tab.count(css(".lane.selected")) == 1
+  tab.click("Outline all")
+  expect tab.count(css(".lane.selected")) == 0
+}

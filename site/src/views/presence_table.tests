@@ -1,6 +1,6 @@
 import test_tabs { BrowserTab, css, open_tab }
 import ../driving { click_gel, open_scored, open_with }
-import ../rules/examples { small_scoring }
+import ../rules/examples { ladder_at, lane_at, scoring_of, small_scoring }
 
 with test_tabs
 
@@ -57,4 +57,35 @@ test "with nothing to show, the page says what's needed" {
   tab.click("Find in this lane")
   tab.type("Contains", "100 bp ladder")
   expect tab.has_text(css("#results"), "Mark some bands in a plant's lane")
+}
+
+test "every kind of missing data is drawn and read out as missing, and never as an absence" {
+  var doubtful = lane_at(244, [101, 300], name: "C"), failed = lane_at(356, [300], name: "E")
+  doubtful.set_uncertain(0, true)
+  failed.is_failed = true
+  tab = open_with(scoring_of([
+    ladder_at(76),
+    lane_at(132, [300], name: "A"),
+    lane_at(188, [99, 300], name: "B"),
+    doubtful,
+    lane_at(300, [], name: "D"),
+    failed,
+  ]))
+
+  expect rows(tab)
+    == ["A 2 0 1 1 0", "B 3 ? 1 1 1", "C 4 ? 1 1 1", "D 5 ? ? 0 2", "E failed 6 ? ? 0 2"]
+  expect tab.texts(css("#presence .absent")) == ["0"]
+  expect tab.texts(css("#presence .present")) == ["1", "1", "1"]
+  expect tab.texts(css("#presence .missing")) == ["?", "?", "?", "?", "?", "?"]
+  for label in [
+    "A at 1990 bp: absent",
+    "B at 1990 bp: missing, because a band outside this group is too close to rule out",
+    "C at 1990 bp: missing, because the band is uncertain",
+    "D at 1990 bp: missing, because the lane has no certain band in the reference range",
+    "E at 1990 bp: missing, because the lane failed",
+  ] {
+    expect tab.is_visible(label)
+  }
+
+  expect tab.texts(css(".lane.failed .lane-name")) == ["E"]
 }

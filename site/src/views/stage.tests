@@ -149,3 +149,11 @@ test "a second finger cancels what the first began" {
   tab.finger_up(finger: 2)
   expect tab.count(css(".mark")) == 0
 }
+
+test "a hand that shakes during a click doesn't move the mark" {
+  tab = ready_to_mark()
+  click_gel(tab, 132, 235)
+  before = selected_mark(tab)
+  drag_gel(tab, (132, 235), (132, 237))
+  expect before is not none and selected_mark(tab) == before
+}
