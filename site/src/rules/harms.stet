@@ -1,9 +1,9 @@
 // What must never happen to the geneticist, whatever the rules say. Nothing here is run. The
 // `pub proof fn`s are the claims, and the others are steps toward them.
 import ./analysis { Analysis }
-import ./groups { Group, are_alike }
+import ./groups { are_alike }
 import ./pairs { Pair }
-import ./presence { Row, Table }
+import ./presence { Row, Table, is_far }
 import ./sample { Band, Reading }
 import ./scale { BasePairs }
 import ./scoring { Scoring, Tolerance }
@@ -135,8 +135,6 @@ proof fn match_is_a_rough_echo(table: Table, one: Size, other: Size) {
   claim is_roughly_echoed_in(table.rows[one], table.rows[other], table.tolerance)
 
   (row, echoes) = (table.rows[one], table.rows[other].sample.bands)
-  prove not row.sample.is_failed and not table.rows[other].sample.is_failed
-  prove echoes.any(echo => not echo.mark.is_uncertain and echo.reading is :sized(_))
   prove every band in row.sample.bands {
     if not band.mark.is_uncertain and band.reading is :sized(size) {
       echoes.any(echo => is_roughly(echo, size, table.tolerance))
@@ -145,19 +143,21 @@ proof fn match_is_a_rough_echo(table: Table, one: Size, other: Size) {
     if not band.mark.is_uncertain
         and band.reading is :sized(size)
         and table.groups.find(size) is some(at) {
-      prove row.calls[at] == :present
-      prove table.rows[other].calls[at] != :absent
-      prove every echo in echoes {
-        presence.is_far(echo, table.groups.list[at], table.tolerance)
-          or is_roughly(echo, size, table.tolerance)
-      } by {
-        near_is_rough(echo, table.groups.list[at], size, table.tolerance)
-      }
+      no_absence_is_a_rough_echo(table, other, at, size)
     }
   }
 }
 
-proof fn near_is_rough(band: Band, group: Group, size: BasePairs, tolerance: Tolerance) {
-  require group.low <= size <= group.high and are_alike(group.low, group.high, tolerance)
-  claim presence.is_far(band, group, tolerance) or is_roughly(band, size, tolerance)
+// A scored plant that isn't absent from a group has a band near each size in it.
+proof fn no_absence_is_a_rough_echo(table: Table, row: Size, at: Size, size: BasePairs) {
+  require row < table.rows.size and at < table.groups.list.size and table.groups.list[at].has(size)
+  require table.rows[row].calls.has(:present) and table.rows[row].calls[at] != :absent
+  claim table.rows[row].sample.bands.any(echo => is_roughly(echo, size, table.tolerance))
+
+  // These steps spare the prover a long search.
+  (echoes, group) = (table.rows[row].sample.bands, table.groups.list[at])
+  prove echoes.any(echo => not is_far(echo, group, table.tolerance))
+  prove every echo in echoes {
+    is_far(echo, group, table.tolerance) or is_roughly(echo, size, table.tolerance)
+  }
 }
