@@ -22,6 +22,9 @@ spec fn is_in_reference_range(lanes: [Lane], size: BasePairs) -> Bool {
 }
 
 pub fn Analysis.of(scoring: Scoring) -> Analysis {
+  // The page draws from this, so a panic would leave her unable to see or mend a saved scoring.
+  claim never panics
+
   // Every plant's lane has a row, and if she has said that it failed, the row is all missing data.
   claim every at, lane in scoring.lanes {
     lane.role is not :plant or result.table.rows.any(row => row.sample.lane == at)

@@ -18,6 +18,8 @@ pub type Drag = new_lane | lane(at: Size, grip: Grip) | mark(lane: Size, at: Siz
 pub data Gesture { drag: Drag, start: Point, base: Work }
 
 pub fn Gesture.on_lanes(work: Work, start: Point) -> Gesture {
+  claim result.base.scoring == work.scoring
+
   at = work.scoring.lane_at(start.x) else return Gesture { drag: :new_lane, start, base: work }
   outline = work.scoring.lanes[at].outline
   grip: Grip = if start.x - outline.left <= edge_reach {

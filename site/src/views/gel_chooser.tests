@@ -79,3 +79,12 @@ test "two runs of one number keep their own scorings, and a started number isn't
   tab.click("Gel 1, typical")
   expect lane_names(tab) == ["WN122"]
 }
+
+test "saved marks that are out of order aren't loaded, since a ladder's would get the wrong sizes" {
+  tab = open_blank_tab()
+  lanes = `[{"outline":{"left":50,"right":100},"marks":[{"depth":300},{"depth":200}]}]`
+  sheet = `{"id":{"number":1,"quality":"typical"},"scoring":{"lanes":` + lanes + "}}"
+  tab.store(:local, "gel-notebook", `{"sheets":[` + sheet + "]}")
+  tab.visit("/")
+  expect lane_names(tab) == [] and tab.has_text(css(".alert"), "couldn't be read")
+}
