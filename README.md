@@ -51,26 +51,71 @@ Where the brief is silent, the page decides as follows.
 
 ## What's proved, and what's tested
 
-These are proved for every input, about the code in site/src/rules:
+The proofs are for every input, and go from a scoring to the sizes, table and pairs that the page is
+given. They stop there: no claim says what's drawn, or what's written to a file. No scoring can make
+that work panic. The claims about editing are about calls that don't panic.
 
-- Every plant's lane has a row in the table, with the marks that were made in it. A failed lane's
-  row is all missing data.
-- A plant is present in a group just when its lane worked and has a certain band in that group.
-- A plant is never absent from a group if it has a sized band, certain or not, in that group or
-  within the tolerance of it. Only an absence is given the symbol `0`.
+**Sizes**
+
+- The references in use are just those that didn't fail and have a mark for each size. Their marks
+  get the ladder's sizes in order, and an uncertain one isn't measured from.
+- The reference range is just the sizes that are certain in all of them. If there are two such
+  sizes, every lane has a scale with a rung for each.
+- A band has a size just when its lane worked and it lies between the first and last rungs of that
+  lane's own scale. The size never contradicts a rung, and is never outside the reference range.
+- To one side of all the references, the rungs are the nearest one's marks. Between just two,
+  they're on the straight line from one to the other, to the nearest pixel.
+- Between three or more, as on a fully labeled gel, the rungs are only proved to be in order. So
+  **the depths at which the range begins and ends in those lanes are only tested.**
+
+**The table and the pairs**
+
+- Each plant's lane has just one row, with the marks that were made in it, and a reference has none.
+  A failed lane's row is all missing data.
 - Groups never overlap, and each band that has a size is in exactly one. No group is wider than the
-  tolerance, and no two neighbors could be joined within it.
-- Given its lane's scale, a band has a size just when its lane worked and it lies between the first
-  and last rungs. That size never contradicts a rung. Working out the scale is only tested.
-- A failed reference lane gives no rungs, and nor does an uncertain mark.
-- A pair is in the full list just when no group has one plant present and the other absent.
-- Lanes never overlap, and a lane never has two marks at one depth.
+  scoring's tolerance, and no two neighbors could be joined within it.
+- A plant is present in a group just when its lane worked and has a certain band in that group.
+- It's absent just when its lane worked, has a certain band in the range, and has no mark within the
+  tolerance of the group. A mark that's beyond the range counts as being at that end. Only an
+  absence is given the symbol `0`.
+- A pair is in the full list, once, just when no group has one plant present and the other absent.
+  It has "too little data" just as the rules above say, and is "identical" just when the two share a
+  band and have no missing data.
 
-The rest is only tested: the correction for uneven running, the sizes between rungs, the margin
-round a band that's beyond the range, the grading of pairs, finding bands, the warnings, the CSV
-files, saving, Undo, and all that the page draws. One test scores 45 generated gels from their
-photographs, and expects every band to be found, every size to be within 3% of the truth, and every
-true duplicate to be listed. The page tests run in Chromium.
+**Harms that can't happen,** which are in rules/harms.stet
+
+- A marked band, however uncertain, is never taken for an absence of a size like its own. If it's
+  beyond the range, that holds whatever its real size is.
+- Two plants are never told apart if each one's certain bands in the range have marks of like size
+  in the other.
+- Two plants are never counted as duplicates if one has a certain band in the range, and the other
+  has no mark that could be within twice the tolerance of it (compounded, so 6.09% for 3%).
+- A failed lane never rules out a duplicate, and never counts as one.
+
+**Editing**
+
+- Lanes never overlap, and a lane never has two marks at one depth.
+- Adding, moving, annotating, doubting or removing a mark changes nothing else in its lane. A moved
+  mark keeps its uncertainty and its note. Adding, changing or removing a lane changes no other.
+- No press or drag on the gel, and none of the helping buttons, changes a mark's uncertainty or
+  note, or whether a lane failed. That they do their jobs, and on the right mark, is only tested.
+- The compiler checks that only the editor, which keeps Undo's history, calls `notebook.save`.
+
+**Checked at run time:** when a saved scoring is loaded, its lanes and marks must be in order.
+
+**Only tested**
+
+- The curve through three or more references, by examples that were worked out by hand.
+- The sizes between rungs, which neighboring groups are joined first, and the three CSV files. These
+  are compared with plain models on generated input.
+- That each control changes what it should and nothing else, with saving, Undo and a second tab.
+  That the selection is of something that's there is a `tested claim`, tried after each event of a
+  test.
+- Finding bands, the warnings, the answer key, and all that the page draws. The page tests that need
+  a canvas or layout run in Chromium.
+- That the whole method is accurate. One test scores 45 generated gels from their photographs, and
+  expects every band to be found, every size to be within 3% of the truth, and every true duplicate
+  to be listed.
 
 ## The code
 
@@ -82,7 +127,8 @@ true duplicate to be listed. The page tests run in Chromium.
 | views/ | What's drawn |
 
 Saved marks are positions on a generated picture. So a change to gel/gel.stet or gel/plants.stet
-that moves any band also needs a new storage key in state/notebook.stet.
+that moves any band also needs a new storage key in state/notebook.stet. A test in gel/gel.tests
+fails if the bands of fifteen sample gels move.
 
 The page uses Stet's look, icons, data_table, zoomable, undo, dialog, toasts, tooltips and shortcuts.
 It leaves out extra/panes, because the gel's shape sets the size of the panel beside it, and
