@@ -52,8 +52,8 @@ Where the brief is silent, the page decides as follows.
 ## What's proved, and what's tested
 
 The proofs are for every input, and go from a scoring to the sizes, table and pairs that the page is
-given. They stop there: no claim says what's drawn, or what's written to a file. No scoring can make
-that work panic. The claims about editing are about calls that don't panic.
+given. Working those out never panics. The proofs stop there: no claim says what's drawn, or what's
+written to a file. The claims about editing cover only calls that don't panic.
 
 **Sizes**
 
