@@ -1,21 +1,8 @@
 import ../rules/analysis { Analysis }
 import ../rules/lane { Mark }
+import ./examples { scored }
 import ./gel { GelId, Quality }
 import ./review
-
-// Scores a gel as a careful person would: with the page's help, and failing the lanes that failed.
-fn scored(gel: Gel) -> Scoring {
-  var scoring = Scoring()
-  outline_wells(edit scoring, gel)
-  find_all_bands(edit scoring, Photo.of(gel))
-  label_references(edit scoring, gel)
-  for at, well in gel.wells {
-    has_failed = well.load is :plant(plant) and plant.condition != :sound
-    scoring.change_lane(at, it => it.is_failed = has_failed)
-  }
-
-  scoring
-}
 
 test "the whole method agrees with what was really loaded" {
   set_time_limit(120s)

@@ -1,0 +1,19 @@
+// Whole scorings of generated gels, for the tests to share.
+import ../rules/scoring { Scoring }
+import ./assist { find_all_bands, label_references, outline_wells }
+import ./gel { Gel }
+import ./photo { Photo }
+
+// Scores a gel as a careful person would: with the page's help, and failing the lanes that failed.
+pub fn scored(gel: Gel) -> Scoring {
+  var scoring = Scoring()
+  outline_wells(edit scoring, gel)
+  find_all_bands(edit scoring, Photo.of(gel))
+  label_references(edit scoring, gel)
+  for at, well in gel.wells {
+    has_failed = well.load is :plant(plant) and plant.condition != :sound
+    scoring.change_lane(at, it => it.is_failed = has_failed)
+  }
+
+  scoring
+}
