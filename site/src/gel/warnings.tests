@@ -23,3 +23,34 @@ test "with a ladder at each end and none between, a duplicate isn't missed witho
   expect answers.answers(gel, scoring, analysis).all(answer => answer.outcome != :missed)
     or flags(gel, scoring, analysis).has(true)
 }
+
+test "whichever ladders are used, a lane that isn't flagged is sized within 3% of the truth" {
+  set_time_limit(120s)
+  gel = Gel(GelId { number: each(1..=3), quality: each(Quality.tidy, Quality.rough) })
+  var scoring = scored(gel)
+  for choice in 1..16 {
+    for bit, at in [0, 6, 13, 19] {
+      scoring.change_lane(at, it => it.is_failed = (choice >> bit) % 2 == 0)
+    }
+
+    analysis = Analysis.of(scoring)
+    is_flagged = flags(gel, scoring, analysis)
+    for row in analysis.table.rows {
+      if is_flagged[row.sample.lane] { continue }
+      fragments = gel.fragments_in(gel.wells[row.sample.lane])
+      for size in row.sample.bands.filter_map(band => band.reading.size()) {
+        expect fragments.any(fragment => (F64(size) / fragment.size - 1.0).abs() < 0.03)
+      }
+    }
+  }
+}
+
+// Without this, a page that flagged every lane would pass.
+test "a well scored gel has no flags, even without one of its inner ladders" {
+  set_time_limit(120s)
+  gel = Gel(GelId { number: each(1..=3), quality: each(Quality.tidy, Quality.rough) })
+  var scoring = scored(gel)
+  expect not flags(gel, scoring, Analysis.of(scoring)).has(true)
+  scoring.remove_lane(each(6, 13))
+  expect not flags(gel, scoring, Analysis.of(scoring)).has(true)
+}
