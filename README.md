@@ -44,6 +44,7 @@ Where the brief is silent, the page decides as follows.
   An uncertain mark holds its place, but isn't measured from.
 - The reference range is made of the sizes that are certain in every reference that's used.
 - A lane to the left or right of all the references is sized by the nearest one, and is flagged.
+  One between the only two is flagged too, since it takes three to follow the gel's curve.
 - Two plants can't be told apart if there's no group where one is present and the other absent. If
   they share no band, or have data for under half of the groups, the pair has "too little data".
   Such pairs are always exported, but are listed only on request, and aren't counted as duplicates.

@@ -14,6 +14,7 @@ pub type Concern =
   | empty
   | sparse
   | uncorrected
+  | uncurved
 
 pub fn Concern.advice(self) -> Text {
   match self {
@@ -23,6 +24,7 @@ pub fn Concern.advice(self) -> Text {
     :empty => "There's no certain band in the reference range, so this counts as missing data. Did the lane fail?"
     :sparse => "There are far fewer bands than usual. If the lane failed, say so, or its gaps count as absences."
     :uncorrected => "There's no reference on one side, so uneven running isn't corrected here."
+    :uncurved => "Two references can't show how the gel curves, so the sizes here may be well out. Use a third."
   }
 }
 
@@ -40,6 +42,7 @@ pub fn concern_about(at: Size, lane: Lane, analysis: Analysis, gel: Gel) -> Conc
   if not row.sample.is_scored() { return :empty }
   if 2 * sized_count(row.sample) < usual_count(analysis) { return :sparse }
   if not calibration.surrounds(lane.outline.middle()) { return :uncorrected }
+  if calibration.reference_count() < 3 { return :uncurved }
   none
 }
 

@@ -18,17 +18,19 @@ test "each kind of doubtful lane is noticed, and a sound or a failed one isn't" 
     lane_at(188, [200]),
     lane_at(244, [650]),
     failed,
-    lane_at(412, usual),
+    ladder_at(412),
     ladder_at(804),
     lane_at(860, usual),
     lane_at(1140, usual, role: :reference(:mass)),
   ]
 
   expected: List<Concern?> = [
-    none, none, none, :sparse, :empty, none, :unlabeled_ladder, none, :uncorrected,
+    none, none, none, :sparse, :empty, none, none, none, :uncorrected,
     :miscounted(4, 6),
   ]
   expect concerns(lanes) == expected
+  expect concerns([ladder_at(76), lane_at(132, usual), lane_at(412, usual), ladder_at(804)])
+    == [none, :uncurved, :unlabeled_ladder, none]
 }
 
 test "a ladder with a band missed and a speck marked is noticed" {
