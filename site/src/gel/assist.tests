@@ -63,3 +63,9 @@ test "a click near a band lands on it, and one far from any stays where it is" {
   expect (trace.mark_at(depth + 5).depth - depth).abs() <= 1
   expect trace.mark_at(depth + 18).depth == depth + 18
 }
+
+// This band slopes, so its right end is seven pixels above its middle.
+test "a click on the end of a faint band doesn't make it certain" {
+  gel = Gel(GelId { number: 3, quality: :rough })
+  expect Trace.of(Photo.of(gel), Outline { left: 1060, right: 1108 }).mark_at(494).is_uncertain
+}

@@ -89,3 +89,15 @@ test "every kind of missing data is drawn and read out as missing, and never as 
 
   expect tab.texts(css(".lane.failed .lane-name")) == ["E"]
 }
+
+test "a stray click in an unmarked lane doesn't turn its missing data into absences" {
+  tab = open_with(scoring_of([
+    ladder_at(76),
+    lane_at(132, [], name: "A"),
+    lane_at(188, [300], name: "B"),
+  ]))
+  expect rows(tab)[0] == "A 2 ? 0 1"
+  tab.click("Bands")
+  click_gel(tab, 132, 150)
+  expect rows(tab)[0] == "A 2 ? ? 0 2"
+}
