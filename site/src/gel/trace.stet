@@ -59,6 +59,9 @@ pub fn Trace.bands(self) -> List<Mark> {
 
 // The mark to make for a click. It goes on the band that was meant, if there's one close by.
 pub fn Trace.mark_at(self, depth: Depth) -> Mark {
+  // Only the photograph can make a new mark certain.
+  claim result.is_uncertain or @rise_at(result.depth) >= clear_rise
+
   close = @bands().filter(band => (band.depth - depth).abs() <= band_reach)
   close.min_by(band => (band.depth - depth).abs()) else Mark { depth }
 }
