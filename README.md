@@ -13,7 +13,8 @@ it to site/dist.
 Each of the first three steps has a button that does it for you, and can also be done by hand.
 
 1. **Outline lanes.** With the Lanes tool, drag across a lane or click its well.
-2. **Mark bands.** With the Bands tool, click a band. A faint one starts out uncertain.
+2. **Mark bands.** With the Bands tool, click a band. A faint one starts out uncertain, and so does
+   a mark where the page sees no band.
 3. **Label references.** Select a ladder's lane, and say which ladder it contains. Dotted lines then
    follow each known size across the gel, and Straighten redraws the gel as if it had run evenly.
 4. **Review doubts.** Look closely at each faint band, confirm it or leave it uncertain, and add a
@@ -100,6 +101,8 @@ written to a file. The claims about editing cover only calls that don't panic.
   mark keeps its uncertainty and its note. Adding, changing or removing a lane changes no other.
 - No press or drag on the gel, and none of the helping buttons, changes a mark's uncertainty or
   note, or whether a lane failed. That they do their jobs, and on the right mark, is only tested.
+- The mark that's made for a click is certain only if the lane's trace has a clear peak there.
+  Measuring the peaks is only tested.
 - The compiler checks that only the editor, which keeps Undo's history, calls `notebook.save`.
 
 **Checked at run time:** when a saved scoring is loaded, its lanes and marks must be in order.

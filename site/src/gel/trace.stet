@@ -63,5 +63,5 @@ pub fn Trace.mark_at(self, depth: Depth) -> Mark {
   claim result.is_uncertain or @rise_at(result.depth) >= clear_rise
 
   close = @bands().filter(band => (band.depth - depth).abs() <= band_reach)
-  close.min_by(band => (band.depth - depth).abs()) else Mark { depth }
+  close.min_by(band => (band.depth - depth).abs()) else Mark { depth, is_uncertain: true }
 }

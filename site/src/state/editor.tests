@@ -56,7 +56,9 @@ test "each change to a mark is saved, touches nothing else, and is one step to u
   tab.type("Note", "rerun")
   expect_lane_change(tab, edit past, 3, it => it.annotate(1, "rerun"))
   click_gel(tab, 244, 110)
-  expect_lane_change(tab, edit past, 3, it => it.add_mark(Mark { depth: 110 }))
+  expect_lane_change(tab, edit past, 3, it => it.add_mark(Mark { depth: 110, is_uncertain: true }))
+  tab.click("Certain")
+  expect_lane_change(tab, edit past, 3, it => it.set_uncertain(0, false))
   tab.click("Uncertain")
   expect_lane_change(tab, edit past, 3, it => it.set_uncertain(0, true))
   click_gel(tab, 244, 300)
