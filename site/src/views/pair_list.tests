@@ -72,3 +72,18 @@ test "each strip shows its own plant's bands, in line with their groups" {
   expect glow_under(tab, upper, 483) > 180 and glow_under(tab, lower, 483) > 180
   expect glow_under(tab, upper, 559) > 180 and glow_under(tab, lower, 559) < 70
 }
+
+// It's WN275, in the eighth well, that's a duplicate of WN422.
+test "an outline that's dragged to another well doesn't quietly name the wrong duplicate" {
+  tab = open_tab("/")
+  click_gel(tab, 132, 70)
+  driving.drag_gel(tab, (132, 300), (468, 300))
+  for button in ["Outline all", "Find bands", "Label ladders"] { tab.click(button) }
+  expect tab.texts(css("#results .alert"))
+    == ["Before you rely on these results, check lane 8, lane 19."]
+  tab.click("lane 8")
+  expect tab.texts(css("aside .alert"))
+    == ["The loading sheet has WN275 here, but this lane has another well's name."]
+  tab.type("Name", "WN275")
+  expect rows(tab)[0] == "WN275 and WN422 Identical 7 0" and tab.count(css("aside .alert")) == 0
+}
