@@ -2,8 +2,11 @@
 // tests spoil a good scoring as a person might, and expect the results to be true or else to be
 // flagged.
 import ../rules/analysis { Analysis }
+import ../rules/ladder { Ladder }
+import ../rules/lane { Mark, Outline }
 import ../rules/scoring { Scoring }
 import ./answers
+import ./assist
 import ./examples { scored }
 import ./gel { Gel, GelId, Quality }
 import ./review
@@ -53,4 +56,39 @@ test "a well scored gel has no flags, even without one of its inner ladders" {
   expect not flags(gel, scoring, Analysis.of(scoring)).has(true)
   scoring.remove_lane(each(6, 13))
   expect not flags(gel, scoring, Analysis.of(scoring)).has(true)
+}
+
+test "wherever an outline is drawn and dragged, it's flagged unless it's over just the plant it names" {
+  gel = Gel(GelId { number: 1, quality: Quality.typical })
+  for left in 40..200 by 7 {
+    for width in [12, 48, 75, 104, 160] {
+      for distance in [0, -30, 10, 56, 300] {
+        var scoring = Scoring()
+        scoring.add_lane(assist.new_lane(gel, Outline { left, right: left + width }))
+        scoring.shift_lane(0, :whole, distance)
+        analysis = Analysis.of(scoring)
+        outline = scoring.lanes[0].outline
+        under = gel.wells.filter(well => outline.left <= well.x <= outline.right)
+        expect flags(gel, scoring, analysis)[0]
+          or under.map(well => well.name()) == [analysis.table.rows[0].sample.name]
+      }
+    }
+  }
+}
+
+test "however well its marks fit, a reference is flagged unless that ladder was loaded there" {
+  gel = Gel(GelId { number: each(1..=3), quality: Quality.typical })
+  ladder = Ladder.all[each(0..3)]
+  for well in gel.wells {
+    var lane = assist.new_lane(gel, Outline { left: well.x - 24, right: well.x + 24 })
+    lane.role = :reference(ladder)
+    for size in ladder.sizes() {
+      lane.add_mark(Mark { depth: gel.depth_of(F64(size), F64(well.x)).to_int_clamped(0, 740) })
+    }
+
+    var scoring = Scoring()
+    scoring.add_lane(lane)
+    is_true = well.load is :ladder and ladder == gel.ladder
+    expect flags(gel, scoring, Analysis.of(scoring)) == [not is_true]
+  }
 }
