@@ -50,6 +50,8 @@ Where the brief is silent, the page decides as follows.
   they share no band, or have data for under half of the groups, the pair has "too little data".
   Such pairs are always exported, but are listed only on request, and aren't counted as duplicates.
 - Each lane is one plant, even if two have the same name.
+- A lane is flagged if it isn't over just one well, has no name or another well's, or is labeled as
+  a ladder that the loading sheet doesn't have there.
 
 ## What's proved, and what's tested
 

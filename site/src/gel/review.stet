@@ -8,6 +8,10 @@ import ./assist
 import ./gel { Gel }
 
 pub type Concern =
+  | off_well
+  | unnamed(loaded: Text)
+  | misnamed(loaded: Text)
+  | mislabeled
   | unlabeled_ladder
   | miscounted(marked: Int, expected: Int)
   | misspaced
@@ -18,6 +22,13 @@ pub type Concern =
 
 pub fn Concern.advice(self) -> Text {
   match self {
+    :off_well =>
+      "This outline isn't over the middle of just one well, so it's unclear whose bands these are."
+    :unnamed(loaded) => "The loading sheet has {loaded} here, but this lane has no name."
+    :misnamed(loaded) =>
+      "The loading sheet has {loaded} here, but this lane has another well's name."
+    :mislabeled =>
+      "The loading sheet doesn't have this ladder here. If the label is wrong, so are the sizes."
     :unlabeled_ladder => "The loading sheet has a ladder here, but it's being scored as a plant."
     :miscounted(marked, expected) => "This ladder has {expected} bands, but the lane has {marked.with_noun("mark", "marks")}. It isn't used until they agree."
     :misspaced => "These marks aren't spaced as this ladder's bands should be. One may be on the wrong band, which would throw off the sizes."
@@ -36,13 +47,29 @@ pub fn concern_about(at: Size, lane: Lane, analysis: Analysis, gel: Gel) -> Conc
   }
 
   if Reference.of(lane) is some(found) and is_misspaced(found.rungs) { return :misspaced }
-  if assist.needs_label(lane, gel) { return :unlabeled_ladder }
+  if conflict_with_sheet(lane, gel) is some(concern) { return concern }
   calibration = try analysis.calibration
   row = try analysis.table.row_for(at)
   if not row.sample.is_scored() { return :empty }
   if 2 * sized_count(row.sample) < usual_count(analysis) { return :sparse }
   if not calibration.surrounds(lane.outline.middle()) { return :uncorrected }
   if calibration.reference_count() < 3 { return :uncurved }
+  none
+}
+
+// She may call a plant what she likes, but a lane that's been moved still has its old well's name.
+fn conflict_with_sheet(lane: Lane, gel: Gel) -> Concern? {
+  if assist.needs_label(lane, gel) { return :unlabeled_ladder }
+  well = gel.well_at(lane.outline.middle()) else return :off_well
+  if gel.wells.count(it => lane.outline.has(it.x)) != 1 { return :off_well }
+  if lane.role is :reference(ladder) {
+    if well.load is not :ladder or ladder != gel.ladder { return :mislabeled }
+  } else if lane.name.is_blank() {
+    return :unnamed(well.name())
+  } else if gel.wells.any(other => other.x != well.x and other.name() == lane.name.trim()) {
+    return :misnamed(well.name())
+  }
+
   none
 }
 

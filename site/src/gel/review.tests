@@ -1,9 +1,10 @@
 import ../rules/examples { ladder_at, lane_at, scoring_of }
 import ./gel { GelId }
 
-fn concerns(lanes: [Lane]) -> List<Concern?> {
+fn concerns(take lanes: List<Lane>) -> List<Concern?> {
+  for edit lane in lanes { lane.name = "Her own name for it" }
   analysis = Analysis.of(scoring_of(lanes))
-  gel = Gel(GelId { number: 1, quality: :tidy })
+  gel = Gel(GelId { number: 3, quality: :tidy })  // It was loaded with the mass ladder.
   List.filled_by(lanes.size, at => concern_about(at, lanes[at], analysis, gel))
 }
 
@@ -14,10 +15,10 @@ test "each kind of doubtful lane is noticed, and a sound or a failed one isn't" 
   lanes = [
     ladder_at(76),
     lane_at(132, usual),
-    lane_at(160, [200, 300]),
     lane_at(188, [200]),
     lane_at(244, [650]),
     failed,
+    lane_at(356, [200, 300]),
     ladder_at(412),
     ladder_at(804),
     lane_at(860, usual),
@@ -25,7 +26,7 @@ test "each kind of doubtful lane is noticed, and a sound or a failed one isn't" 
   ]
 
   expected: List<Concern?> = [
-    none, none, none, :sparse, :empty, none, none, none, :uncorrected,
+    none, none, :sparse, :empty, none, none, none, none, :uncorrected,
     :miscounted(4, 6),
   ]
   expect concerns(lanes) == expected
