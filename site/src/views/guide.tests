@@ -65,3 +65,17 @@ test "a failed lane's faint bands are no longer doubts" {
   tab.click("This lane failed")
   expect statuses(tab)[3] == "8 bands, 1 lane"
 }
+
+// WN316, in the ninth lane, has a faint band at the depth 319, which its duplicate has too.
+test "a lane that's marked by hand, all but its faint band, is a doubt until that's marked" {
+  tab = open_tab("/")
+  tab.click("Outline all")
+  for depth in [223, 245, 292, 343, 368, 502, 524] { click_gel(tab, 524, depth) }
+  for button in ["Find bands", "Label ladders"] { tab.click(button) }
+  expect tab.texts(css("a[href='#results']")) == ["1 possible duplicate"]
+  expect tab.texts(css("#results .alert"))
+    == ["Before you rely on these results, check lane 9, lane 19."]
+  tab.click("Find in this lane")
+  expect tab.texts(css("a[href='#results']")) == ["2 possible duplicates"]
+  expect tab.texts(css("#results .alert")) == ["Before you rely on these results, check lane 19."]
+}
