@@ -92,3 +92,33 @@ test "however well its marks fit, a reference is flagged unless that ladder was 
     expect flags(gel, scoring, Analysis.of(scoring)) == [not is_true]
   }
 }
+
+test "whichever mark is left out, no band that's there is called absent without a flag" {
+  set_time_limit(120s)
+  gel = Gel(GelId { number: each(1..=3), quality: Quality.rough })
+  whole = scored(gel)
+  for at, lane in whole.lanes {
+    for mark in 0..lane.marks.size {
+      var scoring = copy whole
+      scoring.change_lane(at, it => it.remove_mark(mark))
+      analysis = Analysis.of(scoring)
+      if flags(gel, scoring, analysis)[at] { continue }
+      row = analysis.table.row_for(at) else panic("a ladder that's short of a mark is flagged")
+      for fragment in gel.fragments_in(gel.wells[at]) {
+        for i, group in analysis.table.groups.list {
+          expect row.calls[i] != :absent or (F64(group.size()) / fragment.size - 1.0).abs() > 0.03
+        }
+      }
+    }
+  }
+}
+
+test "a ladder is flagged whichever of its marks is off its band" {
+  gel = Gel(GelId { number: each(1..=3), quality: Quality.typical })
+  whole = scored(gel)
+  for i, mark in whole.lanes[6].marks {
+    var scoring = copy whole
+    scoring.change_lane(6, it => it.move_mark(i, mark.depth + 8))
+    expect flags(gel, scoring, Analysis.of(scoring))[6]
+  }
+}
