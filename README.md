@@ -37,8 +37,8 @@ Where the brief is silent, the page decides as follows.
 - A plant is absent from a group only if it has no mark within the tolerance of that group. So a
   boundary between two groups can't tell plants apart. A band that's beyond the range counts as near
   the groups that are within the tolerance of that end, since its size isn't known.
-- A lane with no certain band in the range is missing data too. A lane that's only partly marked
-  can't be told from a finished one, so its unmarked bands count as absent.
+- A lane with no certain band in the range is missing data too. In any other lane, an unmarked band
+  counts as absent, so the lane is flagged if the photograph shows one in the range.
 - A group's largest and smallest sizes differ by no more than the tolerance, which starts at 3%.
   Uncertain bands are grouped like the rest, and a failed lane's bands aren't sized at all.
 - A reference's marks get its ladder's sizes in order, so it's used only if it has one mark for each.

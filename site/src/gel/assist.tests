@@ -3,6 +3,7 @@ import ../rules/lane { Mark }
 import ./examples { scored }
 import ./gel { GelId, Quality }
 import ./review
+import ./survey
 
 test "the whole method agrees with what was really loaded" {
   set_time_limit(120s)
@@ -13,8 +14,11 @@ test "the whole method agrees with what was really loaded" {
 
   scoring = scored(gel)
   analysis = Analysis.of(scoring)
+  seen = survey.sightings(gel, Photo.of(gel))
   for at, lane in scoring.lanes {
-    if lane.role is :reference(_) { expect review.concern_about(at, lane, analysis, gel) is none }
+    if lane.role is :reference(_) {
+      expect review.concern_about(at, lane, analysis, gel, seen) is none
+    }
   }
 
   table = analysis.table

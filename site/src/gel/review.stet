@@ -1,11 +1,14 @@
 // Finds the lanes and bands that deserve a second look before the results are trusted.
 import ../rules/analysis { Analysis }
+import ../rules/calibration { Calibration }
 import ../rules/lane { Lane }
 import ../rules/reference { Reference }
 import ../rules/sample { Sample }
 import ../rules/scale { Rung }
 import ./assist
 import ./gel { Gel }
+import ./survey { Sighting }
+import ./trace { band_reach }
 
 pub type Concern =
   | off_well
@@ -17,6 +20,7 @@ pub type Concern =
   | misspaced
   | empty
   | sparse
+  | unmarked(bands: Int)
   | uncorrected
   | uncurved
 
@@ -34,13 +38,20 @@ pub fn Concern.advice(self) -> Text {
     :misspaced => "These marks aren't spaced as this ladder's bands should be. One may be on the wrong band, which would throw off the sizes."
     :empty => "There's no certain band in the reference range, so this counts as missing data. Did the lane fail?"
     :sparse => "There are far fewer bands than usual. If the lane failed, say so, or its gaps count as absences."
+    :unmarked(bands) => "The photograph shows {bands.with_noun("band", "bands")} with no mark. An unmarked band counts as absent, so if in doubt, mark it as uncertain."
     :uncorrected => "There's no reference on one side, so uneven running isn't corrected here."
     :uncurved => "Two references can't show how the gel curves, so the sizes here may be well out. Use a third."
   }
 }
 
 // `at` is the lane's position. Saying that a lane failed settles any concern about it.
-pub fn concern_about(at: Size, lane: Lane, analysis: Analysis, gel: Gel) -> Concern? {
+pub fn concern_about(
+  at: Size,
+  lane: Lane,
+  analysis: Analysis,
+  gel: Gel,
+  sightings: [Sighting],
+) -> Concern? {
   if lane.is_failed { return none }
   if reference.standing(lane) is :miscounted(marked, expected) {
     return :miscounted(marked, expected)
@@ -49,9 +60,12 @@ pub fn concern_about(at: Size, lane: Lane, analysis: Analysis, gel: Gel) -> Conc
   if Reference.of(lane) is some(found) and is_misspaced(found.rungs) { return :misspaced }
   if conflict_with_sheet(lane, gel) is some(concern) { return concern }
   calibration = try analysis.calibration
-  row = try analysis.table.row_for(at)
+  seen = sightings.filter(it => lane.outline.has(it.x))
+  unmarked = seen.sum(it => count_unmarked(it, lane, calibration))
+  row = analysis.table.row_for(at) else return if unmarked > 0 { :misspaced } else { none }
   if not row.sample.is_scored() { return :empty }
   if 2 * sized_count(row.sample) < usual_count(analysis) { return :sparse }
+  if unmarked > 0 { return :unmarked(unmarked) }
   if not calibration.surrounds(lane.outline.middle()) { return :uncorrected }
   if calibration.reference_count() < 3 { return :uncurved }
   none
@@ -71,6 +85,15 @@ fn conflict_with_sheet(lane: Lane, gel: Gel) -> Concern? {
   }
 
   none
+}
+
+// A plant's bands beyond the reference range have no group, so she needn't mark those.
+fn count_unmarked(seen: Sighting, lane: Lane, calibration: Calibration) -> Int {
+  own = calibration.scale_at(lane.outline.middle())
+  seen.bands.count(depth => {
+    lane.mark_near(depth, band_reach) is none
+      and (lane.role is not :plant or own.size_at(depth) is not none)
+  })
 }
 
 // A missed band and a false one leave a ladder with the right number of marks, but the wrong sizes.

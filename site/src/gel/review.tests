@@ -5,7 +5,7 @@ fn concerns(take lanes: List<Lane>) -> List<Concern?> {
   for edit lane in lanes { lane.name = "Her own name for it" }
   analysis = Analysis.of(scoring_of(lanes))
   gel = Gel(GelId { number: 3, quality: :tidy })  // It was loaded with the mass ladder.
-  List.filled_by(lanes.size, at => concern_about(at, lanes[at], analysis, gel))
+  List.filled_by(lanes.size, at => concern_about(at, lanes[at], analysis, gel, []))
 }
 
 test "each kind of doubtful lane is noticed, and a sound or a failed one isn't" {

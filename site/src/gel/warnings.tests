@@ -9,27 +9,31 @@ import ./answers
 import ./assist
 import ./examples { scored }
 import ./gel { Gel, GelId, Quality }
+import ./photo { Photo }
 import ./review
+import ./survey { Sighting, sightings }
 
 // Whether the page asks her to check each lane.
-fn flags(gel: Gel, scoring: Scoring, analysis: Analysis) -> List<Bool> {
+fn flags(gel: Gel, seen: [Sighting], scoring: Scoring, analysis: Analysis) -> List<Bool> {
   List.filled_by(scoring.lanes.size, at => {
-    review.concern_about(at, scoring.lanes[at], analysis, gel) is not none
+    review.concern_about(at, scoring.lanes[at], analysis, gel, seen) is not none
   })
 }
 
 test "with a ladder at each end and none between, a duplicate isn't missed without a warning" {
   gel = Gel(GelId { number: 2, quality: Quality.typical })
+  seen = sightings(gel, Photo.of(gel))
   var scoring = scored(gel)
   for at in [13, 6] { scoring.remove_lane(at) }
   analysis = Analysis.of(scoring)
   expect answers.answers(gel, scoring, analysis).all(answer => answer.outcome != :missed)
-    or flags(gel, scoring, analysis).has(true)
+    or flags(gel, seen, scoring, analysis).has(true)
 }
 
 test "whichever ladders are used, a lane that isn't flagged is sized within 3% of the truth" {
   set_time_limit(120s)
   gel = Gel(GelId { number: each(1..=3), quality: each(Quality.tidy, Quality.rough) })
+  seen = sightings(gel, Photo.of(gel))
   var scoring = scored(gel)
   for choice in 1..16 {
     for bit, at in [0, 6, 13, 19] {
@@ -37,7 +41,7 @@ test "whichever ladders are used, a lane that isn't flagged is sized within 3% o
     }
 
     analysis = Analysis.of(scoring)
-    is_flagged = flags(gel, scoring, analysis)
+    is_flagged = flags(gel, seen, scoring, analysis)
     for row in analysis.table.rows {
       if is_flagged[row.sample.lane] { continue }
       fragments = gel.fragments_in(gel.wells[row.sample.lane])
@@ -52,14 +56,16 @@ test "whichever ladders are used, a lane that isn't flagged is sized within 3% o
 test "a well scored gel has no flags, even without one of its inner ladders" {
   set_time_limit(120s)
   gel = Gel(GelId { number: each(1..=3), quality: each(Quality.tidy, Quality.rough) })
+  seen = sightings(gel, Photo.of(gel))
   var scoring = scored(gel)
-  expect not flags(gel, scoring, Analysis.of(scoring)).has(true)
+  expect not flags(gel, seen, scoring, Analysis.of(scoring)).has(true)
   scoring.remove_lane(each(6, 13))
-  expect not flags(gel, scoring, Analysis.of(scoring)).has(true)
+  expect not flags(gel, seen, scoring, Analysis.of(scoring)).has(true)
 }
 
 test "wherever an outline is drawn and dragged, it's flagged unless it's over just the plant it names" {
   gel = Gel(GelId { number: 1, quality: Quality.typical })
+  seen = sightings(gel, Photo.of(gel))
   for left in 40..200 by 7 {
     for width in [12, 48, 75, 104, 160] {
       for distance in [0, -30, 10, 56, 300] {
@@ -69,7 +75,7 @@ test "wherever an outline is drawn and dragged, it's flagged unless it's over ju
         analysis = Analysis.of(scoring)
         outline = scoring.lanes[0].outline
         under = gel.wells.filter(well => outline.left <= well.x <= outline.right)
-        expect flags(gel, scoring, analysis)[0]
+        expect flags(gel, seen, scoring, analysis)[0]
           or under.map(well => well.name()) == [analysis.table.rows[0].sample.name]
       }
     }
@@ -78,6 +84,7 @@ test "wherever an outline is drawn and dragged, it's flagged unless it's over ju
 
 test "however well its marks fit, a reference is flagged unless that ladder was loaded there" {
   gel = Gel(GelId { number: each(1..=3), quality: Quality.typical })
+  seen = sightings(gel, Photo.of(gel))
   ladder = Ladder.all[each(0..3)]
   for well in gel.wells {
     var lane = assist.new_lane(gel, Outline { left: well.x - 24, right: well.x + 24 })
@@ -89,20 +96,21 @@ test "however well its marks fit, a reference is flagged unless that ladder was 
     var scoring = Scoring()
     scoring.add_lane(lane)
     is_true = well.load is :ladder and ladder == gel.ladder
-    expect flags(gel, scoring, Analysis.of(scoring)) == [not is_true]
+    expect flags(gel, seen, scoring, Analysis.of(scoring)) == [not is_true]
   }
 }
 
 test "whichever mark is left out, no band that's there is called absent without a flag" {
   set_time_limit(120s)
   gel = Gel(GelId { number: each(1..=3), quality: Quality.rough })
+  seen = sightings(gel, Photo.of(gel))
   whole = scored(gel)
   for at, lane in whole.lanes {
     for mark in 0..lane.marks.size {
       var scoring = copy whole
       scoring.change_lane(at, it => it.remove_mark(mark))
       analysis = Analysis.of(scoring)
-      if flags(gel, scoring, analysis)[at] { continue }
+      if flags(gel, seen, scoring, analysis)[at] { continue }
       row = analysis.table.row_for(at) else panic("a ladder that's short of a mark is flagged")
       for fragment in gel.fragments_in(gel.wells[at]) {
         for i, group in analysis.table.groups.list {
@@ -115,10 +123,11 @@ test "whichever mark is left out, no band that's there is called absent without 
 
 test "a ladder is flagged whichever of its marks is off its band" {
   gel = Gel(GelId { number: each(1..=3), quality: Quality.typical })
+  seen = sightings(gel, Photo.of(gel))
   whole = scored(gel)
   for i, mark in whole.lanes[6].marks {
     var scoring = copy whole
     scoring.change_lane(6, it => it.move_mark(i, mark.depth + 8))
-    expect flags(gel, scoring, Analysis.of(scoring))[6]
+    expect flags(gel, seen, scoring, Analysis.of(scoring))[6]
   }
 }

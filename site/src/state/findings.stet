@@ -1,5 +1,6 @@
 // What follows from the scoring that's shown. It keeps up with a drag.
 import ../gel/review
+import ../gel/survey
 import ../rules/analysis { Analysis }
 import ./editor { Selection }
 import ./notebook
@@ -23,9 +24,11 @@ pub live selected_group = match editor.shown.selection {
   else => none
 }
 
+live sightings = survey.sightings(notebook.gel, notebook.photo)
+
 // There's one for each lane.
 pub live concerns = List.filled_by(editor.lanes.size, at => {
-  review.concern_about(at, editor.lanes[at], @analysis, notebook.gel)
+  review.concern_about(at, editor.lanes[at], @analysis, notebook.gel, @sightings)
 })
 
 // The doubtful lanes and the uncertain bands, from left to right and from the top down.

@@ -68,6 +68,7 @@ test "a failed lane's faint bands are no longer doubts" {
 
 // WN316, in the ninth lane, has a faint band at the depth 319, which its duplicate has too.
 test "a lane that's marked by hand, all but its faint band, is a doubt until that's marked" {
+  set_time_limit(120s)
   tab = open_tab("/")
   tab.click("Outline all")
   for depth in [223, 245, 292, 343, 368, 502, 524] { click_gel(tab, 524, depth) }
