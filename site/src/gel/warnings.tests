@@ -131,3 +131,11 @@ test "a ladder is flagged whichever of its marks is off its band" {
     expect flags(gel, seen, scoring, Analysis.of(scoring))[6]
   }
 }
+
+test "a smeared lane is flagged even if it has half as many bands as usual" {
+  gel = Gel(GelId { number: 546, quality: Quality.rough })
+  var scoring = scored(gel)
+  expect scoring.lanes[9].is_failed
+  scoring.change_lane(9, it => it.is_failed = false)
+  expect flags(gel, sightings(gel, Photo.of(gel)), scoring, Analysis.of(scoring))[9]
+}
