@@ -2,13 +2,14 @@
 // tests spoil a good scoring as a person might, and expect the results to be true or else to be
 // flagged.
 import ../rules/analysis { Analysis }
+import ../rules/frame { Depth }
 import ../rules/ladder { Ladder }
 import ../rules/lane { Mark, Outline }
 import ../rules/scoring { Scoring }
 import ./answers
 import ./assist
 import ./examples { scored }
-import ./gel { Gel, GelId, Quality }
+import ./gel { Gel, GelId, Number, Quality }
 import ./photo { Photo }
 import ./review
 import ./survey { Sighting, sightings }
@@ -138,4 +139,20 @@ test "a smeared lane is flagged even if it has half as many bands as usual" {
   expect scoring.lanes[9].is_failed
   scoring.change_lane(9, it => it.is_failed = false)
   expect flags(gel, sightings(gel, Photo.of(gel)), scoring, Analysis.of(scoring))[9]
+}
+
+test "however it's marked, a smeared lane is flagged until she says that it failed" (
+  number: Number,
+  depths: List<Depth>,
+) {
+  set_time_limit(120s)
+  gel = Gel(GelId { number, quality: Quality.typical })
+  var scoring = scored(gel)
+  at = scoring.lanes.find_where(lane => lane.is_failed) else panic("a typical run has a smear")
+  scoring.change_lane(at, it => {
+    it.is_failed = false
+    for depth in depths { it.add_mark(Mark { depth }) }
+  })
+
+  expect flags(gel, sightings(gel, Photo.of(gel)), scoring, Analysis.of(scoring))[at]
 }
