@@ -20,6 +20,7 @@ pub type Concern =
   | misspaced
   | empty
   | sparse
+  | smeared
   | unmarked(bands: Int)
   | uncorrected
   | uncurved
@@ -38,6 +39,7 @@ pub fn Concern.advice(self) -> Text {
     :misspaced => "These marks aren't spaced as this ladder's bands should be. One may be on the wrong band, which would throw off the sizes."
     :empty => "There's no certain band in the reference range, so this counts as missing data. Did the lane fail?"
     :sparse => "There are far fewer bands than usual. If the lane failed, say so, or its gaps count as absences."
+    :smeared => "This lane is smeared, so it may have lost bands. If it failed, say so, or its gaps count as absences."
     :unmarked(bands) => "The photograph shows {bands.with_noun("band", "bands")} with no mark. An unmarked band counts as absent, so if in doubt, mark it as uncertain."
     :uncorrected => "There's no reference on one side, so uneven running isn't corrected here."
     :uncurved => "Two references can't show how the gel curves, so the sizes here may be well out. Use a third."
@@ -65,6 +67,7 @@ pub fn concern_about(
   row = analysis.table.row_for(at) else return if unmarked > 0 { :misspaced } else { none }
   if not row.sample.is_scored() { return :empty }
   if 2 * sized_count(row.sample) < usual_count(analysis) { return :sparse }
+  if seen.any(it => it.is_smeared) { return :smeared }
   if unmarked > 0 { return :unmarked(unmarked) }
   if not calibration.surrounds(lane.outline.middle()) { return :uncorrected }
   if calibration.reference_count() < 3 { return :uncurved }

@@ -7,7 +7,7 @@ import ./photo { Photo }
 import ./trace { Trace }
 
 // `x` is the middle of the well.
-pub data Sighting { x: Int, bands: List<Depth> }
+pub data Sighting { x: Int, bands: List<Depth>, is_smeared: Bool }
 
 pub fn sightings(gel: Gel, photo: Photo) -> List<Sighting> {
   gel.wells.map(well => look_below(well.x, photo))
@@ -15,5 +15,6 @@ pub fn sightings(gel: Gel, photo: Photo) -> List<Sighting> {
 
 fn look_below(x: Int, photo: Photo) -> Sighting {
   outline = Outline.of(x - lane_width / 2, x + lane_width / 2) else panic("each well is on the gel")
-  Sighting { x, bands: Trace.of(photo, outline).bands().map(band => band.depth) }
+  below = Trace.of(photo, outline)
+  Sighting { x, bands: below.bands().map(band => band.depth), is_smeared: below.is_smeared() }
 }

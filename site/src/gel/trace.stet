@@ -8,6 +8,11 @@ import ./photo { Photo }
 const least_rise = 6.0
 const clear_rise = 42.0
 
+// A smear stays this bright for this far. A band does for under 20 pixels, and a smear for
+// over 250.
+const smear_brightness = 60.0
+const smear_length = 100
+
 // Two marks that are this close are on the same band.
 pub const band_reach = 6
 
@@ -64,4 +69,14 @@ pub fn Trace.mark_at(self, depth: Depth) -> Mark {
 
   close = @bands().filter(band => (band.depth - depth).abs() <= band_reach)
   close.min_by(band => (band.depth - depth).abs()) else Mark { depth, is_uncertain: true }
+}
+
+pub fn Trace.is_smeared(self) -> Bool {
+  var length = 0
+  for level in @brightness {
+    length = if level > smear_brightness { length + 1 } else { 0 }
+    if length >= smear_length { return true }
+  }
+
+  false
 }
