@@ -39,8 +39,8 @@ test "a ladder with a band missed and a speck marked is noticed" {
     == [:misspaced]
 }
 
-test "a ladder with one certain mark or none has no spacing to judge" {
+test "a ladder with one certain mark or none is flagged, since it leaves the gel with no sizes" {
   var doubtful = ladder_at(76)
   for at in each(0, 1)..6 { doubtful.set_uncertain(at, true) }
-  expect concerns([doubtful]) == [none]
+  expect concerns([doubtful])[0] is not none
 }
