@@ -44,3 +44,22 @@ test "a ladder with one certain mark or none is flagged, since it leaves the gel
   for at in each(0, 1)..6 { doubtful.set_uncertain(at, true) }
   expect concerns([doubtful])[0] is not none
 }
+
+test "whichever rungs are doubted, confirming those of the flagged ladders gives the gel a range" (
+  doubts: [[Bool; 6]; 3],
+) {
+  middles = [76, 412, 804]
+  var lanes = middles.map(x => ladder_at(x))
+  for at, doubted in doubts {
+    for i, is_uncertain in doubted { lanes[at].set_uncertain(i, is_uncertain) }
+  }
+
+  had_range = Calibration.of(lanes) is not none
+  for at, concern in concerns(lanes) {
+    if concern is none { continue }
+    expect not had_range and doubts[at].has(true)
+    lanes[at] = ladder_at(middles[at])
+  }
+
+  expect Calibration.of(lanes) is not none
+}
