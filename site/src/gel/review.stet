@@ -18,6 +18,7 @@ pub type Concern =
   | unlabeled_ladder
   | miscounted(marked: Int, expected: Int)
   | misspaced
+  | too_uncertain
   | empty
   | sparse
   | smeared
@@ -27,6 +28,7 @@ pub type Concern =
 
 pub fn Concern.advice(self) -> Text {
   match self {
+    :too_uncertain => "Nothing can be sized until two bands are certain in every reference. Confirm more of these, or say that the lane failed."
     :off_well =>
       "This outline isn't over the middle of just one well, so it's unclear whose bands these are."
     :unnamed(loaded) => "The loading sheet has {loaded} here, but this lane has no name."
@@ -61,7 +63,11 @@ pub fn concern_about(
 
   if Reference.of(lane) is some(found) and is_misspaced(found.rungs) { return :misspaced }
   if conflict_with_sheet(lane, gel) is some(concern) { return concern }
-  calibration = try analysis.calibration
+  calibration = analysis.calibration else {
+    is_doubted = lane.role is :reference(_) and lane.marks.any(mark => mark.is_uncertain)
+    return if is_doubted { :too_uncertain } else { none }
+  }
+
   seen = sightings.filter(it => lane.outline.has(it.x))
   unmarked = seen.sum(it => count_unmarked(it, lane, calibration))
   row = analysis.table.row_for(at) else return if unmarked > 0 { :misspaced } else { none }

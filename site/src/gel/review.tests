@@ -42,7 +42,7 @@ test "a ladder with a band missed and a speck marked is noticed" {
 test "a ladder with one certain mark or none is flagged, since it leaves the gel with no sizes" {
   var doubtful = ladder_at(76)
   for at in each(0, 1)..6 { doubtful.set_uncertain(at, true) }
-  expect concerns([doubtful])[0] is not none
+  expect concerns([doubtful]) == [:too_uncertain]
 }
 
 test "whichever rungs are doubted, confirming those of the flagged ladders gives the gel a range" (
