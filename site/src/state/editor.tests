@@ -119,3 +119,14 @@ test "two tabs that score different gels each keep to their own" {
   first.change_lane(3, it => it.is_failed = true)
   expect second.lanes.size == 20 and saved(other) == [first, second]
 }
+
+test "Start over can still be undone after another tab has opened another gel" {
+  tab = open_with(small_scoring())
+  tab.click("Start over")
+  other = open_tab("/")
+  other.click("Another gel")
+  other.click("Run this gel")
+  expect tab.is_enabled("Undo")
+  tab.click("Undo")
+  expect saved(tab) == [small_scoring()]
+}
