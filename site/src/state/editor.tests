@@ -1,7 +1,7 @@
 // No claim says which lane or mark a control acts on. So these read back all that's saved, and
 // expect each step to have changed just what it should.
 import json { Json }
-import test_tabs { BrowserTab, open_tab }
+import test_tabs { BrowserTab, css, open_tab }
 import ../driving { click_gel, drag_gel, open_with }
 import ../rules/examples { small_scoring }
 import ../rules/lane { Mark, Outline }
@@ -129,4 +129,38 @@ test "Start over can still be undone after another tab has opened another gel" {
   expect tab.is_enabled("Undo")
   tab.click("Undo")
   expect saved(tab) == [small_scoring()]
+}
+
+type Errand = reopen_here | open_there | score_there | clear_there | score_this_gel_there
+
+fn run_gel(tab: BrowserTab, number: Int) {
+  tab.click("Another gel")
+  tab.type(css("dialog [inputmode]"), "{number}")
+  tab.click("Run this gel")
+}
+
+test "Undo and the selection are dropped just when something else has changed this gel's scoring" {
+  set_time_limit(120s)
+  tab = open_with(small_scoring())
+  other = open_tab("/")
+  click_gel(tab, 244, 200)
+  for errand in Errand.all {
+    tab.click("This lane failed")
+    mine = saved(tab)[0]
+    match errand {
+      :reopen_here => run_gel(tab, 1)
+      :open_there => run_gel(other, 2)
+      :score_there => other.click("Outline all")
+      :clear_there => other.click("Start over")
+      :score_this_gel_there => {
+        run_gel(other, 1)
+        other.click("Outline all")
+      }
+    }
+
+    is_untouched = saved(tab).has(mine)
+    expect is_untouched == (errand != :score_this_gel_there)
+    expect tab.is_enabled("Undo") == is_untouched
+    expect (tab.count(css(".lane.selected")) == 1) == is_untouched
+  }
 }
