@@ -22,7 +22,8 @@ Each of the first three steps has a button that does it for you, and can also be
 
 The pairs and the presence table are below the gel. They can be exported as CSV, as can the bands
 with their notes. You can compare any two plants side by side, and check your result against the
-gel's true duplicates. Everything that you do to a gel can be undone, and `?` lists the shortcuts.
+gel's true duplicates. `?` lists the shortcuts. Undo goes back 200 steps, until you reload, open another
+gel, or change this one in another tab.
 
 ## The rules
 

@@ -15,9 +15,8 @@ data Notebook {
 
 Notebook is Json
 
-// Undo would otherwise erase what another tab has done.
 live store =
-  storage.slot("gel-notebook", Notebook {}, shows_notice: false, on.outside_change: editor.forget())
+  storage.slot("gel-notebook", Notebook {}, shows_notice: false, on.outside_change: catch_up())
 
 // Each tab keeps to its own gel.
 var open_id = @store.value.last_opened
@@ -27,6 +26,19 @@ pub live photo = Photo.of(@gel)
 
 pub live scoring =
   @store.value.sheets.first_where(sheet => sheet.id == @open_id)?.scoring else Scoring()
+
+// The scoring that the editor's history and selection belong to.
+var last_seen = @scoring
+
+// Undo would erase what another tab has done to this gel, but does no harm to any other.
+fn catch_up() {
+  if @scoring != @last_seen { start_afresh() }
+}
+
+fn start_afresh() {
+  editor.forget()
+  @last_seen = @scoring
+}
 
 // The gels that have any scoring, with the latest first.
 pub live started = @store.value.sheets.map(sheet => sheet.id)
@@ -42,13 +54,17 @@ pub fn unused_number() -> Number {
 }
 
 pub fn open(id: GelId) {
-  editor.forget()
-  @open_id = id
+  if id != @open_id {
+    @open_id = id
+    start_afresh()
+  }
+
   @store.change(notebook => notebook.last_opened = id)
 }
 
 pub fn save(scoring: Scoring) {
   id = @open_id
+  @last_seen = scoring
   @store.change(notebook => {
     notebook.sheets.retain(sheet => sheet.id != id)
     if scoring != Scoring() { notebook.sheets.insert(0, Sheet { id, scoring }) }
