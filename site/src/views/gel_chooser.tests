@@ -88,3 +88,13 @@ test "saved marks that are out of order aren't loaded, since a ladder's would ge
   tab.visit("/")
   expect lane_names(tab) == [] and tab.has_text(css(".alert"), "couldn't be read")
 }
+
+test "after the last number, a started one isn't offered as new" {
+  tab = open_tab("/")
+  click_gel(tab, 132, 70)
+  tab.click("Another gel")
+  tab.type(css("dialog [inputmode]"), "9999")
+  tab.click("Run this gel")
+  tab.click("Another gel")
+  expect tab.value(css("dialog [inputmode]")) == "2"
+}
