@@ -15,6 +15,15 @@ pub table Quality | label: Str | smile: F64 | faint_share: F64 | failures: Int |
 
 pub type Number = Int where 1 <= it <= 9999, "Choose a whole number from 1 to 9999."
 
+// The first number after this one that hasn't been used, going round at the end.
+pub fn next_unused(after: Number, used: [Number]) -> Number {
+  claim not used.has(result) or every number: Number { used.has(number) }
+
+  var number = after + 1
+  while used.any(it => it == number) { number += 1 }
+  Number.of(number) else 1
+}
+
 // The same id always makes the same gel.
 pub data GelId { number: Number, quality: Quality }
 

@@ -1,7 +1,7 @@
 // The scoring of each gel, which is saved in the browser.
 import json { Json }
 import storage
-import ../gel/gel { Gel, GelId, Number }
+import ../gel/gel { Gel, GelId, Number, next_unused }
 import ../gel/photo { Photo }
 import ../rules/scoring { Scoring }
 import ./editor
@@ -46,12 +46,7 @@ pub live started = @store.value.sheets.map(sheet => sheet.id)
 pub live is_unreadable = @store.is_unreadable
 pub live has_save_failed = @store.has_failed
 
-// The first number after the open gel's that hasn't been started.
-pub fn unused_number() -> Number {
-  var number = @open_id.number + 1
-  while @started.any(id => id.number == number) { number += 1 }
-  Number.of(number) else 1
-}
+pub fn unused_number() -> Number { next_unused(@open_id.number, @started.map(id => id.number)) }
 
 pub fn open(id: GelId) {
   if id != @open_id {
