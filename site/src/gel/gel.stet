@@ -13,15 +13,23 @@ pub table Quality | label: Str | smile: F64 | faint_share: F64 | failures: Int |
   rough           | "Rough"    | 0.13       | 0.14             | 2             | 45
 }
 
-pub type Number = Int where 1 <= it <= 9999, "Choose a whole number from 1 to 9999."
+const last_number = 9999
+
+pub type Number = Int where 1 <= it <= last_number, "Choose a whole number from 1 to 9999."
 
 // The first number after this one that hasn't been used, going round at the end.
 pub fn next_unused(after: Number, used: [Number]) -> Number {
   claim not used.has(result) or every number: Number { used.has(number) }
 
-  var number = after + 1
-  while used.any(it => it == number) { number += 1 }
-  Number.of(number) else 1
+  for number in after + 1..=last_number {
+    if not used.has(number) { return number }
+  }
+
+  for number in 1..after {
+    if not used.has(number) { return number }
+  }
+
+  after
 }
 
 // The same id always makes the same gel.
