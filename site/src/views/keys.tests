@@ -67,3 +67,12 @@ test "with nothing to act on, the keys change nothing" {
   press_all(blank, ["j", "k", "u", "shift+k", "delete"])
   expect selected(blank) == ["Lane 1"] and blank.count(css(".mark")) == 0
 }
+
+test "with no mouse, an outline is adjusted, and a band is marked where the page found none" {
+  tab = open_tab("/")
+  tab.press_in("Outline all", "enter")
+  press_all(tab, ["]", "]", ".", "<", "<", "a", "shift+k"])
+  expect tab.count(css(".mark.uncertain")) == 1
+  expect tab.attribute(css(".mark.selected"), "transform") == "translate(109 407)"
+  expect tab.attribute(css(".lane.selected .outline"), "width") == "46"
+}
