@@ -5,6 +5,7 @@ import test_tabs { BrowserTab, css, open_tab }
 import ../driving { click_gel, drag_gel, open_with }
 import ../rules/examples { small_scoring }
 import ../rules/lane { Mark, Outline }
+import ./gesture { Drag }
 
 with test_tabs
 
@@ -163,4 +164,32 @@ test "Undo and the selection are dropped just when something else has changed th
     expect tab.is_enabled("Undo") == is_untouched
     expect (tab.count(css(".lane.selected")) == 1) == is_untouched
   }
+}
+
+// This has a row for each kind of drag, so a new kind won't compile until it has keys too. They
+// start from `small_scoring`, where Ash's outline is from 122 to 142, and its last mark is at 400.
+fn both_ways(drag: Drag) -> ((Int, Int), (Int, Int), Str) {
+  match drag {
+    :lane(_, :whole) => ((132, 200), (127, 200), "] ] , , , , ,")
+    :lane(_, :left_edge) => ((123, 200), (128, 200), "] ] . . . . . < < < < <")
+    :lane(_, :right_edge) => ((141, 200), (146, 200), "] ] > > > > >")
+    :mark(_, _) => ((132, 580), (132, 572), "] ] k a shift+j shift+j")
+    :new_lane | :nothing => panic("Outline all makes the lanes, and these keys then adjust them")
+  }
+}
+
+test "the keys leave the same scoring as each kind of drag, and are one step to undo as it is" {
+  set_time_limit(120s)
+  drag =
+    each(Drag.lane(1, :whole), Drag.lane(1, :left_edge), Drag.lane(1, :right_edge), Drag.mark(1, 2))
+  (from, to, keys) = both_ways(drag)
+  tab = open_with(small_scoring())
+  if drag is :mark(_, _) { tab.click("Bands") }
+  drag_gel(tab, from, to)
+  dragged = saved(tab)
+  for key in ["ctrl+z", "escape"] { tab.press(key) }
+  for key in keys.split(' ') { tab.press(key) }
+  expect dragged != [small_scoring()] and saved(tab) == dragged
+  tab.press("ctrl+z")
+  expect saved(tab) == [small_scoring()]
 }
