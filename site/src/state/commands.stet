@@ -1,9 +1,10 @@
 // The changes that a button or a key makes. Most are to whatever is selected.
 import widgets/toasts
 import ../gel/assist
-import ../gel/gel { GelId }
-import ../rules/lane { Lane, Role }
-import ../rules/scoring { Scoring, Tolerance }
+import ../gel/gel { GelId, well_depth }
+import ../rules/frame
+import ../rules/lane { Lane, Mark, Role }
+import ../rules/scoring { Grip, Scoring, Tolerance }
 import ./comparing
 import ./editor { Selection, Work }
 import ./findings
@@ -19,6 +20,11 @@ pub fn rename_lane(name: Str) {
 pub fn set_role(role: Role) { change_lane(lane => lane.role = role) }
 
 pub fn toggle_failed() { change_lane(lane => lane.is_failed = not lane.is_failed) }
+
+pub fn nudge_lane(grip: Grip, pixels: Int) {
+  at = editor.settled.selection?.lane else return
+  editor.type_into(:outline, work => work.scoring.shift_lane(at, grip, pixels))
+}
 
 // A search that finds nothing says so, or its button would seem to be broken.
 fn search(find: fn(edit Work)) {
@@ -58,6 +64,21 @@ pub fn step_lane(step: Int) {
 
 fn selected_mark() -> Size? { editor.settled.selection?.mark }
 
+// The new mark is halfway from the selected one, or else the well, to whatever is below that. She
+// then nudges it into place, which is all one step to undo.
+pub fn add_mark() {
+  selection = editor.settled.selection else return
+  marks = editor.settled.scoring.lanes[selection.lane].marks
+  above = selection.mark.map(at => marks[at].depth) else well_depth
+  below = marks.first_where(mark => mark.depth > above)?.depth else frame.height
+  editor.type_into(:depth, work => {
+    var at: Size = 0
+    work.change_selected(lane => at =
+      lane.add_mark(Mark { depth: (above + below) / 2, is_uncertain: true }))
+    work.selection = Selection { ..selection, mark: at }
+  })
+}
+
 pub fn set_uncertain(is_uncertain: Bool) {
   at = selected_mark() else return
   change_lane(lane => lane.set_uncertain(at, is_uncertain))
@@ -82,7 +103,9 @@ pub fn annotate(note: Str) {
 
 pub fn nudge_mark(pixels: Int) {
   at = selected_mark() else return
-  change_lane(lane => lane.move_mark(at, lane.marks[at].depth + pixels))
+  editor.type_into(:depth, work => {
+    work.change_selected(lane => lane.move_mark(at, lane.marks[at].depth + pixels))
+  })
 }
 
 pub fn remove_mark() {

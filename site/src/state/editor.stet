@@ -21,7 +21,7 @@ pub fn Work.deselect_mark(edit self) {
 var selection: Selection? = none
 var history = undo.History<Work>.new(200)
 
-pub type Field = name | note | tolerance
+pub type Field = name | note | tolerance | depth | outline
 
 // The field that the latest change was typed in.
 var typing_in: Field? = none
@@ -59,7 +59,8 @@ pub fn change(make_change: fn(edit Work)) {
   commit(work)
 }
 
-// A run of typing in one field is a single step to undo.
+// A run of typing in one field is a single step to undo. So is a run of nudges, or a key that's
+// held down would push all else out of the history.
 pub fn type_into(field: Field, make_change: fn(edit Work)) {
   var work = copy @settled
   make_change(edit work)

@@ -14,6 +14,11 @@ table Shortcut     | keys: shortcuts.Keys | label: Str {
   next_doubt       | "n"                  | "Next doubt"
   previous_lane    | "["                  | "Previous lane"
   next_lane        | "]"                  | "Next lane"
+  lane_left        | ","                  | "Move the outline left"
+  lane_right       | "."                  | "Move the outline right"
+  narrower         | "<"                  | "Narrow the outline"
+  wider            | ">"                  | "Widen the outline"
+  add_band         | "a"                  | "Add a band below"
   band_above       | "k"                  | "Band above"
   band_below       | "j"                  | "Band below"
   move_up          | "shift+k"            | "Move the band up"
@@ -52,6 +57,11 @@ fn run(shortcut: Shortcut) {
     :next_doubt => commands.select_next_doubt()
     :previous_lane => commands.step_lane(-1)
     :next_lane => commands.step_lane(1)
+    :lane_left => commands.nudge_lane(:whole, -1)
+    :lane_right => commands.nudge_lane(:whole, 1)
+    :narrower => commands.nudge_lane(:right_edge, -1)
+    :wider => commands.nudge_lane(:right_edge, 1)
+    :add_band => commands.add_mark()
     :band_above => commands.step_mark(-1)
     :band_below => commands.step_mark(1)
     :move_up => commands.nudge_mark(-1)
