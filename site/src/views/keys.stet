@@ -79,7 +79,8 @@ fn run(shortcut: Shortcut) {
 pub view ShortcutHelp() {
   if @shows_help {
     <dialog.Dialog aria-label="Shortcuts" on.close={@shows_help = false}>
-      <h2>"Shortcuts"</h2>
+      // The list is long, and would open at its end if the button there had the focus.
+      <h2 tabindex="-1" autofocus>"Shortcuts"</h2>
       <shortcuts.Sheet commands={all_commands.filter(command => command.id != :backspace)}/>
       <footer><button on.click={@shows_help = false}>"Done"</button></footer>
     </dialog.Dialog>

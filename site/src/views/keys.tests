@@ -46,6 +46,7 @@ test "the shortcuts are listed" {
   tab = open_with(small_scoring())
   tab.press("?")
   expect tab.has_text(role(:dialog), "Uncertain or certain")
+  expect tab.bounding_box(css("dialog h2")).y > 0.0
   tab.click("Done")
   expect tab.count(role(:dialog)) == 0
 }
