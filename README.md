@@ -8,6 +8,26 @@ It's written in Stet, whose pages are experimental, and has been tried only in C
 server, and keeps your work in the browser. `stet run --watch` serves it, and `stet release` writes
 it to site/dist.
 
+## Open questions
+
+The claims permit each of these, and the brief doesn't settle them.
+
+1. **Should a flagged lane count as missing data until you've reviewed it?** Today a flag changes no
+   result, and isn't exported. So a smeared lane's gaps are `0` until you say that it failed.
+2. **Should "Identical" be withheld from plants that differ beyond the range?** Today those bands
+   are ignored. Doubting the lowest two rungs of one ladder narrows the range enough to make two
+   different plants "identical" on 127 of 300 gels. They could be a "match with gaps" instead.
+3. **Should the tolerance stop at 1.5%?** A pixel is about 0.6% of a size. True duplicates are told
+   apart on 291 of 300 gels at 0.5%, on 70 at 1%, and on none at 1.5%. There's no warning.
+4. **Should a doubted rung be dropped from every ladder?** Doubting all of one ladder's inner rungs
+   shifts sizes by up to 12%, and flags no lane. The other ladders could stand in for it instead.
+5. **Should lanes be numbered by their wells?** Today they're counted among the outlines, so if a
+   well is skipped, the exports' numbers aren't the loading sheet's.
+6. **Should Start over ask first?** Today only Undo brings the scoring back, and a reload ends that.
+7. **Should each gel be saved as its own record?** That means moving what's saved. Today all share
+   one slot, so a killed browser can lose the last minute, two tabs that save in the same instant
+   can lose a change, and one damaged scoring hides them all.
+
 ## Using it
 
 Each of the first three steps has a button that does it for you, and can also be done by hand.
@@ -22,8 +42,8 @@ Each of the first three steps has a button that does it for you, and can also be
 
 The pairs and the presence table are below the gel. They can be exported as CSV, as can the bands
 with their notes. You can compare any two plants side by side, and check your result against the
-gel's true duplicates. `?` lists the shortcuts. Undo goes back 200 steps, until you reload, open another
-gel, or change this one in another tab.
+gel's true duplicates. `?` lists the shortcuts. Undo goes back 200 steps, until you reload, open
+another gel, or change this one in another tab.
 
 ## The rules
 
@@ -44,21 +64,24 @@ Where the brief is silent, the page decides as follows.
   Uncertain bands are grouped like the rest, and a failed lane's bands aren't sized at all.
 - A reference's marks get its ladder's sizes in order, so it's used only if it has one mark for each.
   An uncertain mark holds its place, but isn't measured from.
-- The reference range is made of the sizes that are certain in every reference that's used.
+- The reference range is made of the sizes that are certain in every reference that's used. If
+  that leaves fewer than two, each reference that has an uncertain mark is flagged.
 - A lane to the left or right of all the references is sized by the nearest one, and is flagged.
   One between the only two is flagged too, since it takes three to follow the gel's curve.
 - Two plants can't be told apart if there's no group where one is present and the other absent. If
   they share no band, or have data for under half of the groups, the pair has "too little data".
   Such pairs are always exported, but are listed only on request, and aren't counted as duplicates.
 - Each lane is one plant, even if two have the same name.
-- A lane is flagged if it isn't over just one well, has no name or another well's, or is labeled as
-  a ladder that the loading sheet doesn't have there.
+- A lane is flagged if it isn't over just one well, has no name or another well's, or is labeled
+  as a ladder that the loading sheet doesn't have there.
+- A lane is flagged as a likely failure if it's empty, smeared, or has under half the usual bands.
 
 ## What's proved, and what's tested
 
 The proofs are for every input, and go from a scoring to the sizes, table and pairs that the page is
-given. Working those out never panics. The proofs stop there: no claim says what's drawn, or what's
-written to a file. The claims about editing cover only calls that don't panic.
+given. They take the scoring as it is, and don't say that it's true to the gel. Working out the
+results never panics. The proofs stop there: no claim says what's drawn, or what's written to a file.
+The claims about editing cover only calls that don't panic.
 
 **Sizes**
 
@@ -92,7 +115,7 @@ written to a file. The claims about editing cover only calls that don't panic.
 - A marked band, however uncertain, is never taken for an absence of a size like its own. If it's
   beyond the range, that holds whatever its real size is.
 - Two plants are never told apart if each one's certain bands in the range have marks of like size
-  in the other.
+  in the other. The pair may still have "too little data".
 - Two plants are never counted as duplicates if one has a certain band in the range, and the other
   has no mark that could be within twice the tolerance of it (compounded, so 6.09% for 3%).
 - A failed lane never rules out a duplicate, and never counts as one.
@@ -112,7 +135,11 @@ written to a file. The claims about editing cover only calls that don't panic.
 
 **Only tested**
 
-- The curve through three or more references, by examples that were worked out by hand.
+- The curve through three or more references, by examples that were worked out by hand, and against
+  the true sizes for every choice of ladders.
+- That a row has its lane's name.
+- That a scoring that's untrue to the gel is flagged, for the mistakes in gel/warnings.tests. A mark
+  that you've confirmed where there's no band isn't flagged.
 - The sizes between rungs, which neighboring groups are joined first, and the three CSV files. These
   are compared with plain models on generated input.
 - That each control changes what it should and nothing else, with saving, Undo and a second tab.
@@ -129,7 +156,7 @@ written to a file. The claims about editing cover only calls that don't panic.
 | In site/src | |
 |-|-|
 | rules/ | Lanes, sizing, groups, the table, pairs and exports, as plain functions with their claims |
-| gel/ | Making up a gel, photographing it, finding its bands and straightening it |
+| gel/ | Making up a gel, photographing it, finding its bands, flagging lanes and straightening it |
 | state/ | What's saved, selected and being dragged, and Undo |
 | views/ | What's drawn |
 
