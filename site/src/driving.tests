@@ -45,11 +45,29 @@ pub fn open_scored() -> BrowserTab {
   tab
 }
 
-// Opens the first gel with this scoring saved for it.
-pub fn open_with(scoring: Scoring) -> BrowserTab {
+pub fn run_gel(tab: BrowserTab, number: Int) {
+  tab.click("Another gel")
+  tab.type(css("dialog [inputmode]"), "{number}")
+  tab.click("Run this gel")
+}
+
+// A typical gel's part of the notebook, as the first release wrote it. `scoring` is JSON.
+pub fn old_sheet(number: Int, scoring: Str) -> Text {
+  `{"id":{"number":` + "{number}" + `,"quality":"typical"},"scoring":` + scoring + "}"
+}
+
+pub fn old_notebook(sheets: [Text]) -> Text {
+  `{"last_opened":{"number":1,"quality":"typical"},"sheets":[` + sheets.join(",") + "]}"
+}
+
+pub fn open_old(notebook: Str) -> BrowserTab {
   tab = open_blank_tab()
-  sheet = `{"id":{"number":1,"quality":"typical"},"scoring":` + json.encode(scoring) + "}"
-  tab.store(:local, "gel-notebook", `{"sheets":[` + sheet + "]}")
+  tab.store(:local, "gel-notebook", notebook)
   tab.visit("/")
   tab
+}
+
+// Opens the first gel with this scoring saved for it.
+pub fn open_with(scoring: Scoring) -> BrowserTab {
+  open_old(old_notebook([old_sheet(1, json.encode(scoring))]))
 }

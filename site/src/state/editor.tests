@@ -2,7 +2,7 @@
 // expect each step to have changed just what it should.
 import json { Json }
 import test_tabs { BrowserTab, css, open_tab }
-import ../driving { click_gel, drag_gel, open_with }
+import ../driving { click_gel, drag_gel, open_with, run_gel }
 import ../rules/examples { small_scoring }
 import ../rules/lane { Mark, Outline }
 import ./gesture { Drag }
@@ -133,12 +133,6 @@ test "Start over can still be undone after another tab has opened another gel" {
 }
 
 type Errand = reopen_here | open_there | score_there | clear_there | score_this_gel_there
-
-fn run_gel(tab: BrowserTab, number: Int) {
-  tab.click("Another gel")
-  tab.type(css("dialog [inputmode]"), "{number}")
-  tab.click("Run this gel")
-}
 
 test "Undo and the selection are dropped just when something else has changed this gel's scoring" {
   set_time_limit(120s)
