@@ -1,5 +1,5 @@
 import json
-import test_tabs { BrowserTab, css }
+import test_tabs { BrowserTab, css, open_tab }
 import ../driving { click_gel, lane_names, old_notebook, old_sheet, open_old, run_gel }
 import ../rules/examples { lane_at, scoring_of }
 
@@ -38,4 +38,81 @@ test "with one gel's scoring damaged, the others open and save, and it starts bl
   tab.reload()
   expect [2, 1, 3].map(number => state_of(tab, number))
     == [("Ladder", 0, false), ("Ladder One", 2, false), ("Three", 2, false)]
+}
+
+// A gel that's been started opens with the Bands tool.
+fn outline_well(tab: BrowserTab, x: Int) {
+  tab.click("Lanes")
+  click_gel(tab, x, 70)
+}
+
+const names: List<Text> = ["First", "Second", "Third"]
+
+fn three_gels() -> Text {
+  old_notebook(List.filled_by(3, i => old_sheet(i + 1, one_lane(names[i]))))
+}
+
+// All that's stored which contains this text, by its key.
+fn stored_with(tab: BrowserTab, part: Str) -> List<(Text, Text)> {
+  tab.stored_keys(:local)
+    .map(key => (key, tab.stored(:local, key) else ""))
+    .filter(it => it.1.contains(part))
+}
+
+// Each replaces some text that follows a lane's name. The last three leave it no longer JSON.
+table Damage   | sound: Str        | spoiled: Str {
+  out_of_order | `"depth":300`     | `"depth":555`
+  off_the_gel  | `"depth":400`     | `"depth":4000`
+  wrong_type   | `"role":"plant"`  | `"role":7`
+  lost_quote   | `"depth":300`     | `"depth:300`
+  lost_end     | `"tolerance":30}` | `"toler `
+  stray_braces | `"depth":300`     | `"depth":300}}]}`
+}
+
+fn spoil(text: Str, name: Str, damage: Damage) -> Text {
+  (start, some(rest)) = text.cut_text(name) else panic("it has that lane")
+  (between, some(end)) = rest.cut_text(damage.sound) else panic("it has that text")
+  "{start}{name}{between}{damage.spoiled}{end}"
+}
+
+test "however a scoring is damaged, it's kept and reported, and no other gel is touched" {
+  set_time_limit(120s)
+  damage = Damage.all[each(0..6)]
+  is_resaved = each(false, true)
+  (damaged, edited, other) = [(2, 1, 3), (1, 3, 2), (3, 2, 1)][Int(damage) % 3]
+  tab = open_old(three_gels())
+  var name = names[damaged - 1]
+  if is_resaved {
+    run_gel(tab, damaged)
+    click_gel(tab, 132, 24)
+    name = "Resaved"
+    tab.type("Name", name)
+  }
+
+  [(key, text)] = stored_with(tab, name) else panic("it's stored once")
+  tab.store(:local, key, spoil(text, name, damage))
+  tab.reload()
+  expect state_of(tab, damaged) == ("", 0, true)
+  run_gel(tab, edited)
+  outline_well(tab, 76)
+  tab.reload()
+  expect [edited, other, damaged].map(number => state_of(tab, number))
+    == [("Ladder {names[edited - 1]}", 2, false), (names[other - 1], 2, false), ("", 0, true)]
+  expect stored_with(tab, name).any(it => it.1.contains(damage.spoiled))
+}
+
+// A browser has no lock on its storage. So whatever one tab writes may replace what another wrote
+// an instant before, and only a key that holds no other gel's work is safe to write.
+test "two tabs that save different gels in the same instant lose neither" {
+  set_time_limit(120s)
+  (tab, other) = (open_old(three_gels()), open_tab("/"))
+  run_gel(other, 2)
+  before = stored_with(tab, "")
+  outline_well(tab, 76)
+  written = stored_with(tab, "").filter(it => not before.has(it))
+  outline_well(other, 76)
+  for (key, text) in written { tab.store(:local, key, text) }
+  tab.reload()
+  expect [1, 2, 3].map(number => state_of(tab, number).0)
+    == ["Ladder First", "Ladder Second", "Third"]
 }
