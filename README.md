@@ -24,9 +24,6 @@ The claims permit each of these, and the brief doesn't settle them.
 5. **Should lanes be numbered by their wells?** Today they're counted among the outlines, so if a
    well is skipped, the exports' numbers aren't the loading sheet's.
 6. **Should Start over ask first?** Today only Undo brings the scoring back, and a reload ends that.
-7. **Should each gel be saved as its own record?** That means moving what's saved. Today all share
-   one slot, so a killed browser can lose the last minute, two tabs that save in the same instant
-   can lose a change, and one damaged scoring hides them all.
 
 ## Using it
 
@@ -75,6 +72,27 @@ Where the brief is silent, the page decides as follows.
 - A lane is flagged if it isn't over just one well, has no name or another well's, or is labeled
   as a ladder that the loading sheet doesn't have there.
 - A lane is flagged as a likely failure if it's empty, smeared, or has under half the usual bands.
+
+## Saved work
+
+**Damage to one gel's scoring, or work on it, never costs you another gel's.** Each is saved by
+itself. One that can't be read opens blank and says so, and its data is kept until you change that
+gel. The first release saved all gels together. That text is never written again, and each gel is
+read from it until you change that gel.
+
+Work can still be lost in these ways:
+
+- The browser's data for the site is cleared, or a private window is closed.
+- A browser that's killed can lose about the last minute.
+- If two tabs change the same gel in the same instant, only one of the changes is kept.
+- While storage is full or blocked, changes last only until the tab is closed or reloaded. The page
+  says so, and tries again at each change.
+- A damaged scoring isn't repaired. Your first change to that gel replaces it, even if you undo that.
+- Damage that leaves valid data, such as one changed digit, isn't noticed.
+- If the first release's text is cut short, the gels after the cut go with it. If damage there may
+  have hidden a gel, every gel that has no scoring says so.
+- The first release doesn't see this one's saves. If it's still open in a tab, what you do there to a
+  gel that you've changed here is ignored.
 
 ## What's proved, and what's tested
 
@@ -145,6 +163,7 @@ The claims about editing cover only calls that don't panic.
 - That each control changes what it should and nothing else, with saving, Undo and a second tab.
   That the selection is of something that's there is a `tested claim`, tried after each event of a
   test.
+- That damage to one gel, or a save of it, leaves the others alone, and that old saves still open.
 - Finding bands, the warnings, the answer key, and all that the page draws. The page tests that need
   a canvas or layout run in Chromium.
 - That the whole method is accurate. One test scores 45 generated gels from their photographs, and
@@ -161,7 +180,7 @@ The claims about editing cover only calls that don't panic.
 | views/ | What's drawn |
 
 Saved marks are positions on a generated picture. So a change to gel/gel.stet or gel/plants.stet
-that moves any band also needs a new storage key in state/notebook.stet. A test in gel/gel.tests
+that moves any band also needs new storage keys in state/notebook.stet. A test in gel/gel.tests
 fails if the bands of fifteen sample gels move.
 
 The page uses Stet's look, icons, data_table, zoomable, undo, dialog, toasts, tooltips and shortcuts.

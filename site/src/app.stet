@@ -49,7 +49,11 @@ view StorageNotice() {
     </p>
   } else if notebook.is_unreadable {
     <p class="alert warning" role="alert">
-      "The scoring that was saved in this browser couldn't be read, so the gel is blank."
+      "This gel's saved scoring couldn't be read, so the gel is blank. What was saved is kept until you change this gel."
+    </p>
+  } else if notebook.may_be_lost {
+    <p class="alert warning" role="alert">
+      "Some of the work that was saved in this browser couldn't be read. If you had scored this gel, that's why it's blank."
     </p>
   }
 }

@@ -13,7 +13,7 @@ pub type Scoring { pub readonly lanes: List<Lane> = [], pub tolerance: Tolerance
     every earlier in 0..later { @lanes[earlier].outline.right <= @lanes[later].outline.left }
   }
 
-pub Scoring is Json
+pub Scoring is Json { is_saved = true }
 
 pub fn Scoring.new() -> Scoring { Scoring {} }
 

@@ -3,20 +3,24 @@
 import json { Json }
 import test_tabs { BrowserTab, css, open_tab }
 import ../driving { click_gel, drag_gel, open_with, run_gel }
+import ../gel/gel { GelId }
 import ../rules/examples { small_scoring }
 import ../rules/lane { Mark, Outline }
 import ./gesture { Drag }
 
 with test_tabs
 
-data SavedSheet { scoring: Scoring }
-data Saved { sheets: List<SavedSheet> }
-Saved is Json
+data Recent is Json { changed: List<GelId> }
 
-// The scoring of each gel, with the latest first.
+// The scoring of each gel that's been changed and isn't blank, with the latest first.
 fn saved(tab: BrowserTab) -> List<Scoring> {
-  text = tab.stored(:local, "gel-notebook") else panic("nothing is saved")
-  json.decode<Saved>(text).sheets.map(sheet => sheet.scoring)
+  recent = json.decode<Recent>(tab.stored(:local, "recent-gels") else panic("nothing is saved"))
+  recent.changed
+    .map(
+      id => tab.stored(:local, "gel-scoring/{id.number}/{id.quality.name}") else panic("it's lost")
+    )
+    .map(text => json.decode<Scoring>(text))
+    .filter(scoring => scoring != Scoring())
 }
 
 // Expects the latest step to have made just this change, and adds the result to `past`.

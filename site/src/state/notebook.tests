@@ -116,3 +116,49 @@ test "two tabs that save different gels in the same instant lose neither" {
   expect [1, 2, 3].map(number => state_of(tab, number).0)
     == ["Ladder First", "Ladder Second", "Third"]
 }
+
+test "each gel has a key of its own" (id: GelId) { expect id_in(key_for(id)) == id }
+
+fn started_gels(tab: BrowserTab) -> List<Text> { tab.texts(css("dialog .row button")) }
+
+test "a damaged gel counts as started, and one that's been cleared doesn't come back" {
+  tab = open_old(spoil(three_gels(), "Second", :off_the_gel))
+  click_gel(tab, 132, 24)
+  tab.click("Remove lane")
+  run_gel(tab, 3)
+  outline_well(tab, 76)
+  run_gel(tab, 1)
+  tab.reload()
+  tab.click("Another gel")
+  expect lane_names(tab) == [] and started_gels(tab) == ["Gel 3, typical", "Gel 2, typical"]
+  expect tab.value(css("dialog [inputmode]")) == "4"
+}
+
+test "if damage hides whose a scoring is, the gels that have none say so" {
+  tab = open_old(three_gels().replace(`"number":2`, each(`"number":0`, `"numb`)))
+  expect [1, 3, 2].map(number => state_of(tab, number))
+    == [("First", 2, false), ("Third", 2, false), ("", 0, true)]
+}
+
+test "the old notebook opens at the gel that was last open" {
+  tab = open_old(three_gels().replace(`"last_opened":{"number":1`, `"last_opened":{"number":3`))
+  expect lane_names(tab) == ["Third"]
+}
+
+test "changes that storage refused are saved once it has room, unless another tab has saved since" {
+  set_time_limit(120s)
+  (tab, other) = (open_old(three_gels()), open_tab("/"))
+  tab.set_storage_full(true)
+  for number in [1, 2] {
+    run_gel(tab, number)
+    outline_well(tab, 76)
+  }
+
+  tab.set_storage_full(false)
+  outline_well(other, 188)
+  expect notices(tab).size == 1
+  run_gel(tab, 3)
+  expect notices(tab) == []
+  tab.reload()
+  expect [1, 2].map(number => state_of(tab, number).0) == ["First WN125", "Ladder Second"]
+}

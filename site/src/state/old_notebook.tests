@@ -1,0 +1,37 @@
+import ../driving { old_notebook, old_sheet }
+import ../rules/examples { small_scoring }
+
+type Place = Int where 0 <= it <= 2
+
+table Junk  | text: Str {
+  nothing   | ""
+  quote     | `"`
+  backslash | `\`
+  closing   | "}]}"
+  opening   | `[{"a":`
+  digit     | "9"
+}
+
+test "whatever is cut from one gel's sheet or put in it, the others are read whole" (
+  place: Place,
+  start: u16,
+  length: u8,
+  junk: Junk,
+) {
+  var scoring = small_scoring()
+  scoring.change_lane(1, lane => lane.annotate(0, `{"id":{"number":2},"tolerance":30}}`))
+  var sheets = [1, 2, 3].map(number => old_sheet(number, json.encode(scoring)))
+  sound = copy sheets[place]
+  from = Int(start) * 7 % sound.size
+  sheets[place] = sound[..from] + junk.text + sound[min(from + length, sound.size)..]
+
+  notebook = read(old_notebook(sheets)) else panic("there's always something to read")
+  for number in [1, 2, 3] {
+    found = notebook.sheets.first_where(sheet => sheet.id.number == number)
+    expect if number == place + 1 {
+      found is not none or notebook.may_lack_gels or notebook.sheets.size == 3
+    } else {
+      found?.scoring == scoring
+    }
+  }
+}
