@@ -1,4 +1,5 @@
 // Steps and questions for the page tests to share. Points are in the photograph's pixels.
+import csv
 import json
 import test_tabs { BrowserTab, css, open_blank_tab, open_tab }
 import ./rules/frame
@@ -38,11 +39,28 @@ pub fn glow_at(tab: BrowserTab, x: Int, y: Int) -> Int {
   tab.color_at(css("#photo"), (F64(x) + 0.5) * scale, (F64(y) + 0.5) * scale).g
 }
 
-// The first gel, after the page has outlined its lanes, found its bands and labeled its ladders.
-pub fn open_scored() -> BrowserTab {
+// A typical gel, after the page has outlined its lanes, found its bands and labeled its ladders.
+pub fn open_scored(number: Int = 1) -> BrowserTab {
   tab = open_tab("/")
+  if number != 1 { run_gel(tab, number) }
   for button in ["Outline all", "Find bands", "Label ladders"] { tab.click(button) }
   tab
+}
+
+// Doubts or confirms the marks for some sizes in the ladder that's in the seventh well.
+pub fn toggle_rungs(tab: BrowserTab, labels: [Str]) {
+  click_gel(tab, 412, 24)
+  for label in labels {
+    tab.click(label)
+    tab.press("u")
+  }
+}
+
+// The name of the file that a button saves, and its rows, with a bar between cells.
+pub fn exported(tab: BrowserTab, button: Str) -> (Text, List<Text>) {
+  tab.click(button)
+  file = tab.downloads().last() else panic("nothing was saved")
+  (file.name, csv.rows(file.text(), ',').map(row => row.join("|")))
 }
 
 pub fn run_gel(tab: BrowserTab, number: Int) {

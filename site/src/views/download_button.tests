@@ -1,16 +1,8 @@
-import csv
-import test_tabs { BrowserTab }
-import ../driving { open_with }
+import test_tabs
+import ../driving { exported, open_with }
 import ../rules/examples { small_scoring }
 
 with test_tabs
-
-// The name of the file that a button saves, and its rows, with a bar between cells.
-fn exported(tab: BrowserTab, button: Str) -> (Text, List<Text>) {
-  tab.click(button)
-  file = tab.downloads().last() else panic("nothing was saved")
-  (file.name, csv.rows(file.text(), ',').map(row => row.join("|")))
-}
 
 test "the presence table is exported with ? for missing data" {
   (name, rows) = exported(open_with(small_scoring()), "Export table")

@@ -1,5 +1,5 @@
 import test_tabs { BrowserTab, css, open_tab }
-import ../driving { click_gel, open_scored, open_with }
+import ../driving { click_gel, exported, open_scored, open_with, toggle_rungs }
 import ../rules/examples { small_scoring }
 
 with test_tabs
@@ -86,4 +86,38 @@ test "an outline that's dragged to another well doesn't quietly name the wrong d
     == ["The loading sheet has WN275 here, but this lane has another well's name."]
   tab.type("Name", "WN275")
   expect rows(tab)[0] == "WN275 and WN422 Identical 7 0" and tab.count(css("aside .alert")) == 0
+}
+
+// Only FA329 has a band at 200 bp. FA409 and FA411 each have one above 2000 bp.
+test "plants aren't identical while doubted rungs hide the band that tells them apart" {
+  set_time_limit(120s)
+  tab = open_scored(number: 2)
+  toggle_rungs(tab, ["300", "150"])
+  expect rows(tab).has("FA299 and FA329 Match with gaps 4 0")
+  expect rows(tab).size == 5 and not rows(tab).any(row => row.contains("Identical"))
+  (_, file) = exported(tab, "Export pairs")
+  expect file.any(
+    row => row.starts_with("FA299|")
+      and row.contains("|FA329|")
+      and row.contains("|Match with gaps|4|7|0")
+  )
+  tab.click("FA299 and FA329")
+  expect tab.texts(css("figure .badge")) == ["Match with gaps"]
+  expect tab.texts(css("figure p")) == [
+    "No difference in the 7 size groups with data for both.",
+    "Doubted reference marks have shortened the range, and FA299 and FA329 have marks beyond it. The plants may differ there.",
+  ]
+
+  toggle_rungs(tab, ["300?", "150?"])
+  expect tab.texts(css("figure .badge")) == ["Different"] and tab.count(css("figure p")) == 1
+  expect not rows(tab).any(row => row.starts_with("FA299 and FA329"))
+  expect rows(tab).any(row => row.starts_with("FA409 and FA411 Identical"))
+}
+
+test "a doubted top rung unsettles only the pairs with a mark above the range" {
+  set_time_limit(120s)
+  tab = open_scored(number: 8)
+  toggle_rungs(tab, ["2000"])
+  expect rows(tab).any(row => row.starts_with("WN204 and WN248 Match with gaps"))
+  expect rows(tab).any(row => row.starts_with("WN352 and WN363 Identical"))
 }
