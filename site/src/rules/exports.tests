@@ -148,3 +148,25 @@ test "the pairs' file follows from the table's file" (plants: Plants, tolerance:
 
   expect cells(pairs(analysis))[1..].sorted() == expected.sorted()
 }
+
+// The two plants share a band at 800 bp, and the second's other marks are all beyond the range.
+test "a pair that agrees throughout has gaps just if a mark is beyond a doubted end" (
+  doubts: [[Bool; 4]; 2],
+  spots: List<(Bool, Bool)>,
+  is_first: Bool,
+) {
+  var ladders = [ladder_at(20), ladder_at(600)]
+  for at, doubted in doubts {
+    for i, rung in [0, 1, 4, 5] { ladders[at].set_uncertain(rung, doubted[i]) }
+  }
+
+  var marked = lane_at(if is_first { 100 } else { 300 }, [300])
+  for (is_above, is_uncertain) in spots {
+    marked.add_mark(Mark { depth: if is_above { 50 } else { 650 }, is_uncertain })
+  }
+
+  has_gaps = spots.any(spot => doubts.any(doubted => doubted[if spot.0 { 0 } else { 3 }]))
+  scoring = scoring_of([ladders[0], ladders[1], marked, lane_at(200, [300])])
+  expect cells(pairs(Analysis.of(scoring)))[1][4..8]
+    == [if has_gaps { "Match with gaps" } else { "Identical" }, "1", "1", "0"]
+}

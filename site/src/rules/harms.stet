@@ -4,6 +4,7 @@ import ./analysis { Analysis }
 import ./groups { are_alike }
 import ./pairs { Pair }
 import ./presence { Row, Table, is_far }
+import ./reference { is_in_use }
 import ./sample { Band, Reading }
 import ./scale { BasePairs }
 import ./scoring { Scoring, Tolerance }
@@ -160,4 +161,25 @@ proof fn no_absence_is_a_rough_echo(table: Table, row: Size, at: Size, size: Bas
   prove every echo in echoes {
     is_far(echo, group, table.tolerance) or is_roughly(echo, size, table.tolerance)
   }
+}
+
+// Whether a mark is beyond an end of the range that stops short of this size.
+spec fn is_left_out(reading: Reading, size: BasePairs) -> Bool {
+  (reading is :above(top) and top < size) or (reading is :below(bottom) and bottom > size)
+}
+
+// If every ladder in use has a size, only a doubt can keep the range from reaching it. Two plants
+// are then never called identical, in the list or side by side, if either has a mark out that way.
+pub proof fn no_doubted_rung_makes_plants_identical(scoring: Scoring, pair: Pair, size: BasePairs) {
+  spec analysis = Analysis.of(scoring)
+  spec rows = analysis.table.rows
+
+  require pair.first < rows.size and pair.second < rows.size and pair.verdict() == :identical
+  require analysis.pairs.has(pair) or pair == Pair.of(analysis.table, pair.first, pair.second)
+  require every lane in scoring.lanes {
+    not is_in_use(lane) or lane.role is :reference(ladder) and ladder.sizes().has(size)
+  }
+
+  claim every band in rows[pair.first].sample.bands { not is_left_out(band.reading, size) }
+  claim every band in rows[pair.second].sample.bands { not is_left_out(band.reading, size) }
 }
