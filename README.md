@@ -14,9 +14,6 @@ The claims permit each of these, and the brief doesn't settle them.
 
 1. **Should a flagged lane count as missing data until you've reviewed it?** Today a flag changes no
    result, and isn't exported. So a smeared lane's gaps are `0` until you say that it failed.
-2. **Should "Identical" be withheld from plants that differ beyond the range?** Today those bands
-   are ignored. Doubting the lowest two rungs of one ladder narrows the range enough to make two
-   different plants "identical" on 127 of 300 gels. They could be a "match with gaps" instead.
 3. **Should the tolerance stop at 1.5%?** A pixel is about 0.6% of a size. True duplicates are told
    apart on 291 of 300 gels at 0.5%, on 70 at 1%, and on none at 1.5%. There's no warning.
 4. **Should a doubted rung be dropped from every ladder?** Doubting all of one ladder's inner rungs
@@ -68,6 +65,9 @@ Where the brief is silent, the page decides as follows.
 - Two plants can't be told apart if there's no group where one is present and the other absent. If
   they share no band, or have data for under half of the groups, the pair has "too little data".
   Such pairs are always exported, but are listed only on request, and aren't counted as duplicates.
+- An end of the range is *shortened* if it would lie farther out were every reference's marks
+  certain. If either plant has a mark beyond such an end, certain or not, a pair that would be
+  "identical" is a "match with gaps", with the same counts, and the comparison says why.
 - Each lane is one plant, even if two have the same name.
 - A lane is flagged if it isn't over just one well, has no name or another well's, or is labeled
   as a ladder that the loading sheet doesn't have there.
@@ -126,7 +126,7 @@ The claims about editing cover only calls that don't panic.
   absence is given the symbol `0`.
 - A pair is in the full list, once, just when no group has one plant present and the other absent.
   It has "too little data" just as the rules above say, and is "identical" just when the two share a
-  band and have no missing data.
+  band, have no missing data, and have no mark beyond a shortened end.
 
 **Harms that can't happen,** which are in rules/harms.stet
 
@@ -136,6 +136,8 @@ The claims about editing cover only calls that don't panic.
   in the other. The pair may still have "too little data".
 - Two plants are never counted as duplicates if one has a certain band in the range, and the other
   has no mark that could be within twice the tolerance of it (compounded, so 6.09% for 3%).
+- Two plants are never "identical" while a doubted rung leaves one of their marks beyond a
+  shortened end.
 - A failed lane never rules out a duplicate, and never counts as one.
 
 **Editing**

@@ -4,7 +4,7 @@ import ./lane { Lane }
 import ./pairs { Pair, are_pairs_of, has_no_repeats }
 import ./presence { Table }
 import ./reference
-import ./sample { is_measured_in, samples_in }
+import ./sample { is_measured_in, is_past_shortened_end, samples_in }
 import ./scale { BasePairs }
 import ./scoring { Scoring }
 
@@ -52,6 +52,10 @@ pub fn Analysis.of(scoring: Scoring) -> Analysis {
   claim every row in result.table.rows {
     row.sample.is_failed == scoring.lanes[row.sample.lane].is_failed
       and is_measured_in(row.sample, scoring.lanes[row.sample.lane], result.calibration)
+  }
+
+  claim every row in result.table.rows {
+    row.sample.is_cut_off == row.sample.bands.any(band => is_past_shortened_end(band, scoring.lanes))
   }
 
   // So no size is a guess from beyond what the references show.

@@ -19,13 +19,15 @@ pub table Verdict | label: Str {
 }
 
 // `first` and `second` are positions among the table's rows, and `agreements` has one for each
-// group.
-pub data Pair { first: Size, second: Size, agreements: List<Agreement> }
+// group. A pair is cut off if either plant has a mark beyond a shortened end of the range.
+pub data Pair { first: Size, second: Size, agreements: List<Agreement>, is_cut_off: Bool }
 
 // Whether a pair says how its own two rows compare in each group. Missing data is never agreement.
 spec fn is_drawn_from(pair: Pair, table: Table) -> Bool {
   pair.first < table.rows.size
     and pair.second < table.rows.size
+    and pair.is_cut_off
+      == (table.rows[pair.first].sample.is_cut_off or table.rows[pair.second].sample.is_cut_off)
     and pair.agreements.size == table.groups.list.size
     and every i, it in pair.agreements {
       describes(it, table.rows[pair.first].calls[i], table.rows[pair.second].calls[i])
@@ -45,8 +47,13 @@ pub fn Pair.of(table: Table, first: Size, second: Size) -> Pair {
   require first < table.rows.size and second < table.rows.size
   claim result.first == first and result.second == second and is_drawn_from(result, table)
 
-  (a, b) = (table.rows[first].calls, table.rows[second].calls)
-  Pair { first, second, agreements: List.filled_by(a.size, i => agreement(a[i], b[i])) }
+  (a, b) = (table.rows[first], table.rows[second])
+  Pair {
+    first,
+    second,
+    agreements: List.filled_by(a.calls.size, i => agreement(a.calls[i], b.calls[i])),
+    is_cut_off: a.sample.is_cut_off or b.sample.is_cut_off,
+  }
 }
 
 pub fn Pair.count(self, kind: Agreement) -> Int { @agreements.count(it => it == kind) }
@@ -60,7 +67,8 @@ pub fn Pair.verdict(self) -> Verdict {
   claim (result == :identical)
     == (@agreements.has(:both_present)
       and not @agreements.has(:unknown)
-      and not @agreements.has(:differ))
+      and not @agreements.has(:differ)
+      and not @is_cut_off)
 
   // A match takes a shared band, and data for at least half of the groups.
   claim (result == :too_little_data)
@@ -73,7 +81,7 @@ pub fn Pair.verdict(self) -> Verdict {
     return :too_little_data
   }
 
-  if @agreements.has(:unknown) { :match_with_gaps } else { :identical }
+  if @agreements.has(:unknown) or @is_cut_off { :match_with_gaps } else { :identical }
 }
 
 spec fn are_told_apart(a: Row, b: Row) -> Bool {

@@ -1,4 +1,5 @@
-import ./examples { lane_at, table_of }
+import ./analysis { Analysis }
+import ./examples { lane_at, scoring_of, table_of }
 import ./lane { Lane }
 
 fn listed(plants: [Lane]) -> List<(Int, Int, Verdict)> {
@@ -36,7 +37,13 @@ test "a failed lane can't be told from any plant, which is no evidence of a dupl
 }
 
 test "a match needs data for half of the groups" {
-  half = Pair { first: 0, second: 1, agreements: [:both_present, :both_absent, :unknown, :unknown] }
+  half = Pair {
+    first: 0,
+    second: 1,
+    agreements: [:both_present, :both_absent, :unknown, :unknown],
+    is_cut_off: false,
+  }
+
   expect half.verdict() == :match_with_gaps
   expect Pair { ..half, agreements: half.agreements + [:unknown] }.verdict() == :too_little_data
 }
@@ -63,4 +70,16 @@ test "of two matches with gaps, the one with more data comes first" {
   clearer.set_uncertain(3, true)
   expect listed([vaguer, clearer, lane_at(300, [200, 300, 400, 500])])
     == [(1, 2, :match_with_gaps), (0, 1, :match_with_gaps), (0, 2, :match_with_gaps)]
+}
+
+test "doubting a size that another ladder lacks shortens nothing" {
+  var marker = lane_at(500, [100, 150, 250, 310, 370, 440, 540], role: :reference(:pcr_marker))
+  hundreds = lane_at(900, List.filled_by(11, i => 150 + 40 * i), role: :reference(:hundreds))
+  plants = [lane_at(100, [90, 300, 700]), lane_at(200, [300])]
+
+  // The two ladders share the sizes from 1500 to 300 bp, which are the marker's second and sixth.
+  doubted = each(0, 1, 5, 6)
+  marker.set_uncertain(doubted, true)
+  pair = Analysis.of(scoring_of(plants + [marker, hundreds])).pairs[0]
+  expect pair.verdict() == if doubted is 0 | 6 { :identical } else { :match_with_gaps }
 }

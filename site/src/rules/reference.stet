@@ -1,5 +1,6 @@
 // Reads the known sizes off a reference lane.
 import ./frame { Across, Depth }
+import ./ladder { Ladder }
 import ./lane { Lane }
 import ./scale { BasePairs, Rung }
 
@@ -29,6 +30,26 @@ pub fn standing(lane: Lane) -> Standing {
   expected = ladder.sizes().size
   if lane.marks.size != expected { return :miscounted(lane.marks.size, expected) }
   :usable
+}
+
+// Whether some reference is in use, and each one that is has this size in its ladder.
+pub spec fn is_ladder_size(lanes: [Lane], size: BasePairs) -> Bool {
+  lanes.any(is_in_use) and every lane in lanes {
+    not is_in_use(lane) or lane.role is :reference(ladder) and ladder.sizes().has(size)
+  }
+}
+
+// The sizes that would make the reference range if every reference's marks were certain.
+pub fn full_range(lanes: [Lane]) -> List<BasePairs> {
+  claim every size: BasePairs { result.has(size) == is_ladder_size(lanes, size) }
+
+  ladders = lanes.filter_map(ladder_in_use)
+  first = ladders.first() else return []
+  first.sizes().filter(size => ladders.all(ladder => ladder.sizes().has(size)))
+}
+
+fn ladder_in_use(lane: Lane) -> Ladder? {
+  if lane.role is :reference(ladder) and standing(lane) == :usable { ladder } else { none }
 }
 
 pub type Reference { pub readonly x: Across, pub readonly rungs: List<Rung> }

@@ -2,6 +2,7 @@
 import ./calibration { Calibration }
 import ./frame { Depth }
 import ./lane { Lane, Mark }
+import ./reference { is_ladder_size }
 import ./scale { BasePairs, Scale }
 
 // `above` and `below` hold the end of the reference range that a band is beyond.
@@ -17,6 +18,15 @@ pub fn Reading.closest_size(self) -> BasePairs? {
   match self {
     :sized(size) | :above(size) | :below(size) => size
     :unmeasured => none
+  }
+}
+
+// Whether the band is beyond an end of the range, and this size is too.
+fn Reading.is_out_toward(self, size: BasePairs) -> Bool {
+  match self {
+    :above(end) => size > end
+    :below(end) => size < end
+    :sized(_) | :unmeasured => false
   }
 }
 
@@ -41,9 +51,10 @@ pub data Band { mark: Mark, reading: Reading }
 pub fn Band.is_clear_and_sized(self) -> Bool { not @mark.is_uncertain and @reading is :sized(_) }
 
 // `lane` is its position among all the outlined lanes, and `bands` are in the order of its marks.
-pub data Sample { lane: Size, name: Text, is_failed: Bool, bands: List<Band> }
+// It's cut off if it has a mark beyond an end of the range that doubted rungs have shortened.
+pub data Sample { lane: Size, name: Text, is_failed: Bool, bands: List<Band>, is_cut_off: Bool }
 
-pub fn Sample.of(at: Size, lane: Lane, scale: Scale?) -> Sample {
+pub fn Sample.of(at: Size, lane: Lane, scale: Scale?, full_range: [BasePairs]) -> Sample {
   claim result.lane == at and result.is_failed == lane.is_failed
   claim result.bands.size == lane.marks.size
   claim every i, band in result.bands { band.mark == lane.marks[i] }
@@ -73,7 +84,8 @@ pub fn Sample.of(at: Size, lane: Lane, scale: Scale?) -> Sample {
     },
   })
 
-  Sample { lane: at, name: display_name(at, lane), is_failed: lane.is_failed, bands }
+  is_cut_off = bands.any(band => full_range.any(size => band.reading.is_out_toward(size)))
+  Sample { lane: at, name: display_name(at, lane), is_failed: lane.is_failed, bands, is_cut_off }
 }
 
 // With no clear band in range, there's nothing to show that the lane worked, or has been looked at.
@@ -91,6 +103,14 @@ pub spec fn is_measured_in(sample: Sample, lane: Lane, calibration: Calibration?
     } else {
       band.reading is :unmeasured
     }
+  }
+}
+
+// An end is shortened if every ladder in use has a size that lies farther out.
+pub spec fn is_past_shortened_end(band: Band, lanes: [Lane]) -> Bool {
+  any size: BasePairs {
+    is_ladder_size(lanes, size)
+      and ((band.reading is :above(top) and top < size) or (band.reading is :below(bottom) and bottom > size))
   }
 }
 
@@ -117,11 +137,16 @@ pub fn samples_in(lanes: [Lane], calibration: Calibration?) -> List<Sample> {
   }
 
   claim every sample in result { is_measured_in(sample, lanes[sample.lane], calibration) }
+  claim every sample in result {
+    sample.is_cut_off == sample.bands.any(band => is_past_shortened_end(band, lanes))
+  }
 
+  full_range = reference.full_range(lanes)
   var samples = List<Sample>()
   for at, lane in lanes {
     if lane.role is not :plant { continue }
-    samples.push(Sample.of(at, lane, calibration.map(it => it.scale_at(lane.outline.middle()))))
+    scale = calibration.map(it => it.scale_at(lane.outline.middle()))
+    samples.push(Sample.of(at, lane, scale, full_range))
   }
 
   samples

@@ -25,6 +25,15 @@ fn summary(pair: Pair) -> Text {
   }
 }
 
+fn explain_cut_off(pair: Pair) -> Text {
+  names = [pair.first, pair.second]
+    .filter_map(at => findings.table.rows.get(at)?.sample)
+    .filter(sample => sample.is_cut_off)
+    .map(sample => sample.name)
+  marks = if names.size == 1 { "has a mark" } else { "have marks" }
+  "Doubted reference marks have shortened the range, and {names.join(" and ")} {marks} beyond it. The plants may differ there."
+}
+
 pub view Comparison(pair: Pair, calibration: Calibration) {
   live warp = Warp { calibration }
   live groups = findings.table.groups.list
@@ -60,6 +69,7 @@ pub view Comparison(pair: Pair, calibration: Calibration) {
       <Strip warp={@warp} span={@span} x={comparing.middle_of(pair.second)}/>
     </div>
     <p>{summary(pair)}</p>
+    if pair.is_cut_off and pair.verdict() == :match_with_gaps { <p>{explain_cut_off(pair)}</p> }
   </figure>
 }
 
