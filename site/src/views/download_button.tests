@@ -1,5 +1,5 @@
-import test_tabs
-import ../driving { exported, open_with }
+import test_tabs { css }
+import ../driving { click_gel, exported, open_scored, open_with }
 import ../rules/examples { small_scoring }
 
 with test_tabs
@@ -45,4 +45,18 @@ test "a name can't run as a formula in a spreadsheet" {
   scoring.change_lane(1, lane => lane.name = "=SUM(A1)")
   (_, rows) = exported(open_with(scoring), "Export table")
   expect rows[1].contains("SUM(A1)") and not rows[1].starts_with("=")
+}
+
+test "a flagged lane is exported with its warning, until it's said to have failed" {
+  set_time_limit(120s)
+  tab = open_scored()
+  click_gel(tab, 1084, 24)
+  [warning] = tab.texts(css("aside .alert")) else panic("WN511 is flagged")
+  (_, table) = exported(tab, "Export table")
+  expect table[0].ends_with(" bp|warning") and table[1..16].all(row => row.ends_with("|"))
+  expect table[16] == "WN511|19|0|0|0|0|0|0|0|0|0|0|0|0|1|0|0|{warning}"
+  bands = exported(tab, "Export bands and notes").1.filter(row => row.starts_with("WN511|"))
+  expect bands.size == 2 and bands.all(row => row.ends_with("|{warning}"))
+  tab.click("This lane failed")
+  expect exported(tab, "Export table").1[16] == "WN511|19|{"?|".repeat(15)}"
 }
