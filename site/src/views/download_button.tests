@@ -1,6 +1,6 @@
-import test_tabs { css }
+import test_tabs { BrowserTab, css }
 import ../driving { click_gel, exported, open_scored, open_with }
-import ../rules/examples { small_scoring }
+import ../rules/examples { ladder_at, lane_at, small_scoring }
 
 with test_tabs
 
@@ -59,4 +59,45 @@ test "a flagged lane is exported with its warning, until it's said to have faile
   expect bands.size == 2 and bands.all(row => row.ends_with("|{warning}"))
   tab.click("This lane failed")
   expect exported(tab, "Export table").1[16] == "WN511|19|{"?|".repeat(15)}"
+}
+
+// What each lane's panel warns of, by the lane's heading, and which of those are references.
+fn warnings_shown(tab: BrowserTab) -> (Map<Text, Text>, List<Text>) {
+  var warnings = Map<Text, Text>(), references = List<Text>()
+  for _ in 0..tab.count(css(".lane")) {
+    tab.press("]")
+    lane = tab.texts(css("aside h2"))[0].lower_ascii()
+    warning = tab.texts(css("aside .alert")).first() else continue
+    warnings[lane] = warning
+    if tab.value("Contains") != "" { references.push(lane) }
+  }
+
+  (warnings, references)
+}
+
+test "every row that names a plant, in every file, has what the page warns of for it" {
+  set_time_limit(120s)
+
+  // Two references are flagged, one of which isn't in use. A third failed, so it isn't.
+  var scoring = small_scoring(), failed = ladder_at(1140)
+  failed.is_failed = true
+  scoring.add_lane(lane_at(412, [100], role: :reference(:mass)))
+  scoring.add_lane(failed)
+  tab = open_with(scoring)
+  (warnings, references) = warnings_shown(tab)
+  expect references.size == 2 and warnings.size == 6
+  checks = references.map(lane => "Check reference {lane}.")
+
+  for kind in Export.all {
+    rows = exported(tab, kind.label).1.map(row => row.split('|').list().map(cell => Text(cell)))
+    for at, heading in rows[0] {
+      side = heading.strip_prefix("lane") else continue
+      expect rows[0].has("warning{side}") and rows.size > 1
+      column = rows[0].find("warning{side}") else continue
+      for row in rows[1..] {
+        own = warnings.get("lane {row[at]}").map(warning => "{warning} ") else ""
+        expect row[column] == own + checks.join(" ")
+      }
+    }
+  }
 }
