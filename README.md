@@ -12,8 +12,6 @@ it to site/dist.
 
 The claims permit each of these, and the brief doesn't settle them.
 
-1. **Should a flagged lane count as missing data until you've reviewed it?** Today a flag changes no
-   result, and isn't exported. So a smeared lane's gaps are `0` until you say that it failed.
 3. **Should the tolerance stop at 1.5%?** A pixel is about 0.6% of a size. True duplicates are told
    apart on 291 of 300 gels at 0.5%, on 70 at 1%, and on none at 1.5%. There's no warning.
 4. **Should a doubted rung be dropped from every ladder?** Doubting all of one ladder's inner rungs
@@ -72,6 +70,9 @@ Where the brief is silent, the page decides as follows.
 - A lane is flagged if it isn't over just one well, has no name or another well's, or is labeled
   as a ladder that the loading sheet doesn't have there.
 - A lane is flagged as a likely failure if it's empty, smeared, or has under half the usual bands.
+- A flag changes no result, since only you can say that a lane failed. But **every exported row that
+  names a plant has its warnings,** in the last column, or the last two for a pair. The cell has the
+  lane's own warning, and then `Check reference lane N.` for each flagged reference, from the left.
 
 ## Saved work
 

@@ -80,6 +80,21 @@ pub fn concern_about(
   none
 }
 
+// What's exported with each lane's plant: its own warning, and a pointer to each flagged reference,
+// since every size depends on those. `concerns` has one for each lane.
+pub fn export_warnings(lanes: [Lane], concerns: [Concern?]) -> List<Text> {
+  var checks = List<Text>()
+  for at, lane in lanes {
+    if lane.role is :reference(_) and concerns[at] is not none {
+      checks.push("Check reference lane {at + 1}.")
+    }
+  }
+
+  concerns.map(concern => {
+    if concern is some(own) { ([own.advice()] + checks).join(" ") } else { checks.join(" ") }
+  })
+}
+
 // She may call a plant what she likes, but a lane that's been moved still has its old well's name.
 fn conflict_with_sheet(lane: Lane, gel: Gel) -> Concern? {
   if assist.needs_label(lane, gel) { return :unlabeled_ladder }

@@ -1,4 +1,4 @@
-// The results as CSV files.
+// The results as CSV files. Each takes `warnings`, which has the warning cell for each lane.
 import csv
 import ./analysis { Analysis }
 import ./presence { Row, Table }
@@ -12,24 +12,25 @@ fn new_sheet(formats: List<csv.ColumnFormat>) -> csv.Writer {
 fn lane_number(row: Row) -> Text { "{row.sample.lane + 1}" }
 
 // A row for each plant, with 1 for present, 0 for absent and ? for missing.
-pub fn presence(table: Table) -> Text {
+pub fn presence(table: Table, warnings: [Text]) -> Text {
   var sheet = new_sheet([:words])
-  sheet.write_row(["plant", "lane"] + table.groups.list.map(group => "{group.size()} bp"))
+  sheet.write_row(
+    ["plant", "lane"] + table.groups.list.map(group => "{group.size()} bp") + ["warning"]
+  )
   for row in table.rows {
-    sheet.write_row(
-      [row.sample.name, lane_number(row)] + row.calls.map(call => Text(call.symbol()))
-    )
+    calls = row.calls.map(call => Text(call.symbol()))
+    sheet.write_row([row.sample.name, lane_number(row)] + calls + [warnings[row.sample.lane]])
   }
 
   sheet.take_text()
 }
 
 // Every pair that can't be told apart, including those with too little data.
-pub fn pairs(analysis: Analysis) -> Text {
+pub fn pairs(analysis: Analysis, warnings: [Text]) -> Text {
   var sheet = new_sheet([:words, :general, :words])
   sheet.write_row([
     "plant A", "lane A", "plant B", "lane B", "evidence", "shared bands", "groups compared",
-    "groups missing",
+    "groups missing", "warning A", "warning B",
   ])
   for pair in analysis.pairs {
     (a, b) = (analysis.table.rows[pair.first], analysis.table.rows[pair.second])
@@ -42,6 +43,8 @@ pub fn pairs(analysis: Analysis) -> Text {
       "{pair.count(:both_present)}",
       "{pair.compared()}",
       "{pair.count(:unknown)}",
+      warnings[a.sample.lane],
+      warnings[b.sample.lane],
     ])
   }
 
@@ -49,9 +52,11 @@ pub fn pairs(analysis: Analysis) -> Text {
 }
 
 // A row for each band that's marked in a plant's lane, with its note.
-pub fn bands(table: Table) -> Text {
+pub fn bands(table: Table, warnings: [Text]) -> Text {
   var sheet = new_sheet([:words, :general, :general, :general, :general, :general, :words])
-  sheet.write_row(["plant", "lane", "depth (px)", "size (bp)", "group (bp)", "status", "note"])
+  sheet.write_row([
+    "plant", "lane", "depth (px)", "size (bp)", "group (bp)", "status", "note", "warning",
+  ])
   for row in table.rows {
     for band in row.sample.bands {
       sheet.write_row([
@@ -62,6 +67,7 @@ pub fn bands(table: Table) -> Text {
         table.group_of(band).map(at => "{table.groups.list[at].size()}") else "",
         status(row, band),
         band.mark.note,
+        warnings[row.sample.lane],
       ])
     }
   }

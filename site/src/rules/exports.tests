@@ -36,6 +36,9 @@ fn scoring_with(plants: [Plant], tolerance: Tolerance) -> Scoring {
   scoring
 }
 
+// Each lane has its own.
+const warnings = List.filled_by(7, at => "{awkward_text}!{at}")
+
 fn cells(file: Str) -> List<List<Text>> { csv.rows(file, ',') }
 
 // The size at a depth, by the ladder that `ladder_at` makes.
@@ -67,14 +70,14 @@ test "the bands' file has each mark as she made it, with a size and a group just
   tolerance: Tolerance,
 ) {
   scoring = scoring_with(plants, tolerance)
-  var rows = cells(bands(Analysis.of(scoring).table))[1..].list()
+  var rows = cells(bands(Analysis.of(scoring).table, warnings))[1..].list()
   for at, lane in scoring.lanes {
     if at == 0 { continue }
     for mark in lane.marks {
       row = rows.remove(0)
       size = if lane.is_failed { none } else { model_size(mark.depth) }
       expect row[..4] == [lane.name, "{at + 1}", "{mark.depth}", size.map(it => "{it}") else ""]
-      expect row[4].is_empty() == (size is none) and row[6] == mark.note
+      expect row[4].is_empty() == (size is none) and row[6..] == [mark.note, warnings[at]]
       certainty = if mark.is_uncertain { "uncertain" } else { "certain" }
       reach = if size is none { "; beyond the references" } else { "" }
       expect row[5] == if lane.is_failed { "failed lane" } else { "{certainty}{reach}" }
@@ -91,14 +94,14 @@ test "the table's file follows from the marks, and from the groups in the bands'
   scoring = scoring_with(plants, tolerance)
   table = Analysis.of(scoring).table
   var members = Map<Int, List<Int>>()
-  for row in cells(bands(table))[1..] {
+  for row in cells(bands(table, warnings))[1..] {
     if row[3].to_int() is some(size) and row[4].to_int() is some(group) {
       members.get_or_insert(group, []).push(size)
     }
   }
 
   names = members.keys().sorted().reversed()
-  var expected = [["plant", "lane"] + names.map(name => "{name} bp")].list()
+  var expected = [["plant", "lane"] + names.map(name => "{name} bp") + ["warning"]].list()
   for at, lane in scoring.lanes {
     if at == 0 { continue }
     calls = names.map(name => {
@@ -110,19 +113,19 @@ test "the table's file follows from the marks, and from the groups in the bands'
       }
     })
 
-    expected.push([lane.name, "{at + 1}"] + calls)
+    expected.push([lane.name, "{at + 1}"] + calls + [warnings[at]])
   }
 
-  expect cells(presence(table)) == expected
+  expect cells(presence(table, warnings)) == expected
 }
 
 test "the pairs' file follows from the table's file" (plants: Plants, tolerance: Tolerance) {
   analysis = Analysis.of(scoring_with(plants, tolerance))
-  rows = cells(presence(analysis.table))[1..].list()
+  rows = cells(presence(analysis.table, warnings))[1..].list()
   var expected = List<List<Text>>()
   for i, a in rows {
     for b in rows[i + 1..] {
-      both = List.filled_by(a.size - 2, column => a[column + 2] + b[column + 2])
+      both = List.filled_by(a.size - 3, column => a[column + 2] + b[column + 2])
       if both.has("10") or both.has("01") { continue }
       (shared, missing) = (both.count(it => it == "11"), both.count(it => it.has('?')))
       evidence = if shared == 0 or missing > both.size - missing {
@@ -142,11 +145,13 @@ test "the pairs' file follows from the table's file" (plants: Plants, tolerance:
         "{shared}",
         "{both.size - missing}",
         "{missing}",
+        a[a.size - 1],
+        b[b.size - 1],
       ])
     }
   }
 
-  expect cells(pairs(analysis))[1..].sorted() == expected.sorted()
+  expect cells(pairs(analysis, warnings))[1..].sorted() == expected.sorted()
 }
 
 // The two plants share a band at 800 bp, and the second's other marks are all beyond the range.
@@ -167,6 +172,6 @@ test "a pair that agrees throughout has gaps just if a mark is beyond a doubted 
 
   has_gaps = spots.any(spot => doubts.any(doubted => doubted[if spot.0 { 0 } else { 3 }]))
   scoring = scoring_of([ladders[0], ladders[1], marked, lane_at(200, [300])])
-  expect cells(pairs(Analysis.of(scoring)))[1][4..8]
+  expect cells(pairs(Analysis.of(scoring), warnings))[1][4..8]
     == [if has_gaps { "Match with gaps" } else { "Identical" }, "1", "1", "0"]
 }

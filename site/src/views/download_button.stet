@@ -1,7 +1,9 @@
 // A button that saves some of the results as a CSV file.
 import browser
 import icons { Icon }
+import ../gel/review
 import ../rules/exports
+import ../state/editor
 import ../state/findings
 import ../state/notebook
 
@@ -12,10 +14,11 @@ pub table Export | label: Str {
 }
 
 fn download(kind: Export) {
+  warnings = review.export_warnings(editor.lanes, findings.concerns)
   contents = match kind {
-    :presence => exports.presence(findings.table)
-    :pairs => exports.pairs(findings.analysis)
-    :bands => exports.bands(findings.table)
+    :presence => exports.presence(findings.table, warnings)
+    :pairs => exports.pairs(findings.analysis, warnings)
+    :bands => exports.bands(findings.table, warnings)
   }
 
   // Without the mark at the start, Excel would garble any letter that isn't ASCII.

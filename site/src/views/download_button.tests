@@ -4,40 +4,52 @@ import ../rules/examples { ladder_at, lane_at, small_scoring }
 
 with test_tabs
 
+// The small scoring isn't true to the gel that it's opened on, so each lane that worked is flagged.
+const ladder_check = "Check reference lane 1."
+
+fn unmarked(count: Int) -> Text {
+  "The photograph shows {count} bands with no mark. An unmarked band counts as absent, so if in doubt, mark it as uncertain. {ladder_check}"
+}
+
+const ash = unmarked(6)
+const birch = unmarked(8)
+const cedar = unmarked(10)
+const nameless = "The loading sheet has WN197 here, but this lane has no name. {ladder_check}"
+
 test "the presence table is exported with ? for missing data" {
   (name, rows) = exported(open_with(small_scoring()), "Export table")
   expect name == "gel-1-typical-presence.csv"
   expect rows == [
-    "plant|lane|794 bp|400 bp|200 bp",
-    "Ash|2|1|1|0",
-    "Birch|3|1|1|0",
-    "Cedar|4|1|?|0",
-    "Lane 5|5|1|0|1",
-    "Elm|6|?|?|?",
+    "plant|lane|794 bp|400 bp|200 bp|warning",
+    "Ash|2|1|1|0|{ash}",
+    "Birch|3|1|1|0|{birch}",
+    "Cedar|4|1|?|0|{cedar}",
+    "Lane 5|5|1|0|1|{nameless}",
+    "Elm|6|?|?|?|{ladder_check}",
   ]
 }
 
 test "every pair is exported, even those that the page tucks away" {
   (_, rows) = exported(open_with(small_scoring()), "Export pairs")
   expect rows == [
-    "plant A|lane A|plant B|lane B|evidence|shared bands|groups compared|groups missing",
-    "Ash|2|Birch|3|Identical|2|3|0",
-    "Ash|2|Cedar|4|Match with gaps|1|2|1",
-    "Birch|3|Cedar|4|Match with gaps|1|2|1",
-    "Ash|2|Elm|6|Too little data|0|0|3",
-    "Birch|3|Elm|6|Too little data|0|0|3",
-    "Cedar|4|Elm|6|Too little data|0|0|3",
-    "Lane 5|5|Elm|6|Too little data|0|0|3",
+    "plant A|lane A|plant B|lane B|evidence|shared bands|groups compared|groups missing|warning A|warning B",
+    "Ash|2|Birch|3|Identical|2|3|0|{ash}|{birch}",
+    "Ash|2|Cedar|4|Match with gaps|1|2|1|{ash}|{cedar}",
+    "Birch|3|Cedar|4|Match with gaps|1|2|1|{birch}|{cedar}",
+    "Ash|2|Elm|6|Too little data|0|0|3|{ash}|{ladder_check}",
+    "Birch|3|Elm|6|Too little data|0|0|3|{birch}|{ladder_check}",
+    "Cedar|4|Elm|6|Too little data|0|0|3|{cedar}|{ladder_check}",
+    "Lane 5|5|Elm|6|Too little data|0|0|3|{nameless}|{ladder_check}",
   ]
 }
 
 test "the bands are exported with their notes, and with no size where they have none" {
   (_, rows) = exported(open_with(small_scoring()), "Export bands and notes")
   expect rows.size == 11
-  expect rows[3] == "Birch|3|302|789|794|certain|"
-  expect rows[5] == "Birch|3|650|||certain; beyond the references|"
-  expect rows[7] == `Cedar|4|400|400|400|uncertain|faint, "maybe" dust`
-  expect rows[10] == "Elm|6|500|||failed lane|"
+  expect rows[3] == "Birch|3|302|789|794|certain||{birch}"
+  expect rows[5] == "Birch|3|650|||certain; beyond the references||{birch}"
+  expect rows[7] == `Cedar|4|400|400|400|uncertain|faint, "maybe" dust|` + cedar
+  expect rows[10] == "Elm|6|500|||failed lane||{ladder_check}"
 }
 
 test "a name can't run as a formula in a spreadsheet" {
