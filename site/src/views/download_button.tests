@@ -1,5 +1,5 @@
 import test_tabs { BrowserTab, css }
-import ../driving { click_gel, exported, open_scored, open_with }
+import ../driving { click_gel, exported, open_scored, open_with, toggle_rungs }
 import ../rules/examples { ladder_at, lane_at, small_scoring }
 
 with test_tabs
@@ -112,4 +112,24 @@ test "every row that names a plant, in every file, has what the page warns of fo
       }
     }
   }
+}
+
+test "a ladder with doubted rungs is flagged, on the page and in the files, and sizing goes on" {
+  set_time_limit(120s)
+  tab = open_scored()
+  toggle_rungs(tab, ["1000", "900", "800", "700", "600", "500", "400", "300", "200"])
+  expect tab.texts(css("#results .alert"))
+    == ["Before you rely on these results, check lane 7, lane 19."]
+  expect tab.texts(css("aside .alert")) == [
+    "The marks for 1000, 900, 800, 700, 600, 500, 400, 300 and 200 bp are uncertain, so those sizes are left out for the whole gel. Confirm them, or say that the lane failed.",
+  ]
+  click_gel(tab, 468, 24)
+  expect tab.texts(css(".band")).filter(size => size != "No size").last() == "216"
+
+  check = "Check reference lane 7."
+  pair = exported(tab, "Export pairs").1.first_where(row => row.starts_with("WN275|8|WN422|12|"))
+  expect pair is some(row) and row.contains("|Identical|") and row.ends_with("|0|{check}|{check}")
+  click_gel(tab, 1084, 24)
+  [warning] = tab.texts(css("aside .alert")) else panic("WN511 is flagged")
+  expect exported(tab, "Export table").1[16].ends_with("|{warning} {check}")
 }
