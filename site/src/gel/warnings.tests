@@ -156,3 +156,24 @@ test "however it's marked, a smeared lane is flagged until she says that it fail
 
   expect flags(gel, sightings(gel, Photo.of(gel)), scoring, Analysis.of(scoring))[at]
 }
+
+test "whichever rungs are doubted, just those ladders are flagged, and no size moves unflagged" (
+  doubts: List<(u8, u8)>,
+) {
+  set_time_limit(120s)
+  gel = Gel(GelId { number: 1, quality: Quality.typical })
+  doubtless = scored(gel)
+  var scoring = copy doubtless
+  for (ladder, rung) in doubts {
+    scoring.change_lane([0, 6, 13, 19][ladder % 4], it => it.set_uncertain(rung % 11, true))
+  }
+
+  analysis = Analysis.of(scoring)
+  is_flagged = flags(gel, sightings(gel, Photo.of(gel)), scoring, analysis)
+  expect is_flagged.has(true) or analysis.table == Analysis.of(doubtless).table
+  for at, lane in scoring.lanes {
+    if lane.role is :reference(_) {
+      expect is_flagged[at] == lane.marks.any(mark => mark.is_uncertain)
+    }
+  }
+}
