@@ -14,8 +14,6 @@ The claims permit each of these, and the brief doesn't settle them.
 
 3. **Should the tolerance stop at 1.5%?** A pixel is about 0.6% of a size. True duplicates are told
    apart on 291 of 300 gels at 0.5%, on 70 at 1%, and on none at 1.5%. There's no warning.
-4. **Should a doubted rung be dropped from every ladder?** Doubting all of one ladder's inner rungs
-   shifts sizes by up to 12%, and flags no lane. The other ladders could stand in for it instead.
 5. **Should lanes be numbered by their wells?** Today they're counted among the outlines, so if a
    well is skipped, the exports' numbers aren't the loading sheet's.
 6. **Should Start over ask first?** Today only Undo brings the scoring back, and a reload ends that.
@@ -56,8 +54,9 @@ Where the brief is silent, the page decides as follows.
   Uncertain bands are grouped like the rest, and a failed lane's bands aren't sized at all.
 - A reference's marks get its ladder's sizes in order, so it's used only if it has one mark for each.
   An uncertain mark holds its place, but isn't measured from.
-- The reference range is made of the sizes that are certain in every reference that's used. If
-  that leaves fewer than two, each reference that has an uncertain mark is flagged.
+- The reference range is made of the sizes that are certain in every reference that's used. So each
+  of those that has an uncertain mark is flagged. Unless it has another flag, or there's no range
+  left, the warning names its doubted sizes, which are left out for the whole gel.
 - A lane to the left or right of all the references is sized by the nearest one, and is flagged.
   One between the only two is flagged too, since it takes three to follow the gel's curve.
 - Two plants can't be told apart if there's no group where one is present and the other absent. If

@@ -4,7 +4,7 @@ import ../rules/calibration { Calibration }
 import ../rules/lane { Lane }
 import ../rules/reference { Reference }
 import ../rules/sample { Sample }
-import ../rules/scale { Rung }
+import ../rules/scale { BasePairs, Rung }
 import ./assist
 import ./gel { Gel }
 import ./survey { Sighting }
@@ -19,6 +19,7 @@ pub type Concern =
   | miscounted(marked: Int, expected: Int)
   | misspaced
   | too_uncertain
+  | doubted(sizes: List<BasePairs>)
   | empty
   | sparse
   | smeared
@@ -29,6 +30,8 @@ pub type Concern =
 pub fn Concern.advice(self) -> Text {
   match self {
     :too_uncertain => "Nothing can be sized until two bands are certain in every reference. Confirm more of these, or say that the lane failed."
+    :doubted([size]) => "The mark for {size} bp is uncertain, so that size is left out for the whole gel. Confirm it, or say that the lane failed."
+    :doubted(sizes) => "The marks for {in_words(sizes)} bp are uncertain, so those sizes are left out for the whole gel. Confirm them, or say that the lane failed."
     :off_well =>
       "This outline isn't over the middle of just one well, so it's unclear whose bands these are."
     :unnamed(loaded) => "The loading sheet has {loaded} here, but this lane has no name."
@@ -48,6 +51,11 @@ pub fn Concern.advice(self) -> Text {
   }
 }
 
+// Lists two or more, as in "500, 300 and 150".
+fn in_words(sizes: [BasePairs]) -> Text {
+  "{sizes[..sizes.size - 1].map(size => "{size}").join(", ")} and {sizes[sizes.size - 1]}"
+}
+
 // `at` is the lane's position. Saying that a lane failed settles any concern about it.
 pub fn concern_about(
   at: Size,
@@ -63,14 +71,16 @@ pub fn concern_about(
 
   if Reference.of(lane) is some(found) and is_misspaced(found.rungs) { return :misspaced }
   if conflict_with_sheet(lane, gel) is some(concern) { return concern }
-  calibration = analysis.calibration else {
-    is_doubted = lane.role is :reference(_) and lane.marks.any(mark => mark.is_uncertain)
-    return if is_doubted { :too_uncertain } else { none }
-  }
-
+  doubted = doubted_sizes(lane)
+  calibration = analysis.calibration
+    else return if doubted.is_empty() { none } else { :too_uncertain }
   seen = sightings.filter(it => lane.outline.has(it.x))
   unmarked = seen.sum(it => count_unmarked(it, lane, calibration))
-  row = analysis.table.row_for(at) else return if unmarked > 0 { :misspaced } else { none }
+  row = analysis.table.row_for(at) else {
+    if unmarked > 0 { return :misspaced }
+    return if doubted.is_empty() { none } else { :doubted(doubted) }
+  }
+
   if not row.sample.is_scored() { return :empty }
   if 2 * sized_count(row.sample) < usual_count(analysis) { return :sparse }
   if seen.any(it => it.is_smeared) { return :smeared }
@@ -78,6 +88,13 @@ pub fn concern_about(
   if not calibration.surrounds(lane.outline.middle()) { return :uncorrected }
   if calibration.reference_count() < 3 { return :uncurved }
   none
+}
+
+// The sizes whose marks are uncertain, if this is a reference that's in use.
+fn doubted_sizes(lane: Lane) -> List<BasePairs> {
+  :reference(ladder) = lane.role else return []
+  found = Reference.of(lane) else return []
+  ladder.sizes().filter(size => found.depth_of(size) is none)
 }
 
 // What's exported with each lane's plant: its own warning, and a pointer to each flagged reference,
@@ -90,9 +107,8 @@ pub fn export_warnings(lanes: [Lane], concerns: [Concern?]) -> List<Text> {
     }
   }
 
-  concerns.map(concern => {
-    if concern is some(own) { ([own.advice()] + checks).join(" ") } else { checks.join(" ") }
-  })
+  shared = checks.join(" ")
+  concerns.map(concern => Text("{concern?.advice() else ""} {shared}".trim()))
 }
 
 // She may call a plant what she likes, but a lane that's been moved still has its old well's name.

@@ -57,9 +57,19 @@ test "whichever rungs are doubted, confirming those of the flagged ladders gives
   had_range = Calibration.of(lanes) is not none
   for at, concern in concerns(lanes) {
     if concern is none { continue }
-    expect not had_range and doubts[at].has(true)
+    expect doubts[at].has(true) and (concern == :too_uncertain) == not had_range
     lanes[at] = ladder_at(middles[at])
   }
 
   expect Calibration.of(lanes) is not none
+}
+
+test "a ladder's doubted sizes are named, unless it has another flag" {
+  var doubtful = ladder_at(76), misplaced = ladder_at(132)
+  doubtful.set_uncertain(1, true)
+  misplaced.set_uncertain(2, true)
+  [some(first), second] = concerns([doubtful, misplaced]) else panic("the first is flagged")
+  expect second == :mislabeled
+  expect first.advice()
+    == "The mark for 1200 bp is uncertain, so that size is left out for the whole gel. Confirm it, or say that the lane failed."
 }
