@@ -74,6 +74,11 @@ pub fn old_sheet(number: Int, scoring: Str) -> Text {
   `{"id":{"number":` + "{number}" + `,"quality":"typical"},"scoring":` + scoring + "}"
 }
 
+// These lanes as the first release wrote them, which allowed a tolerance from 5.
+pub fn old_scoring(scoring: Scoring, tolerance: Int) -> Text {
+  json.fill(`{"lanes": ?, "tolerance": ?}`, scoring.lanes, tolerance)
+}
+
 pub fn old_notebook(sheets: [Text]) -> Text {
   `{"last_opened":{"number":1,"quality":"typical"},"sheets":[` + sheets.join(",") + "]}"
 }

@@ -4,12 +4,18 @@ import ./assist { find_all_bands, label_references, outline_wells }
 import ./gel { Gel }
 import ./photo { Photo }
 
-// Scores a gel as a careful person would: with the page's help, and failing the lanes that failed.
-pub fn scored(gel: Gel) -> Scoring {
+// What the page's three helping buttons leave.
+pub fn assisted(gel: Gel) -> Scoring {
   var scoring = Scoring()
   outline_wells(edit scoring, gel)
   find_all_bands(edit scoring, Photo.of(gel))
   label_references(edit scoring, gel)
+  scoring
+}
+
+// Scores a gel as a careful person would: with the page's help, and failing the lanes that failed.
+pub fn scored(gel: Gel) -> Scoring {
+  var scoring = assisted(gel)
   for at, well in gel.wells {
     has_failed = well.load is :plant(plant) and plant.condition != :sound
     scoring.change_lane(at, it => it.is_failed = has_failed)

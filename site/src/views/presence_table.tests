@@ -1,5 +1,9 @@
 import test_tabs { BrowserTab, css, open_tab }
-import ../driving { click_gel, open_scored, open_with }
+import ../driving {
+  click_gel, old_notebook, old_scoring, old_sheet, open_old, open_scored, open_with,
+}
+import ../gel/examples as gels
+import ../gel/gel { Gel, GelId }
 import ../rules/examples { ladder_at, lane_at, scoring_of, small_scoring }
 
 with test_tabs
@@ -100,4 +104,14 @@ test "a stray click in an unmarked lane doesn't turn its missing data into absen
   tab.click("Bands")
   click_gel(tab, 132, 150)
   expect rows(tab)[0] == "A 2 ? ? 0 2"
+}
+
+test "a scoring that was saved at 0.5% opens at 1.5%, and the slider goes no lower" {
+  set_time_limit(120s)
+  scoring = gels.assisted(Gel(GelId { number: 1, quality: :typical }))
+  tab = open_old(old_notebook([old_sheet(1, old_scoring(scoring, 5))]))
+  expect tab.texts(css("a[href='#results']")) == ["2 possible duplicates"]
+  expect tab.is_visible("Group sizes within 1.5%") and tab.count(css(".mark")) == 174
+  tab.press_in("Tolerance", "left")
+  expect tab.value("Tolerance") == "15" and tab.attribute("Tolerance", "min") == "15"
 }
