@@ -1,5 +1,7 @@
 import ../rules/analysis { Analysis }
 import ../rules/lane { Mark }
+import ../rules/scoring { Tolerance }
+import ./answers
 import ./examples { scored }
 import ./gel { GelId, Quality }
 import ./review
@@ -42,6 +44,21 @@ test "the whole method agrees with what was really loaded" {
   })
 
   expect gel.true_duplicates().all(duplicate => listed.has(duplicate))
+}
+
+test "no tolerance that a scoring can have tells true duplicates apart" {
+  set_time_limit(120s)
+  gel = Gel(GelId {
+    number: each(1..=5),
+    quality: each(Quality.tidy, Quality.typical, Quality.rough),
+  })
+
+  var scoring = scored(gel)
+  for thousandths in 0..=1000 {
+    scoring.tolerance = Tolerance.of(thousandths) else continue
+    found = answers.answers(gel, scoring, Analysis.of(scoring))
+    expect found.all(answer => answer.outcome != :missed)
+  }
 }
 
 test "helping twice adds nothing, and what was done by hand is kept" {
