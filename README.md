@@ -12,8 +12,6 @@ it to site/dist.
 
 The claims permit each of these, and the brief doesn't settle them.
 
-3. **Should the tolerance stop at 1.5%?** A pixel is about 0.6% of a size. True duplicates are told
-   apart on 291 of 300 gels at 0.5%, on 70 at 1%, and on none at 1.5%. There's no warning.
 5. **Should lanes be numbered by their wells?** Today they're counted among the outlines, so if a
    well is skipped, the exports' numbers aren't the loading sheet's.
 6. **Should Start over ask first?** Today only Undo brings the scoring back, and a reload ends that.
@@ -52,6 +50,8 @@ Where the brief is silent, the page decides as follows.
   counts as absent, so the lane is flagged if the photograph shows one in the range.
 - A group's largest and smallest sizes differ by no more than the tolerance, which starts at 3%.
   Uncertain bands are grouped like the rest, and a failed lane's bands aren't sized at all.
+- The tolerance is from 1.5% to 10%, since a finer one tells true duplicates apart. A scoring that
+  was saved with less opens at 1.5%, with all else kept.
 - A reference's marks get its ladder's sizes in order, so it's used only if it has one mark for each.
   An uncertain mark holds its place, but isn't measured from.
 - The reference range is made of the sizes that are certain in every reference that's used. So each

@@ -92,5 +92,5 @@ pub fn open_old(notebook: Str) -> BrowserTab {
 
 // Opens the first gel with this scoring saved for it.
 pub fn open_with(scoring: Scoring) -> BrowserTab {
-  open_old(old_notebook([old_sheet(1, json.encode(scoring))]))
+  open_old(old_notebook([old_sheet(1, old_scoring(scoring, scoring.tolerance))]))
 }

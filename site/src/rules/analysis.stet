@@ -55,7 +55,8 @@ pub fn Analysis.of(scoring: Scoring) -> Analysis {
   }
 
   claim every row in result.table.rows {
-    row.sample.is_cut_off == row.sample.bands.any(band => is_past_shortened_end(band, scoring.lanes))
+    row.sample.is_cut_off
+      == row.sample.bands.any(band => is_past_shortened_end(band, scoring.lanes))
   }
 
   // So no size is a guess from beyond what the references show.

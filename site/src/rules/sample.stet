@@ -110,7 +110,8 @@ pub spec fn is_measured_in(sample: Sample, lane: Lane, calibration: Calibration?
 pub spec fn is_past_shortened_end(band: Band, lanes: [Lane]) -> Bool {
   any size: BasePairs {
     is_ladder_size(lanes, size)
-      and ((band.reading is :above(top) and top < size) or (band.reading is :below(bottom) and bottom > size))
+      and ((band.reading is :above(top) and top < size)
+        or (band.reading is :below(bottom) and bottom > size))
   }
 }
 

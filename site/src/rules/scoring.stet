@@ -4,7 +4,10 @@ import ./frame
 import ./lane { Lane, Outline }
 
 // How far apart two sizes may be and still count as the same, in thousandths of the smaller.
-pub type Tolerance = Int where 5 <= it <= 100
+// A pixel is about 6 of those, so a finer one would tell two readings of one band apart.
+pub type Tolerance = Int where finest_tolerance <= it <= 100
+
+pub const finest_tolerance = 15
 
 pub type Scoring { pub readonly lanes: List<Lane> = [], pub tolerance: Tolerance = 30 }
   // The lanes go from left to right and never overlap, so no band is in two of them.
@@ -13,7 +16,27 @@ pub type Scoring { pub readonly lanes: List<Lane> = [], pub tolerance: Tolerance
     every earlier in 0..later { @lanes[earlier].outline.right <= @lanes[later].outline.left }
   }
 
-pub Scoring is Json { is_saved = true }
+pub Scoring is Json {
+  is_saved = true
+  version = 2
+
+  fn upgrade(take old: ScoringV1) -> Scoring {
+    claim result.lanes == old.lanes and result.tolerance == max(old.tolerance, 15)
+
+    Scoring { lanes: old.lanes, tolerance: max(old.tolerance, finest_tolerance) }
+  }
+}
+
+// This is Scoring as the first release saved it, with a tolerance that could be finer.
+type ToleranceV1 = Int where 5 <= it <= 100
+
+type ScoringV1 { lanes: List<Lane> = [], tolerance: ToleranceV1 = 30 }
+  // allow(slow-guard): no more than a hundred lanes fit across the gel.
+  claim every later in 0..@lanes.size {
+    every earlier in 0..later { @lanes[earlier].outline.right <= @lanes[later].outline.left }
+  }
+
+pub ScoringV1 is Json
 
 pub fn Scoring.new() -> Scoring { Scoring {} }
 

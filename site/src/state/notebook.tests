@@ -1,6 +1,5 @@
-import json
 import test_tabs { BrowserTab, css, open_tab }
-import ../driving { click_gel, lane_names, old_notebook, old_sheet, open_old, run_gel }
+import ../driving { click_gel, lane_names, old_notebook, old_scoring, old_sheet, open_old, run_gel }
 import ../rules/examples { lane_at, scoring_of }
 
 with test_tabs
@@ -10,7 +9,7 @@ const overlapping =
 
 // A scoring of one lane, with two marks.
 fn one_lane(name: Str) -> Text {
-  json.encode(scoring_of([lane_at(132, [300, 400], name: name)]))
+  old_scoring(scoring_of([lane_at(132, [300, 400], name: name)]), 30)
 }
 
 fn notices(tab: BrowserTab) -> List<Text> { tab.texts(css("main > .alert")) }

@@ -1,4 +1,4 @@
-import ../driving { old_notebook, old_sheet }
+import ../driving { old_notebook, old_scoring, old_sheet }
 import ../rules/examples { small_scoring }
 
 type Place = Int where 0 <= it <= 2
@@ -20,7 +20,7 @@ test "whatever is cut from one gel's sheet or put in it, the others are read who
 ) {
   var scoring = small_scoring()
   scoring.change_lane(1, lane => lane.annotate(0, `{"id":{"number":2},"tolerance":30}}`))
-  var sheets = [1, 2, 3].map(number => old_sheet(number, json.encode(scoring)))
+  var sheets = [1, 2, 3].map(number => old_sheet(number, old_scoring(scoring, 30)))
   sound = copy sheets[place]
   from = Int(start) * 7 % sound.size
   sheets[place] = sound[..from] + junk.text + sound[min(from + length, sound.size)..]
@@ -34,4 +34,13 @@ test "whatever is cut from one gel's sheet or put in it, the others are read who
       found?.scoring == scoring
     }
   }
+}
+
+test "a tolerance under 1.5% is raised to that, and all else is kept, even beside a damaged gel" {
+  (saved, opened) = each((5, 15), (14, 15), (15, 15), (20, 20), (100, 100))
+  sheet = old_sheet(1, old_scoring(small_scoring(), saved))
+  other = old_sheet(2, each("\{}", "7", `{"lanes`))
+  var expected = small_scoring()
+  expected.tolerance = opened
+  expect read(old_notebook([sheet, other]))?.sheets[0].scoring == expected
 }

@@ -26,12 +26,14 @@ test "the table has each plant's calls and totals, and no row for the reference"
 }
 
 test "a tighter tolerance splits a group, and Undo joins it again" {
-  tab = open_with(small_scoring())
-  tab.type("Tolerance", "10")
-  expect headings(tab) == "Plant Lane 800 789 400 200 Present Missing"
-  expect rows(tab)[1] == "Birch 3 0 1 1 0 2 0" and tab.is_visible("Group sizes within 1.0%")
+  var scoring = small_scoring()
+  scoring.change_lane(2, birch => birch.move_mark(0, 303))
+  tab = open_with(scoring)
+  tab.type("Tolerance", "15")
+  expect headings(tab) == "Plant Lane 800 784 400 200 Present Missing"
+  expect rows(tab)[1] == "Birch 3 0 1 1 0 2 0" and tab.is_visible("Group sizes within 1.5%")
   tab.click("Undo")
-  expect headings(tab) == "Plant Lane 794 400 200 Present Missing"
+  expect headings(tab) == "Plant Lane 792 400 200 Present Missing"
     and tab.value("Tolerance") == "30"
 }
 

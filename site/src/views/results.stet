@@ -1,5 +1,6 @@
 // What the scoring shows, below the gel.
 import icons { Icon }
+import ../rules/scoring { finest_tolerance }
 import ../state/commands
 import ../state/comparing
 import ../state/editor
@@ -102,7 +103,7 @@ view ToleranceField() {
       type="range"
       aria-label="Tolerance"
       aria-valuetext={@percent}
-      min="5"
+      min={finest_tolerance}
       max="100"
       step="5"
       value={@tolerance}
