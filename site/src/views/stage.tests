@@ -1,5 +1,5 @@
 import test_tabs { BrowserTab, css, open_tab, wait }
-import ../driving { begin_drag, click_gel, drag_gel, lane_names, number_in, point_at }
+import ../driving { begin_drag, click_gel, drag_gel, exported, lane_names, number_in, point_at }
 
 with test_tabs
 
@@ -156,4 +156,22 @@ test "a hand that shakes during a click doesn't move the mark" {
   before = selected_mark(tab)
   drag_gel(tab, (132, 235), (132, 237))
   expect before is not none and selected_mark(tab) == before
+}
+
+fn lane_numbers(tab: BrowserTab) -> List<Text> { tab.texts(css(".lane-number")) }
+
+test "when wells are skipped, the lanes still have the loading sheet's numbers" {
+  set_time_limit(120s)
+  tab = open_tab("/")
+  for x in [76, 412, 468, 692, 804, 1140] { click_gel(tab, x, 70) }
+  for button in ["Find bands", "Label ladders"] { tab.click(button) }
+  expect lane_numbers(tab) == ["1", "7", "8", "12", "14", "20"]
+  expect exported(tab, "Export pairs").1[1..] == ["WN275|8|WN422|12|Identical|7|7|0||"]
+  click_gel(tab, 468, 24)
+  tab.type("Name", "")
+  expect tab.is_visible("Lane 8 and WN422")
+
+  // The third and fourth wells are at 188 and 244.
+  drag_gel(tab, (200, 300), (232, 300))
+  expect selected_edges(tab) == (200.0, 232.0) and tab.texts(css("aside h2")) == ["Lane 3"]
 }
