@@ -1,5 +1,6 @@
 import test_tabs { css, open_tab }
-import ./driving { glow_at, open_scored }
+import ./driving { exported, glow_at, open_scored, open_with }
+import ./rules/examples { ladder_at, lane_at, scoring_of }
 
 with test_tabs
 
@@ -33,4 +34,44 @@ test "random use of a scored gel breaks nothing" {
   tab = open_scored()
   tab.set_frame_rate(4)
   tab.run_random_steps(40)
+}
+
+// No lane here has its well's number for its position, and two share the tenth well, at 580.
+test "every place that numbers a lane gives its well, and two lanes with one number stay two" {
+  set_time_limit(120s)
+  tab = open_with(scoring_of([
+    lane_at(188, [300]),
+    ladder_at(412),
+    lane_at(568, [300, 400]),
+    lane_at(592, [300, 500]),
+    lane_at(1180, [300]),
+  ]))
+  numbers = [3, 7, 10, 10, 20]
+  expect tab.texts(css(".lane-number")) == numbers.map(number => "{number}")
+  expect tab.texts(css("#results .alert button")) == numbers.map(number => "lane {number}")
+  for number in numbers {
+    tab.press("]")
+    expect tab.texts(css("aside h2")) == ["Lane {number}"]
+  }
+
+  expect tab.texts(css("#presence tbody tr")) == [
+    "Lane 3 3 1 0 0 1 0",
+    "Lane 10 10 1 1 0 2 0",
+    "Lane 10 10 1 0 1 2 0",
+    "Lane 20 20 1 0 0 1 0",
+  ]
+  expect tab.texts(css("[aria-label='Upper plant'] option"))
+    == [3, 10, 10, 20].map(number => "Lane {number} (lane {number})")
+  expect tab.texts(css("#pairs tbody button")) == ["Lane 3 and Lane 20"]
+  expect exported(tab, "Export pairs").1[1].starts_with("Lane 3|3|Lane 20|20|")
+  for (button, plants) in [
+    ("Export table", [3, 10, 10, 20].list()),
+    ("Export bands and notes", [3, 10, 10, 10, 10, 20].list()),
+  ] {
+    rows = exported(tab, button).1[1..].list()
+    expect rows.size == plants.size
+    for i, row in rows {
+      expect row.starts_with("Lane {plants[i]}|{plants[i]}|") and row.ends_with(" lane 7.")
+    }
+  }
 }

@@ -1,3 +1,7 @@
+import ../rules/analysis { Analysis }
+import ../rules/examples { scoring_of }
+import ../rules/lane { Lane, Outline }
+
 test "an id always makes the same gel, and the next number makes another" {
   id = GelId { number: 7, quality: :typical }
   expect Gel(id) == Gel(id)
@@ -38,4 +42,17 @@ test "each gel's bands stay where they were when scorings of it were saved" {
   })
 
   expect totals == ["190288410", "185337504", "185189209"]
+}
+
+test "wherever a nameless lane is, it's called after the nearest well, or the left one on a tie" {
+  wells = Gel(GelId { number: 1, quality: :typical }).wells
+  for left in 0..=frame.width {
+    for width in [12, 13, 48, 301] {
+      outline = Outline.of(left, left + width) else continue
+      distances = wells.map(well => (F64(well.x) - F64(left) - F64(width) / 2.0).abs())
+      nearest = distances.find_where(it => distances.all(other => it <= other)) else panic("one is")
+      expect Analysis.of(scoring_of([Lane(outline)])).table.rows[0].sample.name
+        == "Lane {nearest + 1}"
+    }
+  }
 }
