@@ -12,8 +12,6 @@ it to site/dist.
 
 The claims permit each of these, and the brief doesn't settle them.
 
-5. **Should lanes be numbered by their wells?** Today they're counted among the outlines, so if a
-   well is skipped, the exports' numbers aren't the loading sheet's.
 6. **Should Start over ask first?** Today only Undo brings the scoring back, and a reload ends that.
 
 ## Using it
@@ -65,7 +63,9 @@ Where the brief is silent, the page decides as follows.
 - An end of the range is *shortened* if it would lie farther out were every reference's marks
   certain. If either plant has a mark beyond such an end, certain or not, a pair that would be
   "identical" is a "match with gaps", with the same counts, and the comparison says why.
-- Each lane is one plant, even if two have the same name.
+- A lane has the number of the well nearest its middle, or the left one on a tie. That's so on the
+  page and in the files, and a plant with no name is called "Lane N".
+- Each lane is one plant, even if two have the same name or number.
 - A lane is flagged if it isn't over just one well, has no name or another well's, or is labeled
   as a ladder that the loading sheet doesn't have there.
 - A lane is flagged as a likely failure if it's empty, smeared, or has under half the usual bands.
@@ -118,6 +118,8 @@ The claims about editing cover only calls that don't panic.
 
 - Each plant's lane has just one row, with the marks that were made in it, and a reference has none.
   A failed lane's row is all missing data.
+- A row's lane number is that of the nearest well, or the left one on a tie. That the page and the
+  files show this number is only tested.
 - Groups never overlap, and each band that has a size is in exactly one. No group is wider than the
   scoring's tolerance, and no two neighbors could be joined within it.
 - A plant is present in a group just when its lane worked and has a certain band in that group.

@@ -1,7 +1,7 @@
 // Makes up a gel from its number: what was loaded in each well, and how unevenly it ran.
 import math { tau }
 import random { Rng }
-import ../rules/frame
+import ../rules/frame { well_count }
 import ../rules/ladder { Ladder }
 import ./plants { Fragment, Plant }
 
@@ -47,11 +47,8 @@ const rare_species: List<Species> = [
   Species { latin: "Lotus berthelotii", common: "Parrot's beak", initials: "LB" },
 ]
 
-pub const well_count = 20
 pub const well_width = 40
 pub const well_depth = 76
-const well_pitch = 56
-const first_well = 76
 const ladder_wells = [0, 6, 13, 19]
 
 pub type Load = ladder | plant(Plant)
@@ -81,7 +78,7 @@ pub fn Gel.new(id: GelId) -> Gel {
   var wells = List<Well>()
   for i in 0..well_count {
     load: Load = if ladder_wells.has(i) { :ladder } else { :plant(collection.remove(0)) }
-    wells.push(Well { x: first_well + i * well_pitch, load })
+    wells.push(Well { x: frame.well_middle(i + 1), load })
   }
 
   ladder = Ladder.all[(id.number - 1) % Ladder.all.size]

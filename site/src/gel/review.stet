@@ -103,7 +103,7 @@ pub fn export_warnings(lanes: [Lane], concerns: [Concern?]) -> List<Text> {
   var checks = List<Text>()
   for at, lane in lanes {
     if lane.role is :reference(_) and concerns[at] is not none {
-      checks.push("Check reference lane {at + 1}.")
+      checks.push("Check reference lane {lane.number()}.")
     }
   }
 

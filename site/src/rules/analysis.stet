@@ -39,6 +39,10 @@ pub fn Analysis.of(scoring: Scoring) -> Analysis {
     row.sample.bands.map(band => band.mark) == scoring.lanes[row.sample.lane].marks
   }
 
+  claim every row in result.table.rows {
+    row.sample.number == scoring.lanes[row.sample.lane].number()
+  }
+
   claim result.table.tolerance == scoring.tolerance
 
   // No lane has two rows, and a reference has none.

@@ -9,7 +9,7 @@ fn new_sheet(formats: List<csv.ColumnFormat>) -> csv.Writer {
   csv.Writer.for_people(',', columns: formats)
 }
 
-fn lane_number(row: Row) -> Text { "{row.sample.lane + 1}" }
+fn lane_number(row: Row) -> Text { "{row.sample.number}" }
 
 // A row for each plant, with 1 for present, 0 for absent and ? for missing.
 pub fn presence(table: Table, warnings: [Text]) -> Text {

@@ -19,11 +19,12 @@ type Plants = List<Plant> where it.size <= 6
 // It would shift the cells after it, if it weren't quoted.
 const awkward_text = "a, \"b\"\nc"
 
+// The plants are in every other well, from the third.
 fn scoring_with(plants: [Plant], tolerance: Tolerance) -> Scoring {
   var scoring = scoring_of([ladder_at(20)])
   scoring.tolerance = tolerance
   for i, plant in plants {
-    var lane = lane_at(100 + 50 * i, [], name: "{awkward_text}{i}")
+    var lane = lane_at(188 + 112 * i, [], name: "{awkward_text}{i}")
     lane.is_failed = plant.is_failed
     for spot in plant.spots {
       depth = spot.place.depth + spot.offset
@@ -76,7 +77,7 @@ test "the bands' file has each mark as she made it, with a size and a group just
     for mark in lane.marks {
       row = rows.remove(0)
       size = if lane.is_failed { none } else { model_size(mark.depth) }
-      expect row[..4] == [lane.name, "{at + 1}", "{mark.depth}", size.map(it => "{it}") else ""]
+      expect row[..4] == [lane.name, "{2 * at + 1}", "{mark.depth}", size.map(it => "{it}") else ""]
       expect row[4].is_empty() == (size is none) and row[6..] == [mark.note, warnings[at]]
       certainty = if mark.is_uncertain { "uncertain" } else { "certain" }
       reach = if size is none { "; beyond the references" } else { "" }
@@ -113,7 +114,7 @@ test "the table's file follows from the marks, and from the groups in the bands'
       }
     })
 
-    expected.push([lane.name, "{at + 1}"] + calls + [warnings[at]])
+    expected.push([lane.name, "{2 * at + 1}"] + calls + [warnings[at]])
   }
 
   expect cells(presence(table, warnings)) == expected

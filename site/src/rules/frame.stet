@@ -7,3 +7,9 @@ pub type Across = Int where 0 <= it <= width
 
 // Fragments start at the top and run downward, so a smaller one has a greater depth.
 pub type Depth = Int where 0 <= it <= height
+
+// Every gel has its wells in the same places. They're numbered from 1, as on the loading sheet.
+pub const well_count = 20
+pub const well_pitch = 56
+
+pub fn well_middle(number: Int) -> Int { 76 + (number - 1) * well_pitch }

@@ -1,6 +1,6 @@
 // One outlined lane, and the bands that are marked in it.
 import json { Json }
-import ./frame { Across, Depth }
+import ./frame { Across, Depth, well_count, well_middle, well_pitch }
 import ./ladder { Ladder }
 
 pub const narrowest = 12
@@ -55,6 +55,26 @@ pub fn Lane.new(outline: Outline, name: Str = "", role: Role = :plant) -> Lane {
   claim result.marks.is_empty() and not result.is_failed
 
   Lane { outline, name, role }
+}
+
+// Twice the distance from an outline's middle to a well's, since the first may be on a half pixel.
+spec fn distance_to_well(outline: Outline, number: Int) -> Int {
+  (outline.left + outline.right - 2 * well_middle(number)).abs()
+}
+
+// The number of the well that's nearest its middle, or the left one on a tie. Lanes may share one.
+pub fn Lane.number(self) -> Int {
+  claim 1 <= result <= well_count
+  claim every left in 1..result {
+    distance_to_well(@outline, result) < distance_to_well(@outline, left)
+  }
+
+  claim every right in result..=well_count {
+    distance_to_well(@outline, result) <= distance_to_well(@outline, right)
+  }
+
+  past_first_tie = @outline.left + @outline.right - (well_middle(1) + well_middle(2))
+  (1 + past_first_tie.ceil_div(2 * well_pitch)).clamp(1, well_count)
 }
 
 // Returns the position of the mark at this depth. If there's one already, it's left as it is.

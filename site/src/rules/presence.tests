@@ -59,6 +59,6 @@ test "each lane is a plant of its own, even with another's name or a blank one" 
     lane_at(300, [300], name: "  "),
   ])
 
-  expect table.rows.map(row => row.sample.name) == ["Ash", "Ash", "Lane 4"]
+  expect table.rows.map(row => row.sample.name) == ["Ash", "Ash", "Lane 5"]
   expect symbols(table) == ["10", "01", "10"]
 }

@@ -50,9 +50,17 @@ pub data Band { mark: Mark, reading: Reading }
 
 pub fn Band.is_clear_and_sized(self) -> Bool { not @mark.is_uncertain and @reading is :sized(_) }
 
-// `lane` is its position among all the outlined lanes, and `bands` are in the order of its marks.
-// It's cut off if it has a mark beyond an end of the range that doubted rungs have shortened.
-pub data Sample { lane: Size, name: Text, is_failed: Bool, bands: List<Band>, is_cut_off: Bool }
+// `lane` is its position among all the outlined lanes, and `number` is what that lane is called.
+// `bands` are in the order of its marks. It's cut off if it has a mark beyond an end of the range
+// that doubted rungs have shortened.
+pub data Sample {
+  lane: Size,
+  number: Int,
+  name: Text,
+  is_failed: Bool,
+  bands: List<Band>,
+  is_cut_off: Bool,
+}
 
 pub fn Sample.of(at: Size, lane: Lane, scale: Scale?, full_range: [BasePairs]) -> Sample {
   claim result.lane == at and result.is_failed == lane.is_failed
@@ -85,14 +93,21 @@ pub fn Sample.of(at: Size, lane: Lane, scale: Scale?, full_range: [BasePairs]) -
   })
 
   is_cut_off = bands.any(band => full_range.any(size => band.reading.is_out_toward(size)))
-  Sample { lane: at, name: display_name(at, lane), is_failed: lane.is_failed, bands, is_cut_off }
+  Sample {
+    lane: at,
+    number: lane.number(),
+    name: display_name(lane),
+    is_failed: lane.is_failed,
+    bands,
+    is_cut_off,
+  }
 }
 
 // With no clear band in range, there's nothing to show that the lane worked, or has been looked at.
 pub fn Sample.is_scored(self) -> Bool { @bands.any(band => band.is_clear_and_sized()) }
 
-pub fn display_name(at: Size, lane: Lane) -> Text {
-  if lane.name.is_blank() { "Lane {at + 1}" } else { lane.name.trim() }
+pub fn display_name(lane: Lane) -> Text {
+  if lane.name.is_blank() { "Lane {lane.number()}" } else { lane.name.trim() }
 }
 
 // Whether each band was read off the scale at the middle of its own lane. A failed lane isn't read.
@@ -122,6 +137,7 @@ pub fn samples_in(lanes: [Lane], calibration: Calibration?) -> List<Sample> {
     sample.lane < lanes.size
       and lanes[sample.lane].role is :plant
       and sample.is_failed == lanes[sample.lane].is_failed
+      and sample.number == lanes[sample.lane].number()
   }
 
   // A sample has just its lane's marks, and with no references, none of them has a size.

@@ -77,7 +77,7 @@ view PlantChoice(label: Str, row: Size, other: Size, on.choose: Size) {
   <select aria-label={label} value={row} on.change={on.choose(value)}>
     for i, choice in findings.table.rows key i {
       <option value="{i}" disabled={i == other}>
-        "{choice.sample.name} (lane {choice.sample.lane + 1})"
+        "{choice.sample.name} (lane {choice.sample.number})"
       </option>
     }
   </select>

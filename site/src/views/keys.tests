@@ -66,7 +66,7 @@ test "with nothing to act on, the keys change nothing" {
   expect selected(blank) == ["Loading sheet"] and blank.is_disabled("Undo")
   click_gel(blank, 132, 70)
   press_all(blank, ["j", "k", "u", "shift+k", "delete"])
-  expect selected(blank) == ["Lane 1"] and blank.count(css(".mark")) == 0
+  expect selected(blank) == ["Lane 2"] and blank.count(css(".mark")) == 0
 }
 
 test "with no mouse, an outline is adjusted, and a band is marked where the page found none" {

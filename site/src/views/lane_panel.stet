@@ -14,7 +14,7 @@ import ./icon_button { IconButton }
 
 pub view LanePanel(selection: Selection, lane: Lane) {
   <header>
-    <h2>"Lane {selection.lane + 1}"</h2>
+    <h2>"Lane {lane.number()}"</h2>
     <IconButton label="Previous lane" icon={icons.chevron_left} on.click={commands.step_lane(-1)}/>
     <IconButton label="Next lane" icon={icons.chevron_right} on.click={commands.step_lane(1)}/>
     <IconButton label="Remove lane" icon={icons.trash_2} on.click={commands.remove_lane()}/>

@@ -6,13 +6,14 @@ import ../state/commands
 import ../state/editor { Selection }
 import ../state/findings
 
-// The columns that the table can be sorted by. `lane` counts from 1.
-data Summary { lane: Int, plant: Text, present: Int, missing: Int }
+// The columns that the table can be sorted by. `position` tells apart two lanes with one number.
+data Summary { position: Size, lane: Int, plant: Text, present: Int, missing: Int }
 pub Summary is fields.Fields
 
 fn summarize(row: Row) -> Summary {
   Summary {
-    lane: row.sample.lane + 1,
+    position: row.sample.lane,
+    lane: row.sample.number,
     plant: row.sample.name,
     present: row.calls.count(call => call is :present),
     missing: row.calls.count(call => call is :missing(_)),
@@ -39,7 +40,7 @@ pub view PresenceTable() {
     ]
   live table = data_table.table(
     findings.table.rows.map(summarize),
-    row => "{row.lane}",
+    row => "{row.position}",
     @columns,
     default_sort: "lane",
     is_paged: false,
@@ -53,7 +54,7 @@ pub view PresenceTable() {
     class="pin-first"
   >
     view cell(summary, field) {
-      row = findings.table.row_for(summary.lane - 1) else return
+      row = findings.table.row_for(summary.position) else return
       if field.to_int() is some(group) {
         if row.calls.get(group) is some(call) { <CallCell row={row} group={group} call={call}/> }
       } else if field == "plant" {

@@ -74,7 +74,7 @@ view LaneWarning() {
         for i, doubt in @doubtful key i {
           if i > 0 { ", " }
           <button class="link" on.click={commands.show_on_gel(doubt)}>
-            "lane {doubt.lane + 1}"
+            "lane {editor.lanes[doubt.lane].number()}"
           </button>
         }
         "."

@@ -67,7 +67,7 @@ view LaneOutline(at: Size, lane: Lane) {
         class.unsized={group is none and lane.role is :plant and findings.calibration is not none}
       />
     }
-    <text class="lane-number" x={@outline.middle()} y="24">"{at + 1}"</text>
+    <text class="lane-number" x={@outline.middle()} y="24">"{lane.number()}"</text>
     if findings.concerns.get(at) is some(some(_)) {
       <text class="concern" x={@outline.middle() + 16} y="24">"!"</text>
     }
