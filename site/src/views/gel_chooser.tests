@@ -1,5 +1,5 @@
 import test_tabs { BrowserTab, css, open_blank_tab, open_tab }
-import ../driving { click_gel, glow_at, lane_names }
+import ../driving { click_gel, glow_at, lane_names, open_scored, run_gel }
 
 with test_tabs
 
@@ -43,6 +43,27 @@ test "starting over clears the gel, and can be undone" {
   tab.click("Undo")
   tab.click("Undo")
   expect lane_names(tab).size == 20
+}
+
+test "Start over asks first, naming the gel, and clears only that one" {
+  set_time_limit(120s)
+  tab = open_scored()
+  run_gel(tab, 2)
+  click_gel(tab, 76, 70)
+  run_gel(tab, 1)
+  tab.click("Start over")
+  expect tab.count(css(".mark")) == 174
+  expect tab.has_text(css("dialog"), "Start over on gel 1, typical run?")
+  tab.click("Cancel")
+  tab.reload()
+  expect tab.count(css(".mark")) == 174
+  tab.click("Start over")
+  tab.click("Clear this gel")
+  expect lane_names(tab) == []
+  tab.click("Undo")
+  expect tab.count(css(".mark")) == 174
+  run_gel(tab, 2)
+  expect lane_names(tab) == ["Ladder"]
 }
 
 test "saved lanes that overlap aren't loaded, and the page says so" {
