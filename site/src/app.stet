@@ -1,5 +1,7 @@
+import widgets/dialog
 import widgets/toasts
 import widgets/tooltips
+import ./state/commands
 import ./state/editor
 import ./state/notebook
 import ./state/pointer
@@ -19,6 +21,9 @@ claim never uses notebook.save except [
   editor.undo,
   editor.redo,
 ]
+
+// A reload ends Undo, so nothing starts a gel over until she has said yes.
+claim before commands.start_over() { dialog.confirm returned true }
 
 view Page() {
   <div class="page" on.keydown={keys.press(event)}>

@@ -77,3 +77,20 @@ test "with no mouse, an outline is adjusted, and a band is marked where the page
   expect tab.attribute(css(".mark.selected"), "transform") == "translate(109 407)"
   expect tab.attribute(css(".lane.selected .outline"), "width") == "46"
 }
+
+test "while Start over is asking, no shortcut acts, and Escape leaves all as it was" {
+  set_time_limit(120s)
+  tab = open_with(small_scoring())
+  tab.click("Ash at 400 bp: present")
+  tab.press("u")
+  before = (tab.screen(), tab.stored(:local, "gel-scoring/1/typical"))
+  tab.click("Start over")
+  for shortcut in Shortcut.all {
+    if shortcut != :cancel { tab.press(shortcut.keys.replace("mod", "ctrl")) }
+    expect tab.stored(:local, "gel-scoring/1/typical") == before.1
+  }
+
+  tab.press("escape")
+  expect (tab.screen(), tab.stored(:local, "gel-scoring/1/typical")) == before
+  expect selected(tab) == ["Lane 2", "400 bp"]
+}
