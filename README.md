@@ -12,7 +12,6 @@ it to site/dist.
 
 The claims permit each of these, and the brief doesn't settle them.
 
-6. **Should Start over ask first?** Today only Undo brings the scoring back, and a reload ends that.
 
 ## Using it
 
@@ -29,7 +28,8 @@ Each of the first three steps has a button that does it for you, and can also be
 The pairs and the presence table are below the gel. They can be exported as CSV, as can the bands
 with their notes. You can compare any two plants side by side, and check your result against the
 gel's true duplicates. `?` lists the shortcuts. Undo goes back 200 steps, until you reload, open
-another gel, or change this one in another tab.
+another gel, or change this one in another tab. Start over asks first, clears only the open gel, and
+can be undone.
 
 ## The rules
 
@@ -151,6 +151,7 @@ The claims about editing cover only calls that don't panic.
   note, or whether a lane failed. That they do their jobs, and on the right mark, is only tested.
 - The mark that's made for a click is certain only if the lane's trace has a clear peak there.
   Measuring the peaks is only tested.
+- Start over never runs without a yes to its question.
 - The compiler checks that only the editor, which keeps Undo's history, calls `notebook.save`.
 
 **Checked at run time:** when a saved scoring is loaded, its lanes and marks must be in order.

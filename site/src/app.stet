@@ -42,6 +42,7 @@ view Page() {
       <Results/>
     </main>
     <keys.ShortcutHelp/>
+    <dialog.ConfirmDialog/>
     <toasts.ToastList/>
     <tooltips.Tooltips/>
   </div>

@@ -63,6 +63,11 @@ pub fn exported(tab: BrowserTab, button: Str) -> (Text, List<Text>) {
   (file.name, csv.rows(file.text(), ',').map(row => row.join("|")))
 }
 
+pub fn start_over(tab: BrowserTab) {
+  tab.click("Start over")
+  tab.click("Clear this gel")
+}
+
 pub fn run_gel(tab: BrowserTab, number: Int) {
   tab.click("Another gel")
   tab.type(css("dialog [inputmode]"), "{number}")

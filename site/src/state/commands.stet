@@ -1,4 +1,5 @@
 // The changes that a button or a key makes. Most are to whatever is selected.
+import widgets/dialog
 import widgets/toasts
 import ../gel/assist
 import ../gel/gel { GelId, well_depth }
@@ -153,7 +154,20 @@ pub fn show_on_gel(selection: Selection) {
   Window.scroll_into_view("bench")
 }
 
-pub fn start_over() {
+pub action ask_to_start_over() {
+  skip if running
+
+  id = notebook.gel.id
+  is_sure = await dialog.confirm(
+    "Start over on gel {id.number}, {id.quality.name} run?",
+    detail: "This clears its lanes, marks and notes. Undo can bring them back until you reload or open another gel.",
+    accept: "Clear this gel",
+    is_destructive: true,
+  )
+  if is_sure { start_over() }
+}
+
+fn start_over() {
   editor.commit(Work { scoring: Scoring() })
   pointer.choose(:lanes)
 }

@@ -2,7 +2,7 @@
 // expect each step to have changed just what it should.
 import json { Json }
 import test_tabs { BrowserTab, css, open_tab }
-import ../driving { click_gel, drag_gel, open_with, run_gel }
+import ../driving { click_gel, drag_gel, open_with, run_gel, start_over }
 import ../gel/gel { GelId }
 import ../rules/examples { small_scoring }
 import ../rules/lane { Mark, Outline }
@@ -127,7 +127,7 @@ test "two tabs that score different gels each keep to their own" {
 
 test "Start over can still be undone after another tab has opened another gel" {
   tab = open_with(small_scoring())
-  tab.click("Start over")
+  start_over(tab)
   other = open_tab("/")
   other.click("Another gel")
   other.click("Run this gel")
@@ -150,7 +150,7 @@ test "Undo and the selection are dropped just when something else has changed th
       :reopen_here => run_gel(tab, 1)
       :open_there => run_gel(other, 2)
       :score_there => other.click("Outline all")
-      :clear_there => other.click("Start over")
+      :clear_there => start_over(other)
       :score_this_gel_there => {
         run_gel(other, 1)
         other.click("Outline all")

@@ -1,5 +1,5 @@
 import test_tabs { BrowserTab, css, open_blank_tab, open_tab }
-import ../driving { click_gel, glow_at, lane_names, open_scored, run_gel }
+import ../driving { click_gel, glow_at, lane_names, open_scored, run_gel, start_over }
 
 with test_tabs
 
@@ -37,7 +37,7 @@ test "starting over clears the gel, and can be undone" {
   tab = open_tab("/")
   expect tab.is_disabled("Start over")
   tab.click("Outline all")
-  tab.click("Start over")
+  start_over(tab)
   click_gel(tab, 132, 70)
   expect lane_names(tab) == ["WN122"]
   tab.click("Undo")
@@ -57,8 +57,7 @@ test "Start over asks first, naming the gel, and clears only that one" {
   tab.click("Cancel")
   tab.reload()
   expect tab.count(css(".mark")) == 174
-  tab.click("Start over")
-  tab.click("Clear this gel")
+  start_over(tab)
   expect lane_names(tab) == []
   tab.click("Undo")
   expect tab.count(css(".mark")) == 174

@@ -81,8 +81,7 @@ test "with no mouse, an outline is adjusted, and a band is marked where the page
 test "while Start over is asking, no shortcut acts, and Escape leaves all as it was" {
   set_time_limit(120s)
   tab = open_with(small_scoring())
-  tab.click("Ash at 400 bp: present")
-  tab.press("u")
+  press_all(tab, ["]", "]", "j", "j", "u"])
   before = (tab.screen(), tab.stored(:local, "gel-scoring/1/typical"))
   tab.click("Start over")
   for shortcut in Shortcut.all {

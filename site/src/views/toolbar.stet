@@ -41,7 +41,7 @@ pub view Toolbar() {
         label="Start over"
         icon={icons.eraser}
         disabled={editor.lanes.is_empty()}
-        on.click={commands.start_over()}
+        on.click={commands.ask_to_start_over()}
       />
     </div>
     <button
