@@ -8,11 +8,6 @@ It's written in Stet, whose pages are experimental, and has been tried only in C
 server, and keeps your work in the browser. `stet run --watch` serves it, and `stet release` writes
 it to site/dist.
 
-## Open questions
-
-The claims permit each of these, and the brief doesn't settle them.
-
-
 ## Using it
 
 Each of the first three steps has a button that does it for you, and can also be done by hand.
@@ -72,6 +67,9 @@ Where the brief is silent, the page decides as follows.
 - A flag changes no result, since only you can say that a lane failed. But **every exported row that
   names a plant has its warnings,** in the last column, or the last two for a pair. The cell has the
   lane's own warning, and then `Check reference lane N.` for each flagged reference, from the left.
+- In the comparison, every group has its symbol, and no size overlaps another. Where they crowd, the
+  sizes at which both plants are absent are all left out before any other is, and a difference goes
+  last. A narrow screen shows no sizes.
 
 ## Saved work
 
@@ -129,6 +127,8 @@ The claims about editing cover only calls that don't panic.
 - A pair is in the full list, once, just when no group has one plant present and the other absent.
   It has "too little data" just as the rules above say, and is "identical" just when the two share a
   band, have no missing data, and have no mark beyond a shortened end.
+- No two of the sizes that are chosen for the comparison overlap, given their places and widths.
+  Which are left out, and that they're drawn there, is only tested.
 
 **Harms that can't happen,** which are in rules/harms.stet
 

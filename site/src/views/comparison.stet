@@ -6,6 +6,7 @@ import ../state/comparing
 import ../state/display
 import ../state/findings
 import ../state/notebook
+import ./labels { Label, that_fit }
 import ./pair_list { VerdictBadge }
 import ./picture { Picture }
 
@@ -38,6 +39,18 @@ pub view Comparison(pair: Pair, calibration: Calibration) {
   live warp = Warp { calibration }
   live groups = findings.table.groups.list
   live span = @warp.span_for(@groups.first()?.high else 0, @groups.last()?.low else 0)
+  live labels = List.filled_by(min(@groups.size, pair.agreements.size), i => {
+    size = @groups[i].size()
+    text = "{size}"
+    Label {
+      text,
+      middle: @warp.depth_of(size),
+      width: 4 * text.size,
+      agreement: pair.agreements[i],
+    }
+  })
+
+  live printed = that_fit(@labels)
 
   <figure class="dark" aria-label="Comparison">
     <figcaption>
@@ -58,11 +71,15 @@ pub view Comparison(pair: Pair, calibration: Calibration) {
     <div class="strips">
       <Strip warp={@warp} span={@span} x={comparing.middle_of(pair.first)}/>
       <svg viewBox="{@span.start} 0 {@span.length} 30" role="img" aria-label={summary(pair)}>
-        for i, agreement in pair.agreements key i {
-          group = @groups.get(i) else continue
-          <g class={agreement.name} transform="translate({@warp.depth_of(group.size())} 0)">
-            <text class="symbol" y="14">{symbol(agreement)}</text>
-            <text class="size" y="25">"{group.size()}"</text>
+        for i, label in @labels key i {
+          <g class={label.agreement.name} transform="translate({label.middle} 0)">
+            <text class="symbol" y="14">{symbol(label.agreement)}</text>
+            if @printed.has(i) {
+              // It's made to fit its width, whatever the font.
+              <text class="size" y="25" textLength={label.width} lengthAdjust="spacingAndGlyphs">
+                {label.text}
+              </text>
+            }
           </g>
         }
       </svg>
