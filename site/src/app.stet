@@ -53,7 +53,8 @@ view StorageNotice() {
     <p class="alert danger" role="alert">
       "Your work isn't being saved, because this browser's storage is full or blocked. Export the results before you leave."
     </p>
-  } else if notebook.is_unreadable {
+  }
+  if notebook.is_unreadable {
     <p class="alert warning" role="alert">
       "This gel's saved scoring couldn't be read, so the gel is blank. What was saved is kept until you change this gel."
     </p>

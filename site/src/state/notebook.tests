@@ -161,3 +161,10 @@ test "changes that storage refused are saved once it has room, unless another ta
   tab.reload()
   expect [1, 2].map(number => state_of(tab, number).0) == ["First WN125", "Ladder Second"]
 }
+
+test "a damaged gel says so even while storage is full" {
+  tab = open_old(spoil(three_gels(), "Second", :off_the_gel))
+  tab.set_storage_full(true)
+  outline_well(tab, 76)
+  expect state_of(tab, 2) == ("", 0, true) and notices(tab).size == 2
+}
