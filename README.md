@@ -34,7 +34,7 @@ From the brief:
 - **Each marked band belongs to at most one size group.**
 - **A band beyond the reference range has no size,** and so no group.
 
-Where the brief is silent, the page decides as follows.
+Where the brief is silent, these hold.
 
 - A plant is absent from a group only if it has no mark within the tolerance of that group. So a
   boundary between two groups can't tell plants apart. A band that's beyond the range counts as near
@@ -83,8 +83,8 @@ Work can still be lost in these ways:
 - The browser's data for the site is cleared, or a private window is closed.
 - A browser that's killed can lose about the last minute.
 - If two tabs change the same gel in the same instant, only one of the changes is kept.
-- While storage is full or blocked, changes last only until the tab is closed or reloaded. The page
-  says so, and tries again at each change.
+- While storage is full or blocked, changes last only until the tab is closed or reloaded, or
+  another tab saves that gel. The page says so, and tries again at each change.
 - A damaged scoring isn't repaired. Your first change to that gel replaces it, even if you undo that.
 - Damage that leaves valid data, such as one changed digit, isn't noticed.
 - If the first release's text is cut short, the gels after the cut go with it. If damage there may
@@ -160,7 +160,7 @@ The claims about editing cover only calls that don't panic.
 
 - The curve through three or more references, by examples that were worked out by hand, and against
   the true sizes for every choice of ladders.
-- That a row has its lane's name.
+- That a row has its lane's name, and that each exported row has its plant's warnings.
 - That a scoring that's untrue to the gel is flagged, for the mistakes in gel/warnings.tests. A mark
   that you've confirmed where there's no band isn't flagged.
 - The sizes between rungs, which neighboring groups are joined first, and the three CSV files. These
