@@ -26,6 +26,9 @@ gel's true duplicates. `?` lists the shortcuts. Undo goes back 200 steps, until 
 another gel, or change this one in another tab. Start over asks first, clears only the open gel, and
 can be undone.
 
+If a lane failed or has gaps, **Rerun plants** runs the plants that you choose on a second gel. Score
+it in the same way, switching between First run and Rerun, and the results read both together.
+
 ## The rules
 
 From the brief:
@@ -60,7 +63,7 @@ Where the brief is silent, these hold.
   "identical" is a "match with gaps", with the same counts, and the comparison says why.
 - A lane has the number of the well nearest its middle, or the left one on a tie. That's so on the
   page and in the files, and a plant with no name is called "Lane N".
-- Each lane is one plant, even if two have the same name or number.
+- Each lane of a run is one plant, even if two have the same name or number.
 - A lane is flagged if it isn't over just one well, has no name or another well's, or is labeled
   as a ladder that the loading sheet doesn't have there.
 - A lane is flagged as a likely failure if it's empty, smeared, or has under half the usual bands.
@@ -70,6 +73,50 @@ Where the brief is silent, these hold.
 - In the comparison, every group has its symbol, and no size overlaps another. Where they crowd, the
   sizes at which both plants are absent are all left out before any other is, and a difference goes
   last. A narrow screen shows no sizes.
+
+## Reruns
+
+These must always hold:
+
+- **A plant is never absent from a group that either lane has a mark near,** and a conflict never
+  tells plants apart or counts as agreement.
+- **Nothing that you do on one run changes a mark or a band's size on the other.**
+- **Each plant lane is in exactly one row,** and wells that hold different plants never share one.
+
+**Making one.** A gel has one rerun at most, of at least one plant. Those with any `?`, a flagged lane
+or no row start ticked. The ladders keep their wells, and the chosen plants fill the others from the
+left, in the loading sheet's order. Outline all skips the empty wells. No lane fails, and no band is
+faint. The rerun curves as much as the first run, but has its own tilt and travels farther. The same
+choice always makes the same picture.
+
+**Scoring it.** Each run has its own loading sheet, steps and flags, and Next doubt keeps to the open
+one. The rerun's lanes are R1 to R20. A band is sized only by its own run's references, and both
+runs' sizes form one set of groups, at one tolerance.
+
+**Joining.** A plant's two lanes share a row, under the first lane's name, with a lane such as
+`19+R10`. They join by their numbers, whatever they're named, and only if each run has just one plant
+lane with that plant's well number. A rerun lane that can't join gets its own row after the others,
+and is flagged. As with any flag, saying that the lane failed settles it.
+
+**Reading two lanes.** A failed lane says nothing, and nor does one whose run has no range. So their
+marks have no size, and are near no group. Any other lane shows presence and absence by the rules
+above, with two additions. It shows absence only from a group that's wholly within its own run's
+range, and a mark beyond that range is also near every group that reaches past that end. The plant is:
+
+- `1` if one lane shows presence, and the other doesn't show absence;
+- `0` if one shows absence, and the other has no mark near;
+- otherwise `?`. Presence against absence is a *conflict*, whose `?` looks different and says why.
+  The results ask you to check both lanes, though neither is flagged for it.
+
+**Results.** The table, pairs, answer key and exports use the joined rows, whichever run is open. A
+mark beyond a shortened end, on either run, bars "Identical". The comparison shows each of a plant's
+lanes, labeled and lined up by size. The bands file gives each mark its own lane. A warning cell has
+the first lane's warning, the rerun lane's, `The runs disagree.` if there's a conflict, and then both
+runs' flagged references, the first run's first.
+
+**Keeping it.** The rerun is saved with its gel, which always opens at its first run. Remove rerun
+asks first, and Start over removes it too. Undo covers making, scoring and removing it, and goes back
+to the run that was open at the time.
 
 ## Saved work
 
