@@ -1,7 +1,7 @@
 // Makes up a gel from its number: what was loaded in each well, and how unevenly it ran.
 import math { tau }
 import random { Rng }
-import ../rules/frame { well_count }
+import ../rules/frame { plant_wells, well_count }
 import ../rules/ladder { Ladder }
 import ./plants { Fragment, Plant }
 
@@ -49,7 +49,6 @@ const rare_species: List<Species> = [
 
 pub const well_width = 40
 pub const well_depth = 76
-const ladder_wells = [0, 6, 13, 19]
 
 pub type Load = ladder | plant(Plant)
 
@@ -70,14 +69,14 @@ pub fn Gel.new(id: GelId) -> Gel {
   var collection = plants.collect(
     edit rng,
     species.initials,
-    well_count - ladder_wells.size,
+    plant_wells.size,
     id.quality.faint_share,
     id.quality.failures,
   )
 
   var wells = List<Well>()
   for i in 0..well_count {
-    load: Load = if ladder_wells.has(i) { :ladder } else { :plant(collection.remove(0)) }
+    load: Load = if plant_wells.has(i + 1) { :plant(collection.remove(0)) } else { :ladder }
     wells.push(Well { x: frame.well_middle(i + 1), load })
   }
 

@@ -2,6 +2,7 @@
 import ./calibration { Calibration }
 import ./lane { Lane, Mark, Outline, Role }
 import ./presence { Table }
+import ./rerun { Choice }
 import ./sample { samples_in }
 import ./scoring { Scoring }
 
@@ -17,6 +18,16 @@ pub fn scoring_of(lanes: [Lane]) -> Scoring {
   var made = Scoring()
   for added in lanes { _ = made.add_lane(added) else panic("the lanes overlap") }
   made
+}
+
+pub fn choice_of(wells: [Int]) -> Choice { Choice.of(wells) else panic("it has no plant") }
+
+// Adds a rerun of the plants in these wells, with these lanes.
+pub fn with_rerun(take scoring: Scoring, wells: [Int], lanes: [Lane]) -> Scoring {
+  scoring.add_rerun(choice_of(wells))
+  var part = scoring_of(lanes)
+  part.tolerance = scoring.tolerance
+  scoring.with_part(:rerun, part)
 }
 
 // A mass ladder whose sizes 2000, 1200, 800, 400, 200 and 100 are at the depths 100, 200 … 600,

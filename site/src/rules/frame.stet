@@ -12,4 +12,7 @@ pub type Depth = Int where 0 <= it <= height
 pub const well_count = 20
 pub const well_pitch = 56
 
+// The other four have ladders.
+pub const plant_wells = [2, 3, 4, 5, 6, 8, 9, 10, 11, 12, 13, 15, 16, 17, 18, 19]
+
 pub fn well_middle(number: Int) -> Int { 76 + (number - 1) * well_pitch }

@@ -2,6 +2,7 @@
 import json { Json }
 import ./frame
 import ./lane { Lane, Outline }
+import ./rerun { Choice, Rerun, Run }
 
 // How far apart two sizes may be and still count as the same, in thousandths of the smaller.
 // A pixel is about 6 of those, so a finer one would tell two readings of one band apart.
@@ -9,7 +10,12 @@ pub type Tolerance = Int where finest_tolerance <= it <= 100
 
 pub const finest_tolerance = 15
 
-pub type Scoring { pub readonly lanes: List<Lane> = [], pub tolerance: Tolerance = 30 }
+// `lanes` are those of the first run. Both runs have the one tolerance.
+pub type Scoring {
+  pub readonly lanes: List<Lane> = [],
+  pub tolerance: Tolerance = 30,
+  pub readonly rerun: Rerun? = none,
+}
   // The lanes go from left to right and never overlap, so no band is in two of them.
   // allow(slow-guard): no more than a hundred lanes fit across the gel.
   claim every later in 0..@lanes.size {
@@ -23,7 +29,7 @@ pub Scoring is Json {
   fn upgrade(take old: ScoringV1) -> Scoring {
     claim result.lanes == old.lanes and result.tolerance == max(old.tolerance, 15)
 
-    Scoring { lanes: old.lanes, tolerance: max(old.tolerance, finest_tolerance) }
+    Scoring { lanes: old.lanes, tolerance: max(old.tolerance, finest_tolerance), rerun: none }
   }
 }
 
@@ -39,6 +45,51 @@ type ScoringV1 { lanes: List<Lane> = [], tolerance: ToleranceV1 = 30 }
 pub ScoringV1 is Json
 
 pub fn Scoring.new() -> Scoring { Scoring {} }
+
+// A gel has one rerun at most, so one that's there is kept.
+pub fn Scoring.add_rerun(edit self, choice: Choice) {
+  claim @lanes == old @lanes and @tolerance == old @tolerance
+  claim if old @rerun is none {
+    @rerun is some(made) and made.choice == choice and made.lanes.is_empty()
+  } else {
+    @rerun == old @rerun
+  }
+
+  if @rerun is none { @rerun = Rerun(choice, []) }
+}
+
+pub fn Scoring.remove_rerun(edit self) {
+  claim @lanes == old @lanes and @tolerance == old @tolerance and @rerun is none
+
+  @rerun = none
+}
+
+pub fn Scoring.lanes_of(self, run: Run) -> [Lane] {
+  if run == :first { return @lanes }
+  if @rerun is some(made) { made.lanes } else { [] }
+}
+
+// One run as a scoring by itself. That's all that a tool is given, so none can reach the other run.
+pub fn Scoring.part(self, run: Run) -> Scoring {
+  claim result.lanes == @lanes_of(run) and result.tolerance == @tolerance and result.rerun is none
+
+  Scoring { lanes: @lanes_of(run), tolerance: @tolerance, rerun: none }
+}
+
+// The whole scoring, once a tool has changed one run's part of it.
+pub fn Scoring.with_part(self, run: Run, part: Scoring) -> Scoring {
+  claim every other: Run { other == run or result.lanes_of(other) == @lanes_of(other) }
+  claim result.rerun?.choice == @rerun?.choice and result.tolerance == part.tolerance
+  claim if run == :first or @rerun is not none { result.lanes_of(run) == part.lanes }
+
+  var whole = Scoring { ..self, tolerance: part.tolerance }
+  match run {
+    :first => whole.lanes = part.lanes
+    :rerun => whole.rerun = @rerun.map(made => Rerun(made.choice, part.lanes))
+  }
+
+  whole
+}
 
 pub fn Scoring.lane_at(self, x: Int) -> Size? { @lanes.find_where(lane => lane.outline.has(x)) }
 
