@@ -23,7 +23,7 @@ pub fn lane_to_fit(scoring: Scoring, gel: Gel, x: Int) -> Lane? {
 pub fn outline_wells(edit scoring: Scoring, gel: Gel) {
   claim every kept in old scoring.lanes { scoring.lanes.has(kept) }
 
-  for well in gel.wells {
+  for well in gel.loaded_wells() {
     if lane_to_fit(scoring, gel, well.x) is some(lane) { scoring.add_lane(lane) }
   }
 }

@@ -1,8 +1,9 @@
 import ../rules/analysis { Analysis }
+import ../rules/examples as small { choice_of }
 import ../rules/lane { Mark }
 import ../rules/scoring { Tolerance }
 import ./answers
-import ./examples { scored }
+import ./examples { assisted, scored }
 import ./gel { GelId, Quality }
 import ./review
 import ./survey
@@ -89,4 +90,18 @@ test "a click near a band lands on it, and one far from any stays where it is" {
 test "a click on the end of a faint band doesn't make it certain" {
   gel = Gel(GelId { number: 3, quality: :rough })
   expect Trace.of(Photo.of(gel), Outline { left: 1060, right: 1108 }).mark_at(494).is_uncertain
+}
+
+test "on a rerun, the helpers skip the empty wells, and find every band as a certain one" {
+  set_time_limit(120s)
+  first = Gel(GelId { number: each(1..=3), quality: each(Quality.tidy, Quality.rough) })
+  gel = first.rerun(choice_of([3, 4, 8, 9, 10, 16, 19]))
+  scoring = assisted(gel)
+  expect scoring.lanes.map(lane => lane.number()) == [1, 2, 3, 4, 5, 6, 7, 8, 9, 14, 20]
+  for lane in scoring.lanes {
+    well = gel.wells[lane.number() - 1]
+    expect lane.name == well.name() and (lane.role is :plant) == (well.load is not :ladder)
+    expect lane.marks.size == gel.fragments_in(well).size
+    expect lane.marks.all(mark => not mark.is_uncertain)
+  }
 }

@@ -3,6 +3,7 @@ import math { tau }
 import random { Rng }
 import ../rules/frame { plant_wells, well_count }
 import ../rules/ladder { Ladder }
+import ../rules/rerun { Choice, Run }
 import ./plants { Fragment, Plant }
 
 // `faint_share` is the share of bands that are hard to see, and `smile` is how much slower the
@@ -50,7 +51,7 @@ const rare_species: List<Species> = [
 pub const well_width = 40
 pub const well_depth = 76
 
-pub type Load = ladder | plant(Plant)
+pub type Load = ladder | plant(Plant) | empty
 
 pub data Well { x: Int, load: Load }
 
@@ -58,10 +59,22 @@ pub fn Well.name(self) -> Text {
   match @load {
     :ladder => "Ladder"
     :plant(plant) => plant.accession
+    :empty => ""
   }
 }
 
-pub data Gel { id: GelId, species: Species, ladder: Ladder, wells: List<Well>, tilt: F64 }
+// `travel` is how far the fragments ran, compared with a first run's.
+pub data Gel {
+  id: GelId,
+  species: Species,
+  ladder: Ladder,
+  wells: List<Well>,
+  tilt: F64,
+  run: Run = :first,
+  travel: F64 = 1.0,
+}
+
+fn random_tilt(edit rng: Rng, quality: Quality) -> F64 { (rng.float() - 0.5) * quality.smile * 0.6 }
 
 pub fn Gel.new(id: GelId) -> Gel {
   var rng = random.stream(id.number, Int(id.quality))
@@ -81,11 +94,30 @@ pub fn Gel.new(id: GelId) -> Gel {
   }
 
   ladder = Ladder.all[(id.number - 1) % Ladder.all.size]
-  Gel { id, species, ladder, wells, tilt: (rng.float() - 0.5) * id.quality.smile * 0.6 }
+  Gel { id, species, ladder, wells, tilt: random_tilt(edit rng, id.quality) }
 }
+
+// Runs fresh samples of the chosen plants, for a little longer. Any longer, and the smallest rung
+// would near the end of the gel.
+pub fn Gel.rerun(self, choice: Choice) -> Gel {
+  var rng = random.stream(@id.number, 200 + Int(@id.quality))
+  wells = List.filled_by(well_count, i => Well { ..@wells[i], load: @rerun_load(i + 1, choice) })
+  tilt = random_tilt(edit rng, @id.quality)
+  Gel { ..self, wells, tilt, run: :rerun, travel: 1.06 + 0.05 * rng.float() }
+}
+
+fn Gel.rerun_load(self, number: Int, choice: Choice) -> Load {
+  if @wells[number - 1].load is :ladder { return :ladder }
+  source = choice.source_of(number) else return :empty
+  :plant(plant) = @wells[source - 1].load else panic("only plants can be chosen")
+  :plant(plant.resampled())
+}
+
+pub fn Gel.loaded_wells(self) -> List<Well> { @wells.filter(well => well.load is not :empty) }
 
 pub fn Gel.fragments_in(self, well: Well) -> List<Fragment> {
   match well.load {
+    :empty => []
     :plant(plant) => plant.fragments
     :ladder => @ladder.sizes().map(size => Fragment {
       size: F64(size),
@@ -105,7 +137,7 @@ pub fn Gel.depth_of(self, size: F64, x: F64) -> F64 {
   distance = 45.0 + 570.0 * (share - 0.03 * (share * tau).sin())
   side = 2.0 * x / F64(frame.width) - 1.0
   speed = 1.0 - @id.quality.smile * side * side + @tilt * side
-  F64(well_depth) + distance * speed
+  F64(well_depth) + distance * speed * @travel
 }
 
 // The accessions of each two plants that really are the same, in the order of their wells.

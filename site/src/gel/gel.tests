@@ -1,6 +1,7 @@
 import ../rules/analysis { Analysis }
-import ../rules/examples { scoring_of }
+import ../rules/examples { choice_of, scoring_of }
 import ../rules/lane { Lane, Outline }
+import ./photo { Photo }
 
 test "an id always makes the same gel, and the next number makes another" {
   id = GelId { number: 7, quality: :typical }
@@ -55,4 +56,47 @@ test "wherever a nameless lane is, it's called after the nearest well, or the le
         == "Lane {nearest + 1}"
     }
   }
+}
+
+test "a rerun has the ladders where they were, and fresh samples of the chosen plants from the left" (
+  id: GelId,
+  ticks: [Bool; 16],
+) {
+  gel = Gel(id)
+  places = [1, 2, 3, 4, 5, 7, 8, 9, 10, 11, 12, 14, 15, 16, 17, 18]
+  chosen = places.filter(at => ticks[places.find(at) else panic("it's there")])
+  again = gel.rerun(Choice.of(chosen.map(at => at + 1)) else return)
+  expect again.ladder == gel.ladder and [0, 6, 13, 19].all(at => again.wells[at] == gel.wells[at])
+  expect again.tilt != gel.tilt and again.travel > 1.05
+  for i, at in places {
+    well = again.wells[at]
+    source = chosen.get(i) else {
+      expect well.load is :empty
+      continue
+    }
+
+    (:plant(plant), :plant(was)) = (well.load, gel.wells[source].load) else panic("it's a plant")
+    expect (plant.accession, plant.genotype) == (was.accession, was.genotype)
+    expect plant.condition == :sound and plant.fragments.all(it => it.brightness >= 0.4)
+    expect plant.fragments.count(it => it.size < 2000.0) == plant.genotype.count(it => it)
+  }
+
+  for well in again.wells {
+    depths = again.fragments_in(well).map(it => again.depth_of(it.size, F64(well.x)))
+    expect depths.all(depth => F64(well_depth + 30) < depth < F64(frame.height - 20))
+  }
+}
+
+fn checksum(gel: Gel) -> Int {
+  var sum = 0
+  for pixel in Photo.of(gel).pixels { sum = (sum * 31 + pixel) % 1_000_000_007 }
+  sum
+}
+
+// The first three are from before there were reruns. A rerun's saved marks depend on the others.
+test "the same gel and the same choice always make the same picture" {
+  gels = Quality.all.map(quality => Gel(GelId { number: 5, quality }))
+  expect gels.map(checksum) == [450532519, 934853611, 583320360]
+  expect gels.map(gel => checksum(gel.rerun(choice_of([2, 10, 19]))))
+    == [696244104, 34623506, 2226752]
 }

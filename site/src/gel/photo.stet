@@ -18,11 +18,11 @@ pub fn Photo.crop(self, left: Int, top: Int, across: Size, down: Size) -> List<u
 }
 
 pub fn Photo.of(gel: Gel) -> Photo {
-  var rng = random.stream(gel.id.number, 100 + Int(gel.id.quality))
+  var rng = random.stream(gel.id.number, 100 + 200 * Int(gel.run) + Int(gel.id.quality))
   var light = background()
   for well in gel.wells {
     add_well(edit light, well.x)
-    add_smear(edit light, well)
+    if well.load is not :empty { add_smear(edit light, well) }
 
     // No well is poured quite level with the others.
     offset = (rng.float() - 0.5) * 0.8

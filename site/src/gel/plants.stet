@@ -7,13 +7,17 @@ pub data Fragment { size: F64, brightness: F64, blur: F64 = 1.0 }
 // A failed sample leaves an empty lane, or a smear with only its smallest bands.
 pub type Condition = sound | blank | degraded
 
-// `genotype` says which of the species' possible bands the plant really has.
+// `genotype` says which of the species' possible bands the plant really has. `fresh` is what
+// a new sample of it would show, with no band lost or faint.
 pub data Plant {
   accession: Text,
   genotype: List<Bool>,
   condition: Condition,
   fragments: List<Fragment>,
+  fresh: List<Fragment>,
 }
+
+pub fn Plant.resampled(self) -> Plant { Plant { ..self, condition: :sound, fragments: @fresh } }
 
 // One of the bands that a plant of this species may have.
 data Locus { size: F64, frequency: F64, brightness: F64 }
@@ -21,7 +25,7 @@ data Locus { size: F64, frequency: F64, brightness: F64 }
 const locus_count = 15
 
 // Both of these are outside every ladder's range.
-const oversized = 2380.0
+const oversized = Fragment { size: 2380.0, brightness: 0.4 }
 const primer_dimer = 68.0
 
 pub fn collect(
@@ -51,6 +55,7 @@ pub fn collect(
       genotype,
       condition: conditions[i],
       fragments,
+      fresh: fresh_fragments(loci, genotype),
     })
   }
 
@@ -101,9 +106,7 @@ fn amplify(
   }
 
   if condition == :blank { return fragments }
-  if condition == :sound and genotype[0] {
-    fragments.push(Fragment { size: oversized, brightness: 0.4 })
-  }
+  if condition == :sound and genotype[0] { fragments.push(oversized) }
 
   amount = between(edit rng, 0.75, 1.1)
   for i, locus in loci {
@@ -115,6 +118,16 @@ fn amplify(
     }
 
     fragments.push(Fragment { size: locus.size, brightness })
+  }
+
+  fragments
+}
+
+fn fresh_fragments(loci: [Locus], genotype: [Bool]) -> List<Fragment> {
+  var fragments = List<Fragment>()
+  if genotype[0] { fragments.push(oversized) }
+  for i, locus in loci {
+    if genotype[i] { fragments.push(Fragment { size: locus.size, brightness: locus.brightness }) }
   }
 
   fragments
