@@ -17,8 +17,8 @@ pub data Answer { first: Text, second: Text, outcome: Outcome }
 // Lanes are matched to wells by where they are, since they may have been renamed.
 fn verdict_on(a: Well, b: Well, scoring: Scoring, analysis: Analysis) -> Verdict? {
   (lane_a, lane_b) = (try scoring.lane_at(a.x), try scoring.lane_at(b.x))
-  first = try analysis.table.rows.find_where(row => row.sample.lane == lane_a)
-  second = try analysis.table.rows.find_where(row => row.sample.lane == lane_b)
+  first = try analysis.table.find(:first, lane_a)
+  second = try analysis.table.find(:first, lane_b)
   if first == second { return none }
   Pair.of(analysis.table, first, second).verdict()
 }

@@ -26,10 +26,10 @@ test "the whole method agrees with what was really loaded" {
 
   table = analysis.table
   for row in table.rows {
-    if row.sample.is_failed { continue }
-    fragments = gel.fragments_in(gel.wells[row.sample.lane]).sorted_by(it => -it.size)
-    expect row.sample.bands.size == fragments.size
-    for i, band in row.sample.bands {
+    if row.samples[0].is_failed { continue }
+    fragments = gel.fragments_in(gel.wells[row.samples[0].lane]).sorted_by(it => -it.size)
+    expect row.samples[0].bands.size == fragments.size
+    for i, band in row.samples[0].bands {
       expect band.mark.is_uncertain == (fragments[i].brightness < 0.2)
       match band.reading.size() {
         some(size) => expect (F64(size) / fragments[i].size - 1.0).abs() < 0.03
@@ -41,7 +41,7 @@ test "the whole method agrees with what was really loaded" {
   }
 
   listed = analysis.pairs.map(pair => {
-    (table.rows[pair.first].sample.name, table.rows[pair.second].sample.name)
+    (table.rows[pair.first].name(), table.rows[pair.second].name())
   })
 
   expect gel.true_duplicates().all(duplicate => listed.has(duplicate))

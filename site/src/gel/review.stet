@@ -76,13 +76,13 @@ pub fn concern_about(
     else return if doubted.is_empty() { none } else { :too_uncertain }
   seen = sightings.filter(it => lane.outline.has(it.x))
   unmarked = seen.sum(it => count_unmarked(it, lane, calibration))
-  row = analysis.table.row_for(at) else {
+  sample = analysis.table.sample_for(gel.run, at) else {
     if unmarked > 0 { return :misspaced }
     return if doubted.is_empty() { none } else { :doubted(doubted) }
   }
 
-  if not row.sample.is_scored() { return :empty }
-  if 2 * sized_count(row.sample) < usual_count(analysis) { return :sparse }
+  if not sample.is_scored() { return :empty }
+  if 2 * sized_count(sample) < usual_count(analysis) { return :sparse }
   if seen.any(it => it.is_smeared) { return :smeared }
   if unmarked > 0 { return :unmarked(unmarked) }
   if not calibration.surrounds(lane.outline.middle()) { return :uncorrected }
@@ -154,6 +154,6 @@ fn sized_count(sample: Sample) -> Int { sample.bands.count(band => band.reading 
 
 // The median number of bands in the lanes that have been scored.
 fn usual_count(analysis: Analysis) -> Int {
-  counts = analysis.table.rows.map(row => sized_count(row.sample)).filter(count => count > 0)
+  counts = analysis.table.rows.map(row => sized_count(row.samples[0])).filter(count => count > 0)
   counts.sorted().get(counts.size / 2) else 0
 }

@@ -44,9 +44,9 @@ test "whichever ladders are used, a lane that isn't flagged is sized within 3% o
     analysis = Analysis.of(scoring)
     is_flagged = flags(gel, seen, scoring, analysis)
     for row in analysis.table.rows {
-      if is_flagged[row.sample.lane] { continue }
-      fragments = gel.fragments_in(gel.wells[row.sample.lane])
-      for size in row.sample.bands.filter_map(band => band.reading.size()) {
+      if is_flagged[row.samples[0].lane] { continue }
+      fragments = gel.fragments_in(gel.wells[row.samples[0].lane])
+      for size in row.samples[0].bands.filter_map(band => band.reading.size()) {
         expect fragments.any(fragment => (F64(size) / fragment.size - 1.0).abs() < 0.03)
       }
     }
@@ -77,7 +77,7 @@ test "wherever an outline is drawn and dragged, it's flagged unless it's over ju
         outline = scoring.lanes[0].outline
         under = gel.wells.filter(well => outline.left <= well.x <= outline.right)
         expect flags(gel, seen, scoring, analysis)[0]
-          or under.map(well => well.name()) == [analysis.table.rows[0].sample.name]
+          or under.map(well => well.name()) == [analysis.table.rows[0].name()]
       }
     }
   }
@@ -112,7 +112,7 @@ test "whichever mark is left out, no band that's there is called absent without 
       scoring.change_lane(at, it => it.remove_mark(mark))
       analysis = Analysis.of(scoring)
       if flags(gel, seen, scoring, analysis)[at] { continue }
-      row = analysis.table.row_for(at) else panic("a ladder that's short of a mark is flagged")
+      row = analysis.table.row_for(:first, at) else panic("a ladder that's short of a mark is flagged")
       for fragment in gel.fragments_in(gel.wells[at]) {
         for i, group in analysis.table.groups.list {
           expect row.calls[i] != :absent or (F64(group.size()) / fragment.size - 1.0).abs() > 0.03

@@ -4,7 +4,7 @@ import ./lane { Lane }
 import ./pairs { Pair, are_pairs_of, has_no_repeats }
 import ./presence { Table }
 import ./reference
-import ./sample { is_measured_in, is_past_shortened_end, samples_in }
+import ./sample { Samples, is_measured_in, is_past_shortened_end, samples_in }
 import ./scale { BasePairs }
 import ./scoring { Scoring }
 
@@ -27,58 +27,58 @@ pub fn Analysis.of(scoring: Scoring) -> Analysis {
 
   // Every plant's lane has a row, and if she has said that it failed, the row is all missing data.
   claim every at, lane in scoring.lanes {
-    lane.role is not :plant or result.table.rows.any(row => row.sample.lane == at)
+    lane.role is not :plant or result.table.rows.any(row => row.samples[0].lane == at)
   }
 
   claim every row in result.table.rows {
-    not scoring.lanes[row.sample.lane].is_failed or row.calls.all(call => call is :missing(_))
+    not scoring.lanes[row.samples[0].lane].is_failed or row.calls.all(call => call is :missing(_))
   }
 
   // A row has the marks that she made, so those that she doubted are uncertain in the table.
   claim every row in result.table.rows {
-    row.sample.bands.map(band => band.mark) == scoring.lanes[row.sample.lane].marks
+    row.samples[0].bands.map(band => band.mark) == scoring.lanes[row.samples[0].lane].marks
   }
 
   claim every row in result.table.rows {
-    row.sample.number == scoring.lanes[row.sample.lane].number()
+    row.samples[0].number == scoring.lanes[row.samples[0].lane].number()
   }
 
   claim result.table.tolerance == scoring.tolerance
 
   // No lane has two rows, and a reference has none.
   claim every later, row in result.table.rows {
-    scoring.lanes[row.sample.lane].role is :plant
-      and every earlier in 0..later { result.table.rows[earlier].sample.lane < row.sample.lane }
+    scoring.lanes[row.samples[0].lane].role is :plant
+      and every earlier in 0..later { result.table.rows[earlier].samples[0].lane < row.samples[0].lane }
   }
 
   // Each band is read off its own lane's scale, which comes from this scoring's references.
   claim result.calibration == Calibration.of(scoring.lanes)
   claim every row in result.table.rows {
-    row.sample.is_failed == scoring.lanes[row.sample.lane].is_failed
-      and is_measured_in(row.sample, scoring.lanes[row.sample.lane], result.calibration)
+    row.samples[0].is_failed == scoring.lanes[row.samples[0].lane].is_failed
+      and is_measured_in(row.samples[0], scoring.lanes[row.samples[0].lane], result.calibration)
   }
 
   claim every row in result.table.rows {
-    row.sample.is_cut_off
-      == row.sample.bands.any(band => is_past_shortened_end(band, scoring.lanes))
+    row.samples[0].is_cut_off
+      == row.samples[0].bands.any(band => is_past_shortened_end(band, scoring.lanes))
   }
 
   // So no size is a guess from beyond what the references show.
   claim every row in result.table.rows {
-    every band in row.sample.bands {
+    every band in row.samples[0].bands {
       if band.reading is :sized(size) { is_in_reference_range(scoring.lanes, size) }
     }
   }
 
   calibration = Calibration.of(scoring.lanes)
-  table = Table.of(samples_in(scoring.lanes, calibration), scoring.tolerance)
+  table = Table.of(samples_in(:first, scoring.lanes, calibration).map(it => Samples([it])), scoring.tolerance)
   prove if calibration is some(known) {
     is_reference_size(scoring.lanes, known.sizes[0])
       and is_reference_size(scoring.lanes, known.sizes[known.sizes.size - 1])
   }
 
   prove every row in table.rows {
-    every band in row.sample.bands {
+    every band in row.samples[0].bands {
       if band.reading is :sized(size) {
         calibration is some(known) and known.sizes[known.sizes.size - 1] <= size <= known.sizes[0]
       }
@@ -90,9 +90,9 @@ pub fn Analysis.of(scoring: Scoring) -> Analysis {
 
 // The size of each mark in a lane: as it's measured in a plant's, and as it's known in a ladder's.
 pub fn Analysis.sizes_in(self, at: Size, lane: Lane) -> List<BasePairs?> {
-  claim if @table.rows.find_where(row => row.sample.lane == at) is some(found) {
-    result.size == @table.rows[found].sample.bands.size
-      and every i, band in @table.rows[found].sample.bands {
+  claim if @table.rows.find_where(row => row.samples[0].lane == at) is some(found) {
+    result.size == @table.rows[found].samples[0].bands.size
+      and every i, band in @table.rows[found].samples[0].bands {
         if band.reading is :sized(size) { result[i] == size } else { result[i] is none }
       }
   } else if lane.role is :reference(ladder) and reference.is_in_use(lane) {
@@ -101,7 +101,7 @@ pub fn Analysis.sizes_in(self, at: Size, lane: Lane) -> List<BasePairs?> {
     result.size == lane.marks.size and result.all(size => size is none)
   }
 
-  if @table.row_for(at) is some(row) { return row.sample.bands.map(band => band.reading.size()) }
+  if @table.row_for(:first, at) is some(row) { return row.samples[0].bands.map(band => band.reading.size()) }
   if lane.role is :reference(ladder) and reference.standing(lane) == :usable {
     return ladder.sizes().map(size => some(size))
   }

@@ -1,9 +1,8 @@
 // Small scorings for the rules' tests to share.
-import ./calibration { Calibration }
+import ./analysis { Analysis }
 import ./lane { Lane, Mark, Outline, Role }
 import ./presence { Table }
 import ./rerun { Choice }
-import ./sample { samples_in }
 import ./scoring { Scoring }
 
 // A lane that's 20 pixels wide, with a clear band at each of `depths`.
@@ -41,10 +40,7 @@ pub fn ladder_at(middle: Int, lead: Int = 0) -> Lane {
 }
 
 // The plants are measured against one mass ladder, where a depth of 300 is 800 bp and 400 is 400.
-pub fn table_of(plants: [Lane]) -> Table {
-  lanes = scoring_of([ladder_at(20)] + plants).lanes
-  Table.of(samples_in(lanes, Calibration.of(lanes)), 30)
-}
+pub fn table_of(plants: [Lane]) -> Table { Analysis.of(scoring_of([ladder_at(20)] + plants)).table }
 
 // Ash and Birch match, at 800 or 789 bp and at 400, though Birch has a band beyond the range too.
 // Cedar's 400 is uncertain, the plant with no name has 800 and 200, and Elm's lane failed.

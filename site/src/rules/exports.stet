@@ -1,15 +1,13 @@
 // The results as CSV files. Each takes `warnings`, which has the warning cell for each lane.
 import csv
 import ./analysis { Analysis }
-import ./presence { Row, Table }
-import ./sample { Band }
+import ./presence { Table }
+import ./sample { Band, Sample }
 
 // A name or a note is typed by hand, so a spreadsheet mustn't take it for a formula or a date.
 fn new_sheet(formats: List<csv.ColumnFormat>) -> csv.Writer {
   csv.Writer.for_people(',', columns: formats)
 }
-
-fn lane_number(row: Row) -> Text { "{row.sample.number}" }
 
 // A row for each plant, with 1 for present, 0 for absent and ? for missing.
 pub fn presence(table: Table, warnings: [Text]) -> Text {
@@ -19,7 +17,7 @@ pub fn presence(table: Table, warnings: [Text]) -> Text {
   )
   for row in table.rows {
     calls = row.calls.map(call => Text(call.symbol()))
-    sheet.write_row([row.sample.name, lane_number(row)] + calls + [warnings[row.sample.lane]])
+    sheet.write_row([row.name(), row.label()] + calls + [warnings[row.samples[0].lane]])
   }
 
   sheet.take_text()
@@ -35,16 +33,16 @@ pub fn pairs(analysis: Analysis, warnings: [Text]) -> Text {
   for pair in analysis.pairs {
     (a, b) = (analysis.table.rows[pair.first], analysis.table.rows[pair.second])
     sheet.write_row([
-      a.sample.name,
-      lane_number(a),
-      b.sample.name,
-      lane_number(b),
+      a.name(),
+      a.label(),
+      b.name(),
+      b.label(),
       pair.verdict().label,
       "{pair.count(:both_present)}",
       "{pair.compared()}",
       "{pair.count(:unknown)}",
-      warnings[a.sample.lane],
-      warnings[b.sample.lane],
+      warnings[a.samples[0].lane],
+      warnings[b.samples[0].lane],
     ])
   }
 
@@ -58,25 +56,27 @@ pub fn bands(table: Table, warnings: [Text]) -> Text {
     "plant", "lane", "depth (px)", "size (bp)", "group (bp)", "status", "note", "warning",
   ])
   for row in table.rows {
-    for band in row.sample.bands {
-      sheet.write_row([
-        row.sample.name,
-        lane_number(row),
-        "{band.mark.depth}",
-        band.reading.size().map(size => "{size}") else "",
-        table.group_of(band).map(at => "{table.groups.list[at].size()}") else "",
-        status(row, band),
-        band.mark.note,
-        warnings[row.sample.lane],
-      ])
+    for sample in row.samples {
+      for band in sample.bands {
+        sheet.write_row([
+          row.name(),
+          sample.label(),
+          "{band.mark.depth}",
+          band.reading.size().map(size => "{size}") else "",
+          table.group_of(band).map(at => "{table.groups.list[at].size()}") else "",
+          status(sample, band),
+          band.mark.note,
+          warnings[row.samples[0].lane],
+        ])
+      }
     }
   }
 
   sheet.take_text()
 }
 
-fn status(row: Row, band: Band) -> Text {
-  if row.sample.is_failed { return "failed lane" }
+fn status(sample: Sample, band: Band) -> Text {
+  if sample.is_failed { return "failed lane" }
   certainty = if band.mark.is_uncertain { "uncertain" } else { "certain" }
   if band.reading is :above(_) | :below(_) {
     "{certainty}; beyond the references"

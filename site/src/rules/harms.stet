@@ -1,11 +1,12 @@
 // What must never happen to the geneticist, whatever the rules say. Nothing here is run. The
 // `pub proof fn`s are the claims, and the others are steps toward them.
 import ./analysis { Analysis }
-import ./groups { are_alike }
+import ./groups { Group, are_alike }
 import ./pairs { Pair }
-import ./presence { Row, Table, is_far }
+import ./presence { Row, Table, can_show_absence, is_conflict, is_far }
 import ./reference { is_in_use }
-import ./sample { Band, Reading }
+import ./rerun { Run }
+import ./sample { Band, Reading, Sample }
 import ./scale { BasePairs }
 import ./scoring { Scoring, Tolerance }
 
@@ -19,45 +20,36 @@ spec fn could_give(size: BasePairs, reading: Reading) -> Bool {
   }
 }
 
+spec fn says_nothing(sample: Sample) -> Bool { sample.is_failed or sample.range is none }
+
 // Whatever size a marked band may have, certain or not and in the range or not, its plant is never
-// absent from a group that has a size like it.
+// absent from a group that has a size like it. Only a lane that says nothing gives way to another.
 pub proof fn no_mark_is_taken_for_absence(scoring: Scoring, size: BasePairs, member: BasePairs) {
   require are_alike(size, member, scoring.tolerance)
 
   spec table = Analysis.of(scoring).table
   claim every row in table.rows {
     every i, group in table.groups.list {
-      if group.low <= member <= group.high
-          and row.sample.bands.any(band => could_give(size, band.reading)) {
-        row.calls[i] != :absent
-      }
-    }
-  }
-
-  if Analysis.of(scoring).calibration is some(known) {
-    (largest, smallest) = (known.sizes[0], known.sizes[known.sizes.size - 1])
-    prove every row in table.rows {
-      every band in row.sample.bands {
-        match band.reading {
-          :sized(own) => smallest <= own <= largest
-          :above(end) => end == largest
-          :below(end) => end == smallest
-          :unmeasured => row.sample.is_failed
+      every sample in row.samples {
+        if group.low <= member <= group.high
+            and sample.bands.any(band => could_give(size, band.reading))
+            and (not says_nothing(sample) or row.samples.all(says_nothing)) {
+          row.calls[i] != :absent
         }
       }
     }
-
-    prove every group in table.groups.list { smallest <= group.low and group.high <= largest }
   }
 }
 
 // Whether each certain band in one row has a mark of like size, certain or not, in another.
 spec fn is_echoed_in(row: Row, other: Row, tolerance: Tolerance) -> Bool {
-  every band in row.sample.bands {
-    if not band.mark.is_uncertain and band.reading is :sized(size) {
-      other.sample.bands.any(
-        echo => echo.reading is :sized(like) and are_alike(size, like, tolerance)
-      )
+  every sample in row.samples {
+    every band in sample.bands {
+      if not band.mark.is_uncertain and band.reading is :sized(size) {
+        any lane in other.samples {
+          lane.bands.any(echo => echo.reading is :sized(like) and are_alike(size, like, tolerance))
+        }
+      }
     }
   }
 }
@@ -85,12 +77,12 @@ proof fn echo_is_no_absence(table: Table, one: Size, other: Size) {
   }
 }
 
-// A plant whose lane failed is neither ruled out as a duplicate of any other, nor called one.
+// A plant whose lanes all failed is neither ruled out as a duplicate of any other, nor called one.
 pub proof fn no_failed_lane_is_evidence(analysis: Analysis, first: Size, second: Size) {
   spec rows = analysis.table.rows
 
   require first < second < rows.size
-  require rows[first].sample.is_failed or rows[second].sample.is_failed
+  require rows[first].samples.all(it => it.is_failed) or rows[second].samples.all(it => it.is_failed)
 
   claim analysis.pairs.any(pair => pair.first == first and pair.second == second)
   claim every pair in analysis.pairs {
@@ -98,69 +90,61 @@ pub proof fn no_failed_lane_is_evidence(analysis: Analysis, first: Size, second:
   }
 }
 
+// Where a plant's two lanes disagree, that neither tells it from another nor makes them alike.
+pub proof fn no_conflict_is_evidence(analysis: Analysis, pair: Pair, at: Size) {
+  spec table = analysis.table
+
+  require pair.first < table.rows.size and pair.second < table.rows.size
+  require analysis.pairs.has(pair) or pair == Pair.of(table, pair.first, pair.second)
+  require at < table.groups.list.size
+  require is_conflict(table.rows[pair.first].samples, table.groups.list[at], table.tolerance)
+    or is_conflict(table.rows[pair.second].samples, table.groups.list[at], table.tolerance)
+
+  claim pair.agreements[at] == :unknown and pair.verdict() != :identical
+}
+
 // Whether a band could be within two tolerances of a size: one across a group, and one beyond it.
 spec fn is_roughly(band: Band, size: BasePairs, tolerance: Tolerance) -> Bool {
   band.reading is :sized(own) | :above(own) | :below(own)
-    and max(size, own) * 1000 * 1000 <= min(size, own) * (1000 + tolerance) * (1000 + tolerance)
+    and (could_give(size, band.reading)
+      or max(size, own) * 1000 * 1000 <= min(size, own) * (1000 + tolerance) * (1000 + tolerance))
 }
 
-spec fn is_roughly_echoed_in(row: Row, other: Row, tolerance: Tolerance) -> Bool {
-  every band in row.sample.bands {
-    if not band.mark.is_uncertain and band.reading is :sized(size) {
-      other.sample.bands.any(echo => is_roughly(echo, size, tolerance))
+spec fn has_roughly(row: Row, size: BasePairs, tolerance: Tolerance) -> Bool {
+  row.samples.any(lane => lane.bands.any(echo => is_roughly(echo, size, tolerance)))
+}
+
+// A band can't tell its plant from another if the plant's own lanes disagree about it, or if it's
+// beyond the range of each of the other's scored lanes.
+spec fn is_inconclusive(group: Group, row: Row, other: Row, tolerance: Tolerance) -> Bool {
+  is_conflict(row.samples, group, tolerance)
+    or (other.calls.has(:present) and not other.samples.any(lane => can_show_absence(lane, group)))
+}
+
+spec fn is_roughly_echoed_in(row: Row, other: Row, table: Table, may_be_inconclusive: Bool) -> Bool {
+  every sample in row.samples {
+    every band in sample.bands {
+      if not band.mark.is_uncertain and band.reading is :sized(size) {
+        has_roughly(other, size, table.tolerance)
+          or (may_be_inconclusive and any group in table.groups.list {
+            group.low <= size <= group.high and is_inconclusive(group, row, other, table.tolerance)
+          })
+      }
     }
   }
 }
 
 // A plant that's called a duplicate may be thrown away. So two are never called duplicates if
-// either has a certain band with no mark near it in the other.
-pub proof fn no_distinct_plant_is_called_a_duplicate(analysis: Analysis, pair: Pair) {
-  spec table = analysis.table
+// either has a certain band with no mark near it in the other. Only a rerun can make such a band
+// inconclusive, and even then the two aren't called identical.
+pub proof fn no_distinct_plant_is_called_a_duplicate(scoring: Scoring, pair: Pair) {
+  spec table = Analysis.of(scoring).table
+  spec has_gaps = scoring.rerun is not none and pair.verdict() != :identical
 
-  require analysis.pairs.has(pair) and pair.verdict() != :too_little_data
+  require Analysis.of(scoring).pairs.has(pair) and pair.verdict() != :too_little_data
 
-  claim is_roughly_echoed_in(table.rows[pair.first], table.rows[pair.second], table.tolerance)
-  claim is_roughly_echoed_in(table.rows[pair.second], table.rows[pair.first], table.tolerance)
-
-  match_is_a_rough_echo(table, pair.first, pair.second)
-  match_is_a_rough_echo(table, pair.second, pair.first)
-}
-
-proof fn match_is_a_rough_echo(table: Table, one: Size, other: Size) {
-  require one < table.rows.size and other < table.rows.size
-  require table.rows[one].calls.has(:present) and table.rows[other].calls.has(:present)
-  require every i in 0..table.groups.list.size {
-    table.rows[one].calls[i] != :present or table.rows[other].calls[i] != :absent
-  }
-
-  claim is_roughly_echoed_in(table.rows[one], table.rows[other], table.tolerance)
-
-  (row, echoes) = (table.rows[one], table.rows[other].sample.bands)
-  prove every band in row.sample.bands {
-    if not band.mark.is_uncertain and band.reading is :sized(size) {
-      echoes.any(echo => is_roughly(echo, size, table.tolerance))
-    }
-  } by {
-    if not band.mark.is_uncertain
-        and band.reading is :sized(size)
-        and table.groups.find(size) is some(at) {
-      no_absence_is_a_rough_echo(table, other, at, size)
-    }
-  }
-}
-
-// A scored plant that isn't absent from a group has a band near each size in it.
-proof fn no_absence_is_a_rough_echo(table: Table, row: Size, at: Size, size: BasePairs) {
-  require row < table.rows.size and at < table.groups.list.size and table.groups.list[at].has(size)
-  require table.rows[row].calls.has(:present) and table.rows[row].calls[at] != :absent
-  claim table.rows[row].sample.bands.any(echo => is_roughly(echo, size, table.tolerance))
-
-  // These steps spare the prover a long search.
-  (echoes, group) = (table.rows[row].sample.bands, table.groups.list[at])
-  prove echoes.any(echo => not is_far(echo, group, table.tolerance))
-  prove every echo in echoes {
-    is_far(echo, group, table.tolerance) or is_roughly(echo, size, table.tolerance)
-  }
+  claim is_roughly_echoed_in(table.rows[pair.first], table.rows[pair.second], table, has_gaps)
+  claim is_roughly_echoed_in(table.rows[pair.second], table.rows[pair.first], table, has_gaps)
 }
 
 // Whether a mark is beyond an end of the range that stops short of this size.
@@ -168,18 +152,24 @@ spec fn is_left_out(reading: Reading, size: BasePairs) -> Bool {
   (reading is :above(top) and top < size) or (reading is :below(bottom) and bottom > size)
 }
 
-// If every ladder in use has a size, only a doubt can keep the range from reaching it. Two plants
-// are then never called identical, in the list or side by side, if either has a mark out that way.
-pub proof fn no_doubted_rung_makes_plants_identical(scoring: Scoring, pair: Pair, size: BasePairs) {
+// If every ladder that a run uses has a size, only a doubt can keep its range from reaching it. Two
+// plants are then never called identical, in the list or side by side, if either has a mark out
+// that way on that run.
+pub proof fn no_doubted_rung_makes_plants_identical(scoring: Scoring, pair: Pair, run: Run, size: BasePairs) {
   spec analysis = Analysis.of(scoring)
   spec rows = analysis.table.rows
 
   require pair.first < rows.size and pair.second < rows.size and pair.verdict() == :identical
   require analysis.pairs.has(pair) or pair == Pair.of(analysis.table, pair.first, pair.second)
-  require every lane in scoring.lanes {
+  require every lane in scoring.lanes_of(run) {
     not is_in_use(lane) or lane.role is :reference(ladder) and ladder.sizes().has(size)
   }
 
-  claim every band in rows[pair.first].sample.bands { not is_left_out(band.reading, size) }
-  claim every band in rows[pair.second].sample.bands { not is_left_out(band.reading, size) }
+  claim every sample in rows[pair.first].samples {
+    sample.run != run or sample.bands.all(band => not is_left_out(band.reading, size))
+  }
+
+  claim every sample in rows[pair.second].samples {
+    sample.run != run or sample.bands.all(band => not is_left_out(band.reading, size))
+  }
 }

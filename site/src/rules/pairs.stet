@@ -27,7 +27,8 @@ spec fn is_drawn_from(pair: Pair, table: Table) -> Bool {
   pair.first < table.rows.size
     and pair.second < table.rows.size
     and pair.is_cut_off
-      == (table.rows[pair.first].sample.is_cut_off or table.rows[pair.second].sample.is_cut_off)
+      == (table.rows[pair.first].samples.any(it => it.is_cut_off)
+        or table.rows[pair.second].samples.any(it => it.is_cut_off))
     and pair.agreements.size == table.groups.list.size
     and every i, it in pair.agreements {
       describes(it, table.rows[pair.first].calls[i], table.rows[pair.second].calls[i])
@@ -52,7 +53,7 @@ pub fn Pair.of(table: Table, first: Size, second: Size) -> Pair {
     first,
     second,
     agreements: List.filled_by(a.calls.size, i => agreement(a.calls[i], b.calls[i])),
-    is_cut_off: a.sample.is_cut_off or b.sample.is_cut_off,
+    is_cut_off: a.is_cut_off() or b.is_cut_off(),
   }
 }
 

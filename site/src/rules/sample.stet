@@ -3,6 +3,7 @@ import ./calibration { Calibration }
 import ./frame { Depth }
 import ./lane { Lane, Mark }
 import ./reference { is_ladder_size }
+import ./rerun { Run }
 import ./scale { BasePairs, Scale }
 
 // `above` and `below` hold the end of the reference range that a band is beyond.
@@ -22,7 +23,7 @@ pub fn Reading.closest_size(self) -> BasePairs? {
 }
 
 // Whether the band is beyond an end of the range, and this size is too.
-fn Reading.is_out_toward(self, size: BasePairs) -> Bool {
+pub fn Reading.is_out_toward(self, size: BasePairs) -> Bool {
   match self {
     :above(end) => size > end
     :below(end) => size < end
@@ -50,20 +51,41 @@ pub data Band { mark: Mark, reading: Reading }
 
 pub fn Band.is_clear_and_sized(self) -> Bool { not @mark.is_uncertain and @reading is :sized(_) }
 
-// `lane` is its position among all the outlined lanes, and `number` is what that lane is called.
-// `bands` are in the order of its marks. It's cut off if it has a mark beyond an end of the range
-// that doubted rungs have shortened.
-pub data Sample {
-  lane: Size,
-  number: Int,
-  name: Text,
-  is_failed: Bool,
-  bands: List<Band>,
-  is_cut_off: Bool,
-}
+// The ends of a run's reference range.
+pub data Range { smallest: BasePairs, largest: BasePairs }
 
-pub fn Sample.of(at: Size, lane: Lane, scale: Scale?, full_range: [BasePairs]) -> Sample {
-  claim result.lane == at and result.is_failed == lane.is_failed
+// `lane` is its position among its run's outlined lanes, and `number` is that of its well. `bands`
+// are in the order of its marks. It's cut off if it has a mark beyond an end of the range that
+// doubted rungs have shortened.
+pub type Sample {
+  pub readonly run: Run,
+  pub readonly lane: Size,
+  pub readonly number: Int,
+  pub readonly name: Text,
+  pub readonly is_failed: Bool,
+  pub readonly range: Range?,
+  pub readonly bands: List<Band>,
+  pub readonly is_cut_off: Bool,
+}
+  // A failed lane says nothing, and nor does one whose run has no range.
+  claim every band in @bands { (band.reading is :unmeasured) == (@is_failed or @range is none) }
+
+  claim if @range is some(range) {
+    every band in @bands {
+      match band.reading {
+        :sized(size) => range.smallest <= size <= range.largest
+        :above(end) => end == range.largest
+        :below(end) => end == range.smallest
+        :unmeasured => true
+      }
+    }
+  }
+
+// The lanes of one plant. If there are two, the first run's is first.
+pub type Samples = List<Sample> where 1 <= it.size <= 2
+
+pub fn Sample.of(run: Run, at: Size, lane: Lane, scale: Scale?, full_range: [BasePairs]) -> Sample {
+  claim result.run == run and result.lane == at and result.is_failed == lane.is_failed
   claim result.bands.size == lane.marks.size
   claim every i, band in result.bands { band.mark == lane.marks[i] }
 
@@ -94,10 +116,12 @@ pub fn Sample.of(at: Size, lane: Lane, scale: Scale?, full_range: [BasePairs]) -
 
   is_cut_off = bands.any(band => full_range.any(size => band.reading.is_out_toward(size)))
   Sample {
+    run,
     lane: at,
     number: lane.number(),
-    name: display_name(lane),
+    name: display_name(run, lane),
     is_failed: lane.is_failed,
+    range: scale.map(known => Range { smallest: known.bottom().size, largest: known.top().size }),
     bands,
     is_cut_off,
   }
@@ -106,8 +130,10 @@ pub fn Sample.of(at: Size, lane: Lane, scale: Scale?, full_range: [BasePairs]) -
 // With no clear band in range, there's nothing to show that the lane worked, or has been looked at.
 pub fn Sample.is_scored(self) -> Bool { @bands.any(band => band.is_clear_and_sized()) }
 
-pub fn display_name(lane: Lane) -> Text {
-  if lane.name.is_blank() { "Lane {lane.number()}" } else { lane.name.trim() }
+pub fn Sample.label(self) -> Text { @run.numbered(@number) }
+
+pub fn display_name(run: Run, lane: Lane) -> Text {
+  if lane.name.is_blank() { "Lane {run.numbered(lane.number())}" } else { lane.name.trim() }
 }
 
 // Whether each band was read off the scale at the middle of its own lane. A failed lane isn't read.
@@ -121,6 +147,11 @@ pub spec fn is_measured_in(sample: Sample, lane: Lane, calibration: Calibration?
   }
 }
 
+pub spec fn range_of(calibration: Calibration?) -> Range? {
+  known = try calibration
+  Range { smallest: known.sizes[known.sizes.size - 1], largest: known.sizes[0] }
+}
+
 // An end is shortened if every ladder in use has a size that lies farther out.
 pub spec fn is_past_shortened_end(band: Band, lanes: [Lane]) -> Bool {
   any size: BasePairs {
@@ -130,11 +161,12 @@ pub spec fn is_past_shortened_end(band: Band, lanes: [Lane]) -> Bool {
   }
 }
 
-pub fn samples_in(lanes: [Lane], calibration: Calibration?) -> List<Sample> {
+pub fn samples_in(run: Run, lanes: [Lane], calibration: Calibration?) -> List<Sample> {
   // Every plant's lane is here, even a failed one, and no reference lane is.
   claim every at, lane in lanes { lane.role is not :plant or result.any(it => it.lane == at) }
   claim every sample in result {
-    sample.lane < lanes.size
+    sample.run == run
+      and sample.lane < lanes.size
       and lanes[sample.lane].role is :plant
       and sample.is_failed == lanes[sample.lane].is_failed
       and sample.number == lanes[sample.lane].number()
@@ -154,6 +186,7 @@ pub fn samples_in(lanes: [Lane], calibration: Calibration?) -> List<Sample> {
   }
 
   claim every sample in result { is_measured_in(sample, lanes[sample.lane], calibration) }
+  claim every sample in result { sample.range == range_of(calibration) }
   claim every sample in result {
     sample.is_cut_off == sample.bands.any(band => is_past_shortened_end(band, lanes))
   }
@@ -163,7 +196,7 @@ pub fn samples_in(lanes: [Lane], calibration: Calibration?) -> List<Sample> {
   for at, lane in lanes {
     if lane.role is not :plant { continue }
     scale = calibration.map(it => it.scale_at(lane.outline.middle()))
-    samples.push(Sample.of(at, lane, scale, full_range))
+    samples.push(Sample.of(run, at, lane, scale, full_range))
   }
 
   samples

@@ -8,11 +8,11 @@ var chosen: (Int, Int)? = none
 
 fn row_at(x: Int) -> Size? {
   lane = try editor.shown.scoring.lane_at(x)
-  findings.table.rows.find_where(row => row.sample.lane == lane)
+  findings.table.find(:first, lane)
 }
 
 pub fn middle_of(row: Size) -> Int {
-  editor.lanes[findings.table.rows[row].sample.lane].outline.middle()
+  editor.lanes[findings.table.rows[row].samples[0].lane].outline.middle()
 }
 
 // Until a pair is chosen, or if one of its lanes has gone, it's the likeliest duplicate.

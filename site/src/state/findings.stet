@@ -15,8 +15,8 @@ pub live duplicates = @analysis.pairs.filter(pair => pair.verdict() != :too_litt
 
 // The position of the group that a lane's mark belongs to.
 pub fn group_of(lane: Size, mark: Size) -> Size? {
-  row = try @table.row_for(lane)
-  @table.group_of(try row.sample.bands.get(mark))
+  sample = try @table.sample_for(:first, lane)
+  @table.group_of(try sample.bands.get(mark))
 }
 
 pub live selected_group = match editor.shown.selection {

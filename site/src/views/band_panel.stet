@@ -16,7 +16,7 @@ const loupe_height = 41
 // `at` is the lane's position, and `index` is the mark's position in it.
 pub view BandPanel(at: Size, lane: Lane, index: Size, mark: Mark) {
   live size = findings.analysis.sizes_in(at, lane).get(index) else none
-  live band = findings.table.row_for(at)?.sample.bands.get(index)
+  live band = findings.table.sample_for(:first, at)?.bands.get(index)
 
   <section aria-label="Band">
     <Loupe x={lane.outline.middle()} mark={mark}/>

@@ -28,9 +28,9 @@ fn summary(pair: Pair) -> Text {
 
 fn explain_cut_off(pair: Pair) -> Text {
   names = [pair.first, pair.second]
-    .filter_map(at => findings.table.rows.get(at)?.sample)
-    .filter(sample => sample.is_cut_off)
-    .map(sample => sample.name)
+    .filter_map(at => findings.table.rows.get(at))
+    .filter(row => row.is_cut_off())
+    .map(row => row.name())
   marks = if names.size == 1 { "has a mark" } else { "have marks" }
   "Doubted reference marks have shortened the range, and {names.join(" and ")} {marks} beyond it. The plants may differ there."
 }
@@ -94,7 +94,7 @@ view PlantChoice(label: Str, row: Size, other: Size, on.choose: Size) {
   <select aria-label={label} value={row} on.change={on.choose(value)}>
     for i, choice in findings.table.rows key i {
       <option value="{i}" disabled={i == other}>
-        "{choice.sample.name} (lane {choice.sample.number})"
+        "{choice.name()} (lane {choice.label()})"
       </option>
     }
   </select>

@@ -13,7 +13,7 @@ fn summarize(position: Size, pair: Pair) -> Summary {
   (first, second) = (findings.table.rows[pair.first], findings.table.rows[pair.second])
   Summary {
     position,
-    plants: "{first.sample.name} and {second.sample.name}",
+    plants: "{first.name()} and {second.name()}",
     verdict: pair.verdict(),
     shared: pair.count(:both_present),
     unknown: pair.count(:unknown),

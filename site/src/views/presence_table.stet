@@ -12,9 +12,9 @@ pub Summary is fields.Fields
 
 fn summarize(row: Row) -> Summary {
   Summary {
-    position: row.sample.lane,
-    lane: row.sample.number,
-    plant: row.sample.name,
+    position: row.samples[0].lane,
+    lane: row.samples[0].number,
+    plant: row.name(),
     present: row.calls.count(call => call is :present),
     missing: row.calls.count(call => call is :missing(_)),
   }
@@ -54,14 +54,17 @@ pub view PresenceTable() {
     class="pin-first"
   >
     view cell(summary, field) {
-      row = findings.table.row_for(summary.position) else return
+      row = findings.table.row_for(:first, summary.position) else return
       if field.to_int() is some(group) {
         if row.calls.get(group) is some(call) { <CallCell row={row} group={group} call={call}/> }
       } else if field == "plant" {
-        <button class="link" on.click={commands.show_on_gel(Selection { lane: row.sample.lane })}>
+        <button
+          class="link"
+          on.click={commands.show_on_gel(Selection { lane: row.samples[0].lane })}
+        >
           {summary.plant}
         </button>
-        if row.sample.is_failed { " " <span class="badge danger">"failed"</span> }
+        if row.is_failed() { " " <span class="badge danger">"failed"</span> }
       } else {
         {@table.cell_text(summary, field)}
       }
@@ -86,9 +89,9 @@ fn describe(call: Call) -> Text {
 
 // The keyboard reaches the same bands through the plant's name, so these aren't tab stops.
 view CallCell(row: Row, group: Int, call: Call) {
-  live mark = row.sample.bands.find_where(band => findings.table.group_of(band) == group)
+  live mark = row.samples[0].bands.find_where(band => findings.table.group_of(band) == group)
   live size = findings.table.groups.list.get(group)?.size() else 0
-  live description = "{row.sample.name} at {@size} bp: {describe(call)}"
+  live description = "{row.name()} at {@size} bp: {describe(call)}"
 
   <button
     class="plain call"
@@ -96,12 +99,12 @@ view CallCell(row: Row, group: Int, call: Call) {
     class.absent={call is :absent}
     class.missing={call is :missing(_)}
     class.selected={
-      findings.selected_group == group and editor.shown.selection?.lane == row.sample.lane
+      findings.selected_group == group and editor.shown.selection?.lane == row.samples[0].lane
     }
     tabindex="-1"
     aria-label={@description}
     data-tip={@description}
-    on.click={commands.show_on_gel(Selection { lane: row.sample.lane, mark: @mark })}
+    on.click={commands.show_on_gel(Selection { lane: row.samples[0].lane, mark: @mark })}
   >
     {call.symbol()}
   </button>
