@@ -72,7 +72,7 @@ pub fn concern_about(
   if Reference.of(lane) is some(found) and is_misspaced(found.rungs) { return :misspaced }
   if conflict_with_sheet(lane, gel) is some(concern) { return concern }
   doubted = doubted_sizes(lane)
-  calibration = analysis.calibration
+  calibration = analysis.calibration(gel.run)
     else return if doubted.is_empty() { none } else { :too_uncertain }
   seen = sightings.filter(it => lane.outline.has(it.x))
   unmarked = seen.sum(it => count_unmarked(it, lane, calibration))

@@ -1,107 +1,163 @@
 // All that follows from a scoring: the sizes, the presence table and the pairs.
 import ./calibration { Calibration, is_reference_size }
+import ./frame { plant_wells }
+import ./joining
 import ./lane { Lane }
 import ./pairs { Pair, are_pairs_of, has_no_repeats }
-import ./presence { Table }
+import ./presence { Row, Table }
 import ./reference
-import ./sample { Samples, is_measured_in, is_past_shortened_end, samples_in }
+import ./rerun { Run }
+import ./sample { Sample, Samples, is_measured_in, is_past_shortened_end, range_of, samples_in }
 import ./scale { BasePairs }
 import ./scoring { Scoring }
 
 pub type Analysis {
-  pub readonly calibration: Calibration?,
+  first_calibration: Calibration?,
+  rerun_calibration: Calibration?,
   pub readonly table: Table,
   pub readonly pairs: List<Pair>,
 }
   // The pairs are those of this table, once each.
   claim are_pairs_of(@pairs, @table) and has_no_repeats(@pairs)
 
+pub fn Analysis.calibration(self, run: Run) -> read Calibration? {
+  if run == :first { @first_calibration } else { @rerun_calibration }
+}
+
 spec fn is_in_reference_range(lanes: [Lane], size: BasePairs) -> Bool {
   any larger: BasePairs { larger >= size and is_reference_size(lanes, larger) }
     and any smaller: BasePairs { smaller <= size and is_reference_size(lanes, smaller) }
+}
+
+// Whether a sample is one of this run's plant lanes, read as it should be. Only the run's own lanes
+// come into this, so the other run can't change a mark or a size.
+pub spec fn is_read_from(sample: Sample, lanes: [Lane]) -> Bool {
+  sample.lane < lanes.size
+    and lanes[sample.lane].role is :plant
+    and sample.number == lanes[sample.lane].number()
+    and sample.is_failed == lanes[sample.lane].is_failed
+    // It has the marks that she made, so those that she doubted are uncertain in the table.
+    and sample.bands.map(band => band.mark) == lanes[sample.lane].marks
+    // Each band is read off its own lane's scale, which comes from this run's references.
+    and is_measured_in(sample, lanes[sample.lane], Calibration.of(lanes))
+    and sample.range == range_of(Calibration.of(lanes))
+    and sample.is_cut_off == sample.bands.any(band => is_past_shortened_end(band, lanes))
+}
+
+spec fn is_only_plant_at_its_well(lanes: [Lane], at: Size) -> Bool {
+  every other, lane in lanes {
+    (lane.role is :plant and lane.number() == lanes[at].number()) == (other == at)
+  }
+}
+
+// The rule of joining, for the positions of a lane on each run.
+spec fn should_join(scoring: Scoring, first: Size, again: Size) -> Bool {
+  scoring.rerun is some(made)
+    and first < scoring.lanes.size
+    and again < made.lanes.size
+    and is_only_plant_at_its_well(scoring.lanes, first)
+    and is_only_plant_at_its_well(made.lanes, again)
+    and any i, well in made.choice.wells {
+      scoring.lanes[first].number() == well and plant_wells.get(i) == made.lanes[again].number()
+    }
+}
+
+spec fn has_lane(row: Row, run: Run, at: Int) -> Bool {
+  row.samples.any(sample => sample.run == run and sample.lane == at)
 }
 
 pub fn Analysis.of(scoring: Scoring) -> Analysis {
   // The page draws from this, so a panic would leave her unable to see or mend a saved scoring.
   claim never panics
 
-  // Every plant's lane has a row, and if she has said that it failed, the row is all missing data.
-  claim every at, lane in scoring.lanes {
-    lane.role is not :plant or result.table.rows.any(row => row.samples[0].lane == at)
-  }
-
-  claim every row in result.table.rows {
-    not scoring.lanes[row.samples[0].lane].is_failed or row.calls.all(call => call is :missing(_))
-  }
-
-  // A row has the marks that she made, so those that she doubted are uncertain in the table.
-  claim every row in result.table.rows {
-    row.samples[0].bands.map(band => band.mark) == scoring.lanes[row.samples[0].lane].marks
-  }
-
-  claim every row in result.table.rows {
-    row.samples[0].number == scoring.lanes[row.samples[0].lane].number()
-  }
-
   claim result.table.tolerance == scoring.tolerance
+  claim every run: Run { result.calibration(run) == Calibration.of(scoring.lanes_of(run)) }
 
-  // No lane has two rows, and a reference has none.
-  claim every later, row in result.table.rows {
-    scoring.lanes[row.samples[0].lane].role is :plant
-      and every earlier in 0..later { result.table.rows[earlier].samples[0].lane < row.samples[0].lane }
-  }
-
-  // Each band is read off its own lane's scale, which comes from this scoring's references.
-  claim result.calibration == Calibration.of(scoring.lanes)
-  claim every row in result.table.rows {
-    row.samples[0].is_failed == scoring.lanes[row.samples[0].lane].is_failed
-      and is_measured_in(row.samples[0], scoring.lanes[row.samples[0].lane], result.calibration)
-  }
-
-  claim every row in result.table.rows {
-    row.samples[0].is_cut_off
-      == row.samples[0].bands.any(band => is_past_shortened_end(band, scoring.lanes))
-  }
-
-  // So no size is a guess from beyond what the references show.
-  claim every row in result.table.rows {
-    every band in row.samples[0].bands {
-      if band.reading is :sized(size) { is_in_reference_range(scoring.lanes, size) }
+  // Every plant's lane has a row, and a reference has none.
+  claim every run: Run {
+    every at, lane in scoring.lanes_of(run) {
+      lane.role is not :plant or result.table.rows.any(row => has_lane(row, run, at))
     }
   }
 
-  calibration = Calibration.of(scoring.lanes)
-  table = Table.of(samples_in(:first, scoring.lanes, calibration).map(it => Samples([it])), scoring.tolerance)
-  prove if calibration is some(known) {
-    is_reference_size(scoring.lanes, known.sizes[0])
-      and is_reference_size(scoring.lanes, known.sizes[known.sizes.size - 1])
+  claim every row in result.table.rows {
+    every sample in row.samples { is_read_from(sample, scoring.lanes_of(sample.run)) }
   }
 
-  prove every row in table.rows {
-    every band in row.samples[0].bands {
-      if band.reading is :sized(size) {
-        calibration is some(known) and known.sizes[known.sizes.size - 1] <= size <= known.sizes[0]
+  // No lane has two rows.
+  claim every later, row in result.table.rows {
+    every sample in row.samples {
+      every earlier in 0..later { not has_lane(result.table.rows[earlier], sample.run, sample.lane) }
+    }
+  }
+
+  // The rows go from left to right, and a rerun lane that's by itself comes after the others.
+  claim every later, row in result.table.rows {
+    every earlier in 0..later { joining.is_before(result.table.rows[earlier].samples[0], row.samples[0]) }
+  }
+
+  // Two lanes share a row just when each is the only one at the same plant's well on its run.
+  claim every row in result.table.rows {
+    if row.samples is [a, b] {
+      a.run == :first and b.run == :rerun and should_join(scoring, a.lane, b.lane)
+    }
+  }
+
+  claim every first in 0..scoring.lanes.size {
+    every again in 0..scoring.lanes_of(:rerun).size {
+      not should_join(scoring, first, again)
+        or result.table.rows.any(row => has_lane(row, :first, first) and has_lane(row, :rerun, again))
+    }
+  }
+
+  // If she has said that all of a plant's lanes failed, its row is all missing data.
+  claim every row in result.table.rows {
+    row.samples.any(sample => not scoring.lanes_of(sample.run)[sample.lane].is_failed)
+      or row.calls.all(call => call is :missing(_))
+  }
+
+  // No size is a guess from beyond what its own run's references show.
+  claim every row in result.table.rows {
+    every sample in row.samples {
+      every band in sample.bands {
+        if band.reading is :sized(size) { is_in_reference_range(scoring.lanes_of(sample.run), size) }
       }
     }
   }
 
-  Analysis { calibration, table, pairs: pairs.indistinguishable(table) }
+  (first_calibration, first) = read_run(:first, scoring.lanes)
+  (rerun_calibration, again) = read_run(:rerun, scoring.lanes_of(:rerun))
+  plants = if scoring.rerun is some(made) {
+    joining.join(first, again, made.choice)
+  } else {
+    first.map(sample => Samples([sample]))
+  }
+
+  table = Table.of(plants, scoring.tolerance)
+  Analysis { first_calibration, rerun_calibration, table, pairs: pairs.indistinguishable(table) }
+}
+
+fn read_run(run: Run, lanes: [Lane]) -> (Calibration?, List<Sample>) {
+  calibration = Calibration.of(lanes)
+  (calibration, samples_in(run, lanes, calibration))
 }
 
 // The size of each mark in a lane: as it's measured in a plant's, and as it's known in a ladder's.
-pub fn Analysis.sizes_in(self, at: Size, lane: Lane) -> List<BasePairs?> {
-  claim if @table.rows.find_where(row => row.samples[0].lane == at) is some(found) {
-    result.size == @table.rows[found].samples[0].bands.size
-      and every i, band in @table.rows[found].samples[0].bands {
-        if band.reading is :sized(size) { result[i] == size } else { result[i] is none }
-      }
+pub fn Analysis.sizes_in(self, run: Run, at: Size, lane: Lane) -> List<BasePairs?> {
+  claim if @table.sample_for(run, at) is some(sample) {
+    result.size == sample.bands.size and every i, band in sample.bands {
+      if band.reading is :sized(size) { result[i] == size } else { result[i] is none }
+    }
   } else if lane.role is :reference(ladder) and reference.is_in_use(lane) {
     result.size == lane.marks.size and every i, size in ladder.sizes() { result[i] == size }
   } else {
     result.size == lane.marks.size and result.all(size => size is none)
   }
 
-  if @table.row_for(:first, at) is some(row) { return row.samples[0].bands.map(band => band.reading.size()) }
+  if @table.sample_for(run, at) is some(sample) {
+    return sample.bands.map(band => band.reading.size())
+  }
+
   if lane.role is :reference(ladder) and reference.standing(lane) == :usable {
     return ladder.sizes().map(size => some(size))
   }

@@ -290,6 +290,12 @@ pub fn Table.find(self, run: Run, lane: Int) -> Size? {
 pub fn Table.row_for(self, run: Run, lane: Int) -> read Row? { @rows.get(try @find(run, lane)) }
 
 pub fn Table.sample_for(self, run: Run, lane: Int) -> read Sample? {
+  claim if result is some(sample) {
+    sample.run == run and sample.lane == lane and @rows.any(row => row.samples.has(sample))
+  } else {
+    @rows.all(row => row.samples.all(it => it.run != run or it.lane != lane))
+  }
+
   (try @row_for(run, lane)).samples.first_where(it => it.run == run and it.lane == lane)
 }
 

@@ -6,7 +6,7 @@ import ./editor { Selection }
 import ./notebook
 
 pub live analysis = Analysis.of(editor.shown.scoring)
-pub live calibration = @analysis.calibration
+pub live calibration = @analysis.calibration(:first)
 pub live table = @analysis.table
 pub live has_results = not @table.groups.list.is_empty()
 

@@ -15,7 +15,7 @@ const loupe_height = 41
 
 // `at` is the lane's position, and `index` is the mark's position in it.
 pub view BandPanel(at: Size, lane: Lane, index: Size, mark: Mark) {
-  live size = findings.analysis.sizes_in(at, lane).get(index) else none
+  live size = findings.analysis.sizes_in(:first, at, lane).get(index) else none
   live band = findings.table.sample_for(:first, at)?.bands.get(index)
 
   <section aria-label="Band">

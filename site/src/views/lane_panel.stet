@@ -89,7 +89,7 @@ view TracePlot(lane: Lane, selected: Size?) {
 }
 
 view BandList(selection: Selection, lane: Lane) {
-  live sizes = findings.analysis.sizes_in(selection.lane, lane)
+  live sizes = findings.analysis.sizes_in(:first, selection.lane, lane)
 
   <div class="bands" role="group" aria-label="Bands">
     for i, mark in lane.marks key i {
