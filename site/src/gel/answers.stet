@@ -1,8 +1,10 @@
 // Marks a scoring against the truth, which is known because the gel was made up.
 import ../rules/analysis { Analysis }
+import ../rules/frame { well_middle }
 import ../rules/pairs { Pair, Verdict }
+import ../rules/rerun { Run }
 import ../rules/scoring { Scoring }
-import ./gel { Gel, Well }
+import ./gel { Gel }
 
 pub table Outcome | label: Str   | explanation: Str {
   found           | "Found"      | "They really are the same plant."
@@ -15,10 +17,21 @@ pub table Outcome | label: Str   | explanation: Str {
 pub data Answer { first: Text, second: Text, outcome: Outcome }
 
 // Lanes are matched to wells by where they are, since they may have been renamed.
-fn verdict_on(a: Well, b: Well, scoring: Scoring, analysis: Analysis) -> Verdict? {
-  (lane_a, lane_b) = (try scoring.lane_at(a.x), try scoring.lane_at(b.x))
-  first = try analysis.table.find(:first, lane_a)
-  second = try analysis.table.find(:first, lane_b)
+fn row_at(run: Run, x: Int, scoring: Scoring, analysis: Analysis) -> Size? {
+  analysis.table.find(run, try scoring.lane_at(x, run: run))
+}
+
+// A plant with no lane on the first run may still have one on the rerun.
+fn row_of(number: Int, scoring: Scoring, analysis: Analysis) -> Size? {
+  row_at(:first, well_middle(number), scoring, analysis) else {
+    again = try (try scoring.rerun).choice.well_for(number)
+    return row_at(:rerun, well_middle(again), scoring, analysis)
+  }
+}
+
+// `a` and `b` are the numbers of two wells on the first run.
+fn verdict_on(a: Int, b: Int, scoring: Scoring, analysis: Analysis) -> Verdict? {
+  (first, second) = (try row_of(a, scoring, analysis), try row_of(b, scoring, analysis))
   if first == second { return none }
   Pair.of(analysis.table, first, second).verdict()
 }
@@ -31,15 +44,16 @@ table outcome(are_duplicates: Bool, verdict: Verdict?) -> Outcome? {
   false | _                => none
 }
 
-// An answer for each pair of true duplicates, and for each other pair that looks like one.
+// An answer for each pair of true duplicates, and for each other pair that looks like one. `gel`
+// is the first run.
 pub fn answers(gel: Gel, scoring: Scoring, analysis: Analysis) -> List<Answer> {
   duplicates = gel.true_duplicates()
   var found = List<Answer>()
   for i, a in gel.wells {
-    for b in gel.wells[i + 1..] {
-      if a.load is :ladder or b.load is :ladder { continue }
+    for j, b in gel.wells {
+      if j <= i or a.load is :ladder or b.load is :ladder { continue }
       (first, second) = (a.name(), b.name())
-      verdict = verdict_on(a, b, scoring, analysis)
+      verdict = verdict_on(i + 1, j + 1, scoring, analysis)
       if outcome(duplicates.has((first, second)), verdict) is some(it) {
         found.push(Answer { first, second, outcome: it })
       }

@@ -1,4 +1,5 @@
 // Whole scorings of generated gels, for the tests to share.
+import ../rules/examples as small { with_rerun }
 import ../rules/scoring { Scoring }
 import ./assist { find_all_bands, label_references, outline_wells }
 import ./gel { Gel }
@@ -22,4 +23,9 @@ pub fn scored(gel: Gel) -> Scoring {
   }
 
   scoring
+}
+
+// Reruns the plants in these wells, and scores the rerun with the page's help.
+pub fn rerun_of(gel: Gel, scoring: Scoring, wells: [Int]) -> Scoring {
+  with_rerun(scoring, wells, assisted(gel.rerun(small.choice_of(wells))).lanes)
 }

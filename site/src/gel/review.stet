@@ -1,10 +1,14 @@
 // Finds the lanes and bands that deserve a second look before the results are trusted.
 import ../rules/analysis { Analysis }
 import ../rules/calibration { Calibration }
+import ../rules/frame { plant_wells }
 import ../rules/lane { Lane }
+import ../rules/presence { Row, Table }
 import ../rules/reference { Reference }
+import ../rules/rerun { Run }
 import ../rules/sample { Sample }
 import ../rules/scale { BasePairs, Rung }
+import ../rules/scoring { Scoring }
 import ./assist
 import ./gel { Gel }
 import ./survey { Sighting }
@@ -14,6 +18,8 @@ pub type Concern =
   | off_well
   | unnamed(loaded: Text)
   | misnamed(loaded: Text)
+  | empty_well
+  | unjoined
   | mislabeled
   | unlabeled_ladder
   | miscounted(marked: Int, expected: Int)
@@ -37,6 +43,8 @@ pub fn Concern.advice(self) -> Text {
     :unnamed(loaded) => "The loading sheet has {loaded} here, but this lane has no name."
     :misnamed(loaded) =>
       "The loading sheet has {loaded} here, but this lane has another well's name."
+    :empty_well => "The loading sheet has nothing in this well, so this lane has a row of its own."
+    :unjoined => "This lane can't join its plant's first lane, so it has a row of its own. Each run needs just one plant lane at that plant's well."
     :mislabeled =>
       "The loading sheet doesn't have this ladder here. If the label is wrong, so are the sizes."
     :unlabeled_ladder => "The loading sheet has a ladder here, but it's being scored as a plant."
@@ -71,6 +79,7 @@ pub fn concern_about(
 
   if Reference.of(lane) is some(found) and is_misspaced(found.rungs) { return :misspaced }
   if conflict_with_sheet(lane, gel) is some(concern) { return concern }
+  if gel.run == :rerun and analysis.table.row_for(:rerun, at)?.samples.size == 1 { return :unjoined }
   doubted = doubted_sizes(lane)
   calibration = analysis.calibration(gel.run)
     else return if doubted.is_empty() { none } else { :too_uncertain }
@@ -82,7 +91,7 @@ pub fn concern_about(
   }
 
   if not sample.is_scored() { return :empty }
-  if 2 * sized_count(sample) < usual_count(analysis) { return :sparse }
+  if 2 * sized_count(sample) < usual_count(analysis, gel.run) { return :sparse }
   if seen.any(it => it.is_smeared) { return :smeared }
   if unmarked > 0 { return :unmarked(unmarked) }
   if not calibration.surrounds(lane.outline.middle()) { return :uncorrected }
@@ -97,18 +106,45 @@ fn doubted_sizes(lane: Lane) -> List<BasePairs> {
   ladder.sizes().filter(size => found.depth_of(size) is none)
 }
 
-// What's exported with each lane's plant: its own warning, and a pointer to each flagged reference,
-// since every size depends on those. `concerns` has one for each lane.
-pub fn export_warnings(lanes: [Lane], concerns: [Concern?]) -> List<Text> {
+// There's one for each of a run's lanes.
+pub fn concerns_about(lanes: [Lane], analysis: Analysis, gel: Gel, sightings: [Sighting]) -> List<Concern?> {
+  List.filled_by(lanes.size, at => concern_about(at, lanes[at], analysis, gel, sightings))
+}
+
+pub data Flags { first: List<Concern?>, rerun: List<Concern?> }
+
+pub fn Flags.on(self, run: Run) -> [Concern?] { if run == :first { @first } else { @rerun } }
+
+// What's exported with each row's plant: its lanes' own warnings, whether they disagree, and a
+// pointer to each flagged reference, since the sizes and the groups depend on those.
+pub fn export_warnings(scoring: Scoring, table: Table, flags: Flags) -> List<Text> {
   var checks = List<Text>()
-  for at, lane in lanes {
-    if lane.role is :reference(_) and concerns[at] is not none {
-      checks.push("Check reference lane {lane.number()}.")
+  for run in Run.all {
+    for at, lane in scoring.lanes_of(run) {
+      if lane.role is :reference(_) and flags.on(run)[at] is not none {
+        checks.push("Check reference lane {run.numbered(lane.number())}.")
+      }
     }
   }
 
-  shared = checks.join(" ")
-  concerns.map(concern => Text("{concern?.advice() else ""} {shared}".trim()))
+  table.rows.map(row => {
+    var warnings = row.samples.filter_map(sample => flags.on(sample.run)[sample.lane]?.advice())
+    if row.has_conflict() { warnings.push("The runs disagree.") }
+    (warnings + checks).join(" ")
+  })
+}
+
+// The first run's wells whose plants have any missing data, a flagged lane or no row.
+pub fn worth_rerunning(table: Table, flags: Flags) -> List<Int> {
+  plant_wells.filter(well => {
+    rows = table.rows.filter(row => row.samples[0].run == :first and row.samples[0].number == well)
+    rows.is_empty() or rows.any(row => is_doubtful(row, flags))
+  })
+}
+
+fn is_doubtful(row: Row, flags: Flags) -> Bool {
+  row.calls.any(call => call is :missing(_))
+    or row.samples.any(sample => flags.on(sample.run)[sample.lane] is not none)
 }
 
 // She may call a plant what she likes, but a lane that's been moved still has its old well's name.
@@ -118,6 +154,8 @@ fn conflict_with_sheet(lane: Lane, gel: Gel) -> Concern? {
   if gel.wells.count(it => lane.outline.has(it.x)) != 1 { return :off_well }
   if lane.role is :reference(ladder) {
     if well.load is not :ladder or ladder != gel.ladder { return :mislabeled }
+  } else if well.load is :empty {
+    return :empty_well
   } else if lane.name.is_blank() {
     return :unnamed(well.name())
   } else if gel.wells.any(other => other.x != well.x and other.name() == lane.name.trim()) {
@@ -152,8 +190,10 @@ fn spacing(upper: Rung, lower: Rung) -> F64 {
 
 fn sized_count(sample: Sample) -> Int { sample.bands.count(band => band.reading is :sized(_)) }
 
-// The median number of bands in the lanes that have been scored.
-fn usual_count(analysis: Analysis) -> Int {
-  counts = analysis.table.rows.map(row => sized_count(row.samples[0])).filter(count => count > 0)
+// The median number of bands in a run's lanes that have been scored.
+fn usual_count(analysis: Analysis, run: Run) -> Int {
+  counts = analysis.table.rows
+    .filter_map(row => row.samples.first_where(it => it.run == run).map(sized_count))
+    .filter(count => count > 0)
   counts.sorted().get(counts.size / 2) else 0
 }

@@ -1,4 +1,4 @@
-// The results as CSV files. Each takes `warnings`, which has the warning cell for each lane.
+// The results as CSV files. Each takes `warnings`, which has the warning cell for each row.
 import csv
 import ./analysis { Analysis }
 import ./presence { Table }
@@ -15,9 +15,9 @@ pub fn presence(table: Table, warnings: [Text]) -> Text {
   sheet.write_row(
     ["plant", "lane"] + table.groups.list.map(group => "{group.size()} bp") + ["warning"]
   )
-  for row in table.rows {
+  for i, row in table.rows {
     calls = row.calls.map(call => Text(call.symbol()))
-    sheet.write_row([row.name(), row.label()] + calls + [warnings[row.samples[0].lane]])
+    sheet.write_row([row.name(), row.label()] + calls + [warnings[i]])
   }
 
   sheet.take_text()
@@ -41,21 +41,21 @@ pub fn pairs(analysis: Analysis, warnings: [Text]) -> Text {
       "{pair.count(:both_present)}",
       "{pair.compared()}",
       "{pair.count(:unknown)}",
-      warnings[a.samples[0].lane],
-      warnings[b.samples[0].lane],
+      warnings[pair.first],
+      warnings[pair.second],
     ])
   }
 
   sheet.take_text()
 }
 
-// A row for each band that's marked in a plant's lane, with its note.
+// A row for each band that's marked in a plant's lanes, with its own lane and its note.
 pub fn bands(table: Table, warnings: [Text]) -> Text {
   var sheet = new_sheet([:words, :general, :general, :general, :general, :general, :words])
   sheet.write_row([
     "plant", "lane", "depth (px)", "size (bp)", "group (bp)", "status", "note", "warning",
   ])
-  for row in table.rows {
+  for i, row in table.rows {
     for sample in row.samples {
       for band in sample.bands {
         sheet.write_row([
@@ -66,7 +66,7 @@ pub fn bands(table: Table, warnings: [Text]) -> Text {
           table.group_of(band).map(at => "{table.groups.list[at].size()}") else "",
           status(sample, band),
           band.mark.note,
-          warnings[row.samples[0].lane],
+          warnings[i],
         ])
       }
     }

@@ -37,7 +37,7 @@ fn scoring_with(plants: [Plant], tolerance: Tolerance) -> Scoring {
   scoring
 }
 
-// Each lane has its own.
+// Each row has its own.
 const warnings = List.filled_by(7, at => "{awkward_text}!{at}")
 
 fn cells(file: Str) -> List<List<Text>> { csv.rows(file, ',') }
@@ -78,7 +78,7 @@ test "the bands' file has each mark as she made it, with a size and a group just
       row = rows.remove(0)
       size = if lane.is_failed { none } else { model_size(mark.depth) }
       expect row[..4] == [lane.name, "{2 * at + 1}", "{mark.depth}", size.map(it => "{it}") else ""]
-      expect row[4].is_empty() == (size is none) and row[6..] == [mark.note, warnings[at]]
+      expect row[4].is_empty() == (size is none) and row[6..] == [mark.note, warnings[at - 1]]
       certainty = if mark.is_uncertain { "uncertain" } else { "certain" }
       reach = if size is none { "; beyond the references" } else { "" }
       expect row[5] == if lane.is_failed { "failed lane" } else { "{certainty}{reach}" }
@@ -114,7 +114,7 @@ test "the table's file follows from the marks, and from the groups in the bands'
       }
     })
 
-    expected.push([lane.name, "{2 * at + 1}"] + calls + [warnings[at]])
+    expected.push([lane.name, "{2 * at + 1}"] + calls + [warnings[at - 1]])
   }
 
   expect cells(presence(table, warnings)) == expected

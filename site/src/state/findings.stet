@@ -26,10 +26,13 @@ pub live selected_group = match editor.shown.selection {
 
 live sightings = survey.sightings(notebook.gel, notebook.photo)
 
+pub live flags = review.Flags {
+  first: review.concerns_about(editor.lanes, @analysis, notebook.gel, @sightings),
+  rerun: [],
+}
+
 // There's one for each lane.
-pub live concerns = List.filled_by(editor.lanes.size, at => {
-  review.concern_about(at, editor.lanes[at], @analysis, notebook.gel, @sightings)
-})
+pub live concerns = @flags.first
 
 // The doubtful lanes and the uncertain bands, from left to right and from the top down.
 pub live doubts = list_doubts()
