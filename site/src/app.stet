@@ -10,6 +10,7 @@ import ./views/inspector { Inspector }
 import ./views/keys
 import ./views/masthead { Masthead }
 import ./views/results { Results }
+import ./views/run_bar { RunBar }
 import ./views/stage { Stage }
 import ./views/toolbar { Toolbar }
 
@@ -17,19 +18,30 @@ import ./views/toolbar { Toolbar }
 claim never uses notebook.save except [
   editor.commit,
   editor.type_into,
+  editor.replace_scoring,
   editor.select,
+  editor.open_run,
   editor.undo,
   editor.redo,
 ]
 
-// A reload ends Undo, so nothing starts a gel over until she has said yes.
+// A reload ends Undo, so nothing starts a gel over or removes its rerun until she has said yes.
 claim before commands.start_over() { dialog.confirm returned true }
+claim before commands.remove_rerun() { dialog.confirm returned true }
+
+// Nothing else goes past the open run, to the scoring as a whole.
+claim never uses editor.replace_scoring except [
+  commands.make_rerun,
+  commands.remove_rerun,
+  commands.start_over,
+]
 
 view Page() {
   <div class="page" on.keydown={keys.press(event)}>
     <Masthead/>
     <main>
       <StorageNotice/>
+      <RunBar/>
       <Guide/>
       <div id="bench" class="bench dark">
         <section class="lightbox" aria-label="Gel">

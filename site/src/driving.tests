@@ -43,7 +43,7 @@ pub fn glow_at(tab: BrowserTab, x: Int, y: Int) -> Int {
 pub fn open_scored(number: Int = 1) -> BrowserTab {
   tab = open_tab("/")
   if number != 1 { run_gel(tab, number) }
-  for button in ["Outline all", "Find bands", "Label ladders"] { tab.click(button) }
+  score(tab)
   tab
 }
 
@@ -98,4 +98,33 @@ pub fn open_old(notebook: Str) -> BrowserTab {
 // Opens the first gel with this scoring saved for it.
 pub fn open_with(scoring: Scoring) -> BrowserTab {
   open_old(old_notebook([old_sheet(1, old_scoring(scoring, scoring.tolerance))]))
+}
+
+pub fn score(tab: BrowserTab) {
+  for button in ["Outline all", "Find bands", "Label ladders"] { tab.click(button) }
+}
+
+pub fn fail_lane(tab: BrowserTab, number: Int) {
+  click_gel(tab, frame.well_middle(number), 24)
+  tab.click("This lane failed")
+}
+
+// The plants that are ticked in the dialog for a rerun.
+pub fn ticked(tab: BrowserTab) -> List<Text> {
+  tab.texts(css("dialog label:has(:checked) strong"))
+}
+
+// Reruns just these plants, and leaves the rerun open.
+pub fn rerun_plants(tab: BrowserTab, names: [Str]) {
+  tab.click("Rerun plants")
+  was = ticked(tab)
+  for name in was {
+    if not names.has(name) { tab.click(name) }
+  }
+
+  for name in names {
+    if not was.has(name) { tab.click(name) }
+  }
+
+  tab.click("Make the rerun")
 }

@@ -130,7 +130,8 @@ pub fn export_warnings(scoring: Scoring, table: Table, flags: Flags) -> List<Tex
   table.rows.map(row => {
     var warnings = row.samples.filter_map(sample => flags.on(sample.run)[sample.lane]?.advice())
     if row.has_conflict() { warnings.push("The runs disagree.") }
-    (warnings + checks).join(" ")
+    warnings.extend(checks)
+    warnings.join(" ")
   })
 }
 
@@ -193,7 +194,7 @@ fn sized_count(sample: Sample) -> Int { sample.bands.count(band => band.reading 
 // The median number of bands in a run's lanes that have been scored.
 fn usual_count(analysis: Analysis, run: Run) -> Int {
   counts = analysis.table.rows
-    .filter_map(row => row.samples.first_where(it => it.run == run).map(sized_count))
+    .map(row => row.samples.sum(it => if it.run == run { sized_count(it) } else { 0 }))
     .filter(count => count > 0)
   counts.sorted().get(counts.size / 2) else 0
 }

@@ -5,6 +5,7 @@ import ../gel/assist
 import ../gel/gel { GelId, well_depth }
 import ../rules/frame
 import ../rules/lane { Lane, Mark, Role }
+import ../rules/rerun { Choice, Run }
 import ../rules/scoring { Grip, Scoring, Tolerance }
 import ./comparing
 import ./editor { Selection, Work }
@@ -38,7 +39,7 @@ fn search(find: fn(edit Work)) {
 // New marks shift the positions of those below, so the lane alone stays selected.
 pub fn find_bands_in_lane() {
   search(work => {
-    work.change_selected(lane => assist.find_bands(edit lane, notebook.photo))
+    work.change_selected(lane => assist.find_bands(edit lane, editor.photo))
     work.deselect_mark()
   })
 }
@@ -119,17 +120,17 @@ pub fn remove_mark() {
 
 pub fn outline_wells() {
   editor.change(work => {
-    assist.outline_wells(edit work.scoring, notebook.gel)
+    assist.outline_wells(edit work.scoring, editor.gel)
     work.selection = none
   })
 }
 
 pub fn find_all_bands() {
-  search(work => assist.find_all_bands(edit work.scoring, notebook.photo))
+  search(work => assist.find_all_bands(edit work.scoring, editor.photo))
 }
 
 pub fn label_references() {
-  editor.change(work => assist.label_references(edit work.scoring, notebook.gel))
+  editor.change(work => assist.label_references(edit work.scoring, editor.gel))
 }
 
 fn reading_order(selection: Selection) -> (Int, Int) {
@@ -149,18 +150,48 @@ pub fn set_tolerance(tolerance: Tolerance) {
 }
 
 // Selects something from below the gel, and scrolls back up to it.
-pub fn show_on_gel(selection: Selection) {
+pub fn show_on_gel(run: Run, selection: Selection) {
+  editor.open_run(run)
   editor.select(selection)
   Window.scroll_into_view("bench")
+}
+
+pub fn make_rerun(choice: Choice) {
+  var scoring = copy notebook.scoring
+  scoring.add_rerun(choice)
+  editor.replace_scoring(scoring, :rerun)
+  pointer.choose(:lanes)
+}
+
+const undo_reminder = "Undo can bring them back until you reload or open another gel."
+
+pub action ask_to_remove_rerun() {
+  skip if running
+
+  id = notebook.gel.id
+  is_sure = await dialog.confirm(
+    "Remove the rerun of gel {id.number}, {id.quality.name} run?",
+    detail: "This removes the rerun's lanes, marks and notes, and keeps the first run's. {undo_reminder}",
+    accept: "Remove the rerun",
+    is_destructive: true,
+  )
+  if is_sure { remove_rerun() }
+}
+
+fn remove_rerun() {
+  var scoring = copy notebook.scoring
+  scoring.remove_rerun()
+  editor.replace_scoring(scoring, :first)
 }
 
 pub action ask_to_start_over() {
   skip if running
 
   id = notebook.gel.id
+  and_rerun = if notebook.has_rerun { ", and removes its rerun too" } else { "" }
   is_sure = await dialog.confirm(
     "Start over on gel {id.number}, {id.quality.name} run?",
-    detail: "This clears its lanes, marks and notes. Undo can bring them back until you reload or open another gel.",
+    detail: "This clears its lanes, marks and notes{and_rerun}. {undo_reminder}",
     accept: "Clear this gel",
     is_destructive: true,
   )
@@ -168,12 +199,13 @@ pub action ask_to_start_over() {
 }
 
 fn start_over() {
-  editor.commit(Work { scoring: Scoring() })
+  editor.replace_scoring(Scoring(), :first)
   pointer.choose(:lanes)
 }
 
 pub fn open_gel(id: GelId) {
   notebook.open(id)
+  editor.open_run(:first)
   comparing.forget()
   pointer.choose(if notebook.scoring.lanes.is_empty() { :lanes } else { :bands })
 }

@@ -1,18 +1,26 @@
 // Which two plants are shown side by side.
 import ../rules/pairs { Pair }
+import ../rules/rerun { Run }
+import ../rules/sample { Sample }
 import ./editor
 import ./findings
 
-// They're remembered by their lanes' middles, since adding a lane changes the rows' positions.
-var chosen: (Int, Int)? = none
+// A row is remembered by the middle of its first lane, since adding a lane changes the positions.
+data Place { run: Run, x: Int }
 
-fn row_at(x: Int) -> Size? {
-  lane = try editor.shown.scoring.lane_at(x)
-  findings.table.find(:first, lane)
+var chosen: (Place, Place)? = none
+
+fn row_at(place: Place) -> Size? {
+  findings.table.find(place.run, try editor.whole.lane_at(place.x, run: place.run))
 }
 
-pub fn middle_of(row: Size) -> Int {
-  editor.lanes[findings.table.rows[row].samples[0].lane].outline.middle()
+pub fn middle_of(sample: Sample) -> Int {
+  editor.whole.lanes_of(sample.run)[sample.lane].outline.middle()
+}
+
+fn place_of(row: Size) -> Place {
+  sample = findings.table.rows[row].samples[0]
+  Place { run: sample.run, x: middle_of(sample) }
 }
 
 // Until a pair is chosen, or if one of its lanes has gone, it's the likeliest duplicate.
@@ -30,6 +38,6 @@ pub live pair = if @chosen is some((a, b))
 }
 
 // `first` and `second` are the positions of two rows.
-pub fn choose(first: Size, second: Size) { @chosen = (middle_of(first), middle_of(second)) }
+pub fn choose(first: Size, second: Size) { @chosen = (place_of(first), place_of(second)) }
 
 pub fn forget() { @chosen = none }

@@ -2,6 +2,7 @@
 import ../gel/tint { Tint }
 import ../gel/warp { Stretch, Warp }
 import ../rules/calibration { Calibration }
+import ./editor
 import ./notebook
 
 pub var tint = Tint {}
@@ -18,7 +19,7 @@ var straightness = 0.0
 const straightening_ms = 500.0
 
 // The picture holds still during a drag, even of a reference's mark, so it uses the saved lanes.
-live calibration = Calibration.of(notebook.scoring.lanes)
+live calibration = Calibration.of(notebook.scoring.lanes_of(editor.run))
 
 live warp = if @straightness > 0.0 and @calibration is some(calibration) {
   some(Warp { calibration, amount: @straightness })
@@ -29,9 +30,9 @@ live warp = if @straightness > 0.0 and @calibration is some(calibration) {
 pub live can_straighten = @calibration is some(calibration) and calibration.reference_count() >= 2
 
 pub live pixels = if @warp is some(warp) {
-  warp.redraw(notebook.photo)
+  warp.redraw(editor.photo)
 } else {
-  notebook.photo.pixels
+  editor.photo.pixels
 }
 
 pub fn stretch_at(x: Int) -> Stretch { @warp?.stretch_at(x) else Stretch.none() }

@@ -1,13 +1,15 @@
 // Every change to the open gel's scoring goes through here, so that it's saved and can be undone.
 import extra/undo
 import ../rules/lane { Lane }
+import ../rules/rerun { Run }
 import ../rules/scoring { Scoring }
 import ./notebook
 
 // The positions of a lane, and of one of its marks.
 pub data Selection { lane: Size, mark: Size? = none }
 
-// The selection is kept with the scoring, since its positions mean nothing in another.
+// What a tool works on, which is the open run's part of the scoring. The selection is kept with it,
+// since its positions mean nothing in another.
 pub data Work { scoring: Scoring, selection: Selection? = none }
 
 pub fn Work.change_selected(edit self, change: fn(edit Lane)) {
@@ -18,8 +20,12 @@ pub fn Work.deselect_mark(edit self) {
   if edit @selection is some(selection) { selection.mark = none }
 }
 
+// What Undo goes back to: the scoring of both runs, and what was open and selected.
+data Snapshot { scoring: Scoring, run: Run, selection: Selection? = none }
+
+pub var run = Run.first
 var selection: Selection? = none
-var history = undo.History<Work>.new(200)
+var history = undo.History<Snapshot>.new(200)
 
 pub type Field = name | note | tolerance | depth | outline
 
@@ -29,9 +35,16 @@ var typing_in: Field? = none
 // What a drag would leave if it ended now. It's shown, but isn't saved.
 pub var draft: Work? = none
 
-pub live settled = Work { scoring: notebook.scoring, selection: @selection }
+live current = Snapshot { scoring: notebook.scoring, run: @run, selection: @selection }
+pub live settled = Work { scoring: notebook.scoring.part(@run), selection: @selection }
 pub live shown = @draft else @settled
 pub live lanes = @shown.scoring.lanes
+
+// Both runs, as they're shown.
+pub live whole = notebook.scoring.with_part(@run, @shown.scoring)
+
+pub live gel = notebook.gel_of(@run)
+pub live photo = notebook.photo_of(@run)
 pub live can_undo = @history.can_undo()
 pub live can_redo = @history.can_redo()
 
@@ -40,18 +53,34 @@ tested claim if @shown.selection is some(chosen) {
   chosen.lane < @lanes.size and (chosen.mark else -1) < @lanes[chosen.lane].marks.size
 }
 
-fn put(work: Work) {
+tested claim @run == :first or notebook.has_rerun
+
+fn restore(snapshot: Snapshot) {
   @draft = none
   @typing_in = none
-  @selection = work.selection
-  if work.scoring != notebook.scoring { notebook.save(work.scoring) }
+  @run = snapshot.run
+  @selection = snapshot.selection
+  if snapshot.scoring != notebook.scoring { notebook.save(snapshot.scoring) }
 }
 
 // A change of the selection alone isn't a step to undo.
-pub fn commit(work: Work) {
-  if work.scoring != notebook.scoring { @history.record(@settled) }
-  put(work)
+fn step_to(snapshot: Snapshot) {
+  if snapshot.scoring != notebook.scoring { @history.record(@current) }
+  restore(snapshot)
 }
+
+fn snapshot_with(work: Work) -> Snapshot {
+  Snapshot {
+    scoring: notebook.scoring.with_part(@run, work.scoring),
+    run: @run,
+    selection: work.selection,
+  }
+}
+
+pub fn commit(work: Work) { step_to(snapshot_with(work)) }
+
+// For a change to the gel as a whole, after which this run is open.
+pub fn replace_scoring(scoring: Scoring, run: Run) { step_to(Snapshot { scoring, run }) }
 
 pub fn change(make_change: fn(edit Work)) {
   var work = copy @settled
@@ -65,29 +94,34 @@ pub fn type_into(field: Field, make_change: fn(edit Work)) {
   var work = copy @settled
   make_change(edit work)
   if work == @settled { return }
-  if @typing_in == field { put(work) } else { commit(work) }
+  if @typing_in == field { restore(snapshot_with(work)) } else { commit(work) }
   @typing_in = field
 }
 
-pub fn select(selection: Selection?) { put(Work { ..@settled, selection }) }
+pub fn select(selection: Selection?) { restore(Snapshot { ..@current, selection }) }
+
+pub fn open_run(run: Run) {
+  if run != @run { restore(Snapshot { scoring: notebook.scoring, run }) }
+}
 
 pub fn preview(work: Work?) { @draft = work }
 
 pub fn undo() {
-  var work = copy @settled
-  @history.undo(edit work)
-  put(work)
+  var snapshot = copy @current
+  @history.undo(edit snapshot)
+  restore(snapshot)
 }
 
 pub fn redo() {
-  var work = copy @settled
-  @history.redo(edit work)
-  put(work)
+  var snapshot = copy @current
+  @history.redo(edit snapshot)
+  restore(snapshot)
 }
 
 // For when the scoring has been replaced from outside.
 pub fn forget() {
   @history.clear()
+  if not notebook.has_rerun { @run = :first }
   @typing_in = none
   @selection = none
   @draft = none

@@ -1,21 +1,25 @@
 // What follows from the scoring that's shown. It keeps up with a drag.
-import ../gel/review
-import ../gel/survey
+import ../gel/review { Concern }
+import ../gel/survey { Sighting }
 import ../rules/analysis { Analysis }
+import ../rules/rerun { Run }
 import ./editor { Selection }
 import ./notebook
 
-pub live analysis = Analysis.of(editor.shown.scoring)
-pub live calibration = @analysis.calibration(:first)
+pub live analysis = Analysis.of(editor.whole)
+
+// The open run's.
+pub live calibration = @analysis.calibration(editor.run)
+
 pub live table = @analysis.table
 pub live has_results = not @table.groups.list.is_empty()
 
 // The pairs that can't be told apart although there's enough data to compare them.
 pub live duplicates = @analysis.pairs.filter(pair => pair.verdict() != :too_little_data)
 
-// The position of the group that a lane's mark belongs to.
+// The position of the group that a mark on the open run belongs to.
 pub fn group_of(lane: Size, mark: Size) -> Size? {
-  sample = try @table.sample_for(:first, lane)
+  sample = try @table.sample_for(editor.run, lane)
   @table.group_of(try sample.bands.get(mark))
 }
 
@@ -24,17 +28,24 @@ pub live selected_group = match editor.shown.selection {
   else => none
 }
 
-live sightings = survey.sightings(notebook.gel, notebook.photo)
+fn look_at(run: Run) -> List<Sighting> { survey.sightings(notebook.gel_of(run), notebook.photo_of(run)) }
 
-pub live flags = review.Flags {
-  first: review.concerns_about(editor.lanes, @analysis, notebook.gel, @sightings),
-  rerun: [],
+live first_sightings = look_at(:first)
+live rerun_sightings = look_at(:rerun)
+
+fn concerns_on(run: Run, sightings: [Sighting]) -> List<Concern?> {
+  review.concerns_about(editor.whole.lanes_of(run), @analysis, notebook.gel_of(run), sightings)
 }
 
-// There's one for each lane.
-pub live concerns = @flags.first
+pub live flags = review.Flags {
+  first: concerns_on(:first, @first_sightings),
+  rerun: if notebook.has_rerun { concerns_on(:rerun, @rerun_sightings) } else { [] },
+}
 
-// The doubtful lanes and the uncertain bands, from left to right and from the top down.
+// There's one for each lane of the open run.
+pub live concerns = @flags.on(editor.run).list()
+
+// The open run's doubtful lanes and uncertain bands, from left to right and from the top down.
 pub live doubts = list_doubts()
 
 fn list_doubts() -> List<Selection> {

@@ -13,7 +13,7 @@ pub view AnswerKey() {
     </button>
     if @is_shown {
       <ul aria-label="Answers">
-        for answer in answers.answers(notebook.gel, editor.shown.scoring, findings.analysis)
+        for answer in answers.answers(notebook.gel, editor.whole, findings.analysis)
             key (answer.first, answer.second) {
           <li>
             <span

@@ -5,8 +5,8 @@ import ../rules/lane { Lane, Mark }
 import ../rules/sample { Band }
 import ../state/commands
 import ../state/display
+import ../state/editor
 import ../state/findings
-import ../state/notebook
 import ./icon_button { IconButton }
 import ./picture { Picture }
 
@@ -15,8 +15,8 @@ const loupe_height = 41
 
 // `at` is the lane's position, and `index` is the mark's position in it.
 pub view BandPanel(at: Size, lane: Lane, index: Size, mark: Mark) {
-  live size = findings.analysis.sizes_in(:first, at, lane).get(index) else none
-  live band = findings.table.sample_for(:first, at)?.bands.get(index)
+  live size = findings.analysis.sizes_in(editor.run, at, lane).get(index) else none
+  live band = findings.table.sample_for(editor.run, at)?.bands.get(index)
 
   <section aria-label="Band">
     <Loupe x={lane.outline.middle()} mark={mark}/>
@@ -57,7 +57,7 @@ pub view BandPanel(at: Size, lane: Lane, index: Size, mark: Mark) {
 
 // An uncertain band gets a longer exposure, to help decide whether it's really there.
 view Loupe(x: Int, mark: Mark) {
-  live pixels = notebook.photo.crop(
+  live pixels = editor.photo.crop(
     x - loupe_width / 2,
     mark.depth - loupe_height / 2,
     loupe_width,

@@ -69,7 +69,7 @@ pub view Comparison(pair: Pair, calibration: Calibration) {
       <VerdictBadge verdict={pair.verdict()}/>
     </figcaption>
     <div class="strips">
-      <Strip warp={@warp} span={@span} x={comparing.middle_of(pair.first)}/>
+      <Strip warp={@warp} span={@span} x={comparing.middle_of(findings.table.rows[pair.first].samples[0])}/>
       <svg viewBox="{@span.start} 0 {@span.length} 30" role="img" aria-label={summary(pair)}>
         for i, label in @labels key i {
           <g class={label.agreement.name} transform="translate({label.middle} 0)">
@@ -83,7 +83,7 @@ pub view Comparison(pair: Pair, calibration: Calibration) {
           </g>
         }
       </svg>
-      <Strip warp={@warp} span={@span} x={comparing.middle_of(pair.second)}/>
+      <Strip warp={@warp} span={@span} x={comparing.middle_of(findings.table.rows[pair.second].samples[0])}/>
     </div>
     <p>{summary(pair)}</p>
     if pair.is_cut_off and pair.verdict() == :match_with_gaps { <p>{explain_cut_off(pair)}</p> }
@@ -101,7 +101,7 @@ view PlantChoice(label: Str, row: Size, other: Size, on.choose: Size) {
 }
 
 view Strip(warp: Warp, span: Span, x: Int) {
-  live pixels = warp.strip(notebook.photo, x, span)
+  live pixels = warp.strip(notebook.photo_of(:first), x, span)
 
   <Picture
     class="strip"

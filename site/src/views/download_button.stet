@@ -14,7 +14,7 @@ pub table Export | label: Str {
 }
 
 fn download(kind: Export) {
-  warnings = review.export_warnings(editor.shown.scoring, findings.table, findings.flags)
+  warnings = review.export_warnings(editor.whole, findings.table, findings.flags)
   contents = match kind {
     :presence => exports.presence(findings.table, warnings)
     :pairs => exports.pairs(findings.analysis, warnings)

@@ -4,7 +4,6 @@ import ../gel/assist
 import ../state/commands
 import ../state/editor
 import ../state/findings
-import ../state/notebook
 import ../state/pointer
 
 table Step   | title: Str         | button: Str {
@@ -14,14 +13,14 @@ table Step   | title: Str         | button: Str {
   review     | "Review doubts"    | "Next doubt"
 }
 
-live wells_outlined =
-  notebook.gel.wells.count(well => editor.shown.scoring.lane_at(well.x) is not none)
+live wells = editor.gel.loaded_wells()
+live wells_outlined = @wells.count(well => editor.shown.scoring.lane_at(well.x) is not none)
 
 fn has_work(step: Step) -> Bool {
   match step {
-    :lanes => @wells_outlined < notebook.gel.wells.size
+    :lanes => @wells_outlined < @wells.size
     :bands => editor.lanes.any(lane => assist.needs_marks(lane))
-    :references => editor.lanes.any(lane => assist.needs_label(lane, notebook.gel))
+    :references => editor.lanes.any(lane => assist.needs_label(lane, editor.gel))
     :review => not findings.doubts.is_empty()
   }
 }
@@ -33,7 +32,7 @@ fn is_done(step: Step) -> Bool {
 
 fn progress(step: Step) -> Text {
   match step {
-    :lanes => "{@wells_outlined} of {notebook.gel.wells.size} wells"
+    :lanes => "{@wells_outlined} of {@wells.size} wells"
     :bands => "{editor.lanes.sum(lane => lane.marks.size)} marked"
     :references => {
       calibration = findings.calibration else return "None in use"

@@ -1,13 +1,12 @@
 // The panel beside the gel, which shows whatever is selected.
 import ../state/editor
-import ../state/notebook
 import ./lane_panel { LanePanel }
 
 pub view Inspector() {
   <aside aria-label="Details" tabindex="-1">
     if editor.shown.selection is some(selection)
         and editor.lanes.get(selection.lane) is some(lane) {
-      <LanePanel selection={selection} lane={lane}/>
+      <LanePanel key={editor.run} selection={selection} lane={lane}/>
     } else {
       <LoadingSheet/>
     }
@@ -17,14 +16,22 @@ pub view Inspector() {
 view LoadingSheet() {
   <h2>"Loading sheet"</h2>
   <p>
-    "Sixteen of the garden's "
-    <i>{notebook.gel.species.latin}</i>
-    " were run on this gel. Some may be the same plant under two numbers. Which ones?"
+    if editor.run == :first {
+      "Sixteen of the garden's "
+      <i>{editor.gel.species.latin}</i>
+      " were run on this gel. Some may be the same plant under two numbers. Which ones?"
+    } else {
+      "The plants that you chose were run again, from fresh DNA. Each lane here joins its plant's lane on the first run."
+    }
   </p>
   <ol>
-    for at, well in notebook.gel.wells key at {
-      <li class.ladder={well.load is :ladder}>
-        if well.load is :ladder { {notebook.gel.ladder.label} } else { {well.name()} }
+    for at, well in editor.gel.wells key at {
+      <li class.ladder={well.load is :ladder} class.muted={well.load is :empty} data-well={editor.run.numbered(at + 1)}>
+        match well.load {
+          :ladder => "{editor.gel.ladder.label}"
+          :plant(plant) => "{plant.accession}"
+          :empty => "Empty"
+        }
       </li>
     }
   </ol>

@@ -8,13 +8,12 @@ import ../rules/lane { Lane, Role }
 import ../state/commands
 import ../state/editor { Selection }
 import ../state/findings
-import ../state/notebook
 import ./band_panel { BandPanel }
 import ./icon_button { IconButton }
 
 pub view LanePanel(selection: Selection, lane: Lane) {
   <header>
-    <h2>"Lane {lane.number()}"</h2>
+    <h2>"Lane {editor.run.numbered(lane.number())}"</h2>
     <IconButton label="Previous lane" icon={icons.chevron_left} on.click={commands.step_lane(-1)}/>
     <IconButton label="Next lane" icon={icons.chevron_right} on.click={commands.step_lane(1)}/>
     <IconButton label="Remove lane" icon={icons.trash_2} on.click={commands.remove_lane()}/>
@@ -64,7 +63,7 @@ view LaneFields(lane: Lane) {
 // The lane's brightness, from its well on the left to the end of the gel on the right.
 view TracePlot(lane: Lane, selected: Size?) {
   live outline = lane.outline
-  live brightness = Trace.of(notebook.photo, @outline).brightness
+  live brightness = Trace.of(editor.photo, @outline).brightness
   live points = List.filled_by(frame.height, depth => {
     "{depth},{(130.0 - @brightness[depth] / 2.0).to_fixed(1)}"
   })
@@ -89,7 +88,7 @@ view TracePlot(lane: Lane, selected: Size?) {
 }
 
 view BandList(selection: Selection, lane: Lane) {
-  live sizes = findings.analysis.sizes_in(:first, selection.lane, lane)
+  live sizes = findings.analysis.sizes_in(editor.run, selection.lane, lane)
 
   <div class="bands" role="group" aria-label="Bands">
     for i, mark in lane.marks key i {

@@ -60,7 +60,7 @@ pub view PresenceTable() {
       } else if field == "plant" {
         <button
           class="link"
-          on.click={commands.show_on_gel(Selection { lane: row.samples[0].lane })}
+          on.click={commands.show_on_gel(row.samples[0].run, Selection { lane: row.samples[0].lane })}
         >
           {summary.plant}
         </button>
@@ -104,7 +104,7 @@ view CallCell(row: Row, group: Int, call: Call) {
     tabindex="-1"
     aria-label={@description}
     data-tip={@description}
-    on.click={commands.show_on_gel(Selection { lane: row.samples[0].lane, mark: @mark })}
+    on.click={commands.show_on_gel(row.samples[0].run, Selection { lane: row.samples[0].lane, mark: @mark })}
   >
     {call.symbol()}
   </button>

@@ -73,8 +73,8 @@ view LaneWarning() {
         "Before you rely on these results, check "
         for i, doubt in @doubtful key i {
           if i > 0 { ", " }
-          <button class="link" on.click={commands.show_on_gel(doubt)}>
-            "lane {editor.lanes[doubt.lane].number()}"
+          <button class="link" on.click={commands.show_on_gel(editor.run, doubt)}>
+            "lane {editor.run.numbered(editor.lanes[doubt.lane].number())}"
           </button>
         }
         "."

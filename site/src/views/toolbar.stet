@@ -3,6 +3,7 @@ import icons { Icon }
 import ../state/commands
 import ../state/display
 import ../state/editor
+import ../state/notebook
 import ../state/pointer { Tool }
 import ./icon_button { IconButton }
 
@@ -40,7 +41,7 @@ pub view Toolbar() {
       <IconButton
         label="Start over"
         icon={icons.eraser}
-        disabled={editor.lanes.is_empty()}
+        disabled={editor.lanes.is_empty() and not notebook.has_rerun}
         on.click={commands.ask_to_start_over()}
       />
     </div>
