@@ -95,6 +95,14 @@ pub fn open_old(notebook: Str) -> BrowserTab {
   tab
 }
 
+// Opens the first gel with this scoring, which may have a rerun, under the gel's own key.
+pub fn open_saved(scoring: Scoring) -> BrowserTab {
+  tab = open_blank_tab()
+  tab.store(:local, "gel-scoring/1/typical", json.encode(scoring))
+  tab.visit("/")
+  tab
+}
+
 // Opens the first gel with this scoring saved for it.
 pub fn open_with(scoring: Scoring) -> BrowserTab {
   open_old(old_notebook([old_sheet(1, old_scoring(scoring, scoring.tolerance))]))
@@ -127,4 +135,11 @@ pub fn rerun_plants(tab: BrowserTab, names: [Str]) {
   }
 
   tab.click("Make the rerun")
+}
+
+// A plant's row in the presence table: its lanes, and its calls from the largest group down.
+pub fn row_of(tab: BrowserTab, name: Str) -> Text {
+  found = tab.texts(css("#presence tbody tr")).first_where(row => row.starts_with("{name} "))
+  cells = (found else panic("it has no row")).words().list().filter(cell => cell != "failed")
+  "{cells[1]} {cells[2..cells.size - 2].join("")}"
 }

@@ -12,7 +12,7 @@ pub table Doubt  | explanation: Str {
   close_band     | "a band outside this group is too close to rule out"
   unsized_band   | "a band beyond its run's reference range could be this size"
   out_of_range   | "this size is beyond the reference range of the lane's run"
-  conflict       | "one run shows this band, and the other shows that it's absent"
+  conflict       | "the runs disagree: one lane has this band, and the other lacks it"
 }
 
 pub type Call = present | absent | missing(Doubt)

@@ -45,6 +45,20 @@ pub live flags = review.Flags {
 // There's one for each lane of the open run.
 pub live concerns = @flags.on(editor.run).list()
 
+// The flagged lanes of both runs, and both lanes of each plant that has a conflict.
+pub live lanes_to_check = list_lanes_to_check()
+
+fn list_lanes_to_check() -> List<(Run, Size)> {
+  var found = List<(Run, Size)>()
+  for run in Run.all {
+    for at, concern in @flags.on(run) {
+      if concern is not none or @table.row_for(run, at)?.has_conflict() == true { found.push((run, at)) }
+    }
+  }
+
+  found
+}
+
 // The open run's doubtful lanes and uncertain bands, from left to right and from the top down.
 pub live doubts = list_doubts()
 

@@ -5,6 +5,7 @@ import ../gel/trace { Trace }
 import ../rules/frame
 import ../rules/ladder { Ladder }
 import ../rules/lane { Lane, Role }
+import ../rules/presence { Row }
 import ../state/commands
 import ../state/editor { Selection }
 import ../state/findings
@@ -23,11 +24,32 @@ pub view LanePanel(selection: Selection, lane: Lane) {
   if findings.concerns.get(selection.lane) is some(some(concern)) {
     <p class="alert warning">{concern.advice()}</p>
   }
+  if findings.table.row_for(editor.run, selection.lane) is some(row) and row.has_conflict() {
+    <Disagreement row={row}/>
+  }
   <TracePlot lane={lane} selected={selection.mark}/>
   <BandList selection={selection} lane={lane}/>
   if selection.mark is some(index) and lane.marks.get(index) is some(mark) {
     <BandPanel at={selection.lane} lane={lane} index={index} mark={mark}/>
   }
+}
+
+// The results send her to both lanes of a conflict, so each says what to look for.
+view Disagreement(row: Row) {
+  live sizes = List
+    .filled_by(row.calls.size, i => (row.calls[i], findings.table.groups.list.get(i)))
+    .filter_map(((call, group)) => if call is :missing(:conflict) { group?.size() } else { none })
+
+  other = row.samples.first_where(sample => sample.run != editor.run) else return
+  <p class="alert danger">
+    <span>
+      "The runs disagree at {@sizes.map(size => "{size}").join(", ")} bp. Check this lane and "
+      <button class="link" on.click={commands.show_on_gel(other.run, Selection { lane: other.lane })}>
+        "its other lane, {other.label()}"
+      </button>
+      "."
+    </span>
+  </p>
 }
 
 view LaneFields(lane: Lane) {

@@ -13,8 +13,11 @@
 .present { background: light-dark(#1c7a55, #58c48f); color: light-dark(white, #06140d); }
 .absent { color: var(--muted-foreground); font-weight: 400; }
 .missing { border: 1px dashed var(--warning-mark); background: var(--warning-soft); color: var(--warning); }
+.conflict { border: 2px solid var(--danger); background: var(--danger-soft); color: var(--danger); font-weight: 800; }
 .selected { outline: 2px solid var(--foreground); outline-offset: 1px; }
+
+.struck { text-decoration: line-through; }
 
 .legend { display: flex; flex-wrap: wrap; gap: 0.4rem 1.25rem; color: var(--muted-foreground); }
 .legend > span { display: flex; align-items: center; gap: 0.4rem; }
-.legend .call { width: 1.6rem; }
+.legend .call { flex: none; width: 1.6rem; }

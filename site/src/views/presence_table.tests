@@ -1,10 +1,10 @@
 import test_tabs { BrowserTab, css, open_tab }
 import ../driving {
-  click_gel, old_notebook, old_scoring, old_sheet, open_old, open_scored, open_with,
+  click_gel, old_notebook, old_scoring, old_sheet, open_old, open_saved, open_scored, open_with,
 }
 import ../gel/examples as gels
 import ../gel/gel { Gel, GelId }
-import ../rules/examples { ladder_at, lane_at, scoring_of, small_scoring }
+import ../rules/examples { ladder_at, lane_at, scoring_of, small_scoring, with_rerun }
 
 with test_tabs
 
@@ -116,4 +116,68 @@ test "a scoring that was saved at 0.5% opens at 1.5%, and the slider goes no low
   expect tab.is_visible("Group sizes within 1.5%") and tab.count(css(".mark")) == 174
   tab.press_in("Tolerance", "left")
   expect tab.value("Tolerance") == "15" and tab.attribute("Tolerance", "min") == "15"
+}
+
+// Ash's runs disagree at 200 and 400 bp, Cedar's doubt is settled, and Elm has a lane that worked.
+// The last lane is in an empty well.
+fn with_second_run() -> BrowserTab {
+  open_saved(
+    with_rerun(
+      small_scoring(),
+      [2, 4, 6],
+      [
+        ladder_at(76, lead: 20),
+        lane_at(132, [320, 520], name: "Tube 1"),
+        lane_at(188, [320, 420], name: "Tube 2"),
+        lane_at(244, [520], name: "Tube 3"),
+        lane_at(300, [], name: "Stray"),
+      ],
+    )
+  )
+}
+
+fn open_lane(tab: BrowserTab) -> List<Text> {
+  tab.texts(css("[aria-label=Run] [aria-pressed=true], aside :is(h2, h3)"))
+}
+
+test "a plant's two lanes share a row whichever run is open, and a conflict stands out" {
+  set_time_limit(120s)
+  tab = with_second_run()
+  for run in ["First run", "Rerun"] {
+    tab.click(run)
+    expect rows(tab) == [
+      "Ash 2+R2 1 ? ? 1 2",
+      "Birch 3 1 1 0 2 0",
+      "Cedar 4+R3 1 1 0 2 0",
+      "Lane 5 5 1 0 1 2 0",
+      "Elm 6+R4 0 0 1 1 0",
+      "Stray R5 ? ? ? 0 3",
+    ]
+  }
+
+  expect tab.count(css("#presence .conflict")) == 2 and tab.count(css(".legend .conflict")) == 1
+  expect tab.texts(css("#results .alert"))[0].ends_with(". The runs disagree about Ash.")
+}
+
+test "each link to a lane opens its run, and a cell leads to the lane that has its band" {
+  set_time_limit(120s)
+  tab = with_second_run()
+  why = "missing, because the runs disagree: one lane has this band, and the other lacks it"
+  for (link, shown) in [
+    ("Ash at 200 bp: {why}", "Rerun, Lane R2, 200 bp"),
+    ("its other lane, 2", "First run, Lane 2"),
+    ("Stray", "Rerun, Lane R5"),
+    ("Ash at 400 bp: {why}", "First run, Lane 2, 400 bp"),
+    ("Cedar at 400 bp: present", "Rerun, Lane R3, 400 bp"),
+    ("Elm in lane 6, which failed", "First run, Lane 6"),
+    ("Elm at 400 bp: absent", "Rerun, Lane R4"),
+    ("lane 3", "First run, Lane 3"),
+    ("lane R2", "Rerun, Lane R2"),
+  ] {
+    tab.click(link)
+    expect open_lane(tab).join(", ") == shown
+  }
+
+  expect tab.texts(css("aside .alert.danger"))
+    == ["The runs disagree at 400, 200 bp. Check this lane and its other lane, 2."]
 }

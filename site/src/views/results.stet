@@ -1,9 +1,10 @@
 // What the scoring shows, below the gel.
 import icons { Icon }
+import ../rules/rerun { Run }
 import ../rules/scoring { finest_tolerance }
 import ../state/commands
 import ../state/comparing
-import ../state/editor
+import ../state/editor { Selection }
 import ../state/findings
 import ../state/notebook
 import ./answer_key { AnswerKey }
@@ -18,7 +19,7 @@ pub view Results() {
       <section class="waiting">
         <h2>"No results yet"</h2>
         <p class="muted">
-          if findings.calibration is none {
+          if Run.all.all(run => findings.analysis.calibration(run) is none) {
             "Outline the lanes, mark their bands and label a reference lane. Sizes need at least two certain bands that all the references share."
           } else {
             "Mark some bands in a plant's lane, within the range of the references."
@@ -65,19 +66,21 @@ pub view Results() {
 }
 
 view LaneWarning() {
-  live doubtful = findings.doubts.filter(doubt => doubt.mark is none)
+  live disputed = findings.table.rows.filter(row => row.has_conflict()).map(row => row.name())
 
-  if not @doubtful.is_empty() {
+  if not findings.lanes_to_check.is_empty() {
     <p class="alert warning">
       <span>
         "Before you rely on these results, check "
-        for i, doubt in @doubtful key i {
+        for i, place in findings.lanes_to_check key i {
+          (run, at) = place
           if i > 0 { ", " }
-          <button class="link" on.click={commands.show_on_gel(editor.run, doubt)}>
-            "lane {editor.run.numbered(editor.lanes[doubt.lane].number())}"
+          <button class="link" on.click={commands.show_on_gel(run, Selection { lane: at })}>
+            "lane {run.numbered(editor.whole.lanes_of(run)[at].number())}"
           </button>
         }
         "."
+        if not @disputed.is_empty() { " The runs disagree about {@disputed.join(", ")}." }
       </span>
     </p>
   }
