@@ -4,9 +4,14 @@ import ../rules/calibration { Calibration }
 import ../rules/frame { height, width }
 import ./gel { well_depth }
 import ./photo { Photo }
+import ./trace { band_reach }
 
 // `amount` goes from 0, which changes nothing, to 1, where every lane runs as the middle one did.
-pub data Warp { calibration: Calibration, amount: F64 = 1.0 }
+// Two runs have different middles, so to be compared, both are drawn `by_size` instead.
+pub data Warp { calibration: Calibration, amount: F64 = 1.0, by_size: Bool = false }
+
+// This has room for every ladder's sizes, at about the depths that they have on a first run.
+fn depth_by_size(size: Int) -> F64 { 150.0 + 162.0 * (2000.0 / F64(size)).ln() }
 
 // How one column is stretched. The depths `in_photo` are drawn at the depths `on_screen`, and
 // those between them move in proportion.
@@ -28,13 +33,27 @@ fn carry(depth: F64, from: [F64], to: [F64]) -> F64 {
 }
 
 pub fn Warp.stretch_at(self, x: Int) -> Stretch {
-  own = @calibration.scale_at(x).rungs.map(rung => F64(rung.depth))
-  even = @calibration.scale_at(width / 2).rungs.map(rung => F64(rung.depth))
+  rungs = @calibration.scale_at(x).rungs
+  own = rungs.map(rung => F64(rung.depth))
+  even = if @by_size {
+    rungs.map(rung => depth_by_size(rung.size))
+  } else {
+    @calibration.scale_at(width / 2).rungs.map(rung => F64(rung.depth))
+  }
+
   moved = List.filled_by(own.size, i => own[i] + @amount * (even[i] - own[i]))
 
-  // The wells and the bottom edge stay where they are.
+  // The wells stay where they are, and so does the bottom edge, unless that would pull what's below
+  // the range out of line with another run.
   top = min(F64(well_depth), min(own[0], moved[0]))
-  Stretch { in_photo: [top] + own + [F64(height)], on_screen: [top] + moved + [F64(height)] }
+  last = own.size - 1
+  bottom = if @by_size {
+    moved[last] + (F64(height) - own[last]) * (moved[last] - moved[0]) / (own[last] - own[0])
+  } else {
+    F64(height)
+  }
+
+  Stretch { in_photo: [top] + own + [F64(height)], on_screen: [top] + moved + [bottom] }
 }
 
 // For each depth on the screen, the depth in the photograph that's drawn there.
@@ -69,6 +88,7 @@ fn between_rows(photo: Photo, x: Int, depth: F64) -> u8 {
 
 // The depth on the screen of a size in the reference range, once the gel is fully straightened.
 pub fn Warp.depth_of(self, size: Int) -> Int {
+  if @by_size { return depth_by_size(size).round().to_int_clamped(0, height) }
   scale = @calibration.scale_at(width / 2)
   var depth = scale.top().depth
   while scale.size_at(depth) is some(here) and here > size and depth < scale.bottom().depth {
@@ -90,11 +110,17 @@ pub fn Warp.span_for(self, largest: Int, smallest: Int) -> Span {
 
 const strip_breadth = 46
 
-// The pixels of one lane turned on its side, so that each row is `span.length` long.
+// The pixels of one lane turned on its side, so that each row is `span.length` long. The other run
+// may have groups beyond this one's range, where its bands have no size to line up by. So those
+// parts are dimmed.
 pub fn Warp.strip(self, photo: Photo, middle: Int, span: Span) -> List<u8> {
   sources = @sources_at(middle)
+  scale = @calibration.scale_at(middle)
+  (top, bottom) = (F64(scale.top().depth - band_reach), F64(scale.bottom().depth + band_reach))
   List.filled_by(span.length * strip_breadth, i => {
     x = (middle - strip_breadth / 2 + i / span.length).clamp(0, width - 1)
-    between_rows(photo, x, sources[span.start + i % span.length])
+    depth = sources[span.start + i % span.length]
+    pixel = between_rows(photo, x, depth)
+    if @by_size and not top <= depth <= bottom { pixel / 3 } else { pixel }
   })
 }

@@ -16,6 +16,7 @@ p { color: var(--muted-foreground); }
 
 .strip, svg { display: block; width: 100%; }
 .strip { border-radius: 4px; }
+.strip-label { display: block; margin-block: 0.3rem 0.1rem; color: var(--muted-foreground); }
 
 text { fill: currentColor; text-anchor: middle; }
 .symbol { font-size: 13px; font-weight: 700; }

@@ -2,6 +2,8 @@
 import ../gel/warp { Span, Warp }
 import ../rules/calibration { Calibration }
 import ../rules/pairs { Agreement, Pair }
+import ../rules/rerun { Run }
+import ../rules/sample { Sample }
 import ../state/comparing
 import ../state/display
 import ../state/findings
@@ -35,8 +37,13 @@ fn explain_cut_off(pair: Pair) -> Text {
   "Doubted reference marks have shortened the range, and {names.join(" and ")} {marks} beyond it. The plants may differ there."
 }
 
+fn warp_with(calibration: Calibration) -> Warp {
+  Warp { calibration, by_size: Run.all.all(run => findings.analysis.calibration(run) is not none) }
+}
+
+// `calibration` is that of either run, since both are drawn to one scale.
 pub view Comparison(pair: Pair, calibration: Calibration) {
-  live warp = Warp { calibration }
+  live warp = warp_with(calibration)
   live groups = findings.table.groups.list
   live span = @warp.span_for(@groups.first()?.high else 0, @groups.last()?.low else 0)
   live labels = List.filled_by(min(@groups.size, pair.agreements.size), i => {
@@ -69,7 +76,7 @@ pub view Comparison(pair: Pair, calibration: Calibration) {
       <VerdictBadge verdict={pair.verdict()}/>
     </figcaption>
     <div class="strips">
-      <Strip warp={@warp} span={@span} x={comparing.middle_of(findings.table.rows[pair.first].samples[0])}/>
+      <Strips row={pair.first} span={@span}/>
       <svg viewBox="{@span.start} 0 {@span.length} 30" role="img" aria-label={summary(pair)}>
         for i, label in @labels key i {
           <g class={label.agreement.name} transform="translate({label.middle} 0)">
@@ -83,7 +90,7 @@ pub view Comparison(pair: Pair, calibration: Calibration) {
           </g>
         }
       </svg>
-      <Strip warp={@warp} span={@span} x={comparing.middle_of(findings.table.rows[pair.second].samples[0])}/>
+      <Strips row={pair.second} span={@span}/>
     </div>
     <p>{summary(pair)}</p>
     if pair.is_cut_off and pair.verdict() == :match_with_gaps { <p>{explain_cut_off(pair)}</p> }
@@ -93,15 +100,40 @@ pub view Comparison(pair: Pair, calibration: Calibration) {
 view PlantChoice(label: Str, row: Size, other: Size, on.choose: Size) {
   <select aria-label={label} value={row} on.change={on.choose(value)}>
     for i, choice in findings.table.rows key i {
-      <option value="{i}" disabled={i == other}>
-        "{choice.name()} (lane {choice.label()})"
-      </option>
+      <option value="{i}" disabled={i == other}>"{choice.name()} (lane {choice.label()})"</option>
     }
   </select>
 }
 
-view Strip(warp: Warp, span: Span, x: Int) {
-  live pixels = warp.strip(notebook.photo_of(:first), x, span)
+// With a rerun, a plant may have two lanes, so each says which it is.
+view Strips(row: Size, span: Span) {
+  plant = findings.table.rows.get(row) else return
+
+  for sample in plant.samples key sample.run {
+    if notebook.has_rerun {
+      <small class="strip-label">"{plant.name()}, lane {sample.label()}{remark_on(sample)}"</small>
+    }
+    if findings.analysis.calibration(sample.run) is some(calibration) {
+      <Strip
+        warp={warp_with(calibration)}
+        span={span}
+        run={sample.run}
+        x={comparing.middle_of(sample)}
+      />
+    }
+  }
+}
+
+fn remark_on(sample: Sample) -> Text {
+  range = sample.range else return " (not shown until its run has a reference range)"
+  if sample.is_failed { return " (failed)" }
+  groups = findings.table.groups.list
+  if groups.all(group => range.smallest <= group.low and group.high <= range.largest) { return "" }
+  " (sized only from {range.smallest} to {range.largest} bp)"
+}
+
+view Strip(warp: Warp, span: Span, run: Run, x: Int) {
+  live pixels = warp.strip(notebook.photo_of(run), x, span)
 
   <Picture
     class="strip"

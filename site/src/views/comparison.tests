@@ -1,5 +1,8 @@
 import test_tabs { BrowserTab, css }
-import ../driving { click_gel, open_scored, open_with }
+import ../driving { click_gel, open_saved, open_scored, open_with }
+import ../gel/examples as gels
+import ../gel/gel { Gel, GelId }
+import ../rules/scoring { Scoring }
 import ../rules/examples { ladder_at, lane_at, scoring_of }
 
 with test_tabs
@@ -53,4 +56,64 @@ test "however close the groups, no sizes overlap, and those that both plants lac
   (present, absent) = (extents(tab, ".both_present").size, extents(tab, ".both_absent").size)
   expect present > 0 and (present == 6) == has_room_for_shared
   expect (absent == 12) == has_room_for_all and (absent == 0 or present == 6)
+}
+
+// WN316 and WN365 are duplicates, and WN316 has been run again.
+fn with_wn316_rerun() -> Scoring {
+  gel = Gel(GelId { number: 1, quality: :typical })
+  gels.rerun_of(gel, gels.scored(gel), [9])
+}
+
+// For each group, whether a strip has a bright band under its symbol.
+fn bands_in(tab: BrowserTab, strip: Int) -> Text {
+  canvas = css(".strip:nth-of-type({strip})")
+  box = tab.bounding_box(canvas)
+  List
+    .filled_by(tab.count(css(".symbol")), i => {
+      symbol = tab.bounding_box(css(".strips g:nth-of-type({i + 1}) .symbol"))
+      glow = tab.color_at(canvas, symbol.x + symbol.width / 2.0 - box.x, box.height / 2.0).g
+      if glow > 150 { "1" } else { "0" }
+    })
+    .join("")
+}
+
+test "each of a plant's lanes has a labeled strip, lined up by size though the runs differ" {
+  set_time_limit(120s)
+  tab = open_saved(with_wn316_rerun())
+  tab.resize(each(1280, 390), 800)
+  tab.click("WN316 and WN365")
+  expect tab.texts(css(".strip-label")) == ["WN316, lane 9", "WN316, lane R2", "WN365, lane 10"]
+
+  // Lane 9's band at 646 bp is faint.
+  expect [1, 2, 3].map(strip => bands_in(tab, strip))
+    == ["011010110000110", "011011110000110", "011011110000110"]
+}
+
+test "the groups that only the rerun can size keep their places, and a short lane says so" {
+  set_time_limit(120s)
+  var scoring = with_wn316_rerun()
+  for rung in [8, 9, 10] {
+    scoring.change_lane(6, ladder => ladder.set_uncertain(rung, true))
+  }
+
+  tab = open_saved(scoring)
+  tab.type("Upper plant", "WN316 (lane 9+R2)")
+  tab.type("Lower plant", "WN365 (lane 10)")
+  short = "(sized only from 400 to 1500 bp)"
+  expect tab.texts(css(".strip-label"))
+    == ["WN316, lane 9 {short}", "WN316, lane R2", "WN365, lane 10 {short}"]
+  expect [2, 3].map(strip => bands_in(tab, strip)) == ["01101111011", "01101111000"]
+  expect extents(tab, "").size == 11 and overlaps(tab) == 0
+}
+
+test "a lane whose run has no range is named, but can't be lined up" {
+  set_time_limit(120s)
+  run = each(Run.first, Run.rerun)
+  var scoring = with_wn316_rerun(), part = scoring.part(run)
+  for at in 0..part.lanes.size { part.change_lane(at, lane => lane.role = :plant) }
+  tab = open_saved(scoring.with_part(run, part))
+  tab.type("Lower plant", "WN316 (lane 9+R2)")
+  lane = if run == :first { "9" } else { "R2" }
+  expect tab.is_visible("WN316, lane {lane} (not shown until its run has a reference range)")
+  expect tab.count(css(".strip")) == if run == :first { 1 } else { 2 }
 }

@@ -1,6 +1,5 @@
 // What the scoring shows, below the gel.
 import icons { Icon }
-import ../rules/rerun { Run }
 import ../rules/scoring { finest_tolerance }
 import ../state/commands
 import ../state/comparing
@@ -14,12 +13,14 @@ import ./pair_list { PairList }
 import ./presence_table { PresenceTable }
 
 pub view Results() {
+  live calibration = findings.analysis.calibration(:first) else findings.analysis.calibration(:rerun)
+
   <div id="results">
     if not findings.has_results {
       <section class="waiting">
         <h2>"No results yet"</h2>
         <p class="muted">
-          if Run.all.all(run => findings.analysis.calibration(run) is none) {
+          if @calibration is none {
             "Outline the lanes, mark their bands and label a reference lane. Sizes need at least two certain bands that all the references share."
           } else {
             "Mark some bands in a plant's lane, within the range of the references."
@@ -43,7 +44,7 @@ pub view Results() {
             <PairList/>
             <AnswerKey key={notebook.gel.id}/>
           </div>
-          if comparing.pair is some(pair) and findings.calibration is some(calibration) {
+          if comparing.pair is some(pair) and @calibration is some(calibration) {
             <Comparison pair={pair} calibration={calibration}/>
           }
         </div>
