@@ -1,5 +1,8 @@
 import test_tabs { css, open_tab }
-import ./driving { exported, glow_at, open_scored, open_with }
+import ./driving { exported, glow_at, open_saved, open_scored, open_with }
+import ./gel/examples as gels
+import ./gel/gel { Gel, GelId }
+import ./rules/scoring { Scoring }
 import ./rules/examples { ladder_at, lane_at, scoring_of }
 
 with test_tabs
@@ -32,6 +35,35 @@ test "the page fits a phone, before and after it has results" {
 test "random use of a scored gel breaks nothing" {
   set_time_limit(180s)
   tab = open_scored()
+  tab.set_frame_rate(4)
+  tab.run_random_steps(40)
+}
+
+// Lane 19 is smeared, and hasn't been said to have failed, so WN511's runs disagree.
+fn with_conflict() -> Scoring {
+  gel = Gel(GelId { number: 1, quality: :typical })
+  gels.rerun_of(gel, gels.assisted(gel), [2, 5, 6, 9, 11, 13, 15, 19])
+}
+
+test "a gel with a rerun fits a phone, and so does the dialog that makes one" {
+  set_time_limit(120s)
+  tab = open_saved(with_conflict())
+  tab.resize(390, 800)
+  for button in ["Rerun", "lane R10", "Remove rerun", "Remove the rerun", "Rerun plants"] {
+    tab.click(button)
+    expect not tab.overflows_horizontally(css("html"))
+  }
+
+  box = tab.bounding_box(css("dialog"))
+  expect box.x >= 0.0
+    and box.x + box.width <= 390.0
+    and not tab.overflows_horizontally(css("dialog"))
+}
+
+test "random use of a gel with a rerun breaks nothing" {
+  set_time_limit(180s)
+  tab = open_saved(with_conflict())
+  tab.click("Rerun")
   tab.set_frame_rate(4)
   tab.run_random_steps(40)
 }

@@ -2,9 +2,9 @@
 // expect each step to have changed just what it should.
 import json { Json }
 import test_tabs { BrowserTab, css, open_tab }
-import ../driving { click_gel, drag_gel, open_with, run_gel, start_over }
+import ../driving { click_gel, drag_gel, open_saved, open_with, run_gel, start_over }
 import ../gel/gel { GelId }
-import ../rules/examples { small_scoring }
+import ../rules/examples { small_scoring, with_rerun }
 import ../rules/lane { Mark, Outline }
 import ./gesture { Drag }
 
@@ -190,4 +190,51 @@ test "the keys leave the same scoring as each kind of drag, and are one step to 
   expect dragged != [small_scoring()] and saved(tab) == dragged
   tab.press("ctrl+z")
   expect saved(tab) == [small_scoring()]
+}
+
+// The two runs start with the same lanes, so a tool that reached the wrong one would still work.
+test "the tools change only the open run, and each change is one step to undo" {
+  set_time_limit(120s)
+  opened = each(Run.first, Run.rerun)
+  both = with_rerun(small_scoring(), [2, 3, 4, 5, 6], small_scoring().lanes)
+  tab = open_saved(both)
+  tab.click(opened.label)
+  var past: List<Scoring> = [both]
+  drag_gel(tab, (347, 200), (337, 200))
+  expect_run_change(tab, edit past, opened, it => it.shift_lane(5, :left_edge, -10))
+  tab.type("Name", "Old elm")
+  expect_run_change(tab, edit past, opened, it => it.change_lane(5, elm => elm.name = "Old elm"))
+  tab.click("Bands")
+  drag_gel(tab, (244, 400), (244, 420))
+  expect_run_change(
+    tab,
+    edit past,
+    opened,
+    it => it.change_lane(3, cedar => cedar.move_mark(1, 420)),
+  )
+  tab.press("u")
+  expect_run_change(
+    tab,
+    edit past,
+    opened,
+    it => it.change_lane(3, cedar => cedar.set_uncertain(1, false)),
+  )
+  tab.click("Remove lane")
+  expect_run_change(tab, edit past, opened, it => it.remove_lane(3))
+  tab.type("Tolerance", "50")
+  expect_change(tab, edit past, it => it.tolerance = 50)
+  expect_undo_and_redo(tab, past)
+}
+
+fn expect_run_change(
+  tab: BrowserTab,
+  edit past: List<Scoring>,
+  opened: Run,
+  change: fn(edit Scoring),
+) {
+  expect_change(tab, edit past, whole => {
+    var part = whole.part(opened)
+    change(edit part)
+    whole = whole.with_part(opened, part)
+  })
 }

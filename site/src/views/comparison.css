@@ -12,6 +12,7 @@ figure {
 
 figcaption { display: flex; flex-wrap: wrap; align-items: center; gap: 0.5rem; margin: 0; }
 select { flex: 1 1 8rem; width: auto; max-width: 13rem; }
+.with-rerun select { flex-basis: 12rem; }
 p { color: var(--muted-foreground); }
 
 .strip, svg { display: block; width: 100%; }

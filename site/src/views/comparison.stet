@@ -60,7 +60,7 @@ pub view Comparison(pair: Pair, calibration: Calibration) {
   live printed = that_fit(@labels)
 
   <figure class="dark" aria-label="Comparison">
-    <figcaption>
+    <figcaption class.with-rerun={notebook.has_rerun}>
       <PlantChoice
         label="Upper plant"
         row={pair.first}

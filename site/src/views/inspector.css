@@ -16,7 +16,8 @@ aside {
 h2 { font-size: 1.15rem; }
 ol { columns: 2; margin: 0; padding: 0; list-style: none; }
 ol li { padding: 0.2rem 0; border-bottom: 1px solid #1d2b2b; white-space: nowrap; }
-ol li::before { content: attr(data-well); display: inline-block; min-width: 1.7rem; padding-inline-end: 0.4rem; color: var(--muted-foreground); }
+ol li::before { content: attr(data-well); display: inline-block; width: 1.7rem; color: var(--muted-foreground); }
+ol.rerun li::before { width: 2.2rem; }
 .ladder { color: var(--reference); }
 
 ul { display: grid; grid-template-columns: 1fr 1fr; gap: 0.3rem 1rem; margin: auto 0 0; padding: 0; list-style: none; }

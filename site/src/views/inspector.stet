@@ -24,7 +24,7 @@ view LoadingSheet() {
       "The plants that you chose were run again, from fresh DNA. Each lane here joins its plant's lane on the first run."
     }
   </p>
-  <ol>
+  <ol class.rerun={editor.run == :rerun}>
     for at, well in editor.gel.wells key at {
       <li class.ladder={well.load is :ladder} class.muted={well.load is :empty} data-well={editor.run.numbered(at + 1)}>
         match well.load {

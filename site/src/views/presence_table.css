@@ -13,7 +13,7 @@
 .present { background: light-dark(#1c7a55, #58c48f); color: light-dark(white, #06140d); }
 .absent { color: var(--muted-foreground); font-weight: 400; }
 .missing { border: 1px dashed var(--warning-mark); background: var(--warning-soft); color: var(--warning); }
-.conflict { border: 2px solid var(--danger); background: var(--danger-soft); color: var(--danger); font-weight: 800; }
+.conflict { border: none; background: light-dark(#b3261e, #ff8478); color: light-dark(white, #200604); font-weight: 800; }
 .selected { outline: 2px solid var(--foreground); outline-offset: 1px; }
 
 .struck { text-decoration: line-through; }

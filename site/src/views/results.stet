@@ -75,12 +75,14 @@ view LaneWarning() {
         "Before you rely on these results, check "
         for i, place in findings.lanes_to_check key i {
           (run, at) = place
-          if i > 0 { ", " }
-          <button class="link" on.click={commands.show_on_gel(run, Selection { lane: at })}>
-            "lane {run.numbered(editor.whole.lanes_of(run)[at].number())}"
-          </button>
+          if i > 0 { " " }
+          <span class="unbroken">
+            <button class="link" on.click={commands.show_on_gel(run, Selection { lane: at })}>
+              "lane {run.numbered(editor.whole.lanes_of(run)[at].number())}"
+            </button>
+            if i + 1 < findings.lanes_to_check.size { "," } else { "." }
+          </span>
         }
-        "."
         if not @disputed.is_empty() { " The runs disagree about {@disputed.join(", ")}." }
       </span>
     </p>

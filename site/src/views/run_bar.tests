@@ -58,6 +58,23 @@ test "each run has its own picture, loading sheet, lanes and steps" {
     == ["1 of 20 wells", "0 marked", "None in use"]
 }
 
+test "a click finds the rerun's own band, and Straighten levels the rerun's own ladders" {
+  set_time_limit(120s)
+  tab = open_tab("/")
+  tab.set_frame_rate(4)
+  rerun_plants(tab, ["WN122"])
+  tab.click("Outline all")
+  again = Gel(GelId { number: 1, quality: :typical }).rerun(choice_of([2]))
+  click_gel(tab, 76, again.depth_of(100.0, 76.0).to_int_clamped())
+  expect tab.count(css(".mark")) == 1 and tab.count(css(".mark.uncertain")) == 0
+  for button in ["Find in this lane", "Find bands", "Label ladders"] { tab.click(button) }
+  level = again.depth_of(100.0, 600.0).to_int_clamped()
+  expect glow_at(tab, 76, level) < 60
+  tab.click("Straighten")
+  test_tabs.wait(1s)
+  expect glow_at(tab, 76, level) > 150
+}
+
 test "Undo goes back through both runs, to the run that each change was on" {
   set_time_limit(120s)
   tab = open_tab("/")
