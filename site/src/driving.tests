@@ -118,9 +118,7 @@ pub fn fail_lane(tab: BrowserTab, number: Int) {
 }
 
 // The plants that are ticked in the dialog for a rerun.
-pub fn ticked(tab: BrowserTab) -> List<Text> {
-  tab.texts(css("dialog label:has(:checked) strong"))
-}
+pub fn ticked(tab: BrowserTab) -> List<Text> { tab.texts(css("dialog label:has(:checked) strong")) }
 
 // Reruns just these plants, and leaves the rerun open.
 pub fn rerun_plants(tab: BrowserTab, names: [Str]) {

@@ -52,8 +52,7 @@ test "wherever a nameless lane is, it's called after the nearest well, or the le
       outline = Outline.of(left, left + width) else continue
       distances = wells.map(well => (F64(well.x) - F64(left) - F64(width) / 2.0).abs())
       nearest = distances.find_where(it => distances.all(other => it <= other)) else panic("one is")
-      expect Analysis.of(scoring_of([Lane(outline)])).table.rows[0].name()
-        == "Lane {nearest + 1}"
+      expect Analysis.of(scoring_of([Lane(outline)])).table.rows[0].name() == "Lane {nearest + 1}"
     }
   }
 }

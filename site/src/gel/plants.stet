@@ -127,7 +127,9 @@ fn fresh_fragments(loci: [Locus], genotype: [Bool]) -> List<Fragment> {
   var fragments = List<Fragment>()
   if genotype[0] { fragments.push(oversized) }
   for i, locus in loci {
-    if genotype[i] { fragments.push(Fragment { size: locus.size, brightness: locus.brightness }) }
+    if genotype[i] {
+      fragments.push(Fragment { size: locus.size, brightness: locus.brightness })
+    }
   }
 
   fragments

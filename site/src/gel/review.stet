@@ -79,7 +79,10 @@ pub fn concern_about(
 
   if Reference.of(lane) is some(found) and is_misspaced(found.rungs) { return :misspaced }
   if conflict_with_sheet(lane, gel) is some(concern) { return concern }
-  if gel.run == :rerun and analysis.table.row_for(:rerun, at)?.samples.size == 1 { return :unjoined }
+  if gel.run == :rerun and analysis.table.row_for(:rerun, at)?.samples.size == 1 {
+    return :unjoined
+  }
+
   doubted = doubted_sizes(lane)
   calibration = analysis.calibration(gel.run)
     else return if doubted.is_empty() { none } else { :too_uncertain }
@@ -107,13 +110,20 @@ fn doubted_sizes(lane: Lane) -> List<BasePairs> {
 }
 
 // There's one for each of a run's lanes.
-pub fn concerns_about(lanes: [Lane], analysis: Analysis, gel: Gel, sightings: [Sighting]) -> List<Concern?> {
+pub fn concerns_about(
+  lanes: [Lane],
+  analysis: Analysis,
+  gel: Gel,
+  sightings: [Sighting],
+) -> List<Concern?> {
   List.filled_by(lanes.size, at => concern_about(at, lanes[at], analysis, gel, sightings))
 }
 
 pub data Flags { first: List<Concern?>, rerun: List<Concern?> }
 
-pub fn Flags.on(self, run: Run) -> [Concern?] { if run == :first { @first } else { @rerun } }
+pub fn Flags.on(self, run: Run) -> [Concern?] {
+  if run == :first { @first } else { @rerun }
+}
 
 // What's exported with each row's plant: its lanes' own warnings, whether they disagree, and a
 // pointer to each flagged reference, since the sizes and the groups depend on those.

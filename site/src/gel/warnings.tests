@@ -112,7 +112,8 @@ test "whichever mark is left out, no band that's there is called absent without 
       scoring.change_lane(at, it => it.remove_mark(mark))
       analysis = Analysis.of(scoring)
       if flags(gel, seen, scoring, analysis)[at] { continue }
-      row = analysis.table.row_for(:first, at) else panic("a ladder that's short of a mark is flagged")
+      row = analysis.table.row_for(:first, at)
+        else panic("a ladder that's short of a mark is flagged")
       for fragment in gel.fragments_in(gel.wells[at]) {
         for i, group in analysis.table.groups.list {
           expect row.calls[i] != :absent or (F64(group.size()) / fragment.size - 1.0).abs() > 0.03

@@ -1,12 +1,12 @@
 // All that follows from a scoring: the sizes, the presence table and the pairs.
 import ./calibration { Calibration, is_reference_size }
 import ./frame { plant_wells }
-import ./joining
+import ./joining { are_in_order, are_partners, go_across, has_lane, has_no_lane_twice }
 import ./lane { Lane }
 import ./pairs { Pair, are_pairs_of, has_no_repeats }
-import ./presence { Row, Table }
+import ./presence { Table }
 import ./reference
-import ./rerun { Run }
+import ./rerun { Choice, Run }
 import ./sample { Sample, Samples, is_measured_in, is_past_shortened_end, range_of, samples_in }
 import ./scale { BasePairs }
 import ./scoring { Scoring }
@@ -62,21 +62,19 @@ spec fn should_join(scoring: Scoring, first: Size, again: Size) -> Bool {
     }
 }
 
-spec fn has_lane(row: Row, run: Run, at: Int) -> Bool {
-  row.samples.any(sample => sample.run == run and sample.lane == at)
-}
-
 pub fn Analysis.of(scoring: Scoring) -> Analysis {
   // The page draws from this, so a panic would leave her unable to see or mend a saved scoring.
   claim never panics
 
   claim result.table.tolerance == scoring.tolerance
-  claim every run: Run { result.calibration(run) == Calibration.of(scoring.lanes_of(run)) }
+  claim every run: Run {
+    result.calibration(run) == Calibration.of(scoring.lanes_of(run))
+  }
 
   // Every plant's lane has a row, and a reference has none.
   claim every run: Run {
     every at, lane in scoring.lanes_of(run) {
-      lane.role is not :plant or result.table.rows.any(row => has_lane(row, run, at))
+      lane.role is not :plant or result.table.rows.any(row => has_lane(row.samples, run, at))
     }
   }
 
@@ -84,17 +82,8 @@ pub fn Analysis.of(scoring: Scoring) -> Analysis {
     every sample in row.samples { is_read_from(sample, scoring.lanes_of(sample.run)) }
   }
 
-  // No lane has two rows.
-  claim every later, row in result.table.rows {
-    every sample in row.samples {
-      every earlier in 0..later { not has_lane(result.table.rows[earlier], sample.run, sample.lane) }
-    }
-  }
-
-  // The rows go from left to right, and a rerun lane that's by itself comes after the others.
-  claim every later, row in result.table.rows {
-    every earlier in 0..later { joining.is_before(result.table.rows[earlier].samples[0], row.samples[0]) }
-  }
+  claim has_no_lane_twice(result.table.rows.map(row => row.samples))
+  claim are_in_order(result.table.rows.map(row => row.samples))
 
   // Two lanes share a row just when each is the only one at the same plant's well on its run.
   claim every row in result.table.rows {
@@ -106,7 +95,9 @@ pub fn Analysis.of(scoring: Scoring) -> Analysis {
   claim every first in 0..scoring.lanes.size {
     every again in 0..scoring.lanes_of(:rerun).size {
       not should_join(scoring, first, again)
-        or result.table.rows.any(row => has_lane(row, :first, first) and has_lane(row, :rerun, again))
+        or result.table.rows.any(
+          row => has_lane(row.samples, :first, first) and has_lane(row.samples, :rerun, again)
+        )
     }
   }
 
@@ -118,28 +109,111 @@ pub fn Analysis.of(scoring: Scoring) -> Analysis {
 
   // No size is a guess from beyond what its own run's references show.
   claim every row in result.table.rows {
-    every sample in row.samples {
-      every band in sample.bands {
-        if band.reading is :sized(size) { is_in_reference_range(scoring.lanes_of(sample.run), size) }
-      }
-    }
+    every sample in row.samples { is_sized_within_range(sample, scoring.lanes_of(sample.run)) }
   }
 
   (first_calibration, first) = read_run(:first, scoring.lanes)
   (rerun_calibration, again) = read_run(:rerun, scoring.lanes_of(:rerun))
-  plants = if scoring.rerun is some(made) {
-    joining.join(first, again, made.choice)
-  } else {
-    first.map(sample => Samples([sample]))
+  plants = plants_of(scoring, first, again)
+  table = Table.of(plants, scoring.tolerance)
+  prove table.rows.size == plants.size and every i, row in table.rows { row.samples == plants[i] }
+  prove every row in table.rows {
+    every sample in row.samples { is_sized_within_range(sample, scoring.lanes_of(sample.run)) }
+  } by {
+    sizes_are_in_range(sample, scoring.lanes_of(sample.run))
   }
 
-  table = Table.of(plants, scoring.tolerance)
   Analysis { first_calibration, rerun_calibration, table, pairs: pairs.indistinguishable(table) }
 }
 
+spec fn are_plants_of(samples: [Sample], run: Run, lanes: [Lane]) -> Bool {
+  go_across(samples, run)
+    and samples.all(sample => is_read_from(sample, lanes))
+    and every at, lane in lanes { lane.role is not :plant or samples.any(it => it.lane == at) }
+}
+
 fn read_run(run: Run, lanes: [Lane]) -> (Calibration?, List<Sample>) {
+  claim result.0 == Calibration.of(lanes) and are_plants_of(result.1, run, lanes)
+
   calibration = Calibration.of(lanes)
   (calibration, samples_in(run, lanes, calibration))
+}
+
+fn plants_of(scoring: Scoring, first: [Sample], again: [Sample]) -> List<Samples> {
+  proved require are_plants_of(first, :first, scoring.lanes)
+  proved require are_plants_of(again, :rerun, scoring.lanes_of(:rerun))
+
+  claim every run: Run {
+    every at, lane in scoring.lanes_of(run) {
+      lane.role is not :plant or result.any(row => has_lane(row, run, at))
+    }
+  }
+
+  claim every row in result {
+    every sample in row { is_read_from(sample, scoring.lanes_of(sample.run)) }
+  }
+
+  claim has_no_lane_twice(result) and are_in_order(result)
+  claim every row in result {
+    if row is [a, b] {
+      a.run == :first and b.run == :rerun and should_join(scoring, a.lane, b.lane)
+    }
+  }
+
+  claim every a in 0..scoring.lanes.size {
+    every b in 0..scoring.lanes_of(:rerun).size {
+      not should_join(scoring, a, b)
+        or result.any(row => has_lane(row, :first, a) and has_lane(row, :rerun, b))
+    }
+  }
+
+  choice: read Choice? = scoring.rerun?.choice
+  prove every a in first {
+    every b in again {
+      are_partners(a, b, first, again, choice) == should_join(scoring, a.lane, b.lane)
+    }
+  } by {
+    partners_should_join(scoring, first, again, a, b)
+  }
+
+  joining.join(first, again, choice)
+}
+
+proof fn partners_should_join(
+  scoring: Scoring,
+  first: [Sample],
+  again: [Sample],
+  a: Sample,
+  b: Sample,
+) {
+  require are_plants_of(first, :first, scoring.lanes) and first.has(a)
+  require are_plants_of(again, :rerun, scoring.lanes_of(:rerun)) and again.has(b)
+  claim are_partners(a, b, first, again, scoring.rerun?.choice)
+    == should_join(scoring, a.lane, b.lane)
+
+  alone_at_its_well(first, :first, scoring.lanes, a)
+  alone_at_its_well(again, :rerun, scoring.lanes_of(:rerun), b)
+}
+
+proof fn alone_at_its_well(samples: [Sample], run: Run, lanes: [Lane], sample: Sample) {
+  require are_plants_of(samples, run, lanes) and samples.has(sample)
+  claim joining.is_alone(sample, samples) == is_only_plant_at_its_well(lanes, sample.lane)
+}
+
+spec fn is_sized_within_range(sample: Sample, lanes: [Lane]) -> Bool {
+  every band in sample.bands {
+    if band.reading is :sized(size) { is_in_reference_range(lanes, size) }
+  }
+}
+
+proof fn sizes_are_in_range(sample: Sample, lanes: [Lane]) {
+  require is_read_from(sample, lanes)
+  claim is_sized_within_range(sample, lanes)
+
+  prove if Calibration.of(lanes) is some(known) {
+    is_reference_size(lanes, known.sizes[0])
+      and is_reference_size(lanes, known.sizes[known.sizes.size - 1])
+  }
 }
 
 // The size of each mark in a lane: as it's measured in a plant's, and as it's known in a ladder's.

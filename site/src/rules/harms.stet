@@ -1,9 +1,11 @@
 // What must never happen to the geneticist, whatever the rules say. Nothing here is run. The
 // `pub proof fn`s are the claims, and the others are steps toward them.
-import ./analysis { Analysis }
+import ./analysis { Analysis, is_read_from }
+import ./calibration { Calibration }
 import ./groups { Group, are_alike }
+import ./lane { Lane }
 import ./pairs { Pair }
-import ./presence { Row, Table, can_show_absence, is_conflict, is_far }
+import ./presence { Row, Table, can_show_absence, is_conflict, is_far, shows_presence }
 import ./reference { is_in_use }
 import ./rerun { Run }
 import ./sample { Band, Reading, Sample }
@@ -75,6 +77,15 @@ proof fn echo_is_no_absence(table: Table, one: Size, other: Size) {
   claim every i in 0..table.groups.list.size {
     table.rows[one].calls[i] != :present or table.rows[other].calls[i] != :absent
   }
+
+  prove every group in table.groups.list {
+    not table.rows[one].samples.any(sample => shows_presence(sample, group))
+      or has_mark_near(table.rows[other], group, table.tolerance)
+  }
+}
+
+spec fn has_mark_near(row: Row, group: Group, tolerance: Tolerance) -> Bool {
+  row.samples.any(lane => lane.bands.any(band => not is_far(band, group, tolerance)))
 }
 
 // A plant whose lanes all failed is neither ruled out as a duplicate of any other, nor called one.
@@ -82,7 +93,8 @@ pub proof fn no_failed_lane_is_evidence(analysis: Analysis, first: Size, second:
   spec rows = analysis.table.rows
 
   require first < second < rows.size
-  require rows[first].samples.all(it => it.is_failed) or rows[second].samples.all(it => it.is_failed)
+  require rows[first].samples.all(it => it.is_failed)
+    or rows[second].samples.all(it => it.is_failed)
 
   claim analysis.pairs.any(pair => pair.first == first and pair.second == second)
   claim every pair in analysis.pairs {
@@ -121,7 +133,12 @@ spec fn is_inconclusive(group: Group, row: Row, other: Row, tolerance: Tolerance
     or (other.calls.has(:present) and not other.samples.any(lane => can_show_absence(lane, group)))
 }
 
-spec fn is_roughly_echoed_in(row: Row, other: Row, table: Table, may_be_inconclusive: Bool) -> Bool {
+spec fn is_roughly_echoed_in(
+  row: Row,
+  other: Row,
+  table: Table,
+  may_be_inconclusive: Bool,
+) -> Bool {
   every sample in row.samples {
     every band in sample.bands {
       if not band.mark.is_uncertain and band.reading is :sized(size) {
@@ -145,6 +162,124 @@ pub proof fn no_distinct_plant_is_called_a_duplicate(scoring: Scoring, pair: Pai
 
   claim is_roughly_echoed_in(table.rows[pair.first], table.rows[pair.second], table, has_gaps)
   claim is_roughly_echoed_in(table.rows[pair.second], table.rows[pair.first], table, has_gaps)
+
+  if scoring.rerun is none { one_run_is_conclusive(scoring) }
+  match_is_a_rough_echo(table, pair.first, pair.second, has_gaps)
+  match_is_a_rough_echo(table, pair.second, pair.first, has_gaps)
+}
+
+spec fn is_conclusive(table: Table) -> Bool {
+  every group in table.groups.list {
+    every row in table.rows {
+      every other in table.rows { not is_inconclusive(group, row, other, table.tolerance) }
+    }
+  }
+}
+
+// With no rerun, each plant has one lane, and every group is within that lane's range.
+proof fn one_run_is_conclusive(scoring: Scoring) {
+  spec table = Analysis.of(scoring).table
+
+  require scoring.rerun is none
+
+  claim is_conclusive(table)
+
+  spec ends = sample.range_of(Analysis.of(scoring).calibration(:first))
+  prove every row in table.rows { row.samples.size == 1 and row.samples[0].range == ends }
+  prove every group in table.groups.list {
+    ends is some(range) and range.smallest <= group.low and group.high <= range.largest
+  }
+
+  prove every row in table.rows {
+    every group in table.groups.list {
+      not is_conflict(row.samples, group, table.tolerance)
+        and (not row.calls.has(:present) or can_show_absence(row.samples[0], group))
+    }
+  }
+}
+
+proof fn match_is_a_rough_echo(table: Table, one: Size, other: Size, has_gaps: Bool) {
+  require one < table.rows.size
+    and other < table.rows.size
+    and table.rows[other].calls.has(:present)
+  require every i in 0..table.groups.list.size {
+    table.rows[one].calls[i] != :present or table.rows[other].calls[i] != :absent
+  }
+
+  require has_gaps or is_conclusive(table) or every i in 0..table.groups.list.size {
+    table.rows[one].calls[i] is not :missing(_) and table.rows[other].calls[i] is not :missing(_)
+  }
+
+  claim is_roughly_echoed_in(table.rows[one], table.rows[other], table, has_gaps)
+
+  (row, echoes) = (table.rows[one], table.rows[other])
+  prove every i, group in table.groups.list {
+    not row.samples.any(it => shows_presence(it, group))
+      or has_mark_near(echoes, group, table.tolerance)
+      or (has_gaps and is_inconclusive(group, row, echoes, table.tolerance))
+  } by {
+    unmatched_is_inconclusive(table, one, other, i)
+  }
+
+  prove every lane in row.samples {
+    every band in lane.bands {
+      if not band.mark.is_uncertain and band.reading is :sized(size) {
+        has_roughly(echoes, size, table.tolerance)
+          or (has_gaps and any group in table.groups.list {
+            group.low <= size <= group.high and is_inconclusive(group, row, echoes, table.tolerance)
+          })
+      }
+    }
+  } by {
+    if not band.mark.is_uncertain
+        and band.reading is :sized(size)
+        and table.groups.find(size) is some(at) {
+      prove shows_presence(lane, table.groups.list[at])
+      near_is_rough(echoes, table.groups.list[at], size, table.tolerance)
+    }
+  }
+}
+
+proof fn unmatched_is_inconclusive(table: Table, one: Size, other: Size, at: Size) {
+  require one < table.rows.size and other < table.rows.size and at < table.groups.list.size
+  require table.rows[other].calls.has(:present)
+  require table.rows[one].calls[at] != :present or table.rows[other].calls[at] != :absent
+
+  spec group = table.groups.list[at]
+  claim not table.rows[one].samples.any(it => shows_presence(it, group))
+    or has_mark_near(table.rows[other], group, table.tolerance)
+    or (is_inconclusive(group, table.rows[one], table.rows[other], table.tolerance)
+      and (table.rows[one].calls[at] is :missing(_) or table.rows[other].calls[at] is :missing(_)))
+
+  (row, echoes) = (table.rows[one], table.rows[other])
+  prove not row.samples.any(it => shows_presence(it, group))
+    or row.calls[at] == :present
+    or is_conflict(row.samples, group, table.tolerance)
+  if not has_mark_near(echoes, group, table.tolerance) {
+    prove echoes.samples.all(it => it.bands.all(band => is_far(band, group, table.tolerance)))
+    prove every lane in echoes.samples {
+      not can_show_absence(lane, group) or presence.shows_absence(lane, group, table.tolerance)
+    }
+
+    prove every lane in echoes.samples {
+      not can_show_absence(lane, group) or echoes.calls[at] == :absent
+    }
+
+    prove every lane in echoes.samples { not shows_presence(lane, group) }
+    prove echoes.calls[at] != :present
+  }
+}
+
+// A mark that's near a group could be within two tolerances of each size in it.
+proof fn near_is_rough(row: Row, group: Group, size: BasePairs, tolerance: Tolerance) {
+  require group.has(size) and group.high * 1000 <= group.low * (1000 + tolerance)
+  claim not has_mark_near(row, group, tolerance) or has_roughly(row, size, tolerance)
+
+  prove every lane in row.samples {
+    every echo in lane.bands {
+      is_far(echo, group, tolerance) or is_roughly(echo, size, tolerance)
+    }
+  }
 }
 
 // Whether a mark is beyond an end of the range that stops short of this size.
@@ -155,7 +290,12 @@ spec fn is_left_out(reading: Reading, size: BasePairs) -> Bool {
 // If every ladder that a run uses has a size, only a doubt can keep its range from reaching it. Two
 // plants are then never called identical, in the list or side by side, if either has a mark out
 // that way on that run.
-pub proof fn no_doubted_rung_makes_plants_identical(scoring: Scoring, pair: Pair, run: Run, size: BasePairs) {
+pub proof fn no_doubted_rung_makes_plants_identical(
+  scoring: Scoring,
+  pair: Pair,
+  run: Run,
+  size: BasePairs,
+) {
   spec analysis = Analysis.of(scoring)
   spec rows = analysis.table.rows
 
@@ -172,4 +312,76 @@ pub proof fn no_doubted_rung_makes_plants_identical(scoring: Scoring, pair: Pair
   claim every sample in rows[pair.second].samples {
     sample.run != run or sample.bands.all(band => not is_left_out(band.reading, size))
   }
+
+  prove not pair.is_cut_off
+  prove every row in rows {
+    every sample in row.samples {
+      sample.run != run
+        or sample.is_cut_off
+        or sample.bands.all(band => not is_left_out(band.reading, size))
+    }
+  } by {
+    if sample.run == run { left_out_is_cut_off(sample, scoring.lanes_of(run), size) }
+  }
+}
+
+proof fn left_out_is_cut_off(sample: Sample, lanes: [Lane], size: BasePairs) {
+  require is_read_from(sample, lanes)
+  require every lane in lanes {
+    not is_in_use(lane) or lane.role is :reference(ladder) and ladder.sizes().has(size)
+  }
+
+  claim sample.is_cut_off or sample.bands.all(band => not is_left_out(band.reading, size))
+
+  prove sample.range is none or lanes.any(is_in_use) by {
+    if Calibration.of(lanes) is some(known) {
+      prove calibration.is_reference_size(lanes, known.sizes[0])
+    }
+  }
+
+  prove sample.range is none or reference.is_ladder_size(lanes, size)
+}
+
+// Whatever a tool does to one run, each lane of the other keeps its marks and their sizes.
+pub proof fn no_run_changes_the_other(scoring: Scoring, run: Run, part: Scoring) {
+  spec before = Analysis.of(scoring).table
+  spec after = Analysis.of(scoring.with_part(run, part)).table
+
+  claim every row in before.rows {
+    every was in row.samples { was.run == run or is_kept_in(after, was) }
+  }
+
+  prove every row in before.rows {
+    every was in row.samples { was.run == run or is_kept_in(after, was) }
+  } by {
+    if was.run != run { reading_is_kept(was, scoring.with_part(run, part)) }
+  }
+}
+
+spec fn is_kept_in(table: Table, was: Sample) -> Bool {
+  any row in table.rows {
+    row.samples.any(now => now.run == was.run and now.lane == was.lane and now.bands == was.bands)
+  }
+}
+
+proof fn reading_is_kept(was: Sample, scoring: Scoring) {
+  spec table = Analysis.of(scoring).table
+
+  require is_read_from(was, scoring.lanes_of(was.run))
+
+  claim is_kept_in(table, was)
+
+  prove table.sample_for(was.run, was.lane) is not none
+  if table.sample_for(was.run, was.lane) is some(now) {
+    one_reading(was, now, scoring.lanes_of(was.run))
+  }
+}
+
+proof fn one_reading(a: Sample, b: Sample, lanes: [Lane]) {
+  require is_read_from(a, lanes) and is_read_from(b, lanes) and a.lane == b.lane
+  claim a.bands == b.bands
+
+  prove a.bands.size == b.bands.size
+  prove every i, band in a.bands { band.mark == b.bands[i].mark }
+  prove every i, band in a.bands { band.reading == b.bands[i].reading }
 }

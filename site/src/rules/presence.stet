@@ -257,16 +257,23 @@ pub fn Table.of(plants: [Samples], tolerance: Tolerance) -> Table {
     }
   }
 
-  groups = Groups.of(plants.flat_map(samples => sizes_in(samples)), tolerance)
+  sizes = plants.flat_map(samples => sizes_in(samples))
+  groups = Groups.of(sizes, tolerance)
   rows = plants.map(samples => Row {
     samples,
     calls: groups.list.map(group => call(samples, group, tolerance)),
   })
 
+  prove every size in sizes { has_band_of(rows, size) }
   Table { tolerance, groups, rows }
 }
 
 fn sizes_in(samples: [Sample]) -> List<BasePairs> {
+  claim every size: BasePairs {
+    result.has(size)
+      == any sample in samples { sample.bands.any(band => band.reading == :sized(size)) }
+  }
+
   samples.flat_map(sample => sample.bands.filter_map(band => band.reading.size()))
 }
 
@@ -316,4 +323,18 @@ pub proof fn like_bands_never_differ(plants: [Samples], tolerance: Tolerance) {
       }
     }
   }
+}
+
+// Beside a lane that failed, or whose run has no range, a plant reads as its other lane does alone.
+pub proof fn a_silent_lane_changes_no_call(
+  lane: Sample,
+  silent: Sample,
+  group: Group,
+  tolerance: Tolerance,
+) {
+  require silent.is_failed or silent.range is none
+
+  spec alone = call([lane], group, tolerance).symbol()
+  claim call([lane, silent], group, tolerance).symbol() == alone
+  claim call([silent, lane], group, tolerance).symbol() == alone
 }

@@ -68,7 +68,9 @@ pub type Sample {
   pub readonly is_cut_off: Bool,
 }
   // A failed lane says nothing, and nor does one whose run has no range.
-  claim every band in @bands { (band.reading is :unmeasured) == (@is_failed or @range is none) }
+  claim every band in @bands {
+    (band.reading is :unmeasured) == (@is_failed or @range is none)
+  }
 
   claim if @range is some(range) {
     every band in @bands {

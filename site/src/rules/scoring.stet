@@ -91,7 +91,9 @@ pub fn Scoring.with_part(self, run: Run, part: Scoring) -> Scoring {
   whole
 }
 
-pub fn Scoring.lane_at(self, x: Int, run: Run = :first) -> Size? { @lanes_of(run).find_where(lane => lane.outline.has(x)) }
+pub fn Scoring.lane_at(self, x: Int, run: Run = :first) -> Size? {
+  @lanes_of(run).find_where(lane => lane.outline.has(x))
+}
 
 // Returns the new lane's position, or none if it would overlap another.
 pub fn Scoring.add_lane(edit self, take lane: Lane) -> ignorable Size? {

@@ -29,11 +29,7 @@ live warp = if @straightness > 0.0 and @calibration is some(calibration) {
 
 pub live can_straighten = @calibration is some(calibration) and calibration.reference_count() >= 2
 
-pub live pixels = if @warp is some(warp) {
-  warp.redraw(editor.photo)
-} else {
-  editor.photo.pixels
-}
+pub live pixels = if @warp is some(warp) { warp.redraw(editor.photo) } else { editor.photo.pixels }
 
 pub fn stretch_at(x: Int) -> Stretch { @warp?.stretch_at(x) else Stretch.none() }
 

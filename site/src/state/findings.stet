@@ -28,7 +28,9 @@ pub live selected_group = match editor.shown.selection {
   else => none
 }
 
-fn look_at(run: Run) -> List<Sighting> { survey.sightings(notebook.gel_of(run), notebook.photo_of(run)) }
+fn look_at(run: Run) -> List<Sighting> {
+  survey.sightings(notebook.gel_of(run), notebook.photo_of(run))
+}
 
 live first_sightings = look_at(:first)
 live rerun_sightings = look_at(:rerun)
@@ -52,7 +54,9 @@ fn list_lanes_to_check() -> List<(Run, Size)> {
   var found = List<(Run, Size)>()
   for run in Run.all {
     for at, concern in @flags.on(run) {
-      if concern is not none or @table.row_for(run, at)?.has_conflict() == true { found.push((run, at)) }
+      if concern is not none or @table.row_for(run, at)?.has_conflict() == true {
+        found.push((run, at))
+      }
     }
   }
 

@@ -63,11 +63,19 @@ live rerun_photo = @rerun_gel.map(it => Photo.of(it))
 pub live has_rerun = @choice is not none
 
 pub fn gel_of(run: Run) -> Gel {
-  if run == :first { @gel } else { @rerun_gel else panic("only a gel with a rerun is asked for it") }
+  if run == :first {
+    @gel
+  } else {
+    @rerun_gel else panic("only a gel with a rerun is asked for it")
+  }
 }
 
 pub fn photo_of(run: Run) -> Photo {
-  if run == :first { @photo } else { @rerun_photo else panic("only a gel with a rerun is asked for it") }
+  if run == :first {
+    @photo
+  } else {
+    @rerun_photo else panic("only a gel with a rerun is asked for it")
+  }
 }
 
 type Entry = never_saved | damaged | scored(Scoring)

@@ -57,12 +57,8 @@ pub view BandPanel(at: Size, lane: Lane, index: Size, mark: Mark) {
 
 // An uncertain band gets a longer exposure, to help decide whether it's really there.
 view Loupe(x: Int, mark: Mark) {
-  live pixels = editor.photo.crop(
-    x - loupe_width / 2,
-    mark.depth - loupe_height / 2,
-    loupe_width,
-    loupe_height,
-  )
+  live pixels =
+    editor.photo.crop(x - loupe_width / 2, mark.depth - loupe_height / 2, loupe_width, loupe_height)
   live boost = if mark.is_uncertain { 1.5 } else { 0.0 }
 
   <div class="loupe">

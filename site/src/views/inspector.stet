@@ -26,7 +26,11 @@ view LoadingSheet() {
   </p>
   <ol class.rerun={editor.run == :rerun}>
     for at, well in editor.gel.wells key at {
-      <li class.ladder={well.load is :ladder} class.muted={well.load is :empty} data-well={editor.run.numbered(at + 1)}>
+      <li
+        class.ladder={well.load is :ladder}
+        class.muted={well.load is :empty}
+        data-well={editor.run.numbered(at + 1)}
+      >
         match well.load {
           :ladder => "{editor.gel.ladder.label}"
           :plant(plant) => "{plant.accession}"

@@ -41,10 +41,14 @@ view Disagreement(row: Row) {
     .filter_map(((call, group)) => if call is :missing(:conflict) { group?.size() } else { none })
 
   other = row.samples.first_where(sample => sample.run != editor.run) else return
+
   <p class="alert danger">
     <span>
       "The runs disagree at {@sizes.map(size => "{size}").join(", ")} bp. Check this lane and "
-      <button class="link" on.click={commands.show_on_gel(other.run, Selection { lane: other.lane })}>
+      <button
+        class="link"
+        on.click={commands.show_on_gel(other.run, Selection { lane: other.lane })}
+      >
         "its other lane, {other.label()}"
       </button>
       "."

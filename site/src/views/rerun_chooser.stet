@@ -25,13 +25,22 @@ pub view RerunChooser(on.close) {
         for well in plant_wells {
           name = notebook.gel.wells[well - 1].name()
           <label>
-            <input type="checkbox" aria-label={name} checked={@ticked.has(well)} on.change={toggle(well)}/>
+            <input
+              type="checkbox"
+              aria-label={name}
+              checked={@ticked.has(well)}
+              on.change={toggle(well)}
+            />
             <span><strong>{name}</strong><span class="muted">" well {well}"</span></span>
           </label>
         }
       </div>
       <p role="status">
-        if @choice is none { "Choose at least one plant." } else { "{@ticked.size.with_noun("plant", "plants")} chosen." }
+        if @choice is none {
+          "Choose at least one plant."
+        } else {
+          "{@ticked.size.with_noun("plant", "plants")} chosen."
+        }
       </p>
       <footer>
         <button type="button" on.click={on.close()}>"Cancel"</button>

@@ -13,7 +13,8 @@ import ./pair_list { PairList }
 import ./presence_table { PresenceTable }
 
 pub view Results() {
-  live calibration = findings.analysis.calibration(:first) else findings.analysis.calibration(:rerun)
+  live calibration =
+    findings.analysis.calibration(:first) else findings.analysis.calibration(:rerun)
 
   <div id="results">
     if not findings.has_results {

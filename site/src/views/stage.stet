@@ -67,9 +67,17 @@ view LaneOutline(at: Size, lane: Lane) {
         class.unsized={group is none and lane.role is :plant and findings.calibration is not none}
       />
     }
-    <text class="lane-number" x={@outline.middle()} y="24">{editor.run.numbered(lane.number())}</text>
+    <text class="lane-number" x={@outline.middle()} y="24">
+      {editor.run.numbered(lane.number())}
+    </text>
     if findings.concerns.get(at) is some(some(_)) {
-      <text class="concern" x={@outline.middle() + if editor.run == :first { 16 } else { 22 }} y="24">"!"</text>
+      <text
+        class="concern"
+        x={@outline.middle() + if editor.run == :first { 16 } else { 22 }}
+        y="24"
+      >
+        "!"
+      </text>
     }
     <text class="lane-name" x={@outline.middle()} y="44">{abbreviate(lane.name)}</text>
   </g>
