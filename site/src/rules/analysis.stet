@@ -190,14 +190,6 @@ proof fn partners_should_join(
   require are_plants_of(again, :rerun, scoring.lanes_of(:rerun)) and again.has(b)
   claim are_partners(a, b, first, again, scoring.rerun?.choice)
     == should_join(scoring, a.lane, b.lane)
-
-  alone_at_its_well(first, :first, scoring.lanes, a)
-  alone_at_its_well(again, :rerun, scoring.lanes_of(:rerun), b)
-}
-
-proof fn alone_at_its_well(samples: [Sample], run: Run, lanes: [Lane], sample: Sample) {
-  require are_plants_of(samples, run, lanes) and samples.has(sample)
-  claim joining.is_alone(sample, samples) == is_only_plant_at_its_well(lanes, sample.lane)
 }
 
 spec fn is_sized_within_range(sample: Sample, lanes: [Lane]) -> Bool {

@@ -1,7 +1,6 @@
 // What must never happen to the geneticist, whatever the rules say. Nothing here is run. The
 // `pub proof fn`s are the claims, and the others are steps toward them.
 import ./analysis { Analysis, is_read_from }
-import ./calibration { Calibration }
 import ./groups { Group, are_alike }
 import ./lane { Lane }
 import ./pairs { Pair }
@@ -234,7 +233,6 @@ proof fn match_is_a_rough_echo(table: Table, one: Size, other: Size, has_gaps: B
     if not band.mark.is_uncertain
         and band.reading is :sized(size)
         and table.groups.find(size) is some(at) {
-      prove shows_presence(lane, table.groups.list[at])
       near_is_rough(echoes, table.groups.list[at], size, table.tolerance)
     }
   }
@@ -256,7 +254,6 @@ proof fn unmatched_is_inconclusive(table: Table, one: Size, other: Size, at: Siz
     or row.calls[at] == :present
     or is_conflict(row.samples, group, table.tolerance)
   if not has_mark_near(echoes, group, table.tolerance) {
-    prove echoes.samples.all(it => it.bands.all(band => is_far(band, group, table.tolerance)))
     prove every lane in echoes.samples {
       not can_show_absence(lane, group) or presence.shows_absence(lane, group, table.tolerance)
     }
@@ -332,14 +329,6 @@ proof fn left_out_is_cut_off(sample: Sample, lanes: [Lane], size: BasePairs) {
   }
 
   claim sample.is_cut_off or sample.bands.all(band => not is_left_out(band.reading, size))
-
-  prove sample.range is none or lanes.any(is_in_use) by {
-    if Calibration.of(lanes) is some(known) {
-      prove calibration.is_reference_size(lanes, known.sizes[0])
-    }
-  }
-
-  prove sample.range is none or reference.is_ladder_size(lanes, size)
 }
 
 // Whatever a tool does to one run, each lane of the other keeps its marks and their sizes.
@@ -380,8 +369,4 @@ proof fn reading_is_kept(was: Sample, scoring: Scoring) {
 proof fn one_reading(a: Sample, b: Sample, lanes: [Lane]) {
   require is_read_from(a, lanes) and is_read_from(b, lanes) and a.lane == b.lane
   claim a.bands == b.bands
-
-  prove a.bands.size == b.bands.size
-  prove every i, band in a.bands { band.mark == b.bands[i].mark }
-  prove every i, band in a.bands { band.reading == b.bands[i].reading }
 }

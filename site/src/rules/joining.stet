@@ -33,7 +33,7 @@ pub spec fn go_across(samples: [Sample], run: Run) -> Bool {
 }
 
 // With two lanes at one well, it's unclear which of them is the plant.
-pub fn is_alone(sample: Sample, run: [Sample]) -> Bool {
+fn is_alone(sample: Sample, run: [Sample]) -> Bool {
   run.all(other => other.number != sample.number or other.lane == sample.lane)
 }
 

@@ -65,6 +65,11 @@ pub fn Scoring.remove_rerun(edit self) {
 }
 
 pub fn Scoring.lanes_of(self, run: Run) -> [Lane] {
+  claim if run == :first { result == @lanes }
+  claim if run == :rerun {
+    if @rerun is some(made) { result == made.lanes } else { result.is_empty() }
+  }
+
   if run == :first { return @lanes }
   if @rerun is some(made) { made.lanes } else { [] }
 }
