@@ -41,16 +41,17 @@ view Page() {
     <Masthead/>
     <main>
       <StorageNotice/>
-      <RunBar/>
-      <Guide/>
-      <div id="bench" class="bench dark">
-        <section class="lightbox" aria-label="Gel">
-          <Toolbar/>
-          <Stage/>
-          <p class="hint">{pointer.tool.hint}</p>
-        </section>
-        <Inspector/>
-      </div>
+      <RunBar>
+        <Guide/>
+        <div id="bench" class="bench dark">
+          <section class="lightbox" aria-label="Gel">
+            <Toolbar/>
+            <Stage/>
+            <p class="hint">{pointer.tool.hint}</p>
+          </section>
+          <Inspector/>
+        </div>
+      </RunBar>
       <Results/>
     </main>
     <keys.ShortcutHelp/>

@@ -137,7 +137,7 @@ fn with_second_run() -> BrowserTab {
 }
 
 fn open_lane(tab: BrowserTab) -> List<Text> {
-  tab.texts(css("[aria-label=Run] [aria-pressed=true], aside :is(h2, h3)"))
+  tab.texts(css("[role=tab][aria-selected=true], aside :is(h2, h3)"))
 }
 
 test "a plant's two lanes share a row whichever run is open, and a conflict stands out" {

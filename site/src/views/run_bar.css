@@ -1,4 +1,4 @@
 .runs { display: flex; align-items: center; gap: 0.75rem; }
-.runs > button { flex: none; }
+.runs > :global([role="tablist"]) { flex: 1; }
 .runs > button:not(.ghost) { border: 1px solid var(--border); background: var(--card); }
-.ghost { margin-inline-start: auto; }
+.open-run { display: grid; grid-template-columns: minmax(0, 1fr); gap: 0.75rem; margin: 0; padding: 0; }

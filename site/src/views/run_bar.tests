@@ -7,8 +7,10 @@ import ../rules/examples { choice_of }
 
 with test_tabs
 
+// The open run's tab, if there's a choice of two.
 fn open_run(tab: BrowserTab) -> List<Text> {
-  tab.texts(css("[aria-label=Run] [aria-pressed=true]"))
+  if tab.texts(css("[role=tab]")) == ["First run"] { return [] }
+  tab.texts(css("[role=tab][aria-selected=true]"))
 }
 
 fn numbers(tab: BrowserTab) -> Text { tab.texts(css(".lane-number")).join(" ") }
