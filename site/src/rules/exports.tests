@@ -1,7 +1,7 @@
 // The files are what she keeps, and no claim reaches them. So these tests work each one out from
 // the scoring or from another file, by the rules in README.md, and use none of the rules' code.
-import ./examples { ladder_at, lane_at, scoring_of }
-import ./lane { Mark }
+import ./examples { ladder_at, lane_at, scoring_of, with_rerun }
+import ./lane { Lane, Mark }
 import ./scoring { Scoring, Tolerance }
 
 // The marks crowd round both ends of the range and one place inside it, so that groups touch.
@@ -175,4 +175,104 @@ test "a pair that agrees throughout has gaps just if a mark is beyond a doubted 
   scoring = scoring_of([ladders[0], ladders[1], marked, lane_at(200, [300])])
   expect cells(pairs(Analysis.of(scoring), warnings))[1][4..8]
     == [if has_gaps { "Match with gaps" } else { "Identical" }, "1", "1", "0"]
+}
+
+// The marks crowd round each place where a run's range can end, and one inside it.
+data Marking { spots: List<(u8, Offset, Bool)>, is_failed: Bool }
+
+// `top` and `bottom` are the depths of the outermost rungs that are certain.
+table Reach | top: Int | bottom: Int {
+  whole     | 100      | 600
+  no_top    | 200      | 600
+  no_bottom | 100      | 500
+  no_ends   | 200      | 500
+  no_range  | 300      | 300
+}
+
+fn run_of(markings: [Marking], reach: Reach) -> List<Lane> {
+  var ladder = ladder_at(76)
+  for at in 0..6 {
+    ladder.set_uncertain(at, not reach.top <= 100 * (at + 1) <= reach.bottom)
+  }
+
+  var lanes: List<Lane> = [ladder]
+  for i, marking in markings {
+    var lane = lane_at(132 + 56 * i, [])
+    lane.is_failed = marking.is_failed
+    for (place, offset, is_uncertain) in marking.spots {
+      lane.add_mark(Mark { depth: [100, 200, 300, 500, 600][place % 5] + offset, is_uncertain })
+    }
+
+    lanes.push(lane)
+  }
+
+  lanes
+}
+
+data Shown { presence: Bool = false, absence: Bool = false, mark_near: Bool = false }
+
+fn model_lane(lane: Lane, reach: Reach, low: Int, high: Int, tolerance: Int) -> Shown {
+  if lane.is_failed or reach == :no_range { return Shown {} }
+  (some(largest), some(smallest)) =
+    (model_size(reach.top), model_size(reach.bottom)) else panic("they're rungs")
+  var shown = Shown {}, is_scored = false
+  for mark in lane.marks {
+    depth = mark.depth.clamp(reach.top, reach.bottom)
+    size = model_size(depth) else panic("it's in the range")
+    if depth == mark.depth and not mark.is_uncertain {
+      is_scored = true
+      if low <= size <= high { shown.presence = true }
+    }
+
+    for member in low..=high {
+      if (size - member).abs() * 1000 <= min(size, member) * tolerance
+          or (mark.depth < reach.top and member > largest)
+          or (mark.depth > reach.bottom and member < smallest) {
+        shown.mark_near = true
+      }
+    }
+  }
+
+  shown.absence = is_scored and not shown.mark_near and smallest <= low and high <= largest
+  shown
+}
+
+fn model_plant(a: Shown, b: Shown) -> Text {
+  if (a.presence and not b.absence) or (b.presence and not a.absence) { return "1" }
+  if (a.absence and not b.mark_near) or (b.absence and not a.mark_near) { return "0" }
+  "?"
+}
+
+test "with a rerun, the table's file follows from both lanes' marks and each run's range" (
+  first: [Marking; 3],
+  again: [Marking; 2],
+  reaches: [Reach; 2],
+  tolerance: Tolerance,
+) {
+  (ones, twos) = (run_of(first, reaches[0]), run_of(again, reaches[1]))
+  var scoring = with_rerun(scoring_of(ones), [2, 4], twos)
+  scoring.tolerance = tolerance
+  table = Analysis.of(scoring).table
+  var members = Map<Int, List<Int>>()
+  for row in cells(bands(table, warnings))[1..] {
+    if row[3].to_int() is some(size) and row[4].to_int() is some(group) {
+      members.get_or_insert(group, []).push(size)
+    }
+  }
+
+  rows = cells(presence(table, warnings))[1..].list()
+  expect rows.map(row => row[1]) == ["2+R2", "3", "4+R3"]
+  for i, row in rows {
+    expect row[2..row.size - 1] == members.keys().sorted().reversed().map(name => {
+      sizes = members.get(name)?.sorted() else panic("it's one of the keys")
+      (low, high) = (sizes[0], sizes[sizes.size - 1])
+      second = if i == 1 {
+        Shown {}
+      } else {
+        model_lane(twos[1 + i / 2], reaches[1], low, high, tolerance)
+      }
+
+      model_plant(model_lane(ones[1 + i], reaches[0], low, high, tolerance), second)
+    })
+  }
 }
