@@ -2,6 +2,7 @@
 import icons
 import ../gel/tint { Tint }
 import ../rules/lane { Lane, Mark }
+import ../rules/presence { Row }
 import ../rules/sample { Band }
 import ../state/commands
 import ../state/display
@@ -26,7 +27,7 @@ pub view BandPanel(at: Size, lane: Lane, index: Size, mark: Mark) {
       </h3>
       <p class="muted">
         if @band is some(band) {
-          {explain(band, lane)}
+          {explain(band, lane, findings.table.row_for(editor.run, at))}
         } else {
           {explain_rung(mark, @size is not none)}
         }
@@ -72,11 +73,12 @@ view Loupe(x: Int, mark: Mark) {
   </div>
 }
 
-fn explain(band: Band, lane: Lane) -> Text {
+fn explain(band: Band, lane: Lane, row: read Row?) -> Text {
   match band.reading {
     :sized(_) => {
       at = findings.table.group_of(band) else panic("every band with a size has a group")
-      counts_as = if band.mark.is_uncertain { "missing data" } else { "present" }
+      is_disputed = row?.calls.get(at) is some(:missing(:conflict))
+      counts_as = if band.mark.is_uncertain or is_disputed { "missing data" } else { "present" }
       "Counts as {counts_as} in the {findings.table.groups.list[at].size()} bp group."
     }
     :above(size) => "It's above the largest reference, {size} bp."

@@ -181,3 +181,12 @@ test "each link to a lane opens its run, and a cell leads to the lane that has i
   expect tab.texts(css("aside .alert.danger"))
     == ["The runs disagree at 400, 200 bp. Check this lane and its other lane, 2."]
 }
+
+test "a certain band that's in conflict isn't said to count as present" {
+  set_time_limit(120s)
+  tab = with_second_run()
+  tab.click("Ash at 794 bp: present")
+  expect tab.is_visible("Counts as present in the 794 bp group.")
+  tab.press("j")
+  expect tab.is_visible("Counts as missing data in the 400 bp group.")
+}
