@@ -37,7 +37,8 @@ From the brief:
 - **Each marked band belongs to at most one size group.**
 - **A band beyond the reference range has no size,** and so no group.
 
-Where the brief is silent, these hold.
+Where the brief is silent, these hold. They're for a plant with one lane, and Reruns, below, says
+how two are read together.
 
 - A plant is absent from a group only if it has no mark within the tolerance of that group. So a
   boundary between two groups can't tell plants apart. A band that's beyond the range counts as near
@@ -110,8 +111,9 @@ range, and a mark beyond that range is also near every group that reaches past t
 
 **Results.** The table, pairs, answer key and exports use the joined rows, whichever run is open. A
 mark beyond a shortened end, on either run, bars "Identical". The comparison shows each of a plant's
-lanes, labeled and lined up by size. The bands file gives each mark its own lane. A warning cell has
-the first lane's warning, the rerun lane's, `The runs disagree.` if there's a conflict, and then both
+lanes, labeled and lined up by size. What's beyond a run's range is dimmed, and a lane whose run has
+no range is named but not drawn. The bands file gives each mark its own lane. A warning cell has the
+first lane's warning, the rerun lane's, `The runs disagree.` if there's a conflict, and then both
 runs' flagged references, the first run's first.
 
 **Keeping it.** The rerun is saved with its gel, which always opens at its first run. Remove rerun
@@ -138,6 +140,7 @@ Work can still be lost in these ways:
   have hidden a gel, every gel that has no scoring says so.
 - The first release doesn't see this one's saves. If it's still open in a tab, what you do there to a
   gel that you've changed here is ignored.
+- A release from before reruns opens a gel's first run, and drops its rerun if you change it there.
 
 ## What's proved, and what's tested
 
@@ -146,7 +149,7 @@ given. They take the scoring as it is, and don't say that it's true to the gel. 
 results never panics. The proofs stop there: no claim says what's drawn, or what's written to a file.
 The claims about editing cover only calls that don't panic.
 
-**Sizes**
+**Sizes,** on each run, from that run's lanes alone
 
 - The references in use are just those that didn't fail and have a mark for each size. Their marks
   get the ladder's sizes in order, and an uncertain one isn't measured from.
@@ -161,33 +164,44 @@ The claims about editing cover only calls that don't panic.
 
 **The table and the pairs**
 
-- Each plant's lane has just one row, with the marks that were made in it, and a reference has none.
-  A failed lane's row is all missing data.
+- Each plant lane, on either run, is in just one row, with the marks that were made in it, and a
+  reference is in none. A row whose lanes all failed is all missing data.
+- Two lanes share a row just when they're on different runs, and each is the only plant lane with
+  the number of the same plant's well. A rerun lane that's by itself comes after the others. That the
+  rerun's picture has that plant in that well is only tested.
 - A row's lane number is that of the nearest well, or the left one on a tie. That the page and the
   files show this number is only tested.
 - Groups never overlap, and each band that has a size is in exactly one. No group is wider than the
   scoring's tolerance, and no two neighbors could be joined within it.
-- A plant is present in a group just when its lane worked and has a certain band in that group.
-- It's absent just when its lane worked, has a certain band in the range, and has no mark within the
-  tolerance of the group. A mark that's beyond the range counts as being at that end. Only an
-  absence is given the symbol `0`.
+- A plant is present, absent or in conflict just as "Reading two lanes" says, where:
+  - a lane shows presence if it worked and has a certain band in the group;
+  - it shows absence if it worked, has a certain band in its run's range, and has no mark within the
+    tolerance of a group that's wholly in that range. A mark that's beyond the range counts as being
+    at that end, or anywhere past it.
+- Only an absence is given the symbol `0`. A lane that failed, or whose run has no range, leaves the
+  symbols as the plant's other lane would have them alone.
 - A pair is in the full list, once, just when no group has one plant present and the other absent.
   It has "too little data" just as the rules above say, and is "identical" just when the two share a
-  band, have no missing data, and have no mark beyond a shortened end.
+  band, have no missing data, and have no mark beyond a shortened end of either run.
 - No two of the sizes that are chosen for the comparison overlap, given their places and widths.
   Which are left out, and that they're drawn there, is only tested.
 
 **Harms that can't happen,** which are in rules/harms.stet
 
 - A marked band, however uncertain, is never taken for an absence of a size like its own. If it's
-  beyond the range, that holds whatever its real size is.
+  beyond the range, that holds whatever its real size is. The one exception is a mark in a lane that
+  says nothing, when the plant's other lane shows absence.
 - Two plants are never told apart if each one's certain bands in the range have marks of like size
   in the other. The pair may still have "too little data".
 - Two plants are never counted as duplicates if one has a certain band in the range, and the other
-  has no mark that could be within twice the tolerance of it (compounded, so 6.09% for 3%).
+  has no mark that could be within twice the tolerance of it (compounded, so 6.09% for 3%). With a
+  rerun, they can still be a "match with gaps" if the band is in conflict, or its group isn't wholly
+  in the range of any of the other plant's scored lanes. They're never "identical".
 - Two plants are never "identical" while a doubted rung leaves one of their marks beyond a
   shortened end.
-- A failed lane never rules out a duplicate, and never counts as one.
+- A plant whose lanes all failed is never ruled out as a duplicate, and never counted as one.
+- A conflict never tells two plants apart, and never counts as agreement.
+- Whatever a tool does to one run's lanes, the other run's plant lanes keep their marks and sizes.
 
 **Editing**
 
@@ -198,44 +212,52 @@ The claims about editing cover only calls that don't panic.
   note, or whether a lane failed. That they do their jobs, and on the right mark, is only tested.
 - The mark that's made for a click is certain only if the lane's trace has a clear peak there.
   Measuring the peaks is only tested.
-- Start over never runs without a yes to its question.
-- The compiler checks that only the editor, which keeps Undo's history, calls `notebook.save`.
+- Putting back one run's lanes leaves the other's, and the choice of plants. Making or removing a
+  rerun leaves the first run, and making one never replaces another.
+- Neither Start over nor Remove rerun runs without a yes to its question.
+- The compiler checks that only the editor, which keeps Undo's history, calls `notebook.save`, and
+  that only those two and making a rerun ask it to replace the scoring as a whole.
 
-**Checked at run time:** when a saved scoring is loaded, its lanes and marks must be in order.
+**Checked at run time:** when a saved scoring is loaded, its lanes and marks must be in order, and so
+must its rerun's plants.
 
 **Only tested**
 
 - The curve through three or more references, by examples that were worked out by hand, and against
   the true sizes for every choice of ladders.
-- That a row has its lane's name, and that each exported row has its plant's warnings.
+- That a row has its first lane's name, and that each exported row has its plant's warnings.
 - That a scoring that's untrue to the gel is flagged, for the mistakes in gel/warnings.tests. A mark
   that you've confirmed where there's no band isn't flagged.
 - The sizes between rungs, which neighboring groups are joined first, and the three CSV files. These
   are compared with plain models on generated input.
 - That each control changes what it should and nothing else, with saving, Undo and a second tab.
-  That the selection is of something that's there is a `tested claim`, tried after each event of a
+  That the selection and the open run are there are `tested claim`s, tried after each event of a
   test.
+- Which plants start ticked, the rerun's picture, that each tool and link goes to the right run, and
+  that the comparison's strips line up. site/src/rerun.tests has seven reruns from end to end.
 - That damage to one gel, or a save of it, leaves the others alone, and that old saves still open.
 - Finding bands, the warnings, the answer key, and all that the page draws. The page tests that need
   a canvas or layout run in Chromium.
 - That the whole method is accurate. One test scores 45 generated gels from their photographs, and
   expects every band to be found, every size to be within 3% of the truth, and every true duplicate
-  to be listed.
+  to be listed. Another reruns the doubtful plants of 20 gels, and expects no gap or conflict, and
+  just the true duplicates.
 
 ## The code
 
 | In site/src | |
 |-|-|
-| rules/ | Lanes, sizing, groups, the table, pairs and exports, as plain functions with their claims |
-| gel/ | Making up a gel, photographing it, finding its bands, flagging lanes and straightening it |
+| rules/ | Lanes, sizing, joining two runs, groups, the table, pairs and exports, as plain functions with their claims |
+| gel/ | Making up a gel or its rerun, photographing it, finding its bands, flagging lanes and straightening it |
 | state/ | What's saved, selected and being dragged, and Undo |
 | views/ | What's drawn |
 
 Saved marks are positions on a generated picture. So a change to gel/gel.stet or gel/plants.stet
 that moves any band also needs new storage keys in state/notebook.stet. A test in gel/gel.tests
-fails if the bands of fifteen sample gels move.
+fails if the bands of fifteen sample gels move, and another if three sample reruns' pictures change.
 
-The page uses Stet's look, icons, data_table, zoomable, undo, dialog, toasts, tooltips and shortcuts.
-It leaves out extra/panes, because the gel's shape sets the size of the panel beside it, and
-widgets/tabs and widgets/menus, because the results and the few exports all fit in view. Plants are
-chosen with a plain select, since a gel has only sixteen.
+The page uses Stet's look, icons, data_table, zoomable, undo, dialog, tabs, toasts, tooltips and
+shortcuts. It leaves out extra/panes, because the gel's shape sets the size of the panel beside it,
+and widgets/menus, because the few exports all fit in view. It leaves out widgets/combobox too: a gel
+has only sixteen plants, so two are compared with plain selects, and a rerun's are ticked in a list
+that shows them all.
