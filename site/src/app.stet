@@ -10,7 +10,7 @@ import ./views/inspector { Inspector }
 import ./views/keys
 import ./views/masthead { Masthead }
 import ./views/results { Results }
-import ./views/run_bar { RunBar }
+import ./views/run_bar { OpenRun }
 import ./views/stage { Stage }
 import ./views/toolbar { Toolbar }
 
@@ -41,7 +41,7 @@ view Page() {
     <Masthead/>
     <main>
       <StorageNotice/>
-      <RunBar>
+      <OpenRun>
         <Guide/>
         <div id="bench" class="bench dark">
           <section class="lightbox" aria-label="Gel">
@@ -51,7 +51,7 @@ view Page() {
           </section>
           <Inspector/>
         </div>
-      </RunBar>
+      </OpenRun>
       <Results/>
     </main>
     <keys.ShortcutHelp/>

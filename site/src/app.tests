@@ -60,6 +60,17 @@ test "a gel with a rerun fits a phone, and so does the dialog that makes one" {
     and not tab.overflows_horizontally(css("dialog"))
 }
 
+// This species has the longest name.
+test "the tabs don't push the bench out of a laptop's window" {
+  set_time_limit(120s)
+  tab = open_scored(number: 9995)
+  tab.resize(1280, 800)
+  tab.click("Rerun plants")
+  tab.click("Make the rerun")
+  bench = tab.bounding_box(css("#bench"))
+  expect bench.y + bench.height - tab.bounding_box(css(".page")).y <= 800.0
+}
+
 test "random use of a gel with a rerun breaks nothing" {
   set_time_limit(180s)
   tab = open_saved(with_conflict())

@@ -1,10 +1,11 @@
-// The top of the page, which says which gel is open.
+// The top of the page, which says which gel and which of its runs is open.
 import icons { Icon }
 import ../state/notebook
 import ./gel_chooser { GelChooser }
 import ./icon_button { IconButton }
 import ./keys
 import ./results { ResultsLink }
+import ./run_bar { RunBar }
 
 pub view Masthead() {
   var is_choosing = false
@@ -16,6 +17,7 @@ pub view Masthead() {
       <i>{@gel.species.latin}</i>
       <span>"{@gel.species.common} · gel {@gel.id.number}, {@gel.id.quality.name} run"</span>
     </p>
+    <RunBar/>
     <div class="row">
       <ResultsLink/>
       <button on.click={@is_choosing = true}>

@@ -7,8 +7,7 @@ import ../state/editor
 import ../state/notebook
 import ./rerun_chooser { RerunChooser }
 
-// `children` shows whichever run is open.
-pub view RunBar(children: view()) {
+pub view RunBar() {
   live runs = Run.all.filter(run => run == :first or notebook.has_rerun)
 
   <div class="runs">
@@ -29,6 +28,10 @@ pub view RunBar(children: view()) {
       <RerunOffer/>
     }
   </div>
+}
+
+// `children` shows whichever run is open.
+pub view OpenRun(children: view()) {
   <tabs.Panel id="run" class="open-run">children()</tabs.Panel>
 }
 
