@@ -120,6 +120,28 @@ runs' flagged references, the first run's first.
 asks first, and Start over removes it too. Undo covers making, scoring and removing it, and goes back
 to the run that was open at the time.
 
+## Shares and unique bands
+
+These must always hold:
+
+- **The shares, the counts and the sentences follow the table as it stands,** whichever run is open
+  and however it's sorted.
+- **No band is unique to two plants.**
+
+Each row is one plant, even if it has two lanes. A `?` of any kind is missing data here too, and
+never counts as lacking a band.
+
+**Share,** at the foot of the table, is the plants that have a `1` in a group, out of those that have
+a `1` or a `0` there. It's a whole percent, with a half rounded up, or `?` if no plant has data.
+
+**Unique** counts the groups where a plant has a `1` and every other plant has a `0`. So one `?` keeps
+a band from being unique, and a failed lane keeps every band from it until that plant is rerun. In a
+table of one plant, none is unique.
+
+Below the table, each plant that has any gets a sentence, in lane order, with its largest size first.
+If none has, the page says so, unless there's just one plant. If a table of several plants has a `?`,
+a note says how that's counted. None of this is exported.
+
 ## Saved work
 
 **Damage to one gel's scoring, or work on it, never costs you another gel's.** Each is saved by
