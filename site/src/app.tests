@@ -97,7 +97,7 @@ test "every place that numbers a lane gives its well, and two lanes with one num
     expect tab.texts(css("aside h2")) == ["Lane {number}"]
   }
 
-  expect tab.texts(css("#presence tbody tr")) == [
+  expect tab.texts(css("#presence tbody tr:not(.shares)")) == [
     "Lane 3 3 1 0 0 1 0",
     "Lane 10 10 1 1 0 2 0",
     "Lane 10 10 1 0 1 2 0",

@@ -135,9 +135,14 @@ pub fn rerun_plants(tab: BrowserTab, names: [Str]) {
   tab.click("Make the rerun")
 }
 
+// The line at the foot of the presence table, which has to be its last.
+pub fn shares(tab: BrowserTab) -> Text {
+  tab.texts(css("#presence tr")).last() else panic("there's no table")
+}
+
 // A plant's row in the presence table: its lanes, and its calls from the largest group down.
 pub fn row_of(tab: BrowserTab, name: Str) -> Text {
-  found = tab.texts(css("#presence tbody tr")).first_where(row => row.starts_with("{name} "))
+  found = tab.texts(css("#presence tbody tr:not(.shares)")).first_where(row => row.starts_with("{name} "))
   cells = (found else panic("it has no row")).words().list().filter(cell => cell != "failed")
   "{cells[1]} {cells[2..cells.size - 2].join("")}"
 }

@@ -11,7 +11,7 @@ import ./rules/frame { well_middle }
 
 with test_tabs
 
-fn rows(tab: BrowserTab) -> List<Text> { tab.texts(css("#presence tbody tr")) }
+fn rows(tab: BrowserTab) -> List<Text> { tab.texts(css("#presence tbody tr:not(.shares)")) }
 
 fn pairs(tab: BrowserTab) -> List<Text> { tab.texts(css("#pairs tbody tr")) }
 

@@ -2,6 +2,7 @@
 import ../gel/review { Concern }
 import ../gel/survey { Sighting }
 import ../rules/analysis { Analysis }
+import ../rules/rarity
 import ../rules/rerun { Run }
 import ./editor { Selection }
 import ./notebook
@@ -13,6 +14,9 @@ pub live calibration = @analysis.calibration(editor.run)
 
 pub live table = @analysis.table
 pub live has_results = not @table.groups.list.is_empty()
+
+// There's one for each group.
+pub live shares = rarity.shares(@table)
 
 // The pairs that can't be told apart although there's enough data to compare them.
 pub live duplicates = @analysis.pairs.filter(pair => pair.verdict() != :too_little_data)

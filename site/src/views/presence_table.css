@@ -16,6 +16,8 @@
 .conflict { border: none; background: light-dark(#b3261e, #ff8478); color: light-dark(white, #200604); font-weight: 800; }
 .selected { outline: 2px solid var(--foreground); outline-offset: 1px; }
 
+.shares { --row-background: var(--muted); font-weight: 600; font-variant-numeric: tabular-nums; }
+
 .struck { text-decoration: line-through; }
 
 .legend { display: flex; flex-wrap: wrap; gap: 0.4rem 1.25rem; color: var(--muted-foreground); }

@@ -57,18 +57,29 @@ pub view PresenceTable() {
     cards={false}
     class="pin-first"
   >
-    view cell(summary, field) {
-      row = findings.table.rows.get(summary.position) else return
-      if field.to_int() is some(group) {
-        if row.calls.get(group) is some(call) { <CallCell row={row} group={group} call={call}/> }
-      } else if field == "plant" {
-        <button class="link" on.click={show(row.samples[0])}>{summary.plant}</button>
-        if row.is_failed() { " " <span class="badge danger">"failed"</span> }
-      } else if field == "lane" {
-        if notebook.has_rerun { <LaneLinks row={row}/> } else { {row.label()} }
-      } else {
-        {@table.cell_text(summary, field)}
-      }
+    view body() {
+      <data_table.Rows table={@table}>
+        view row(index, shown) {
+          <data_table.TableRow table={@table} index={index} row={shown}>
+            view cell(summary, field) {
+              row = findings.table.rows.get(summary.position) else return
+              if field.to_int() is some(group) {
+                if row.calls.get(group) is some(call) {
+                  <CallCell row={row} group={group} call={call}/>
+                }
+              } else if field == "plant" {
+                <button class="link" on.click={show(row.samples[0])}>{summary.plant}</button>
+                if row.is_failed() { " " <span class="badge danger">"failed"</span> }
+              } else if field == "lane" {
+                if notebook.has_rerun { <LaneLinks row={row}/> } else { {row.label()} }
+              } else {
+                {@table.cell_text(summary, field)}
+              }
+            }
+          </data_table.TableRow>
+        }
+      </data_table.Rows>
+      <ShareRow columns={@columns}/>
     }
   </data_table.Table>
   <p class="legend">
@@ -84,6 +95,23 @@ pub view PresenceTable() {
       </span>
     }
   </p>
+}
+
+// It isn't one of the table's records, so no sort can move it.
+view ShareRow(columns: [data_table.Column]) {
+  <tr class="shares">
+    for column in columns key column.field {
+      if column.field == "plant" {
+        <td role="rowheader">"Share"</td>
+      } else if column.field.to_int() is some(group) and findings.shares.get(group) is some(share) {
+        <td class="call-cell">
+          if share is some(percent) { "{percent}%" } else { "?" }
+        </td>
+      } else {
+        <td></td>
+      }
+    }
+  </tr>
 }
 
 fn show(sample: Sample, mark: Size? = none) {

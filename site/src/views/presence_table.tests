@@ -1,6 +1,7 @@
 import test_tabs { BrowserTab, css, open_tab }
 import ../driving {
   click_gel, old_notebook, old_scoring, old_sheet, open_old, open_saved, open_scored, open_with,
+  shares,
 }
 import ../gel/examples as gels
 import ../gel/gel { Gel, GelId }
@@ -8,7 +9,7 @@ import ../rules/examples { ladder_at, lane_at, scoring_of, small_scoring, with_r
 
 with test_tabs
 
-fn rows(tab: BrowserTab) -> List<Text> { tab.texts(css("#presence tbody tr")) }
+fn rows(tab: BrowserTab) -> List<Text> { tab.texts(css("#presence tbody tr:not(.shares)")) }
 
 fn headings(tab: BrowserTab) -> Text { tab.texts(css("#presence th")).join(" ") }
 
@@ -189,4 +190,19 @@ test "a certain band that's in conflict isn't said to count as present" {
   expect tab.is_visible("Counts as present in the 794 bp group.")
   tab.press("j")
   expect tab.is_visible("Counts as missing data in the 400 bp group.")
+}
+
+test "the shares leave out missing data, and stay at the foot in every order" {
+  tab = open_with(small_scoring())
+  expect shares(tab) == "Share 100% 67% 25%"
+  for heading in ["Plant", "Plant", "Lane", "Lane", "Present", "Present", "Missing", "Missing"] {
+    tab.click(heading)
+    expect shares(tab) == "Share 100% 67% 25%"
+  }
+}
+
+test "a group that no plant has data for has no share" {
+  var doubtful = lane_at(132, [300, 400])
+  doubtful.set_uncertain(1, true)
+  expect shares(open_with(scoring_of([ladder_at(76), doubtful]))) == "Share 100% ?"
 }
