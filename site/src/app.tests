@@ -98,10 +98,10 @@ test "every place that numbers a lane gives its well, and two lanes with one num
   }
 
   expect tab.texts(css("#presence tbody tr:not(.shares)")) == [
-    "Lane 3 3 1 0 0 1 0",
-    "Lane 10 10 1 1 0 2 0",
-    "Lane 10 10 1 0 1 2 0",
-    "Lane 20 20 1 0 0 1 0",
+    "Lane 3 3 1 0 0 1 0 0",
+    "Lane 10 10 1 1 0 2 0 1",
+    "Lane 10 10 1 0 1 2 0 1",
+    "Lane 20 20 1 0 0 1 0 0",
   ]
   expect tab.texts(css("[aria-label='Upper plant'] option"))
     == [3, 10, 10, 20].map(number => "Lane {number} (lane {number})")

@@ -144,5 +144,5 @@ pub fn shares(tab: BrowserTab) -> Text {
 pub fn row_of(tab: BrowserTab, name: Str) -> Text {
   found = tab.texts(css("#presence tbody tr:not(.shares)")).first_where(row => row.starts_with("{name} "))
   cells = (found else panic("it has no row")).words().list().filter(cell => cell != "failed")
-  "{cells[1]} {cells[2..cells.size - 2].join("")}"
+  "{cells[1]} {cells[2..cells.size - 3].join("")}"
 }

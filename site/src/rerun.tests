@@ -166,7 +166,7 @@ test "a rerun lane with no first lane, or in an empty well, is flagged and has t
   tab.click("Lanes")
   select_lane(tab, 3)
   expect rows(tab).size == 17 and row_of(tab, "WN511") == "19+R2 001010011100100"
-  expect rows(tab)[16] == "Lane R3 R3 {"? ".repeat(15)}0 15" and checks(tab) == ["lane R3"]
+  expect rows(tab)[16] == "Lane R3 R3 {"? ".repeat(15)}0 15 0" and checks(tab) == ["lane R3"]
 }
 
 fn files(tab: BrowserTab) -> List<(Text, List<Text>)> {

@@ -1,5 +1,6 @@
 // How rare each band is. Missing data never counts as lacking a band.
 import ./presence { Table }
+import ./scale { BasePairs }
 
 pub type Percent = Int where 0 <= it <= 100
 
@@ -30,4 +31,52 @@ fn share_of(table: Table, group: Size) -> Percent? {
   known = having + table.rows.count(row => row.calls[group] == :absent)
   if known == 0 { return none }
   (100 * having + known / 2) / known
+}
+
+// One plant has the band, and there are others, all of which are known to lack it.
+spec fn is_unique_to(table: Table, plant: Size, group: Size) -> Bool {
+  table.rows.size > 1 and every other, row in table.rows {
+    row.calls[group] == if other == plant { :present } else { :absent }
+  }
+}
+
+// For each row, the sizes of the groups that are unique to its plant, from the largest down.
+pub fn unique_sizes(table: Table) -> List<List<BasePairs>> {
+  claim never panics
+  claim result.size == table.rows.size
+  claim every plant, sizes in result {
+    every size: BasePairs {
+      sizes.has(size) == any i, group in table.groups.list {
+        group.size() == size and is_unique_to(table, plant, i)
+      }
+    }
+  }
+
+  claim every sizes in result {
+    every later in 0..sizes.size {
+      every earlier in 0..later { sizes[earlier] > sizes[later] }
+    }
+  }
+
+  var found = List.filled(table.rows.size, List<BasePairs>())
+  for i, group in table.groups.list {
+    if sole_carrier(table, i) is some(plant) { found[plant].push(group.size()) }
+  }
+
+  found
+}
+
+// The position of the row that a group is unique to.
+fn sole_carrier(table: Table, group: Size) -> Size? {
+  require group < table.groups.list.size
+  claim result is not some(plant) or plant < table.rows.size
+  claim every plant in 0..table.rows.size { (result == plant) == is_unique_to(table, plant, group) }
+
+  if table.rows.size < 2 { return none }
+  carrier = try table.rows.find_where(row => row.calls[group] == :present)
+  for other, row in table.rows {
+    if other != carrier and row.calls[group] != :absent { return none }
+  }
+
+  carrier
 }

@@ -18,6 +18,9 @@ pub live has_results = not @table.groups.list.is_empty()
 // There's one for each group.
 pub live shares = rarity.shares(@table)
 
+// There's a list for each row.
+pub live unique_sizes = rarity.unique_sizes(@table)
+
 // The pairs that can't be told apart although there's enough data to compare them.
 pub live duplicates = @analysis.pairs.filter(pair => pair.verdict() != :too_little_data)
 

@@ -11,7 +11,7 @@ import ../state/notebook
 
 // The columns that the table can be sorted by. `position` tells apart two lanes with one number,
 // and `lane` counts on through the rerun, so that a row with no first lane comes after the others.
-data Summary { position: Size, lane: Int, plant: Text, present: Int, missing: Int }
+data Summary { position: Size, lane: Int, plant: Text, present: Int, missing: Int, unique: Int }
 pub Summary is fields.Fields
 
 fn summarize(position: Size, row: Row) -> Summary {
@@ -21,6 +21,7 @@ fn summarize(position: Size, row: Row) -> Summary {
     plant: row.name(),
     present: row.calls.count(call => call is :present),
     missing: row.calls.count(call => call is :missing(_)),
+    unique: findings.unique_sizes[position].size,
   }
 }
 
@@ -33,14 +34,15 @@ pub view PresenceTable() {
       data_table.column(
         "{i}",
         "{@groups[i].size()}",
-        width: 52,
+        width: 48,
         cell_class: "call-cell",
         has_data: false,
       )
     })
     + [
-      data_table.column("present", "Present", width: 96),
-      data_table.column("missing", "Missing", width: 96),
+      data_table.column("present", "Present", width: 88),
+      data_table.column("missing", "Missing", width: 88),
+      data_table.column("unique", "Unique", width: 88),
     ]
   live table = data_table.table(
     List.filled_by(findings.table.rows.size, i => summarize(i, findings.table.rows[i])),

@@ -15,13 +15,13 @@ fn headings(tab: BrowserTab) -> Text { tab.texts(css("#presence th")).join(" ") 
 
 test "the table has each plant's calls and totals, and no row for the reference" {
   tab = open_with(small_scoring())
-  expect headings(tab) == "Plant Lane 794 400 200 Present Missing"
+  expect headings(tab) == "Plant Lane 794 400 200 Present Missing Unique"
   expect rows(tab) == [
-    "Ash 2 1 1 0 2 0",
-    "Birch 3 1 1 0 2 0",
-    "Cedar 4 1 ? 0 1 1",
-    "Lane 5 5 1 0 1 2 0",
-    "Elm failed 6 ? ? ? 0 3",
+    "Ash 2 1 1 0 2 0 0",
+    "Birch 3 1 1 0 2 0 0",
+    "Cedar 4 1 ? 0 1 1 0",
+    "Lane 5 5 1 0 1 2 0 0",
+    "Elm failed 6 ? ? ? 0 3 0",
   ]
   expect tab.is_visible("5 plants in 3 size groups, named by their sizes in base pairs.")
 }
@@ -31,10 +31,10 @@ test "a tighter tolerance splits a group, and Undo joins it again" {
   scoring.change_lane(2, birch => birch.move_mark(0, 303))
   tab = open_with(scoring)
   tab.type("Tolerance", "15")
-  expect headings(tab) == "Plant Lane 800 784 400 200 Present Missing"
-  expect rows(tab)[1] == "Birch 3 0 1 1 0 2 0" and tab.is_visible("Group sizes within 1.5%")
+  expect headings(tab) == "Plant Lane 800 784 400 200 Present Missing Unique"
+  expect rows(tab)[1] == "Birch 3 0 1 1 0 2 0 0" and tab.is_visible("Group sizes within 1.5%")
   tab.click("Undo")
-  expect headings(tab) == "Plant Lane 792 400 200 Present Missing"
+  expect headings(tab) == "Plant Lane 792 400 200 Present Missing Unique"
     and tab.value("Tolerance") == "30"
 }
 
@@ -44,17 +44,17 @@ test "a cell says why it's missing, and leads to its band even when the table is
   tab.click("Cedar at 400 bp: missing, because the band is uncertain")
   expect tab.value("Name") == "Cedar" and tab.value("Note") == "faint, \"maybe\" dust"
   tab.click("Certain")
-  expect rows(tab).has("Cedar 4 1 1 0 2 0")
+  expect rows(tab).has("Cedar 4 1 1 0 2 0 0")
 }
 
 test "a smeared lane's gaps count as absences until it's said to have failed" {
   tab = open_scored()
-  expect rows(tab)[15] == "WN511 19 0 0 0 0 0 0 0 0 0 0 0 0 1 0 0 1 0"
+  expect rows(tab)[15] == "WN511 19 0 0 0 0 0 0 0 0 0 0 0 0 1 0 0 1 0 0"
   expect tab.texts(css("#results .alert")) == ["Before you rely on these results, check lane 19."]
   tab.click("lane 19")
   tab.click("This lane failed")
   expect tab.count(css("#results .alert")) == 0
-  expect rows(tab)[15] == "WN511 failed 19 ? ? ? ? ? ? ? ? ? ? ? ? ? ? ? 0 15"
+  expect rows(tab)[15] == "WN511 failed 19 ? ? ? ? ? ? ? ? ? ? ? ? ? ? ? 0 15 0"
 }
 
 test "with nothing to show, the page says what's needed" {
@@ -80,7 +80,7 @@ test "every kind of missing data is drawn and read out as missing, and never as 
   ]))
 
   expect rows(tab)
-    == ["A 2 0 1 1 0", "B 3 ? 1 1 1", "C 4 ? 1 1 1", "D 5 ? ? 0 2", "E failed 6 ? ? 0 2"]
+    == ["A 2 0 1 1 0 0", "B 3 ? 1 1 1 0", "C 4 ? 1 1 1 0", "D 5 ? ? 0 2 0", "E failed 6 ? ? 0 2 0"]
   expect tab.texts(css("#presence .absent")) == ["0"]
   expect tab.texts(css("#presence .present")) == ["1", "1", "1"]
   expect tab.texts(css("#presence .missing")) == ["?", "?", "?", "?", "?", "?"]
@@ -103,10 +103,10 @@ test "a stray click in an unmarked lane doesn't turn its missing data into absen
     lane_at(132, [], name: "A"),
     lane_at(188, [300], name: "B"),
   ]))
-  expect rows(tab)[0] == "A 2 ? 0 1"
+  expect rows(tab)[0] == "A 2 ? 0 1 0"
   tab.click("Bands")
   click_gel(tab, 132, 150)
-  expect rows(tab)[0] == "A 2 ? ? 0 2"
+  expect rows(tab)[0] == "A 2 ? ? 0 2 0"
 }
 
 test "a scoring that was saved at 0.5% opens at 1.5%, and the slider goes no lower" {
@@ -147,12 +147,12 @@ test "a plant's two lanes share a row whichever run is open, and a conflict stan
   for run in ["First run", "Rerun"] {
     tab.click(run)
     expect rows(tab) == [
-      "Ash 2+R2 1 ? ? 1 2",
-      "Birch 3 1 1 0 2 0",
-      "Cedar 4+R3 1 1 0 2 0",
-      "Lane 5 5 1 0 1 2 0",
-      "Elm 6+R4 0 0 1 1 0",
-      "Stray R5 ? ? ? 0 3",
+      "Ash 2+R2 1 ? ? 1 2 0",
+      "Birch 3 1 1 0 2 0 0",
+      "Cedar 4+R3 1 1 0 2 0 0",
+      "Lane 5 5 1 0 1 2 0 0",
+      "Elm 6+R4 0 0 1 1 0 0",
+      "Stray R5 ? ? ? 0 3 0",
     ]
   }
 
@@ -205,4 +205,32 @@ test "a group that no plant has data for has no share" {
   var doubtful = lane_at(132, [300, 400])
   doubtful.set_uncertain(1, true)
   expect shares(open_with(scoring_of([ladder_at(76), doubtful]))) == "Share 100% ?"
+}
+
+test "Unique counts the bands that every other plant is known to lack, and sorts" {
+  var doubtful = lane_at(244, [300, 500], name: "C")
+  doubtful.set_uncertain(1, true)
+  tab = open_with(scoring_of([
+    ladder_at(76),
+    lane_at(132, [200, 300], name: "A"),
+    lane_at(188, [300, 400, 500, 600], name: "B"),
+    doubtful,
+  ]))
+
+  (a, b, c) = ("A 2 1 1 0 0 0 2 0 1", "B 3 0 1 1 1 1 4 0 2", "C 4 0 1 0 ? 0 1 1 0")
+  expect rows(tab) == [a, b, c]
+  for order in [[c, a, b], [b, a, c], [a, b, c]] {
+    tab.click("Unique")
+    expect rows(tab) == order.map(row => Text(row))
+  }
+
+  tab.click("C at 200 bp: missing, because the band is uncertain")
+  tab.click("Remove band")
+  expect rows(tab)[1] == "B 3 0 1 1 1 1 4 0 3"
+}
+
+test "all of a whole gel's columns fit a laptop's window" {
+  tab = open_scored()
+  tab.resize(1280, 800)
+  expect not tab.overflows_horizontally(css("#presence"))
 }
