@@ -140,6 +140,9 @@ pub fn shares(tab: BrowserTab) -> Text {
   tab.texts(css("#presence tr")).last() else panic("there's no table")
 }
 
+// What the page says below the table about unique bands.
+pub fn sentences(tab: BrowserTab) -> List<Text> { tab.texts(css("#unique-bands p")) }
+
 // A plant's row in the presence table: its lanes, and its calls from the largest group down.
 pub fn row_of(tab: BrowserTab, name: Str) -> Text {
   found = tab.texts(css("#presence tbody tr:not(.shares)")).first_where(row => row.starts_with("{name} "))

@@ -11,6 +11,7 @@ import ./comparison { Comparison }
 import ./download_button { DownloadButton }
 import ./pair_list { PairList }
 import ./presence_table { PresenceTable }
+import ./unique_bands { UniqueBands }
 
 pub view Results() {
   live calibration =
@@ -62,6 +63,7 @@ pub view Results() {
           <div class="row"><DownloadButton kind={:presence}/><DownloadButton kind={:bands}/></div>
         </header>
         <PresenceTable/>
+        <UniqueBands/>
       </section>
     }
   </div>

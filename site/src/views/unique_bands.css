@@ -1,0 +1,1 @@
+#unique-bands { display: grid; gap: 0.25rem; overflow-wrap: anywhere; }
