@@ -145,7 +145,8 @@ pub fn sentences(tab: BrowserTab) -> List<Text> { tab.texts(css("#unique-bands p
 
 // A plant's row in the presence table: its lanes, and its calls from the largest group down.
 pub fn row_of(tab: BrowserTab, name: Str) -> Text {
-  found = tab.texts(css("#presence tbody tr:not(.shares)")).first_where(row => row.starts_with("{name} "))
+  found =
+    tab.texts(css("#presence tbody tr:not(.shares)")).first_where(row => row.starts_with("{name} "))
   cells = (found else panic("it has no row")).words().list().filter(cell => cell != "failed")
   "{cells[1]} {cells[2..cells.size - 3].join("")}"
 }

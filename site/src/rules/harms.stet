@@ -5,6 +5,7 @@ import ./groups { Group, are_alike }
 import ./lane { Lane }
 import ./pairs { Pair }
 import ./presence { Row, Table, can_show_absence, is_conflict, is_far, shows_presence }
+import ./rarity
 import ./reference { is_in_use }
 import ./rerun { Run }
 import ./sample { Band, Reading, Sample }
@@ -369,4 +370,47 @@ proof fn reading_is_kept(was: Sample, scoring: Scoring) {
 proof fn one_reading(a: Sample, b: Sample, lanes: [Lane]) {
   require is_read_from(a, lanes) and is_read_from(b, lanes) and a.lane == b.lane
   claim a.bands == b.bands
+}
+
+// No two plants are each said to be the only one with the same band.
+pub proof fn no_band_is_unique_to_two(table: Table, one: Size, other: Size, size: BasePairs) {
+  spec found = rarity.unique_sizes(table)
+
+  require one < other < table.rows.size
+
+  claim not (found[one].has(size) and found[other].has(size))
+}
+
+// A plant is never said to be the only one with a band while another may have it: one whose lanes
+// all failed, or that has a mark of like size, however uncertain.
+pub proof fn no_doubt_makes_a_band_unique(table: Table, one: Size, other: Size, size: BasePairs) {
+  require one < table.rows.size and other < table.rows.size and one != other
+  require rarity.unique_sizes(table)[one].has(size)
+
+  claim table.rows[other].samples.any(sample => not sample.is_failed)
+  claim every sample in table.rows[other].samples {
+    every band in sample.bands {
+      if band.reading is :sized(own) { not are_alike(own, size, table.tolerance) }
+    }
+  }
+
+  prove any i, group in table.groups.list {
+    group.low <= size <= group.high and table.rows[other].calls[i] == :absent
+  }
+
+  if table.groups.find(size) is some(at) {
+    prove table.rows[other].calls[at] == :absent
+    prove not has_mark_near(table.rows[other], table.groups.list[at], table.tolerance)
+  }
+}
+
+// Missing data never makes a band look rare. A share is under 100% only if a plant shows absence.
+pub proof fn no_doubt_makes_a_band_rare(table: Table, at: Size) {
+  require at < table.groups.list.size
+
+  claim if rarity.shares(table)[at] is some(0..=99) {
+    any row in table.rows {
+      row.samples.any(it => presence.shows_absence(it, table.groups.list[at], table.tolerance))
+    }
+  }
 }
