@@ -26,6 +26,9 @@ gel's true duplicates. `?` lists the shortcuts. Undo goes back 200 steps, until 
 another gel, or change this one in another tab. Start over asks first, clears only the open gel, and
 can be undone.
 
+The table also gives the share of plants that have each band, and says who alone carries one, which
+shows what to propagate first.
+
 If a lane failed or has gaps, **Rerun plants** runs the plants that you choose on a second gel. Score
 it in the same way, switching between First run and Rerun, and the results read both together.
 
@@ -135,8 +138,8 @@ never counts as lacking a band.
 a `1` or a `0` there. It's a whole percent, with a half rounded up, or `?` if no plant has data.
 
 **Unique** counts the groups where a plant has a `1` and every other plant has a `0`. So one `?` keeps
-a band from being unique, and a failed lane keeps every band from it until that plant is rerun. In a
-table of one plant, none is unique.
+a band from being unique, and no band is unique while any plant's lanes have all failed. In a table
+of one plant, none is unique.
 
 Below the table, each plant that has any gets a sentence, in lane order, with its largest size first.
 If none has, the page says so, unless there's just one plant. If a table of several plants has a `?`,
@@ -166,10 +169,10 @@ Work can still be lost in these ways:
 
 ## What's proved, and what's tested
 
-The proofs are for every input, and go from a scoring to the sizes, table and pairs that the page is
-given. They take the scoring as it is, and don't say that it's true to the gel. Working out the
-results never panics. The proofs stop there: no claim says what's drawn, or what's written to a file.
-The claims about editing cover only calls that don't panic.
+The proofs are for every input, and go from a scoring to the sizes, table, pairs, shares and
+unique bands that the page is given. They take the scoring as it is, and don't say that it's true to
+the gel. Working out the results never panics. The proofs stop there: no claim says what's drawn, or
+what's written to a file. The claims about editing cover only calls that don't panic.
 
 **Sizes,** on each run, from that run's lanes alone
 
@@ -208,6 +211,16 @@ The claims about editing cover only calls that don't panic.
 - No two of the sizes that are chosen for the comparison overlap, given their places and widths.
   Which are left out, and that they're drawn there, is only tested.
 
+**Shares and unique bands,** for any table
+
+- A group's share is its `1`s out of its `1`s and `0`s, to the nearest percent, with a half rounded
+  up. It has none just when no plant has data for it.
+- A plant's unique bands are just the groups where it has a `1`, and there are other plants, which
+  all have a `0`. Each is listed once, from the largest down.
+- That the page shows these for the current table, in the right column, row and sentence, with
+  either run open and in any order, is only tested. site/src/rarity.tests has six cases from end to
+  end.
+
 **Harms that can't happen,** which are in rules/harms.stet
 
 - A marked band, however uncertain, is never taken for an absence of a size like its own. If it's
@@ -223,6 +236,10 @@ The claims about editing cover only calls that don't panic.
   shortened end.
 - A plant whose lanes all failed is never ruled out as a duplicate, and never counted as one.
 - A conflict never tells two plants apart, and never counts as agreement.
+- No band is unique to two plants.
+- A band is never called unique while another plant's lanes have all failed, or another has a mark,
+  however uncertain, whose size is within the tolerance of the one that's named.
+- Missing data alone never brings a share under 100%. That takes a lane that shows absence.
 - Whatever a tool does to one run's lanes, the other run's plant lanes keep their marks and sizes.
 
 **Editing**
@@ -269,7 +286,7 @@ must its rerun's plants.
 
 | In site/src | |
 |-|-|
-| rules/ | Lanes, sizing, joining two runs, groups, the table, pairs and exports, as plain functions with their claims |
+| rules/ | Lanes, sizing, joining two runs, groups, the table, pairs, shares and exports, as plain functions with their claims |
 | gel/ | Making up a gel or its rerun, photographing it, finding its bands, flagging lanes and straightening it |
 | state/ | What's saved, selected and being dragged, and Undo |
 | views/ | What's drawn |
