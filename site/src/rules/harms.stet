@@ -399,7 +399,6 @@ pub proof fn no_doubt_makes_a_band_unique(table: Table, one: Size, other: Size, 
   }
 
   if table.groups.find(size) is some(at) {
-    prove table.rows[other].calls[at] == :absent
     prove not has_mark_near(table.rows[other], table.groups.list[at], table.tolerance)
   }
 }
