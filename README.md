@@ -170,11 +170,19 @@ Work can still be lost in these ways:
 ## What's proved, and what's tested
 
 The proofs are for every input, and go from a scoring to the sizes, table, pairs, shares and
-unique bands that the page is given. They take the scoring as it is, and don't say that it's true to
-the gel. Working out the results never panics. The proofs stop there: no claim says what's drawn, or
-what's written to a file. The claims about editing cover only calls that don't panic.
+unique bands that the page is given. Working those out never panics. The proofs stop there: no claim
+says what the page lists, counts or draws, or what's written to a file. The claims about editing cover
+only calls that don't panic.
 
-**Sizes,** on each run, from that run's lanes alone
+**The proofs are about your scoring, and not about the plants themselves.** In all that follows:
+
+- A lane has *failed* only if you've said so. Until then, even a smeared lane can show absence.
+- A *band* is a mark, with the size that's measured for it, and *like size* means within the
+  tolerance. If a mark is a few pixels off, or the tolerance is 2% or less, one real band can be read
+  as two. It can then tell true duplicates apart, or be called unique to each of two plants.
+- A *plant* is a row of the table. One that has no outlined lane isn't counted.
+
+**Sizes,** on each run, from that run's lanes alone. A *rung* is the depth of a known size in a lane.
 
 - The references in use are just those that didn't fail and have a mark for each size. Their marks
   get the ladder's sizes in order, and an uncertain one isn't measured from.
@@ -185,7 +193,7 @@ what's written to a file. The claims about editing cover only calls that don't p
 - To one side of all the references, the rungs are the nearest one's marks. Between just two,
   they're on the straight line from one to the other, to the nearest pixel.
 - Between three or more, as on a fully labeled gel, the rungs are only proved to be in order. So
-  **the depths at which the range begins and ends in those lanes are only tested.**
+  **that a band there gets the right size, or is rightly left without one, is only tested.**
 
 **The table and the pairs**
 
@@ -228,18 +236,19 @@ what's written to a file. The claims about editing cover only calls that don't p
   says nothing, when the plant's other lane shows absence.
 - Two plants are never told apart if each one's certain bands in the range have marks of like size
   in the other. The pair may still have "too little data".
-- Two plants are never counted as duplicates if one has a certain band in the range, and the other
-  has no mark that could be within twice the tolerance of it (compounded, so 6.09% for 3%). With a
-  rerun, they can still be a "match with gaps" if the band is in conflict, or its group isn't wholly
-  in the range of any of the other plant's scored lanes. They're never "identical".
+- Two plants are never "identical" if one has a certain band in the range, and the other has no mark
+  that could be within twice the tolerance of it (6.09% for 3%). Nor are they a "match with gaps",
+  unless there's a rerun and either the runs disagree about that band, or its group reaches beyond
+  the range of each of the other plant's scored lanes.
 - Two plants are never "identical" while a doubted rung leaves one of their marks beyond a
   shortened end.
 - A plant whose lanes all failed is never ruled out as a duplicate, and never counted as one.
 - A conflict never tells two plants apart, and never counts as agreement.
-- No band is unique to two plants.
-- A band is never called unique while another plant's lanes have all failed, or another has a mark,
-  however uncertain, whose size is within the tolerance of the one that's named.
-- Missing data alone never brings a share under 100%. That takes a lane that shows absence.
+- No size group is unique to two plants.
+- A band is never called unique while another plant's lanes have all failed, or while another plant
+  has a mark of like size, however uncertain.
+- A share is under 100% only if some lane shows absence. A `?` can still make a band look rarer or
+  commoner than it is, since that plant is left out.
 - Whatever a tool does to one run's lanes, the other run's plant lanes keep their marks and sizes.
 
 **Editing**
@@ -249,13 +258,13 @@ what's written to a file. The claims about editing cover only calls that don't p
   mark keeps its uncertainty and its note. Adding, changing or removing a lane changes no other.
 - No press or drag on the gel, and none of the helping buttons, changes a mark's uncertainty or
   note, or whether a lane failed. That they do their jobs, and on the right mark, is only tested.
-- The mark that's made for a click is certain only if the lane's trace has a clear peak there.
-  Measuring the peaks is only tested.
-- Putting back one run's lanes leaves the other's, and the choice of plants. Making or removing a
-  rerun leaves the first run, and making one never replaces another.
+- The mark that's chosen for a click is certain only if the lane's trace has a clear peak there.
+  Measuring the peaks, and adding that mark, are only tested. It stays certain wherever you drag it.
+- Changing one run's lanes changes neither the other run's nor which plants were rerun. Making or
+  removing a rerun leaves the first run as it was, and making one never replaces another.
 - Neither Start over nor Remove rerun runs without a yes to its question.
-- The compiler checks that only the editor, which keeps Undo's history, calls `notebook.save`, and
-  that only those two and making a rerun ask it to replace the scoring as a whole.
+- The compiler checks that every control saves through the editor, which keeps Undo's history. Only
+  Start over, and making or removing a rerun, ask it to replace the whole scoring.
 
 **Checked at run time:** when a saved scoring is loaded, its lanes and marks must be in order, and so
 must its rerun's plants.
@@ -266,7 +275,8 @@ must its rerun's plants.
   the true sizes for every choice of ladders.
 - That a row has its first lane's name, and that each exported row has its plant's warnings.
 - That a scoring that's untrue to the gel is flagged, for the mistakes in gel/warnings.tests. A mark
-  that you've confirmed where there's no band isn't flagged.
+  that you've confirmed where there's no band isn't flagged, and nor is a plant's mark that's up to
+  6 pixels off its band.
 - The sizes between rungs, which neighboring groups are joined first, and the three CSV files. These
   are compared with plain models on generated input.
 - That each control changes what it should and nothing else, with saving, Undo and a second tab.
@@ -277,10 +287,11 @@ must its rerun's plants.
 - That damage to one gel, or a save of it, leaves the others alone, and that old saves still open.
 - Finding bands, the warnings, the answer key, and all that the page draws. The page tests that need
   a canvas or layout run in Chromium.
-- That the whole method is accurate. One test scores 45 generated gels from their photographs, and
-  expects every band to be found, every size to be within 3% of the truth, and every true duplicate
-  to be listed. Another reruns the doubtful plants of 20 gels, and expects no gap or conflict, and
-  just the true duplicates.
+- That the whole method is accurate at a tolerance of 3%. One test scores 45 generated gels from their
+  photographs, and expects every band to be found, every size to be within 3% of the truth, and every
+  true duplicate to be listed. Another reruns the doubtful plants of 20 gels, and expects no gap or
+  conflict, and just the true duplicates. Other tolerances are tried on 15 gels, and REVIEWS.md has
+  gels where the finest ones go wrong.
 
 ## The code
 
