@@ -2,6 +2,7 @@
 import csv
 import json
 import test_tabs { BrowserTab, css, open_blank_tab, open_tab }
+import ./gel/gel { Quality }
 import ./rules/frame
 import ./rules/scoring { Scoring }
 
@@ -47,9 +48,20 @@ pub fn open_scored(number: Int = 1) -> BrowserTab {
   tab
 }
 
-// Doubts or confirms the marks for some sizes in the ladder that's in the seventh well.
-pub fn toggle_rungs(tab: BrowserTab, labels: [Str]) {
-  click_gel(tab, 412, 24)
+// The same for a gel of any quality.
+pub fn open_scored_gel(number: Int, quality: Quality) -> BrowserTab {
+  tab = open_tab("/")
+  tab.click("Another gel")
+  tab.type(css("dialog [inputmode]"), "{number}")
+  tab.click(quality.label)
+  tab.click("Run this gel")
+  score(tab)
+  tab
+}
+
+// Doubts or confirms the marks for some sizes in the ladder that's in this well.
+pub fn toggle_rungs(tab: BrowserTab, labels: [Str], well: Int = 7) {
+  click_gel(tab, frame.well_middle(well), 24)
   for label in labels {
     tab.click(label)
     tab.press("u")
@@ -133,6 +145,22 @@ pub fn rerun_plants(tab: BrowserTab, names: [Str]) {
   }
 
   tab.click("Make the rerun")
+}
+
+// Reruns the plants that start ticked, of which there are `count`, and scores the rerun.
+pub fn rerun_ticked(tab: BrowserTab, count: Int) {
+  tab.click("Rerun plants")
+  expect ticked(tab).size == count
+  tab.click("Make the rerun")
+  score(tab)
+}
+
+// The listed pairs that have this evidence, as in "WN275 and WN422", in alphabetical order.
+pub fn pairs_called(tab: BrowserTab, evidence: Str) -> List<Text> {
+  tab.texts(css("#pairs tbody tr"))
+    .filter(row => row.contains(evidence))
+    .map(row => Text(row.cut_text(" {evidence}").0))
+    .sorted()
 }
 
 // The line at the foot of the presence table, which has to be its last.

@@ -1,32 +1,21 @@
 // Shares and unique bands from end to end. These are the six cases that were asked for.
 import codec
 import sha256
-import test_tabs { BrowserTab, css, open_tab }
-import ./driving { click_gel, fail_lane, open_scored, score, sentences, shares, ticked }
+import test_tabs { BrowserTab, css }
+import ./driving { click_gel, fail_lane, open_scored, open_scored_gel, rerun_ticked, sentences, shares }
 import ./rules/frame { plant_wells, well_middle }
 
 with test_tabs
 
 const first_shares = "Share 25% 75% 100% 19% 38% 44% 44% 100% 31% 38% 56% 56% 100% 25%"
 
-fn open_tidy() -> BrowserTab {
-  tab = open_tab("/")
-  tab.click("Another gel")
-  tab.type(css("dialog [inputmode]"), "30")
-  tab.click("Tidy")
-  tab.click("Run this gel")
-  score(tab)
-  tab
-}
+fn open_tidy() -> BrowserTab { open_scored_gel(30, :tidy) }
 
 // The first gel with lane 19 failed, and a scored rerun of the plants that start ticked.
 fn open_rerun() -> BrowserTab {
   tab = open_scored()
   fail_lane(tab, 19)
-  tab.click("Rerun plants")
-  expect ticked(tab).size == 8
-  tab.click("Make the rerun")
-  score(tab)
+  rerun_ticked(tab, 8)
   tab
 }
 
