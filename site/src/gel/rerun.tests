@@ -7,7 +7,7 @@ import ../rules/rerun { Run }
 import ../rules/scoring { Scoring }
 import ./answers
 import ./examples { assisted, rerun_of, scored }
-import ./gel { Gel, GelId, Quality }
+import ./gel { Gel, GelId, Number, Quality }
 import ./photo { Photo }
 import ./review { Flags, concerns_about, export_warnings, worth_rerunning }
 import ./survey { sightings }
@@ -61,6 +61,39 @@ test "rerunning the doubtful plants finds every true duplicate, with no gap or c
   expect flags.first == flags_of(gel, first).first and flags.rerun.all(it => it is none)
   found = answers.answers(gel, scoring, analysis)
   expect found.map(it => it.outcome) == List.filled(gel.true_duplicates().size, :found)
+}
+
+fn sizes_in(scoring: Scoring) -> List<Int?> {
+  Analysis.of(scoring).table.rows
+    .flat_map(row => row.samples.flat_map(sample => sample.bands))
+    .map(band => band.reading.size().map(size => Int(size)))
+}
+
+// If one run's sizes drifted from the other's, a band that's on both would be read as two. Each of
+// `doubts` is a run, one of its ladders and an inner mark.
+test "while a size is certain in some ladder, doubting it in the others moves no band by over 2%" (
+  number: Number,
+  quality: Quality,
+  doubts: List<(Run, u8, u8)>,
+) {
+  set_time_limit(120s)
+  gel = Gel(GelId { number, quality })
+  doubtless = rerun_of(gel, scored(gel), [2, 3, 4, 5, 6, 8, 9, 10])
+  var scoring = copy doubtless
+  for (run, ladder, inner) in doubts {
+    lanes = copy scoring.lanes_of(run)
+    rung = 1 + inner % (gel.ladder.sizes().size - 2)
+    if lanes.count(it => it.role is not :plant and it.marks[rung].is_uncertain) == 3 { continue }
+    at = lanes.find_where(it => it.number() == [1, 7, 14, 20][ladder % 4]) else panic("it's there")
+    scoring =
+      changed(scoring, run, part => part.change_lane(at, it => it.set_uncertain(rung, true)))
+  }
+
+  before = sizes_in(doubtless)
+  for i, size in sizes_in(scoring) {
+    expect (size is none) == (before[i] is none)
+    if size is some(now) and before[i] is some(was) { expect 50 * (now - was).abs() <= was }
+  }
 }
 
 test "a rerun lane that can't join is flagged, even before the rerun has a range" {

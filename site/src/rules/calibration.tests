@@ -99,3 +99,50 @@ test "however wild the references, every lane has a scale, and theirs are their 
     expect own.rungs.map(rung => rung.depth) == one.marks.map(mark => mark.depth)
   }
 }
+
+type EvenGap = Int where 80 <= it <= 110
+
+data Marked { gaps: [EvenGap; 6], doubts: [Bool; 6] }
+
+fn Marked.depth(self, rung: Int) -> Int { @gaps[..=rung].sum(gap => Int(gap)) }
+
+// The depth that a rung should have in one reference, by the rule in README.md, if it's in use.
+fn model_depth(own: Marked, all: [Marked], rung: Int) -> F64? {
+  firm = [0, 1, 2, 3, 4, 5].filter(i => all.all(it => not it.doubts[i]))
+  (above, below) = (try firm.last_where(i => i <= rung), try firm.first_where(i => i >= rung))
+  if firm.size < 2 or all.all(it => it.doubts[rung]) { return none }
+  if not own.doubts[rung] { return F64(own.depth(rung)) }
+  fractions = all
+    .filter(it => not it.doubts[rung])
+    .map(it => F64(it.depth(rung) - it.depth(above)) / F64(it.depth(below) - it.depth(above)))
+  mean = fractions.sum(it => it) / F64(fractions.size)
+  F64(own.depth(above)) + mean * F64(own.depth(below) - own.depth(above))
+}
+
+test "whichever marks are doubted, each size in the range is at its mark or placed from the others" (
+  drawn: [Marked; 3],
+  keeps_ends: Bool,
+) {
+  var ladders = copy drawn, lanes = List<Lane>()
+  for edit marked in ladders {
+    if keeps_ends {
+      for end in [0, 5] { marked.doubts[end] = false }
+    }
+
+    depths = List.filled_by(6, rung => marked.depth(rung))
+    var made = lane_at(100 + 300 * lanes.size, depths, role: :reference(:mass))
+    for rung, is_uncertain in marked.doubts { made.set_uncertain(rung, is_uncertain) }
+    lanes.push(made)
+  }
+
+  for at, marked in ladders {
+    rungs = Calibration.of(lanes)?.scale_at(lanes[at].outline.middle()).rungs else []
+    for rung, size in [2000, 1200, 800, 400, 200, 100] {
+      found = rungs.first_where(it => it.size == size)
+      match model_depth(marked, ladders, rung) {
+        some(depth) => expect found is some(it) and (F64(it.depth) - depth).abs() < 0.5001
+        none => expect found is none
+      }
+    }
+  }
+}
