@@ -53,10 +53,19 @@ how two are read together.
 - The tolerance is from 1.5% to 10%, since a finer one tells true duplicates apart. A scoring that
   was saved with less opens at 1.5%, with all else kept.
 - A reference's marks get its ladder's sizes in order, so it's used only if it has one mark for each.
-  An uncertain mark holds its place, but isn't measured from.
-- The reference range is made of the sizes that are certain in every reference that's used. So each
-  of those that has an uncertain mark is flagged. Unless it has another flag, or there's no range
-  left, the warning names its doubted sizes, which are left out for the whole gel.
+  **An uncertain ladder mark is never measured from,** though it keeps the others in step.
+- A run's reference range goes from the largest to the smallest of the sizes that are certain in
+  every reference that's used. A size inside it stays in use if any of them has it certain. Where
+  it's uncertain, it's *placed* between the nearest sizes that are certain in all of them, at the
+  average fraction of the way that its certain marks have, to the nearest pixel.
+- A size can't be placed, and is left out of its run, if no reference has it certain, or if in some
+  reference it would be level with another size or on the wrong side of one. So is a size that one of
+  the ladders lacks. The run is then sized across the wider gap, which can be several percent out.
+  With a rerun, one band can then be read as two.
+- A reference that's used is flagged if it has an uncertain mark. Unless it has another flag, the
+  warning says which of its doubted sizes are placed from the others, and which are left out of this
+  run. If one inside the range is left out and there's a rerun, it adds that the runs' sizes may
+  disagree. It suggests failing the lane only if no range is left.
 - A lane to the left or right of all the references is sized by the nearest one, and is flagged.
   One between the only two is flagged too, since it takes three to follow the gel's curve.
 - Two plants can't be told apart if there's no group where one is present and the other absent. If
@@ -185,13 +194,16 @@ only calls that don't panic.
 **Sizes,** on each run, from that run's lanes alone. A *rung* is the depth of a known size in a lane.
 
 - The references in use are just those that didn't fail and have a mark for each size. Their marks
-  get the ladder's sizes in order, and an uncertain one isn't measured from.
-- The reference range is just the sizes that are certain in all of them. If there are two such
-  sizes, every lane has a scale with a rung for each.
+  get the ladder's sizes in order. Moving an uncertain one changes no rung of any lane.
+- The ends of the range are the largest and smallest sizes that are certain in all of them. If there
+  are two such sizes, every lane has a scale with a rung for each. Any other rung is between the ends,
+  in order, and for a size that's certain in some reference. **That such a size stays in use, and
+  where it's placed, is only tested.**
 - A band has a size just when its lane worked and it lies between the first and last rungs of that
   lane's own scale. The size never contradicts a rung, and is never outside the reference range.
-- To one side of all the references, the rungs are the nearest one's marks. Between just two,
-  they're on the straight line from one to the other, to the nearest pixel.
+- To one side of all the references, the rungs are the nearest one's, which are at its marks wherever
+  those are certain. Between just two, they're on the straight line from one to the other, to the
+  nearest pixel.
 - Between three or more, as on a fully labeled gel, the rungs are only proved to be in order. So
   **that a band there gets the right size, or is rightly left without one, is only tested.**
 
@@ -277,8 +289,10 @@ must its rerun's plants.
 - That a scoring that's untrue to the gel is flagged, for the mistakes in gel/warnings.tests. A mark
   that you've confirmed where there's no band isn't flagged, and nor is a plant's mark that's up to
   6 pixels off its band.
-- The sizes between rungs, which neighboring groups are joined first, and the three CSV files. These
-  are compared with plain models on generated input.
+- Where an uncertain size is placed, the sizes between rungs, which neighboring groups are joined
+  first, and the three CSV files. These are compared with plain models on generated input.
+- That doubting a size which is still certain in another ladder moves no band's size by over 2%, on
+  either run of generated gels.
 - That each control changes what it should and nothing else, with saving, Undo and a second tab.
   That the selection and the open run are there are `tested claim`s, tried after each event of a
   test.

@@ -2,7 +2,9 @@
 import codec
 import sha256
 import test_tabs { BrowserTab, css }
-import ./driving { click_gel, fail_lane, open_scored, open_scored_gel, rerun_ticked, sentences, shares }
+import ./driving {
+  click_gel, fail_lane, open_scored, open_scored_gel, rerun_ticked, sentences, shares,
+}
 import ./rules/frame { plant_wells, well_middle }
 
 with test_tabs

@@ -25,7 +25,7 @@ pub type Concern =
   | miscounted(marked: Int, expected: Int)
   | misspaced
   | too_uncertain
-  | doubted(sizes: List<BasePairs>)
+  | doubted(placed: List<BasePairs>, left_out: List<BasePairs>, may_disagree: Bool)
   | empty
   | sparse
   | smeared
@@ -36,8 +36,7 @@ pub type Concern =
 pub fn Concern.advice(self) -> Text {
   match self {
     :too_uncertain => "Nothing can be sized until two bands are certain in every reference. Confirm more of these, or say that the lane failed."
-    :doubted([size]) => "The mark for {size} bp is uncertain, so that size is left out for the whole gel. Confirm it, or say that the lane failed."
-    :doubted(sizes) => "The marks for {in_words(sizes)} bp are uncertain, so those sizes are left out for the whole gel. Confirm them, or say that the lane failed."
+    :doubted(placed, left_out, may_disagree) => advice_on_doubts(placed, left_out, may_disagree)
     :off_well =>
       "This outline isn't over the middle of just one well, so it's unclear whose bands these are."
     :unnamed(loaded) => "The loading sheet has {loaded} here, but this lane has no name."
@@ -56,6 +55,21 @@ pub fn Concern.advice(self) -> Text {
     :unmarked(bands) => "The photograph shows {bands.with_noun("band", "bands")} with no mark. An unmarked band counts as absent, so if in doubt, mark it as uncertain."
     :uncorrected => "There's no reference on one side, so uneven running isn't corrected here."
     :uncurved => "Two references can't show how the gel curves, so the sizes here may be well out. Use a third."
+  }
+}
+
+fn advice_on_doubts(placed: [BasePairs], left_out: [BasePairs], may_disagree: Bool) -> Text {
+  var advice = fate_of(placed, "placed from the other references")
+  advice += fate_of(left_out, "left out of this run")
+  if may_disagree { advice += "The runs' sizes may disagree. " }
+  "{advice}Confirm {if placed.size + left_out.size == 1 { "it" } else { "them" }} if you can."
+}
+
+fn fate_of(sizes: [BasePairs], fate: Str) -> Text {
+  match sizes {
+    [] => ""
+    [size] => "The mark for {size} bp is uncertain, so that size is {fate}. "
+    else => "The marks for {in_words(sizes)} bp are uncertain, so those sizes are {fate}. "
   }
 }
 
@@ -90,7 +104,11 @@ pub fn concern_about(
   unmarked = seen.sum(it => count_unmarked(it, lane, calibration))
   sample = analysis.table.sample_for(gel.run, at) else {
     if unmarked > 0 { return :misspaced }
-    return if doubted.is_empty() { none } else { :doubted(doubted) }
+    return if doubted.is_empty() {
+      none
+    } else {
+      doubts_about(doubted, calibration, analysis.has_rerun)
+    }
   }
 
   if not sample.is_scored() { return :empty }
@@ -107,6 +125,14 @@ fn doubted_sizes(lane: Lane) -> List<BasePairs> {
   :reference(ladder) = lane.role else return []
   found = Reference.of(lane) else return []
   ladder.sizes().filter(size => found.depth_of(size) is none)
+}
+
+// Without a size inside its range, a run is measured across a wider gap than the other run is.
+fn doubts_about(doubted: [BasePairs], calibration: Calibration, has_rerun: Bool) -> Concern {
+  used = calibration.sizes
+  left_out = doubted.filter(size => not used.has(size))
+  has_gap = left_out.any(size => used[used.size - 1] < size < used[0])
+  :doubted(doubted.filter(size => used.has(size)), left_out, has_gap and has_rerun)
 }
 
 // There's one for each of a run's lanes.

@@ -1,4 +1,4 @@
-import ../rules/examples { ladder_at, lane_at, scoring_of }
+import ../rules/examples { ladder_at, lane_at, scoring_of, with_rerun }
 import ./gel { GelId }
 
 fn concerns(take lanes: List<Lane>) -> List<Concern?> {
@@ -71,5 +71,31 @@ test "a ladder's doubted sizes are named, unless it has another flag" {
   [some(first), second] = concerns([doubtful, misplaced]) else panic("the first is flagged")
   expect second == :mislabeled
   expect first.advice()
-    == "The mark for 1200 bp is uncertain, so that size is left out for the whole gel. Confirm it, or say that the lane failed."
+    == "The mark for 1200 bp is uncertain, so that size is placed from the other references. Confirm it if you can."
+}
+
+// The ladder in the first well has these marks doubted, and the other has 800 bp doubted.
+fn advice_for(doubts: [Int], run: Run, has_rerun: Bool) -> Text {
+  var lanes = [ladder_at(76), ladder_at(412)]
+  for rung in doubts { lanes[0].set_uncertain(rung, true) }
+  lanes[1].set_uncertain(2, true)
+  var scoring = scoring_of(if run == :first { lanes[..] } else { [] })
+  if has_rerun {
+    scoring = with_rerun(scoring, [2], if run == :rerun { lanes[..] } else { [] })
+  }
+
+  gel = Gel { ..Gel(GelId { number: 3, quality: :tidy }), run }
+  concern_about(0, lanes[0], Analysis.of(scoring), gel, [])?.advice() else ""
+}
+
+test "a warning says what's placed and what's left out, and when the runs may disagree" {
+  (run, has_rerun) = each((Run.first, false), (Run.first, true), (Run.rerun, true))
+  placed = "The mark for 400 bp is uncertain, so that size is placed from the other references."
+  disagree = if has_rerun { " The runs' sizes may disagree." } else { "" }
+  expect advice_for([3], run, has_rerun) == "{placed} Confirm it if you can."
+  expect advice_for([0, 3, 5], run, has_rerun)
+    == "{placed} The marks for 2000 and 100 bp are uncertain, so those sizes are left out of this run. Confirm them if you can."
+  expect advice_for([2, 3], run, has_rerun)
+    == "{placed} The mark for 800 bp is uncertain, so that size is left out of this run.{disagree} Confirm them if you can."
+  expect advice_for([0, 1, 3, 4], run, has_rerun).ends_with("or say that the lane failed.")
 }

@@ -14,6 +14,7 @@ import ./scoring { Scoring }
 pub type Analysis {
   first_calibration: Calibration?,
   rerun_calibration: Calibration?,
+  pub readonly has_rerun: Bool,
   pub readonly table: Table,
   pub readonly pairs: List<Pair>,
 }
@@ -123,7 +124,13 @@ pub fn Analysis.of(scoring: Scoring) -> Analysis {
     sizes_are_in_range(sample, scoring.lanes_of(sample.run))
   }
 
-  Analysis { first_calibration, rerun_calibration, table, pairs: pairs.indistinguishable(table) }
+  Analysis {
+    first_calibration,
+    rerun_calibration,
+    has_rerun: scoring.rerun is not none,
+    table,
+    pairs: pairs.indistinguishable(table),
+  }
 }
 
 spec fn are_plants_of(samples: [Sample], run: Run, lanes: [Lane]) -> Bool {

@@ -1,17 +1,18 @@
 // Corrects for uneven running. A gel runs faster in some places than in others, so each known size
 // is followed across the gel from one reference lane to the next, and every lane gets its own
 // scale.
+import ./contour { Contour }
 import ./frame { Across, Depth }
 import ./lane { Lane }
-import ./reference { Reference, certain_depth, is_in_use }
+import ./reference { Reference, certain_depth, full_range, is_in_use, is_ladder_size }
 import ./scale { BasePairs, Rung, Scale }
 import ./scoring { Scoring }
 
 // A reference lane's position, and its depth for each of the calibration's sizes.
 data Anchor { x: Across, depths: List<Depth> }
 
-// `sizes` are those that are clear in every usable reference lane, from the largest down. They
-// make the reference range, which is so the same for every plant.
+// `sizes` are those that are in use, from the largest down. The first and the last are certain in
+// every usable reference lane. They're the ends of the range, which is so the same for every plant.
 pub type Calibration { pub readonly sizes: List<BasePairs>, anchors: List<Anchor> }
   claim @sizes.size >= 2 and every lower in 0..@sizes.size {
     every upper in 0..lower { @sizes[upper] > @sizes[lower] }
@@ -33,7 +34,9 @@ spec fn is_read_from(anchor: Anchor, lane: Lane, sizes: [BasePairs]) -> Bool {
   is_in_use(lane)
     and anchor.x == lane.outline.middle()
     and anchor.depths.size == sizes.size
-    and every i, size in sizes { certain_depth(lane, size) == anchor.depths[i] }
+    and every i, size in sizes {
+      certain_depth(lane, size) is none or certain_depth(lane, size) == anchor.depths[i]
+    }
 }
 
 spec fn go_left_to_right(lanes: [Lane]) -> Bool {
@@ -46,10 +49,20 @@ spec fn go_left_to_right(lanes: [Lane]) -> Bool {
 
 // Returns none unless the reference lanes have two sizes in common.
 pub fn Calibration.of(lanes: [Lane]) -> Calibration? {
-  // The reference range is made of just the sizes that are certain in every reference in use.
+  // The range runs from the largest to the smallest size that's certain in every reference in use.
   claim if result is some(calibration) {
-    every size: BasePairs {
-      calibration.sizes.has(size) == is_reference_size(lanes, size)
+    is_reference_size(lanes, calibration.sizes[0])
+      and is_reference_size(lanes, calibration.sizes[calibration.sizes.size - 1])
+      and every size: BasePairs {
+        not is_reference_size(lanes, size) or calibration.sizes.has(size)
+      }
+  }
+
+  // Any other size that's used is in all their ladders, and is certain in one.
+  claim if result is some(calibration) {
+    every size in calibration.sizes {
+      is_ladder_size(lanes, size)
+        and any lane in lanes { is_in_use(lane) and certain_depth(lane, size) is not none }
     }
   }
 
@@ -61,7 +74,7 @@ pub fn Calibration.of(lanes: [Lane]) -> Calibration? {
     }
   }
 
-  // Every reference in use is measured from, at its own marks, and no other lane is.
+  // Every reference in use is measured from, at its own certain marks, and no other lane is.
   claim if result is some(calibration) {
     every lane in lanes {
       not is_in_use(lane)
@@ -85,10 +98,37 @@ pub fn Calibration.of(lanes: [Lane]) -> Calibration? {
   }
 
   references = references_in(lanes)
-  sizes = shared_sizes(references)
-  prove every size: BasePairs { sizes.has(size) == is_reference_size(lanes, size) }
-  if sizes.size < 2 { return none }
-  Calibration { sizes, anchors: references.map(reference => Anchor.of(reference, sizes)) }
+  firm = shared_sizes(references)
+  prove every size: BasePairs { firm.has(size) == is_reference_size(lanes, size) }
+  if firm.size < 2 { return none }
+  contours = contour.contours(references, full_range(lanes), firm)
+  sizes = contours.map(it => it.size)
+  prove every size in firm { sizes.has(size) }
+  prove sizes.has(firm[0]) and sizes.has(firm[1]) and firm[0] > firm[1]
+  prove sizes.size >= 2
+  prove firm.has(sizes[0]) and firm.has(sizes[sizes.size - 1])
+  anchors = anchors_of(references, contours)
+  prove every at, reference in references {
+    every lane in lanes {
+      not is_reading_of(reference, lane) or is_read_from(anchors[at], lane, sizes)
+    }
+  }
+
+  Calibration { sizes, anchors }
+}
+
+fn anchors_of(references: [Reference], contours: [Contour]) -> List<Anchor> {
+  proved require contours.all(it => it.depths.size == references.size)
+  claim result.size == references.size and every at, anchor in result {
+    anchor.x == references[at].x and anchor.depths == contours.map(it => it.depths[at])
+  }
+
+  var anchors = List<Anchor>()
+  for at, reference in references {
+    anchors.push(Anchor { x: reference.x, depths: contours.map(it => it.depths[at]) })
+  }
+
+  anchors
 }
 
 spec fn is_reading_of(reference: Reference, lane: Lane) -> Bool {
@@ -133,17 +173,6 @@ fn shared_sizes(references: [Reference]) -> List<BasePairs> {
   first.rungs
     .map(rung => rung.size)
     .filter(size => references.all(it => it.depth_of(size) is not none))
-}
-
-fn Anchor.of(reference: Reference, sizes: [BasePairs]) -> Anchor {
-  proved require sizes.all(size => reference.depth_of(size) is not none)
-  claim result.x == reference.x and result.depths.size == sizes.size
-  claim every i, size in sizes { reference.depth_of(size) == result.depths[i] }
-
-  Anchor {
-    x: reference.x,
-    depths: sizes.map(size => reference.depth_of(size) else panic("it has every size")),
-  }
 }
 
 pub fn Calibration.reference_count(self) -> Int { @anchors.size }
@@ -249,8 +278,8 @@ fn parabola(anchors: [Anchor], rung: Int, x: Int) -> F64 {
   })
 }
 
-// A lane to one side of all the references is measured against the nearest one's own marks. So with
-// just one reference, every lane is.
+// A lane to one side of all the references is measured against the nearest one's own certain marks.
+// So with just one reference, every lane is.
 pub proof fn outer_lanes_use_the_nearest(scoring: Scoring, nearest: Lane, x: Int) {
   require scoring.lanes.has(nearest) and is_in_use(nearest)
   require every other in scoring.lanes {
@@ -260,6 +289,24 @@ pub proof fn outer_lanes_use_the_nearest(scoring: Scoring, nearest: Lane, x: Int
   }
 
   claim if Calibration.of(scoring.lanes) is some(calibration) {
-    every rung in calibration.scale_at(x).rungs { certain_depth(nearest, rung.size) == rung.depth }
+    every rung in calibration.scale_at(x).rungs {
+      certain_depth(nearest, rung.size) is none or certain_depth(nearest, rung.size) == rung.depth
+    }
   }
+}
+
+// Wherever a ladder's uncertain marks are, each lane of its run is measured against the same rungs.
+pub proof fn no_uncertain_mark_is_measured_from(lanes: [Lane], moved: [Lane]) {
+  require lanes.size == moved.size
+  require every at, lane in lanes { reference.differ_only_in_doubted_marks(lane, moved[at]) }
+
+  claim Calibration.of(lanes) == Calibration.of(moved)
+
+  prove every at, lane in lanes { Reference.of(lane) == Reference.of(moved[at]) } by {
+    reference.doubted_marks_change_no_reference(lane, moved[at])
+  }
+
+  prove references_in(lanes) == references_in(moved)
+
+  reference.doubted_marks_change_no_ladder(lanes, moved)
 }

@@ -63,7 +63,7 @@ test "a reference that failed, or that has a mark too many or too few, is left o
   expect calibrated([ladder_at(100), failed, short, long]).reference_count() == 1
 }
 
-test "an uncertain rung is dropped from every reference, and the others keep their sizes" {
+test "an uncertain end rung is dropped from every reference, and the others keep their sizes" {
   var doubtful = ladder_at(500)
   doubtful.set_uncertain(0, true)
   calibration = calibrated([ladder_at(100), doubtful])
@@ -145,4 +145,31 @@ test "whichever marks are doubted, each size in the range is at its mark or plac
       }
     }
   }
+}
+
+fn doubting(rung: Int, middle: Int, depths: [Int]) -> Lane {
+  var made = lane_at(middle, depths, role: :reference(:mass))
+  made.set_uncertain(rung, true)
+  made
+}
+
+// The others have 800 bp at a half and at three tenths of the way from 1200 to 400.
+test "an uncertain size is placed at the others' average fraction, wherever its mark is" {
+  low = lane_at(500, [100, 200, 260, 400, 500, 600], role: :reference(:mass))
+  doubtful = doubting(2, 900, [100, 220, each(221, 300, 469), 470, 500, 600])
+  expect calibrated([ladder_at(100), low, doubtful]).scale_at(900).rungs.map(rung => rung.depth)
+    == [100, 220, 320, 470, 500, 600]
+}
+
+test "a size is left out if its place would be level with another, or past it" {
+  squeezed = doubting(2, 500, [100, 200, 201, 202, 500, 600])
+  near = lane_at(100, [100, 200, 220, 400, 500, 600], role: :reference(:mass))
+  expect calibrated([near, squeezed]).sizes == [2000, 1200, 400, 200, 100]
+
+  // One has 400 bp a third of the way from 1200 to 200, and the other has 800 at two thirds.
+  crossed = [
+    doubting(2, 100, [100, 200, 250, 300, 500, 600]),
+    doubting(3, 500, [100, 200, 400, 450, 500, 600]),
+  ]
+  expect calibrated(crossed).sizes == [2000, 1200, 200, 100]
 }

@@ -1,7 +1,7 @@
 // Reads the known sizes off a reference lane.
 import ./frame { Across, Depth }
 import ./ladder { Ladder }
-import ./lane { Lane }
+import ./lane { Lane, differ_only_in_marks }
 import ./scale { BasePairs, Rung }
 
 // Whether a lane can be used for sizing, and if not, why.
@@ -42,6 +42,9 @@ pub spec fn is_ladder_size(lanes: [Lane], size: BasePairs) -> Bool {
 // The sizes that would make the reference range if every reference's marks were certain.
 pub fn full_range(lanes: [Lane]) -> List<BasePairs> {
   claim every size: BasePairs { result.has(size) == is_ladder_size(lanes, size) }
+  claim every lower in 0..result.size {
+    every upper in 0..lower { result[upper] > result[lower] }
+  }
 
   ladders = lanes.filter_map(ladder_in_use)
   first = ladders.first() else return []
@@ -92,4 +95,48 @@ pub fn Reference.depth_of(self, size: BasePairs) -> Depth? {
   claim every depth: Depth { (result == depth) == @rungs.has(Rung { size, depth }) }
 
   @rungs.first_where(rung => rung.size == size)?.depth
+}
+
+pub spec fn differ_only_in_doubted_marks(a: Lane, b: Lane) -> Bool {
+  differ_only_in_marks(a, b) and a.marks.size == b.marks.size and every i, mark in a.marks {
+    mark == b.marks[i] or (mark.is_uncertain and b.marks[i].is_uncertain)
+  }
+}
+
+pub proof fn doubted_marks_change_no_reference(a: Lane, b: Lane) {
+  require differ_only_in_doubted_marks(a, b)
+  claim Reference.of(a) == Reference.of(b)
+
+  prove every size: BasePairs { certain_depth(a, size) == certain_depth(b, size) }
+
+  if Reference.of(a) is some(one) and Reference.of(b) is some(other) {
+    same_rungs_are_equal(one.rungs, other.rungs)
+  }
+}
+
+spec fn go_down(rungs: [Rung]) -> Bool {
+  every lower in 0..rungs.size {
+    every upper in 0..lower { rungs[upper].depth < rungs[lower].depth }
+  }
+}
+
+proof fn same_rungs_are_equal(a: [Rung], b: [Rung]) {
+  require go_down(a) and go_down(b) and every rung: Rung { a.has(rung) == b.has(rung) }
+  claim a == b
+
+  prove a.is_empty() or b.has(a[0])
+  prove b.is_empty() or a.has(b[0])
+
+  if not a.is_empty() {
+    prove a[0] == b[0]
+    same_rungs_are_equal(a[1..], b[1..])
+  }
+}
+
+pub proof fn doubted_marks_change_no_ladder(a: [Lane], b: [Lane]) {
+  require a.size == b.size and every at, lane in a { differ_only_in_doubted_marks(lane, b[at]) }
+  claim full_range(a) == full_range(b)
+
+  prove every at, lane in a { ladder_in_use(lane) == ladder_in_use(b[at]) }
+  prove a.filter_map(ladder_in_use) == b.filter_map(ladder_in_use)
 }

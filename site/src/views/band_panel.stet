@@ -4,6 +4,7 @@ import ../gel/tint { Tint }
 import ../rules/lane { Lane, Mark }
 import ../rules/presence { Row }
 import ../rules/sample { Band }
+import ../rules/scale { BasePairs }
 import ../state/commands
 import ../state/display
 import ../state/editor
@@ -29,7 +30,7 @@ pub view BandPanel(at: Size, lane: Lane, index: Size, mark: Mark) {
         if @band is some(band) {
           {explain(band, lane, findings.table.row_for(editor.run, at))}
         } else {
-          {explain_rung(mark, @size is not none)}
+          {explain_rung(mark, @size)}
         }
       </p>
     </div>
@@ -88,11 +89,12 @@ fn explain(band: Band, lane: Lane, row: read Row?) -> Text {
   }
 }
 
-fn explain_rung(mark: Mark, is_used: Bool) -> Str {
-  if not is_used { return "This reference lane isn't being used." }
-  if mark.is_uncertain {
-    "A known size, left out while it's uncertain."
+fn explain_rung(mark: Mark, size: BasePairs?) -> Str {
+  known = size else return "This reference lane isn't being used."
+  if not mark.is_uncertain { return "A known size in the ladder." }
+  if findings.calibration?.sizes.has(known) == true {
+    "A known size, placed from the other references while it's uncertain."
   } else {
-    "A known size in the ladder."
+    "A known size, left out while it's uncertain."
   }
 }

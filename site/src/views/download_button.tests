@@ -121,10 +121,10 @@ test "a ladder with doubted rungs is flagged, on the page and in the files, and 
   expect tab.texts(css("#results .alert"))
     == ["Before you rely on these results, check lane 7, lane 19."]
   expect tab.texts(css("aside .alert")) == [
-    "The marks for 1000, 900, 800, 700, 600, 500, 400, 300 and 200 bp are uncertain, so those sizes are left out for the whole gel. Confirm them, or say that the lane failed.",
+    "The marks for 1000, 900, 800, 700, 600, 500, 400, 300 and 200 bp are uncertain, so those sizes are placed from the other references. Confirm them if you can.",
   ]
   click_gel(tab, 468, 24)
-  expect tab.texts(css(".band")).filter(size => size != "No size").last() == "216"
+  expect tab.texts(css(".band")).filter(size => size != "No size").last() == "229"
 
   check = "Check reference lane 7."
   pair = exported(tab, "Export pairs").1.first_where(row => row.starts_with("WN275|8|WN422|12|"))
