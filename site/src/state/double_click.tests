@@ -1,6 +1,8 @@
-// The second half of a double click, in a window of 1280 by 900 pixels.
+// What the second half of a double click does.
 import test_tabs { BrowserTab, css, wait }
-import ../driving { open_scored_gel, pairs_called, point_at }
+import ../driving { open_saved, open_scored_gel, pairs_called, point_at }
+import ../gel/examples { assisted }
+import ../gel/gel { Gel, GelId }
 
 with test_tabs
 
@@ -70,4 +72,89 @@ test "a double click on Cancel only closes its dialog, and one on the gel still 
   wait(150ms)
   click_here(tab)
   expect marks(tab) == 158 and tab.attribute(css(".mark.selected"), "transform") == place
+}
+
+// Each way that a click can bring something else under the pointer: by scrolling, by opening or
+// closing a dialog, or by adding or removing a part of the page.
+type Shift =
+  | name
+  | cell
+  | warning_link
+  | results_link
+  | open_chooser
+  | run_gel
+  | click_outside
+  | cancel_rerun
+  | make_rerun
+  | keep_work
+  | start_over
+  | close_shortcuts
+  | remove_band
+  | storage_notice
+
+fn hover_in_dialog(tab: BrowserTab, opener: Str, button: Str) {
+  tab.click(opener)
+  wait(1s)
+  tab.hover(button)
+}
+
+fn aim_at(tab: BrowserTab, shift: Shift) {
+  if shift is :name | :cell { scroll_to_foot(tab) }
+  match shift {
+    :name => tab.hover(css("#presence button", text: "WN316"))
+    :cell => tab.hover("WN275 at 230 bp: present")
+    :warning_link => tab.hover(css("[aria-label=Duplicates] .alert button"))
+    :results_link => tab.hover("2 possible duplicates")
+    :open_chooser => tab.hover("Another gel")
+    :run_gel => hover_in_dialog(tab, "Another gel", "Run this gel")
+    :click_outside => {
+      point_at(tab, 244, 600)
+      tab.press("?")
+    }
+    :cancel_rerun => hover_in_dialog(tab, "Rerun plants", "Cancel")
+    :make_rerun => hover_in_dialog(tab, "Rerun plants", "Make the rerun")
+    :keep_work => hover_in_dialog(tab, "Start over", "Cancel")
+    :start_over => hover_in_dialog(tab, "Start over", "Clear this gel")
+    :close_shortcuts => {
+      tab.press("?")
+      tab.hover("Done")
+    }
+    :remove_band => {
+      tab.click("WN275 at 230 bp: present")
+      tab.hover("Remove band")
+    }
+    :storage_notice => {
+      tab.set_storage_full(true)
+      point_at(tab, 244, 600)
+    }
+  }
+
+  wait(1s)
+}
+
+// All that a click could change.
+fn state_of(tab: BrowserTab) -> List<Text> {
+  [
+    tab.screen(),
+    tab.stored_keys(:local).filter_map(key => tab.stored(:local, key)).join(" "),
+    "{tab.bounding_box(css("#bench")).y} {tab.downloads().size} {tab.count(css("dialog"))}",
+  ]
+}
+
+const first_gel = Gel(GelId { number: 1, quality: :typical })
+
+test "whatever a click brings under the pointer, the rest of a double click does nothing" {
+  set_time_limit(120s)
+  shift = Shift.all[each(0..Shift.all.size)]
+  tab = open_saved(assisted(first_gel))
+  (width, height) = each((1280, 900), (700, 700))
+  tab.resize(width, height)
+  tab.click("Bands")
+  aim_at(tab, shift)
+  before = state_of(tab)
+  click_here(tab)
+  wait(400ms)
+  once = state_of(tab)
+  click_here(tab)
+  expect once != before and state_of(tab) == once
 }
