@@ -32,6 +32,11 @@ shows what to propagate first.
 If a lane failed or has gaps, **Rerun plants** runs the plants that you choose on a second gel. Score
 it in the same way, switching between First run and Rerun, and the results read both together.
 
+**A double click's second half never acts on something that its first half brought under the
+pointer.** If a click scrolls the page, opens or closes a dialog, or moves the gel, another within
+half a second and 10 screen pixels (30 for a finger) does nothing. Quick clicks on a control that
+stays put all count.
+
 ## The rules
 
 From the brief:
@@ -296,6 +301,7 @@ must its rerun's plants.
 - That each control changes what it should and nothing else, with saving, Undo and a second tab.
   That the selection and the open run are there are `tested claim`s, tried after each event of a
   test.
+- That a double click's second half is dropped, for fourteen kinds of click at two window sizes.
 - Which plants start ticked, the rerun's picture, that each tool and link goes to the right run, and
   that the comparison's strips line up. site/src/rerun.tests has seven reruns from end to end.
 - That damage to one gel, or a save of it, leaves the others alone, and that old saves still open.
@@ -313,7 +319,7 @@ must its rerun's plants.
 |-|-|
 | rules/ | Lanes, sizing, joining two runs, groups, the table, pairs, shares and exports, as plain functions with their claims |
 | gel/ | Making up a gel or its rerun, photographing it, finding its bands, flagging lanes and straightening it |
-| state/ | What's saved, selected and being dragged, and Undo |
+| state/ | What's saved, selected and being dragged, double clicks, and Undo |
 | views/ | What's drawn |
 
 Saved marks are positions on a generated picture. So a change to gel/gel.stet or gel/plants.stet

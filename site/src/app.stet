@@ -1,7 +1,9 @@
+import browser
 import widgets/dialog
 import widgets/toasts
 import widgets/tooltips
 import ./state/commands
+import ./state/double_click
 import ./state/editor
 import ./state/notebook
 import ./state/pointer
@@ -37,7 +39,7 @@ claim never uses editor.replace_scoring except [
 ]
 
 view Page() {
-  <div class="page" on.keydown={keys.press(event)}>
+  <div class="page" on.mount={double_click.watch(element)} on.keydown={keys.press(event)}>
     <Masthead/>
     <main>
       <StorageNotice/>

@@ -3,6 +3,7 @@ import test_tabs { BrowserTab, css, wait }
 import ../driving { open_saved, open_scored_gel, pairs_called, point_at }
 import ../gel/examples { assisted }
 import ../gel/gel { Gel, GelId }
+import ../rules/frame
 
 with test_tabs
 
@@ -108,7 +109,7 @@ fn aim_at(tab: BrowserTab, shift: Shift) {
     :open_chooser => tab.hover("Another gel")
     :run_gel => hover_in_dialog(tab, "Another gel", "Run this gel")
     :click_outside => {
-      point_at(tab, 244, 600)
+      point_at(tab, 132, 600)
       tab.press("?")
     }
     :cancel_rerun => hover_in_dialog(tab, "Rerun plants", "Cancel")
@@ -157,4 +158,64 @@ test "whatever a click brings under the pointer, the rest of a double click does
   once = state_of(tab)
   click_here(tab)
   expect once != before and state_of(tab) == once
+}
+
+// Leaves the pointer over the second lane, where a click has just closed a dialog.
+fn after_closing(tab: BrowserTab) -> BrowserTab {
+  tab.click("Bands")
+  aim_at(tab, :click_outside)
+  click_here(tab)
+  tab
+}
+
+test "a click is dropped only at that spot, within half a second" {
+  set_time_limit(120s)
+  (gap, depth, added) = each((480ms, 600, 0), (520ms, 600, 1), (150ms, 606, 0), (150ms, 630, 1))
+  tab = after_closing(open_saved(assisted(first_gel)))
+  wait(gap)
+  point_at(tab, 132, depth)
+  click_here(tab)
+  expect marks(tab) == 174 + added
+}
+
+test "a third click is dropped too, and a key still presses a button" {
+  set_time_limit(120s)
+  tab = after_closing(open_saved(assisted(first_gel)))
+  for _ in 0..2 {
+    wait(150ms)
+    click_here(tab)
+  }
+
+  tab.press_in("Another gel", "enter")
+  expect marks(tab) == 174 and tab.count(css("dialog")) == 1
+}
+
+test "the second half of a double tap is dropped" {
+  set_time_limit(120s)
+  tab = open_saved(assisted(first_gel))
+  tab.click("Bands")
+  tab.click("Another gel")
+  wait(1s)
+  (button, gel) = (tab.bounding_box("Cancel"), tab.bounding_box(css("#overlay")))
+  tab.tap("Cancel")
+  wait(150ms)
+  scale = F64(frame.width) / gel.width
+  (x, y) = (button.x + button.width / 2.0 - gel.x, button.y + button.height / 2.0 - gel.y)
+  for added in [0, 1] {
+    tab.finger_down(css("#overlay"), x * scale, (y + 15.0) * scale)
+    tab.finger_up()
+    expect marks(tab) == 174 + added
+    wait(1s)
+  }
+}
+
+test "quick clicks on a control that stays where it is all count" {
+  set_time_limit(120s)
+  tab = open_saved(assisted(first_gel))
+  tab.click("WN122")
+  wait(1s)
+  click_twice(tab, "Next lane")
+  expect tab.texts(css("aside h2")) == ["Lane 4"]
+  click_twice(tab, "Plant")
+  expect tab.texts(css("#presence tbody tr"))[0].starts_with("WN511 ")
 }

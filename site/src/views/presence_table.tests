@@ -1,4 +1,4 @@
-import test_tabs { BrowserTab, css, open_tab }
+import test_tabs { BrowserTab, css, open_tab, wait }
 import ../driving {
   click_gel, old_notebook, old_scoring, old_sheet, open_old, open_saved, open_scored, open_with,
   shares,
@@ -177,6 +177,7 @@ test "each link to a lane opens its run, and a cell leads to the lane that has i
   ] {
     tab.click(link)
     expect open_lane(tab).join(", ") == shown
+    wait(1s)  // The next link may be scrolled to the same spot.
   }
 
   expect tab.texts(css("aside .alert.danger"))
