@@ -1,0 +1,48 @@
+// Dragging a mark near its band, from end to end.
+import test_tabs { BrowserTab, css }
+import ./driving {
+  click_gel, drag_gel, exported, number_in, open_scored_gel, pairs_called, sentences,
+}
+import ./rules/frame { well_middle }
+
+with test_tabs
+
+fn files(tab: BrowserTab) -> List<(Text, List<Text>)> {
+  ["Export table", "Export pairs", "Export bands and notes"].map(button => exported(tab, button))
+}
+
+fn selected_depth(tab: BrowserTab) -> Int {
+  number_in(tab, ".trace .selected", "x1").to_int() else panic("it's a number")
+}
+
+// Selects the mark of this size in a lane, and returns its depth.
+fn depth_of(tab: BrowserTab, number: Int, size: Str) -> Int {
+  click_gel(tab, well_middle(number), 24)
+  tab.click(size)
+  selected_depth(tab)
+}
+
+fn drag_mark(tab: BrowserTab, number: Int, from: Int, to: Int) {
+  drag_gel(tab, (well_middle(number), from), (well_middle(number), to))
+}
+
+test "a mark that's let go near its band lands on it, and one that's let go farther off stays" {
+  set_time_limit(180s)
+  tab = open_scored_gel(30, :tidy)
+  tab.resize(1280, 900)
+  before = files(tab)
+  tab.click("FA163 at 1010 bp: present")
+  band = selected_depth(tab)
+  drag_mark(tab, 5, band, band + 5)
+  expect sentences(tab) == ["Only FA216 has the 175 bp band."] and selected_depth(tab) == band
+  rung = depth_of(tab, 7, "400")
+  drag_mark(tab, 7, rung, rung + 6)
+  expect selected_depth(tab) == rung and files(tab) == before
+  expect pairs_called(tab, "Identical").size == 3
+
+  drag_mark(tab, 5, band, band + 9)
+  expect selected_depth(tab) == band + 9 and tab.texts(css("aside h3")) == ["949 bp"]
+  expect tab.is_visible("Before you rely on these results, check lane 5.")
+  drag_mark(tab, 5, band + 9, band + 3)
+  expect selected_depth(tab) == band and tab.count(css("#results .alert")) == 0
+}
