@@ -14,7 +14,8 @@ Each of the first three steps has a button that does it for you, and can also be
 
 1. **Outline lanes.** With the Lanes tool, drag across a lane or click its well.
 2. **Mark bands.** With the Bands tool, click a band. A faint one starts out uncertain, and so does
-   a mark where the page sees no band.
+   a mark where the page sees no band. A mark that you drag to within 6 pixels of a band lands on
+   it, unless another mark is that close to it. The keys move a mark a pixel at a time.
 3. **Label references.** Select a ladder's lane, and say which ladder it contains. Dotted lines then
    follow each known size across the gel, and Straighten redraws the gel as if it had run evenly.
 4. **Review doubts.** Look closely at each faint band, confirm it or leave it uncertain, and add a
@@ -277,6 +278,9 @@ only calls that don't panic.
   note, or whether a lane failed. That they do their jobs, and on the right mark, is only tested.
 - The mark that's chosen for a click is certain only if the lane's trace has a clear peak there.
   Measuring the peaks, and adding that mark, are only tested. It stays certain wherever you drag it.
+- Landing a mark puts it on a band that's within 6 pixels and has no other mark that close, or leaves
+  it alone if there's none. Finding the bands, that it takes the nearest, and that a drag lands its
+  mark while a click or a key doesn't, are only tested.
 - Changing one run's lanes changes neither the other run's nor which plants were rerun. Making or
   removing a rerun leaves the first run as it was, and making one never replaces another.
 - Neither Start over nor Remove rerun runs without a yes to its question.
@@ -292,8 +296,8 @@ must its rerun's plants.
   the true sizes for every choice of ladders.
 - That a row has its first lane's name, and that each exported row has its plant's warnings.
 - That a scoring that's untrue to the gel is flagged, for the mistakes in gel/warnings.tests. A mark
-  that you've confirmed where there's no band isn't flagged, and nor is a plant's mark that's up to
-  6 pixels off its band.
+  that you've confirmed where there's no band isn't flagged, and nor is a mark that you've nudged up
+  to 6 pixels off its band.
 - Where an uncertain size is placed, the sizes between rungs, which neighboring groups are joined
   first, and the three CSV files. These are compared with plain models on generated input.
 - That doubting a size which is still certain in another ladder moves no band's size by over 2%, on

@@ -46,3 +46,19 @@ test "a mark that's let go near its band lands on it, and one that's let go fart
   drag_mark(tab, 5, band + 9, band + 3)
   expect selected_depth(tab) == band and tab.count(css("#results .alert")) == 0
 }
+
+test "a click leaves a nudged mark off its band, and a drag lands it with its doubt and its note" {
+  set_time_limit(120s)
+  tab = open_scored_gel(30, :tidy)
+  tab.click("FA163 at 1010 bp: present")
+  band = selected_depth(tab)
+  for key in ["u", "shift+j", "shift+j"] { tab.press(key) }
+  tab.type("Note", "faint")
+  click_gel(tab, well_middle(5), band + 2)
+  expect selected_depth(tab) == band + 2
+  drag_mark(tab, 5, band + 2, band - 5)
+  expect selected_depth(tab) == band and tab.value("Note") == "faint"
+  expect tab.count(css(".mark.selected.uncertain")) == 1
+  tab.click("Undo")
+  expect selected_depth(tab) == band + 2
+}

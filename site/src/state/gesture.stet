@@ -3,6 +3,7 @@ import ../gel/assist
 import ../gel/gel { Gel, well_depth }
 import ../gel/photo { Photo }
 import ../gel/trace { Trace, band_reach }
+import ../rules/frame { Depth }
 import ../rules/lane { Lane, Outline }
 import ../rules/scoring { Grip }
 import ./editor { Selection, Work }
@@ -14,8 +15,9 @@ const edge_reach = 5
 
 pub type Drag = new_lane | lane(at: Size, grip: Grip) | mark(lane: Size, at: Size) | nothing
 
-// `base` is the work as it was just after the press.
-pub data Gesture { drag: Drag, start: Point, base: Work }
+// `base` is the work as it was just after the press. `bands` are those that a held mark can land
+// on.
+pub data Gesture { drag: Drag, start: Point, base: Work, bands: List<Depth> = [] }
 
 pub fn Gesture.on_lanes(work: Work, start: Point) -> Gesture {
   claim result.base.scoring == work.scoring
@@ -53,16 +55,17 @@ pub fn Gesture.on_bands(work: Work, start: Point, photo: Photo) -> Gesture {
   Selection { lane, mark } = copy base.selection else return Gesture { drag: :nothing, start, base }
   if mark is none and start.y <= well_depth { return Gesture { drag: :nothing, start, base } }
 
+  trace = Trace.of(photo, work.scoring.lanes[lane].outline)
   var at = mark else 0
   if mark is none {
     base.scoring.change_lane(lane, it => {
-      aimed = Trace.of(photo, it.outline).mark_at(start.y)
+      aimed = trace.mark_at(start.y)
       at = it.mark_near(aimed.depth, band_reach) else it.add_mark(aimed)
     })
   }
 
   base.selection = Selection { lane, mark: at }
-  Gesture { drag: :mark(lane, at), start, base }
+  Gesture { drag: :mark(lane, at), start, base, bands: trace.bands().map(band => band.depth) }
 }
 
 spec fn are_judged_alike(a: Lane, b: Lane) -> Bool {
@@ -90,11 +93,38 @@ pub fn Gesture.ending_at(self, end: Point, gel: Gel) -> Work {
     :lane(at, grip) => work.scoring.shift_lane(at, grip, end.x - @start.x)
     :mark(lane, at) => work.scoring.change_lane(lane, it => {
       it.move_mark(at, it.marks[at].depth + end.y - @start.y)
+      land_on_band(edit it, at, @bands)
     })
     :nothing => {}
   }
 
   work
+}
+
+// Whether a mark is within reach of a band that none of its lane's other marks is on.
+spec fn can_land(lane: Lane, at: Size, band: Depth) -> Bool {
+  every i, mark in lane.marks { ((mark.depth - band).abs() <= 6) == (i == at) }
+}
+
+// A mark that's a few pixels off its band would get the wrong size, and wouldn't be flagged.
+fn land_on_band(edit lane: Lane, at: Size, bands: [Depth]) {
+  require at < lane.marks.size
+
+  claim are_judged_alike(old lane, lane) and lane.marks.without(at) == (old lane.marks).without(at)
+  claim if bands.any(band => can_land(old lane, at, band)) {
+    bands.has(lane.marks[at].depth) and can_land(old lane, at, lane.marks[at].depth)
+  } else {
+    lane.marks == old lane.marks
+  }
+
+  depth = lane.marks[at].depth
+  var others = copy lane
+  others.remove_mark(at)
+  free = bands.filter(band => {
+    (band - depth).abs() <= band_reach and others.mark_near(band, band_reach) is none
+  })
+
+  if free.min_by(band => (band - depth).abs()) is some(band) { lane.move_mark(at, band) }
 }
 
 // A drag that's too short to be a lane's width counts as a click, which outlines the well there.

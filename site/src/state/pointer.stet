@@ -56,7 +56,8 @@ pub fn press(event: PointerEvent) {
     Gesture.on_bands(editor.settled, point, editor.photo)
   }
 
-  editor.preview(begun.ending_at(point, editor.gel))
+  // A click outlines a well, but only a drag lands a mark on a band, so one that's nudged stays put.
+  editor.preview(if @tool == :lanes { begun.ending_at(point, editor.gel) } else { begun.base })
   @held = Held { gesture: begun, press: event }
 }
 
