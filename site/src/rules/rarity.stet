@@ -80,3 +80,22 @@ fn sole_carrier(table: Table, group: Size) -> Size? {
 
   carrier
 }
+
+// Whether one plant would be alone in having a group's band, were the gaps filled in some way.
+spec fn could_be_unique_to(table: Table, plant: Size, group: Size) -> Bool {
+  every other, row in table.rows {
+    row.calls[group] != if other == plant { :absent } else { :present }
+  }
+}
+
+// Whether it can be said that no plant has a band of its own.
+pub fn rules_out_unique_bands(table: Table) -> Bool {
+  // It's never said while missing data leaves that open.
+  claim if result and table.rows.size > 1 {
+    every plant in 0..table.rows.size {
+      every group in 0..table.groups.list.size { not could_be_unique_to(table, plant, group) }
+    }
+  }
+
+  unique_sizes(table).all(sizes => sizes.is_empty())
+}

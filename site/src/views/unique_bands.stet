@@ -1,4 +1,5 @@
 // The sentences below the presence table, which say who alone carries a band.
+import ../rules/rarity
 import ../rules/scale { BasePairs }
 import ../state/findings
 
@@ -12,7 +13,7 @@ pub view UniqueBands() {
           </p>
         }
       }
-      if findings.unique_sizes.all(sizes => sizes.is_empty()) {
+      if rarity.rules_out_unique_bands(findings.table) {
         <p>"No plant has a band of its own."</p>
       }
     </div>
