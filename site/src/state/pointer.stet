@@ -56,7 +56,7 @@ pub fn press(event: PointerEvent) {
     Gesture.on_bands(editor.settled, point, editor.photo)
   }
 
-  // A click outlines a well, but only a drag lands a mark on a band, so one that's nudged stays put.
+  // A click outlines a well, but only a drag lands a mark, so one that was nudged stays put.
   editor.preview(if @tool == :lanes { begun.ending_at(point, editor.gel) } else { begun.base })
   @held = Held { gesture: begun, press: event }
 }
