@@ -145,6 +145,7 @@ These must always hold:
 - **The shares, the counts and the sentences follow the table as it stands,** whichever run is open
   and however it's sorted.
 - **No band is unique to two plants.**
+- **The page never denies that a plant has a band of its own while missing data leaves that open.**
 
 Each row is one plant, even if it has two lanes. A `?` of any kind is missing data here too, and
 never counts as lacking a band.
@@ -157,8 +158,14 @@ a band from being unique, and no band is unique while any plant's lanes have all
 of one plant, none is unique.
 
 Below the table, each plant that has any gets a sentence, in lane order, with its largest size first.
-If none has, the page says so, unless there's just one plant. If a table of several plants has a `?`,
-a note says how that's counted. None of this is exported.
+Then each group with just one `1` and any `?` gets one, in the same order, which says that its plant
+*may be* the only one with it, and names every plant with that `?`, in lane order. With no sentence of
+either kind, the page says that no plant *is known to* have a band of its own if the table has any
+`?`, and otherwise that none has. That's only of the table's groups: a band beyond the range is in
+none, even if a doubted ladder mark is what shortened the range.
+
+Any warning about lanes to check is repeated just above the sentences, and if the table has a `?`, a
+note below them says how that's counted. With one plant, there's none of this. None is exported.
 
 ## Saved work
 
@@ -243,9 +250,13 @@ only calls that don't panic.
   up. It has none just when no plant has data for it.
 - A plant's unique bands are just the groups where it has a `1`, and there are other plants, which
   all have a `0`. Each is listed once, from the largest down.
+- The bands that may be unique are just the groups with one `1` and any `?`, each with that plant
+  and just those that have the `?`. Their order is only tested.
+- Unique bands are ruled out just when the table has no `?` and none is unique. So that's never done
+  while some way of filling the gaps would give one of several plants a group of its own.
 - That the page shows these for the current table, in the right column, row and sentence, with
-  either run open and in any order, is only tested. site/src/rarity.tests has six cases from end to
-  end.
+  either run open and in any order, is only tested. site/src/rarity.tests and maybe_unique.tests have
+  cases from end to end.
 
 **Harms that can't happen,** which are in rules/harms.stet
 

@@ -1,5 +1,5 @@
 import test_tabs { css, open_tab }
-import ./driving { exported, glow_at, open_saved, open_scored, open_with }
+import ./driving { lane_link, exported, glow_at, open_saved, open_scored, open_with }
 import ./gel/examples as gels
 import ./gel/gel { Gel, GelId }
 import ./rules/scoring { Scoring }
@@ -49,7 +49,9 @@ test "a gel with a rerun fits a phone, and so does the dialog that makes one" {
   set_time_limit(120s)
   tab = open_saved(with_conflict())
   tab.resize(390, 800)
-  for button in ["Rerun", "lane R10", "Remove rerun", "Remove the rerun", "Rerun plants"] {
+  for button in [
+    "Rerun", lane_link("lane R10"), "Remove rerun", "Remove the rerun", "Rerun plants",
+  ] {
     tab.click(button)
     expect not tab.overflows_horizontally(css("html"))
   }
@@ -91,7 +93,8 @@ test "every place that numbers a lane gives its well, and two lanes with one num
   ]))
   numbers = [3, 7, 10, 10, 20]
   expect tab.texts(css(".lane-number")) == numbers.map(number => "{number}")
-  expect tab.texts(css("#results .alert button")) == numbers.map(number => "lane {number}")
+  expect tab.texts(css("[aria-label=Duplicates] .alert button"))
+    == numbers.map(number => "lane {number}")
   for number in numbers {
     tab.press("]")
     expect tab.texts(css("aside h2")) == ["Lane {number}"]

@@ -163,6 +163,11 @@ pub fn pairs_called(tab: BrowserTab, evidence: Str) -> List<Text> {
     .sorted()
 }
 
+// The warning about lanes to check, and a link in it. It's repeated below the table.
+pub fn lane_warning() -> Text { css("[aria-label=Duplicates] .alert") }
+
+pub fn lane_link(label: Str) -> Text { css("[aria-label=Duplicates] .alert button", text: label) }
+
 // The line at the foot of the presence table, which has to be its last.
 pub fn shares(tab: BrowserTab) -> Text {
   tab.texts(css("#presence tr")).last() else panic("there's no table")

@@ -2,8 +2,8 @@
 import json
 import test_tabs { BrowserTab, css, open_blank_tab, open_tab }
 import ./driving {
-  click_gel, exported, fail_lane, glow_at, open_scored, rerun_plants, row_of, run_gel, score,
-  start_over, ticked, toggle_rungs,
+  lane_link, click_gel, exported, fail_lane, glow_at, open_scored, rerun_plants, row_of, run_gel,
+  score, start_over, ticked, toggle_rungs,
 }
 import ./gel/examples { scored }
 import ./gel/gel { Gel, GelId }
@@ -15,7 +15,7 @@ fn rows(tab: BrowserTab) -> List<Text> { tab.texts(css("#presence tbody tr:not(.
 
 fn pairs(tab: BrowserTab) -> List<Text> { tab.texts(css("#pairs tbody tr")) }
 
-fn checks(tab: BrowserTab) -> List<Text> { tab.texts(css("#results .alert button")) }
+fn checks(tab: BrowserTab) -> List<Text> { tab.texts(css("[aria-label=Duplicates] .alert button")) }
 
 fn conflicts(tab: BrowserTab) -> Int { tab.count(css("#presence .conflict")) }
 
@@ -96,7 +96,7 @@ test "a smeared lane conflicts with its rerun until it's said to have failed" {
   expect row_of(tab, "WN511") == "19+R2 00?0?00???00100" and conflicts(tab) == 5
   expect checks(tab) == ["lane 19", "lane R2"]
   expect not smeared.is_empty() and warning_of(tab, "WN511") == "{smeared} The runs disagree."
-  tab.click("lane 19")
+  tab.click(lane_link("lane 19"))
   tab.click("This lane failed")
   expect row_of(tab, "WN511") == "19+R2 001010011100100" and warning_of(tab, "WN511") == ""
   expect checks(tab) == []

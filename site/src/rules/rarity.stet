@@ -81,6 +81,74 @@ fn sole_carrier(table: Table, group: Size) -> Size? {
   carrier
 }
 
+// A band that only one plant is known to have. `plant` and `unknown` are positions of rows, and the
+// second are those with missing data for it.
+pub data Candidate { plant: Size, size: BasePairs, unknown: List<Size> }
+
+spec fn is_candidate(table: Table, plant: Size, group: Size) -> Bool {
+  table.rows.any(row => row.calls[group] is :missing(_))
+    and every other, row in table.rows { (row.calls[group] == :present) == (other == plant) }
+}
+
+spec fn describes(found: Candidate, table: Table, group: Size) -> Bool {
+  found.plant < table.rows.size
+    and is_candidate(table, found.plant, group)
+    and found.size == table.groups.list[group].size()
+    and found.unknown.all(other => other < table.rows.size)
+    and every other, row in table.rows {
+      found.unknown.has(other) == (row.calls[group] is :missing(_))
+    }
+}
+
+// The bands that only missing data keeps from being unique, by row, and then from the largest down.
+pub fn candidates(table: Table) -> List<Candidate> {
+  claim never panics
+  claim every found in result {
+    any group in 0..table.groups.list.size { describes(found, table, group) }
+  }
+
+  claim every group in 0..table.groups.list.size {
+    every plant in 0..table.rows.size {
+      not is_candidate(table, plant, group) or result.any(it => describes(it, table, group))
+    }
+  }
+
+  var found = List<Candidate>()
+  for group in 0..table.groups.list.size {
+    if candidate_in(table, group) is some(candidate) { found.push(candidate) }
+  }
+
+  found.sorted_by(it => it.plant)
+}
+
+fn candidate_in(table: Table, group: Size) -> Candidate? {
+  require group < table.groups.list.size
+  claim match result {
+    some(found) => describes(found, table, group)
+    none => every plant in 0..table.rows.size { not is_candidate(table, plant, group) }
+  }
+
+  plant = try table.rows.find_where(row => row.calls[group] == :present)
+  var unknown = List<Size>()
+  for other, row in table.rows {
+    invariant unknown.all(at => at < other) and every at in 0..other {
+      unknown.has(at) == (table.rows[at].calls[group] is :missing(_))
+        and (table.rows[at].calls[group] == :present) == (at == plant)
+    }
+
+    if other != plant and row.calls[group] == :present { return none }
+    if row.calls[group] is :missing(_) { unknown.push(other) }
+  }
+
+  if unknown.is_empty() { return none }
+  prove unknown.has(unknown[0]) and table.rows[unknown[0]].calls[group] is :missing(_)
+  Candidate { plant, size: table.groups.list[group].size(), unknown }
+}
+
+pub fn has_gaps(table: Table) -> Bool {
+  table.rows.any(row => row.calls.any(call => call is :missing(_)))
+}
+
 // Whether one plant would be alone in having a group's band, were the gaps filled in some way.
 spec fn could_be_unique_to(table: Table, plant: Size, group: Size) -> Bool {
   every other, row in table.rows {
@@ -97,5 +165,19 @@ pub fn rules_out_unique_bands(table: Table) -> Bool {
     }
   }
 
-  unique_sizes(table).all(sizes => sizes.is_empty())
+  claim result
+    == (table.rows.all(row => row.calls.all(call => call == :present or call == :absent))
+      and unique_sizes(table).all(sizes => sizes.is_empty()))
+
+  if has_gaps(table) { return false }
+  found = unique_sizes(table)
+  prove every plant in 0..table.rows.size {
+    every i, group in table.groups.list {
+      table.rows.size < 2
+        or not could_be_unique_to(table, plant, i)
+        or (is_unique_to(table, plant, i) and found[plant].has(group.size()))
+    }
+  }
+
+  found.all(sizes => sizes.is_empty())
 }

@@ -1,5 +1,5 @@
 import test_tabs { BrowserTab, css }
-import ../driving { click_gel, exported, open_scored, open_with, toggle_rungs }
+import ../driving { lane_warning, click_gel, exported, open_scored, open_with, toggle_rungs }
 import ../rules/examples { ladder_at, lane_at, small_scoring }
 
 with test_tabs
@@ -118,8 +118,7 @@ test "a ladder with doubted rungs is flagged, on the page and in the files, and 
   set_time_limit(120s)
   tab = open_scored()
   toggle_rungs(tab, ["1000", "900", "800", "700", "600", "500", "400", "300", "200"])
-  expect tab.texts(css("#results .alert"))
-    == ["Before you rely on these results, check lane 7, lane 19."]
+  expect tab.texts(lane_warning()) == ["Before you rely on these results, check lane 7, lane 19."]
   expect tab.texts(css("aside .alert")) == [
     "The marks for 1000, 900, 800, 700, 600, 500, 400, 300 and 200 bp are uncertain, so those sizes are placed from the other references. Confirm them if you can.",
   ]

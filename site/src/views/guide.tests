@@ -1,5 +1,5 @@
 import test_tabs { BrowserTab, css, open_tab }
-import ../driving { click_gel, open_scored }
+import ../driving { lane_warning, click_gel, open_scored }
 
 with test_tabs
 
@@ -74,9 +74,8 @@ test "a lane that's marked by hand, all but its faint band, is a doubt until tha
   for depth in [223, 245, 292, 343, 368, 502, 524] { click_gel(tab, 524, depth) }
   for button in ["Find bands", "Label ladders"] { tab.click(button) }
   expect tab.texts(css("a[href='#results']")) == ["1 possible duplicate"]
-  expect tab.texts(css("#results .alert"))
-    == ["Before you rely on these results, check lane 9, lane 19."]
+  expect tab.texts(lane_warning()) == ["Before you rely on these results, check lane 9, lane 19."]
   tab.click("Find in this lane")
   expect tab.texts(css("a[href='#results']")) == ["2 possible duplicates"]
-  expect tab.texts(css("#results .alert")) == ["Before you rely on these results, check lane 19."]
+  expect tab.texts(lane_warning()) == ["Before you rely on these results, check lane 19."]
 }

@@ -1,5 +1,7 @@
 import test_tabs { BrowserTab, css, open_tab }
-import ../driving { click_gel, exported, open_scored, open_with, toggle_rungs }
+import ../driving {
+  lane_link, lane_warning, click_gel, exported, open_scored, open_with, toggle_rungs,
+}
 import ../rules/examples { small_scoring }
 
 with test_tabs
@@ -79,9 +81,8 @@ test "an outline that's dragged to another well doesn't quietly name the wrong d
   click_gel(tab, 132, 70)
   driving.drag_gel(tab, (132, 300), (468, 300))
   for button in ["Outline all", "Find bands", "Label ladders"] { tab.click(button) }
-  expect tab.texts(css("#results .alert"))
-    == ["Before you rely on these results, check lane 8, lane 19."]
-  tab.click("lane 8")
+  expect tab.texts(lane_warning()) == ["Before you rely on these results, check lane 8, lane 19."]
+  tab.click(lane_link("lane 8"))
   expect tab.texts(css("aside .alert"))
     == ["The loading sheet has WN275 here, but this lane has another well's name."]
   tab.type("Name", "WN275")

@@ -1,7 +1,7 @@
 import test_tabs { BrowserTab, css, open_tab, wait }
 import ../driving {
-  click_gel, old_notebook, old_scoring, old_sheet, open_old, open_saved, open_scored, open_with,
-  shares,
+  lane_link, lane_warning, click_gel, old_notebook, old_scoring, old_sheet, open_old, open_saved,
+  open_scored, open_with, shares,
 }
 import ../gel/examples as gels
 import ../gel/gel { Gel, GelId }
@@ -50,8 +50,8 @@ test "a cell says why it's missing, and leads to its band even when the table is
 test "a smeared lane's gaps count as absences until it's said to have failed" {
   tab = open_scored()
   expect rows(tab)[15] == "WN511 19 0 0 0 0 0 0 0 0 0 0 0 0 1 0 0 1 0 0"
-  expect tab.texts(css("#results .alert")) == ["Before you rely on these results, check lane 19."]
-  tab.click("lane 19")
+  expect tab.texts(lane_warning()) == ["Before you rely on these results, check lane 19."]
+  tab.click(lane_link("lane 19"))
   tab.click("This lane failed")
   expect tab.count(css("#results .alert")) == 0
   expect rows(tab)[15] == "WN511 failed 19 ? ? ? ? ? ? ? ? ? ? ? ? ? ? ? 0 15 0"
@@ -157,7 +157,7 @@ test "a plant's two lanes share a row whichever run is open, and a conflict stan
   }
 
   expect tab.count(css("#presence .conflict")) == 2 and tab.count(css(".legend .conflict")) == 1
-  expect tab.texts(css("#results .alert"))[0].ends_with(". The runs disagree about Ash.")
+  expect tab.texts(lane_warning())[0].ends_with(". The runs disagree about Ash.")
 }
 
 test "each link to a lane opens its run, and a cell leads to the lane that has its band" {
@@ -172,8 +172,8 @@ test "each link to a lane opens its run, and a cell leads to the lane that has i
     ("Cedar at 400 bp: present", "Rerun, Lane R3, 400 bp"),
     ("Elm in lane 6, which failed", "First run, Lane 6"),
     ("Elm at 400 bp: absent", "Rerun, Lane R4"),
-    ("lane 3", "First run, Lane 3"),
-    ("lane R2", "Rerun, Lane R2"),
+    (lane_link("lane 3"), "First run, Lane 3"),
+    (lane_link("lane R2"), "Rerun, Lane R2"),
   ] {
     tab.click(link)
     expect open_lane(tab).join(", ") == shown

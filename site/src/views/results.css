@@ -16,7 +16,6 @@ section {
 header { display: flex; flex-wrap: wrap; align-items: center; gap: 0.6rem 1.25rem; }
 hgroup { flex: 1 1 18rem; margin: 0; }
 h2 { font-family: var(--font-heading); font-size: 1.35rem; }
-.unbroken { white-space: nowrap; }
 .tolerance { display: flex; align-items: center; gap: 0.6rem; font-weight: 400; font-variant-numeric: tabular-nums; }
 .tolerance input { width: 8rem; }
 

@@ -3,12 +3,13 @@ import icons { Icon }
 import ../rules/scoring { finest_tolerance }
 import ../state/commands
 import ../state/comparing
-import ../state/editor { Selection }
+import ../state/editor
 import ../state/findings
 import ../state/notebook
 import ./answer_key { AnswerKey }
 import ./comparison { Comparison }
 import ./download_button { DownloadButton }
+import ./lane_warning { LaneWarning }
 import ./pair_list { PairList }
 import ./presence_table { PresenceTable }
 import ./unique_bands { UniqueBands }
@@ -67,29 +68,6 @@ pub view Results() {
       </section>
     }
   </div>
-}
-
-view LaneWarning() {
-  live disputed = findings.table.rows.filter(row => row.has_conflict()).map(row => row.name())
-
-  if not findings.lanes_to_check.is_empty() {
-    <p class="alert warning">
-      <span>
-        "Before you rely on these results, check "
-        for i, place in findings.lanes_to_check key i {
-          (run, at) = place
-          if i > 0 { " " }
-          <span class="unbroken">
-            <button class="link" on.click={commands.show_on_gel(run, Selection { lane: at })}>
-              "lane {run.numbered(editor.whole.lanes_of(run)[at].number())}"
-            </button>
-            if i + 1 < findings.lanes_to_check.size { "," } else { "." }
-          </span>
-        }
-        if not @disputed.is_empty() { " The runs disagree about {@disputed.join(", ")}." }
-      </span>
-    </p>
-  }
 }
 
 // A link from the top of the page, since the results are out of sight while the gel is scored.

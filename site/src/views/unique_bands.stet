@@ -2,23 +2,35 @@
 import ../rules/rarity
 import ../rules/scale { BasePairs }
 import ../state/findings
+import ./lane_warning { LaneWarning }
 
 pub view UniqueBands() {
+  live candidates = rarity.candidates(findings.table)
+
   if findings.table.rows.size > 1 {
+    <LaneWarning/>
     <div id="unique-bands">
       for plant, sizes in findings.unique_sizes key plant {
         if not sizes.is_empty() {
           <p>
-            "Only " <strong>{findings.table.rows[plant].name()}</strong> " has the {bands(sizes)}."
+            "Only " <strong>{name_of(plant)}</strong> " has the {bands(sizes)}."
           </p>
         }
       }
+      for candidate in @candidates key candidate.size {
+        <p>
+          <strong>{name_of(candidate.plant)}</strong>
+          " may be the only plant with the {candidate.size} bp band, but data is missing for {listed(candidate.unknown.map(plant => name_of(plant)))}."
+        </p>
+      }
       if rarity.rules_out_unique_bands(findings.table) {
         <p>"No plant has a band of its own."</p>
+      } else if @candidates.is_empty() and findings.unique_sizes.all(sizes => sizes.is_empty()) {
+        <p>"No plant is known to have a band of its own."</p>
       }
     </div>
     // One failed lane leaves no band unique, which mustn't look like proof that none is rare.
-    if findings.table.rows.any(row => row.calls.any(call => call is :missing(_))) {
+    if rarity.has_gaps(findings.table) {
       <p id="gaps-note" class="muted">
         "Missing data is left out of the shares, and a band isn't counted as unique while any plant has a ? for it."
       </p>
@@ -26,10 +38,15 @@ pub view UniqueBands() {
   }
 }
 
-fn bands(sizes: [BasePairs]) -> Text {
-  require not sizes.is_empty()
+fn name_of(plant: Size) -> Text { findings.table.rows[plant].name() }
 
-  last = sizes.size - 1
-  if last == 0 { return "{sizes[0]} bp band" }
-  "{sizes[..last].map(size => "{size}").join(", ")} and {sizes[last]} bp bands"
+fn bands(sizes: [BasePairs]) -> Text {
+  "{listed(sizes.map(size => "{size}"))} bp {if sizes.size == 1 { "band" } else { "bands" }}"
+}
+
+fn listed(items: [Text]) -> Text {
+  require not items.is_empty()
+
+  last = items.size - 1
+  if last == 0 { items[0] } else { "{items[..last].join(", ")} and {items[last]}" }
 }

@@ -40,7 +40,9 @@ test "a lane that's said to have failed no longer lacks a band, and the page say
   expect tab.count(css("#gaps-note")) == 0
   tab.click("Cedar")
   tab.click("This lane failed")
-  expect sentences(tab) == ["No plant has a band of its own."] and shares(tab) == "Share 100% 50%"
+  expect sentences(tab)
+    == ["Ash may be the only plant with the 400 bp band, but data is missing for Cedar."]
+  expect shares(tab) == "Share 100% 50%"
   expect tab.has_text(css("#gaps-note"), "isn't counted as unique while any plant has a ?")
 }
 
@@ -74,6 +76,26 @@ test "a plant's two lanes count once, a conflict is missing data, and a stray la
       "Only Ash has the 1200 bp band.",
       "Only Cedar has the 200 bp band.",
       "Only Stray has the 2000 bp band.",
+      "Ash may be the only plant with the 400 bp band, but data is missing for Birch.",
+    ]
+  }
+}
+
+// Yew is uncertain at 1200 and 200 bp, and Oak at 200 and 100. Two plants have 400 bp.
+test "what may be unique follows what is, in lane order and from the largest down" {
+  var yew = lane_at(132, [200, 300, 400, 500, 600], name: "Yew")
+  var oak = lane_at(188, [300, 400, 500, 600], name: "Oak")
+  for at in [0, 3] { yew.set_uncertain(at, true) }
+  for at in [2, 3] { oak.set_uncertain(at, true) }
+  ash = lane_at(244, [100, 200, 300, 500], name: "Ash")
+  tab = open_with(scoring_of([ladder_at(76), yew, oak, ash]))
+  for heading in ["Plant", "Plant"] {
+    tab.click(heading)
+    expect sentences(tab) == [
+      "Only Ash has the 2000 bp band.",
+      "Yew may be the only plant with the 100 bp band, but data is missing for Oak.",
+      "Ash may be the only plant with the 1200 bp band, but data is missing for Yew.",
+      "Ash may be the only plant with the 200 bp band, but data is missing for Yew and Oak.",
     ]
   }
 }
@@ -83,6 +105,7 @@ test "with one plant there's nothing to say, even if it has missing data" {
   doubtful.set_uncertain(1, true)
   tab = open_with(scoring_of([ladder_at(76), doubtful]))
   expect sentences(tab) == [] and tab.count(css("#gaps-note")) == 0
+  expect tab.count(css("#results .alert")) == 1
 }
 
 test "a long name wraps on a phone" {
