@@ -1,6 +1,6 @@
 // What's said below the table while data is missing, from end to end.
 import test_tabs { css }
-import ./driving { fail_lane, open_scored_gel, rerun_ticked, sentences }
+import ./driving { fail_lane, open_scored_gel, rerun_ticked, sentences, toggle_rungs }
 
 with test_tabs
 
@@ -48,4 +48,12 @@ test "a flagged lane's warning is repeated just above the sentences, until it's 
 
   rerun_ticked(tab, 7)
   expect sentences(tab) == ["Only FA398 has the 201 bp band."]
+}
+
+test "a band of its own isn't denied while a doubted ladder mark leaves it beyond the range" {
+  set_time_limit(120s)
+  tab = open_scored_gel(30, :tidy)
+  toggle_rungs(tab, ["200", "100"])
+  expect tab.count(css("#presence .missing")) == 0
+  expect sentences(tab) == ["No plant is known to have a band of its own."]
 }
