@@ -403,6 +403,33 @@ pub proof fn no_doubt_makes_a_band_unique(table: Table, one: Size, other: Size, 
   }
 }
 
+// Nor is it denied that any plant has a band of its own, while a doubt keeps a run's range from
+// reaching a size that all its ladders have, and a plant has a mark out that way.
+pub proof fn no_doubted_rung_denies_a_unique_band(scoring: Scoring, run: Run, size: BasePairs) {
+  spec table = Analysis.of(scoring).table
+
+  require rarity.rules_out_unique_bands(table)
+  require every lane in scoring.lanes_of(run) {
+    not is_in_use(lane) or lane.role is :reference(ladder) and ladder.sizes().has(size)
+  }
+
+  claim every row in table.rows {
+    every sample in row.samples {
+      sample.run != run or sample.bands.all(band => not is_left_out(band.reading, size))
+    }
+  }
+
+  prove every row in table.rows {
+    every sample in row.samples {
+      sample.run != run
+        or sample.is_cut_off
+        or sample.bands.all(band => not is_left_out(band.reading, size))
+    }
+  } by {
+    if sample.run == run { left_out_is_cut_off(sample, scoring.lanes_of(run), size) }
+  }
+}
+
 // Missing data never makes a band look rare. A share is under 100% only if a plant shows absence.
 pub proof fn no_doubt_makes_a_band_rare(table: Table, at: Size) {
   require at < table.groups.list.size
