@@ -161,8 +161,8 @@ Below the table, each plant that has any gets a sentence, in lane order, with it
 Then each group with just one `1` and any `?` gets one, in the same order, which says that its plant
 *may be* the only one with it, and names every plant with that `?`, in lane order. With no sentence of
 either kind, the page says that no plant *is known to* have a band of its own if the table has any
-`?`, and otherwise that none has. That's only of the table's groups: a band beyond the range is in
-none, even if a doubted ladder mark is what shortened the range.
+`?`, and otherwise that none has. It also says "is known to" if a plant has a mark beyond a shortened
+end, since a doubted ladder mark may then hide such a band without leaving a `?`.
 
 Any warning about lanes to check is repeated just above the sentences, and if the table has a `?`, a
 note below them says how that's counted. With one plant, there's none of this. None is exported.
@@ -252,8 +252,8 @@ only calls that don't panic.
   all have a `0`. Each is listed once, from the largest down.
 - The bands that may be unique are just the groups with one `1` and any `?`, each with that plant
   and just those that have the `?`. Their order is only tested.
-- Unique bands are ruled out just when the table has no `?` and none is unique. So that's never done
-  while some way of filling the gaps would give one of several plants a group of its own.
+- Unique bands are ruled out just when the table has no `?`, none is unique, and no plant has a mark
+  beyond a shortened end.
 - That the page shows these for the current table, in the right column, row and sentence, with
   either run open and in any order, is only tested. site/src/rarity.tests and maybe_unique.tests have
   cases from end to end.
@@ -276,6 +276,9 @@ only calls that don't panic.
 - No size group is unique to two plants.
 - A band is never called unique while another plant's lanes have all failed, or while another plant
   has a mark of like size, however uncertain.
+- Unique bands are never ruled out while some way of filling the table's gaps would give one of
+  several plants a group of its own, or while a doubted rung leaves a mark beyond a shortened end.
+  Bands that are beyond the ladders themselves aren't considered.
 - A share is under 100% only if some lane shows absence. A `?` can still make a band look rarer or
   commoner than it is, since that plant is left out.
 - Whatever a tool does to one run's lanes, the other run's plant lanes keep their marks and sizes.

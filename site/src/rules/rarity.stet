@@ -167,9 +167,11 @@ pub fn rules_out_unique_bands(table: Table) -> Bool {
 
   claim result
     == (table.rows.all(row => row.calls.all(call => call == :present or call == :absent))
+      and table.rows.all(row => row.samples.all(sample => not sample.is_cut_off))
       and unique_sizes(table).all(sizes => sizes.is_empty()))
 
-  if has_gaps(table) { return false }
+  // A band that's beyond a shortened end has no group, so the table has no gap for it.
+  if has_gaps(table) or table.rows.any(row => row.is_cut_off()) { return false }
   found = unique_sizes(table)
   prove every plant in 0..table.rows.size {
     every i, group in table.groups.list {
