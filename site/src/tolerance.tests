@@ -1,0 +1,50 @@
+// The lowest tolerance, from end to end.
+import json
+import test_tabs { BrowserTab, css, open_blank_tab }
+import ./driving { open_scored_gel, pairs_called, sentences }
+import ./rules/examples { small_scoring, with_rerun }
+
+with test_tabs
+
+fn open_at_lowest(number: Int) -> BrowserTab {
+  tab = open_scored_gel(number, :tidy)
+  tab.press_in("Tolerance", "home")
+  tab
+}
+
+test "at the slider's lowest setting, one band isn't unique to two plants" {
+  set_time_limit(120s)
+  tab = open_at_lowest(703)
+  expect sentences(tab).all(sentence => not sentence.starts_with("Only "))
+  expect tab.is_visible("16 plants in 15 size groups, named by their sizes in base pairs.")
+  expect tab.is_visible("Group sizes within 2.5%")
+}
+
+test "at the slider's lowest setting, true duplicates are still identical" {
+  set_time_limit(120s)
+  (number, pair) = each((688, "FA320 and FA389"), (6400, "FA282 and FA510"))
+  expect pairs_called(open_at_lowest(number), "Identical").has(pair)
+}
+
+test "a scoring that was saved with less opens at 2.5%, with its rerun and its notes" {
+  set_time_limit(120s)
+  (saved, opened) = each((15, 25), (20, 25), (25, 25), (40, 40))
+  var scoring = with_rerun(small_scoring(), [2, 3, 4, 5, 6], small_scoring().lanes)
+  tab = open_blank_tab()
+  key = "gel-scoring/1/typical"
+  text = json.fill(
+    `{"stet_version":2,"lanes":?,"tolerance":?,"rerun":?}`,
+    scoring.lanes,
+    saved,
+    scoring.rerun,
+  )
+
+  tab.store(:local, key, text)
+  tab.visit("/")
+  expect tab.value("Tolerance") == "{opened}" and tab.count(css("main > .alert")) == 0
+
+  // A change saves all that was read.
+  tab.type("Tolerance", "50")
+  scoring.tolerance = 50
+  expect tab.stored(:local, key) == json.encode(scoring)
+}
