@@ -1,10 +1,10 @@
 import ../rules/analysis { Analysis }
 import ../rules/examples as small { choice_of }
 import ../rules/lane { Mark }
-import ../rules/scoring { Tolerance }
+import ../rules/scoring { Tolerance, finest_tolerance }
 import ./answers
-import ./examples { assisted, scored }
-import ./gel { GelId, Quality }
+import ./examples { assisted, rerun_of, scored }
+import ./gel { GelId, Number, Quality }
 import ./review
 import ./survey
 
@@ -59,6 +59,25 @@ test "no tolerance that a scoring can have tells true duplicates apart" {
     scoring.tolerance = Tolerance.of(thousandths) else continue
     found = answers.answers(gel, scoring, Analysis.of(scoring))
     expect found.all(answer => answer.outcome != :missed)
+  }
+}
+
+// Half of the plants are rerun, since two runs' readings of a band are the farthest apart.
+test "at the finest tolerance, no plant is absent from a band that it really has" (
+  number: Number,
+  quality: Quality,
+) {
+  set_time_limit(120s)
+  gel = Gel(GelId { number, quality })
+  var scoring = rerun_of(gel, scored(gel), [2, 3, 4, 5, 6, 8, 9, 10])
+  scoring.tolerance = finest_tolerance
+  table = Analysis.of(scoring).table
+  for i, group in table.groups.list {
+    if not table.rows.any(row => row.calls[i] == :present) { continue }
+    for row in table.rows.filter(row => row.calls[i] == :absent) {
+      :plant(plant) = gel.wells[row.samples[0].lane].load else panic("each row is a plant's")
+      expect plant.fresh.all(it => (F64(group.size()) / it.size - 1.0).abs() > 0.05)
+    }
   }
 }
 
