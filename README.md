@@ -56,8 +56,8 @@ how two are read together.
   counts as absent, so the lane is flagged if the photograph shows one in the range.
 - A group's largest and smallest sizes differ by no more than the tolerance, which starts at 3%.
   Uncertain bands are grouped like the rest, and a failed lane's bands aren't sized at all.
-- The tolerance is from 1.5% to 10%, since a finer one tells true duplicates apart. A scoring that
-  was saved with less opens at 1.5%, with all else kept.
+- The tolerance is from 2.5% to 10%, since a finer one reads one band as two. A scoring that was
+  saved with less opens at 2.5%, with all else kept.
 - A reference's marks get its ladder's sizes in order, so it's used only if it has one mark for each.
   **An uncertain ladder mark is never measured from,** though it keeps the others in step.
 - A run's reference range goes from the largest to the smallest of the sizes that are certain in
@@ -187,7 +187,8 @@ Work can still be lost in these ways:
   have hidden a gel, every gel that has no scoring says so.
 - The first release doesn't see this one's saves. If it's still open in a tab, what you do there to a
   gel that you've changed here is ignored.
-- A release from before reruns opens a gel's first run, and drops its rerun if you change it there.
+- Any other earlier release takes this one's saves for damaged ones. If it's
+  still open in a tab, changing such a gel there replaces your work, so reload any old tab.
 
 ## What's proved, and what's tested
 
@@ -200,8 +201,9 @@ only calls that don't panic.
 
 - A lane has *failed* only if you've said so. Until then, even a smeared lane can show absence.
 - A *band* is a mark, with the size that's measured for it, and *like size* means within the
-  tolerance. If a mark is a few pixels off, or the tolerance is 2% or less, one real band can be read
-  as two. It can then tell true duplicates apart, or be called unique to each of two plants.
+  tolerance. If a mark is a few pixels off, a lane has no reference on one side, or a size is left out
+  of just one run, one real band can be read as two. It can then tell true duplicates apart, or be
+  called unique to each of two plants.
 - A *plant* is a row of the table. One that has no outlined lane isn't counted.
 
 **Sizes,** on each run, from that run's lanes alone. A *rung* is the depth of a known size in a lane.
@@ -328,8 +330,8 @@ must its rerun's plants.
 - That the whole method is accurate at a tolerance of 3%. One test scores 45 generated gels from their
   photographs, and expects every band to be found, every size to be within 3% of the truth, and every
   true duplicate to be listed. Another reruns the doubtful plants of 20 gels, and expects no gap or
-  conflict, and just the true duplicates. Other tolerances are tried on 15 gels, and REVIEWS.md has
-  gels where the finest ones go wrong.
+  conflict, and just the true duplicates. Every tolerance is tried on 15 gels, and the finest on
+  generated gels with reruns, where no plant may be absent from a band that it really has.
 
 ## The code
 

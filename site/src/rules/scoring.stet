@@ -5,10 +5,10 @@ import ./lane { Lane, Outline }
 import ./rerun { Choice, Rerun, Run }
 
 // How far apart two sizes may be and still count as the same, in thousandths of the smaller.
-// A pixel is about 6 of those, so a finer one would tell two readings of one band apart.
+// A pixel is about 6 of those, and two readings of one band can be over 20 apart.
 pub type Tolerance = Int where finest_tolerance <= it <= 100
 
-pub const finest_tolerance = 15
+pub const finest_tolerance = 25
 
 // `lanes` are those of the first run. Both runs have the one tolerance.
 pub type Scoring {
@@ -24,12 +24,32 @@ pub type Scoring {
 
 pub Scoring is Json {
   is_saved = true
+  version = 3
+
+  fn upgrade(take old: ScoringV2) -> Scoring {
+    claim result.lanes == old.lanes and result.rerun == old.rerun
+    claim result.tolerance == max(old.tolerance, 25)
+
+    Scoring { lanes: old.lanes, tolerance: max(old.tolerance, finest_tolerance), rerun: old.rerun }
+  }
+}
+
+// This is Scoring as it was saved while the tolerance could be as fine as 1.5%.
+type ToleranceV2 = Int where 15 <= it <= 100
+
+type ScoringV2 { lanes: List<Lane> = [], tolerance: ToleranceV2 = 30, rerun: Rerun? = none }
+  // allow(slow-guard): no more than a hundred lanes fit across the gel.
+  claim every later in 0..@lanes.size {
+    every earlier in 0..later { @lanes[earlier].outline.right <= @lanes[later].outline.left }
+  }
+
+pub ScoringV2 is Json {
   version = 2
 
-  fn upgrade(take old: ScoringV1) -> Scoring {
+  fn upgrade(take old: ScoringV1) -> ScoringV2 {
     claim result.lanes == old.lanes and result.tolerance == max(old.tolerance, 15)
 
-    Scoring { lanes: old.lanes, tolerance: max(old.tolerance, finest_tolerance), rerun: none }
+    ScoringV2 { lanes: old.lanes, tolerance: max(old.tolerance, 15), rerun: none }
   }
 }
 

@@ -59,9 +59,9 @@ test "a change to one run's part leaves the other run, and a second rerun change
   expect changed.rerun?.choice == choice_of([3, 19])
 }
 
-test "a rerun is saved with its gel, and a gel with none is saved as it was before reruns" {
+test "a rerun is saved with its gel, and a gel with none has no field for it" {
   expect json.decode<Scoring>(json.encode(two_runs())) == two_runs()
-  expect json.encode(Scoring()) == `{"stet_version":2,"lanes":[],"tolerance":30}`
+  expect json.encode(Scoring()) == `{"stet_version":3,"lanes":[],"tolerance":30}`
 }
 
 test "a saved rerun isn't loaded if its plants or its lanes are impossible" {

@@ -36,8 +36,8 @@ test "whatever is cut from one gel's sheet or put in it, the others are read who
   }
 }
 
-test "a tolerance under 1.5% is raised to that, and all else is kept, even beside a damaged gel" {
-  (saved, opened) = each((5, 15), (14, 15), (15, 15), (20, 20), (100, 100))
+test "a tolerance under 2.5% is raised to that, and all else is kept, even beside a damaged gel" {
+  (saved, opened) = each((5, 25), (14, 25), (15, 25), (20, 25), (25, 25), (26, 26), (100, 100))
   sheet = old_sheet(1, old_scoring(small_scoring(), saved))
   other = old_sheet(2, each("\{}", "7", `{"lanes`))
   var expected = small_scoring()

@@ -47,9 +47,12 @@ test "however close the groups, no sizes overlap, and those that both plants lac
     each((4, false, false), (9, true, false), (14, true, false), (27, true, true))
   depths = List.filled_by(18, i => 220 + (i - 4) * pitch)
   shared = List.filled_by(6, i => depths[3 * i])
+
+  // These rungs are close enough that bands 4 pixels apart are in different groups.
+  ladder = lane_at(76, [100, 200, 255, 350, 500, 600], role: :reference(:mass))
   var scoring =
-    scoring_of([ladder_at(76), lane_at(132, shared), lane_at(188, shared), lane_at(244, depths)])
-  scoring.tolerance = 15
+    scoring_of([ladder, lane_at(132, shared), lane_at(188, shared), lane_at(244, depths)])
+  scoring.tolerance = 25
   tab = open_with(scoring)
   tab.resize(each(1280, 600), 800)
   expect tab.texts(css(".symbol")).join("") == "=··".repeat(6) and overlaps(tab) == 0

@@ -28,13 +28,13 @@ test "the table has each plant's calls and totals, and no row for the reference"
 
 test "a tighter tolerance splits a group, and Undo joins it again" {
   var scoring = small_scoring()
-  scoring.change_lane(2, birch => birch.move_mark(0, 303))
+  scoring.change_lane(2, birch => birch.move_mark(0, 304))
   tab = open_with(scoring)
-  tab.type("Tolerance", "15")
-  expect headings(tab) == "Plant Lane 800 784 400 200 Present Missing Unique"
-  expect rows(tab)[1] == "Birch 3 0 1 1 0 2 0 0" and tab.is_visible("Group sizes within 1.5%")
+  tab.type("Tolerance", "25")
+  expect headings(tab) == "Plant Lane 800 778 400 200 Present Missing Unique"
+  expect rows(tab)[1] == "Birch 3 0 1 1 0 2 0 0" and tab.is_visible("Group sizes within 2.5%")
   tab.click("Undo")
-  expect headings(tab) == "Plant Lane 792 400 200 Present Missing Unique"
+  expect headings(tab) == "Plant Lane 789 400 200 Present Missing Unique"
     and tab.value("Tolerance") == "30"
 }
 
@@ -109,14 +109,14 @@ test "a stray click in an unmarked lane doesn't turn its missing data into absen
   expect rows(tab)[0] == "A 2 ? ? 0 2 0"
 }
 
-test "a scoring that was saved at 0.5% opens at 1.5%, and the slider goes no lower" {
+test "a scoring that was saved at 0.5% opens at 2.5%, and the slider goes no lower" {
   set_time_limit(120s)
   scoring = gels.assisted(Gel(GelId { number: 1, quality: :typical }))
   tab = open_old(old_notebook([old_sheet(1, old_scoring(scoring, 5))]))
   expect tab.texts(css("a[href='#results']")) == ["2 possible duplicates"]
-  expect tab.is_visible("Group sizes within 1.5%") and tab.count(css(".mark")) == 174
+  expect tab.is_visible("Group sizes within 2.5%") and tab.count(css(".mark")) == 174
   tab.press_in("Tolerance", "left")
-  expect tab.value("Tolerance") == "15" and tab.attribute("Tolerance", "min") == "15"
+  expect tab.value("Tolerance") == "25" and tab.attribute("Tolerance", "min") == "25"
 }
 
 // Ash's runs disagree at 200 and 400 bp, Cedar's doubt is settled, and Elm has a lane that worked.
