@@ -120,8 +120,6 @@ pub fn Analysis.of(scoring: Scoring) -> Analysis {
   prove table.rows.size == plants.size and every i, row in table.rows { row.samples == plants[i] }
   prove every row in table.rows {
     every sample in row.samples { is_sized_within_range(sample, scoring.lanes_of(sample.run)) }
-  } by {
-    sizes_are_in_range(sample, scoring.lanes_of(sample.run))
   }
 
   Analysis {
@@ -202,16 +200,6 @@ proof fn partners_should_join(
 spec fn is_sized_within_range(sample: Sample, lanes: [Lane]) -> Bool {
   every band in sample.bands {
     if band.reading is :sized(size) { is_in_reference_range(lanes, size) }
-  }
-}
-
-proof fn sizes_are_in_range(sample: Sample, lanes: [Lane]) {
-  require is_read_from(sample, lanes)
-  claim is_sized_within_range(sample, lanes)
-
-  prove if Calibration.of(lanes) is some(known) {
-    is_reference_size(lanes, known.sizes[0])
-      and is_reference_size(lanes, known.sizes[known.sizes.size - 1])
   }
 }
 

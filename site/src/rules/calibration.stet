@@ -103,10 +103,8 @@ pub fn Calibration.of(lanes: [Lane]) -> Calibration? {
   if firm.size < 2 { return none }
   contours = contour.contours(references, full_range(lanes), firm)
   sizes = contours.map(it => it.size)
-  prove every size in firm { sizes.has(size) }
   prove sizes.has(firm[0]) and sizes.has(firm[1]) and firm[0] > firm[1]
   prove sizes.size >= 2
-  prove firm.has(sizes[0]) and firm.has(sizes[sizes.size - 1])
   anchors = anchors_of(references, contours)
   prove every at, reference in references {
     every lane in lanes {

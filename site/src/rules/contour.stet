@@ -2,7 +2,7 @@
 // those that have it certain. A `Reference` has only its certain marks, so no other is measured.
 import ./frame { Depth }
 import ./reference { Reference }
-import ./scale { BasePairs, Rung }
+import ./scale { BasePairs }
 
 // `depths` has one for each reference.
 pub data Contour { size: BasePairs, depths: List<Depth> }
@@ -49,10 +49,6 @@ pub fn contours(references: [Reference], sizes: [BasePairs], firm: [BasePairs]) 
   }
 
   found = sizes.filter_map(size => Contour.of(size, references, firm))
-  prove every size in firm { found.any(it => it.size == size) }
-  prove every it in found {
-    sizes.has(it.size) and is_within(it.size, firm) and follows_marks(it, references)
-  }
 
   prove every lower in 0..found.size {
     every upper in 0..lower { found[upper].size > found[lower].size }
@@ -76,11 +72,6 @@ proof fn certain_marks_are_in_order(a: Contour, b: Contour, references: [Referen
   require a.size > b.size and follows_marks(a, references) and follows_marks(b, references)
   require references.all(it => it.depth_of(a.size) is not none and it.depth_of(b.size) is not none)
   claim is_above(a, b)
-
-  prove every at, reference in references {
-    reference.rungs.has(Rung { size: a.size, depth: a.depths[at] })
-      and reference.rungs.has(Rung { size: b.size, depth: b.depths[at] })
-  }
 }
 
 fn are_in_order(a: Contour, b: Contour) -> Bool {

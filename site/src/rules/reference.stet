@@ -107,8 +107,6 @@ pub proof fn doubted_marks_change_no_reference(a: Lane, b: Lane) {
   require differ_only_in_doubted_marks(a, b)
   claim Reference.of(a) == Reference.of(b)
 
-  prove every size: BasePairs { certain_depth(a, size) == certain_depth(b, size) }
-
   if Reference.of(a) is some(one) and Reference.of(b) is some(other) {
     same_rungs_are_equal(one.rungs, other.rungs)
   }
@@ -124,13 +122,7 @@ proof fn same_rungs_are_equal(a: [Rung], b: [Rung]) {
   require go_down(a) and go_down(b) and every rung: Rung { a.has(rung) == b.has(rung) }
   claim a == b
 
-  prove a.is_empty() or b.has(a[0])
-  prove b.is_empty() or a.has(b[0])
-
-  if not a.is_empty() {
-    prove a[0] == b[0]
-    same_rungs_are_equal(a[1..], b[1..])
-  }
+  if not a.is_empty() { same_rungs_are_equal(a[1..], b[1..]) }
 }
 
 pub proof fn doubted_marks_change_no_ladder(a: [Lane], b: [Lane]) {
