@@ -48,8 +48,8 @@ fn release(event: browser.PointerEvent) {
   await_second_half()
 }
 
-// A timer is used, and not the clock, since a press that has waited for a busy page comes before
-// it.
+// This is a timer and not a reading of the clock, so that a busy page doesn't stretch the gap. The
+// browser hands over a press that was kept waiting before it fires a timer.
 action await_second_half() {
   restart if running
 
