@@ -8,6 +8,11 @@ It's written in Stet, whose pages are experimental, and has been tried only in C
 server, and keeps your work in the browser. `stet run --watch` serves it, and `stet release` writes
 it to site/dist.
 
+**An open question for the owner:** a doubted mark at an end of a ladder can put a plant's own band
+beyond the range, and leave no `?` in the table. The page then says "No plant is known to have a
+band of its own.", since it must never deny one while missing data leaves that open. Your rule for
+the wording would give "No plant has a band of its own." there. Which do you want?
+
 ## Using it
 
 Each of the first three steps has a button that does it for you, and can also be done by hand.
@@ -159,8 +164,8 @@ of one plant, none is unique.
 
 Below the table, each plant that has any gets a sentence, in lane order, with its largest size first.
 Then each group with just one `1` and any `?` gets one, in the same order, which says that its plant
-*may be* the only one with it, and names every plant with that `?`, in lane order. With no sentence of
-either kind, the page says that no plant *is known to* have a band of its own if the table has any
+*may be* the only one with it, and names every plant with that `?`, in lane order. With no sentence
+of either kind, the page says that no plant *is known to* have a band of its own if the table has any
 `?`, and otherwise that none has. It also says "is known to" if a plant has a mark beyond a shortened
 end, since a doubted ladder mark may then hide such a band without leaving a `?`.
 
@@ -187,8 +192,8 @@ Work can still be lost in these ways:
   have hidden a gel, every gel that has no scoring says so.
 - The first release doesn't see this one's saves. If it's still open in a tab, what you do there to a
   gel that you've changed here is ignored.
-- Any other earlier release takes this one's saves for damaged ones. If it's
-  still open in a tab, changing such a gel there replaces your work, so reload any old tab.
+- Any other earlier release takes this one's saves for damaged ones. If it's still open in a tab,
+  changing such a gel there replaces your work, so reload any old tab.
 
 ## What's proved, and what's tested
 
@@ -201,9 +206,9 @@ only calls that don't panic.
 
 - A lane has *failed* only if you've said so. Until then, even a smeared lane can show absence.
 - A *band* is a mark, with the size that's measured for it, and *like size* means within the
-  tolerance. If a mark is a few pixels off, a lane has no reference on one side, or a size is left out
-  of just one run, one real band can be read as two. It can then tell true duplicates apart, or be
-  called unique to each of two plants.
+  tolerance. If a mark is a few pixels off, a lane has no reference on one side, or a size is left
+  out of just one run, one real band can be read as two. It can then tell true duplicates apart, or
+  be called unique to each of two plants.
 - A *plant* is a row of the table. One that has no outlined lane isn't counted.
 
 **Sizes,** on each run, from that run's lanes alone. A *rung* is the depth of a known size in a lane.
@@ -211,9 +216,9 @@ only calls that don't panic.
 - The references in use are just those that didn't fail and have a mark for each size. Their marks
   get the ladder's sizes in order. Moving an uncertain one changes no rung of any lane.
 - The ends of the range are the largest and smallest sizes that are certain in all of them. If there
-  are two such sizes, every lane has a scale with a rung for each. Any other rung is between the ends,
-  in order, and for a size that's certain in some reference. **That such a size stays in use, and
-  where it's placed, is only tested.**
+  are two such sizes, every lane has a scale with a rung for each. Any other rung is between the
+  ends, in order, and for a size that's certain in some reference. **That such a size stays in use,
+  and where it's placed, is only tested.**
 - A band has a size just when its lane worked and it lies between the first and last rungs of that
   lane's own scale. The size never contradicts a rung, and is never outside the reference range.
 - To one side of all the references, the rungs are the nearest one's, which are at its marks wherever

@@ -1,5 +1,8 @@
 # Reviews
 
+The three bugs below have since been fixed, and some of the questions have been answered. README.md
+has today's rules.
+
 ## 2027-01-09, at 8d67c43
 
 "Scored" means after Outline all, Find bands and Label ladders. Each case below was seen on the
