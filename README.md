@@ -8,11 +8,6 @@ It's written in Stet, whose pages are experimental, and has been tried only in C
 server, and keeps your work in the browser. `stet run --watch` serves it, and `stet release` writes
 it to site/dist.
 
-**An open question for the owner:** a doubted mark at an end of a ladder can put a plant's own band
-beyond the range, and leave no `?` in the table. The page then says "No plant is known to have a
-band of its own.", since it must never deny one while missing data leaves that open. Your rule for
-the wording would give "No plant has a band of its own." there. Which do you want?
-
 ## Using it
 
 Each of the first three steps has a button that does it for you, and can also be done by hand.
