@@ -1,5 +1,5 @@
 import test_tabs { css, open_tab }
-import ./driving { lane_link, exported, glow_at, open_saved, open_scored, open_with }
+import ./driving { exported, glow_at, lane_link, open_saved, open_scored }
 import ./gel/examples as gels
 import ./gel/gel { Gel, GelId }
 import ./rules/scoring { Scoring }
@@ -84,7 +84,7 @@ test "random use of a gel with a rerun breaks nothing" {
 // No lane here has its well's number for its position, and two share the tenth well, at 580.
 test "every place that numbers a lane gives its well, and two lanes with one number stay two" {
   set_time_limit(120s)
-  tab = open_with(scoring_of([
+  tab = open_saved(scoring_of([
     lane_at(188, [300]),
     ladder_at(412),
     lane_at(568, [300, 400]),

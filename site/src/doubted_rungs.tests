@@ -1,7 +1,7 @@
 // Doubting a ladder's mark on a gel that has a rerun, from end to end.
 import test_tabs { BrowserTab, css }
 import ./driving {
-  click_gel, exported, fail_lane, open_scored_gel, pairs_called, rerun_ticked, row_of, sentences,
+  click_gel, exported, fail_lane, open_scored, pairs_called, rerun_ticked, row_of, sentences,
   shares, toggle_rungs,
 }
 import ./rules/frame { well_middle }
@@ -12,7 +12,7 @@ fn warnings(tab: BrowserTab) -> List<Text> { tab.texts(css("aside .alert")) }
 
 test "a doubted mark is placed from the other ladders, until they're all doubted" {
   set_time_limit(180s)
-  tab = open_scored_gel(20, :tidy)
+  tab = open_scored(number: 20, quality: :tidy)
   rerun_ticked(tab, 3)
   tab.click("First run")
   toggle_rungs(tab, ["300"])
@@ -45,7 +45,7 @@ fn selected_mark(tab: BrowserTab) -> Text? { tab.attribute(css(".mark.selected")
 
 test "a doubted mark doesn't make one band unique to two plants" {
   set_time_limit(180s)
-  tab = open_scored_gel(597, :rough)
+  tab = open_scored(number: 597, quality: :rough)
   for number in [5, 18] { fail_lane(tab, number) }
   rerun_ticked(tab, 10)
   tab.click("First run")

@@ -1,8 +1,6 @@
 // Dragging a mark near its band, from end to end.
 import test_tabs { BrowserTab, css }
-import ./driving {
-  click_gel, drag_gel, exported, number_in, open_scored_gel, pairs_called, sentences,
-}
+import ./driving { click_gel, drag_gel, exported, number_in, open_scored, pairs_called, sentences }
 import ./rules/frame { well_middle }
 
 with test_tabs
@@ -28,7 +26,7 @@ fn drag_mark(tab: BrowserTab, number: Int, from: Int, to: Int) {
 
 test "a mark that's let go near its band lands on it, and one that's let go farther off stays" {
   set_time_limit(180s)
-  tab = open_scored_gel(30, :tidy)
+  tab = open_scored(number: 30, quality: :tidy)
   tab.resize(1280, 900)
   before = files(tab)
   tab.click("FA163 at 1010 bp: present")
@@ -49,7 +47,7 @@ test "a mark that's let go near its band lands on it, and one that's let go fart
 
 test "a click leaves a nudged mark off its band, and a drag lands it with its doubt and its note" {
   set_time_limit(120s)
-  tab = open_scored_gel(30, :tidy)
+  tab = open_scored(number: 30, quality: :tidy)
   tab.click("FA163 at 1010 bp: present")
   band = selected_depth(tab)
   for key in ["u", "shift+j", "shift+j"] { tab.press(key) }

@@ -40,21 +40,22 @@ pub fn glow_at(tab: BrowserTab, x: Int, y: Int) -> Int {
   tab.color_at(css("#photo"), (F64(x) + 0.5) * scale, (F64(y) + 0.5) * scale).g
 }
 
-// A typical gel, after the page has outlined its lanes, found its bands and labeled its ladders.
-pub fn open_scored(number: Int = 1) -> BrowserTab {
-  tab = open_tab("/")
-  if number != 1 { run_gel(tab, number) }
-  score(tab)
-  tab
-}
-
-// The same for a gel of any quality.
-pub fn open_scored_gel(number: Int, quality: Quality) -> BrowserTab {
-  tab = open_tab("/")
+pub fn run_gel(tab: BrowserTab, number: Int, quality: Quality = :typical) {
   tab.click("Another gel")
   tab.type(css("dialog [inputmode]"), "{number}")
   tab.click(quality.label)
   tab.click("Run this gel")
+}
+
+// Has the page outline the open run's lanes, find its bands and label its ladders.
+pub fn score(tab: BrowserTab) {
+  for button in ["Outline all", "Find bands", "Label ladders"] { tab.click(button) }
+}
+
+// Opens a gel in a new tab, and scores it.
+pub fn open_scored(number: Int = 1, quality: Quality = :typical) -> BrowserTab {
+  tab = open_tab("/")
+  if number != 1 or quality != :typical { run_gel(tab, number, quality: quality) }
   score(tab)
   tab
 }
@@ -80,48 +81,12 @@ pub fn start_over(tab: BrowserTab) {
   tab.click("Clear this gel")
 }
 
-pub fn run_gel(tab: BrowserTab, number: Int) {
-  tab.click("Another gel")
-  tab.type(css("dialog [inputmode]"), "{number}")
-  tab.click("Run this gel")
-}
-
-// A typical gel's part of the notebook, as the first release wrote it. `scoring` is JSON.
-pub fn old_sheet(number: Int, scoring: Str) -> Text {
-  `{"id":{"number":` + "{number}" + `,"quality":"typical"},"scoring":` + scoring + "}"
-}
-
-// These lanes as the first release wrote them, which allowed a tolerance from 5.
-pub fn old_scoring(scoring: Scoring, tolerance: Int) -> Text {
-  json.fill(`{"lanes": ?, "tolerance": ?}`, scoring.lanes, tolerance)
-}
-
-pub fn old_notebook(sheets: [Text]) -> Text {
-  `{"last_opened":{"number":1,"quality":"typical"},"sheets":[` + sheets.join(",") + "]}"
-}
-
-pub fn open_old(notebook: Str) -> BrowserTab {
-  tab = open_blank_tab()
-  tab.store(:local, "gel-notebook", notebook)
-  tab.visit("/")
-  tab
-}
-
-// Opens the first gel with this scoring, which may have a rerun, under the gel's own key.
+// Opens the first gel with this scoring saved for it, as the page saves one today.
 pub fn open_saved(scoring: Scoring) -> BrowserTab {
   tab = open_blank_tab()
   tab.store(:local, "gel-scoring/1/typical", json.encode(scoring))
   tab.visit("/")
   tab
-}
-
-// Opens the first gel with this scoring saved for it.
-pub fn open_with(scoring: Scoring) -> BrowserTab {
-  open_old(old_notebook([old_sheet(1, old_scoring(scoring, scoring.tolerance))]))
-}
-
-pub fn score(tab: BrowserTab) {
-  for button in ["Outline all", "Find bands", "Label ladders"] { tab.click(button) }
 }
 
 pub fn fail_lane(tab: BrowserTab, number: Int) {

@@ -2,16 +2,14 @@
 import codec
 import sha256
 import test_tabs { BrowserTab, css }
-import ./driving {
-  click_gel, fail_lane, open_scored, open_scored_gel, rerun_ticked, sentences, shares,
-}
+import ./driving { click_gel, fail_lane, open_scored, rerun_ticked, sentences, shares }
 import ./rules/frame { plant_wells, well_middle }
 
 with test_tabs
 
 const first_shares = "Share 25% 75% 100% 19% 38% 44% 44% 100% 31% 38% 56% 56% 100% 25%"
 
-fn open_tidy() -> BrowserTab { open_scored_gel(30, :tidy) }
+fn open_tidy() -> BrowserTab { open_scored(number: 30, quality: :tidy) }
 
 // The first gel with lane 19 failed, and a scored rerun of the plants that start ticked.
 fn open_rerun() -> BrowserTab {

@@ -1,8 +1,8 @@
 // Reruns from end to end, as she would make them. These are the seven cases that were asked for.
 import json
-import test_tabs { BrowserTab, css, open_blank_tab, open_tab }
+import test_tabs { BrowserTab, css, open_blank_tab }
 import ./driving {
-  lane_link, click_gel, exported, fail_lane, glow_at, open_scored, rerun_plants, row_of, run_gel,
+  click_gel, exported, fail_lane, glow_at, lane_link, open_scored, rerun_plants, row_of, run_gel,
   score, start_over, ticked, toggle_rungs,
 }
 import ./gel/examples { scored }
@@ -61,12 +61,7 @@ test "rerunning the doubtful plants leaves no gaps, and a renamed lane still joi
 
 test "on a rough gel, a rerun tells look-alikes apart and finds a hidden duplicate" {
   set_time_limit(180s)
-  tab = open_tab("/")
-  tab.click("Another gel")
-  tab.type(css("dialog [inputmode]"), "14")
-  tab.click("Rough")
-  tab.click("Run this gel")
-  score(tab)
+  tab = open_scored(number: 14, quality: :rough)
   for number in [2, 6] { fail_lane(tab, number) }
   expect pairs(tab).any(pair => pair.starts_with("LB322 and LB381 Match with gaps"))
   expect exported(tab, "Export pairs").1.any(row => {

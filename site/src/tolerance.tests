@@ -1,13 +1,13 @@
 // The lowest tolerance, from end to end.
 import json
 import test_tabs { BrowserTab, css, open_blank_tab }
-import ./driving { open_scored_gel, pairs_called, sentences }
+import ./driving { open_scored, pairs_called, sentences }
 import ./rules/examples { small_scoring, with_rerun }
 
 with test_tabs
 
 fn open_at_lowest(number: Int) -> BrowserTab {
-  tab = open_scored_gel(number, :tidy)
+  tab = open_scored(number: number, quality: :tidy)
   tab.press_in("Tolerance", "home")
   tab
 }

@@ -1,6 +1,6 @@
 // What the second half of a double click does.
 import test_tabs { BrowserTab, css, wait }
-import ../driving { open_saved, open_scored_gel, pairs_called, point_at }
+import ../driving { open_saved, open_scored, pairs_called, point_at }
 import ../gel/examples { assisted }
 import ../gel/gel { Gel, GelId }
 import ../rules/frame
@@ -8,7 +8,7 @@ import ../rules/frame
 with test_tabs
 
 fn open_tidy(number: Int) -> BrowserTab {
-  tab = open_scored_gel(number, :tidy)
+  tab = open_scored(number: number, quality: :tidy)
   tab.resize(1280, 900)
   tab
 }

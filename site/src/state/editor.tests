@@ -2,7 +2,7 @@
 // expect each step to have changed just what it should.
 import json { Json }
 import test_tabs { BrowserTab, css, open_tab }
-import ../driving { click_gel, drag_gel, open_saved, open_with, run_gel, start_over }
+import ../driving { click_gel, drag_gel, open_saved, run_gel, start_over }
 import ../gel/gel { GelId }
 import ../rules/examples { small_scoring, with_rerun }
 import ../rules/lane { Mark, Outline }
@@ -51,7 +51,7 @@ fn expect_undo_and_redo(tab: BrowserTab, past: [Scoring]) {
 // Cedar is the lane at position 3, and its second mark is uncertain and has a note.
 test "each change to a mark is saved, touches nothing else, and is one step to undo" {
   set_time_limit(120s)
-  tab = open_with(small_scoring())
+  tab = open_saved(small_scoring())
   var past: List<Scoring> = [small_scoring()]
   tab.click("Bands")
   drag_gel(tab, (244, 400), (244, 420))
@@ -77,7 +77,7 @@ test "each change to a mark is saved, touches nothing else, and is one step to u
 // Elm is the lane at position 5, and it failed.
 test "each change to a lane is saved, touches nothing else, and is one step to undo" {
   set_time_limit(120s)
-  tab = open_with(small_scoring())
+  tab = open_saved(small_scoring())
   var past: List<Scoring> = [small_scoring()]
   drag_gel(tab, (347, 200), (337, 200))
   expect_lane_change(tab, edit past, 5, it => it.outline = Outline { left: 336, right: 366 })
@@ -97,7 +97,7 @@ test "each change to a lane is saved, touches nothing else, and is one step to u
 }
 
 test "a drag that another tab overtakes is dropped, and doesn't undo that tab's doubt" {
-  tab = open_with(small_scoring())
+  tab = open_saved(small_scoring())
   var past: List<Scoring> = [small_scoring()]
   other = open_tab("/")
   tab.click("Bands")
@@ -111,7 +111,7 @@ test "a drag that another tab overtakes is dropped, and doesn't undo that tab's 
 }
 
 test "two tabs that score different gels each keep to their own" {
-  tab = open_with(small_scoring())
+  tab = open_saved(small_scoring())
   other = open_tab("/")
   other.click("Another gel")
   other.click("Run this gel")
@@ -126,7 +126,7 @@ test "two tabs that score different gels each keep to their own" {
 }
 
 test "Start over can still be undone after another tab has opened another gel" {
-  tab = open_with(small_scoring())
+  tab = open_saved(small_scoring())
   start_over(tab)
   other = open_tab("/")
   other.click("Another gel")
@@ -140,7 +140,7 @@ type Errand = reopen_here | open_there | score_there | clear_there | score_this_
 
 test "Undo and the selection are dropped just when something else has changed this gel's scoring" {
   set_time_limit(120s)
-  tab = open_with(small_scoring())
+  tab = open_saved(small_scoring())
   other = open_tab("/")
   click_gel(tab, 244, 200)
   for errand in Errand.all {
@@ -181,7 +181,7 @@ test "the keys leave the same scoring as each kind of drag, and are one step to 
   drag =
     each(Drag.lane(1, :whole), Drag.lane(1, :left_edge), Drag.lane(1, :right_edge), Drag.mark(1, 2))
   (from, to, keys) = both_ways(drag)
-  tab = open_with(small_scoring())
+  tab = open_saved(small_scoring())
   if drag is :mark(_, _) { tab.click("Bands") }
   drag_gel(tab, from, to)
   dragged = saved(tab)

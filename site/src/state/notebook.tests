@@ -1,6 +1,7 @@
-import test_tabs { BrowserTab, css, open_tab }
-import ../driving { click_gel, lane_names, old_notebook, old_scoring, old_sheet, open_old, run_gel }
-import ../rules/examples { lane_at, scoring_of }
+import test_tabs { BrowserTab, css, open_blank_tab, open_tab }
+import ../driving { click_gel, lane_names, run_gel }
+import ../rules/examples { lane_at, scoring_of, small_scoring }
+import ./first_release { old_notebook, old_scoring, old_sheet, open_old }
 
 with test_tabs
 
@@ -49,6 +50,21 @@ const names: List<Text> = ["First", "Second", "Third"]
 
 fn three_gels() -> Text {
   old_notebook(List.filled_by(3, i => old_sheet(i + 1, one_lane(names[i]))))
+}
+
+type Format = current | first_release
+
+// Opens the first of those three gels, with all of them saved in this format.
+fn open_three_gels(format: Format) -> BrowserTab {
+  if format == :first_release { return open_old(three_gels()) }
+  tab = open_blank_tab()
+  for i, name in names {
+    saved = json.encode(scoring_of([lane_at(132, [300, 400], name: name)]))
+    tab.store(:local, "gel-scoring/{i + 1}/typical", saved)
+  }
+
+  tab.visit("/")
+  tab
 }
 
 // All that's stored which contains this text, by its key.
@@ -104,7 +120,7 @@ test "however a scoring is damaged, it's kept and reported, and no other gel is 
 // an instant before, and only a key that holds no other gel's work is safe to write.
 test "two tabs that save different gels in the same instant lose neither" {
   set_time_limit(120s)
-  (tab, other) = (open_old(three_gels()), open_tab("/"))
+  (tab, other) = (open_three_gels(each(Format.current, Format.first_release)), open_tab("/"))
   run_gel(other, 2)
   before = stored_with(tab, "")
   outline_well(tab, 76)
@@ -146,7 +162,7 @@ test "the old notebook opens at the gel that was last open" {
 
 test "changes that storage refused are saved once it has room, unless another tab has saved since" {
   set_time_limit(120s)
-  (tab, other) = (open_old(three_gels()), open_tab("/"))
+  (tab, other) = (open_three_gels(each(Format.current, Format.first_release)), open_tab("/"))
   tab.set_storage_full(true)
   for number in [1, 2] {
     run_gel(tab, number)
@@ -167,4 +183,19 @@ test "a damaged gel says so even while storage is full" {
   tab.set_storage_full(true)
   outline_well(tab, 76)
   expect state_of(tab, 2) == ("", 0, true) and notices(tab).size == 2
+}
+
+test "an old save is read whole, and its first change reaches another tab and can be undone" {
+  set_time_limit(120s)
+  tab = open_old(old_notebook([old_sheet(1, old_scoring(small_scoring(), 30))]))
+  other = open_tab("/")
+  click_gel(other, 132, 24)
+  tab.click("Cedar")
+  tab.click("This lane failed")
+  var changed = small_scoring()
+  changed.change_lane(3, cedar => cedar.is_failed = true)
+  expect tab.stored(:local, "gel-scoring/1/typical") == json.encode(changed)
+  expect other.count(css(".lane.failed")) == 2 and other.count(css(".lane.selected")) == 0
+  tab.click("Undo")
+  expect tab.stored(:local, "gel-scoring/1/typical") == json.encode(small_scoring())
 }

@@ -1,5 +1,5 @@
-import ../driving { old_notebook, old_scoring, old_sheet }
 import ../rules/examples { small_scoring }
+import ./first_release { old_notebook, old_scoring, old_sheet }
 
 type Place = Int where 0 <= it <= 2
 

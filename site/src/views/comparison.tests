@@ -1,5 +1,5 @@
 import test_tabs { BrowserTab, css }
-import ../driving { click_gel, open_saved, open_scored, open_with }
+import ../driving { click_gel, open_saved, open_scored }
 import ../gel/examples as gels
 import ../gel/gel { Gel, GelId }
 import ../rules/scoring { Scoring }
@@ -53,7 +53,7 @@ test "however close the groups, no sizes overlap, and those that both plants lac
   var scoring =
     scoring_of([ladder, lane_at(132, shared), lane_at(188, shared), lane_at(244, depths)])
   scoring.tolerance = 25
-  tab = open_with(scoring)
+  tab = open_saved(scoring)
   tab.resize(each(1280, 600), 800)
   expect tab.texts(css(".symbol")).join("") == "=··".repeat(6) and overlaps(tab) == 0
   (present, absent) = (extents(tab, ".both_present").size, extents(tab, ".both_absent").size)

@@ -1,5 +1,5 @@
 import test_tabs { BrowserTab, css }
-import ../driving { lane_warning, click_gel, exported, open_scored, open_with, toggle_rungs }
+import ../driving { click_gel, exported, lane_warning, open_saved, open_scored, toggle_rungs }
 import ../rules/examples { ladder_at, lane_at, small_scoring }
 
 with test_tabs
@@ -17,7 +17,7 @@ const cedar = unmarked(10)
 const nameless = "The loading sheet has WN197 here, but this lane has no name. {ladder_check}"
 
 test "the presence table is exported with ? for missing data" {
-  (name, rows) = exported(open_with(small_scoring()), "Export table")
+  (name, rows) = exported(open_saved(small_scoring()), "Export table")
   expect name == "gel-1-typical-presence.csv"
   expect rows == [
     "plant|lane|794 bp|400 bp|200 bp|warning",
@@ -30,7 +30,7 @@ test "the presence table is exported with ? for missing data" {
 }
 
 test "every pair is exported, even those that the page tucks away" {
-  (_, rows) = exported(open_with(small_scoring()), "Export pairs")
+  (_, rows) = exported(open_saved(small_scoring()), "Export pairs")
   expect rows == [
     "plant A|lane A|plant B|lane B|evidence|shared bands|groups compared|groups missing|warning A|warning B",
     "Ash|2|Birch|3|Identical|2|3|0|{ash}|{birch}",
@@ -44,7 +44,7 @@ test "every pair is exported, even those that the page tucks away" {
 }
 
 test "the bands are exported with their notes, and with no size where they have none" {
-  (_, rows) = exported(open_with(small_scoring()), "Export bands and notes")
+  (_, rows) = exported(open_saved(small_scoring()), "Export bands and notes")
   expect rows.size == 11
   expect rows[3] == "Birch|3|302|789|794|certain||{birch}"
   expect rows[5] == "Birch|3|650|||certain; beyond the references||{birch}"
@@ -55,7 +55,7 @@ test "the bands are exported with their notes, and with no size where they have 
 test "a name can't run as a formula in a spreadsheet" {
   var scoring = small_scoring()
   scoring.change_lane(1, lane => lane.name = "=SUM(A1)")
-  (_, rows) = exported(open_with(scoring), "Export table")
+  (_, rows) = exported(open_saved(scoring), "Export table")
   expect rows[1].contains("SUM(A1)") and not rows[1].starts_with("=")
 }
 
@@ -95,7 +95,7 @@ test "every row that names a plant, in every file, has what the page warns of fo
   failed.is_failed = true
   scoring.add_lane(lane_at(412, [100], role: :reference(:mass)))
   scoring.add_lane(failed)
-  tab = open_with(scoring)
+  tab = open_saved(scoring)
   (warnings, references) = warnings_shown(tab)
   expect references.size == 2 and warnings.size == 6
   checks = references.map(lane => "Check reference {lane}.")

@@ -9,7 +9,7 @@ test "each gel keeps its own scoring, and Undo doesn't reach from one into anoth
   tab = open_tab("/")
   click_gel(tab, 132, 70)
   tab.click("Another gel")
-  expect tab.value(css("dialog [inputmode]")) == "2"
+  expect tab.value(css("dialog [inputmode]")) == "2" and tab.is_checked("Typical")
   tab.click("Rough")
   tab.click("Run this gel")
   expect subject(tab) == ["Franklin tree · gel 2, rough run"]
@@ -17,6 +17,7 @@ test "each gel keeps its own scoring, and Undo doesn't reach from one into anoth
   tab.reload()
   expect subject(tab) == ["Franklin tree · gel 2, rough run"]
   tab.click("Another gel")
+  expect tab.is_checked("Rough")
   tab.click("Gel 1, typical")
   expect lane_names(tab) == ["WN122"] and glow_at(tab, 76, 248) > 150
 }
@@ -85,11 +86,8 @@ test "scoring goes on when the browser's storage is full" {
 test "two runs of one number keep their own scorings, and a started number isn't offered as new" {
   tab = open_tab("/")
   click_gel(tab, 132, 70)
-  for number in ["2", "1"] {
-    tab.click("Another gel")
-    tab.type(css("dialog [inputmode]"), number)
-    tab.click("Rough")
-    tab.click("Run this gel")
+  for number in [2, 1] {
+    run_gel(tab, number, quality: :rough)
     expect lane_names(tab) == []
     click_gel(tab, 76, 70)
   }
@@ -112,9 +110,7 @@ test "saved marks that are out of order aren't loaded, since a ladder's would ge
 test "after the last number, a started one isn't offered as new" {
   tab = open_tab("/")
   click_gel(tab, 132, 70)
-  tab.click("Another gel")
-  tab.type(css("dialog [inputmode]"), "9999")
-  tab.click("Run this gel")
+  run_gel(tab, 9999)
   tab.click("Another gel")
   expect tab.value(css("dialog [inputmode]")) == "2"
 }

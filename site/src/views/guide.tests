@@ -1,5 +1,5 @@
 import test_tabs { BrowserTab, css, open_tab }
-import ../driving { lane_warning, click_gel, open_scored }
+import ../driving { click_gel, lane_warning, open_scored }
 
 with test_tabs
 

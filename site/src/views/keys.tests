@@ -1,5 +1,5 @@
 import test_tabs { BrowserTab, css, open_tab, role }
-import ../driving { begin_drag, click_gel, open_with }
+import ../driving { begin_drag, click_gel, open_saved }
 import ../rules/examples { small_scoring }
 
 with test_tabs
@@ -11,7 +11,7 @@ fn press_all(tab: BrowserTab, keys: [Str]) {
 }
 
 test "a gel is reviewed from the keyboard" {
-  tab = open_with(small_scoring())
+  tab = open_saved(small_scoring())
   press_all(tab, ["]", "]", "j", "j"])
   expect selected(tab) == ["Lane 2", "400 bp"]
   press_all(tab, ["u", "k", "shift+j", "shift+j", "shift+k"])
@@ -25,7 +25,7 @@ test "a gel is reviewed from the keyboard" {
 }
 
 test "letters that are typed in a note aren't shortcuts" {
-  tab = open_with(small_scoring())
+  tab = open_saved(small_scoring())
   tab.click("Ash at 400 bp: present")
   tab.type("Note", "fun")
   tab.press("backspace")
@@ -33,7 +33,7 @@ test "letters that are typed in a note aren't shortcuts" {
 }
 
 test "a key during a drag only cancels it, and doesn't act on what was selected before" {
-  tab = open_with(small_scoring())
+  tab = open_saved(small_scoring())
   tab.click("Ash at 400 bp: present")
   tab.press("b")
   begin_drag(tab, (188, 400), (188, 450))
@@ -43,7 +43,7 @@ test "a key during a drag only cancels it, and doesn't act on what was selected 
 }
 
 test "the shortcuts are listed" {
-  tab = open_with(small_scoring())
+  tab = open_saved(small_scoring())
   tab.press("?")
   expect tab.has_text(role(:dialog), "Uncertain or certain")
   expect tab.bounding_box(css("dialog h2")).y > 0.0
@@ -52,7 +52,7 @@ test "the shortcuts are listed" {
 }
 
 test "U doubts a band and confirms it again" {
-  tab = open_with(small_scoring())
+  tab = open_saved(small_scoring())
   tab.click("Ash at 400 bp: present")
   tab.press("u")
   expect tab.texts(css(".band")) == ["800", "400?"]
@@ -80,7 +80,7 @@ test "with no mouse, an outline is adjusted, and a band is marked where the page
 
 test "while Start over is asking, no shortcut acts, and Escape leaves all as it was" {
   set_time_limit(120s)
-  tab = open_with(small_scoring())
+  tab = open_saved(small_scoring())
   press_all(tab, ["]", "]", "j", "j", "u"])
   before = (tab.screen(), tab.stored(:local, "gel-scoring/1/typical"))
   tab.click("Start over")

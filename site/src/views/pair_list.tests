@@ -1,6 +1,6 @@
 import test_tabs { BrowserTab, css, open_tab }
 import ../driving {
-  lane_link, lane_warning, click_gel, exported, open_scored, open_with, toggle_rungs,
+  click_gel, exported, lane_link, lane_warning, open_saved, open_scored, score, toggle_rungs,
 }
 import ../rules/examples { small_scoring }
 
@@ -13,7 +13,7 @@ fn symbols(tab: BrowserTab) -> Text { tab.texts(css(".symbol")).join("") }
 fn headline(tab: BrowserTab) -> List<Text> { tab.texts(css("a[href='#results']")) }
 
 test "the pairs are listed by their evidence, and a failed lane's only on request" {
-  tab = open_with(small_scoring())
+  tab = open_saved(small_scoring())
   expect rows(tab) == [
     "Ash and Birch Identical 2 0",
     "Ash and Cedar Match with gaps 1 1",
@@ -25,7 +25,7 @@ test "the pairs are listed by their evidence, and a failed lane's only on reques
 }
 
 test "any two plants can be compared, group by group" {
-  tab = open_with(small_scoring())
+  tab = open_saved(small_scoring())
   expect symbols(tab) == "==·"
   tab.click("Ash and Cedar")
   expect symbols(tab) == "=?·"
@@ -38,7 +38,7 @@ test "any two plants can be compared, group by group" {
 }
 
 test "the comparison keeps its plants when another lane is removed, and survives losing its own" {
-  tab = open_with(small_scoring())
+  tab = open_saved(small_scoring())
   tab.click("Birch and Cedar")
   click_gel(tab, 132, 24)
   tab.click("Remove lane")
@@ -80,7 +80,7 @@ test "an outline that's dragged to another well doesn't quietly name the wrong d
   tab = open_tab("/")
   click_gel(tab, 132, 70)
   driving.drag_gel(tab, (132, 300), (468, 300))
-  for button in ["Outline all", "Find bands", "Label ladders"] { tab.click(button) }
+  score(tab)
   expect tab.texts(lane_warning()) == ["Before you rely on these results, check lane 8, lane 19."]
   tab.click(lane_link("lane 8"))
   expect tab.texts(css("aside .alert"))

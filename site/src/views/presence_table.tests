@@ -1,11 +1,9 @@
 import test_tabs { BrowserTab, css, open_tab, wait }
-import ../driving {
-  lane_link, lane_warning, click_gel, old_notebook, old_scoring, old_sheet, open_old, open_saved,
-  open_scored, open_with, shares,
-}
+import ../driving { click_gel, lane_link, lane_warning, open_saved, open_scored, shares }
 import ../gel/examples as gels
 import ../gel/gel { Gel, GelId }
 import ../rules/examples { ladder_at, lane_at, scoring_of, small_scoring, with_rerun }
+import ../state/first_release { old_notebook, old_scoring, old_sheet, open_old }
 
 with test_tabs
 
@@ -14,7 +12,7 @@ fn rows(tab: BrowserTab) -> List<Text> { tab.texts(css("#presence tbody tr:not(.
 fn headings(tab: BrowserTab) -> Text { tab.texts(css("#presence th")).join(" ") }
 
 test "the table has each plant's calls and totals, and no row for the reference" {
-  tab = open_with(small_scoring())
+  tab = open_saved(small_scoring())
   expect headings(tab) == "Plant Lane 794 400 200 Present Missing Unique"
   expect rows(tab) == [
     "Ash 2 1 1 0 2 0 0",
@@ -29,7 +27,7 @@ test "the table has each plant's calls and totals, and no row for the reference"
 test "a tighter tolerance splits a group, and Undo joins it again" {
   var scoring = small_scoring()
   scoring.change_lane(2, birch => birch.move_mark(0, 304))
-  tab = open_with(scoring)
+  tab = open_saved(scoring)
   tab.type("Tolerance", "25")
   expect headings(tab) == "Plant Lane 800 778 400 200 Present Missing Unique"
   expect rows(tab)[1] == "Birch 3 0 1 1 0 2 0 0" and tab.is_visible("Group sizes within 2.5%")
@@ -39,7 +37,7 @@ test "a tighter tolerance splits a group, and Undo joins it again" {
 }
 
 test "a cell says why it's missing, and leads to its band even when the table is sorted" {
-  tab = open_with(small_scoring())
+  tab = open_saved(small_scoring())
   tab.click("Missing")
   tab.click("Cedar at 400 bp: missing, because the band is uncertain")
   expect tab.value("Name") == "Cedar" and tab.value("Note") == "faint, \"maybe\" dust"
@@ -70,7 +68,7 @@ test "every kind of missing data is drawn and read out as missing, and never as 
   var doubtful = lane_at(244, [101, 300], name: "C"), failed = lane_at(356, [300], name: "E")
   doubtful.set_uncertain(0, true)
   failed.is_failed = true
-  tab = open_with(scoring_of([
+  tab = open_saved(scoring_of([
     ladder_at(76),
     lane_at(132, [300], name: "A"),
     lane_at(188, [99, 300], name: "B"),
@@ -98,7 +96,7 @@ test "every kind of missing data is drawn and read out as missing, and never as 
 }
 
 test "a stray click in an unmarked lane doesn't turn its missing data into absences" {
-  tab = open_with(scoring_of([
+  tab = open_saved(scoring_of([
     ladder_at(76),
     lane_at(132, [], name: "A"),
     lane_at(188, [300], name: "B"),
@@ -194,7 +192,7 @@ test "a certain band that's in conflict isn't said to count as present" {
 }
 
 test "the shares leave out missing data, and stay at the foot in every order" {
-  tab = open_with(small_scoring())
+  tab = open_saved(small_scoring())
   expect shares(tab) == "Share 100% 67% 25%"
   for heading in ["Plant", "Plant", "Lane", "Lane", "Present", "Present", "Missing", "Missing"] {
     tab.click(heading)
@@ -205,13 +203,13 @@ test "the shares leave out missing data, and stay at the foot in every order" {
 test "a group that no plant has data for has no share" {
   var doubtful = lane_at(132, [300, 400])
   doubtful.set_uncertain(1, true)
-  expect shares(open_with(scoring_of([ladder_at(76), doubtful]))) == "Share 100% ?"
+  expect shares(open_saved(scoring_of([ladder_at(76), doubtful]))) == "Share 100% ?"
 }
 
 test "Unique counts the bands that every other plant is known to lack, and sorts" {
   var doubtful = lane_at(244, [300, 500], name: "C")
   doubtful.set_uncertain(1, true)
-  tab = open_with(scoring_of([
+  tab = open_saved(scoring_of([
     ladder_at(76),
     lane_at(132, [200, 300], name: "A"),
     lane_at(188, [300, 400, 500, 600], name: "B"),

@@ -1,5 +1,5 @@
 import test_tabs { css }
-import ../driving { open_saved, open_with, sentences, shares }
+import ../driving { open_saved, sentences, shares }
 import ../rules/examples { ladder_at, lane_at, scoring_of, with_rerun }
 
 with test_tabs
@@ -9,7 +9,7 @@ expect bands([361, 313]) == "361 and 313 bp bands"
 expect bands([1170, 747, 559]) == "1170, 747 and 559 bp bands"
 
 test "the sentences keep to lane order, and follow a change of name" {
-  tab = open_with(scoring_of([
+  tab = open_saved(scoring_of([
     ladder_at(76),
     lane_at(132, [300, 600], name: "Yew"),
     lane_at(188, [300], name: "Oak"),
@@ -29,7 +29,7 @@ test "the sentences keep to lane order, and follow a change of name" {
 }
 
 test "a lane that's said to have failed no longer lacks a band, and the page says how that counts" {
-  tab = open_with(scoring_of([
+  tab = open_saved(scoring_of([
     ladder_at(76),
     lane_at(132, [300, 400], name: "Ash"),
     lane_at(188, [300], name: "Birch"),
@@ -88,7 +88,7 @@ test "what may be unique follows what is, in lane order and from the largest dow
   for at in [0, 3] { yew.set_uncertain(at, true) }
   for at in [2, 3] { oak.set_uncertain(at, true) }
   ash = lane_at(244, [100, 200, 300, 500], name: "Ash")
-  tab = open_with(scoring_of([ladder_at(76), yew, oak, ash]))
+  tab = open_saved(scoring_of([ladder_at(76), yew, oak, ash]))
   for heading in ["Plant", "Plant"] {
     tab.click(heading)
     expect sentences(tab) == [
@@ -103,13 +103,13 @@ test "what may be unique follows what is, in lane order and from the largest dow
 test "with one plant there's nothing to say, even if it has missing data" {
   var doubtful = lane_at(132, [300, 400])
   doubtful.set_uncertain(1, true)
-  tab = open_with(scoring_of([ladder_at(76), doubtful]))
+  tab = open_saved(scoring_of([ladder_at(76), doubtful]))
   expect sentences(tab) == [] and tab.count(css("#gaps-note")) == 0
   expect tab.count(css("#results .alert")) == 1
 }
 
 test "a long name wraps on a phone" {
-  tab = open_with(scoring_of([
+  tab = open_saved(scoring_of([
     ladder_at(76),
     lane_at(132, [300, 400], name: "W".repeat(60)),
     lane_at(188, [300]),
