@@ -1,7 +1,6 @@
 import test_tabs { css, open_tab }
-import ./driving { exported, glow_at, lane_link, open_saved, open_scored }
-import ./gel/examples as gels
-import ./gel/gel { Gel, GelId }
+import ./driving { exported, glow_at, lane_link, lane_numbers, open_saved, open_scored, table_rows }
+import ./gel/examples as gels { gel_one }
 import ./rules/scoring { Scoring }
 import ./rules/examples { ladder_at, lane_at, scoring_of }
 
@@ -41,8 +40,7 @@ test "random use of a scored gel breaks nothing" {
 
 // Lane 19 is smeared, and hasn't been said to have failed, so WN511's runs disagree.
 fn with_conflict() -> Scoring {
-  gel = Gel(GelId { number: 1, quality: :typical })
-  gels.rerun_of(gel, gels.assisted(gel), [2, 5, 6, 9, 11, 13, 15, 19])
+  gels.rerun_of(gel_one, gels.assisted(gel_one), [2, 5, 6, 9, 11, 13, 15, 19])
 }
 
 test "a gel with a rerun fits a phone, and so does the dialog that makes one" {
@@ -92,7 +90,7 @@ test "every place that numbers a lane gives its well, and two lanes with one num
     lane_at(1180, [300]),
   ]))
   numbers = [3, 7, 10, 10, 20]
-  expect tab.texts(css(".lane-number")) == numbers.map(number => "{number}")
+  expect lane_numbers(tab) == numbers.map(number => "{number}")
   expect tab.texts(css("[aria-label=Duplicates] .alert button"))
     == numbers.map(number => "lane {number}")
   for number in numbers {
@@ -100,7 +98,7 @@ test "every place that numbers a lane gives its well, and two lanes with one num
     expect tab.texts(css("aside h2")) == ["Lane {number}"]
   }
 
-  expect tab.texts(css("#presence tbody tr:not(.shares)")) == [
+  expect table_rows(tab) == [
     "Lane 3 3 1 0 0 1 0 0",
     "Lane 10 10 1 1 0 2 0 1",
     "Lane 10 10 1 0 1 2 0 1",

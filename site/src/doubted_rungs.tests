@@ -1,14 +1,11 @@
 // Doubting a ladder's mark on a gel that has a rerun, from end to end.
 import test_tabs { BrowserTab, css }
 import ./driving {
-  click_gel, exported, fail_lane, open_scored, pairs_called, rerun_ticked, row_of, sentences,
-  shares, toggle_rungs,
+  exported, fail_lane, lane_alerts, open_scored, pairs_called, rerun_ticked, row_of, select_lane,
+  selected_mark, sentences, shares, table_rows, toggle_rungs,
 }
-import ./rules/frame { well_middle }
 
 with test_tabs
-
-fn warnings(tab: BrowserTab) -> List<Text> { tab.texts(css("aside .alert")) }
 
 test "a doubted mark is placed from the other ladders, until they're all doubted" {
   set_time_limit(180s)
@@ -18,7 +15,7 @@ test "a doubted mark is placed from the other ladders, until they're all doubted
   toggle_rungs(tab, ["300"])
   expect pairs_called(tab, "Identical") == ["RR169 and RR359", "RR218 and RR433", "RR304 and RR383"]
   expect shares(tab) == "Share 31% 50% 100% 31% 56% 50% 56% 100% 13% 50% 50% 56% 100% 44% 50%"
-  expect warnings(tab) == [
+  expect lane_alerts(tab) == [
     "The mark for 300 bp is uncertain, so that size is placed from the other references. Confirm it if you can.",
   ]
   expect tab.is_visible("A known size, placed from the other references while it's uncertain.")
@@ -31,8 +28,8 @@ test "a doubted mark is placed from the other ladders, until they're all doubted
   expect tab.is_visible("A known size, left out while it's uncertain.")
   expect tab.texts(css(".contours text")) == ["2000", "1500", "1000", "750", "500", "150"]
   for well in [1, 7, 14, 20] {
-    click_gel(tab, well_middle(well), 24)
-    expect warnings(tab) == [
+    select_lane(tab, well)
+    expect lane_alerts(tab) == [
       "The mark for 300 bp is uncertain, so that size is left out of this run. The runs' sizes may disagree. Confirm it if you can.",
     ]
   }
@@ -40,8 +37,6 @@ test "a doubted mark is placed from the other ladders, until they're all doubted
   tab.click("Rerun")
   expect tab.texts(css(".contours text")).has("300")
 }
-
-fn selected_mark(tab: BrowserTab) -> Text? { tab.attribute(css(".mark.selected"), "transform") }
 
 test "a doubted mark doesn't make one band unique to two plants" {
   set_time_limit(180s)
@@ -53,6 +48,6 @@ test "a doubted mark doesn't make one band unique to two plants" {
   expect sentences(tab) == ["No plant has a band of its own."]
   expect tab.is_visible("16 plants in 15 size groups, named by their sizes in base pairs.")
   for name in ["FA193", "FA240"] { expect row_of(tab, name).words().list()[1][1] == '1' }
-  expect tab.texts(css("#presence tbody tr:not(.shares)")).all(row => row.ends_with(" 0"))
+  expect table_rows(tab).all(row => row.ends_with(" 0"))
   expect pairs_called(tab, "Identical") == ["FA132 and FA557", "FA188 and FA536", "FA216 and FA284"]
 }

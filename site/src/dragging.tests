@@ -1,13 +1,11 @@
 // Dragging a mark near its band, from end to end.
 import test_tabs { BrowserTab, css }
-import ./driving { click_gel, drag_gel, exported, number_in, open_scored, pairs_called, sentences }
+import ./driving {
+  click_gel, drag_gel, files, number_in, open_scored, pairs_called, select_lane, sentences,
+}
 import ./rules/frame { well_middle }
 
 with test_tabs
-
-fn files(tab: BrowserTab) -> List<(Text, List<Text>)> {
-  ["Export table", "Export pairs", "Export bands and notes"].map(button => exported(tab, button))
-}
 
 fn selected_depth(tab: BrowserTab) -> Int {
   number_in(tab, ".trace .selected", "x1").to_int() else panic("it's a number")
@@ -15,7 +13,7 @@ fn selected_depth(tab: BrowserTab) -> Int {
 
 // Selects the mark of this size in a lane, and returns its depth.
 fn depth_of(tab: BrowserTab, number: Int, size: Str) -> Int {
-  click_gel(tab, well_middle(number), 24)
+  select_lane(tab, number)
   tab.click(size)
   selected_depth(tab)
 }

@@ -16,6 +16,9 @@ pub fn click_gel(tab: BrowserTab, x: Int, y: Int) {
   tab.pointer_up()
 }
 
+// Clicks a lane's number, which is above its well.
+pub fn select_lane(tab: BrowserTab, number: Int) { click_gel(tab, frame.well_middle(number), 24) }
+
 // Leaves the button held.
 pub fn begin_drag(tab: BrowserTab, from: (Int, Int), to: (Int, Int)) {
   point_at(tab, from.0, from.1)
@@ -33,6 +36,20 @@ pub fn number_in(tab: BrowserTab, selector: Str, attribute: Str) -> F64 {
 }
 
 pub fn lane_names(tab: BrowserTab) -> List<Text> { tab.texts(css(".lane-name")) }
+
+pub fn lane_numbers(tab: BrowserTab) -> List<Text> { tab.texts(css(".lane-number")) }
+
+// Where the selected mark is drawn, as in "translate(108 235)".
+pub fn selected_mark(tab: BrowserTab) -> Text? { tab.attribute(css(".mark.selected"), "transform") }
+
+// The warnings in the selected lane's panel.
+pub fn lane_alerts(tab: BrowserTab) -> List<Text> { tab.texts(css("aside .alert")) }
+
+// How far each of the four steps has got.
+pub fn statuses(tab: BrowserTab) -> List<Text> { tab.texts(css("[aria-label=Steps] small")) }
+
+// The link that counts the possible duplicates, if there are results.
+pub fn headline(tab: BrowserTab) -> List<Text> { tab.texts(css("a[href='#results']")) }
 
 // How green the canvas is at a point of the photograph.
 pub fn glow_at(tab: BrowserTab, x: Int, y: Int) -> Int {
@@ -62,7 +79,7 @@ pub fn open_scored(number: Int = 1, quality: Quality = :typical) -> BrowserTab {
 
 // Doubts or confirms the marks for some sizes in the ladder that's in this well.
 pub fn toggle_rungs(tab: BrowserTab, labels: [Str], well: Int = 7) {
-  click_gel(tab, frame.well_middle(well), 24)
+  select_lane(tab, well)
   for label in labels {
     tab.click(label)
     tab.press("u")
@@ -74,6 +91,11 @@ pub fn exported(tab: BrowserTab, button: Str) -> (Text, List<Text>) {
   tab.click(button)
   file = tab.downloads().last() else panic("nothing was saved")
   (file.name, csv.rows(file.text(), ',').map(row => row.join("|")))
+}
+
+// All three files, as `exported` gives them.
+pub fn files(tab: BrowserTab) -> List<(Text, List<Text>)> {
+  ["Export table", "Export pairs", "Export bands and notes"].map(button => exported(tab, button))
 }
 
 pub fn start_over(tab: BrowserTab) {
@@ -90,8 +112,15 @@ pub fn open_saved(scoring: Scoring) -> BrowserTab {
 }
 
 pub fn fail_lane(tab: BrowserTab, number: Int) {
-  click_gel(tab, frame.well_middle(number), 24)
+  select_lane(tab, number)
   tab.click("This lane failed")
+}
+
+pub fn remove_lanes(tab: BrowserTab, numbers: [Int]) {
+  for number in numbers {
+    select_lane(tab, number)
+    tab.click("Remove lane")
+  }
 }
 
 // The plants that are ticked in the dialog for a rerun.
@@ -120,9 +149,26 @@ pub fn rerun_ticked(tab: BrowserTab, count: Int) {
   score(tab)
 }
 
+// Says that lane 19 of the first gel failed, reruns just these plants, and scores the rerun, which
+// is left open.
+pub fn open_rerun(names: [Str]) -> BrowserTab {
+  tab = open_scored()
+  fail_lane(tab, 19)
+  rerun_plants(tab, names)
+  score(tab)
+  tab
+}
+
+// The plants that start ticked on the first gel.
+pub const doubtful_plants: [Str; 8] = [
+  "WN122", "WN197", "WN230", "WN316", "WN404", "WN425", "WN436", "WN511",
+]
+
+pub fn pair_rows(tab: BrowserTab) -> List<Text> { tab.texts(css("#pairs tbody tr")) }
+
 // The listed pairs that have this evidence, as in "WN275 and WN422", in alphabetical order.
 pub fn pairs_called(tab: BrowserTab, evidence: Str) -> List<Text> {
-  tab.texts(css("#pairs tbody tr"))
+  pair_rows(tab)
     .filter(row => row.contains(evidence))
     .map(row => Text(row.cut_text(" {evidence}").0))
     .sorted()
@@ -132,6 +178,11 @@ pub fn pairs_called(tab: BrowserTab, evidence: Str) -> List<Text> {
 pub fn lane_warning() -> Text { css("[aria-label=Duplicates] .alert") }
 
 pub fn lane_link(label: Str) -> Text { css("[aria-label=Duplicates] .alert button", text: label) }
+
+// The plants' rows of the presence table.
+pub fn table_rows(tab: BrowserTab) -> List<Text> {
+  tab.texts(css("#presence tbody tr:not(.shares)"))
+}
 
 // The line at the foot of the presence table, which has to be its last.
 pub fn shares(tab: BrowserTab) -> Text {
@@ -143,8 +194,7 @@ pub fn sentences(tab: BrowserTab) -> List<Text> { tab.texts(css("#unique-bands p
 
 // A plant's row in the presence table: its lanes, and its calls from the largest group down.
 pub fn row_of(tab: BrowserTab, name: Str) -> Text {
-  found =
-    tab.texts(css("#presence tbody tr:not(.shares)")).first_where(row => row.starts_with("{name} "))
+  found = table_rows(tab).first_where(row => row.starts_with("{name} "))
   cells = (found else panic("it has no row")).words().list().filter(cell => cell != "failed")
   "{cells[1]} {cells[2..cells.size - 3].join("")}"
 }

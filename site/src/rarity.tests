@@ -2,33 +2,18 @@
 import codec
 import sha256
 import test_tabs { BrowserTab, css }
-import ./driving { click_gel, fail_lane, open_scored, rerun_ticked, sentences, shares }
-import ./rules/frame { plant_wells, well_middle }
+import ./driving {
+  doubtful_plants, open_rerun, open_scored, remove_lanes, sentences, shares, table_rows,
+}
+import ./rules/frame { plant_wells }
 
 with test_tabs
 
 const first_shares = "Share 25% 75% 100% 19% 38% 44% 44% 100% 31% 38% 56% 56% 100% 25%"
 
-fn open_tidy() -> BrowserTab { open_scored(number: 30, quality: :tidy) }
-
-// The first gel with lane 19 failed, and a scored rerun of the plants that start ticked.
-fn open_rerun() -> BrowserTab {
-  tab = open_scored()
-  fail_lane(tab, 19)
-  rerun_ticked(tab, 8)
-  tab
-}
-
-fn remove_lanes(tab: BrowserTab, numbers: [Int]) {
-  for number in numbers {
-    click_gel(tab, well_middle(number), 24)
-    tab.click("Remove lane")
-  }
-}
-
 // Each row's plant and its Unique, from the top down.
 fn uniques(tab: BrowserTab) -> List<Text> {
-  tab.texts(css("#presence tbody tr:not(.shares)")).map(row => {
+  table_rows(tab).map(row => {
     cells = row.words().list()
     "{cells[0]} {cells[cells.size - 1]}"
   })
@@ -36,7 +21,7 @@ fn uniques(tab: BrowserTab) -> List<Text> {
 
 test "one plant of sixteen has a band of its own, and the files are as they were" {
   set_time_limit(120s)
-  tab = open_tidy()
+  tab = open_scored(number: 30, quality: :tidy)
   expect shares(tab) == "{first_shares} 6%" and uniques(tab).size == 16
   expect uniques(tab).filter(row => not row.ends_with(" 0")) == ["FA216 1"]
   expect sentences(tab) == ["Only FA216 has the 175 bp band."]
@@ -54,7 +39,7 @@ test "one plant of sixteen has a band of its own, and the files are as they were
 
 test "removing the one unique band leaves none, and Undo brings it back" {
   set_time_limit(120s)
-  tab = open_tidy()
+  tab = open_scored(number: 30, quality: :tidy)
   tab.click("FA216 at 175 bp: present")
   tab.click("Remove band")
   expect tab.is_visible("16 plants in 14 size groups, named by their sizes in base pairs.")
@@ -67,7 +52,7 @@ test "removing the one unique band leaves none, and Undo brings it back" {
 
 test "each of two plants has unique bands, and one that's left alone has none" {
   set_time_limit(180s)
-  tab = open_tidy()
+  tab = open_scored(number: 30, quality: :tidy)
   remove_lanes(tab, plant_wells[2..])
   expect shares(tab) == "Share 50% 100% 50% 100% 50% 100% 50% 50% 50% 100%"
   expect uniques(tab) == ["FA110 2", "FA113 4"]
@@ -83,7 +68,7 @@ test "each of two plants has unique bands, and one that's left alone has none" {
 
 test "a rerun's plants count once, with either run open" {
   set_time_limit(180s)
-  tab = open_rerun()
+  tab = open_rerun(doubtful_plants)
   for run in ["Rerun", "First run"] {
     tab.click(run)
     expect shares(tab) == "Share 44% 13% 100% 19% 50% 69% 38% 100% 44% 31% 13% 56% 100% 75% 13%"
@@ -93,7 +78,7 @@ test "a rerun's plants count once, with either run open" {
 
 test "removing three plants leaves three with a band of their own, in lane order" {
   set_time_limit(180s)
-  tab = open_rerun()
+  tab = open_rerun(doubtful_plants)
   tab.click("First run")
   remove_lanes(tab, [4, 10, 16])
   expect uniques(tab).size == 13
@@ -110,7 +95,7 @@ test "removing three plants leaves three with a band of their own, in lane order
 
 test "on a phone, the shares scroll with their groups, and the word stays with the names" {
   set_time_limit(120s)
-  tab = open_tidy()
+  tab = open_scored(number: 30, quality: :tidy)
   tab.resize(390, 800)
   tab.hover(css(".legend .absent"))
   tab.scroll_by(css("#presence"), 650.0, 0.0)

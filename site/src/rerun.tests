@@ -2,8 +2,9 @@
 import json
 import test_tabs { BrowserTab, css, open_blank_tab }
 import ./driving {
-  click_gel, exported, fail_lane, glow_at, lane_link, open_scored, rerun_plants, row_of, run_gel,
-  score, start_over, ticked, toggle_rungs,
+  click_gel, doubtful_plants, exported, fail_lane, files, glow_at, lane_link, lane_numbers,
+  open_rerun, open_scored, pair_rows, rerun_plants, row_of, run_gel, score, select_lane, start_over,
+  table_rows, ticked, toggle_rungs,
 }
 import ./gel/examples { scored }
 import ./gel/gel { Gel, GelId }
@@ -11,28 +12,13 @@ import ./rules/frame { well_middle }
 
 with test_tabs
 
-fn rows(tab: BrowserTab) -> List<Text> { tab.texts(css("#presence tbody tr:not(.shares)")) }
-
-fn pairs(tab: BrowserTab) -> List<Text> { tab.texts(css("#pairs tbody tr")) }
-
 fn checks(tab: BrowserTab) -> List<Text> { tab.texts(css("[aria-label=Duplicates] .alert button")) }
 
 fn conflicts(tab: BrowserTab) -> Int { tab.count(css("#presence .conflict")) }
 
-fn select_lane(tab: BrowserTab, number: Int) { click_gel(tab, well_middle(number), 24) }
-
 fn warning_of(tab: BrowserTab, name: Str) -> Text {
   row = exported(tab, "Export table").1.first_where(it => it.starts_with("{name}|"))
   (row else panic("it has no row")).cut_last('|').1 else panic("it has cells")
-}
-
-// The first gel with lane 19 failed, and a scored rerun of these plants, which is open.
-fn open_rerun(names: [Str]) -> BrowserTab {
-  tab = open_scored()
-  fail_lane(tab, 19)
-  rerun_plants(tab, names)
-  score(tab)
-  tab
 }
 
 test "rerunning the doubtful plants leaves no gaps, and a renamed lane still joins" {
@@ -40,11 +26,11 @@ test "rerunning the doubtful plants leaves no gaps, and a renamed lane still joi
   tab = open_scored()
   fail_lane(tab, 19)
   tab.click("Rerun plants")
-  names: List<Text> = ["WN122", "WN197", "WN230", "WN316", "WN404", "WN425", "WN436", "WN511"]
+  names = doubtful_plants.map(name => Text(name))
   expect ticked(tab) == names
   tab.click("Make the rerun")
   score(tab)
-  expect tab.texts(css(".lane-number")).join(" ") == "R1 R2 R3 R4 R5 R6 R7 R8 R9 R10 R14 R20"
+  expect lane_numbers(tab).join(" ") == "R1 R2 R3 R4 R5 R6 R7 R8 R9 R10 R14 R20"
   expect tab.texts(css(".lane:not(.reference) .lane-name")) == names
   expect tab.is_visible("16 plants in 15 size groups, named by their sizes in base pairs.")
   expect tab.count(css("#presence .missing")) == 0
@@ -56,14 +42,14 @@ test "rerunning the doubtful plants leaves no gaps, and a renamed lane still joi
 
   select_lane(tab, 10)
   tab.type("Name", "Tube 8")
-  expect row_of(tab, "WN511") == "19+R10 001010011100100" and rows(tab).size == 16
+  expect row_of(tab, "WN511") == "19+R10 001010011100100" and table_rows(tab).size == 16
 }
 
 test "on a rough gel, a rerun tells look-alikes apart and finds a hidden duplicate" {
   set_time_limit(180s)
   tab = open_scored(number: 14, quality: :rough)
   for number in [2, 6] { fail_lane(tab, number) }
-  expect pairs(tab).any(pair => pair.starts_with("LB322 and LB381 Match with gaps"))
+  expect pair_rows(tab).any(pair => pair.starts_with("LB322 and LB381 Match with gaps"))
   expect exported(tab, "Export pairs").1.any(row => {
     row.starts_with("LB110|") and row.contains("|LB252|") and row.contains("|Too little data|")
   })
@@ -76,8 +62,8 @@ test "on a rough gel, a rerun tells look-alikes apart and finds a hidden duplica
   sizes = tab.texts(css("#presence th"))[2..].list()
   differences = List.filled_by(15, i => (sizes[i], a[a.size - 15 + i], b[b.size - 15 + i]))
   expect differences.filter(it => it.1 != it.2).map(it => it.0) == ["202"]
-  expect not pairs(tab).any(pair => pair.starts_with("LB322 and LB381"))
-  expect pairs(tab).has("LB110 and LB252 Identical 11 0")
+  expect not pair_rows(tab).any(pair => pair.starts_with("LB322 and LB381"))
+  expect pair_rows(tab).has("LB110 and LB252 Identical 11 0")
   tab.click("This gel is simulated. Check the answer")
   expect tab.texts(css(".key .badge")) == ["Found", "Found", "Found"]
 }
@@ -101,7 +87,7 @@ test "a rerun settles a faint band, but its absence doesn't overrule one" {
   set_time_limit(180s)
   tab = open_rerun(["WN316"])
   expect row_of(tab, "WN316") == "9+R2 011011110000110"
-  expect pairs(tab).has("WN316 and WN365 Identical 8 0")
+  expect pair_rows(tab).has("WN316 and WN365 Identical 8 0")
   size = tab.texts(css("#presence th"))[7]
   expect size.to_int() is some(643..=649)
   tab.click("WN316 at {size} bp: present")
@@ -146,7 +132,7 @@ test "doubted rungs on the rerun shorten only its own range" {
   }
 
   expect row_of(tab, "WN275") == "8+R2 101001011001100"
-  expect pairs(tab).has("WN275 and WN422 Identical 7 0")
+  expect pair_rows(tab).has("WN275 and WN422 Identical 7 0")
 }
 
 test "a rerun lane with no first lane, or in an empty well, is flagged and has the last row" {
@@ -154,24 +140,20 @@ test "a rerun lane with no first lane, or in an empty well, is flagged and has t
   tab = open_rerun(["WN511"])
   tab.click("WN511")
   tab.click("Remove lane")
-  expect rows(tab).size == 16 and rows(tab)[15].starts_with("WN511 R2 ")
+  expect table_rows(tab).size == 16 and table_rows(tab)[15].starts_with("WN511 R2 ")
   expect checks(tab) == ["lane R2"] and warning_of(tab, "WN511").contains("can't join")
   tab.click("Undo")
   tab.click("Rerun")
   tab.click("Lanes")
-  select_lane(tab, 3)
-  expect rows(tab).size == 17 and row_of(tab, "WN511") == "19+R2 001010011100100"
-  expect rows(tab)[16] == "Lane R3 R3 {"? ".repeat(15)}0 15 0" and checks(tab) == ["lane R3"]
-}
-
-fn files(tab: BrowserTab) -> List<(Text, List<Text>)> {
-  ["Export table", "Export pairs", "Export bands and notes"].map(button => exported(tab, button))
+  click_gel(tab, well_middle(3), 70)
+  expect table_rows(tab).size == 17 and row_of(tab, "WN511") == "19+R2 001010011100100"
+  expect table_rows(tab)[16] == "Lane R3 R3 {"? ".repeat(15)}0 15 0" and checks(tab) == ["lane R3"]
 }
 
 // Where each of the open run's marks is, and the picture down the middle of its second well.
 fn sight(tab: BrowserTab) -> (List<Text>, List<Int>) {
   marks = exported(tab, "Export bands and notes").1
-  (marks + tab.texts(css(".lane-number")), List.filled_by(12, i => glow_at(tab, 132, 200 + 31 * i)))
+  (marks + lane_numbers(tab), List.filled_by(12, i => glow_at(tab, 132, 200 + 31 * i)))
 }
 
 test "older saved work opens and can be rerun, and the rerun is kept, removed and brought back" {
@@ -185,7 +167,7 @@ test "older saved work opens and can be rerun, and the rerun is kept, removed an
   )
   tab.store(:local, "recent-gels", `{"opened":{"number":5,"quality":"typical"},"changed":[]}`)
   tab.visit("/")
-  expect rows(tab).size == 16 and row_of(tab, "NT332") == "10 {"?".repeat(15)}"
+  expect table_rows(tab).size == 16 and row_of(tab, "NT332") == "10 {"?".repeat(15)}"
   before = files(tab)
 
   rerun_plants(tab, ["NT332"])

@@ -2,8 +2,11 @@
 import ../rules/examples as small { with_rerun }
 import ../rules/scoring { Scoring }
 import ./assist { find_all_bands, label_references, outline_wells }
-import ./gel { Gel }
+import ./gel { Gel, GelId }
 import ./photo { Photo }
+
+// The gel that the page starts with.
+pub const gel_one = Gel(GelId { number: 1, quality: :typical })
 
 // What the page's three helping buttons leave.
 pub fn assisted(gel: Gel) -> Scoring {

@@ -6,7 +6,7 @@ import ../rules/lane { Lane, Outline }
 import ../rules/rerun { Run }
 import ../rules/scoring { Scoring }
 import ./answers
-import ./examples { assisted, rerun_of, scored }
+import ./examples { assisted, gel_one, rerun_of, scored }
 import ./gel { Gel, GelId, Number, Quality }
 import ./photo { Photo }
 import ./review { Flags, concerns_about, export_warnings, worth_rerunning }
@@ -34,8 +34,6 @@ fn changed(scoring: Scoring, run: Run, change: fn(edit Scoring)) -> Scoring {
   change(edit part)
   scoring.with_part(run, part)
 }
-
-const gel_one = Gel(GelId { number: 1, quality: :typical })
 
 test "a plant starts ticked if it has missing data, a flagged lane or no row" {
   // Lane 19 is smeared, so it's flagged, though it has no missing data.

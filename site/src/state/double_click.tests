@@ -1,13 +1,13 @@
 // What the second half of a double click does.
 import test_tabs { BrowserTab, css, wait }
-import ../driving { open_saved, open_scored, pairs_called, point_at }
-import ../gel/examples { assisted }
-import ../gel/gel { Gel, GelId }
+import ../driving { open_saved, open_scored, pairs_called, point_at, selected_mark }
+import ../gel/examples { assisted, gel_one }
 import ../rules/frame
 
 with test_tabs
 
-fn open_tidy(number: Int) -> BrowserTab {
+// A scored tidy gel, in a window that's too short to show both the gel and the table.
+fn open_on_laptop(number: Int) -> BrowserTab {
   tab = open_scored(number: number, quality: :tidy)
   tab.resize(1280, 900)
   tab
@@ -32,7 +32,7 @@ fn marks(tab: BrowserTab) -> Int { tab.count(css(".mark")) }
 
 test "a double click on a name only shows its lane, and a click a second later acts as usual" {
   set_time_limit(120s)
-  tab = open_tidy(6)
+  tab = open_on_laptop(6)
   scroll_to_foot(tab)
   click_twice(tab, css("#presence button", text: "RR183"))
   expect marks(tab) == 164 and pairs_called(tab, "Match with gaps").has("RR175 and RR288")
@@ -47,7 +47,7 @@ const fifteen_groups = "16 plants in 15 size groups, named by their sizes in bas
 
 test "a double click on a cell only shows its band" {
   set_time_limit(120s)
-  tab = open_tidy(30)
+  tab = open_on_laptop(30)
   scroll_to_foot(tab)
   click_twice(tab, "FA149 at 1010 bp: present")
   expect marks(tab) == 158 and tab.is_visible(fifteen_groups)
@@ -58,13 +58,13 @@ test "a double click on a cell only shows its band" {
 
 test "a double click on Cancel only closes its dialog, and one on the gel still marks a band" {
   set_time_limit(120s)
-  tab = open_tidy(30)
+  tab = open_on_laptop(30)
   tab.click("Another gel")
   click_twice(tab, "Cancel")
   expect tab.count(css("dialog")) == 0 and marks(tab) == 158 and tab.is_visible(fifteen_groups)
 
   tab.click("FA149 at 1010 bp: present")
-  place = tab.attribute(css(".mark.selected"), "transform") else panic("it's selected")
+  place = selected_mark(tab) else panic("it's selected")
   tab.click("Remove band")
   [x, y] = place[10..place.size - 1].words().list().filter_map(word => word.to_int())
     else panic("it's a translation")
@@ -72,7 +72,7 @@ test "a double click on Cancel only closes its dialog, and one on the gel still 
   click_here(tab)
   wait(150ms)
   click_here(tab)
-  expect marks(tab) == 158 and tab.attribute(css(".mark.selected"), "transform") == place
+  expect marks(tab) == 158 and selected_mark(tab) == place
 }
 
 // Each way that a click can bring something else under the pointer: by scrolling, by opening or
@@ -142,12 +142,10 @@ fn state_of(tab: BrowserTab) -> List<Text> {
   ]
 }
 
-const first_gel = Gel(GelId { number: 1, quality: :typical })
-
 test "whatever a click brings under the pointer, the rest of a double click does nothing" {
   set_time_limit(120s)
   shift = Shift.all[each(0..Shift.all.size)]
-  tab = open_saved(assisted(first_gel))
+  tab = open_saved(assisted(gel_one))
   (width, height) = each((1280, 900), (700, 700))
   tab.resize(width, height)
   tab.click("Bands")
@@ -171,7 +169,7 @@ fn after_closing(tab: BrowserTab) -> BrowserTab {
 test "a click is dropped only at that spot, within half a second" {
   set_time_limit(120s)
   (gap, depth, added) = each((480ms, 600, 0), (520ms, 600, 1), (150ms, 606, 0), (150ms, 630, 1))
-  tab = after_closing(open_saved(assisted(first_gel)))
+  tab = after_closing(open_saved(assisted(gel_one)))
   wait(gap)
   point_at(tab, 132, depth)
   click_here(tab)
@@ -180,7 +178,7 @@ test "a click is dropped only at that spot, within half a second" {
 
 test "a third click is dropped too, and a key still presses a button" {
   set_time_limit(120s)
-  tab = after_closing(open_saved(assisted(first_gel)))
+  tab = after_closing(open_saved(assisted(gel_one)))
   for _ in 0..2 {
     wait(150ms)
     click_here(tab)
@@ -192,7 +190,7 @@ test "a third click is dropped too, and a key still presses a button" {
 
 test "the second half of a double tap is dropped" {
   set_time_limit(120s)
-  tab = open_saved(assisted(first_gel))
+  tab = open_saved(assisted(gel_one))
   tab.click("Bands")
   tab.click("Another gel")
   wait(1s)
@@ -211,7 +209,7 @@ test "the second half of a double tap is dropped" {
 
 test "quick clicks on a control that stays where it is all count" {
   set_time_limit(120s)
-  tab = open_saved(assisted(first_gel))
+  tab = open_saved(assisted(gel_one))
   tab.click("WN122")
   wait(1s)
   click_twice(tab, "Next lane")

@@ -2,7 +2,7 @@
 // expect each step to have changed just what it should.
 import json { Json }
 import test_tabs { BrowserTab, css, open_tab }
-import ../driving { click_gel, drag_gel, open_saved, run_gel, start_over }
+import ../driving { click_gel, drag_gel, fail_lane, open_saved, run_gel, select_lane, start_over }
 import ../gel/gel { GelId }
 import ../rules/examples { small_scoring, with_rerun }
 import ../rules/lane { Mark, Outline }
@@ -87,8 +87,7 @@ test "each change to a lane is saved, touches nothing else, and is one step to u
   expect_lane_change(tab, edit past, 5, it => it.role = :reference(:pcr_marker))
   tab.type("Tolerance", "50")
   expect_change(tab, edit past, it => it.tolerance = 50)
-  click_gel(tab, 244, 200)
-  tab.click("This lane failed")
+  fail_lane(tab, 4)
   expect_lane_change(tab, edit past, 3, it => it.is_failed = true)
   tab.click("Previous lane")
   tab.click("Remove lane")
@@ -117,8 +116,7 @@ test "two tabs that score different gels each keep to their own" {
   other.click("Run this gel")
   other.click("Outline all")
   second = saved(other)[0]
-  click_gel(tab, 244, 200)
-  tab.click("This lane failed")
+  fail_lane(tab, 4)
 
   var first = small_scoring()
   first.change_lane(3, it => it.is_failed = true)
@@ -142,7 +140,7 @@ test "Undo and the selection are dropped just when something else has changed th
   set_time_limit(120s)
   tab = open_saved(small_scoring())
   other = open_tab("/")
-  click_gel(tab, 244, 200)
+  select_lane(tab, 4)
   for errand in Errand.all {
     tab.click("This lane failed")
     mine = saved(tab)[0]

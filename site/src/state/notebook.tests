@@ -1,5 +1,5 @@
 import test_tabs { BrowserTab, css, open_blank_tab, open_tab }
-import ../driving { click_gel, lane_names, run_gel }
+import ../driving { click_gel, lane_names, run_gel, select_lane }
 import ../rules/examples { lane_at, scoring_of, small_scoring }
 import ./first_release { old_notebook, old_scoring, old_sheet, open_old }
 
@@ -99,7 +99,7 @@ test "however a scoring is damaged, it's kept and reported, and no other gel is 
   var name = names[damaged - 1]
   if is_resaved {
     run_gel(tab, damaged)
-    click_gel(tab, 132, 24)
+    select_lane(tab, 2)
     name = "Resaved"
     tab.type("Name", name)
   }
@@ -138,7 +138,7 @@ fn started_gels(tab: BrowserTab) -> List<Text> { tab.texts(css("dialog .row butt
 
 test "a damaged gel counts as started, and one that's been cleared doesn't come back" {
   tab = open_old(spoil(three_gels(), "Second", :off_the_gel))
-  click_gel(tab, 132, 24)
+  select_lane(tab, 2)
   tab.click("Remove lane")
   run_gel(tab, 3)
   outline_well(tab, 76)
@@ -189,7 +189,7 @@ test "an old save is read whole, and its first change reaches another tab and ca
   set_time_limit(120s)
   tab = open_old(old_notebook([old_sheet(1, old_scoring(small_scoring(), 30))]))
   other = open_tab("/")
-  click_gel(other, 132, 24)
+  select_lane(other, 2)
   tab.click("Cedar")
   tab.click("This lane failed")
   var changed = small_scoring()

@@ -1,5 +1,5 @@
 import test_tabs { BrowserTab, css }
-import ../driving { click_gel, open_scored }
+import ../driving { click_gel, open_scored, select_lane }
 
 with test_tabs
 
@@ -14,7 +14,7 @@ test "the answer follows the scoring, whatever the lanes are called" {
   // Taking WN316's faint band for an absence tells it from its duplicate.
   click_gel(tab, 524, 319)
   tab.click("Remove band")
-  click_gel(tab, 468, 24)
+  select_lane(tab, 8)
   tab.type("Name", "Renamed")
   tab.click("This lane failed")
   expect outcomes(tab) == ["Hidden", "WN275 and WN422.", "Missed", "WN316 and WN365."]

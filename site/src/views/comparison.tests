@@ -1,7 +1,6 @@
 import test_tabs { BrowserTab, css }
-import ../driving { click_gel, open_saved, open_scored }
-import ../gel/examples as gels
-import ../gel/gel { Gel, GelId }
+import ../driving { fail_lane, open_saved, open_scored }
+import ../gel/examples as gels { gel_one }
 import ../rules/scoring { Scoring }
 import ../rules/examples { ladder_at, lane_at, scoring_of }
 
@@ -28,8 +27,7 @@ fn overlaps(tab: BrowserTab) -> Int {
 test "when groups crowd, each keeps its symbol, and no size overlaps another" {
   set_time_limit(120s)
   tab = open_scored()
-  click_gel(tab, 76, 24)
-  tab.click("This lane failed")
+  fail_lane(tab, 1)
   tab.type("Upper plant", "WN316 (lane 9)")
   tab.type("Lower plant", "WN365 (lane 10)")
   for width in [1280, 390] {
@@ -62,10 +60,7 @@ test "however close the groups, no sizes overlap, and those that both plants lac
 }
 
 // WN316 and WN365 are duplicates, and WN316 has been run again.
-fn with_wn316_rerun() -> Scoring {
-  gel = Gel(GelId { number: 1, quality: :typical })
-  gels.rerun_of(gel, gels.scored(gel), [9])
-}
+fn with_wn316_rerun() -> Scoring { gels.rerun_of(gel_one, gels.scored(gel_one), [9]) }
 
 // For each group, whether a strip has a bright band under its symbol.
 fn bands_in(tab: BrowserTab, strip: Int) -> Text {

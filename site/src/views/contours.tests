@@ -1,5 +1,5 @@
 import test_tabs { BrowserTab, css, open_tab, wait }
-import ../driving { click_gel, glow_at, open_scored }
+import ../driving { click_gel, glow_at, open_scored, selected_mark }
 
 with test_tabs
 
@@ -56,7 +56,7 @@ test "straightening levels the lines and the bands under them, and changes no re
   // A click finds the band that's drawn there, which is 40 pixels from where it really is.
   click_gel(tab, 76, row)
   expect tab.is_visible("100 bp") and tab.count(css(".mark")) == 174
-  expect tab.attribute(css(".mark.selected"), "transform") == "translate(52 {level})"
+  expect selected_mark(tab) == "translate(52 {level})"
 }
 
 test "straightening needs two references, and stops when they're gone" {

@@ -1,5 +1,7 @@
 import test_tabs { BrowserTab, css }
-import ../driving { click_gel, exported, lane_warning, open_saved, open_scored, toggle_rungs }
+import ../driving {
+  exported, lane_alerts, lane_warning, open_saved, open_scored, select_lane, toggle_rungs,
+}
 import ../rules/examples { ladder_at, lane_at, small_scoring }
 
 with test_tabs
@@ -62,8 +64,8 @@ test "a name can't run as a formula in a spreadsheet" {
 test "a flagged lane is exported with its warning, until it's said to have failed" {
   set_time_limit(120s)
   tab = open_scored()
-  click_gel(tab, 1084, 24)
-  [warning] = tab.texts(css("aside .alert")) else panic("WN511 is flagged")
+  select_lane(tab, 19)
+  [warning] = lane_alerts(tab) else panic("WN511 is flagged")
   (_, table) = exported(tab, "Export table")
   expect table[0].ends_with(" bp|warning") and table[1..16].all(row => row.ends_with("|"))
   expect table[16] == "WN511|19|0|0|0|0|0|0|0|0|0|0|0|0|1|0|0|{warning}"
@@ -79,7 +81,7 @@ fn warnings_shown(tab: BrowserTab) -> (Map<Text, Text>, List<Text>) {
   for _ in 0..tab.count(css(".lane")) {
     tab.press("]")
     lane = tab.texts(css("aside h2"))[0].lower_ascii()
-    warning = tab.texts(css("aside .alert")).first() else continue
+    warning = lane_alerts(tab).first() else continue
     warnings[lane] = warning
     if tab.value("Contains") != "" { references.push(lane) }
   }
@@ -119,16 +121,16 @@ test "a ladder with doubted rungs is flagged, on the page and in the files, and 
   tab = open_scored()
   toggle_rungs(tab, ["1000", "900", "800", "700", "600", "500", "400", "300", "200"])
   expect tab.texts(lane_warning()) == ["Before you rely on these results, check lane 7, lane 19."]
-  expect tab.texts(css("aside .alert")) == [
+  expect lane_alerts(tab) == [
     "The marks for 1000, 900, 800, 700, 600, 500, 400, 300 and 200 bp are uncertain, so those sizes are placed from the other references. Confirm them if you can.",
   ]
-  click_gel(tab, 468, 24)
+  select_lane(tab, 8)
   expect tab.texts(css(".band")).filter(size => size != "No size").last() == "229"
 
   check = "Check reference lane 7."
   pair = exported(tab, "Export pairs").1.first_where(row => row.starts_with("WN275|8|WN422|12|"))
   expect pair is some(row) and row.contains("|Identical|") and row.ends_with("|0|{check}|{check}")
-  click_gel(tab, 1084, 24)
-  [warning] = tab.texts(css("aside .alert")) else panic("WN511 is flagged")
+  select_lane(tab, 19)
+  [warning] = lane_alerts(tab) else panic("WN511 is flagged")
   expect exported(tab, "Export table").1[16].ends_with("|{warning} {check}")
 }

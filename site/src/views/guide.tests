@@ -1,9 +1,9 @@
 import test_tabs { BrowserTab, css, open_tab }
-import ../driving { click_gel, lane_warning, open_scored }
+import ../driving {
+  click_gel, fail_lane, headline, lane_warning, open_scored, select_lane, statuses,
+}
 
 with test_tabs
-
-fn statuses(tab: BrowserTab) -> List<Text> { tab.texts(css("[aria-label=Steps] small")) }
 
 fn current_step(tab: BrowserTab) -> List<Text> { tab.texts(css("[aria-current=step] strong")) }
 
@@ -39,7 +39,7 @@ test "Next doubt visits each faint band and doubtful lane, and goes round" {
 
 test "settling a doubt takes it off the list" {
   tab = open_scored()
-  click_gel(tab, 1084, 24)
+  select_lane(tab, 19)
   expect tab.has_text(css("aside .alert"), "far fewer bands than usual")
   expect tab.count(css(".lane.selected .concern")) == 1
   tab.click("This lane failed")
@@ -51,18 +51,13 @@ test "settling a doubt takes it off the list" {
 
 test "labeling references isn't done while none of them can be used" {
   tab = open_scored()
-  for x in [76, 412, 804, 1140] {
-    click_gel(tab, x, 24)
-    tab.click("This lane failed")
-  }
-
+  for number in [1, 7, 14, 20] { fail_lane(tab, number) }
   expect current_step(tab) == ["Label references"] and tab.is_visible("No results yet")
 }
 
 test "a failed lane's faint bands are no longer doubts" {
   tab = open_scored()
-  click_gel(tab, 300, 24)
-  tab.click("This lane failed")
+  fail_lane(tab, 5)
   expect statuses(tab)[3] == "8 bands, 1 lane"
 }
 
@@ -73,9 +68,9 @@ test "a lane that's marked by hand, all but its faint band, is a doubt until tha
   tab.click("Outline all")
   for depth in [223, 245, 292, 343, 368, 502, 524] { click_gel(tab, 524, depth) }
   for button in ["Find bands", "Label ladders"] { tab.click(button) }
-  expect tab.texts(css("a[href='#results']")) == ["1 possible duplicate"]
+  expect headline(tab) == ["1 possible duplicate"]
   expect tab.texts(lane_warning()) == ["Before you rely on these results, check lane 9, lane 19."]
   tab.click("Find in this lane")
-  expect tab.texts(css("a[href='#results']")) == ["2 possible duplicates"]
+  expect headline(tab) == ["2 possible duplicates"]
   expect tab.texts(lane_warning()) == ["Before you rely on these results, check lane 19."]
 }

@@ -1,5 +1,5 @@
 import test_tabs { BrowserTab, css, open_tab, role }
-import ../driving { begin_drag, click_gel, open_saved }
+import ../driving { begin_drag, click_gel, open_saved, selected_mark }
 import ../rules/examples { small_scoring }
 
 with test_tabs
@@ -74,7 +74,7 @@ test "with no mouse, an outline is adjusted, and a band is marked where the page
   tab.press_in("Outline all", "enter")
   press_all(tab, ["]", "]", ".", "<", "<", "a", "shift+k"])
   expect tab.count(css(".mark.uncertain")) == 1
-  expect tab.attribute(css(".mark.selected"), "transform") == "translate(109 407)"
+  expect selected_mark(tab) == "translate(109 407)"
   expect tab.attribute(css(".lane.selected .outline"), "width") == "46"
 }
 

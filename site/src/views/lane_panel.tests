@@ -1,5 +1,5 @@
 import test_tabs { BrowserTab, css, open_tab }
-import ../driving { click_gel, lane_names, number_in }
+import ../driving { click_gel, lane_alerts, lane_names, number_in }
 
 with test_tabs
 
@@ -38,7 +38,7 @@ test "the wrong ladder isn't used, and the page says why" {
   )
   expect band_labels(tab).all(label => label == "No size")
   tab.type("Contains", "A plant")
-  expect tab.texts(css("aside .alert"))
+  expect lane_alerts(tab)
     == ["The loading sheet has a ladder here, but it's being scored as a plant."]
 }
 

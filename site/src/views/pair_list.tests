@@ -1,27 +1,24 @@
 import test_tabs { BrowserTab, css, open_tab }
 import ../driving {
-  click_gel, exported, lane_link, lane_warning, open_saved, open_scored, score, toggle_rungs,
+  click_gel, exported, headline, lane_alerts, lane_link, lane_warning, open_saved, open_scored,
+  pair_rows, remove_lanes, score, toggle_rungs,
 }
 import ../rules/examples { small_scoring }
 
 with test_tabs
 
-fn rows(tab: BrowserTab) -> List<Text> { tab.texts(css("#pairs tbody tr")) }
-
 fn symbols(tab: BrowserTab) -> Text { tab.texts(css(".symbol")).join("") }
-
-fn headline(tab: BrowserTab) -> List<Text> { tab.texts(css("a[href='#results']")) }
 
 test "the pairs are listed by their evidence, and a failed lane's only on request" {
   tab = open_saved(small_scoring())
-  expect rows(tab) == [
+  expect pair_rows(tab) == [
     "Ash and Birch Identical 2 0",
     "Ash and Cedar Match with gaps 1 1",
     "Birch and Cedar Match with gaps 1 1",
   ]
   expect headline(tab) == ["3 possible duplicates"]
   tab.click("Show 4 pairs with too little data to compare")
-  expect rows(tab).size == 7 and rows(tab)[6] == "Lane 5 and Elm Too little data 0 3"
+  expect pair_rows(tab).size == 7 and pair_rows(tab)[6] == "Lane 5 and Elm Too little data 0 3"
 }
 
 test "any two plants can be compared, group by group" {
@@ -40,23 +37,18 @@ test "any two plants can be compared, group by group" {
 test "the comparison keeps its plants when another lane is removed, and survives losing its own" {
   tab = open_saved(small_scoring())
   tab.click("Birch and Cedar")
-  click_gel(tab, 132, 24)
-  tab.click("Remove lane")
+  remove_lanes(tab, [2])
   expect symbols(tab) == "=?·"
-  for x in [188, 244, 300] {
-    click_gel(tab, x, 24)
-    tab.click("Remove lane")
-  }
-
+  remove_lanes(tab, [3, 4, 5])
   expect tab.is_visible("No results yet") and headline(tab) == []
 }
 
 test "confirming a faint band turns a match with gaps into an identical pair" {
   tab = open_scored()
-  expect rows(tab).has("WN316 and WN365 Match with gaps 7 1")
+  expect pair_rows(tab).has("WN316 and WN365 Match with gaps 7 1")
   click_gel(tab, 524, 319)
   tab.click("Certain")
-  expect rows(tab).has("WN316 and WN365 Identical 8 0")
+  expect pair_rows(tab).has("WN316 and WN365 Identical 8 0")
 }
 
 // How green a strip is, halfway across, under the symbol for one group.
@@ -83,10 +75,11 @@ test "an outline that's dragged to another well doesn't quietly name the wrong d
   score(tab)
   expect tab.texts(lane_warning()) == ["Before you rely on these results, check lane 8, lane 19."]
   tab.click(lane_link("lane 8"))
-  expect tab.texts(css("aside .alert"))
+  expect lane_alerts(tab)
     == ["The loading sheet has WN275 here, but this lane has another well's name."]
   tab.type("Name", "WN275")
-  expect rows(tab)[0] == "WN275 and WN422 Identical 7 0" and tab.count(css("aside .alert")) == 0
+  expect pair_rows(tab)[0] == "WN275 and WN422 Identical 7 0"
+    and tab.count(css("aside .alert")) == 0
 }
 
 // Only FA329 has a band at 200 bp. FA409 and FA411 each have one above 2000 bp.
@@ -94,8 +87,8 @@ test "plants aren't identical while doubted rungs hide the band that tells them 
   set_time_limit(120s)
   tab = open_scored(number: 2)
   toggle_rungs(tab, ["300", "150"])
-  expect rows(tab).has("FA299 and FA329 Match with gaps 4 0")
-  expect rows(tab).size == 5 and not rows(tab).any(row => row.contains("Identical"))
+  expect pair_rows(tab).has("FA299 and FA329 Match with gaps 4 0")
+  expect pair_rows(tab).size == 5 and not pair_rows(tab).any(row => row.contains("Identical"))
   (_, file) = exported(tab, "Export pairs")
   expect file.any(
     row => row.starts_with("FA299|")
@@ -111,14 +104,14 @@ test "plants aren't identical while doubted rungs hide the band that tells them 
 
   toggle_rungs(tab, ["300?", "150?"])
   expect tab.texts(css("figure .badge")) == ["Different"] and tab.count(css("figure p")) == 1
-  expect not rows(tab).any(row => row.starts_with("FA299 and FA329"))
-  expect rows(tab).any(row => row.starts_with("FA409 and FA411 Identical"))
+  expect not pair_rows(tab).any(row => row.starts_with("FA299 and FA329"))
+  expect pair_rows(tab).any(row => row.starts_with("FA409 and FA411 Identical"))
 }
 
 test "a doubted top rung unsettles only the pairs with a mark above the range" {
   set_time_limit(120s)
   tab = open_scored(number: 8)
   toggle_rungs(tab, ["2000"])
-  expect rows(tab).any(row => row.starts_with("WN204 and WN248 Match with gaps"))
-  expect rows(tab).any(row => row.starts_with("WN352 and WN363 Identical"))
+  expect pair_rows(tab).any(row => row.starts_with("WN204 and WN248 Match with gaps"))
+  expect pair_rows(tab).any(row => row.starts_with("WN352 and WN363 Identical"))
 }

@@ -1,5 +1,7 @@
 import test_tabs { BrowserTab, css, open_tab, wait }
-import ../driving { click_gel, lane_link, lane_warning, open_saved, open_scored, shares }
+import ../driving {
+  click_gel, headline, lane_link, lane_warning, open_saved, open_scored, shares, table_rows,
+}
 import ../gel/examples as gels
 import ../gel/gel { Gel, GelId }
 import ../rules/examples { ladder_at, lane_at, scoring_of, small_scoring, with_rerun }
@@ -7,14 +9,12 @@ import ../state/first_release { old_notebook, old_scoring, old_sheet, open_old }
 
 with test_tabs
 
-fn rows(tab: BrowserTab) -> List<Text> { tab.texts(css("#presence tbody tr:not(.shares)")) }
-
 fn headings(tab: BrowserTab) -> Text { tab.texts(css("#presence th")).join(" ") }
 
 test "the table has each plant's calls and totals, and no row for the reference" {
   tab = open_saved(small_scoring())
   expect headings(tab) == "Plant Lane 794 400 200 Present Missing Unique"
-  expect rows(tab) == [
+  expect table_rows(tab) == [
     "Ash 2 1 1 0 2 0 0",
     "Birch 3 1 1 0 2 0 0",
     "Cedar 4 1 ? 0 1 1 0",
@@ -30,7 +30,7 @@ test "a tighter tolerance splits a group, and Undo joins it again" {
   tab = open_saved(scoring)
   tab.type("Tolerance", "25")
   expect headings(tab) == "Plant Lane 800 778 400 200 Present Missing Unique"
-  expect rows(tab)[1] == "Birch 3 0 1 1 0 2 0 0" and tab.is_visible("Group sizes within 2.5%")
+  expect table_rows(tab)[1] == "Birch 3 0 1 1 0 2 0 0" and tab.is_visible("Group sizes within 2.5%")
   tab.click("Undo")
   expect headings(tab) == "Plant Lane 789 400 200 Present Missing Unique"
     and tab.value("Tolerance") == "30"
@@ -42,17 +42,17 @@ test "a cell says why it's missing, and leads to its band even when the table is
   tab.click("Cedar at 400 bp: missing, because the band is uncertain")
   expect tab.value("Name") == "Cedar" and tab.value("Note") == "faint, \"maybe\" dust"
   tab.click("Certain")
-  expect rows(tab).has("Cedar 4 1 1 0 2 0 0")
+  expect table_rows(tab).has("Cedar 4 1 1 0 2 0 0")
 }
 
 test "a smeared lane's gaps count as absences until it's said to have failed" {
   tab = open_scored()
-  expect rows(tab)[15] == "WN511 19 0 0 0 0 0 0 0 0 0 0 0 0 1 0 0 1 0 0"
+  expect table_rows(tab)[15] == "WN511 19 0 0 0 0 0 0 0 0 0 0 0 0 1 0 0 1 0 0"
   expect tab.texts(lane_warning()) == ["Before you rely on these results, check lane 19."]
   tab.click(lane_link("lane 19"))
   tab.click("This lane failed")
   expect tab.count(css("#results .alert")) == 0
-  expect rows(tab)[15] == "WN511 failed 19 ? ? ? ? ? ? ? ? ? ? ? ? ? ? ? 0 15 0"
+  expect table_rows(tab)[15] == "WN511 failed 19 ? ? ? ? ? ? ? ? ? ? ? ? ? ? ? 0 15 0"
 }
 
 test "with nothing to show, the page says what's needed" {
@@ -77,7 +77,7 @@ test "every kind of missing data is drawn and read out as missing, and never as 
     failed,
   ]))
 
-  expect rows(tab)
+  expect table_rows(tab)
     == ["A 2 0 1 1 0 0", "B 3 ? 1 1 1 0", "C 4 ? 1 1 1 0", "D 5 ? ? 0 2 0", "E failed 6 ? ? 0 2 0"]
   expect tab.texts(css("#presence .absent")) == ["0"]
   expect tab.texts(css("#presence .present")) == ["1", "1", "1"]
@@ -101,17 +101,17 @@ test "a stray click in an unmarked lane doesn't turn its missing data into absen
     lane_at(132, [], name: "A"),
     lane_at(188, [300], name: "B"),
   ]))
-  expect rows(tab)[0] == "A 2 ? 0 1 0"
+  expect table_rows(tab)[0] == "A 2 ? 0 1 0"
   tab.click("Bands")
   click_gel(tab, 132, 150)
-  expect rows(tab)[0] == "A 2 ? ? 0 2 0"
+  expect table_rows(tab)[0] == "A 2 ? ? 0 2 0"
 }
 
 test "a scoring that was saved at 0.5% opens at 2.5%, and the slider goes no lower" {
   set_time_limit(120s)
   scoring = gels.assisted(Gel(GelId { number: 1, quality: :typical }))
   tab = open_old(old_notebook([old_sheet(1, old_scoring(scoring, 5))]))
-  expect tab.texts(css("a[href='#results']")) == ["2 possible duplicates"]
+  expect headline(tab) == ["2 possible duplicates"]
   expect tab.is_visible("Group sizes within 2.5%") and tab.count(css(".mark")) == 174
   tab.press_in("Tolerance", "left")
   expect tab.value("Tolerance") == "25" and tab.attribute("Tolerance", "min") == "25"
@@ -144,7 +144,7 @@ test "a plant's two lanes share a row whichever run is open, and a conflict stan
   tab = with_second_run()
   for run in ["First run", "Rerun"] {
     tab.click(run)
-    expect rows(tab) == [
+    expect table_rows(tab) == [
       "Ash 2+R2 1 ? ? 1 2 0",
       "Birch 3 1 1 0 2 0 0",
       "Cedar 4+R3 1 1 0 2 0 0",
@@ -217,15 +217,15 @@ test "Unique counts the bands that every other plant is known to lack, and sorts
   ]))
 
   (a, b, c) = ("A 2 1 1 0 0 0 2 0 1", "B 3 0 1 1 1 1 4 0 2", "C 4 0 1 0 ? 0 1 1 0")
-  expect rows(tab) == [a, b, c]
+  expect table_rows(tab) == [a, b, c]
   for order in [[c, a, b], [b, a, c], [a, b, c]] {
     tab.click("Unique")
-    expect rows(tab) == order.map(row => Text(row))
+    expect table_rows(tab) == order.map(row => Text(row))
   }
 
   tab.click("C at 200 bp: missing, because the band is uncertain")
   tab.click("Remove band")
-  expect rows(tab)[1] == "B 3 0 1 1 1 1 4 0 3"
+  expect table_rows(tab)[1] == "B 3 0 1 1 1 1 4 0 3"
 }
 
 test "all of a whole gel's columns fit a laptop's window" {

@@ -1,6 +1,7 @@
 import test_tabs { BrowserTab, css, open_tab }
 import ../driving {
-  click_gel, drag_gel, glow_at, lane_names, rerun_plants, run_gel, score, start_over, ticked,
+  click_gel, drag_gel, glow_at, lane_names, lane_numbers, rerun_plants, run_gel, score, start_over,
+  statuses, ticked,
 }
 import ../gel/gel { Gel, GelId }
 import ../rules/examples { choice_of }
@@ -12,8 +13,6 @@ fn open_run(tab: BrowserTab) -> List<Text> {
   if tab.texts(css("[role=tab]")) == ["First run"] { return [] }
   tab.texts(css("[role=tab][aria-selected=true]"))
 }
-
-fn numbers(tab: BrowserTab) -> Text { tab.texts(css(".lane-number")).join(" ") }
 
 fn saved(tab: BrowserTab) -> Text { tab.stored(:local, "gel-scoring/1/typical") else "" }
 
@@ -45,19 +44,17 @@ test "each run has its own picture, loading sheet, lanes and steps" {
   bright_rung = again.depth_of(500.0, 76.0).to_int_clamped()
   expect glow_at(tab, 76, bright_rung) > 200 and lane_names(tab) == []
   score(tab)
-  expect numbers(tab) == "R1 R2 R3 R7 R14 R20"
+  expect lane_numbers(tab).join(" ") == "R1 R2 R3 R7 R14 R20"
 
   // Neither plant has a lane on the first run to join.
-  expect tab.texts(css("[aria-label=Steps] small"))
-    == ["6 of 6 wells", "60 marked", "4 in use, 100–1500 bp", "0 bands, 2 lanes"]
+  expect statuses(tab) == ["6 of 6 wells", "60 marked", "4 in use, 100–1500 bp", "0 bands, 2 lanes"]
   tab.click("Next doubt")
   expect tab.texts(css("aside h2")) == ["Lane R2"]
   tab.click("First run")
-  expect numbers(tab) == "2"
+  expect lane_numbers(tab).join(" ") == "2"
     and glow_at(tab, 76, bright_rung) < 60
     and tab.is_visible("Loading sheet")
-  expect tab.texts(css("[aria-label=Steps] small"))[..3]
-    == ["1 of 20 wells", "0 marked", "None in use"]
+  expect statuses(tab)[..3] == ["1 of 20 wells", "0 marked", "None in use"]
 }
 
 test "a click finds the rerun's own band, and Straighten levels the rerun's own ladders" {
@@ -133,7 +130,7 @@ test "a rerun that another tab makes isn't replaced, and one that it removes is 
   expect tab.count(css("dialog")) == 0
   tab.click("Rerun")
   other.click("Outline all")
-  expect open_run(tab) == ["Rerun"] and numbers(tab) == "R1 R2 R7 R14 R20"
+  expect open_run(tab) == ["Rerun"] and lane_numbers(tab).join(" ") == "R1 R2 R7 R14 R20"
   driving.begin_drag(tab, (132, 200), (140, 200))
   other.click("Remove rerun")
   other.click("Remove the rerun")

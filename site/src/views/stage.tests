@@ -1,5 +1,8 @@
 import test_tabs { BrowserTab, css, open_tab, wait }
-import ../driving { begin_drag, click_gel, drag_gel, exported, lane_names, number_in, point_at }
+import ../driving {
+  begin_drag, click_gel, drag_gel, exported, lane_names, lane_numbers, number_in, point_at,
+  select_lane, selected_mark,
+}
 
 with test_tabs
 
@@ -67,8 +70,6 @@ test "work outlasts a reload, and Undo can't erase another tab's" {
   tab.reload()
   expect lane_names(tab) == ["Ladder", "WN122"]
 }
-
-fn selected_mark(tab: BrowserTab) -> Text? { tab.attribute(css(".mark.selected"), "transform") }
 
 // The second well's lane has bands at the depths 235 and 280, and a faint one at 500.
 fn ready_to_mark() -> BrowserTab {
@@ -158,8 +159,6 @@ test "a hand that shakes during a click doesn't move the mark" {
   expect before is not none and selected_mark(tab) == before
 }
 
-fn lane_numbers(tab: BrowserTab) -> List<Text> { tab.texts(css(".lane-number")) }
-
 test "when wells are skipped, the lanes still have the loading sheet's numbers" {
   set_time_limit(120s)
   tab = open_tab("/")
@@ -167,7 +166,7 @@ test "when wells are skipped, the lanes still have the loading sheet's numbers" 
   for button in ["Find bands", "Label ladders"] { tab.click(button) }
   expect lane_numbers(tab) == ["1", "7", "8", "12", "14", "20"]
   expect exported(tab, "Export pairs").1[1..] == ["WN275|8|WN422|12|Identical|7|7|0||"]
-  click_gel(tab, 468, 24)
+  select_lane(tab, 8)
   tab.type("Name", "")
   expect tab.is_visible("Lane 8 and WN422")
 
