@@ -257,7 +257,7 @@ only calls that don't panic.
 - Unique bands are ruled out just when the table has no `?`, none is unique, and no plant has a mark
   beyond a shortened end.
 - That the page shows these for the current table, in the right column, row and sentence, with
-  either run open and in any order, is only tested. site/src/rarity.tests and maybe_unique.tests have
+  either run open and in any order, is only tested. site/src/shares.tests and views/unique_bands.tests have
   cases from end to end.
 
 **Harms that can't happen,** which are in rules/harms.stet

@@ -1,9 +1,6 @@
 // Doubting a ladder's mark on a gel that has a rerun, from end to end.
 import test_tabs { BrowserTab, css }
-import ./driving {
-  exported, fail_lane, lane_alerts, open_scored, pairs_called, rerun_ticked, row_of, select_lane,
-  selected_mark, sentences, shares, table_rows, toggle_rungs,
-}
+import ./driving { exported, fail_lane, lane_alerts, open_scored, pairs_called, rerun_ticked, row_of, select_lane, selected_mark, sentences, shares, table_rows, toggle_rungs }
 
 with test_tabs
 

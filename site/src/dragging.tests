@@ -1,8 +1,6 @@
 // Dragging a mark near its band, from end to end.
 import test_tabs { BrowserTab, css }
-import ./driving {
-  click_gel, drag_gel, files, number_in, open_scored, pairs_called, select_lane, sentences,
-}
+import ./driving { click_gel, drag_gel, files, number_in, open_scored, pairs_called, select_lane, sentences }
 import ./rules/frame { well_middle }
 
 with test_tabs

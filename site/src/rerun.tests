@@ -1,11 +1,7 @@
 // Reruns from end to end, as she would make them. These are the seven cases that were asked for.
 import json
 import test_tabs { BrowserTab, css, open_blank_tab }
-import ./driving {
-  click_gel, doubtful_plants, exported, fail_lane, files, glow_at, lane_link, lane_numbers,
-  open_rerun, open_scored, pair_rows, rerun_plants, row_of, run_gel, score, select_lane, start_over,
-  table_rows, ticked, toggle_rungs,
-}
+import ./driving { click_gel, doubtful_plants, exported, fail_lane, files, glow_at, lane_link, lane_numbers, open_rerun, open_scored, pair_rows, rerun_plants, row_of, run_gel, score, select_lane, start_over, table_rows, ticked, toggle_rungs }
 import ./gel/examples { scored }
 import ./gel/gel { Gel, GelId }
 import ./rules/frame { well_middle }

@@ -1,3 +1,5 @@
+import codec
+import sha256
 import test_tabs { BrowserTab, css }
 import ../driving {
   exported, lane_alerts, lane_warning, open_saved, open_scored, select_lane, toggle_rungs,
@@ -52,6 +54,18 @@ test "the bands are exported with their notes, and with no size where they have 
   expect rows[5] == "Birch|3|650|||certain; beyond the references||{birch}"
   expect rows[7] == `Cedar|4|400|400|400|uncertain|faint, "maybe" dust|` + cedar
   expect rows[10] == "Elm|6|500|||failed lane||{ladder_check}"
+}
+
+test "a whole gel's three files are the same every time, byte for byte" {
+  set_time_limit(120s)
+  tab = open_scored(number: 30, quality: :tidy)
+  for _ in 0..2 { tab.click("Unique") }  // Sorting the table doesn't sort its file.
+  for button in ["Export table", "Export pairs", "Export bands and notes"] { tab.click(button) }
+  expect tab.downloads().map(file => codec.hex(sha256.sha256(file.body))) == [
+    "e27e972c5ecd4eaad3a49c0ab45912b2dbedeaf7919eb1539a7099d3b76f34cd",
+    "f60326dc56887cc30812b75653a55576ea0b50da0e15f8a7a36e3823e110d6d8",
+    "5486176db0b636fc0352d87a38ef1a08fe58518e254f6d58afbacb4ee5458544",
+  ]
 }
 
 test "a name can't run as a formula in a spreadsheet" {

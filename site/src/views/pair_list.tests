@@ -1,8 +1,5 @@
 import test_tabs { BrowserTab, css, open_tab }
-import ../driving {
-  click_gel, exported, headline, lane_alerts, lane_link, lane_warning, open_saved, open_scored,
-  pair_rows, remove_lanes, score, toggle_rungs,
-}
+import ../driving { click_gel, exported, headline, lane_alerts, lane_link, lane_warning, open_saved, open_scored, pair_rows, remove_lanes, score, toggle_rungs }
 import ../rules/examples { small_scoring }
 
 with test_tabs

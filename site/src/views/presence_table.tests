@@ -1,6 +1,6 @@
 import test_tabs { BrowserTab, css, open_tab, wait }
 import ../driving {
-  click_gel, headline, lane_link, lane_warning, open_saved, open_scored, shares, table_rows,
+  click_gel, headline, lane_link, lane_warning, open_saved, open_scored, table_rows,
 }
 import ../gel/examples as gels
 import ../gel/gel { Gel, GelId }
@@ -189,43 +189,6 @@ test "a certain band that's in conflict isn't said to count as present" {
   expect tab.is_visible("Counts as present in the 794 bp group.")
   tab.press("j")
   expect tab.is_visible("Counts as missing data in the 400 bp group.")
-}
-
-test "the shares leave out missing data, and stay at the foot in every order" {
-  tab = open_saved(small_scoring())
-  expect shares(tab) == "Share 100% 67% 25%"
-  for heading in ["Plant", "Plant", "Lane", "Lane", "Present", "Present", "Missing", "Missing"] {
-    tab.click(heading)
-    expect shares(tab) == "Share 100% 67% 25%"
-  }
-}
-
-test "a group that no plant has data for has no share" {
-  var doubtful = lane_at(132, [300, 400])
-  doubtful.set_uncertain(1, true)
-  expect shares(open_saved(scoring_of([ladder_at(76), doubtful]))) == "Share 100% ?"
-}
-
-test "Unique counts the bands that every other plant is known to lack, and sorts" {
-  var doubtful = lane_at(244, [300, 500], name: "C")
-  doubtful.set_uncertain(1, true)
-  tab = open_saved(scoring_of([
-    ladder_at(76),
-    lane_at(132, [200, 300], name: "A"),
-    lane_at(188, [300, 400, 500, 600], name: "B"),
-    doubtful,
-  ]))
-
-  (a, b, c) = ("A 2 1 1 0 0 0 2 0 1", "B 3 0 1 1 1 1 4 0 2", "C 4 0 1 0 ? 0 1 1 0")
-  expect table_rows(tab) == [a, b, c]
-  for order in [[c, a, b], [b, a, c], [a, b, c]] {
-    tab.click("Unique")
-    expect table_rows(tab) == order.map(row => Text(row))
-  }
-
-  tab.click("C at 200 bp: missing, because the band is uncertain")
-  tab.click("Remove band")
-  expect table_rows(tab)[1] == "B 3 0 1 1 1 1 4 0 3"
 }
 
 test "all of a whole gel's columns fit a laptop's window" {
