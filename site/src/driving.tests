@@ -179,6 +179,8 @@ pub fn lane_warning() -> Text { css("[aria-label=Duplicates] .alert") }
 
 pub fn lane_link(label: Str) -> Text { css("[aria-label=Duplicates] .alert button", text: label) }
 
+pub fn table_headings(tab: BrowserTab) -> Text { tab.texts(css("#presence th")).join(" ") }
+
 // The plants' rows of the presence table.
 pub fn table_rows(tab: BrowserTab) -> List<Text> {
   tab.texts(css("#presence tbody tr:not(.shares)"))

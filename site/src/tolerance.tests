@@ -1,10 +1,26 @@
-// The lowest tolerance, from end to end.
+// The tolerance: its slider, its lowest setting, and saves that have a finer one.
 import json
 import test_tabs { BrowserTab, css, open_blank_tab }
-import ./driving { open_scored, pairs_called, sentences }
+import ./driving {
+  headline, open_saved, open_scored, pairs_called, sentences, table_headings, table_rows,
+}
+import ./gel/examples as gels { assisted, gel_one }
 import ./rules/examples { small_scoring, with_rerun }
+import ./state/first_release { old_notebook, old_scoring, old_sheet, open_old }
 
 with test_tabs
+
+test "a tighter tolerance splits a group, and Undo joins it again" {
+  var scoring = small_scoring()
+  scoring.change_lane(2, birch => birch.move_mark(0, 304))
+  tab = open_saved(scoring)
+  tab.type("Tolerance", "25")
+  expect table_headings(tab) == "Plant Lane 800 778 400 200 Present Missing Unique"
+  expect table_rows(tab)[1] == "Birch 3 0 1 1 0 2 0 0" and tab.is_visible("Group sizes within 2.5%")
+  tab.click("Undo")
+  expect table_headings(tab) == "Plant Lane 789 400 200 Present Missing Unique"
+    and tab.value("Tolerance") == "30"
+}
 
 fn open_at_lowest(number: Int) -> BrowserTab {
   tab = open_scored(number: number, quality: :tidy)
@@ -47,4 +63,14 @@ test "a scoring that was saved with less opens at 2.5%, with its rerun and its n
   tab.type("Tolerance", "50")
   scoring.tolerance = 50
   expect tab.stored(:local, key) == json.encode(scoring)
+}
+
+test "a scoring that was saved at 0.5% opens at 2.5%, and the slider goes no lower" {
+  set_time_limit(120s)
+  scoring = assisted(gel_one)
+  tab = open_old(old_notebook([old_sheet(1, old_scoring(scoring, 5))]))
+  expect headline(tab) == ["2 possible duplicates"]
+  expect tab.is_visible("Group sizes within 2.5%") and tab.count(css(".mark")) == 174
+  tab.press_in("Tolerance", "left")
+  expect tab.value("Tolerance") == "25" and tab.attribute("Tolerance", "min") == "25"
 }

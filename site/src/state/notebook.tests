@@ -1,3 +1,4 @@
+// Saved work: reloads, old saves, damaged ones and full storage.
 import test_tabs { BrowserTab, css, open_blank_tab, open_tab }
 import ../driving { click_gel, lane_names, run_gel, select_lane }
 import ../rules/examples { lane_at, scoring_of, small_scoring }
@@ -20,6 +21,34 @@ fn state_of(tab: BrowserTab, number: Int) -> (Text, Int, Bool) {
   run_gel(tab, number)
   has_notice = notices(tab).any(notice => notice.contains("couldn't be read"))
   (lane_names(tab).join(" "), tab.count(css(".mark")), has_notice)
+}
+
+test "work outlasts a reload, and Undo can't erase another tab's" {
+  tab = open_tab("/")
+  click_gel(tab, 76, 70)
+  other = open_tab("/")
+  click_gel(other, 132, 70)
+  expect lane_names(tab) == ["Ladder", "WN122"] and tab.is_disabled("Undo")
+  tab.reload()
+  expect lane_names(tab) == ["Ladder", "WN122"]
+}
+
+test "saved lanes that overlap aren't loaded, and the page says so" {
+  tab = open_blank_tab()
+  lanes = `[{"outline":{"left":50,"right":100}},{"outline":{"left":90,"right":140}}]`
+  sheet = `{"id":{"number":1,"quality":"typical"},"scoring":{"lanes":` + lanes + "}}"
+  tab.store(:local, "gel-notebook", `{"sheets":[` + sheet + "]}")
+  tab.visit("/")
+  expect lane_names(tab) == [] and tab.has_text(css(".alert"), "couldn't be read")
+}
+
+test "saved marks that are out of order aren't loaded, since a ladder's would get the wrong sizes" {
+  tab = open_blank_tab()
+  lanes = `[{"outline":{"left":50,"right":100},"marks":[{"depth":300},{"depth":200}]}]`
+  sheet = `{"id":{"number":1,"quality":"typical"},"scoring":{"lanes":` + lanes + "}}"
+  tab.store(:local, "gel-notebook", `{"sheets":[` + sheet + "]}")
+  tab.visit("/")
+  expect lane_names(tab) == [] and tab.has_text(css(".alert"), "couldn't be read")
 }
 
 test "with one gel's scoring damaged, the others open and save, and it starts blank" {
@@ -158,6 +187,14 @@ test "if damage hides whose a scoring is, the gels that have none say so" {
 test "the old notebook opens at the gel that was last open" {
   tab = open_old(three_gels().replace(`"last_opened":{"number":1`, `"last_opened":{"number":3`))
   expect lane_names(tab) == ["Third"]
+}
+
+test "scoring goes on when the browser's storage is full" {
+  tab = open_tab("/")
+  tab.set_storage_full(true)
+  click_gel(tab, 76, 70)
+  click_gel(tab, 132, 70)
+  expect lane_names(tab) == ["Ladder", "WN122"] and tab.has_text(css(".alert"), "isn't being saved")
 }
 
 test "changes that storage refused are saved once it has room, unless another tab has saved since" {

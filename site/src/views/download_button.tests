@@ -1,9 +1,7 @@
 import codec
 import sha256
 import test_tabs { BrowserTab, css }
-import ../driving {
-  exported, lane_alerts, lane_warning, open_saved, open_scored, select_lane, toggle_rungs,
-}
+import ../driving { exported, lane_alerts, lane_warning, open_saved, open_scored, select_lane, toggle_rungs }
 import ../rules/examples { ladder_at, lane_at, small_scoring }
 
 with test_tabs

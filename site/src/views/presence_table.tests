@@ -1,19 +1,14 @@
 import test_tabs { BrowserTab, css, open_tab, wait }
 import ../driving {
-  click_gel, headline, lane_link, lane_warning, open_saved, open_scored, table_rows,
+  click_gel, lane_link, lane_warning, open_saved, open_scored, table_headings, table_rows,
 }
-import ../gel/examples as gels
-import ../gel/gel { Gel, GelId }
 import ../rules/examples { ladder_at, lane_at, scoring_of, small_scoring, with_rerun }
-import ../state/first_release { old_notebook, old_scoring, old_sheet, open_old }
 
 with test_tabs
 
-fn headings(tab: BrowserTab) -> Text { tab.texts(css("#presence th")).join(" ") }
-
 test "the table has each plant's calls and totals, and no row for the reference" {
   tab = open_saved(small_scoring())
-  expect headings(tab) == "Plant Lane 794 400 200 Present Missing Unique"
+  expect table_headings(tab) == "Plant Lane 794 400 200 Present Missing Unique"
   expect table_rows(tab) == [
     "Ash 2 1 1 0 2 0 0",
     "Birch 3 1 1 0 2 0 0",
@@ -22,18 +17,6 @@ test "the table has each plant's calls and totals, and no row for the reference"
     "Elm failed 6 ? ? ? 0 3 0",
   ]
   expect tab.is_visible("5 plants in 3 size groups, named by their sizes in base pairs.")
-}
-
-test "a tighter tolerance splits a group, and Undo joins it again" {
-  var scoring = small_scoring()
-  scoring.change_lane(2, birch => birch.move_mark(0, 304))
-  tab = open_saved(scoring)
-  tab.type("Tolerance", "25")
-  expect headings(tab) == "Plant Lane 800 778 400 200 Present Missing Unique"
-  expect table_rows(tab)[1] == "Birch 3 0 1 1 0 2 0 0" and tab.is_visible("Group sizes within 2.5%")
-  tab.click("Undo")
-  expect headings(tab) == "Plant Lane 789 400 200 Present Missing Unique"
-    and tab.value("Tolerance") == "30"
 }
 
 test "a cell says why it's missing, and leads to its band even when the table is sorted" {
@@ -105,16 +88,6 @@ test "a stray click in an unmarked lane doesn't turn its missing data into absen
   tab.click("Bands")
   click_gel(tab, 132, 150)
   expect table_rows(tab)[0] == "A 2 ? ? 0 2 0"
-}
-
-test "a scoring that was saved at 0.5% opens at 2.5%, and the slider goes no lower" {
-  set_time_limit(120s)
-  scoring = gels.assisted(Gel(GelId { number: 1, quality: :typical }))
-  tab = open_old(old_notebook([old_sheet(1, old_scoring(scoring, 5))]))
-  expect headline(tab) == ["2 possible duplicates"]
-  expect tab.is_visible("Group sizes within 2.5%") and tab.count(css(".mark")) == 174
-  tab.press_in("Tolerance", "left")
-  expect tab.value("Tolerance") == "25" and tab.attribute("Tolerance", "min") == "25"
 }
 
 // Ash's runs disagree at 200 and 400 bp, Cedar's doubt is settled, and Elm has a lane that worked.

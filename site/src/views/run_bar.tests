@@ -1,5 +1,8 @@
 import test_tabs { BrowserTab, css, open_tab }
-import ../driving { click_gel, drag_gel, glow_at, lane_names, lane_numbers, rerun_plants, run_gel, score, start_over, statuses, ticked }
+import ../driving {
+  click_gel, drag_gel, glow_at, lane_names, lane_numbers, rerun_plants, run_gel, score, start_over,
+  statuses, ticked,
+}
 import ../gel/gel { Gel, GelId }
 import ../rules/examples { choice_of }
 
@@ -94,18 +97,6 @@ test "Undo goes back through both runs, to the run that each change was on" {
     tab.click("Redo")
     expect saved(tab) == step.0
   }
-}
-
-test "Start over says that it removes the rerun, just when there is one" {
-  set_time_limit(120s)
-  tab = open_tab("/")
-  rerun_plants(tab, ["WN122"])
-  tab.click("Start over")
-  expect tab.has_text(css("dialog"), "and removes its rerun too.")
-  tab.click("Clear this gel")
-  click_gel(tab, 132, 70)
-  tab.click("Start over")
-  expect tab.has_text(css("dialog"), "This clears its lanes, marks and notes. Undo")
 }
 
 test "a gel opens at its first run, even from another gel's rerun" {

@@ -1,5 +1,8 @@
 import test_tabs { BrowserTab, css, open_tab, wait }
-import ../driving { begin_drag, click_gel, drag_gel, exported, lane_names, lane_numbers, number_in, point_at, select_lane, selected_mark }
+import ../driving {
+  begin_drag, click_gel, drag_gel, exported, lane_names, lane_numbers, number_in, point_at,
+  select_lane, selected_mark,
+}
 
 with test_tabs
 
@@ -56,16 +59,6 @@ test "panning changes nothing" {
   tab.click("Pan")
   drag_gel(tab, (110, 300), (155, 300))
   expect tab.count(css(".lane")) == 0
-}
-
-test "work outlasts a reload, and Undo can't erase another tab's" {
-  tab = open_tab("/")
-  click_gel(tab, 76, 70)
-  other = open_tab("/")
-  click_gel(other, 132, 70)
-  expect lane_names(tab) == ["Ladder", "WN122"] and tab.is_disabled("Undo")
-  tab.reload()
-  expect lane_names(tab) == ["Ladder", "WN122"]
 }
 
 // The second well's lane has bands at the depths 235 and 280, and a faint one at 500.
