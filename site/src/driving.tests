@@ -186,6 +186,8 @@ pub fn table_rows(tab: BrowserTab) -> List<Text> {
   tab.texts(css("#presence tbody tr:not(.shares)"))
 }
 
+pub fn conflicts(tab: BrowserTab) -> Int { tab.count(css("#presence .conflict")) }
+
 // The line at the foot of the presence table, which has to be its last.
 pub fn shares(tab: BrowserTab) -> Text {
   tab.texts(css("#presence tr")).last() else panic("there's no table")

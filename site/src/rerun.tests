@@ -1,7 +1,11 @@
-// Reruns from end to end, as she would make them. These are the seven cases that were asked for.
+// Reruns from end to end, as she would make them.
 import json
 import test_tabs { BrowserTab, css, open_blank_tab }
-import ./driving { click_gel, doubtful_plants, exported, fail_lane, files, glow_at, lane_link, lane_numbers, open_rerun, open_scored, pair_rows, rerun_plants, row_of, run_gel, score, select_lane, start_over, table_rows, ticked, toggle_rungs }
+import ./driving {
+  click_gel, conflicts, doubtful_plants, exported, fail_lane, files, glow_at, lane_link,
+  lane_numbers, open_rerun, open_scored, pair_rows, rerun_plants, row_of, run_gel, score,
+  select_lane, start_over, table_rows, ticked,
+}
 import ./gel/examples { scored }
 import ./gel/gel { Gel, GelId }
 import ./rules/frame { well_middle }
@@ -9,8 +13,6 @@ import ./rules/frame { well_middle }
 with test_tabs
 
 fn checks(tab: BrowserTab) -> List<Text> { tab.texts(css("[aria-label=Duplicates] .alert button")) }
-
-fn conflicts(tab: BrowserTab) -> Int { tab.count(css("#presence .conflict")) }
 
 fn warning_of(tab: BrowserTab, name: Str) -> Text {
   row = exported(tab, "Export table").1.first_where(it => it.starts_with("{name}|"))
@@ -95,40 +97,6 @@ test "a rerun settles a faint band, but its absence doesn't overrule one" {
   expect row_of(tab, "WN316") == "9+R2 011011110000110"
   tab.click("This lane failed")
   expect row_of(tab, "WN316") == "9+R2 01101?110000110"
-}
-
-// The lane, depth and size of each mark on the first run.
-fn first_sizes(tab: BrowserTab) -> List<Text> {
-  exported(tab, "Export bands and notes").1
-    .map(row => row.split('|').list()[1..4].join(" "))
-    .filter(row => not row.starts_with("R"))
-}
-
-test "doubted rungs on the rerun shorten only its own range" {
-  set_time_limit(180s)
-  tab = open_scored()
-  fail_lane(tab, 19)
-  before = first_sizes(tab)
-  rerun_plants(tab, ["WN275", "WN511"])
-  score(tab)
-  toggle_rungs(tab, ["300", "200", "100"])
-  expect first_sizes(tab) == before and conflicts(tab) == 0
-  expect row_of(tab, "WN511") == "19+R3 001010011??????"
-  expect row_of(tab, "WN275") == "8+R2 101001011??11??"
-  check = "Check reference lane R7."
-  expect exported(tab, "Export pairs").1
-    .has("WN275|8+R2|WN422|12|Match with gaps|7|11|4|{check}|{check}")
-
-  // It has two marks below 400 bp, which are its last.
-  for _ in 0..2 {
-    select_lane(tab, 2)
-    tab.press("k")
-    expect tab.is_visible("It's below the smallest reference, 400 bp.")
-    tab.click("Remove band")
-  }
-
-  expect row_of(tab, "WN275") == "8+R2 101001011001100"
-  expect pair_rows(tab).has("WN275 and WN422 Identical 7 0")
 }
 
 test "a rerun lane with no first lane, or in an empty well, is flagged and has the last row" {

@@ -92,7 +92,7 @@ fn checksum(gel: Gel) -> Int {
   sum
 }
 
-// The first three are from before there were reruns. A rerun's saved marks depend on the others.
+// Saved marks are positions on these pictures, so a change to any of them needs a new storage key.
 test "the same gel and the same choice always make the same picture" {
   gels = Quality.all.map(quality => Gel(GelId { number: 5, quality }))
   expect gels.map(checksum) == [450532519, 934853611, 583320360]

@@ -1,10 +1,50 @@
 import test_tabs { BrowserTab, css }
-import ../driving { fail_lane, open_saved, open_scored }
+import ../driving { fail_lane, headline, open_saved, open_scored, remove_lanes }
 import ../gel/examples as gels { gel_one }
 import ../rules/scoring { Scoring }
-import ../rules/examples { ladder_at, lane_at, scoring_of }
+import ../rules/examples { ladder_at, lane_at, scoring_of, small_scoring }
 
 with test_tabs
+
+fn symbols(tab: BrowserTab) -> Text { tab.texts(css(".symbol")).join("") }
+
+test "any two plants can be compared, group by group" {
+  tab = open_saved(small_scoring())
+  expect symbols(tab) == "==·"
+  tab.click("Ash and Cedar")
+  expect symbols(tab) == "=?·"
+  expect tab.texts(css("figure p")) == ["No difference in the 2 size groups with data for both."]
+  tab.type("Lower plant", "Lane 5 (lane 5)")
+  expect symbols(tab) == "=≠≠" and tab.texts(css("figure .badge")) == ["Different"]
+  expect tab.texts(css("figure p")) == ["They differ in 2 of the 3 size groups with data for both."]
+  tab.type("Upper plant", "Elm (lane 6)")
+  expect tab.texts(css("figure p")) == ["No size group has data for both."]
+}
+
+test "the comparison keeps its plants when another lane is removed, and survives losing its own" {
+  tab = open_saved(small_scoring())
+  tab.click("Birch and Cedar")
+  remove_lanes(tab, [2])
+  expect symbols(tab) == "=?·"
+  remove_lanes(tab, [3, 4, 5])
+  expect tab.is_visible("No results yet") and headline(tab) == []
+}
+
+// How green a strip is, halfway across, under the symbol for one group.
+fn glow_under(tab: BrowserTab, strip: Str, size: Int) -> Int {
+  label = tab.bounding_box(css(".size", text: "{size}"))
+  box = tab.bounding_box(css(strip))
+  tab.color_at(css(strip), label.x + label.width / 2.0 - box.x, box.height / 2.0).g
+}
+
+test "each strip shows its own plant's bands, in line with their groups" {
+  tab = open_scored()
+  tab.type("Upper plant", "WN125 (lane 3)")
+  tab.type("Lower plant", "WN404 (lane 11)")
+  (upper, lower) = (".strip:first-child", ".strip:last-child")
+  expect glow_under(tab, upper, 483) > 180 and glow_under(tab, lower, 483) > 180
+  expect glow_under(tab, upper, 559) > 180 and glow_under(tab, lower, 559) < 70
+}
 
 // The left and right ends of each size that shows, in the groups that match this selector.
 fn extents(tab: BrowserTab, selector: Str) -> List<(F64, F64)> {

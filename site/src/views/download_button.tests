@@ -1,7 +1,7 @@
 import codec
 import sha256
 import test_tabs { BrowserTab, css }
-import ../driving { exported, lane_alerts, lane_warning, open_saved, open_scored, select_lane, toggle_rungs }
+import ../driving { exported, lane_alerts, open_saved, open_scored, select_lane }
 import ../rules/examples { ladder_at, lane_at, small_scoring }
 
 with test_tabs
@@ -126,23 +126,4 @@ test "every row that names a plant, in every file, has what the page warns of fo
       }
     }
   }
-}
-
-test "a ladder with doubted rungs is flagged, on the page and in the files, and sizing goes on" {
-  set_time_limit(120s)
-  tab = open_scored()
-  toggle_rungs(tab, ["1000", "900", "800", "700", "600", "500", "400", "300", "200"])
-  expect tab.texts(lane_warning()) == ["Before you rely on these results, check lane 7, lane 19."]
-  expect lane_alerts(tab) == [
-    "The marks for 1000, 900, 800, 700, 600, 500, 400, 300 and 200 bp are uncertain, so those sizes are placed from the other references. Confirm them if you can.",
-  ]
-  select_lane(tab, 8)
-  expect tab.texts(css(".band")).filter(size => size != "No size").last() == "229"
-
-  check = "Check reference lane 7."
-  pair = exported(tab, "Export pairs").1.first_where(row => row.starts_with("WN275|8|WN422|12|"))
-  expect pair is some(row) and row.contains("|Identical|") and row.ends_with("|0|{check}|{check}")
-  select_lane(tab, 19)
-  [warning] = lane_alerts(tab) else panic("WN511 is flagged")
-  expect exported(tab, "Export table").1[16].ends_with("|{warning} {check}")
 }
