@@ -1,9 +1,9 @@
 // Doubting a ladder's marks, which are then placed, or left out, or shorten the range.
 import test_tabs { BrowserTab, css }
 import ./driving {
-  conflicts, exported, fail_lane, lane_alerts, lane_warning, open_scored, pair_rows, pairs_called,
-  rerun_plants, rerun_ticked, row_of, score, select_lane, selected_mark, sentences, shares,
-  table_rows, toggle_rungs,
+  band_summary, cells_described, conflicts, exported, fail_lane, lane_alerts, lane_warning,
+  open_rerun, open_scored, pair_rows, pairs_called, rerun_plants, rerun_ticked, row_of, score,
+  select_lane, selected_mark, sentences, shares, table_rows, toggle_rungs,
 }
 
 with test_tabs
@@ -106,6 +106,21 @@ test "a doubted top rung unsettles only the pairs with a mark above the range" {
   expect pair_rows(tab).any(row => row.starts_with("WN352 and WN363 Identical"))
 }
 
+test "the comparison names the one plant that has a mark beyond a shortened end" {
+  set_time_limit(120s)
+  tab = open_scored(number: 8)
+  toggle_rungs(tab, ["2000"])
+  tab.click("WN204 and WN248")
+  tab.click("WN248")
+  tab.press("j")
+  expect band_summary(tab)[0] == "No size"
+  tab.click("Remove band")
+  expect tab.texts(css("figure .badge")) == ["Match with gaps"]
+  expect tab.texts(css("figure p"))[1..] == [
+    "Doubted reference marks have shortened the range, and WN204 has a mark beyond it. The plants may differ there.",
+  ]
+}
+
 // The lane, depth and size of each mark on the first run.
 fn first_sizes(tab: BrowserTab) -> List<Text> {
   exported(tab, "Export bands and notes").1
@@ -138,4 +153,23 @@ test "doubted rungs on the rerun shorten only its own range" {
 
   expect row_of(tab, "WN275") == "8+R2 101001011001100"
   expect pair_rows(tab).has("WN275 and WN422 Identical 7 0")
+}
+
+test "past a rerun's shortened end, a cell says whether a mark could be that size" {
+  set_time_limit(180s)
+  tab = open_rerun(["WN511"])
+  toggle_rungs(tab, ["300", "200", "100"])
+  expect lane_alerts(tab) == [
+    "The marks for 300, 200 and 100 bp are uncertain, so those sizes are left out of this run. Confirm them if you can.",
+  ]
+
+  unsized = "missing, because a band beyond its run's reference range could be this size"
+  expect row_of(tab, "WN511") == "19+R2 001010011??????"
+  expect cells_described(tab, "WN511", unsized) == 6
+
+  select_lane(tab, 2)
+  for key in ["k", "delete", "k", "delete"] { tab.press(key) }
+  out_of_range = "missing, because this size is beyond the reference range of the lane's run"
+  expect row_of(tab, "WN511") == "19+R2 001010011??????"
+  expect cells_described(tab, "WN511", out_of_range) == 6
 }

@@ -1,6 +1,9 @@
 // Dragging a mark near its band, from end to end.
 import test_tabs { BrowserTab, css }
-import ./driving { click_gel, drag_gel, files, number_in, open_scored, pairs_called, select_lane, sentences }
+import ./driving {
+  band_summary, click_gel, drag_gel, files, lane_alerts, lane_warning, number_in, open_rerun,
+  open_scored, pairs_called, select_lane, sentences,
+}
 import ./rules/frame { well_middle }
 
 with test_tabs
@@ -55,4 +58,23 @@ test "a click leaves a nudged mark off its band, and a drag lands it with its do
   expect tab.count(css(".mark.selected.uncertain")) == 1
   tab.click("Undo")
   expect selected_depth(tab) == band + 2
+}
+
+test "on a rerun, a mark lands on the rerun's own band" {
+  set_time_limit(180s)
+  tab = open_rerun(["WN511"])
+  select_lane(tab, 2)
+  tab.press("j")
+  expect band_summary(tab)[0] == "1000 bp"
+  band = selected_depth(tab)
+  drag_mark(tab, 2, band, band + 5)
+  expect selected_depth(tab) == band and tab.count(css("#results .alert")) == 0
+
+  drag_mark(tab, 2, band, band + 9)
+  expect selected_depth(tab) == band + 9 and band_summary(tab)[0] == "946 bp"
+  expect tab.is_visible("16 plants in 16 size groups, named by their sizes in base pairs.")
+  expect tab.texts(lane_warning()) == ["Before you rely on these results, check lane R2."]
+  expect lane_alerts(tab) == [
+    "The photograph shows 1 band with no mark. An unmarked band counts as absent, so if in doubt, mark it as uncertain.",
+  ]
 }

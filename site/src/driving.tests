@@ -45,6 +45,9 @@ pub fn selected_mark(tab: BrowserTab) -> Text? { tab.attribute(css(".mark.select
 // The warnings in the selected lane's panel.
 pub fn lane_alerts(tab: BrowserTab) -> List<Text> { tab.texts(css("aside .alert")) }
 
+// The selected mark's size, and what's said about it.
+pub fn band_summary(tab: BrowserTab) -> List<Text> { tab.texts(css("[aria-label=Band] :is(h3, p)")) }
+
 // How far each of the four steps has got.
 pub fn statuses(tab: BrowserTab) -> List<Text> { tab.texts(css("[aria-label=Steps] small")) }
 
@@ -201,4 +204,9 @@ pub fn row_of(tab: BrowserTab, name: Str) -> Text {
   found = table_rows(tab).first_where(row => row.starts_with("{name} "))
   cells = (found else panic("it has no row")).words().list().filter(cell => cell != "failed")
   "{cells[1]} {cells[2..cells.size - 3].join("")}"
+}
+
+// How many of a plant's cells are read out like this, as in "missing, because the lane failed".
+pub fn cells_described(tab: BrowserTab, name: Str, description: Str) -> Int {
+  tab.count(css("#presence .call[aria-label^=\"{name} at \"][aria-label$=\" bp: {description}\"]"))
 }

@@ -2,8 +2,8 @@
 import json
 import test_tabs { BrowserTab, css, open_blank_tab }
 import ./driving {
-  click_gel, conflicts, doubtful_plants, exported, fail_lane, files, glow_at, lane_link,
-  lane_numbers, open_rerun, open_scored, pair_rows, rerun_plants, row_of, run_gel, score,
+  cells_described, click_gel, conflicts, doubtful_plants, exported, fail_lane, files, glow_at,
+  lane_link, lane_numbers, open_rerun, open_scored, pair_rows, rerun_plants, row_of, run_gel, score,
   select_lane, start_over, table_rows, ticked,
 }
 import ./gel/examples { scored }
@@ -97,6 +97,18 @@ test "a rerun settles a faint band, but its absence doesn't overrule one" {
   expect row_of(tab, "WN316") == "9+R2 011011110000110"
   tab.click("This lane failed")
   expect row_of(tab, "WN316") == "9+R2 01101?110000110"
+}
+
+test "when neither of a plant's lanes has data, each of its cells says why" {
+  set_time_limit(180s)
+  tab = open_scored()
+  fail_lane(tab, 19)
+  rerun_plants(tab, ["WN511"])
+  tab.click("Outline all")
+  unscored = "missing, because neither lane has a certain band in a reference range"
+  expect cells_described(tab, "WN511", unscored) == 15
+  fail_lane(tab, 2)
+  expect cells_described(tab, "WN511", "missing, because both lanes failed") == 15
 }
 
 test "a rerun lane with no first lane, or in an empty well, is flagged and has the last row" {

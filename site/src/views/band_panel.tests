@@ -1,9 +1,7 @@
 import test_tabs { BrowserTab, css, open_tab }
-import ../driving { click_gel, number_in }
+import ../driving { band_summary, click_gel, number_in }
 
 with test_tabs
-
-fn summary(tab: BrowserTab) -> List<Text> { tab.texts(css("[aria-label=Band] :is(h3, p)")) }
 
 // The first ladder and the first plant, with their bands found.
 fn two_lanes() -> BrowserTab {
@@ -20,10 +18,10 @@ fn two_lanes() -> BrowserTab {
 test "a faint band is annotated and confirmed, and keeps its note" {
   tab = two_lanes()
   tab.click("193?")
-  expect summary(tab) == ["193 bp", "Counts as missing data in the 193 bp group."]
+  expect band_summary(tab) == ["193 bp", "Counts as missing data in the 193 bp group."]
   tab.type("Note", "Seen again on a rerun")
   tab.click("Certain")
-  expect summary(tab) == ["193 bp", "Counts as present in the 193 bp group."]
+  expect band_summary(tab) == ["193 bp", "Counts as present in the 193 bp group."]
   tab.click("221")
   expect tab.value("Note") == "" and tab.count(css(".noted")) == 1
   tab.reload()
@@ -35,18 +33,18 @@ test "a faint band is annotated and confirmed, and keeps its note" {
 test "a band beyond either end of the references gets no size" {
   tab = two_lanes()
   click_gel(tab, 132, 120)
-  expect summary(tab) == ["No size", "It's above the largest reference, 1500 bp."]
+  expect band_summary(tab) == ["No size", "It's above the largest reference, 1500 bp."]
   click_gel(tab, 132, 700)
-  expect summary(tab) == ["No size", "It's below the smallest reference, 100 bp."]
+  expect band_summary(tab) == ["No size", "It's below the smallest reference, 100 bp."]
 }
 
 test "a failed lane's bands lose their sizes, and get them back" {
   tab = two_lanes()
   tab.click("986")
   tab.click("This lane failed")
-  expect summary(tab) == ["No size", "The lane failed, so it's all missing data."]
+  expect band_summary(tab) == ["No size", "The lane failed, so it's all missing data."]
   tab.click("This lane failed")
-  expect summary(tab)[0] == "986 bp"
+  expect band_summary(tab)[0] == "986 bp"
 }
 
 test "a band is nudged, and removing it leaves its lane selected" {
@@ -54,11 +52,13 @@ test "a band is nudged, and removing it leaves its lane selected" {
   tab.click("986")
   tab.click("Move up")
   tab.click("Move up")
-  expect summary(tab)[0] == "1000 bp"
+  expect band_summary(tab)[0] == "1000 bp"
   tab.click("Move down")
   expect number_in(tab, ".trace .selected", "x1") == 234.0
   tab.click("Remove band")
-  expect tab.texts(css(".band"))[0] == "732" and tab.is_visible("Lane 2") and summary(tab) == []
+  expect tab.texts(css(".band"))[0] == "732"
+    and tab.is_visible("Lane 2")
+    and band_summary(tab) == []
 }
 
 test "the enlargement has the selected band in its middle" {

@@ -1,5 +1,7 @@
 import test_tabs { BrowserTab, css }
-import ../driving { fail_lane, headline, open_saved, open_scored, remove_lanes }
+import ../driving {
+  fail_lane, headline, open_saved, open_scored, remove_lanes, rerun_plants, score,
+}
 import ../gel/examples as gels { gel_one }
 import ../rules/scoring { Scoring }
 import ../rules/examples { ladder_at, lane_at, scoring_of, small_scoring }
@@ -28,6 +30,21 @@ test "the comparison keeps its plants when another lane is removed, and survives
   expect symbols(tab) == "=?·"
   remove_lanes(tab, [3, 4, 5])
   expect tab.is_visible("No results yet") and headline(tab) == []
+}
+
+test "the comparison keeps its plants when the rerun that one of them was on is removed" {
+  set_time_limit(180s)
+  tab = open_scored()
+  fail_lane(tab, 19)
+  tab.click("WN316 and WN365")
+  rerun_plants(tab, ["WN511"])
+  score(tab)
+  tab.type("Upper plant", "WN511 (lane 19+R2)")
+  tab.click("Remove rerun")
+  expect tab.has_text(css("dialog"), "Remove the rerun of gel 1, typical run?")
+  tab.click("Remove the rerun")
+  expect tab.texts(css("figure option:checked")) == ["WN511 (lane 19)", "WN365 (lane 10)"]
+  expect tab.texts(css("figure p")) == ["No size group has data for both."]
 }
 
 // How green a strip is, halfway across, under the symbol for one group.
