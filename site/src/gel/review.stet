@@ -131,7 +131,7 @@ fn doubted_sizes(lane: Lane) -> List<BasePairs> {
 fn doubts_about(doubted: [BasePairs], calibration: Calibration, has_rerun: Bool) -> Concern {
   used = calibration.sizes
   left_out = doubted.filter(size => not used.has(size))
-  has_gap = left_out.any(size => used[used.size - 1] < size < used[0])
+  has_gap = left_out.any(size => calibration.range().has(size))
   :doubted(doubted.filter(size => used.has(size)), left_out, has_gap and has_rerun)
 }
 

@@ -4,7 +4,8 @@
 import ./contour { Contour }
 import ./frame { Across, Depth }
 import ./lane { Lane }
-import ./reference { Reference, certain_depth, full_range, is_in_use, is_ladder_size }
+import ./range { Range }
+import ./reference { Reference, certain_depth, ladder_sizes, is_in_use, is_ladder_size }
 import ./scale { BasePairs, Rung, Scale }
 import ./scoring { Scoring }
 
@@ -101,7 +102,7 @@ pub fn Calibration.of(lanes: [Lane]) -> Calibration? {
   firm = shared_sizes(references)
   prove every size: BasePairs { firm.has(size) == is_reference_size(lanes, size) }
   if firm.size < 2 { return none }
-  contours = contour.contours(references, full_range(lanes), firm)
+  contours = contour.contours(references, ladder_sizes(lanes), firm)
   sizes = contours.map(it => it.size)
   prove sizes.has(firm[0]) and sizes.has(firm[1]) and firm[0] > firm[1]
   prove sizes.size >= 2
@@ -171,6 +172,10 @@ fn shared_sizes(references: [Reference]) -> List<BasePairs> {
   first.rungs
     .map(rung => rung.size)
     .filter(size => references.all(it => it.depth_of(size) is not none))
+}
+
+pub fn Calibration.range(self) -> Range {
+  Range { smallest: @sizes[@sizes.size - 1], largest: @sizes[0] }
 }
 
 pub fn Calibration.reference_count(self) -> Int { @anchors.size }

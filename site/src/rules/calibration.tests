@@ -68,6 +68,7 @@ test "an uncertain end rung is dropped from every reference, and the others keep
   doubtful.set_uncertain(0, true)
   calibration = calibrated([ladder_at(100), doubtful])
   expect calibration.sizes == [1200, 800, 400, 200, 100]
+  expect calibration.range() == Range { smallest: 100, largest: 1200 }
   expect calibration.scale_at(100).size_at(150) is none
   expect calibration.scale_at(500).size_at(300) == 800
 }

@@ -1,5 +1,6 @@
 // Gathers bands of similar size into groups. A group is a range of sizes, and each becomes a column
 // of the presence table.
+import ./range { Range }
 import ./scale { BasePairs }
 import ./scoring { Tolerance }
 
@@ -12,6 +13,8 @@ pub fn are_alike(a: BasePairs, b: BasePairs, tolerance: Tolerance) -> Bool {
 pub data Group { low: BasePairs, high: BasePairs } where low <= high
 
 pub fn Group.has(self, size: Int) -> Bool { @low <= size <= @high }
+
+pub fn Group.is_within(self, range: Range) -> Bool { range.has(@low) and range.has(@high) }
 
 // The size that the group is known by. No other group has it.
 pub fn Group.size(self) -> BasePairs { (@low + @high) / 2 }

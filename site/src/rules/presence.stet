@@ -97,8 +97,7 @@ fn rules_out(sample: Sample, group: Group, tolerance: Tolerance) -> Bool {
 
   range = sample.range else return false
   sample.is_scored()
-    and range.smallest <= group.low
-    and group.high <= range.largest
+    and group.is_within(range)
     and not sample.bands.any(band => is_near(band, group, tolerance))
 }
 

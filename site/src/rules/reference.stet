@@ -39,8 +39,9 @@ pub spec fn is_ladder_size(lanes: [Lane], size: BasePairs) -> Bool {
   }
 }
 
-// The sizes that would make the reference range if every reference's marks were certain.
-pub fn full_range(lanes: [Lane]) -> List<BasePairs> {
+// The sizes that all the ladders in use have, from the largest down, however their marks are
+// judged.
+pub fn ladder_sizes(lanes: [Lane]) -> List<BasePairs> {
   claim every size: BasePairs { result.has(size) == is_ladder_size(lanes, size) }
   claim every lower in 0..result.size {
     every upper in 0..lower { result[upper] > result[lower] }
@@ -127,7 +128,7 @@ proof fn same_rungs_are_equal(a: [Rung], b: [Rung]) {
 
 pub proof fn doubted_marks_change_no_ladder(a: [Lane], b: [Lane]) {
   require a.size == b.size and every at, lane in a { differ_only_in_doubted_marks(lane, b[at]) }
-  claim full_range(a) == full_range(b)
+  claim ladder_sizes(a) == ladder_sizes(b)
 
   prove every at, lane in a { ladder_in_use(lane) == ladder_in_use(b[at]) }
   prove a.filter_map(ladder_in_use) == b.filter_map(ladder_in_use)

@@ -2,6 +2,7 @@
 import ./calibration { Calibration }
 import ./frame { Depth }
 import ./lane { Lane, Mark }
+import ./range { Range }
 import ./reference { is_ladder_size }
 import ./rerun { Run }
 import ./scale { BasePairs, Scale }
@@ -51,9 +52,6 @@ pub data Band { mark: Mark, reading: Reading }
 
 pub fn Band.is_clear_and_sized(self) -> Bool { not @mark.is_uncertain and @reading is :sized(_) }
 
-// The ends of a run's reference range.
-pub data Range { smallest: BasePairs, largest: BasePairs }
-
 // `lane` is its position among its run's outlined lanes, and `number` is that of its well. `bands`
 // are in the order of its marks. It's cut off if it has a mark beyond an end of the range that
 // doubted rungs have shortened.
@@ -86,7 +84,13 @@ pub type Sample {
 // The lanes of one plant. If there are two, the first run's is first.
 pub type Samples = List<Sample> where 1 <= it.size <= 2
 
-pub fn Sample.of(run: Run, at: Size, lane: Lane, scale: Scale?, full_range: [BasePairs]) -> Sample {
+pub fn Sample.of(
+  run: Run,
+  at: Size,
+  lane: Lane,
+  calibration: Calibration?,
+  ladder_sizes: [BasePairs],
+) -> Sample {
   claim result.run == run and result.lane == at and result.is_failed == lane.is_failed
   claim result.bands.size == lane.marks.size
   claim every i, band in result.bands { band.mark == lane.marks[i] }
@@ -95,18 +99,13 @@ pub fn Sample.of(run: Run, at: Size, lane: Lane, scale: Scale?, full_range: [Bas
   claim every band in result.bands {
     (band.reading is :sized(_))
       == (not lane.is_failed
-        and scale is some(known)
-        and known.top().depth <= band.mark.depth <= known.bottom().depth)
+        and calibration?.scale_at(lane.outline.middle()) is some(own)
+        and own.top().depth <= band.mark.depth <= own.bottom().depth)
   }
 
-  claim every band in result.bands {
-    if scale is some(known) and not lane.is_failed {
-      is_true_reading(band.reading, band.mark.depth, known)
-    } else {
-      band.reading is :unmeasured
-    }
-  }
+  claim is_measured_in(result, lane, calibration)
 
+  scale = calibration.map(it => it.scale_at(lane.outline.middle()))
   bands = lane.marks.map(mark => Band {
     mark,
     reading: if scale is some(known) and not lane.is_failed {
@@ -116,14 +115,14 @@ pub fn Sample.of(run: Run, at: Size, lane: Lane, scale: Scale?, full_range: [Bas
     },
   })
 
-  is_cut_off = bands.any(band => full_range.any(size => band.reading.is_out_toward(size)))
+  is_cut_off = bands.any(band => ladder_sizes.any(size => band.reading.is_out_toward(size)))
   Sample {
     run,
     lane: at,
     number: lane.number(),
     name: display_name(run, lane),
     is_failed: lane.is_failed,
-    range: scale.map(known => Range { smallest: known.bottom().size, largest: known.top().size }),
+    range: calibration?.range(),
     bands,
     is_cut_off,
   }
@@ -149,6 +148,7 @@ pub spec fn is_measured_in(sample: Sample, lane: Lane, calibration: Calibration?
   }
 }
 
+// This doesn't call `Calibration.range`, so that a slip there can't change the claims too.
 pub spec fn range_of(calibration: Calibration?) -> Range? {
   known = try calibration
   Range { smallest: known.sizes[known.sizes.size - 1], largest: known.sizes[0] }
@@ -193,12 +193,12 @@ pub fn samples_in(run: Run, lanes: [Lane], calibration: Calibration?) -> List<Sa
     sample.is_cut_off == sample.bands.any(band => is_past_shortened_end(band, lanes))
   }
 
-  full_range = reference.full_range(lanes)
+  ladder_sizes = reference.ladder_sizes(lanes)
   var samples = List<Sample>()
   for at, lane in lanes {
-    if lane.role is not :plant { continue }
-    scale = calibration.map(it => it.scale_at(lane.outline.middle()))
-    samples.push(Sample.of(run, at, lane, scale, full_range))
+    if lane.role is :plant {
+      samples.push(Sample.of(run, at, lane, calibration, ladder_sizes))
+    }
   }
 
   samples

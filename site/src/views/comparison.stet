@@ -127,8 +127,7 @@ view Strips(row: Size, span: Span) {
 fn remark_on(sample: Sample) -> Text {
   range = sample.range else return " (not shown until its run has a reference range)"
   if sample.is_failed { return " (failed)" }
-  groups = findings.table.groups.list
-  if groups.all(group => range.smallest <= group.low and group.high <= range.largest) { return "" }
+  if findings.table.groups.list.all(group => group.is_within(range)) { return "" }
   " (sized only from {range.smallest} to {range.largest} bp)"
 }
 

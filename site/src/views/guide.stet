@@ -36,7 +36,8 @@ fn progress(step: Step) -> Text {
     :bands => "{editor.lanes.sum(lane => lane.marks.size)} marked"
     :references => {
       calibration = findings.calibration else return "None in use"
-      "{calibration.reference_count()} in use, {calibration.sizes[calibration.sizes.size - 1]}–{calibration.sizes[0]} bp"
+      range = calibration.range()
+      "{calibration.reference_count()} in use, {range.smallest}–{range.largest} bp"
     }
     :review => {
       bands = findings.doubts.count(doubt => doubt.mark is not none)

@@ -1,5 +1,7 @@
 import test_tabs { BrowserTab, css, open_tab }
-import ../driving { click_gel, fail_lane, headline, lane_warning, open_scored, select_lane, statuses }
+import ../driving {
+  click_gel, fail_lane, headline, lane_warning, open_scored, select_lane, statuses,
+}
 
 with test_tabs
 
