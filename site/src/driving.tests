@@ -46,7 +46,9 @@ pub fn selected_mark(tab: BrowserTab) -> Text? { tab.attribute(css(".mark.select
 pub fn lane_alerts(tab: BrowserTab) -> List<Text> { tab.texts(css("aside .alert")) }
 
 // The selected mark's size, and what's said about it.
-pub fn band_summary(tab: BrowserTab) -> List<Text> { tab.texts(css("[aria-label=Band] :is(h3, p)")) }
+pub fn band_summary(tab: BrowserTab) -> List<Text> {
+  tab.texts(css("[aria-label=Band] :is(h3, p)"))
+}
 
 // How far each of the four steps has got.
 pub fn statuses(tab: BrowserTab) -> List<Text> { tab.texts(css("[aria-label=Steps] small")) }

@@ -1,7 +1,9 @@
 // The tolerance: its slider, its lowest setting, and saves that have a finer one.
 import json
 import test_tabs { BrowserTab, css, open_blank_tab }
-import ./driving { headline, open_saved, open_scored, pairs_called, sentences, table_headings, table_rows }
+import ./driving {
+  headline, open_saved, open_scored, pairs_called, sentences, table_headings, table_rows,
+}
 import ./gel/examples as gels { assisted, gel_one }
 import ./rules/examples { small_scoring, with_rerun }
 import ./state/first_release { old_notebook, old_scoring, old_sheet, open_old }

@@ -1,5 +1,8 @@
 import test_tabs { css, open_tab }
-import ../driving { click_gel, headline, lane_alerts, lane_link, lane_warning, open_saved, open_scored, pair_rows, score }
+import ../driving {
+  click_gel, headline, lane_alerts, lane_link, lane_warning, open_saved, open_scored, pair_rows,
+  score,
+}
 import ../rules/examples { small_scoring }
 
 with test_tabs

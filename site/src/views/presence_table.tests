@@ -1,5 +1,7 @@
 import test_tabs { BrowserTab, css, open_tab, wait }
-import ../driving { click_gel, lane_link, lane_warning, open_saved, open_scored, table_headings, table_rows }
+import ../driving {
+  click_gel, lane_link, lane_warning, open_saved, open_scored, table_headings, table_rows,
+}
 import ../rules/examples { ladder_at, lane_at, scoring_of, small_scoring, with_rerun }
 
 with test_tabs

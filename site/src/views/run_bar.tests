@@ -1,5 +1,8 @@
 import test_tabs { BrowserTab, css, open_tab }
-import ../driving { click_gel, drag_gel, glow_at, lane_names, lane_numbers, rerun_plants, run_gel, score, start_over, statuses, ticked }
+import ../driving {
+  click_gel, drag_gel, glow_at, lane_names, lane_numbers, rerun_plants, run_gel, score, start_over,
+  statuses, ticked,
+}
 import ../gel/gel { Gel, GelId }
 import ../rules/examples { choice_of }
 

@@ -1,5 +1,8 @@
 import test_tabs { BrowserTab, css, open_tab, wait }
-import ../driving { begin_drag, click_gel, drag_gel, exported, lane_names, lane_numbers, number_in, point_at, select_lane, selected_mark }
+import ../driving {
+  begin_drag, click_gel, drag_gel, exported, lane_names, lane_numbers, number_in, point_at,
+  select_lane, selected_mark,
+}
 
 with test_tabs
 

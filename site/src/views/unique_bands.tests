@@ -1,6 +1,9 @@
 // The table's Unique column, and the sentences below it that say who alone carries a band.
 import test_tabs { BrowserTab, css }
-import ../driving { doubtful_plants, fail_lane, open_rerun, open_saved, open_scored, remove_lanes, rerun_ticked, sentences, shares, table_rows, toggle_rungs }
+import ../driving {
+  doubtful_plants, fail_lane, open_rerun, open_saved, open_scored, remove_lanes, rerun_ticked,
+  sentences, shares, table_rows, toggle_rungs,
+}
 import ../rules/examples { ladder_at, lane_at, scoring_of, with_rerun }
 import ../rules/frame { plant_wells }
 
