@@ -7,7 +7,7 @@ import ./pairs { Pair, are_pairs_of, has_no_repeats }
 import ./presence { Table }
 import ./reference
 import ./rerun { Choice, Run }
-import ./sample { Sample, Samples, is_measured_in, is_past_shortened_end, range_of, samples_in }
+import ./sample { Sample, Samples, is_measured_in, is_cut_off, range_of, samples_in }
 import ./scale { BasePairs }
 import ./scoring { Scoring }
 
@@ -42,7 +42,7 @@ pub spec fn is_read_from(sample: Sample, lanes: [Lane]) -> Bool {
     // Each band is read off its own lane's scale, which comes from this run's references.
     and is_measured_in(sample, lanes[sample.lane], Calibration.of(lanes))
     and sample.range == range_of(Calibration.of(lanes))
-    and sample.is_cut_off == sample.bands.any(band => is_past_shortened_end(band, lanes))
+    and sample.has_cut_off_mark == sample.bands.any(band => is_cut_off(band, lanes))
 }
 
 spec fn is_only_plant_at_its_well(lanes: [Lane], at: Size) -> Bool {

@@ -280,14 +280,26 @@ proof fn near_is_rough(row: Row, group: Group, size: BasePairs, tolerance: Toler
   }
 }
 
+// If every ladder that a run uses has a size, only a doubt can keep its range from reaching it.
+spec fn is_in_every_ladder(size: BasePairs, lanes: [Lane]) -> Bool {
+  every lane in lanes {
+    not is_in_use(lane) or lane.role is :reference(ladder) and ladder.sizes().has(size)
+  }
+}
+
 // Whether a mark is beyond an end of the range that stops short of this size.
-spec fn is_left_out(reading: Reading, size: BasePairs) -> Bool {
+spec fn is_cut_off_from(reading: Reading, size: BasePairs) -> Bool {
   (reading is :above(top) and top < size) or (reading is :below(bottom) and bottom > size)
 }
 
-// If every ladder that a run uses has a size, only a doubt can keep its range from reaching it. Two
-// plants are then never called identical, in the list or side by side, if either has a mark out
-// that way on that run.
+spec fn has_mark_cut_off_from(row: Row, run: Run, size: BasePairs) -> Bool {
+  any sample in row.samples {
+    sample.run == run and sample.bands.any(band => is_cut_off_from(band.reading, size))
+  }
+}
+
+// Two plants are never called identical, in the list or side by side, while a doubted rung cuts off
+// a mark that either has.
 pub proof fn no_doubted_rung_makes_plants_identical(
   scoring: Scoring,
   pair: Pair,
@@ -299,37 +311,52 @@ pub proof fn no_doubted_rung_makes_plants_identical(
 
   require pair.first < rows.size and pair.second < rows.size and pair.verdict() == :identical
   require analysis.pairs.has(pair) or pair == Pair.of(analysis.table, pair.first, pair.second)
-  require every lane in scoring.lanes_of(run) {
-    not is_in_use(lane) or lane.role is :reference(ladder) and ladder.sizes().has(size)
+  require is_in_every_ladder(size, scoring.lanes_of(run))
+
+  claim not has_mark_cut_off_from(rows[pair.first], run, size)
+  claim not has_mark_cut_off_from(rows[pair.second], run, size)
+
+  prove not pair.has_cut_off_mark
+  rows_notice_cut_off_marks(scoring, run, size)
+}
+
+// Nor is it denied that any plant has a band of its own, while a doubted rung cuts off a mark.
+pub proof fn no_doubted_rung_denies_a_unique_band(scoring: Scoring, run: Run, size: BasePairs) {
+  spec table = Analysis.of(scoring).table
+
+  require rarity.rules_out_unique_bands(table)
+  require is_in_every_ladder(size, scoring.lanes_of(run))
+
+  claim every row in table.rows { not has_mark_cut_off_from(row, run, size) }
+
+  rows_notice_cut_off_marks(scoring, run, size)
+}
+
+proof fn rows_notice_cut_off_marks(scoring: Scoring, run: Run, size: BasePairs) {
+  spec rows = Analysis.of(scoring).table.rows
+
+  require is_in_every_ladder(size, scoring.lanes_of(run))
+
+  claim every row in rows {
+    not has_mark_cut_off_from(row, run, size) or row.samples.any(it => it.has_cut_off_mark)
   }
 
-  claim every sample in rows[pair.first].samples {
-    sample.run != run or sample.bands.all(band => not is_left_out(band.reading, size))
-  }
-
-  claim every sample in rows[pair.second].samples {
-    sample.run != run or sample.bands.all(band => not is_left_out(band.reading, size))
-  }
-
-  prove not pair.is_cut_off
   prove every row in rows {
     every sample in row.samples {
       sample.run != run
-        or sample.is_cut_off
-        or sample.bands.all(band => not is_left_out(band.reading, size))
+        or sample.has_cut_off_mark
+        or sample.bands.all(band => not is_cut_off_from(band.reading, size))
     }
   } by {
-    if sample.run == run { left_out_is_cut_off(sample, scoring.lanes_of(run), size) }
+    if sample.run == run {
+      sample_notices_cut_off_marks(sample, scoring.lanes_of(run), size)
+    }
   }
 }
 
-proof fn left_out_is_cut_off(sample: Sample, lanes: [Lane], size: BasePairs) {
-  require is_read_from(sample, lanes)
-  require every lane in lanes {
-    not is_in_use(lane) or lane.role is :reference(ladder) and ladder.sizes().has(size)
-  }
-
-  claim sample.is_cut_off or sample.bands.all(band => not is_left_out(band.reading, size))
+proof fn sample_notices_cut_off_marks(sample: Sample, lanes: [Lane], size: BasePairs) {
+  require is_read_from(sample, lanes) and is_in_every_ladder(size, lanes)
+  claim sample.has_cut_off_mark or sample.bands.all(band => not is_cut_off_from(band.reading, size))
 }
 
 // Whatever a tool does to one run, each lane of the other keeps its marks and their sizes.
@@ -400,33 +427,6 @@ pub proof fn no_doubt_makes_a_band_unique(table: Table, one: Size, other: Size, 
 
   if table.groups.find(size) is some(at) {
     prove not has_mark_near(table.rows[other], table.groups.list[at], table.tolerance)
-  }
-}
-
-// Nor is it denied that any plant has a band of its own, while a doubt keeps a run's range from
-// reaching a size that all its ladders have, and a plant has a mark out that way.
-pub proof fn no_doubted_rung_denies_a_unique_band(scoring: Scoring, run: Run, size: BasePairs) {
-  spec table = Analysis.of(scoring).table
-
-  require rarity.rules_out_unique_bands(table)
-  require every lane in scoring.lanes_of(run) {
-    not is_in_use(lane) or lane.role is :reference(ladder) and ladder.sizes().has(size)
-  }
-
-  claim every row in table.rows {
-    every sample in row.samples {
-      sample.run != run or sample.bands.all(band => not is_left_out(band.reading, size))
-    }
-  }
-
-  prove every row in table.rows {
-    every sample in row.samples {
-      sample.run != run
-        or sample.is_cut_off
-        or sample.bands.all(band => not is_left_out(band.reading, size))
-    }
-  } by {
-    if sample.run == run { left_out_is_cut_off(sample, scoring.lanes_of(run), size) }
   }
 }
 

@@ -19,16 +19,16 @@ pub table Verdict | label: Str {
 }
 
 // `first` and `second` are positions among the table's rows, and `agreements` has one for each
-// group. A pair is cut off if either plant has a mark beyond a shortened end of the range.
-pub data Pair { first: Size, second: Size, agreements: List<Agreement>, is_cut_off: Bool }
+// group. A mark that's cut off, in either plant, may be a difference that no group shows.
+pub data Pair { first: Size, second: Size, agreements: List<Agreement>, has_cut_off_mark: Bool }
 
 // Whether a pair says how its own two rows compare in each group. Missing data is never agreement.
 spec fn is_drawn_from(pair: Pair, table: Table) -> Bool {
   pair.first < table.rows.size
     and pair.second < table.rows.size
-    and pair.is_cut_off
-      == (table.rows[pair.first].samples.any(it => it.is_cut_off)
-        or table.rows[pair.second].samples.any(it => it.is_cut_off))
+    and pair.has_cut_off_mark
+      == (table.rows[pair.first].samples.any(it => it.has_cut_off_mark)
+        or table.rows[pair.second].samples.any(it => it.has_cut_off_mark))
     and pair.agreements.size == table.groups.list.size
     and every i, it in pair.agreements {
       describes(it, table.rows[pair.first].calls[i], table.rows[pair.second].calls[i])
@@ -53,7 +53,7 @@ pub fn Pair.of(table: Table, first: Size, second: Size) -> Pair {
     first,
     second,
     agreements: List.filled_by(a.calls.size, i => agreement(a.calls[i], b.calls[i])),
-    is_cut_off: a.is_cut_off() or b.is_cut_off(),
+    has_cut_off_mark: a.has_cut_off_mark() or b.has_cut_off_mark(),
   }
 }
 
@@ -69,7 +69,7 @@ pub fn Pair.verdict(self) -> Verdict {
     == (@agreements.has(:both_present)
       and not @agreements.has(:unknown)
       and not @agreements.has(:differ)
-      and not @is_cut_off)
+      and not @has_cut_off_mark)
 
   // A match takes a shared band, and data for at least half of the groups.
   claim (result == :too_little_data)
@@ -82,7 +82,7 @@ pub fn Pair.verdict(self) -> Verdict {
     return :too_little_data
   }
 
-  if @agreements.has(:unknown) or @is_cut_off { :match_with_gaps } else { :identical }
+  if @agreements.has(:unknown) or @has_cut_off_mark { :match_with_gaps } else { :identical }
 }
 
 spec fn are_told_apart(a: Row, b: Row) -> Bool {

@@ -41,7 +41,7 @@ test "a match needs data for half of the groups" {
     first: 0,
     second: 1,
     agreements: [:both_present, :both_absent, :unknown, :unknown],
-    is_cut_off: false,
+    has_cut_off_mark: false,
   }
 
   expect half.verdict() == :match_with_gaps

@@ -166,7 +166,7 @@ pub fn Row.label(self) -> Text { @samples.map(sample => sample.label()).join("+"
 
 pub fn Row.is_failed(self) -> Bool { @samples.all(sample => sample.is_failed) }
 
-pub fn Row.is_cut_off(self) -> Bool { @samples.any(sample => sample.is_cut_off) }
+pub fn Row.has_cut_off_mark(self) -> Bool { @samples.any(sample => sample.has_cut_off_mark) }
 
 pub fn Row.has_conflict(self) -> Bool { @calls.has(:missing(:conflict)) }
 

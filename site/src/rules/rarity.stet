@@ -167,11 +167,11 @@ pub fn rules_out_unique_bands(table: Table) -> Bool {
 
   claim result
     == (table.rows.all(row => row.calls.all(call => call == :present or call == :absent))
-      and table.rows.all(row => row.samples.all(sample => not sample.is_cut_off))
+      and table.rows.all(row => row.samples.all(sample => not sample.has_cut_off_mark))
       and unique_sizes(table).all(sizes => sizes.is_empty()))
 
-  // A band that's beyond a shortened end has no group, so the table has no gap for it.
-  if has_gaps(table) or table.rows.any(row => row.is_cut_off()) { return false }
+  // A mark that's cut off has no group, so the table has no gap for it.
+  if has_gaps(table) or table.rows.any(row => row.has_cut_off_mark()) { return false }
   found = unique_sizes(table)
   prove every plant in 0..table.rows.size {
     every i, group in table.groups.list {

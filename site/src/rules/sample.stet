@@ -53,7 +53,7 @@ pub data Band { mark: Mark, reading: Reading }
 pub fn Band.is_clear_and_sized(self) -> Bool { not @mark.is_uncertain and @reading is :sized(_) }
 
 // `lane` is its position among its run's outlined lanes, and `number` is that of its well. `bands`
-// are in the order of its marks. It's cut off if it has a mark beyond an end of the range that
+// are in the order of its marks. A mark is *cut off* if it's beyond an end of the range that
 // doubted rungs have shortened.
 pub type Sample {
   pub readonly run: Run,
@@ -63,7 +63,7 @@ pub type Sample {
   pub readonly is_failed: Bool,
   pub readonly range: Range?,
   pub readonly bands: List<Band>,
-  pub readonly is_cut_off: Bool,
+  pub readonly has_cut_off_mark: Bool,
 }
   // A failed lane says nothing, and nor does one whose run has no range.
   claim every band in @bands {
@@ -115,7 +115,7 @@ pub fn Sample.of(
     },
   })
 
-  is_cut_off = bands.any(band => ladder_sizes.any(size => band.reading.is_out_toward(size)))
+  has_cut_off_mark = bands.any(band => ladder_sizes.any(size => band.reading.is_out_toward(size)))
   Sample {
     run,
     lane: at,
@@ -124,7 +124,7 @@ pub fn Sample.of(
     is_failed: lane.is_failed,
     range: calibration?.range(),
     bands,
-    is_cut_off,
+    has_cut_off_mark,
   }
 }
 
@@ -154,8 +154,9 @@ pub spec fn range_of(calibration: Calibration?) -> Range? {
   Range { smallest: known.sizes[known.sizes.size - 1], largest: known.sizes[0] }
 }
 
-// An end is shortened if every ladder in use has a size that lies farther out.
-pub spec fn is_past_shortened_end(band: Band, lanes: [Lane]) -> Bool {
+// Whether a mark is beyond an end of the range, and every ladder in use has a size that lies
+// farther out, so that the end has been shortened.
+pub spec fn is_cut_off(band: Band, lanes: [Lane]) -> Bool {
   any size: BasePairs {
     is_ladder_size(lanes, size)
       and ((band.reading is :above(top) and top < size)
@@ -190,7 +191,7 @@ pub fn samples_in(run: Run, lanes: [Lane], calibration: Calibration?) -> List<Sa
   claim every sample in result { is_measured_in(sample, lanes[sample.lane], calibration) }
   claim every sample in result { sample.range == range_of(calibration) }
   claim every sample in result {
-    sample.is_cut_off == sample.bands.any(band => is_past_shortened_end(band, lanes))
+    sample.has_cut_off_mark == sample.bands.any(band => is_cut_off(band, lanes))
   }
 
   ladder_sizes = reference.ladder_sizes(lanes)

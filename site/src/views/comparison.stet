@@ -31,7 +31,7 @@ fn summary(pair: Pair) -> Text {
 fn explain_cut_off(pair: Pair) -> Text {
   names = [pair.first, pair.second]
     .filter_map(at => findings.table.rows.get(at))
-    .filter(row => row.is_cut_off())
+    .filter(row => row.has_cut_off_mark())
     .map(row => row.name())
   marks = if names.size == 1 { "has a mark" } else { "have marks" }
   "Doubted reference marks have shortened the range, and {names.join(" and ")} {marks} beyond it. The plants may differ there."
@@ -93,7 +93,9 @@ pub view Comparison(pair: Pair, calibration: Calibration) {
       <Strips row={pair.second} span={@span}/>
     </div>
     <p>{summary(pair)}</p>
-    if pair.is_cut_off and pair.verdict() == :match_with_gaps { <p>{explain_cut_off(pair)}</p> }
+    if pair.has_cut_off_mark and pair.verdict() == :match_with_gaps {
+      <p>{explain_cut_off(pair)}</p>
+    }
   </figure>
 }
 
