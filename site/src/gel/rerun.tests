@@ -1,62 +1,27 @@
-// Whole gels with their reruns, from the photographs to the files.
-import csv
+// Whole gels with their reruns, from the photographs to the results.
 import ../rules/analysis { Analysis }
-import ../rules/exports
+import ../rules/examples as small { changed }
 import ../rules/lane { Lane, Outline }
 import ../rules/rerun { Run }
 import ../rules/scoring { Scoring }
 import ./answers
-import ./examples { assisted, gel_one, rerun_of, scored }
+import ./examples { flags_of, gel_one, rerun_of, scored }
 import ./gel { Gel, GelId, Number, Quality }
-import ./photo { Photo }
-import ./review { Flags, concerns_about, export_warnings, worth_rerunning }
-import ./survey { sightings }
-
-fn flags_of(gel: Gel, scoring: Scoring) -> Flags {
-  analysis = Analysis.of(scoring)
-  again = scoring.rerun.map(made => {
-    second = gel.rerun(made.choice)
-    concerns_about(made.lanes, analysis, second, sightings(second, Photo.of(second)))
-  })
-
-  Flags {
-    first: concerns_about(scoring.lanes, analysis, gel, sightings(gel, Photo.of(gel))),
-    rerun: again else [],
-  }
-}
-
-fn ticked(gel: Gel, scoring: Scoring) -> List<Int> {
-  worth_rerunning(Analysis.of(scoring).table, flags_of(gel, scoring))
-}
-
-fn changed(scoring: Scoring, run: Run, change: fn(edit Scoring)) -> Scoring {
-  var part = scoring.part(run)
-  change(edit part)
-  scoring.with_part(run, part)
-}
-
-test "a plant starts ticked if it has missing data, a flagged lane or no row" {
-  // Lane 19 is smeared, so it's flagged, though it has no missing data.
-  var scoring = assisted(gel_one)
-  expect ticked(gel_one, scoring) == [2, 5, 6, 9, 11, 13, 15, 19]
-  scoring.change_lane(3, lane => lane.role = :reference(:mass))
-  scoring.remove_lane(2)
-  expect ticked(gel_one, scoring) == [2, 3, 4, 5, 6, 9, 11, 13, 15, 19]
-  expect ticked(gel_one, Scoring()).size == 16
-}
+import ./rerun_advice { worth_rerunning }
 
 test "rerunning the doubtful plants finds every true duplicate, with no gap or conflict" {
   set_time_limit(120s)
   gel = Gel(GelId { number: each(1..=10), quality: each(Quality.typical, Quality.rough) })
   first = scored(gel)
-  scoring = rerun_of(gel, first, ticked(gel, first))
+  first_flags = flags_of(gel, first)
+  scoring = rerun_of(gel, first, worth_rerunning(Analysis.of(first).table, first_flags))
   analysis = Analysis.of(scoring)
   expect analysis.table.rows.size == 16
   expect analysis.table.rows.all(row => row.calls.all(call => call is not :missing(_)))
 
   // The third typical gel has a plant that really has few bands, and its first lane stays flagged.
   flags = flags_of(gel, scoring)
-  expect flags.first == flags_of(gel, first).first and flags.rerun.all(it => it is none)
+  expect flags.first == first_flags.first and flags.rerun.all(it => it is none)
   found = answers.answers(gel, scoring, analysis)
   expect found.map(it => it.outcome) == List.filled(gel.true_duplicates().size, :found)
 }
@@ -112,31 +77,4 @@ test "a rerun lane that can't join is flagged, even before the rerun has a range
   scoring = rerun_of(gel_one, scoring.part(:first), [8])
   expect answers.answers(gel_one, scoring, Analysis.of(scoring)).map(it => it.outcome)
     == [:found, :found]
-}
-
-test "a warning cell has each lane's warning, any conflict, and then each run's flagged references" {
-  var scoring = rerun_of(gel_one, assisted(gel_one), [19])
-  scoring.change_lane(13, ladder => ladder.set_uncertain(2, true))
-  scoring = changed(scoring, :rerun, part => {
-    part.change_lane(1, lane => lane.name = "")
-    part.change_lane(0, ladder => ladder.set_uncertain(2, true))
-  })
-
-  table = Analysis.of(scoring).table
-  flags = flags_of(gel_one, scoring)
-  warnings = export_warnings(scoring, table, flags)
-  checks = "Check reference lane 14. Check reference lane R1."
-  expect warnings[..15].all(warning => warning == checks)
-  expect warnings[15]
-    == [
-      "There are far fewer bands than usual. If the lane failed, say so, or its gaps count as absences.",
-      "The loading sheet has WN511 here, but this lane has no name.",
-      "The runs disagree.",
-      checks,
-    ].join(" ")
-
-  bands = csv.rows(exports.bands(table, warnings), ',').filter(row => row[0] == "WN511")
-  expect bands.map(row => row[1]) == ["19", "19", "R2", "R2", "R2", "R2", "R2", "R2"]
-  expect bands.all(row => row[7] == warnings[15])
-  expect csv.rows(exports.presence(table, warnings), ',')[16][..2] == ["WN511", "19+R2"]
 }

@@ -1,82 +1,16 @@
-// Finds the lanes and bands that deserve a second look before the results are trusted.
+// Flags the lanes that deserve a second look before the results are trusted.
 import ../rules/analysis { Analysis }
 import ../rules/calibration { Calibration }
-import ../rules/frame { plant_wells }
 import ../rules/lane { Lane }
-import ../rules/presence { Row, Table }
 import ../rules/reference { Reference }
 import ../rules/rerun { Run }
 import ../rules/sample { Sample }
 import ../rules/scale { BasePairs, Rung }
-import ../rules/scoring { Scoring }
 import ./assist
+import ./concern { Concern }
 import ./gel { Gel }
 import ./survey { Sighting }
 import ./trace { band_reach }
-
-pub type Concern =
-  | off_well
-  | unnamed(loaded: Text)
-  | misnamed(loaded: Text)
-  | empty_well
-  | unjoined
-  | mislabeled
-  | unlabeled_ladder
-  | miscounted(marked: Int, expected: Int)
-  | misspaced
-  | too_uncertain
-  | doubted(placed: List<BasePairs>, left_out: List<BasePairs>, may_disagree: Bool)
-  | empty
-  | sparse
-  | smeared
-  | unmarked(bands: Int)
-  | uncorrected
-  | uncurved
-
-pub fn Concern.advice(self) -> Text {
-  match self {
-    :too_uncertain => "Nothing can be sized until two bands are certain in every reference. Confirm more of these, or say that the lane failed."
-    :doubted(placed, left_out, may_disagree) => advice_on_doubts(placed, left_out, may_disagree)
-    :off_well =>
-      "This outline isn't over the middle of just one well, so it's unclear whose bands these are."
-    :unnamed(loaded) => "The loading sheet has {loaded} here, but this lane has no name."
-    :misnamed(loaded) =>
-      "The loading sheet has {loaded} here, but this lane has another well's name."
-    :empty_well => "The loading sheet has nothing in this well, so this lane has a row of its own."
-    :unjoined => "This lane can't join its plant's first lane, so it has a row of its own. Each run needs just one plant lane at that plant's well."
-    :mislabeled =>
-      "The loading sheet doesn't have this ladder here. If the label is wrong, so are the sizes."
-    :unlabeled_ladder => "The loading sheet has a ladder here, but it's being scored as a plant."
-    :miscounted(marked, expected) => "This ladder has {expected} bands, but the lane has {marked.with_noun("mark", "marks")}. It isn't used until they agree."
-    :misspaced => "These marks aren't spaced as this ladder's bands should be. One may be on the wrong band, which would throw off the sizes."
-    :empty => "There's no certain band in the reference range, so this counts as missing data. Did the lane fail?"
-    :sparse => "There are far fewer bands than usual. If the lane failed, say so, or its gaps count as absences."
-    :smeared => "This lane is smeared, so it may have lost bands. If it failed, say so, or its gaps count as absences."
-    :unmarked(bands) => "The photograph shows {bands.with_noun("band", "bands")} with no mark. An unmarked band counts as absent, so if in doubt, mark it as uncertain."
-    :uncorrected => "There's no reference on one side, so uneven running isn't corrected here."
-    :uncurved => "Two references can't show how the gel curves, so the sizes here may be well out. Use a third."
-  }
-}
-
-fn advice_on_doubts(placed: [BasePairs], left_out: [BasePairs], may_disagree: Bool) -> Text {
-  var advice = fate_of(placed, "placed from the other references")
-  advice += fate_of(left_out, "left out of this run")
-  if may_disagree { advice += "The runs' sizes may disagree. " }
-  "{advice}Confirm {if placed.size + left_out.size == 1 { "it" } else { "them" }} if you can."
-}
-
-fn fate_of(sizes: [BasePairs], fate: Str) -> Text {
-  match sizes {
-    [] => ""
-    [size] => "The mark for {size} bp is uncertain, so that size is {fate}. "
-    else => "The marks for {in_words(sizes)} bp are uncertain, so those sizes are {fate}. "
-  }
-}
-
-// Lists two or more, as in "500, 300 and 150".
-fn in_words(sizes: [BasePairs]) -> Text {
-  "{sizes[..sizes.size - 1].map(size => "{size}").join(", ")} and {sizes[sizes.size - 1]}"
-}
 
 // `at` is the lane's position. Saying that a lane failed settles any concern about it.
 pub fn concern_about(
@@ -149,39 +83,6 @@ pub data Flags { first: List<Concern?>, rerun: List<Concern?> }
 
 pub fn Flags.on(self, run: Run) -> [Concern?] {
   if run == :first { @first } else { @rerun }
-}
-
-// What's exported with each row's plant: its lanes' own warnings, whether they disagree, and a
-// pointer to each flagged reference, since the sizes and the groups depend on those.
-pub fn export_warnings(scoring: Scoring, table: Table, flags: Flags) -> List<Text> {
-  var checks = List<Text>()
-  for run in Run.all {
-    for at, lane in scoring.lanes_of(run) {
-      if lane.role is :reference(_) and flags.on(run)[at] is not none {
-        checks.push("Check reference lane {run.numbered(lane.number())}.")
-      }
-    }
-  }
-
-  table.rows.map(row => {
-    var warnings = row.samples.filter_map(sample => flags.on(sample.run)[sample.lane]?.advice())
-    if row.has_conflict() { warnings.push("The runs disagree.") }
-    warnings.extend(checks)
-    warnings.join(" ")
-  })
-}
-
-// The first run's wells whose plants have any missing data, a flagged lane or no row.
-pub fn worth_rerunning(table: Table, flags: Flags) -> List<Int> {
-  plant_wells.filter(well => {
-    rows = table.rows.filter(row => row.samples[0].run == :first and row.samples[0].number == well)
-    rows.is_empty() or rows.any(row => is_doubtful(row, flags))
-  })
-}
-
-fn is_doubtful(row: Row, flags: Flags) -> Bool {
-  row.calls.any(call => call is :missing(_))
-    or row.samples.any(sample => flags.on(sample.run)[sample.lane] is not none)
 }
 
 // She may call a plant what she likes, but a lane that's been moved still has its old well's name.

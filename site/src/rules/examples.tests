@@ -2,7 +2,7 @@
 import ./analysis { Analysis }
 import ./lane { Lane, Mark, Outline, Role }
 import ./presence { Table }
-import ./rerun { Choice }
+import ./rerun { Choice, Run }
 import ./scoring { Scoring }
 
 // A lane that's 20 pixels wide, with a clear band at each of `depths`.
@@ -57,4 +57,11 @@ pub fn small_scoring() -> Scoring {
     lane_at(300, [300, 500]),
     elm,
   ])
+}
+
+// The scoring once one of its runs has been changed.
+pub fn changed(scoring: Scoring, run: Run, change: fn(edit Scoring)) -> Scoring {
+  var part = scoring.part(run)
+  change(edit part)
+  scoring.with_part(run, part)
 }

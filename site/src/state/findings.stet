@@ -1,5 +1,6 @@
 // What follows from the scoring that's shown. It keeps up with a drag.
-import ../gel/review { Concern }
+import ../gel/concern { Concern }
+import ../gel/review
 import ../gel/survey { Sighting }
 import ../rules/analysis { Analysis }
 import ../rules/rarity

@@ -1,7 +1,7 @@
 // A button that saves some of the results as a CSV file.
 import browser
 import icons { Icon }
-import ../gel/review
+import ../gel/warning_cells
 import ../rules/exports
 import ../state/editor
 import ../state/findings
@@ -14,7 +14,7 @@ pub table Export | label: Str {
 }
 
 fn download(kind: Export) {
-  warnings = review.export_warnings(editor.whole, findings.table, findings.flags)
+  warnings = warning_cells.for_rows(editor.whole, findings.table, findings.flags)
   contents = match kind {
     :presence => exports.presence(findings.table, warnings)
     :pairs => exports.pairs(findings.analysis, warnings)

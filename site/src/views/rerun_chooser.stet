@@ -1,6 +1,6 @@
 // A dialog for choosing the plants to run again.
 import widgets/dialog
-import ../gel/review
+import ../gel/rerun_advice
 import ../rules/frame { plant_wells }
 import ../rules/rerun { Choice }
 import ../state/commands
@@ -8,7 +8,7 @@ import ../state/findings
 import ../state/notebook
 
 pub view RerunChooser(on.close) {
-  var ticked = review.worth_rerunning(findings.table, findings.flags)
+  var ticked = rerun_advice.worth_rerunning(findings.table, findings.flags)
   live choice = Choice.of(@ticked)
 
   fn toggle(well: Int) {

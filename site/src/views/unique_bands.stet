@@ -2,6 +2,7 @@
 import ../rules/rarity
 import ../rules/scale { BasePairs }
 import ../state/findings
+import ../wording { listed }
 import ./lane_warning { LaneWarning }
 
 pub view UniqueBands() {
@@ -42,11 +43,4 @@ fn name_of(plant: Size) -> Text { findings.table.rows[plant].name() }
 
 fn bands(sizes: [BasePairs]) -> Text {
   "{listed(sizes.map(size => "{size}"))} bp {if sizes.size == 1 { "band" } else { "bands" }}"
-}
-
-fn listed(items: [Text]) -> Text {
-  require not items.is_empty()
-
-  last = items.size - 1
-  if last == 0 { items[0] } else { "{items[..last].join(", ")} and {items[last]}" }
 }
