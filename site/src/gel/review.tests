@@ -39,6 +39,14 @@ test "a ladder with a band missed and a speck marked is noticed" {
     == [:misspaced]
 }
 
+test "a ladder whose marks are well spaced is noticed if one is more than 6 pixels off its band" {
+  (band, concern) = each<(Int, Concern?)>((306, none), (307, :off_band))
+  analysis = Analysis.of(scoring_of([ladder_at(76)]))
+  seen = Sighting { x: 76, bands: [100, 200, band, 400, 500, 600], is_smeared: false }
+  gel = Gel(GelId { number: 3, quality: :tidy })
+  expect concern_about(0, ladder_at(76), analysis, gel, [seen]) == concern
+}
+
 test "a ladder with one certain mark or none is flagged, since it leaves the gel with no sizes" {
   var doubtful = ladder_at(76)
   for at in each(0, 1)..6 { doubtful.set_uncertain(at, true) }

@@ -178,6 +178,13 @@ pub fn Calibration.range(self) -> Range {
   Range { smallest: @sizes[@sizes.size - 1], largest: @sizes[0] }
 }
 
+// What becomes of a ladder's size while its mark is uncertain.
+pub type Fate = placed | left_out
+
+pub fn Calibration.fate_of(self, doubted: BasePairs) -> Fate {
+  if @sizes.has(doubted) { :placed } else { :left_out }
+}
+
 pub fn Calibration.reference_count(self) -> Int { @anchors.size }
 
 // Whether there's a reference lane on each side. If not, the nearest is used with no correction.

@@ -92,9 +92,8 @@ fn explain(band: Band, lane: Lane, row: read Row?) -> Text {
 fn explain_rung(mark: Mark, size: BasePairs?) -> Str {
   known = size else return "This reference lane isn't being used."
   if not mark.is_uncertain { return "A known size in the ladder." }
-  if findings.calibration?.sizes.has(known) == true {
-    "A known size, placed from the other references while it's uncertain."
-  } else {
-    "A known size, left out while it's uncertain."
+  match findings.calibration?.fate_of(known) {
+    some(:placed) => "A known size, placed from the other references while it's uncertain."
+    some(:left_out) | none => "A known size, left out while it's uncertain."
   }
 }
