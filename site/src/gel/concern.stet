@@ -8,7 +8,7 @@ pub type Concern =
   // These are a reference's.
   | miscounted(marked: Int, expected: Int)
   | misspaced  // The gaps between its marks don't fit the ladder.
-  | off_band  // The gaps fit, but one of its bands has no mark on it.
+  | off_band   // The gaps fit, but one of its bands has no mark on it.
   | mislabeled
   | too_uncertain
   | doubted(placed: List<BasePairs>, left_out: List<BasePairs>, may_disagree: Bool)

@@ -12,6 +12,7 @@ import ./editor { Selection, Work }
 import ./findings
 import ./notebook
 import ./pointer
+import ./runs
 
 fn change_lane(change: fn(edit Lane)) { editor.change(work => work.change_selected(change)) }
 
@@ -39,7 +40,7 @@ fn search(find: fn(edit Work)) {
 // New marks shift the positions of those below, so the lane alone stays selected.
 pub fn find_bands_in_lane() {
   search(work => {
-    work.change_selected(lane => assist.find_bands(edit lane, editor.photo))
+    work.change_selected(lane => assist.find_bands(edit lane, runs.open.photo))
     work.deselect_mark()
   })
 }
@@ -120,17 +121,17 @@ pub fn remove_mark() {
 
 pub fn outline_wells() {
   editor.change(work => {
-    assist.outline_wells(edit work.scoring, editor.gel)
+    assist.outline_wells(edit work.scoring, runs.open.gel)
     work.selection = none
   })
 }
 
 pub fn find_all_bands() {
-  search(work => assist.find_all_bands(edit work.scoring, editor.photo))
+  search(work => assist.find_all_bands(edit work.scoring, runs.open.photo))
 }
 
 pub fn label_references() {
-  editor.change(work => assist.label_references(edit work.scoring, editor.gel))
+  editor.change(work => assist.label_references(edit work.scoring, runs.open.gel))
 }
 
 fn reading_order(selection: Selection) -> (Int, Int) {
@@ -168,7 +169,7 @@ const undo_reminder = "Undo can bring them back until you reload or open another
 pub action ask_to_remove_rerun() {
   skip if running
 
-  id = notebook.gel.id
+  id = notebook.open_id
   is_sure = await dialog.confirm(
     "Remove the rerun of gel {id.number}, {id.quality.name} run?",
     detail: "This removes the rerun's lanes, marks and notes, and keeps the first run's. {undo_reminder}",
@@ -187,7 +188,7 @@ fn remove_rerun() {
 pub action ask_to_start_over() {
   skip if running
 
-  id = notebook.gel.id
+  id = notebook.open_id
   and_rerun = if notebook.has_rerun { ", and removes its rerun too" } else { "" }
   is_sure = await dialog.confirm(
     "Start over on gel {id.number}, {id.quality.name} run?",

@@ -4,6 +4,7 @@ import ../gel/warp { Stretch, Warp }
 import ../rules/calibration { Calibration }
 import ./editor
 import ./notebook
+import ./runs
 
 pub var tint = Tint {}
 
@@ -29,7 +30,11 @@ live warp = if @straightness > 0.0 and @calibration is some(calibration) {
 
 pub live can_straighten = @calibration is some(calibration) and calibration.reference_count() >= 2
 
-pub live pixels = if @warp is some(warp) { warp.redraw(editor.photo) } else { editor.photo.pixels }
+pub live pixels = if @warp is some(warp) {
+  warp.redraw(runs.open.photo)
+} else {
+  runs.open.photo.pixels
+}
 
 pub fn stretch_at(x: Int) -> Stretch { @warp?.stretch_at(x) else Stretch.none() }
 

@@ -23,6 +23,7 @@ pub fn Work.deselect_mark(edit self) {
 // What Undo goes back to: the scoring of both runs, and what was open and selected.
 data Snapshot { scoring: Scoring, run: Run, selection: Selection? = none }
 
+// The run that's open.
 pub var run = Run.first
 var selection: Selection? = none
 var history = undo.History<Snapshot>.new(200)
@@ -43,8 +44,6 @@ pub live lanes = @shown.scoring.lanes
 // Both runs, as they're shown.
 pub live whole = notebook.scoring.with_part(@run, @shown.scoring)
 
-pub live gel = notebook.gel_of(@run)
-pub live photo = notebook.photo_of(@run)
 pub live can_undo = @history.can_undo()
 pub live can_redo = @history.can_redo()
 

@@ -1,12 +1,13 @@
 // What follows from the scoring that's shown. It keeps up with a drag.
 import ../gel/concern { Concern }
+import ../gel/gel { Gel }
 import ../gel/review
 import ../gel/survey { Sighting }
 import ../rules/analysis { Analysis }
 import ../rules/rarity
 import ../rules/rerun { Run }
 import ./editor { Selection }
-import ./notebook
+import ./runs { PhotographedGel }
 
 pub live analysis = Analysis.of(editor.whole)
 
@@ -36,20 +37,19 @@ pub live selected_group = match editor.shown.selection {
   else => none
 }
 
-fn look_at(run: Run) -> List<Sighting> {
-  survey.sightings(notebook.gel_of(run), notebook.photo_of(run))
-}
+fn look_at(run: PhotographedGel) -> List<Sighting> { survey.sightings(run.gel, run.photo) }
 
-live first_sightings = look_at(:first)
-live rerun_sightings = look_at(:rerun)
+// These take a while, so they're kept apart from the flags, which change with every mark.
+live first_sightings = look_at(runs.first)
+live rerun_sightings = if runs.rerun is some(rerun) { look_at(rerun) } else { [] }
 
-fn concerns_on(run: Run, sightings: [Sighting]) -> List<Concern?> {
-  review.concerns_about(editor.whole.lanes_of(run), @analysis, notebook.gel_of(run), sightings)
+fn concerns_on(gel: Gel, sightings: [Sighting]) -> List<Concern?> {
+  review.concerns_about(editor.whole.lanes_of(gel.run), @analysis, gel, sightings)
 }
 
 pub live flags = review.Flags {
-  first: concerns_on(:first, @first_sightings),
-  rerun: if notebook.has_rerun { concerns_on(:rerun, @rerun_sightings) } else { [] },
+  first: concerns_on(runs.first.gel, @first_sightings),
+  rerun: if runs.rerun is some(rerun) { concerns_on(rerun.gel, @rerun_sightings) } else { [] },
 }
 
 // There's one for each lane of the open run.

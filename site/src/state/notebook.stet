@@ -2,9 +2,7 @@
 // neither damage to one nor a save of it can reach another.
 import json { Json }
 import storage
-import ../gel/gel { Gel, GelId, Number, Quality, next_unused }
-import ../gel/photo { Photo }
-import ../rules/rerun { Run }
+import ../gel/gel { GelId, Number, Quality, next_unused }
 import ../rules/scoring { Scoring }
 import ./editor
 import ./old_notebook { OldNotebook }
@@ -50,33 +48,7 @@ data Recent is Json { opened: GelId? = none, changed: List<GelId> = [] }
 live recent = storage.slot("recent-gels", Recent {}, shows_notice: false)
 
 // Each tab keeps to its own gel.
-var open_id = @recent.value.opened else @old.value.last_opened
-
-// These are of the first run.
-pub live gel = Gel(@open_id)
-live photo = Photo.of(@gel)
-
-live choice = @scoring.rerun?.choice
-live rerun_gel = @choice.map(it => @gel.rerun(it))
-live rerun_photo = @rerun_gel.map(it => Photo.of(it))
-
-pub live has_rerun = @choice is not none
-
-pub fn gel_of(run: Run) -> Gel {
-  if run == :first {
-    @gel
-  } else {
-    @rerun_gel else panic("only a gel with a rerun is asked for it")
-  }
-}
-
-pub fn photo_of(run: Run) -> Photo {
-  if run == :first {
-    @photo
-  } else {
-    @rerun_photo else panic("only a gel with a rerun is asked for it")
-  }
-}
+pub var open_id = @recent.value.opened else @old.value.last_opened
 
 type Entry = never_saved | damaged | scored(Scoring)
 
@@ -91,6 +63,7 @@ fn entry_for(id: GelId) -> Entry {
 live entry = entry_for(@open_id)
 
 pub live scoring = if @entry is :scored(found) { found } else { Scoring() }
+pub live has_rerun = @scoring.rerun is not none
 
 // The scoring that the editor's history and selection belong to.
 var last_seen = @scoring

@@ -4,6 +4,7 @@ import ../rules/frame
 import ./display
 import ./editor
 import ./gesture { Gesture, Point }
+import ./runs
 
 pub table Tool | label: Str | hint: Str {
   lanes        | "Lanes"    | "Drag across a lane to outline it, or click its well. Drag an outline or its edges to adjust it."
@@ -46,18 +47,18 @@ pub fn press(event: PointerEvent) {
   if editor.draft is not none or event.button != 0 { return cancel() }
   if @tool == :bands
       and editor.settled.scoring.lane_at(point.x) is none
-      and editor.gel.well_at(point.x) is not none {
+      and runs.open.gel.well_at(point.x) is not none {
     toasts.show("Outline this lane with the Lanes tool before you mark its bands.")
   }
 
   begun = if @tool == :lanes {
     Gesture.on_lanes(editor.settled, point)
   } else {
-    Gesture.on_bands(editor.settled, point, editor.photo)
+    Gesture.on_bands(editor.settled, point, runs.open.photo)
   }
 
   // A click outlines a well, but only a drag lands a mark, so one that was nudged stays put.
-  editor.preview(if @tool == :lanes { begun.ending_at(point, editor.gel) } else { begun.base })
+  editor.preview(if @tool == :lanes { begun.ending_at(point, runs.open.gel) } else { begun.base })
   @held = Held { gesture: begun, press: event }
 }
 
@@ -68,7 +69,7 @@ pub fn move(event: PointerEvent) {
     if distance > slack { held.is_dragging = true }
     if not held.is_dragging { return }
     end = point_of(event, column: held.gesture.start.x)
-    editor.preview(held.gesture.ending_at(end, editor.gel))
+    editor.preview(held.gesture.ending_at(end, runs.open.gel))
   }
 }
 

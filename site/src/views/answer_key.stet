@@ -2,7 +2,7 @@
 import ../gel/answers
 import ../state/editor
 import ../state/findings
-import ../state/notebook
+import ../state/runs
 
 pub view AnswerKey() {
   var is_shown = false
@@ -13,7 +13,7 @@ pub view AnswerKey() {
     </button>
     if @is_shown {
       <ul aria-label="Answers">
-        for answer in answers.answers(notebook.gel, editor.whole, findings.analysis)
+        for answer in answers.answers(runs.first.gel, editor.whole, findings.analysis)
             key (answer.first, answer.second) {
           <li>
             <span

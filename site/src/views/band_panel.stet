@@ -9,6 +9,7 @@ import ../state/commands
 import ../state/display
 import ../state/editor
 import ../state/findings
+import ../state/runs
 import ./icon_button { IconButton }
 import ./picture { Picture }
 
@@ -59,8 +60,12 @@ pub view BandPanel(at: Size, lane: Lane, index: Size, mark: Mark) {
 
 // An uncertain band gets a longer exposure, to help decide whether it's really there.
 view Loupe(x: Int, mark: Mark) {
-  live pixels =
-    editor.photo.crop(x - loupe_width / 2, mark.depth - loupe_height / 2, loupe_width, loupe_height)
+  live pixels = runs.open.photo.crop(
+    x - loupe_width / 2,
+    mark.depth - loupe_height / 2,
+    loupe_width,
+    loupe_height,
+  )
   live boost = if mark.is_uncertain { 1.5 } else { 0.0 }
 
   <div class="loupe">

@@ -8,6 +8,7 @@ import ../state/comparing
 import ../state/display
 import ../state/findings
 import ../state/notebook
+import ../state/runs
 import ./labels { Label, that_fit }
 import ./pair_list { VerdictBadge }
 import ./picture { Picture }
@@ -134,7 +135,7 @@ fn remark_on(sample: Sample) -> Text {
 }
 
 view Strip(warp: Warp, span: Span, run: Run, x: Int) {
-  live pixels = warp.strip(notebook.photo_of(run), x, span)
+  live pixels = warp.strip(runs.of(run).photo, x, span)
 
   <Picture
     class="strip"

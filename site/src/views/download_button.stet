@@ -22,7 +22,7 @@ fn download(kind: Export) {
   }
 
   // Without the mark at the start, Excel would garble any letter that isn't ASCII.
-  id = notebook.gel.id
+  id = notebook.open_id
   Files.download(File(["\u{feff}{contents}"], "gel-{id.number}-{id.quality.name}-{kind.name}.csv"))
 }
 

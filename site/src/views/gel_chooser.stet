@@ -12,7 +12,7 @@ table describe(quality: Quality) -> Str {
 
 pub view GelChooser(on.close) {
   var number: Number? = notebook.unused_number()
-  var quality = notebook.gel.id.quality
+  var quality = notebook.open_id.quality
 
   fn open(id: GelId) {
     commands.open_gel(id)

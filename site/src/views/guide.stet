@@ -5,6 +5,7 @@ import ../state/commands
 import ../state/editor
 import ../state/findings
 import ../state/pointer
+import ../state/runs
 
 table Step   | title: Str         | button: Str {
   lanes      | "Outline lanes"    | "Outline all"
@@ -13,14 +14,14 @@ table Step   | title: Str         | button: Str {
   review     | "Review doubts"    | "Next doubt"
 }
 
-live wells = editor.gel.loaded_wells()
+live wells = runs.open.gel.loaded_wells()
 live wells_outlined = @wells.count(well => editor.shown.scoring.lane_at(well.x) is not none)
 
 fn has_work(step: Step) -> Bool {
   match step {
     :lanes => @wells_outlined < @wells.size
     :bands => editor.lanes.any(lane => assist.needs_marks(lane))
-    :references => editor.lanes.any(lane => assist.needs_label(lane, editor.gel))
+    :references => editor.lanes.any(lane => assist.needs_label(lane, runs.open.gel))
     :review => not findings.doubts.is_empty()
   }
 }

@@ -1,5 +1,6 @@
 // The panel beside the gel, which shows whatever is selected.
 import ../state/editor
+import ../state/runs
 import ./lane_panel { LanePanel }
 
 pub view Inspector() {
@@ -18,21 +19,21 @@ view LoadingSheet() {
   <p>
     if editor.run == :first {
       "Sixteen of the garden's "
-      <i>{editor.gel.species.latin}</i>
+      <i>{runs.open.gel.species.latin}</i>
       " were run on this gel. Some may be the same plant under two numbers. Which ones?"
     } else {
       "The plants that you chose were run again, from fresh DNA. Each lane here joins its plant's lane on the first run."
     }
   </p>
   <ol class.rerun={editor.run == :rerun}>
-    for at, well in editor.gel.wells key at {
+    for at, well in runs.open.gel.wells key at {
       <li
         class.ladder={well.load is :ladder}
         class.muted={well.load is :empty}
         data-well={editor.run.numbered(at + 1)}
       >
         match well.load {
-          :ladder => "{editor.gel.ladder.label}"
+          :ladder => "{runs.open.gel.ladder.label}"
           :plant(plant) => "{plant.accession}"
           :empty => "Empty"
         }

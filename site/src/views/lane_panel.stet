@@ -9,6 +9,7 @@ import ../rules/presence { Row }
 import ../state/commands
 import ../state/editor { Selection }
 import ../state/findings
+import ../state/runs
 import ./band_panel { BandPanel }
 import ./icon_button { IconButton }
 
@@ -89,7 +90,7 @@ view LaneFields(lane: Lane) {
 // The lane's brightness, from its well on the left to the end of the gel on the right.
 view TracePlot(lane: Lane, selected: Size?) {
   live outline = lane.outline
-  live brightness = Trace.of(editor.photo, @outline).brightness
+  live brightness = Trace.of(runs.open.photo, @outline).brightness
   live points = List.filled_by(frame.height, depth => {
     "{depth},{(130.0 - @brightness[depth] / 2.0).to_fixed(1)}"
   })

@@ -1,6 +1,6 @@
 // The top of the page, which says which gel and which of its runs is open.
 import icons { Icon }
-import ../state/notebook
+import ../state/runs
 import ./gel_chooser { GelChooser }
 import ./icon_button { IconButton }
 import ./keys
@@ -9,7 +9,7 @@ import ./run_bar { RunBar }
 
 pub view Masthead() {
   var is_choosing = false
-  live gel = notebook.gel
+  live gel = runs.first.gel
 
   <header>
     <h1>"Gel Band Scorer"</h1>

@@ -5,7 +5,7 @@ import ../rules/frame { plant_wells }
 import ../rules/rerun { Choice }
 import ../state/commands
 import ../state/findings
-import ../state/notebook
+import ../state/runs
 
 pub view RerunChooser(on.close) {
   var ticked = rerun_advice.worth_rerunning(findings.table, findings.flags)
@@ -23,7 +23,7 @@ pub view RerunChooser(on.close) {
       </p>
       <div class="plants" role="group" aria-label="Plants">
         for well in plant_wells {
-          name = notebook.gel.wells[well - 1].name()
+          name = runs.first.gel.wells[well - 1].name()
           <label>
             <input
               type="checkbox"

@@ -45,7 +45,7 @@ pub view Results() {
         <div class="pairs-and-strips">
           <div class="stack">
             <PairList/>
-            <AnswerKey key={notebook.gel.id}/>
+            <AnswerKey key={notebook.open_id}/>
           </div>
           if comparing.pair is some(pair) and @calibration is some(calibration) {
             <Comparison pair={pair} calibration={calibration}/>
