@@ -5,14 +5,14 @@ import ./driving {
   headline, open_saved, open_scored, pairs_called, sentences, table_headings, table_rows,
 }
 import ./gel/examples as gels { assisted, gel_one }
-import ./rules/examples { small_scoring, with_rerun }
+import ./rules/examples { change_lane, small_scoring, with_rerun }
 import ./state/first_release { old_notebook, old_scoring, old_sheet, open_old }
 
 with test_tabs
 
 test "a tighter tolerance splits a group, and Undo joins it again" {
   var scoring = small_scoring()
-  scoring.change_lane(2, birch => birch.move_mark(0, 304))
+  change_lane(edit scoring, :first, 2, birch => birch.move_mark(0, 304))
   tab = open_saved(scoring)
   tab.type("Tolerance", "25")
   expect table_headings(tab) == "Plant Lane 800 778 400 200 Present Missing Unique"

@@ -18,7 +18,7 @@ pub data Answer { first: Text, second: Text, outcome: Outcome }
 
 // Lanes are matched to wells by where they are, since they may have been renamed.
 fn row_at(run: Run, x: Int, scoring: Scoring, analysis: Analysis) -> Size? {
-  analysis.table.find(run, try scoring.lane_at(x, run: run))
+  analysis.table.find(run, try scoring.lane_at(run, x))
 }
 
 // A plant with no lane on the first run may still have one on the rerun.

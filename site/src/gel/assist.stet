@@ -1,6 +1,6 @@
 // Does the routine parts of scoring a gel. None of these replaces what's been done by hand.
 import ../rules/lane { Lane, Outline, differ_only_in_marks }
-import ../rules/scoring { Scoring }
+import ../rules/run_scoring { RunScoring }
 import ./gel { Gel, well_width }
 import ./photo { Photo }
 import ./trace { Trace, band_reach }
@@ -14,13 +14,13 @@ pub fn new_lane(gel: Gel, outline: Outline) -> Lane {
 }
 
 // Returns a lane of the usual width, cut down to the space that its neighbors have left.
-pub fn lane_to_fit(scoring: Scoring, gel: Gel, x: Int) -> Lane? {
+pub fn lane_to_fit(scoring: RunScoring, gel: Gel, x: Int) -> Lane? {
   if scoring.lane_at(x) is not none { return none }
   (least, most) = scoring.gap_around(x)
   new_lane(gel, try Outline.of(max(x - lane_width / 2, least), min(x + lane_width / 2, most)))
 }
 
-pub fn outline_wells(edit scoring: Scoring, gel: Gel) {
+pub fn outline_wells(edit scoring: RunScoring, gel: Gel) {
   claim every kept in old scoring.lanes { scoring.lanes.has(kept) }
 
   for well in gel.loaded_wells() {
@@ -40,7 +40,7 @@ pub fn find_bands(edit lane: Lane, photo: Photo) {
 pub fn needs_marks(lane: Lane) -> Bool { lane.marks.is_empty() and not lane.is_failed }
 
 // A lane that has any marks is left alone, so a band that was removed on purpose doesn't come back.
-pub fn find_all_bands(edit scoring: Scoring, photo: Photo) {
+pub fn find_all_bands(edit scoring: RunScoring, photo: Photo) {
   claim scoring.lanes.size == old scoring.lanes.size
   claim every at, was in old scoring.lanes {
     if was.marks.is_empty() and not was.is_failed {
@@ -60,7 +60,7 @@ pub fn needs_label(lane: Lane, gel: Gel) -> Bool {
   lane.role is :plant and gel.well_at(lane.outline.middle()) is some(well) and well.load is :ladder
 }
 
-pub fn label_references(edit scoring: Scoring, gel: Gel) {
+pub fn label_references(edit scoring: RunScoring, gel: Gel) {
   claim scoring.lanes.size == old scoring.lanes.size
   claim every at, was in old scoring.lanes {
     scoring.lanes[at].marks == was.marks

@@ -1,5 +1,5 @@
 import ../rules/analysis { Analysis }
-import ../rules/examples as small { choice_of }
+import ../rules/examples as small { choice_of, part_of }
 import ../rules/lane { Mark }
 import ../rules/scoring { Tolerance, finest_tolerance }
 import ./answers
@@ -83,8 +83,7 @@ test "at the finest tolerance, no plant is absent from a band that it really has
 
 test "helping twice adds nothing, and what was done by hand is kept" {
   gel = Gel(GelId { number: 1, quality: :typical })
-  var scoring = Scoring()
-  scoring.add_lane(Lane(Outline { left: 100, right: 170 }, name: "Mine"))
+  var scoring = part_of([Lane(Outline { left: 100, right: 170 }, name: "Mine")])
   scoring.change_lane(0, it => it.add_mark(Mark { depth: 300 }))
   outline_wells(edit scoring, gel)
   find_all_bands(edit scoring, Photo.of(gel))

@@ -1,6 +1,6 @@
 // Whole scorings of generated gels, for the tests to share.
 import ../rules/analysis { Analysis }
-import ../rules/examples as small { with_rerun }
+import ../rules/examples as small { change_lane, part_of, scoring_of, with_rerun }
 import ../rules/scoring { Scoring }
 import ./assist { find_all_bands, label_references, outline_wells }
 import ./gel { Gel, GelId }
@@ -13,11 +13,11 @@ pub const gel_one = Gel(GelId { number: 1, quality: :typical })
 
 // What the page's three helping buttons leave.
 pub fn assisted(gel: Gel) -> Scoring {
-  var scoring = Scoring()
-  outline_wells(edit scoring, gel)
-  find_all_bands(edit scoring, Photo.of(gel))
-  label_references(edit scoring, gel)
-  scoring
+  var part = part_of([])
+  outline_wells(edit part, gel)
+  find_all_bands(edit part, Photo.of(gel))
+  label_references(edit part, gel)
+  scoring_of(part.lanes)
 }
 
 // Scores a gel as a careful person would: with the page's help, and failing the lanes that failed.
@@ -25,7 +25,7 @@ pub fn scored(gel: Gel) -> Scoring {
   var scoring = assisted(gel)
   for at, well in gel.wells {
     has_failed = well.load is :plant(plant) and plant.condition != :sound
-    scoring.change_lane(at, it => it.is_failed = has_failed)
+    change_lane(edit scoring, :first, at, it => it.is_failed = has_failed)
   }
 
   scoring

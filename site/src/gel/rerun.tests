@@ -1,6 +1,6 @@
 // Whole gels with their reruns, from the photographs to the results.
 import ../rules/analysis { Analysis }
-import ../rules/examples as small { changed }
+import ../rules/examples as small { change_lane, change_run, scoring_of }
 import ../rules/lane { Lane, Outline }
 import ../rules/rerun { Run }
 import ../rules/scoring { Scoring }
@@ -48,8 +48,7 @@ test "while a size is certain in some ladder, doubting it in the others moves no
     rung = 1 + inner % (gel.ladder.sizes().size - 2)
     if lanes.count(it => it.role is not :plant and it.marks[rung].is_uncertain) == 3 { continue }
     at = lanes.find_where(it => it.number() == [1, 7, 14, 20][ladder % 4]) else panic("it's there")
-    scoring =
-      changed(scoring, run, part => part.change_lane(at, it => it.set_uncertain(rung, true)))
+    change_lane(edit scoring, run, at, it => it.set_uncertain(rung, true))
   }
 
   before = sizes_in(doubtless)
@@ -61,20 +60,20 @@ test "while a size is certain in some ladder, doubting it in the others moves no
 
 test "a rerun lane that can't join is flagged, even before the rerun has a range" {
   var scoring = rerun_of(gel_one, scored(gel_one), [8, 19])
-  scoring.remove_lane(7)
-  scoring = changed(scoring, :rerun, part => {
+  change_run(edit scoring, :first, part => part.remove_lane(7))
+  change_run(edit scoring, :rerun, part => {
     part.add_lane(Lane(Outline { left: 220, right: 268 }, name: "WN511"))
   })
 
   expect flags_of(gel_one, scoring).rerun == [none, :unjoined, none, :empty_well, none, none, none]
-  scoring = changed(scoring, :rerun, part => {
+  change_run(edit scoring, :rerun, part => {
     for at in [6, 5, 4, 0] { part.remove_lane(at) }
   })
 
   expect flags_of(gel_one, scoring).rerun == [:unjoined, none, :empty_well]
 
   // The answer key still finds WN275, once its only lane can be sized.
-  scoring = rerun_of(gel_one, scoring.part(:first), [8])
+  scoring = rerun_of(gel_one, scoring_of(scoring.lanes), [8])
   expect answers.answers(gel_one, scoring, Analysis.of(scoring)).map(it => it.outcome)
     == [:found, :found]
 }

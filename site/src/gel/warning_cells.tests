@@ -1,16 +1,14 @@
 import csv
 import ../rules/analysis { Analysis }
-import ../rules/examples as small { changed }
+import ../rules/examples as small { change_lane }
 import ../rules/exports
 import ./examples { assisted, flags_of, gel_one, rerun_of }
 
 test "a warning cell has each lane's warning, any conflict, and then each run's flagged references" {
   var scoring = rerun_of(gel_one, assisted(gel_one), [19])
-  scoring.change_lane(13, ladder => ladder.set_uncertain(2, true))
-  scoring = changed(scoring, :rerun, part => {
-    part.change_lane(1, lane => lane.name = "")
-    part.change_lane(0, ladder => ladder.set_uncertain(2, true))
-  })
+  change_lane(edit scoring, :first, 13, ladder => ladder.set_uncertain(2, true))
+  change_lane(edit scoring, :rerun, 1, lane => lane.name = "")
+  change_lane(edit scoring, :rerun, 0, ladder => ladder.set_uncertain(2, true))
 
   table = Analysis.of(scoring).table
   flags = flags_of(gel_one, scoring)

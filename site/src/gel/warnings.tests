@@ -2,6 +2,7 @@
 // tests spoil a good scoring as a person might, and expect the results to be true or else to be
 // flagged.
 import ../rules/analysis { Analysis }
+import ../rules/examples as small { change_lane, change_run, scoring_of }
 import ../rules/frame { Depth }
 import ../rules/ladder { Ladder }
 import ../rules/lane { Mark, Outline }
@@ -25,7 +26,10 @@ test "with a ladder at each end and none between, a duplicate isn't missed witho
   gel = Gel(GelId { number: 2, quality: Quality.typical })
   seen = sightings(gel, Photo.of(gel))
   var scoring = scored(gel)
-  for at in [13, 6] { scoring.remove_lane(at) }
+  for at in [13, 6] {
+    change_run(edit scoring, :first, part => part.remove_lane(at))
+  }
+
   analysis = Analysis.of(scoring)
   expect answers.answers(gel, scoring, analysis).all(answer => answer.outcome != :missed)
     or flags(gel, seen, scoring, analysis).has(true)
@@ -38,7 +42,7 @@ test "whichever ladders are used, a lane that isn't flagged is sized within 3% o
   var scoring = scored(gel)
   for choice in 1..16 {
     for bit, at in [0, 6, 13, 19] {
-      scoring.change_lane(at, it => it.is_failed = (choice >> bit) % 2 == 0)
+      change_lane(edit scoring, :first, at, it => it.is_failed = (choice >> bit) % 2 == 0)
     }
 
     analysis = Analysis.of(scoring)
@@ -60,7 +64,8 @@ test "a well scored gel has no flags, even without one of its inner ladders" {
   seen = sightings(gel, Photo.of(gel))
   var scoring = scored(gel)
   expect not flags(gel, seen, scoring, Analysis.of(scoring)).has(true)
-  scoring.remove_lane(each(6, 13))
+  inner = each(6, 13)
+  change_run(edit scoring, :first, part => part.remove_lane(inner))
   expect not flags(gel, seen, scoring, Analysis.of(scoring)).has(true)
 }
 
@@ -70,9 +75,8 @@ test "wherever an outline is drawn and dragged, it's flagged unless it's over ju
   for left in 40..200 by 7 {
     for width in [12, 48, 75, 104, 160] {
       for distance in [0, -30, 10, 56, 300] {
-        var scoring = Scoring()
-        scoring.add_lane(assist.new_lane(gel, Outline { left, right: left + width }))
-        scoring.shift_lane(0, :whole, distance)
+        var scoring = scoring_of([assist.new_lane(gel, Outline { left, right: left + width })])
+        change_run(edit scoring, :first, it => it.shift_lane(0, :whole, distance))
         analysis = Analysis.of(scoring)
         outline = scoring.lanes[0].outline
         under = gel.wells.filter(well => outline.left <= well.x <= outline.right)
@@ -94,8 +98,7 @@ test "however well its marks fit, a reference is flagged unless that ladder was 
       lane.add_mark(Mark { depth: gel.depth_of(F64(size), F64(well.x)).to_int_clamped(0, 740) })
     }
 
-    var scoring = Scoring()
-    scoring.add_lane(lane)
+    scoring = scoring_of([lane])
     is_true = well.load is :ladder and ladder == gel.ladder
     expect flags(gel, seen, scoring, Analysis.of(scoring)) == [not is_true]
   }
@@ -109,7 +112,7 @@ test "whichever mark is left out, no band that's there is called absent without 
   for at, lane in whole.lanes {
     for mark in 0..lane.marks.size {
       var scoring = copy whole
-      scoring.change_lane(at, it => it.remove_mark(mark))
+      change_lane(edit scoring, :first, at, it => it.remove_mark(mark))
       analysis = Analysis.of(scoring)
       if flags(gel, seen, scoring, analysis)[at] { continue }
       row = analysis.table.row_for(:first, at)
@@ -129,7 +132,7 @@ test "a ladder is flagged whichever of its marks is off its band" {
   whole = scored(gel)
   for i, mark in whole.lanes[6].marks {
     var scoring = copy whole
-    scoring.change_lane(6, it => it.move_mark(i, mark.depth + 8))
+    change_lane(edit scoring, :first, 6, it => it.move_mark(i, mark.depth + 8))
     expect flags(gel, seen, scoring, Analysis.of(scoring))[6]
   }
 }
@@ -138,7 +141,7 @@ test "a smeared lane is flagged even if it has half as many bands as usual" {
   gel = Gel(GelId { number: 546, quality: Quality.rough })
   var scoring = scored(gel)
   expect scoring.lanes[9].is_failed
-  scoring.change_lane(9, it => it.is_failed = false)
+  change_lane(edit scoring, :first, 9, it => it.is_failed = false)
   expect flags(gel, sightings(gel, Photo.of(gel)), scoring, Analysis.of(scoring))[9]
 }
 
@@ -150,7 +153,7 @@ test "however it's marked, a smeared lane is flagged until she says that it fail
   gel = Gel(GelId { number, quality: Quality.typical })
   var scoring = scored(gel)
   at = scoring.lanes.find_where(lane => lane.is_failed) else panic("a typical run has a smear")
-  scoring.change_lane(at, it => {
+  change_lane(edit scoring, :first, at, it => {
     it.is_failed = false
     for depth in depths { it.add_mark(Mark { depth }) }
   })
@@ -166,7 +169,8 @@ test "whichever rungs are doubted, just those ladders are flagged, and no size m
   doubtless = scored(gel)
   var scoring = copy doubtless
   for (ladder, rung) in doubts {
-    scoring.change_lane([0, 6, 13, 19][ladder % 4], it => it.set_uncertain(rung % 11, true))
+    at = [0, 6, 13, 19][ladder % 4]
+    change_lane(edit scoring, :first, at, it => it.set_uncertain(rung % 11, true))
   }
 
   analysis = Analysis.of(scoring)

@@ -6,8 +6,8 @@ import ./frame { Across, Depth }
 import ./lane { Lane }
 import ./range { Range }
 import ./reference { Reference, certain_depth, ladder_sizes, is_in_use, is_ladder_size }
+import ./run_scoring { RunScoring }
 import ./scale { BasePairs, Rung, Scale }
-import ./scoring { Scoring }
 
 // A reference lane's position, and its depth for each of the calibration's sizes.
 data Anchor { x: Across, depths: List<Depth> }
@@ -290,7 +290,7 @@ fn parabola(anchors: [Anchor], rung: Int, x: Int) -> F64 {
 
 // A lane to one side of all the references is measured against the nearest one's own certain marks.
 // So with just one reference, every lane is.
-pub proof fn outer_lanes_use_the_nearest(scoring: Scoring, nearest: Lane, x: Int) {
+pub proof fn outer_lanes_use_the_nearest(scoring: RunScoring, nearest: Lane, x: Int) {
   require scoring.lanes.has(nearest) and is_in_use(nearest)
   require every other in scoring.lanes {
     not is_in_use(other)

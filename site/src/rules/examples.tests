@@ -3,6 +3,7 @@ import ./analysis { Analysis }
 import ./lane { Lane, Mark, Outline, Role }
 import ./presence { Table }
 import ./rerun { Choice, Run }
+import ./run_scoring { RunScoring }
 import ./scoring { Scoring }
 
 // A lane that's 20 pixels wide, with a clear band at each of `depths`.
@@ -13,10 +14,24 @@ pub fn lane_at(middle: Int, depths: [Int], role: Role = :plant, name: Str = "") 
   made
 }
 
-pub fn scoring_of(lanes: [Lane]) -> Scoring {
-  var made = Scoring()
+// One run with these lanes, at the usual tolerance.
+pub fn part_of(lanes: [Lane]) -> RunScoring {
+  var made = Scoring().part(:first)
   for added in lanes { _ = made.add_lane(added) else panic("the lanes overlap") }
   made
+}
+
+// A scoring with these lanes on its first run, and no rerun.
+pub fn scoring_of(lanes: [Lane]) -> Scoring { Scoring().with_part(:first, part_of(lanes)) }
+
+pub fn change_run(edit scoring: Scoring, run: Run, change: fn(edit RunScoring)) {
+  var part = scoring.part(run)
+  change(edit part)
+  scoring = scoring.with_part(run, part)
+}
+
+pub fn change_lane(edit scoring: Scoring, run: Run, at: Size, change: fn(edit Lane)) {
+  change_run(edit scoring, run, part => part.change_lane(at, change))
 }
 
 pub fn choice_of(wells: [Int]) -> Choice { Choice.of(wells) else panic("it has no plant") }
@@ -24,7 +39,7 @@ pub fn choice_of(wells: [Int]) -> Choice { Choice.of(wells) else panic("it has n
 // Adds a rerun of the plants in these wells, with these lanes.
 pub fn with_rerun(take scoring: Scoring, wells: [Int], lanes: [Lane]) -> Scoring {
   scoring.add_rerun(choice_of(wells))
-  var part = scoring_of(lanes)
+  var part = part_of(lanes)
   part.tolerance = scoring.tolerance
   scoring.with_part(:rerun, part)
 }
@@ -57,11 +72,4 @@ pub fn small_scoring() -> Scoring {
     lane_at(300, [300, 500]),
     elm,
   ])
-}
-
-// The scoring once one of its runs has been changed.
-pub fn changed(scoring: Scoring, run: Run, change: fn(edit Scoring)) -> Scoring {
-  var part = scoring.part(run)
-  change(edit part)
-  scoring.with_part(run, part)
 }

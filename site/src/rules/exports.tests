@@ -21,8 +21,7 @@ const awkward_text = "a, \"b\"\nc"
 
 // The plants are in every other well, from the third.
 fn scoring_with(plants: [Plant], tolerance: Tolerance) -> Scoring {
-  var scoring = scoring_of([ladder_at(20)])
-  scoring.tolerance = tolerance
+  var lanes: List<Lane> = [ladder_at(20)]
   for i, plant in plants {
     var lane = lane_at(188 + 112 * i, [], name: "{awkward_text}{i}")
     lane.is_failed = plant.is_failed
@@ -31,9 +30,11 @@ fn scoring_with(plants: [Plant], tolerance: Tolerance) -> Scoring {
       lane.add_mark(Mark { depth, is_uncertain: spot.is_uncertain, note: "{awkward_text}{depth}" })
     }
 
-    scoring.add_lane(lane)
+    lanes.push(lane)
   }
 
+  var scoring = scoring_of(lanes)
+  scoring.tolerance = tolerance
   scoring
 }
 

@@ -8,6 +8,7 @@ import ./presence { Row, Table, can_show_absence, is_conflict, is_far, shows_pre
 import ./rarity
 import ./reference { is_in_use }
 import ./rerun { Run }
+import ./run_scoring { RunScoring }
 import ./sample { Band, Reading, Sample }
 import ./scale { BasePairs }
 import ./scoring { Scoring, Tolerance }
@@ -360,7 +361,7 @@ proof fn sample_notices_cut_off_marks(sample: Sample, lanes: [Lane], size: BaseP
 }
 
 // Whatever a tool does to one run, each lane of the other keeps its marks and their sizes.
-pub proof fn no_run_changes_the_other(scoring: Scoring, run: Run, part: Scoring) {
+pub proof fn no_run_changes_the_other(scoring: Scoring, run: Run, part: RunScoring) {
   spec before = Analysis.of(scoring).table
   spec after = Analysis.of(scoring.with_part(run, part)).table
 

@@ -1,8 +1,8 @@
 // All that the geneticist has entered about one gel. Everything else is worked out from this.
 import json { Json }
-import ./frame
-import ./lane { Lane, Outline }
+import ./lane { Lane }
 import ./rerun { Choice, Rerun, Run }
+import ./run_scoring { RunScoring }
 
 // How far apart two sizes may be and still count as the same, in thousandths of the smaller.
 // A pixel is about 6 of those, and two readings of one band can be over 20 apart.
@@ -94,15 +94,14 @@ pub fn Scoring.lanes_of(self, run: Run) -> [Lane] {
   if @rerun is some(made) { made.lanes } else { [] }
 }
 
-// One run as a scoring by itself. That's all that a tool is given, so none can reach the other run.
-pub fn Scoring.part(self, run: Run) -> Scoring {
-  claim result.lanes == @lanes_of(run) and result.tolerance == @tolerance and result.rerun is none
+pub fn Scoring.part(self, run: Run) -> RunScoring {
+  claim result.lanes == @lanes_of(run) and result.tolerance == @tolerance
 
-  Scoring { lanes: @lanes_of(run), tolerance: @tolerance, rerun: none }
+  RunScoring(@lanes_of(run), @tolerance)
 }
 
 // The whole scoring, once a tool has changed one run's part of it.
-pub fn Scoring.with_part(self, run: Run, part: Scoring) -> Scoring {
+pub fn Scoring.with_part(self, run: Run, part: RunScoring) -> Scoring {
   claim every other: Run { other == run or result.lanes_of(other) == @lanes_of(other) }
   claim result.rerun?.choice == @rerun?.choice and result.tolerance == part.tolerance
   claim if run == :first or @rerun is not none { result.lanes_of(run) == part.lanes }
@@ -116,83 +115,6 @@ pub fn Scoring.with_part(self, run: Run, part: Scoring) -> Scoring {
   whole
 }
 
-pub fn Scoring.lane_at(self, x: Int, run: Run = :first) -> Size? {
+pub fn Scoring.lane_at(self, run: Run, x: Int) -> Size? {
   @lanes_of(run).find_where(lane => lane.outline.has(x))
-}
-
-// Returns the new lane's position, or none if it would overlap another.
-pub fn Scoring.add_lane(edit self, take lane: Lane) -> ignorable Size? {
-  spec is_free = every other in old @lanes {
-    other.outline.right <= old lane.outline.left or old lane.outline.right <= other.outline.left
-  }
-
-  claim (result is not none) == is_free
-  claim if result is some(at) { @lanes[at] == old lane } else { identical(self, old self) }
-  claim if result is some(at) {
-    @lanes.without(at) == old @lanes and @tolerance == old @tolerance
-  }
-
-  at = @lanes.find_where(other => other.outline.right > lane.outline.left) else @lanes.size
-  if at < @lanes.size and @lanes[at].outline.left < lane.outline.right { return none }
-  @lanes.insert(at, lane)
-  at
-}
-
-pub fn Scoring.remove_lane(edit self, at: Size) {
-  claim @lanes == (old @lanes).without(at) and @tolerance == old @tolerance
-
-  _ = @lanes.remove(at)
-}
-
-// The left and right limits of the space that a lane can move in.
-pub fn Scoring.room_for(self, at: Size) -> (Int, Int) {
-  left = if at == 0 { 0 } else { @lanes[at - 1].outline.right }
-  right = if at + 1 == @lanes.size { frame.width } else { @lanes[at + 1].outline.left }
-  (left, right)
-}
-
-// The left and right limits of the empty space round a point that's in no lane.
-pub fn Scoring.gap_around(self, x: Int) -> (Int, Int) {
-  left = @lanes.last_where(lane => lane.outline.right <= x)?.outline.right else 0
-  right = @lanes.first_where(lane => lane.outline.left >= x)?.outline.left else frame.width
-  (left, right)
-}
-
-// Makes any change to a lane. If that would take it over a neighbor, it keeps its old outline.
-pub fn Scoring.change_lane(edit self, at: Size, change: fn(edit Lane)) {
-  require at < @lanes.size
-  claim @lanes == (old @lanes).with_item_at(at, @lanes[at]) and @tolerance == old @tolerance
-
-  (left, right) = @room_for(at)
-  var lane = copy @lanes[at]
-  change(edit lane)
-  if lane.outline.left < left or lane.outline.right > right { lane.outline = @lanes[at].outline }
-  @lanes[at] = lane
-}
-
-// The part of a lane's outline that's being dragged.
-pub type Grip = left_edge | right_edge | whole
-
-// Moves an edge or the whole outline sideways, as far as its neighbors and its width allow.
-pub fn Scoring.shift_lane(edit self, at: Size, grip: Grip, distance: Int) {
-  require at < @lanes.size
-
-  // Only that lane's outline changes, so its marks stay as they were, and a failed lane stays
-  // failed.
-  claim @lanes == (old @lanes).with_item_at(at, @lanes[at]) and @tolerance == old @tolerance
-  claim lane.differ_only_in_outline(old @lanes[at], @lanes[at])
-
-  (least, most) = @room_for(at)
-  Outline { left, right } = @lanes[at].outline
-  (new_left, new_right) = match grip {
-    :left_edge => ((left + distance).clamp(least, right - lane.narrowest), Int(right))
-    :right_edge => (Int(left), (right + distance).clamp(left + lane.narrowest, most))
-    :whole => {
-      step = distance.clamp(least - left, most - right)
-      (left + step, right + step)
-    }
-  }
-
-  outline = Outline.of(new_left, new_right) else panic("it was kept within its room")
-  @change_lane(at, moved => moved.outline = outline)
 }

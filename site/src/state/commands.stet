@@ -6,7 +6,8 @@ import ../gel/gel { GelId, well_depth }
 import ../rules/frame
 import ../rules/lane { Lane, Mark, Role }
 import ../rules/rerun { Choice, Run }
-import ../rules/scoring { Grip, Scoring, Tolerance }
+import ../rules/run_scoring { Grip }
+import ../rules/scoring { Scoring, Tolerance }
 import ./comparing
 import ./editor { Selection, Work }
 import ./findings

@@ -11,7 +11,7 @@ data Place { run: Run, x: Int }
 var chosen: (Place, Place)? = none
 
 fn row_at(place: Place) -> Size? {
-  findings.table.find(place.run, try editor.whole.lane_at(place.x, run: place.run))
+  findings.table.find(place.run, try editor.whole.lane_at(place.run, place.x))
 }
 
 pub fn middle_of(sample: Sample) -> Int {

@@ -2,6 +2,7 @@
 import extra/undo
 import ../rules/lane { Lane }
 import ../rules/rerun { Run }
+import ../rules/run_scoring { RunScoring }
 import ../rules/scoring { Scoring }
 import ./notebook
 
@@ -10,7 +11,7 @@ pub data Selection { lane: Size, mark: Size? = none }
 
 // What a tool works on, which is the open run's part of the scoring. The selection is kept with it,
 // since its positions mean nothing in another.
-pub data Work { scoring: Scoring, selection: Selection? = none }
+pub data Work { scoring: RunScoring, selection: Selection? = none }
 
 pub fn Work.change_selected(edit self, change: fn(edit Lane)) {
   if @selection is some(selection) { @scoring.change_lane(selection.lane, change) }

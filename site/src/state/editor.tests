@@ -4,7 +4,7 @@ import json { Json }
 import test_tabs { BrowserTab, css, open_tab }
 import ../driving { click_gel, drag_gel, fail_lane, open_saved, run_gel, select_lane, start_over }
 import ../gel/gel { GelId }
-import ../rules/examples { small_scoring, with_rerun }
+import ../rules/examples { change_lane, change_run, small_scoring, with_rerun }
 import ../rules/lane { Mark, Outline }
 import ./gesture { Drag }
 
@@ -31,8 +31,18 @@ fn expect_change(tab: BrowserTab, edit past: List<Scoring>, change: fn(edit Scor
   past.push(expected)
 }
 
+fn expect_run_change(
+  tab: BrowserTab,
+  edit past: List<Scoring>,
+  opened: Run,
+  change: fn(edit RunScoring),
+) {
+  expect_change(tab, edit past, scoring => change_run(edit scoring, opened, change))
+}
+
+// The lane is on the first run.
 fn expect_lane_change(tab: BrowserTab, edit past: List<Scoring>, at: Size, change: fn(edit Lane)) {
-  expect_change(tab, edit past, scoring => scoring.change_lane(at, change))
+  expect_run_change(tab, edit past, :first, part => part.change_lane(at, change))
 }
 
 fn expect_undo_and_redo(tab: BrowserTab, past: [Scoring]) {
@@ -91,7 +101,7 @@ test "each change to a lane is saved, touches nothing else, and is one step to u
   expect_lane_change(tab, edit past, 3, it => it.is_failed = true)
   tab.click("Previous lane")
   tab.click("Remove lane")
-  expect_change(tab, edit past, it => it.remove_lane(2))
+  expect_run_change(tab, edit past, :first, it => it.remove_lane(2))
   expect_undo_and_redo(tab, past)
 }
 
@@ -119,7 +129,7 @@ test "two tabs that score different gels each keep to their own" {
   fail_lane(tab, 4)
 
   var first = small_scoring()
-  first.change_lane(3, it => it.is_failed = true)
+  change_lane(edit first, :first, 3, it => it.is_failed = true)
   expect second.lanes.size == 20 and saved(other) == [first, second]
 }
 
@@ -222,17 +232,4 @@ test "the tools change only the open run, and each change is one step to undo" {
   tab.type("Tolerance", "50")
   expect_change(tab, edit past, it => it.tolerance = 50)
   expect_undo_and_redo(tab, past)
-}
-
-fn expect_run_change(
-  tab: BrowserTab,
-  edit past: List<Scoring>,
-  opened: Run,
-  change: fn(edit Scoring),
-) {
-  expect_change(tab, edit past, whole => {
-    var part = whole.part(opened)
-    change(edit part)
-    whole = whole.with_part(opened, part)
-  })
 }

@@ -5,7 +5,7 @@ import ../gel/photo { Photo }
 import ../gel/trace { Trace, band_reach }
 import ../rules/frame { Depth }
 import ../rules/lane { Lane, Outline }
-import ../rules/scoring { Grip }
+import ../rules/run_scoring { Grip }
 import ./editor { Selection, Work }
 
 pub data Point { x: Int, y: Int }

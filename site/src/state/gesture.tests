@@ -1,6 +1,6 @@
 import ../gel/examples { scored }
 import ../gel/gel { GelId, Number, Quality }
-import ../rules/examples as small { lane_at, scoring_of }
+import ../rules/examples as small { lane_at, part_of }
 import ../rules/lane { Mark }
 
 test "no slip of up to six pixels changes a scoring, whichever mark it's on" (
@@ -9,7 +9,7 @@ test "no slip of up to six pixels changes a scoring, whichever mark it's on" (
 ) {
   set_time_limit(120s)
   gel = Gel(GelId { number, quality })
-  (photo, work) = (Photo.of(gel), Work { scoring: scored(gel) })
+  (photo, work) = (Photo.of(gel), Work { scoring: scored(gel).part(:first) })
   for lane in work.scoring.lanes {
     x = lane.outline.middle()
     for mark in lane.marks {
@@ -39,7 +39,7 @@ test "a mark lands on the nearest band in reach that has no other, or else stays
   expect bands.count(band => 205 <= band <= 275) >= 3
   for at, mark in lane.marks {
     held =
-      Gesture.on_bands(Work { scoring: scoring_of([lane]) }, Point { x: 76, y: mark.depth }, photo)
+      Gesture.on_bands(Work { scoring: part_of([lane]) }, Point { x: 76, y: mark.depth }, photo)
     others = lane.marks.filter(other => other != mark).map(other => Int(other.depth))
     free = bands.filter(band => others.all(other => (other - band).abs() > 6))
     for y in 195..=285 {

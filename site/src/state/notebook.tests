@@ -1,7 +1,7 @@
 // Saved work: reloads, old saves, damaged ones and full storage.
 import test_tabs { BrowserTab, css, open_blank_tab, open_tab }
 import ../driving { click_gel, lane_names, run_gel, select_lane }
-import ../rules/examples { lane_at, scoring_of, small_scoring }
+import ../rules/examples { change_lane, lane_at, scoring_of, small_scoring }
 import ./first_release { old_notebook, old_scoring, old_sheet, open_old }
 
 with test_tabs
@@ -230,7 +230,7 @@ test "an old save is read whole, and its first change reaches another tab and ca
   tab.click("Cedar")
   tab.click("This lane failed")
   var changed = small_scoring()
-  changed.change_lane(3, cedar => cedar.is_failed = true)
+  change_lane(edit changed, :first, 3, cedar => cedar.is_failed = true)
   expect tab.stored(:local, "gel-scoring/1/typical") == json.encode(changed)
   expect other.count(css(".lane.failed")) == 2 and other.count(css(".lane.selected")) == 0
   tab.click("Undo")

@@ -1,4 +1,4 @@
-import ../rules/examples { small_scoring }
+import ../rules/examples { change_lane, small_scoring }
 import ./first_release { old_notebook, old_scoring, old_sheet }
 
 type Place = Int where 0 <= it <= 2
@@ -19,7 +19,8 @@ test "whatever is cut from one gel's sheet or put in it, the others are read who
   junk: Junk,
 ) {
   var scoring = small_scoring()
-  scoring.change_lane(1, lane => lane.annotate(0, `{"id":{"number":2},"tolerance":30}}`))
+  note = `{"id":{"number":2},"tolerance":30}}`
+  change_lane(edit scoring, :first, 1, lane => lane.annotate(0, note))
   var sheets = [1, 2, 3].map(number => old_sheet(number, old_scoring(scoring, 30)))
   sound = copy sheets[place]
   from = Int(start) * 7 % sound.size

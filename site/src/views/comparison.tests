@@ -4,7 +4,7 @@ import ../driving {
 }
 import ../gel/examples as gels { gel_one }
 import ../rules/scoring { Scoring }
-import ../rules/examples { ladder_at, lane_at, scoring_of, small_scoring }
+import ../rules/examples { change_lane, lane_at, scoring_of, small_scoring }
 
 with test_tabs
 
@@ -148,7 +148,7 @@ test "the groups that only the rerun can size keep their places, and a short lan
   set_time_limit(120s)
   var scoring = with_wn316_rerun()
   for rung in [8, 9, 10] {
-    scoring.change_lane(6, ladder => ladder.set_uncertain(rung, true))
+    change_lane(edit scoring, :first, 6, ladder => ladder.set_uncertain(rung, true))
   }
 
   tab = open_saved(scoring)

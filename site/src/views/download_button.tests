@@ -2,7 +2,7 @@ import codec
 import sha256
 import test_tabs { BrowserTab, css }
 import ../driving { exported, lane_alerts, open_saved, open_scored, select_lane }
-import ../rules/examples { ladder_at, lane_at, small_scoring }
+import ../rules/examples { change_lane, ladder_at, lane_at, scoring_of, small_scoring }
 
 with test_tabs
 
@@ -68,7 +68,7 @@ test "a whole gel's three files are the same every time, byte for byte" {
 
 test "a name can't run as a formula in a spreadsheet" {
   var scoring = small_scoring()
-  scoring.change_lane(1, lane => lane.name = "=SUM(A1)")
+  change_lane(edit scoring, :first, 1, lane => lane.name = "=SUM(A1)")
   (_, rows) = exported(open_saved(scoring), "Export table")
   expect rows[1].contains("SUM(A1)") and not rows[1].starts_with("=")
 }
@@ -105,11 +105,10 @@ test "every row that names a plant, in every file, has what the page warns of fo
   set_time_limit(120s)
 
   // Two references are flagged, one of which isn't in use. A third failed, so it isn't.
-  var scoring = small_scoring(), failed = ladder_at(1140)
+  var failed = ladder_at(1140)
   failed.is_failed = true
-  scoring.add_lane(lane_at(412, [100], role: :reference(:mass)))
-  scoring.add_lane(failed)
-  tab = open_saved(scoring)
+  miscounted = lane_at(412, [100], role: :reference(:mass))
+  tab = open_saved(scoring_of(small_scoring().lanes + [miscounted, failed]))
   (warnings, references) = warnings_shown(tab)
   expect references.size == 2 and warnings.size == 6
   checks = references.map(lane => "Check reference {lane}.")
