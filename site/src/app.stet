@@ -19,7 +19,7 @@ import ./views/toolbar { Toolbar }
 // No control saves a scoring except through the editor, which keeps the history for Undo.
 claim never uses notebook.save except [
   editor.commit,
-  editor.type_into,
+  editor.change_in_streak,
   editor.replace_scoring,
   editor.select,
   editor.open_run,

@@ -13,8 +13,14 @@ const clear_rise = 42.0
 const smear_brightness = 60.0
 const smear_length = 100
 
-// Two marks that are this close are on the same band.
+// A mark that's this close to the middle of a band is on that band.
 pub const band_reach = 6
+
+// A click that's this close to a mark or a band is meant for it.
+pub const click_reach = 6
+
+// A peak is the brightest row for this far on each side, and its dips are within twice as far.
+const peak_reach = 6
 
 pub type Trace { pub readonly brightness: List<F64> }
 
@@ -44,17 +50,17 @@ fn trimmed_mean(pixels: [u8]) -> F64 {
 // How far a depth rises above the dips on both sides, or 0 if it isn't the top of a peak.
 fn Trace.rise_at(self, depth: Int) -> F64 {
   level = @brightness[depth]
-  if @brightness[depth - band_reach..depth].any(other => other >= level) { return 0.0 }
-  if @brightness[depth..=depth + band_reach].any(other => other > level) { return 0.0 }
-  dip_above = @brightness[depth - 2 * band_reach..depth].min() else level
-  dip_below = @brightness[depth..=depth + 2 * band_reach].min() else level
+  if @brightness[depth - peak_reach..depth].any(other => other >= level) { return 0.0 }
+  if @brightness[depth..=depth + peak_reach].any(other => other > level) { return 0.0 }
+  dip_above = @brightness[depth - 2 * peak_reach..depth].min() else level
+  dip_below = @brightness[depth..=depth + 2 * peak_reach].min() else level
   level - max(dip_above, dip_below)
 }
 
 // A mark for each peak below the wells. The faint ones are uncertain.
 pub fn Trace.bands(self) -> List<Mark> {
   var found = List<Mark>()
-  for depth in well_depth + 2 * band_reach..height - 2 * band_reach {
+  for depth in well_depth + 2 * peak_reach..height - 2 * peak_reach {
     rise = @rise_at(depth)
     if rise >= least_rise { found.push(Mark { depth, is_uncertain: rise < clear_rise }) }
   }
@@ -67,7 +73,7 @@ pub fn Trace.mark_at(self, depth: Depth) -> Mark {
   // Only the photograph can make a new mark certain.
   claim result.is_uncertain or @rise_at(result.depth) >= clear_rise
 
-  close = @bands().filter(band => (band.depth - depth).abs() <= band_reach)
+  close = @bands().filter(band => (band.depth - depth).abs() <= click_reach)
   close.min_by(band => (band.depth - depth).abs()) else Mark { depth, is_uncertain: true }
 }
 

@@ -116,6 +116,8 @@ const strip_breadth = 46
 pub fn Warp.strip(self, photo: Photo, middle: Int, span: Span) -> List<u8> {
   sources = @sources_at(middle)
   scale = @calibration.scale_at(middle)
+
+  // A band that's at an end of the range is left bright all through.
   (top, bottom) = (F64(scale.top().depth - band_reach), F64(scale.bottom().depth + band_reach))
   List.filled_by(span.length * strip_breadth, i => {
     x = (middle - strip_breadth / 2 + i / span.length).clamp(0, width - 1)

@@ -32,7 +32,7 @@ spec fn is_in_reference_range(lanes: [Lane], size: BasePairs) -> Bool {
 
 // Whether a sample is one of this run's plant lanes, read as it should be. Only the run's own lanes
 // come into this, so the other run can't change a mark or a size.
-pub spec fn is_read_from(sample: Sample, lanes: [Lane]) -> Bool {
+pub spec fn is_sample_in(sample: Sample, lanes: [Lane]) -> Bool {
   sample.lane < lanes.size
     and lanes[sample.lane].role is :plant
     and sample.number == lanes[sample.lane].number()
@@ -80,7 +80,7 @@ pub fn Analysis.of(scoring: Scoring) -> Analysis {
   }
 
   claim every row in result.table.rows {
-    every sample in row.samples { is_read_from(sample, scoring.lanes_of(sample.run)) }
+    every sample in row.samples { is_sample_in(sample, scoring.lanes_of(sample.run)) }
   }
 
   claim has_no_lane_twice(result.table.rows.map(row => row.samples))
@@ -133,7 +133,7 @@ pub fn Analysis.of(scoring: Scoring) -> Analysis {
 
 spec fn are_plants_of(samples: [Sample], run: Run, lanes: [Lane]) -> Bool {
   go_across(samples, run)
-    and samples.all(sample => is_read_from(sample, lanes))
+    and samples.all(sample => is_sample_in(sample, lanes))
     and every at, lane in lanes { lane.role is not :plant or samples.any(it => it.lane == at) }
 }
 
@@ -155,7 +155,7 @@ fn plants_of(scoring: Scoring, first: [Sample], again: [Sample]) -> List<Samples
   }
 
   claim every row in result {
-    every sample in row { is_read_from(sample, scoring.lanes_of(sample.run)) }
+    every sample in row { is_sample_in(sample, scoring.lanes_of(sample.run)) }
   }
 
   claim has_no_lane_twice(result) and are_in_order(result)

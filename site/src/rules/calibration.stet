@@ -31,7 +31,8 @@ pub spec fn is_reference_size(lanes: [Lane], size: BasePairs) -> Bool {
     and every lane in lanes { not is_in_use(lane) or certain_depth(lane, size) is not none }
 }
 
-spec fn is_read_from(anchor: Anchor, lane: Lane, sizes: [BasePairs]) -> Bool {
+// Whether an anchor stands for this reference lane, and goes through its certain marks.
+spec fn is_anchor_of(anchor: Anchor, lane: Lane, sizes: [BasePairs]) -> Bool {
   is_in_use(lane)
     and anchor.x == lane.outline.middle()
     and anchor.depths.size == sizes.size
@@ -79,13 +80,13 @@ pub fn Calibration.of(lanes: [Lane]) -> Calibration? {
   claim if result is some(calibration) {
     every lane in lanes {
       not is_in_use(lane)
-        or any anchor in calibration.anchors { is_read_from(anchor, lane, calibration.sizes) }
+        or any anchor in calibration.anchors { is_anchor_of(anchor, lane, calibration.sizes) }
     }
   }
 
   claim if result is some(calibration) {
     every anchor in calibration.anchors {
-      any lane in lanes { is_read_from(anchor, lane, calibration.sizes) }
+      any lane in lanes { is_anchor_of(anchor, lane, calibration.sizes) }
     }
   }
 
@@ -109,7 +110,7 @@ pub fn Calibration.of(lanes: [Lane]) -> Calibration? {
   anchors = anchors_of(references, contours)
   prove every at, reference in references {
     every lane in lanes {
-      not is_reading_of(reference, lane) or is_read_from(anchors[at], lane, sizes)
+      not is_reference_of(reference, lane) or is_anchor_of(anchors[at], lane, sizes)
     }
   }
 
@@ -130,7 +131,7 @@ fn anchors_of(references: [Reference], contours: [Contour]) -> List<Anchor> {
   anchors
 }
 
-spec fn is_reading_of(reference: Reference, lane: Lane) -> Bool {
+spec fn is_reference_of(reference: Reference, lane: Lane) -> Bool {
   opaque
 
   is_in_use(lane)
@@ -140,10 +141,10 @@ spec fn is_reading_of(reference: Reference, lane: Lane) -> Bool {
 
 fn references_in(lanes: [Lane]) -> List<Reference> {
   claim every lane in lanes {
-    not is_in_use(lane) or result.any(it => is_reading_of(it, lane))
+    not is_in_use(lane) or result.any(it => is_reference_of(it, lane))
   }
 
-  claim every reference in result { lanes.any(lane => is_reading_of(reference, lane)) }
+  claim every reference in result { lanes.any(lane => is_reference_of(reference, lane)) }
   claim if go_left_to_right(lanes) {
     every later in 0..result.size {
       every earlier in 0..later { result[earlier].x < result[later].x }
@@ -152,7 +153,7 @@ fn references_in(lanes: [Lane]) -> List<Reference> {
 
   // Without this step, the proof takes a long search.
   prove every lane in lanes {
-    not is_in_use(lane) or Reference.of(lane) is some(it) and is_reading_of(it, lane)
+    not is_in_use(lane) or Reference.of(lane) is some(it) and is_reference_of(it, lane)
   }
 
   lanes.filter_map(lane => Reference.of(lane))

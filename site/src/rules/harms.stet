@@ -1,6 +1,6 @@
 // What must never happen to the geneticist, whatever the rules say. Nothing here is run. The
 // `pub proof fn`s are the claims, and the others are steps toward them.
-import ./analysis { Analysis, is_read_from }
+import ./analysis { Analysis, is_sample_in }
 import ./groups { Group, are_alike }
 import ./lane { Lane }
 import ./pairs { Pair }
@@ -356,7 +356,7 @@ proof fn rows_notice_cut_off_marks(scoring: Scoring, run: Run, size: BasePairs) 
 }
 
 proof fn sample_notices_cut_off_marks(sample: Sample, lanes: [Lane], size: BasePairs) {
-  require is_read_from(sample, lanes) and is_in_every_ladder(size, lanes)
+  require is_sample_in(sample, lanes) and is_in_every_ladder(size, lanes)
   claim sample.has_cut_off_mark or sample.bands.all(band => not is_cut_off_from(band.reading, size))
 }
 
@@ -385,7 +385,7 @@ spec fn is_kept_in(table: Table, was: Sample) -> Bool {
 proof fn reading_is_kept(was: Sample, scoring: Scoring) {
   spec table = Analysis.of(scoring).table
 
-  require is_read_from(was, scoring.lanes_of(was.run))
+  require is_sample_in(was, scoring.lanes_of(was.run))
 
   claim is_kept_in(table, was)
 
@@ -396,7 +396,7 @@ proof fn reading_is_kept(was: Sample, scoring: Scoring) {
 }
 
 proof fn one_reading(a: Sample, b: Sample, lanes: [Lane]) {
-  require is_read_from(a, lanes) and is_read_from(b, lanes) and a.lane == b.lane
+  require is_sample_in(a, lanes) and is_sample_in(b, lanes) and a.lane == b.lane
   claim a.bands == b.bands
 }
 

@@ -18,7 +18,7 @@ import ./runs
 fn change_lane(change: fn(edit Lane)) { editor.change(work => work.change_selected(change)) }
 
 pub fn rename_lane(name: Str) {
-  editor.type_into(:name, work => work.change_selected(lane => lane.name = name))
+  editor.change_in_streak(:name, work => work.change_selected(lane => lane.name = name))
 }
 
 pub fn set_role(role: Role) { change_lane(lane => lane.role = role) }
@@ -27,7 +27,7 @@ pub fn toggle_failed() { change_lane(lane => lane.is_failed = not lane.is_failed
 
 pub fn nudge_lane(grip: Grip, pixels: Int) {
   at = editor.settled.selection?.lane else return
-  editor.type_into(:outline, work => work.scoring.shift_lane(at, grip, pixels))
+  editor.change_in_streak(:outline, work => work.scoring.shift_lane(at, grip, pixels))
 }
 
 // A search that finds nothing says so, or its button would seem to be broken.
@@ -75,7 +75,7 @@ pub fn add_mark() {
   marks = editor.settled.scoring.lanes[selection.lane].marks
   above = selection.mark.map(at => marks[at].depth) else well_depth
   below = marks.first_where(mark => mark.depth > above)?.depth else frame.height
-  editor.type_into(:depth, work => {
+  editor.change_in_streak(:depth, work => {
     var at: Size = 0
     work.change_selected(lane => at =
       lane.add_mark(Mark { depth: (above + below) / 2, is_uncertain: true }))
@@ -102,12 +102,12 @@ pub fn step_mark(step: Int) {
 
 pub fn annotate(note: Str) {
   at = selected_mark() else return
-  editor.type_into(:note, work => work.change_selected(lane => lane.annotate(at, note)))
+  editor.change_in_streak(:note, work => work.change_selected(lane => lane.annotate(at, note)))
 }
 
 pub fn nudge_mark(pixels: Int) {
   at = selected_mark() else return
-  editor.type_into(:depth, work => {
+  editor.change_in_streak(:depth, work => {
     work.change_selected(lane => lane.move_mark(at, lane.marks[at].depth + pixels))
   })
 }
@@ -148,7 +148,7 @@ pub fn select_next_doubt() {
 }
 
 pub fn set_tolerance(tolerance: Tolerance) {
-  editor.type_into(:tolerance, work => work.scoring.tolerance = tolerance)
+  editor.change_in_streak(:tolerance, work => work.scoring.tolerance = tolerance)
 }
 
 // Selects something from below the gel, and scrolls back up to it.

@@ -29,10 +29,12 @@ pub var run = Run.first
 var selection: Selection? = none
 var history = undo.History<Snapshot>.new(200)
 
-pub type Field = name | note | tolerance | depth | outline
+// What she can go on changing, a letter or a nudge at a time, in one step of Undo. Adding a mark by
+// its key begins a streak of `depth`.
+pub type Streak = name | note | tolerance | depth | outline
 
-// The field that the latest change was typed in.
-var typing_in: Field? = none
+// The streak that the latest change was part of.
+var latest_streak: Streak? = none
 
 // What a drag would leave if it ended now. It's shown, but isn't saved.
 pub var draft: Work? = none
@@ -57,7 +59,7 @@ tested claim @run == :first or notebook.has_rerun
 
 fn restore(snapshot: Snapshot) {
   @draft = none
-  @typing_in = none
+  @latest_streak = none
   @run = snapshot.run
   @selection = snapshot.selection
   if snapshot.scoring != notebook.scoring { notebook.save(snapshot.scoring) }
@@ -88,14 +90,14 @@ pub fn change(make_change: fn(edit Work)) {
   commit(work)
 }
 
-// A run of typing in one field is a single step to undo. So is a run of nudges, or a key that's
-// held down would push all else out of the history.
-pub fn type_into(field: Field, make_change: fn(edit Work)) {
+// Changes in a row to one thing are a single step to undo, or a key that's held down would push all
+// else out of the history.
+pub fn change_in_streak(streak: Streak, make_change: fn(edit Work)) {
   var work = copy @settled
   make_change(edit work)
   if work == @settled { return }
-  if @typing_in == field { restore(snapshot_with(work)) } else { commit(work) }
-  @typing_in = field
+  if @latest_streak == streak { restore(snapshot_with(work)) } else { commit(work) }
+  @latest_streak = streak
 }
 
 pub fn select(selection: Selection?) { restore(Snapshot { ..@current, selection }) }
@@ -122,7 +124,7 @@ pub fn redo() {
 pub fn forget() {
   @history.clear()
   if not notebook.has_rerun { @run = :first }
-  @typing_in = none
+  @latest_streak = none
   @selection = none
   @draft = none
 }

@@ -2,7 +2,7 @@
 import ../gel/assist
 import ../gel/gel { Gel, well_depth }
 import ../gel/photo { Photo }
-import ../gel/trace { Trace, band_reach }
+import ../gel/trace { Trace, band_reach, click_reach }
 import ../rules/frame { Depth }
 import ../rules/lane { Lane, Outline }
 import ../rules/run_scoring { Grip }
@@ -12,6 +12,10 @@ pub data Point { x: Int, y: Int }
 
 // How close a press has to be to the edge of a lane to take hold of it.
 const edge_reach = 5
+
+// A dragged mark that's this close to a band lands on it. Left there, it would get the wrong size,
+// and wouldn't be flagged, since it counts as being on the band.
+const landing_reach = band_reach
 
 pub type Drag = new_lane | lane(at: Size, grip: Grip) | mark(lane: Size, at: Size) | nothing
 
@@ -38,7 +42,7 @@ pub fn Gesture.on_lanes(work: Work, start: Point) -> Gesture {
 // The lane under a point, and the mark there if it has one.
 pub fn selection_at(work: Work, point: Point) -> Selection? {
   lane = try work.scoring.lane_at(point.x)
-  Selection { lane, mark: work.scoring.lanes[lane].mark_near(point.y, band_reach) }
+  Selection { lane, mark: work.scoring.lanes[lane].mark_near(point.y, click_reach) }
 }
 
 // Takes hold of the mark that's under the press, and makes one first if there's none. No band runs
@@ -101,12 +105,16 @@ pub fn Gesture.ending_at(self, end: Point, gel: Gel) -> Work {
   work
 }
 
+// The distance that README.md gives for landing. The claim has its own copy, so that a change to
+// the code's constants can't change the rule too.
+const promised_reach = 6
+
 // Whether a mark is within reach of a band that none of its lane's other marks is on.
 spec fn can_land(lane: Lane, at: Size, band: Depth) -> Bool {
-  every i, mark in lane.marks { ((mark.depth - band).abs() <= 6) == (i == at) }
+  every i, mark in lane.marks { ((mark.depth - band).abs() <= promised_reach) == (i == at) }
 }
 
-// A mark that's a few pixels off its band would get the wrong size, and wouldn't be flagged.
+// Moves a mark to the nearest band in reach that has no other mark on it, if there is one.
 fn land_on_band(edit lane: Lane, at: Size, bands: [Depth]) {
   require at < lane.marks.size
 
@@ -121,7 +129,7 @@ fn land_on_band(edit lane: Lane, at: Size, bands: [Depth]) {
   var others = copy lane
   others.remove_mark(at)
   free = bands.filter(band => {
-    (band - depth).abs() <= band_reach and others.mark_near(band, band_reach) is none
+    (band - depth).abs() <= landing_reach and others.mark_near(band, band_reach) is none
   })
 
   if free.min_by(band => (band - depth).abs()) is some(band) { lane.move_mark(at, band) }
