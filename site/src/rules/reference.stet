@@ -65,13 +65,6 @@ pub type Reference { pub readonly x: Across, pub readonly rungs: List<Rung> }
 
 // An uncertain mark keeps the marks below it in step with the ladder, but isn't measured from.
 pub fn Reference.of(lane: Lane) -> Reference? {
-  claim if lane.is_failed or lane.role is :plant { result is none }
-  claim if result is some(reference) {
-    every rung in reference.rungs {
-      lane.marks.any(mark => mark.depth == rung.depth and not mark.is_uncertain)
-    }
-  }
-
   // The rungs are just the certain marks, each with the size that has its place in the ladder.
   claim (result is not none) == is_in_use(lane)
   claim if result is some(reference) {

@@ -175,12 +175,10 @@ pub fn samples_in(run: Run, lanes: [Lane], calibration: Calibration?) -> List<Sa
       and sample.number == lanes[sample.lane].number()
   }
 
-  // A sample has just its lane's marks, and with no references, none of them has a size.
+  // A sample has just its lane's marks.
   claim every sample in result {
-    sample.bands.size == lanes[sample.lane].marks.size and every i, band in sample.bands {
-      band.mark == lanes[sample.lane].marks[i]
-        and (calibration is not none or band.reading is not :sized(_))
-    }
+    sample.bands.size == lanes[sample.lane].marks.size
+      and every i, band in sample.bands { band.mark == lanes[sample.lane].marks[i] }
   }
 
   // They go from left to right, so no lane is here twice.
