@@ -1,10 +1,28 @@
 import test_tabs { css, open_tab }
-import ./driving { exported, glow_at, lane_link, lane_numbers, open_saved, open_scored, table_rows }
+import ./driving {
+  exported, glow_at, lane_link, lane_numbers, open_saved, open_scored, pair_rows, row_of, score,
+  table_rows,
+}
 import ./gel/examples as gels { gel_one }
 import ./rules/scoring { Scoring }
 import ./rules/examples { ladder_at, lane_at, scoring_of }
 
 with test_tabs
+
+test "README.md's example goes from a blank gel to two identical pairs" {
+  set_time_limit(120s)
+  tab = open_tab("/")
+  score(tab)
+  expect pair_rows(tab) == ["WN275 and WN422 Identical 7 0", "WN316 and WN365 Match with gaps 7 1"]
+  tab.click(lane_link("lane 19"))
+  tab.click("This lane failed")
+  expect row_of(tab, "WN511") == "19 {"?".repeat(15)}"
+  tab.click("WN316 at 646 bp: missing, because the band is uncertain")
+  tab.click("Certain")
+  expect pair_rows(tab) == ["WN275 and WN422 Identical 7 0", "WN316 and WN365 Identical 8 0"]
+  tab.click("This gel is simulated. Check the answer")
+  expect tab.texts(css(".key .badge")) == ["Found", "Found"]
+}
 
 test "the photograph glows where the first ladder has its 500 bp band" {
   tab = open_tab("/")
